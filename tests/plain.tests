@@ -1,0 +1,13 @@
+// The plain version, which answers each query by checking every span. It's written from the words
+// of SPEC.md and NOTES.md, and calls none of the package's code.
+import spanindex { Entry, Span }
+
+pub fn entries(spans: [Span]) -> List<Entry> {
+  numbered = List.filled_by(spans.size, id => {
+    Entry { id, start: spans[id].start, end: spans[id].end, label: spans[id].label }
+  })
+
+  numbered.sorted_by(entry => (entry.start, -length(entry), entry.id))
+}
+
+fn length(entry: Entry) -> i128 { i128(entry.end) - entry.start }

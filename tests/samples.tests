@@ -1,0 +1,45 @@
+// Sets of spans to test with.
+import random
+import spanindex { Span }
+
+pub fn span(start: Int, end: Int, label: Int = 0) -> Span { Span { start, end, label } }
+
+// Makes spans of generated pairs of positions, which may be either way around.
+pub fn between(pairs: [(Int, Int, Int)]) -> List<Span> {
+  pairs.map(((a, b, label)) => span(min(a, b), max(a, b), label))
+}
+
+pub type Shape = crowded | scattered | mixed | clustered | staircase | onion | duplicates | extreme
+
+pub fn shaped(shape: Shape, count: Size, seed: Int) -> List<Span> {
+  var rng = random.new(seed)
+  var spans = List.filled_by(count, i => {
+    (a, b) = match shape {
+      :crowded => (rng.below(12), rng.below(12))
+      :scattered => stretch(rng.between(-10 * count, 10 * count), rng.below(8))
+      :mixed => stretch(rng.below(100 * count), rng.below(1 << rng.below(12)))
+      :clustered => stretch((rng.below(3) << 40) + rng.below(4 * count), rng.below(4))
+      :staircase => stretch(2 * i, 41)
+      :onion => (-i, i)
+      :duplicates => stretch(rng.below(3), 2)
+      :extreme => (near_a_limit(edit rng), near_a_limit(edit rng))
+    }
+
+    span(min(a, b), max(a, b), if shape is :extreme { near_a_limit(edit rng) } else { i % 300 })
+  })
+
+  rng.shuffle(edit spans)
+  spans
+}
+
+fn stretch(start: Int, length: Int) -> (Int, Int) { (start, start + length) }
+
+// Returns a position near the bottom or the top of Int, or one at which an offset needs another
+// byte.
+fn near_a_limit(edit rng: random.Rng) -> Int {
+  match rng.below(4) {
+    0 => Int.min_value() + rng.below(3)
+    1 => Int.max_value() - rng.below(3)
+    else => (1 << (8 * rng.below(8))) - rng.below(3)
+  }
+}
