@@ -127,3 +127,25 @@ pub inline fn Rows.sublist(self, row: Size) -> Rows? {
   if link == 0 { return none }
   @packed.list(@first - Int(link), @start(row), @end(row))
 }
+
+// Returns the first row that ends after a position, or the number of rows if none does.
+pub inline fn Rows.first_ending_after(self, position: Int) -> Size {
+  if position < @base { return 0 }
+  offset = distance(@base, position)
+  first_where(0, @count, row => @end_offset(row) > offset)
+}
+
+// Finds the first row from `low` to just before `high` that passes a test, or else returns `high`.
+// Every row after one that passes has to pass too.
+inline fn first_where(low: Size, high: Size, passes: fn(Size) -> Bool) -> Size {
+  var row = low, left = high - low
+  while left > 1 {
+    half = left / 2
+
+    // A branch here would be mispredicted half of the time.
+    row += half * Int(not passes(row + half - 1))
+    left -= half
+  }
+
+  row + Int(left == 1 and not passes(row))
+}

@@ -37,3 +37,24 @@ pub fn entries(packed: Packed) -> List<Entry> {
   walk(packed, Int.max_value(), _ => 0, (rows, row) => found.push(rows.entry(row)))
   found
 }
+
+// Visits the spans that end after one position, and start at or before another. A span that fails
+// either test has nothing inside it that passes, so its sublist is never read.
+inline fn each_between<E>(packed: Packed, after: Int, last_start: Int, visit: fn(Entry) fails E)
+    fails E {
+  walk(
+    packed,
+    last_start,
+    rows => rows.first_ending_after(after),
+    (rows, row) => { visit(rows.entry(row)) },
+  )
+}
+
+pub fn each_overlapping<E>(packed: Packed, start: Int, end: Int, visit: fn(Entry) fails E) fails E {
+  last_start = end.checked_sub(1) else return  // Nothing starts before the lowest Int.
+  each_between(packed, start, last_start, entry => visit(entry))
+}
+
+pub fn each_covering<E>(packed: Packed, point: Int, visit: fn(Entry) fails E) fails E {
+  each_between(packed, point, point, entry => visit(entry))
+}

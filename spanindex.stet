@@ -26,3 +26,27 @@ pub fn Index.bytes(self) -> [u8] { @packed.bytes }
 
 // Returns all of the spans.
 pub fn Index.entries(self) -> List<Entry> { search.entries(@packed) }
+
+// Returns the spans that start before the window ends, and end after it starts. So one that merely
+// touches the window is left out.
+pub fn Index.overlapping(self, start: Int, end: Int) -> List<Entry> {
+  require start <= end
+
+  var found = List<Entry>()
+  @each_overlapping(start, end, entry => found.push(entry))
+  found
+}
+
+// Visits what `overlapping` would return, without making a list. It stops if `visit` fails.
+pub fn Index.each_overlapping<E>(self, start: Int, end: Int, visit: fn(Entry) fails E) fails E {
+  require start <= end
+
+  search.each_overlapping(@packed, start, end, entry => visit(entry))
+}
+
+// Returns the spans that start at or before the point, and end after it.
+pub fn Index.covering(self, point: Int) -> List<Entry> {
+  var found = List<Entry>()
+  search.each_covering(@packed, point, entry => found.push(entry))
+  found
+}

@@ -10,4 +10,14 @@ pub fn entries(spans: [Span]) -> List<Entry> {
   numbered.sorted_by(entry => (entry.start, -length(entry), entry.id))
 }
 
+// Each of these takes the result of `entries`.
+
+pub fn overlapping(all: [Entry], start: Int, end: Int) -> List<Entry> {
+  all.filter(entry => entry.start < end and start < entry.end)
+}
+
+pub fn covering(all: [Entry], point: Int) -> List<Entry> {
+  all.filter(entry => entry.start <= point < entry.end)
+}
+
 fn length(entry: Entry) -> i128 { i128(entry.end) - entry.start }

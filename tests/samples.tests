@@ -43,3 +43,10 @@ fn near_a_limit(edit rng: random.Rng) -> Int {
     else => (1 << (8 * rng.below(8))) - rng.below(3)
   }
 }
+
+// Returns a position at or beside an edge of one of the spans, where a query is likeliest to slip.
+pub fn near_an_edge(spans: [Span], edit rng: random.Rng) -> Int {
+  chosen = rng.choice(spans) else return 0
+  edge = if rng.chance(0.5) { chosen.start } else { chosen.end }
+  edge.checked_add(rng.below(5) - 2) else edge
+}

@@ -1,0 +1,64 @@
+// Compares every query with the plain version.
+import random
+import spanindex { Entry, Index, Span }
+import ./plain
+import ./samples { Shape, span }
+
+// `all` is what the index should have, and the window is between a and b.
+pub fn expect_agreement(index: Index, all: [Entry], a: Int, b: Int) {
+  (start, end) = (min(a, b), max(a, b))
+  expect index.overlapping(start, end) == plain.overlapping(all, start, end)
+  expect index.covering(a) == plain.covering(all, a)
+}
+
+fn expect_agreement_near_edges(spans: [Span], queries: Size, seed: Int) {
+  index = Index.of(spans)
+  all = plain.entries(spans)
+  var rng = random.new(seed)
+  for _ in 0..queries {
+    a = samples.near_an_edge(spans, edit rng)
+    expect_agreement(index, all, a, samples.near_an_edge(spans, edit rng))
+    expect_agreement(index, all, a, a.checked_add(rng.below(3)) else a)
+  }
+}
+
+test "every list of up to three spans in a small world, with every window" {
+  var choices = List<Span>()
+  for end in 0..=4 {
+    for start in 0..=end { choices.push(span(start, end)) }
+  }
+
+  size = each(0..=3)
+  for number in 0..choices.size.pow(size) {
+    spans = List.filled_by(size, i => choices[number / choices.size.pow(i) % choices.size])
+    index = Index.of(spans)
+    all = plain.entries(spans)
+    for a in -1..=5 {
+      for b in a..=5 { expect_agreement(index, all, a, b) }
+    }
+  }
+}
+
+test "generated spans and windows" (pairs: List<(Int, Int, Int)>, a: Int, b: Int) {
+  spans = samples.between(pairs)
+  expect_agreement(Index.of(spans), plain.entries(spans), a, b)
+  expect_agreement_near_edges(spans, 10, a)
+}
+
+test "generated sets of each shape" (shape: Shape, count: u8, seed: Int) {
+  expect_agreement_near_edges(samples.shaped(shape, count, seed), 20, seed)
+}
+
+test "large sets of each shape" {
+  expect_agreement_near_edges(samples.shaped(each(Shape.all), 3000, 1), 100, 2)
+}
+
+test "windows at the limits of Int" {
+  spans = samples.shaped(each(Shape.all), each(0, 1, 200), 3)
+  limits = [Int.min_value(), Int.min_value() + 1, 0, Int.max_value() - 1, Int.max_value()]
+  index = Index.of(spans)
+  all = plain.entries(spans)
+  for a in limits {
+    for b in limits { expect_agreement(index, all, a, b) }
+  }
+}

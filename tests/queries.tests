@@ -1,0 +1,45 @@
+// The rules of SPEC.md and NOTES.md, with answers that were worked out by hand.
+import spanindex { Entry, Index }
+import ./samples { span }
+
+fn ids(entries: [Entry]) -> List<Int> { entries.map(entry => Int(entry.id)) }
+
+test "ranges that merely touch don't overlap" {
+  index = Index.of([span(0, 10), span(10, 20), span(20, 30)])
+  expect ids(index.overlapping(10, 20)) == [1]
+  expect ids(index.overlapping(9, 21)) == [0, 1, 2]
+  expect ids(index.covering(10)) == [1]
+  expect index.covering(30).is_empty()
+}
+
+test "duplicates are all returned, in the order they were added" {
+  index = Index.of([span(3, 8, 70), span(3, 8, -5), span(3, 8, 70)])
+  expect index.overlapping(7, 9).map(entry => entry.label) == [70, -5, 70]
+  expect ids(index.covering(3)) == [0, 1, 2]
+}
+
+test "a span is found though it's stored under only one of those that enclose it" {
+  index = Index.of([span(0, 10), span(4, 14), span(5, 6)])
+  expect ids(index.overlapping(5, 6)) == [0, 1, 2]
+}
+
+test "an empty span or window overlaps only what it's strictly inside" {
+  index = Index.of([span(5, 5), span(0, 10)])
+  expect ids(index.overlapping(4, 6)) == [1, 0]
+  expect ids(index.overlapping(5, 6)) == [1] and ids(index.overlapping(4, 5)) == [1]
+  expect ids(index.overlapping(5, 5)) == [1] and ids(index.covering(5)) == [1]
+  expect index.overlapping(0, 0).is_empty() and index.overlapping(10, 10).is_empty()
+}
+
+data Enough {}
+
+test "a visit that fails stops the query" {
+  index = Index.of([span(0, 9), span(1, 2), span(3, 4)])
+  var seen = List<Entry>()
+  expect index.each_overlapping(0, 9, entry => {
+    seen.push(entry)
+    if seen.size == 2 { fail Enough {} }
+  }) fails Enough {}
+
+  expect ids(seen) == [0, 1]
+}
