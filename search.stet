@@ -58,3 +58,14 @@ pub fn each_overlapping<E>(packed: Packed, start: Int, end: Int, visit: fn(Entry
 pub fn each_covering<E>(packed: Packed, point: Int, visit: fn(Entry) fails E) fails E {
   each_between(packed, point, point, entry => visit(entry))
 }
+
+// The innermost span isn't enough to look at, since spans that overlap without nesting can cover
+// the same point.
+pub fn tightest(packed: Packed, point: Int) -> Entry? {
+  var best: Entry? = none
+  each_between(packed, point, point, entry => {
+    if best is not some(other) or entry.is_tighter_than(other) { best = entry }
+  })
+
+  best
+}

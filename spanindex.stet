@@ -50,3 +50,6 @@ pub fn Index.covering(self, point: Int) -> List<Entry> {
   search.each_covering(@packed, point, entry => found.push(entry))
   found
 }
+
+// Returns the shortest span that covers the point. A tie goes to the one that was added first.
+pub fn Index.tightest(self, point: Int) -> Entry? { search.tightest(@packed, point) }

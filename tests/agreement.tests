@@ -9,6 +9,7 @@ pub fn expect_agreement(index: Index, all: [Entry], a: Int, b: Int) {
   (start, end) = (min(a, b), max(a, b))
   expect index.overlapping(start, end) == plain.overlapping(all, start, end)
   expect index.covering(a) == plain.covering(all, a)
+  expect index.tightest(a) == plain.tightest(all, a)
 }
 
 fn expect_agreement_near_edges(spans: [Span], queries: Size, seed: Int) {

@@ -20,4 +20,8 @@ pub fn covering(all: [Entry], point: Int) -> List<Entry> {
   all.filter(entry => entry.start <= point < entry.end)
 }
 
+pub fn tightest(all: [Entry], point: Int) -> Entry? {
+  covering(all, point).sorted_by(entry => (length(entry), entry.id)).first()
+}
+
 fn length(entry: Entry) -> i128 { i128(entry.end) - entry.start }

@@ -31,6 +31,23 @@ test "an empty span or window overlaps only what it's strictly inside" {
   expect index.overlapping(0, 0).is_empty() and index.overlapping(10, 10).is_empty()
 }
 
+test "the tightest span is the shortest, even if another is nested more deeply" {
+  index = Index.of([span(0, 100), span(10, 90), span(20, 80), span(70, 110)])
+  expect index.tightest(50)?.id == 2
+  expect index.tightest(75)?.id == 3
+  expect index.tightest(110) is none
+}
+
+test "of equally short spans, the earliest added is the tightest" {
+  expect Index.of([span(0, 10), span(5, 15)]).tightest(7)?.id == 0
+  expect Index.of([span(5, 15), span(0, 10)]).tightest(7)?.id == 0
+  expect Index.of([span(0, 99), span(5, 15, 2), span(5, 15, 1)]).tightest(7)?.label == 2
+}
+
+test "an empty span is never the tightest" {
+  expect Index.of([span(5, 5), span(0, 10)]).tightest(5)?.id == 1
+}
+
 data Enough {}
 
 test "a visit that fails stops the query" {
