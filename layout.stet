@@ -135,6 +135,22 @@ pub inline fn Rows.first_ending_after(self, position: Int) -> Size {
   first_where(0, @count, row => @end_offset(row) > offset)
 }
 
+// Returns the first row that starts at or after a position, or the number of rows if none does.
+pub inline fn Rows.first_starting_from(self, position: Int) -> Size {
+  if position <= @base { return 0 }
+  offset = distance(@base, position)
+
+  // The answer is past the rows that reach the position. They're usually few, so this looks ahead
+  // in doubling steps.
+  var low = @first_ending_after(position - 1), step = 1
+  while low + step <= @count and @start_offset(low + step - 1) < offset {
+    low += step
+    step *= 2
+  }
+
+  first_where(low, min(low + step - 1, @count), row => @start_offset(row) >= offset)
+}
+
 // Finds the first row from `low` to just before `high` that passes a test, or else returns `high`.
 // Every row after one that passes has to pass too.
 inline fn first_where(low: Size, high: Size, passes: fn(Size) -> Bool) -> Size {

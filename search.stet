@@ -69,3 +69,59 @@ pub fn tightest(packed: Packed, point: Int) -> Entry? {
 
   best
 }
+
+// The answer is the last row to end by the position, either in the top list or in the sublist of
+// a span that covers the position.
+pub fn before(packed: Packed, position: Int) -> Entry? {
+  var best: Entry? = none
+  walk(
+    packed,
+    position,
+    rows => {
+      row = rows.first_ending_after(position)
+
+      // Of two with the same end, the one that's found later starts later, and so is shorter.
+      if row > 0 and (best is not some(other) or rows.end(row - 1) >= other.end) {
+        best = tightest_at_edge(rows, row - 1, :end)
+      }
+
+      row
+    },
+    (_, _) => {},
+  )
+
+  best
+}
+
+// The spans under a row all start before the next row does. So only one sublist of each list can
+// have a better answer, and any answer that it has is better.
+pub fn after(packed: Packed, position: Int) -> Entry? {
+  var best: (Rows, Size)? = none, rows = packed.top()
+  loop {
+    row = rows.first_starting_from(position)
+    if row < rows.count { best = (rows, row) }
+    if row == 0 or rows.end(row - 1) < position { break }
+    rows = rows.sublist(row - 1) else break
+  }
+
+  (best_rows, best_row) = try best
+  tightest_at_edge(best_rows, best_row, :start)
+}
+
+type Edge = start | end
+
+// Returns the tightest of a row's span and those under it that have the same start, or the same
+// end. They form a chain through the first row of each sublist, or through the last.
+inline fn tightest_at_edge(rows: Rows, row: Size, edge: Edge) -> Entry {
+  var best = rows.entry(row), next = rows.sublist(row)
+  while next is some(inner) {
+    at = if edge is :start { 0 } else { inner.count - 1 }
+    entry = inner.entry(at)
+    is_on_edge = if edge is :start { entry.start == best.start } else { entry.end == best.end }
+    if not is_on_edge { break }
+    if entry.is_tighter_than(best) { best = entry }
+    next = inner.sublist(at)
+  }
+
+  best
+}

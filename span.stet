@@ -6,6 +6,9 @@ pub data Span { start: Int, end: Int, label: Int = 0 } where start <= end
 // A span in an index. Its id is its position in the list that the index was built from.
 pub data Entry { id: Size, start: Int, end: Int, label: Int } where start <= end
 
+// A span outside a window, and how far it is from the window. The gap is 0 if they touch.
+pub data Neighbor { entry: Entry, gap: u64 }
+
 // Returns how far it is from one position to a later one, which can be too far for an Int.
 pub inline fn distance(from: Int, to: Int) -> u64 {
   claim if from <= to { result == to - from }
@@ -39,6 +42,35 @@ pub fn Entry.is_tighter_than(self, other: Entry) -> Bool {
 // order, an entry comes after every entry that encloses it.
 pub fn Entry.precedes(self, other: Entry) -> Bool {
   (@start, other.end, @id) < (other.start, @end, other.id)
+}
+
+// Chooses between the closest entry on each side of a window.
+pub fn nearer(before: Entry?, start: Int, end: Int, after: Entry?) -> Neighbor? {
+  require start <= end
+  require before is not some(entry) or entry.end <= start
+  require after is not some(entry) or entry.start >= end
+
+  claim (result is none) == (before is none and after is none)
+  claim if result is some(chosen) {
+    (chosen.entry == before and chosen.gap == start - chosen.entry.end)
+      or (chosen.entry == after and chosen.gap == chosen.entry.start - end)
+  }
+
+  claim if result is some(chosen) and before is some(other) {
+    chosen.gap < start - other.end
+      or (chosen.gap == start - other.end and not other.is_tighter_than(chosen.entry))
+  }
+
+  claim if result is some(chosen) and after is some(other) {
+    chosen.gap < other.start - end
+      or (chosen.gap == other.start - end and not other.is_tighter_than(chosen.entry))
+  }
+
+  earlier = before.map(entry => Neighbor { entry, gap: distance(entry.end, start) })
+  later = after.map(entry => Neighbor { entry, gap: distance(end, entry.start) })
+  a = earlier else return later
+  b = later else return earlier
+  if b.gap < a.gap or (b.gap == a.gap and b.entry.is_tighter_than(a.entry)) { b } else { a }
 }
 
 // Of two different entries exactly one wins, so a winner doesn't depend on the order of a search.

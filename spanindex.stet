@@ -12,6 +12,7 @@ import ./span
 
 pub type Span = span.Span
 pub type Entry = span.Entry
+pub type Neighbor = span.Neighbor
 
 pub type Index { packed: Packed }
 
@@ -53,3 +54,19 @@ pub fn Index.covering(self, point: Int) -> List<Entry> {
 
 // Returns the shortest span that covers the point. A tie goes to the one that was added first.
 pub fn Index.tightest(self, point: Int) -> Entry? { search.tightest(@packed, point) }
+
+// Of the spans that end at or before the position, returns the one that ends last. A tie goes to
+// the shortest, and then to the one that was added first.
+pub fn Index.before(self, position: Int) -> Entry? { search.before(@packed, position) }
+
+// Of the spans that start at or after the position, returns the one that starts first. Ties go as
+// they do for `before`.
+pub fn Index.after(self, position: Int) -> Entry? { search.after(@packed, position) }
+
+// Of the spans that don't overlap the window, returns the one with the smallest gap to it, on
+// either side. Ties go as they do for `before`.
+pub fn Index.nearest(self, start: Int, end: Int) -> Neighbor? {
+  require start <= end
+
+  span.nearer(@before(start), start, end, @after(end))
+}

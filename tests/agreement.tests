@@ -10,6 +10,9 @@ pub fn expect_agreement(index: Index, all: [Entry], a: Int, b: Int) {
   expect index.overlapping(start, end) == plain.overlapping(all, start, end)
   expect index.covering(a) == plain.covering(all, a)
   expect index.tightest(a) == plain.tightest(all, a)
+  expect index.before(a) == plain.before(all, a)
+  expect index.after(b) == plain.after(all, b)
+  expect index.nearest(start, end) == plain.nearest(all, start, end)
 }
 
 fn expect_agreement_near_edges(spans: [Span], queries: Size, seed: Int) {

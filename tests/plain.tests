@@ -1,6 +1,6 @@
 // The plain version, which answers each query by checking every span. It's written from the words
 // of SPEC.md and NOTES.md, and calls none of the package's code.
-import spanindex { Entry, Span }
+import spanindex { Entry, Neighbor, Span }
 
 pub fn entries(spans: [Span]) -> List<Entry> {
   numbered = List.filled_by(spans.size, id => {
@@ -22,6 +22,25 @@ pub fn covering(all: [Entry], point: Int) -> List<Entry> {
 
 pub fn tightest(all: [Entry], point: Int) -> Entry? {
   covering(all, point).sorted_by(entry => (length(entry), entry.id)).first()
+}
+
+pub fn before(all: [Entry], position: Int) -> Entry? {
+  candidates = all.filter(entry => entry.end <= position)
+  candidates.min_by(entry => (-i128(entry.end), length(entry), entry.id))
+}
+
+pub fn after(all: [Entry], position: Int) -> Entry? {
+  candidates = all.filter(entry => entry.start >= position)
+  candidates.min_by(entry => (entry.start, length(entry), entry.id))
+}
+
+pub fn nearest(all: [Entry], start: Int, end: Int) -> Neighbor? {
+  outside = all.filter(entry => not (entry.start < end and start < entry.end))
+  neighbors = outside.map(entry => {
+    Neighbor { entry, gap: u64(max(i128(start) - entry.end, i128(entry.start) - end)) }
+  })
+
+  neighbors.min_by(neighbor => (neighbor.gap, length(neighbor.entry), neighbor.entry.id))
 }
 
 fn length(entry: Entry) -> i128 { i128(entry.end) - entry.start }

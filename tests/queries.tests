@@ -48,6 +48,38 @@ test "an empty span is never the tightest" {
   expect Index.of([span(5, 5), span(0, 10)]).tightest(5)?.id == 1
 }
 
+test "the nearest span may be on either side of a gap" {
+  index = Index.of([span(0, 10), span(20, 30)])
+  expect index.nearest(12, 13)?.entry.id == 0 and index.nearest(12, 13)?.gap == 2
+  expect index.nearest(16, 19)?.entry.id == 1 and index.nearest(16, 19)?.gap == 1
+  expect index.before(9) is none and index.after(21) is none
+}
+
+test "a span that touches the window is a neighbor, and one that overlaps it isn't" {
+  index = Index.of([span(0, 100), span(10, 20), span(25, 40), span(50, 60)])
+  expect index.nearest(20, 30)?.entry.id == 1 and index.nearest(20, 30)?.gap == 0
+  expect index.nearest(19, 30)?.entry.id == 3
+  expect index.nearest(19, 51) is none
+}
+
+test "the span that ends last before a position may be under any span that covers it" {
+  index = Index.of([span(0, 60), span(1, 48), span(5, 70), span(6, 20)])
+  expect index.before(50)?.id == 1
+}
+
+test "of equally near spans, the shortest is chosen, and then the earliest added" {
+  expect Index.of([span(0, 10), span(20, 25)]).nearest(14, 16)?.entry.id == 1
+  expect Index.of([span(0, 10), span(20, 30)]).nearest(14, 16)?.entry.id == 0
+  expect Index.of([span(20, 30), span(0, 10)]).nearest(14, 16)?.entry.id == 0
+  expect Index.of([span(0, 10), span(7, 10), span(7, 10)]).before(15)?.id == 1
+  expect Index.of([span(20, 30), span(20, 22), span(20, 22)]).after(15)?.id == 1
+}
+
+test "a gap can be too wide for an Int" {
+  (low, high) = (Int.min_value(), Int.max_value())
+  expect Index.of([span(low, low)]).nearest(high, high)?.gap == u64.max_value()
+}
+
 data Enough {}
 
 test "a visit that fails stops the query" {
