@@ -31,10 +31,15 @@ inline fn reaches(rows: Rows, row: Size, last_start: Int) -> Bool {
   row < rows.count and rows.start(row) <= last_start
 }
 
+// Visits every row. A row's sublist isn't read until the visit to that row has succeeded.
+pub inline fn each_row<E>(packed: Packed, visit: fn(Rows, Size) fails E) fails E {
+  walk(packed, Int.max_value(), _ => 0, (rows, row) => visit(rows, row))
+}
+
 pub fn entries(packed: Packed) -> List<Entry> {
   var found = List<Entry>()
   found.reserve(packed.header.size)
-  walk(packed, Int.max_value(), _ => 0, (rows, row) => found.push(rows.entry(row)))
+  each_row(packed, (rows, row) => found.push(rows.entry(row)))
   found
 }
 

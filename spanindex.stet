@@ -6,6 +6,7 @@
 pub module
 
 import ./layout { Packed }
+import ./load
 import ./pack
 import ./search
 import ./span
@@ -13,11 +14,18 @@ import ./span
 pub type Span = span.Span
 pub type Entry = span.Entry
 pub type Neighbor = span.Neighbor
+pub type Damaged = load.Damaged
 
 pub type Index { packed: Packed }
 
 // Indexes spans that may be in any order. Each span's position in the list becomes its id.
 pub fn Index.of(spans: [Span]) -> Index { Index { packed: pack.pack(spans) } }
+
+// Takes over the `bytes` of an index, after one pass to check their structure. There's no checksum,
+// so damage that leaves a sound index, such as a changed label, isn't noticed.
+pub fn Index.from_bytes(take bytes: List<u8>) -> Index fails Damaged {
+  Index { packed: load.load(bytes) }
+}
 
 // Returns the number of spans.
 pub fn Index.size(self) -> Size { @packed.header.size }

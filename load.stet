@@ -1,0 +1,113 @@
+// Checks bytes from outside, so that queries can take the format for granted.
+import arrays
+import bitset { BitSet }
+import ./field { Width, padding, width_for }
+import ./layout { Header, Packed, header_size, long_list, magic }
+import ./search
+import ./span { Entry, distance }
+
+pub type Damaged =
+  | not_an_index
+  | unknown_version(u8)
+  | truncated
+  | trailing_bytes
+  | bad_header
+  | bad_list(Size)  // This has the byte at which the problem was found.
+
+Damaged is Shown {
+  fn text(self) -> Text {
+    match self {
+      :not_an_index => "this isn't a span index"
+      :unknown_version(version) => "the span index has the unknown version {version}"
+      :truncated => "the span index is incomplete"
+      :trailing_bytes => "there's more data after the span index"
+      :bad_header => "the span index's header is damaged"
+      :bad_list(at) => "the span index is damaged near byte {at}"
+    }
+  }
+}
+
+pub fn load(take bytes: List<u8>) -> Packed fails Damaged {
+  header = read_header(bytes)
+  packed = Packed { header, bytes }
+  check_lists(packed)
+  packed
+}
+
+fn read_header(bytes: [u8]) -> Header fails Damaged {
+  claim never panics
+
+  // So a small input can't make the checks take much time or memory.
+  claim if succeeds { result.size <= bytes.size }
+  claim if succeeds { header_size <= result.top < bytes.size - padding }
+
+  if not bytes.starts_with(magic) { fail :not_an_index }
+  version = bytes.get(magic.size) else fail :truncated
+  if version != layout.version { fail :unknown_version(version) }
+  if bytes.size < header_size { fail :truncated }
+
+  [total, size, start, end, lowest_label, top] =
+    arrays.map([8, 16, 24, 32, 40, 48], at => { Int.wrap(bytes.load_le64(at)) })
+
+  if total > bytes.size { fail :truncated }
+  if total < bytes.size { fail :trailing_bytes }
+  label_width = Width.of(bytes[header_size - 1]) else fail :bad_header
+  if not (0 <= size <= total and start <= end and header_size <= top < total - padding) {
+    fail :bad_header
+  }
+
+  Header { size, start, end, lowest_label, top, id_width: width_for(u64(size)), label_width }
+}
+
+// Walks the index as a query would, checking each list just before the walk enters it.
+fn check_lists(packed: Packed) fails Damaged {
+  header = packed.header
+
+  // Every list draws its rows from this, so lists that share bytes can't make the walk take long.
+  var rows_left = header.size
+  rows_left -= check_list(packed, header.top, header.start, header.end, rows_left)
+
+  var ids = BitSet.new(), previous: Entry? = none
+  search.each_row(packed, (rows, row) => {
+    entry = rows.entry(row)
+    if not ids.add(entry.id) or (previous is some(other) and not other.precedes(entry)) {
+      fail Damaged.bad_list(rows.first)
+    }
+
+    previous = entry
+    link = rows.link(row)
+    if link == 0 { return }
+    count = check_list(packed, rows.first - Int(link), entry.start, entry.end, rows_left)
+    if count == 0 { fail Damaged.bad_list(rows.first) }
+    rows_left -= count
+  })
+
+  if rows_left != 0 { fail :bad_header }
+}
+
+// Checks all that can be told from one list alone, and returns its number of rows.
+inline fn check_list(packed: Packed, at: Size, start: Int, end: Int, max_rows: Size) -> Size
+    fails Damaged {
+  header = packed.header
+  tag = packed.bytes[at]
+  count = if tag % 16 == long_list {
+    field.get(packed.bytes, at + 1, header.id_width)
+  } else {
+    u64(tag % 16)
+  }
+
+  if Width.of(tag / 16) is none or count > u64(max_rows) { fail :bad_list(at) }
+  rows = packed.list(at, start, end)
+  if rows.first + rows.count * rows.row_size > packed.bytes.size - padding { fail :bad_list(at) }
+
+  for row in 0..rows.count {
+    is_sound = rows.start_offset(row) <= rows.end_offset(row) <= distance(start, end)
+      and (row == 0 or rows.end_offset(row - 1) < rows.end_offset(row))
+      and rows.link(row) <= u64(rows.first - header_size)
+      and rows.id(row) < u64(header.size)
+      and rows.label(row) >= header.lowest_label
+    if not is_sound { fail :bad_list(at) }
+  }
+
+  rows.count
+}

@@ -1,0 +1,97 @@
+import random
+import spanindex { Index, Span }
+import ./agreement
+import ./plain
+import ./samples { Shape, span }
+
+fn packed(spans: [Span]) -> List<u8> { copy Index.of(spans).bytes() }
+
+// This is the index that packing.tests works by hand.
+fn small_sample() -> List<u8> {
+  packed([span(1250, 1400, 7), span(1010, 1020, 9), span(1000, 1200, 8)])
+}
+
+fn small_sample_with(at: Size, byte: u8) -> List<u8> {
+  var bytes = small_sample()
+  bytes[at] = byte
+  bytes
+}
+
+// Bytes either have to be refused, or to answer every query rightly for the spans that they list.
+fn expect_refused_or_sound(bytes: [u8], edit rng: random.Rng) {
+  index = Index.from_bytes(copy bytes) catch _ { return }
+  all = index.entries()
+  by_id = all.sorted_by(entry => entry.id)
+  spans = by_id.map(entry => span(entry.start, entry.end, entry.label))
+  expect all == plain.entries(spans) and all.size == index.size()
+  for _ in 0..8 {
+    a = samples.near_an_edge(spans, edit rng)
+    agreement.expect_agreement(index, all, a, samples.near_an_edge(spans, edit rng))
+  }
+}
+
+test "saved bytes load as the same index" (shape: Shape, count: u8, seed: Int) {
+  index = Index.of(samples.shaped(shape, count, seed))
+  loaded = Index.from_bytes(copy index.bytes())
+  expect loaded.bytes() == index.bytes() and loaded.entries() == index.entries()
+}
+
+test "empty, large and deep indexes load" {
+  spans = samples.shaped(each(Shape.all), each(0, 1, 20_000), 1)
+  expect Index.from_bytes(packed(spans)).entries() == plain.entries(spans)
+}
+
+test "bytes that are cut short anywhere are refused" {
+  bytes = small_sample()
+  for size in 0..7 {
+    expect Index.from_bytes(copy bytes[..size]) fails :not_an_index
+  }
+
+  for size in 7..bytes.size { expect Index.from_bytes(copy bytes[..size]) fails :truncated }
+}
+
+test "a failure says what's wrong" {
+  expect Index.from_bytes(concat([small_sample(), [0]])) fails :trailing_bytes
+  expect Index.from_bytes(small_sample_with(7, 2)) fails :unknown_version(2)
+  expect Index.from_bytes(small_sample_with(16, 4)) fails :bad_header      // A span is missing.
+  expect Index.from_bytes(small_sample_with(56, 9)) fails :bad_header      // Labels are too wide.
+  expect Index.from_bytes(small_sample_with(57, 0)) fails :bad_list(63)    // A sublist is empty.
+  expect Index.from_bytes(small_sample_with(58, 201)) fails :bad_list(57)  // A span sticks out.
+  expect Index.from_bytes(small_sample_with(60, 2)) fails :bad_list(58)    // An id is used twice.
+
+  // A list is its own sublist.
+  expect Index.from_bytes(small_sample_with(67, 1)) fails :bad_list(62)
+}
+
+test "any one byte of a small index can be changed to anything" {
+  var rng = random.new(1)
+  for at in 0..small_sample().size {
+    for byte in 0..256 {
+      expect_refused_or_sound(small_sample_with(at, u8(byte)), edit rng)
+    }
+  }
+}
+
+test "any one bit of an index of each shape can be flipped" {
+  bytes = packed(samples.shaped(each(Shape.all), 20, 1))
+  var rng = random.new(1)
+  for bit in 0..8 * bytes.size {
+    var damaged = copy bytes
+    damaged[bit / 8] ^= u8(1) << (bit % 8)
+    expect_refused_or_sound(damaged, edit rng)
+  }
+}
+
+test "several bytes can be damaged at once" (shape: Shape, count: u8, seed: Int) {
+  bytes = packed(samples.shaped(shape, count, seed))
+  var rng = random.new(seed)
+  for _ in 0..20 {
+    var damaged = copy bytes
+    for _ in 0..=rng.below(4) {
+      at = rng.below(bytes.size)
+      damaged[at] = if rng.chance(0.5) { u8.wrap(rng.next()) } else { bytes[at] +% 1 }
+    }
+
+    expect_refused_or_sound(damaged, edit rng)
+  }
+}
