@@ -17,6 +17,7 @@
 //
 //   1 byte    the width of its links times 16, plus its number of rows, or 15 if it's a long list
 //   id width  its number of rows, if it's a long list
+//   varies    its directory, if it's a long list. directory.stet describes that
 //   the rest  a row for each span
 //
 // A row is five fields. The width of the first two is that of the enclosing range's length.
@@ -26,6 +27,7 @@
 //   link      how far back the span's sublist is from this list's first row, or 0 if it has none
 //   id
 //   label     as an offset from the lowest label
+import ./directory { Directory }
 import ./field { Width, width_for }
 import ./span { Entry, advance, distance }
 
@@ -64,6 +66,8 @@ pub data Rows {
   packed: read Packed,
   // The start of the enclosing range.
   base: Int,
+  // Where the directory is, or 0 if there's none.
+  directory_at: Size,
   // Where the first row is.
   first: Size,
   count: Size,
@@ -77,16 +81,22 @@ pub inline fn Packed.top(self) -> Rows { @list(@header.top, @header.start, @head
 // Reads the head of the list that's at a given byte, and is enclosed by a given range.
 pub inline fn Packed.list(self, at: Size, start: Int, end: Int) -> Rows {
   tag = Int(@bytes[at])
-  var count: Size = tag % 16, first: Size = at + 1
+  offset_width = width_for(distance(start, end))
+  var count: Size = tag % 16, directory_at: Size = 0, first: Size = at + 1
   if count == long_list {
     count = Size(field.get(@bytes, first, @header.id_width))
-    first += @header.id_width
+    directory_at = first + @header.id_width
+    first = directory_at + Directory { at: directory_at, row_count: count, offset_width }.size()
   }
 
-  offset_width = width_for(distance(start, end))
   link_width: Width = tag / 16
   row_size = u8(2 * offset_width + link_width + @header.id_width + @header.label_width)
-  Rows { packed: self, base: start, first, count, offset_width, link_width, row_size }
+  Rows { packed: self, base: start, directory_at, first, count, offset_width, link_width, row_size }
+}
+
+pub inline fn Rows.directory(self) -> Directory? {
+  if @directory_at == 0 { return none }
+  Directory { at: @directory_at, row_count: @count, offset_width: @offset_width }
 }
 
 // Reads the field that comes after `skipped` bytes of a row.
@@ -132,7 +142,14 @@ pub inline fn Rows.sublist(self, row: Size) -> Rows? {
 pub inline fn Rows.first_ending_after(self, position: Int) -> Size {
   if position < @base { return 0 }
   offset = distance(@base, position)
-  first_where(0, @count, row => @end_offset(row) > offset)
+  var low: Size = 0, high = @count
+  if @directory() is some(found) {
+    (low, high) = found.rows_near(@packed.bytes, offset)
+    @packed.bytes.prefetch(@first + low * @row_size)
+    @packed.bytes.prefetch(@first + high * @row_size)
+  }
+
+  first_where(low, high, row => @end_offset(row) > offset)
 }
 
 // Returns the first row that starts at or after a position, or the number of rows if none does.

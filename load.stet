@@ -109,5 +109,9 @@ inline fn check_list(packed: Packed, at: Size, start: Int, end: Int, max_rows: S
     if not is_sound { fail :bad_list(at) }
   }
 
+  if rows.directory() is some(found) and not found.is_sound(packed.bytes, i => rows.end_offset(i)) {
+    fail :bad_list(at)
+  }
+
   rows.count
 }

@@ -1,4 +1,5 @@
 // Sorts spans, nests them, and writes them in the format that layout.stet describes.
+import ./directory
 import ./field { width_for }
 import ./layout { Header, Packed, header_size, long_list }
 import ./span { Entry, Span, distance }
@@ -77,14 +78,17 @@ fn write_list(edit packed: Packed, rows: [Row], start: Int, end: Int) -> Size {
   edit bytes = packed.bytes
   at = bytes.size
   bytes.push(0)
-  if rows.size >= long_list { field.put(edit bytes, u64(rows.size), header.id_width) }
+  offset_width = width_for(distance(start, end))
+  if rows.size >= long_list {
+    field.put(edit bytes, u64(rows.size), header.id_width)
+    directory.write(edit bytes, rows.size, offset_width, i => distance(start, rows[i].entry.end))
+  }
 
   // Sublists were written in order, so the first of them has the longest link.
   first = bytes.size
   link_width = width_for(link(rows.first_where(row => row.sublist != 0)?.sublist else 0, first))
   bytes[at] = u8(link_width * 16 + min(rows.size, long_list))
 
-  offset_width = width_for(distance(start, end))
   for row in rows {
     field.put(edit bytes, distance(start, row.entry.end), offset_width)
     field.put(edit bytes, distance(start, row.entry.start), offset_width)

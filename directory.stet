@@ -1,0 +1,103 @@
+// A long list's directory, which narrows a search to a few rows with one lookup. A binary search
+// over millions of rows would miss the cache at most of its steps.
+//
+// It divides the list's end offsets into buckets of equal length, and has:
+//
+//   offset width  the offset at which the buckets begin
+//   1 byte        the log of a bucket's length
+//   the rest      for each bucket, and for one past the last, the number of rows in earlier buckets.
+//                 The width of these is that of the list's number of rows
+//
+// The first and last buckets also take whatever is beyond them. So a poor choice of buckets only
+// makes a search slower, and at worst it's a binary search of the whole list.
+import ./field { Width, width_for }
+
+const rows_per_bucket = 4
+
+type Shift = Int where 0 <= it < 64
+type Buckets { origin: u64, shift: Shift, last: Size }
+
+inline fn last_bucket(row_count: Size) -> Size { row_count / rows_per_bucket }
+
+inline fn Buckets.find(self, offset: u64) -> Size {
+  claim result <= @last
+
+  Size(min(offset.saturating_sub(@origin) >> @shift, u64(@last)))
+}
+
+// A greater offset is never in an earlier bucket, which is why a search can keep to one of them.
+pub proof fn buckets_are_in_order(buckets: Buckets, a: u64, b: u64) {
+  require a <= b
+
+  claim buckets.find(a) <= buckets.find(b)
+}
+
+// Calls visit with each number that the directory should have, given the rows' rising end offsets.
+inline fn Buckets.each_boundary(self, row_count: Size, end: fn(Size) -> u64, visit: fn(Size)) {
+  var done = 0
+  for row in 0..=row_count {
+    bucket = if row < row_count { @find(end(row)) } else { @last + 1 }
+    while done <= bucket {
+      visit(row)
+      done += 1
+    }
+  }
+}
+
+// Where a directory is, and the facts about its list that it takes to read it.
+pub data Directory { at: Size, row_count: Size, offset_width: Width }
+
+pub inline fn Directory.size(self) -> Size {
+  @offset_width + 1 + (last_bucket(@row_count) + 2) * width_for(u64(@row_count))
+}
+
+inline fn Directory.buckets(self, bytes: [u8]) -> Buckets {
+  origin = field.get(bytes, @at, @offset_width)
+  Buckets { origin, shift: bytes[@at + @offset_width], last: last_bucket(@row_count) }
+}
+
+inline fn Directory.boundary(self, bytes: [u8], bucket: Size) -> u64 {
+  width = width_for(u64(@row_count))
+  field.get(bytes, @at + @offset_width + 1 + bucket * width, width)
+}
+
+// Returns the range of rows in an offset's bucket. Earlier rows end before the offset, and later
+// ones after it.
+pub inline fn Directory.rows_near(self, bytes: [u8], offset: u64) -> (Size, Size) {
+  bucket = @buckets(bytes).find(offset)
+  (Size(@boundary(bytes, bucket)), Size(@boundary(bytes, bucket + 1)))
+}
+
+// Whether a directory from outside is right for its rows. It has to lie within the bytes.
+pub fn Directory.is_sound(self, bytes: [u8], end: fn(Size) -> u64) -> Bool {
+  if Shift.of(bytes[@at + @offset_width]) is none { return false }
+  var bucket = 0, is_right = true
+  @buckets(bytes).each_boundary(
+    @row_count,
+    row => end(row),
+    row => {
+      is_right &= @boundary(bytes, bucket) == u64(row)
+      bucket += 1
+    },
+  )
+
+  is_right
+}
+
+pub fn write(edit bytes: List<u8>, row_count: Size, offset_width: Width, end: fn(Size) -> u64) {
+  require row_count >= rows_per_bucket
+
+  // The last row is left out, since a span that runs to the highest Int would stretch the buckets.
+  origin = end(0)
+  last = last_bucket(row_count)
+  shift = ((end(row_count - 2) - origin) / u64(last + 1)).bit_width()
+  field.put(edit bytes, origin, offset_width)
+  bytes.push(u8(shift))
+
+  width = width_for(u64(row_count))
+  Buckets { origin, shift, last }.each_boundary(
+    row_count,
+    row => end(row),
+    row => { field.put(edit bytes, u64(row), width) },
+  )
+}
