@@ -1,5 +1,5 @@
-// A long list's directory, which narrows a search to a few rows with one lookup. A binary search
-// over millions of rows would miss the cache at most of its steps.
+// A long list's directory, which narrows a search to a few rows with one lookup. A plain search
+// of millions of rows would miss the cache at most of its steps.
 //
 // It divides the list's end offsets into buckets of equal length, and has:
 //
@@ -9,7 +9,7 @@
 //                 The width of these is that of the list's number of rows
 //
 // The first and last buckets also take whatever is beyond them. So a poor choice of buckets only
-// makes a search slower, and at worst it's a binary search of the whole list.
+// makes a search slower, and at worst it takes the logarithmic time of a plain one.
 import ./field { Width, width_for }
 
 const rows_per_bucket = 4

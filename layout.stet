@@ -168,17 +168,23 @@ pub inline fn Rows.first_starting_from(self, position: Int) -> Size {
   first_where(low, min(low + step - 1, @count), row => @start_offset(row) >= offset)
 }
 
+// Each round of a search divides its rows into this many parts.
+const parts = 8
+
 // Finds the first row from `low` to just before `high` that passes a test, or else returns `high`.
 // Every row after one that passes has to pass too.
 inline fn first_where(low: Size, high: Size, passes: fn(Size) -> Bool) -> Size {
-  var row = low, left = high - low
-  while left > 1 {
-    half = left / 2
+  var row = low, stop = high
 
-    // A branch here would be mispredicted half of the time.
-    row += half * Int(not passes(row + half - 1))
-    left -= half
+  // The probes of one round don't depend on each other, so their cache misses overlap.
+  while stop - row > 2 * parts {
+    step = (stop - row) / parts
+    var failures = 0
+    for part in 1..parts { failures += Int(not passes(row + part * step - 1)) }
+    row += failures * step
+    if failures < parts - 1 { stop = row + step }
   }
 
-  row + Int(left == 1 and not passes(row))
+  while row < stop and not passes(row) { row += 1 }
+  row
 }
