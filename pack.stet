@@ -2,35 +2,86 @@
 import ./directory
 import ./field { width_for }
 import ./layout { Header, Packed, header_size, long_list }
+import ./order
 import ./span { Entry, Span, distance }
-
-// A span whose own list hasn't been written yet. `sublist` is where its sublist is, or 0 if it has
-// none so far.
-data Row { entry: Entry, sublist: Size }
 
 pub fn pack(spans: [Span]) -> Packed {
   var packed = Packed { header: header_for(spans), bytes: List.filled(header_size, u8(0)) }
+  var waiting = Waiting { entries: order.sorted_entries(spans), sublists: [] }
 
-  // `open` has the positions in `waiting` of the latest span and of those that enclose it,
-  // outermost first. The rows after an open span's row are inside that span.
-  var waiting = List<Row>(), open = List<Size>()
-  for entry in sorted_entries(spans) {
+  // This has the rows of the latest span and of those that enclose it, outermost first.
+  var open = List<Size>()
+  for next in 0..spans.size {
+    entry = waiting.entries[next]
+
     // No open span starts later than this one, so only the ends decide which of them enclose it.
-    while open.last() is some(last) and waiting[last].entry.end < entry.end {
-      close(edit packed, edit waiting, last)
+    while open.last() is some(last) and waiting.entries[last].end < entry.end {
+      waiting.close(last, edit packed)
       open.pop()
     }
 
-    open.push(waiting.size)
-    waiting.push(Row { entry, sublist: 0 })
+    open.push(waiting.size())
+    waiting.push(entry)
   }
 
-  for last in reverse open { close(edit packed, edit waiting, last) }
+  for last in reverse open { waiting.close(last, edit packed) }
 
-  packed.header.top = write_list(edit packed, waiting, packed.header.start, packed.header.end)
+  packed.header.top = waiting.write_from(0, packed.header.start, packed.header.end, edit packed)
   packed.bytes.grow_by(field.padding, 0)
   packed.header.store(edit packed.bytes)
   packed
+}
+
+// A stack of the rows whose lists haven't been written yet. To save memory, it grows over the
+// sorted entries that have already been read. A row's sublist is 0 if it has none so far.
+type Waiting { entries: List<Entry>, sublists: List<Size> }
+
+inline fn Waiting.size(self) -> Size { @sublists.size }
+
+inline fn Waiting.push(edit self, entry: Entry) {
+  @entries[@size()] = entry
+  @sublists.push(0)
+}
+
+// Writes the rows above a span's own, if there are any, as its sublist.
+inline fn Waiting.close(edit self, row: Size, edit packed: Packed) {
+  if row + 1 == @size() { return }
+  @sublists[row] = @write_from(row + 1, @entries[row].start, @entries[row].end, edit packed)
+  @sublists.truncate(row + 1)
+}
+
+// Appends the rows from this one up as a list that's enclosed by a range, and returns where it is.
+fn Waiting.write_from(self, row: Size, start: Int, end: Int, edit packed: Packed) -> Size {
+  entries = @entries[row..@size()]
+  sublists = @sublists[row..]
+  header = packed.header
+  edit bytes = packed.bytes
+  at = bytes.size
+  bytes.push(0)
+  offset_width = width_for(distance(start, end))
+  if entries.size >= long_list {
+    field.put(edit bytes, u64(entries.size), header.id_width)
+    directory.write(edit bytes, entries.size, offset_width, i => distance(start, entries[i].end))
+  }
+
+  // Sublists were written in order, so the first of them has the longest link.
+  first = bytes.size
+  link_width = width_for(link(sublists.first_where(sublist => sublist != 0) else 0, first))
+  bytes[at] = u8(link_width * 16 + min(entries.size, long_list))
+
+  for i, entry in entries {
+    field.put(edit bytes, distance(start, entry.end), offset_width)
+    field.put(edit bytes, distance(start, entry.start), offset_width)
+    field.put(edit bytes, link(sublists[i], first), link_width)
+    field.put(edit bytes, u64(entry.id), header.id_width)
+    field.put(edit bytes, distance(header.lowest_label, entry.label), header.label_width)
+  }
+
+  at
+}
+
+fn link(sublist: Size, first_row: Size) -> u64 {
+  if sublist == 0 { 0 } else { u64(first_row - sublist) }
 }
 
 // Returns the header, apart from where the top list is.
@@ -53,53 +104,4 @@ fn header_for(spans: [Span]) -> Header {
     id_width: width_for(u64(spans.size)),
     label_width: width_for(distance(lowest_label, highest_label)),
   }
-}
-
-fn sorted_entries(spans: [Span]) -> List<Entry> {
-  var entries = List.filled_by(spans.size, id => {
-    Entry { id, start: spans[id].start, end: spans[id].end, label: spans[id].label }
-  })
-
-  entries.sort_with((a, b) => a.precedes(b))
-  entries
-}
-
-// Writes the rows after a span's own, if there are any, as its sublist.
-inline fn close(edit packed: Packed, edit waiting: List<Row>, at: Size) {
-  if at + 1 == waiting.size { return }
-  outer = waiting[at].entry
-  waiting[at].sublist = write_list(edit packed, waiting[at + 1..], outer.start, outer.end)
-  waiting.truncate(at + 1)
-}
-
-// Appends a list that's enclosed by the given range, and returns where it is.
-fn write_list(edit packed: Packed, rows: [Row], start: Int, end: Int) -> Size {
-  header = packed.header
-  edit bytes = packed.bytes
-  at = bytes.size
-  bytes.push(0)
-  offset_width = width_for(distance(start, end))
-  if rows.size >= long_list {
-    field.put(edit bytes, u64(rows.size), header.id_width)
-    directory.write(edit bytes, rows.size, offset_width, i => distance(start, rows[i].entry.end))
-  }
-
-  // Sublists were written in order, so the first of them has the longest link.
-  first = bytes.size
-  link_width = width_for(link(rows.first_where(row => row.sublist != 0)?.sublist else 0, first))
-  bytes[at] = u8(link_width * 16 + min(rows.size, long_list))
-
-  for row in rows {
-    field.put(edit bytes, distance(start, row.entry.end), offset_width)
-    field.put(edit bytes, distance(start, row.entry.start), offset_width)
-    field.put(edit bytes, link(row.sublist, first), link_width)
-    field.put(edit bytes, u64(row.entry.id), header.id_width)
-    field.put(edit bytes, distance(header.lowest_label, row.entry.label), header.label_width)
-  }
-
-  at
-}
-
-fn link(sublist: Size, first_row: Size) -> u64 {
-  if sublist == 0 { 0 } else { u64(first_row - sublist) }
 }
