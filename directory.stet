@@ -51,6 +51,10 @@ pub inline fn Directory.size(self) -> Size {
   @offset_width + 1 + (last_bucket(@row_count) + 2) * width_for(u64(@row_count))
 }
 
+inline fn Directory.is_readable(self, bytes: [u8]) -> Bool {
+  @at + @size() <= bytes.size - field.padding and Shift.of(bytes[@at + @offset_width]) is not none
+}
+
 inline fn Directory.buckets(self, bytes: [u8]) -> Buckets {
   origin = field.get(bytes, @at, @offset_width)
   Buckets { origin, shift: bytes[@at + @offset_width], last: last_bucket(@row_count) }
@@ -64,13 +68,15 @@ inline fn Directory.boundary(self, bytes: [u8], bucket: Size) -> u64 {
 // Returns the range of rows in an offset's bucket. Earlier rows end before the offset, and later
 // ones after it.
 pub inline fn Directory.rows_near(self, bytes: [u8], offset: u64) -> (Size, Size) {
+  require @is_readable(bytes)
+
   bucket = @buckets(bytes).find(offset)
   (Size(@boundary(bytes, bucket)), Size(@boundary(bytes, bucket + 1)))
 }
 
-// Whether a directory from outside is right for its rows. It has to lie within the bytes.
+// Whether a directory from outside is right for its rows.
 pub fn Directory.is_sound(self, bytes: [u8], end: fn(Size) -> u64) -> Bool {
-  if Shift.of(bytes[@at + @offset_width]) is none { return false }
+  if not @is_readable(bytes) { return false }
   var bucket = 0, is_right = true
   @buckets(bytes).each_boundary(
     @row_count,
