@@ -1,5 +1,4 @@
 // Checks bytes from outside, so that queries can take the format for granted.
-import arrays
 import bitset { BitSet }
 import ./field { Width, padding, width_for }
 import ./layout { Header, Packed, header_size, long_list, magic }
@@ -46,9 +45,8 @@ fn read_header(bytes: [u8]) -> Header fails Damaged {
   if version != layout.version { fail :unknown_version(version) }
   if bytes.size < header_size { fail :truncated }
 
-  [total, size, start, end, lowest_label, top] =
-    arrays.map([8, 16, 24, 32, 40, 48], at => { Int.wrap(bytes.load_le64(at)) })
-
+  (total, size, top) = (number_at(bytes, 8), number_at(bytes, 16), number_at(bytes, 48))
+  (start, end, lowest_label) = (number_at(bytes, 24), number_at(bytes, 32), number_at(bytes, 40))
   if total > bytes.size { fail :truncated }
   if total < bytes.size { fail :trailing_bytes }
   label_width = Width.of(bytes[header_size - 1]) else fail :bad_header
@@ -58,6 +56,8 @@ fn read_header(bytes: [u8]) -> Header fails Damaged {
 
   Header { size, start, end, lowest_label, top, id_width: width_for(u64(size)), label_width }
 }
+
+inline fn number_at(bytes: [u8], at: Size) -> Int { Int.wrap(bytes.load_le64(at)) }
 
 // Walks the index as a query would, checking each list just before the walk enters it.
 fn check_lists(packed: Packed) fails Damaged {
