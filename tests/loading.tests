@@ -1,5 +1,5 @@
 import random
-import spanindex { Index, Span }
+import spanindex { Damaged, Index, Span }
 import ./agreement
 import ./plain
 import ./samples { Shape, span }
@@ -94,4 +94,21 @@ test "several bytes can be damaged at once" (shape: Shape, count: u8, seed: Int)
 
     expect_refused_or_sound(damaged, edit rng)
   }
+}
+
+test "a label can't wrap around past the highest Int" {
+  var bytes = small_sample()
+  bytes.store_le64(40, u64(Int.max_value() - 2))
+  expect Index.from_bytes(copy bytes).entries().any(entry => entry.label == Int.max_value())
+  bytes.store_le64(40, u64(Int.max_value() - 1))
+  expect Index.from_bytes(bytes) fails :bad_list(57)
+}
+
+test "each failure has a message" {
+  expect "{Damaged.not_an_index}" == "this isn't a span index"
+  expect "{Damaged.unknown_version(2)}" == "the span index has the unknown version 2"
+  expect "{Damaged.truncated}" == "the span index is incomplete"
+  expect "{Damaged.trailing_bytes}" == "there's more data after the span index"
+  expect "{Damaged.bad_header}" == "the span index's header is damaged"
+  expect "{Damaged.bad_list(57)}" == "the span index is damaged near byte 57"
 }
