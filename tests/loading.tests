@@ -112,3 +112,10 @@ test "each failure has a message" {
   expect "{Damaged.bad_header}" == "the span index's header is damaged"
   expect "{Damaged.bad_list(57)}" == "the span index is damaged near byte 57"
 }
+
+test "a span can't be in the same list as one that encloses it" {
+  var bytes = packed([span(0, 10), span(5, 12)])
+  expect bytes[61] == 12
+  bytes[61] = 10
+  expect Index.from_bytes(bytes) fails :bad_list(57)
+}
