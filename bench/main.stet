@@ -1,20 +1,21 @@
 // Times building, loading and each query. Its one argument is the number of spans.
-import spanindex { Index }
+import spanindex { Index, Span }
 import ./workloads { Workload }
 
 fn main() -> u8 {
   [argument] = Env.args() else return usage()
   count = argument.to_int() else return usage()
-  if count < 100 { return usage() }
+  if count < 10_000 { return usage() }
 
   print_row("", ["bytes", "build", "load", "window", "found", "tightest", "nearest"])
   for workload in Workload.all { measure(workload, count) }
+  Console.print("Building an index of five spans and asking it once takes {time_tiny()}.")
   Console.print("bytes, build and load are for a span, and the rest for a query. Times are in ns.")
   0
 }
 
 fn usage() -> u8 {
-  Log.line("usage: bench SPANS, where SPANS is at least 100")
+  Log.line("usage: bench SPANS, where SPANS is at least 10000")
   2
 }
 
@@ -48,6 +49,16 @@ fn measure(workload: Workload, count: Size) {
 
   // Printing the checksum keeps the compiler from dropping the queries.
   print_row(workload.name, [size, build, load, window, average, tightest, nearest, "#{checksum}"])
+}
+
+fn time_tiny() -> Text {
+  var checksum = 0
+  time = time_queries(List.filled_by(100_000, i => i % 20), point => {
+    spans = List.filled_by(5, i => Span { start: 7 * i % 5, end: point + 3 * i + 5, label: i })
+    checksum += Index.of(spans).covering(point).size
+  })
+
+  "{time} #{checksum}"
 }
 
 fn time_queries(points: [Int], query: fn(Int)) -> Text {
