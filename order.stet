@@ -1,40 +1,212 @@
-// Sorts spans into the order of `Entry.precedes`.
+// Sorts spans into the order of `Entry.precedes`, in batches that can be sorted on separate cores
+// and fit in their caches. A batch has the spans that start in one stretch of positions.
+//
+// The spans aren't moved into their batches. Neighbors in the input are often in the same batch, so
+// it's enough to note each run of them.
+import parallel
 import sorted/numbers
+import ./ruler { Ruler }
 import ./span { Entry, Span, distance }
 
-// How many spans ahead of their use to ask for them from memory.
+const usual_batch_size = 4096
+const samples_per_batch = 8
+
+// The input is divided into this many chunks for the cores to share, if it's long enough.
+const usual_chunk_count = 32
+
+// A run's numbers fit a u32 if its chunk is no longer than this.
+const max_chunk_size = 1 << 31
+
+// How many runs ahead of their use to ask for them from memory.
 const lookahead = 16
 
-// Sorts 64-bit keys, which is much faster than sorting whole entries. A key is as many of a start's
-// top bits as fit, and then the id.
-pub fn sorted_entries(spans: [Span]) -> List<Entry> {
-  var lowest = Int.max_value(), highest = Int.min_value()
-  for span in spans {
-    (lowest, highest) = (min(lowest, span.start), max(highest, span.start))
+// Spans that are side by side in a chunk, and belong to the same batch.
+data Run { first: u32, size: u32 }
+
+// A part of the input, with its runs grouped by batch. Batch b's begin at `bounds[b]`.
+type Chunk { first: Size, runs: List<Run>, bounds: List<u32>, sizes: List<u32>, labels: Range }
+
+// The lowest and highest of some numbers.
+pub data Range { low: Int = Int.max_value(), high: Int = Int.min_value() }
+
+inline fn Range.add(edit self, number: Int) {
+  (@low, @high) = (min(@low, number), max(@high, number))
+}
+
+pub type Batches {
+  // How many spans each batch has. None is empty.
+  pub readonly sizes: List<Size>,
+  pub readonly labels: Range,
+  // There are none if there's only one batch.
+  chunks: List<Chunk> = [],
+}
+
+pub fn Batches.of(spans: [Span], batch_size: Size = usual_batch_size) -> Batches {
+  require batch_size > 0
+
+  if spans.is_empty() {
+    return Batches { sizes: [], labels: Range { low: 0, high: 0 } }
   }
 
-  id_bits = u64(spans.size).bit_width()
-  id_mask = (u64(1) << id_bits) - 1
-  dropped_bits = max(distance(lowest, highest).bit_width() + id_bits - 64, 0)
-  var keys = List.filled_by(spans.size, id => {
-    ((distance(lowest, spans[id].start) >> dropped_bits) << id_bits) | u64(id)
+  var labels = Range {}
+  if spans.size < 2 * batch_size {
+    for span in spans { labels.add(span.label) }
+    return Batches { sizes: [spans.size], labels }
+  }
+
+  cuts = Ruler.of(choose_cuts(spans, spans.size / batch_size))
+  chunk_size =
+    spans.size.ceil_div(usual_chunk_count).clamp(min(8 * batch_size, 1 << 20), max_chunk_size)
+  chunks = parallel.filled_by(spans.size.ceil_div(chunk_size), number => {
+    Chunk.of(spans.chunk_up_to(number, chunk_size), number * chunk_size, cuts)
+  })
+
+  var sizes = List<Size>.filled(cuts.marks.size + 1, 0)
+  for chunk in chunks {
+    for batch, size in chunk.sizes { sizes[batch] += size }
+    labels.add(chunk.labels.low)
+    labels.add(chunk.labels.high)
+  }
+
+  Batches { sizes, labels, chunks }
+}
+
+// Returns the rising positions at which the batches after the first begin. Each is the start of
+// some span, and later than that of another.
+fn choose_cuts(spans: [Span], batch_count: Size) -> List<Int> {
+  // Multiples of the golden ratio are evenly spread, but don't fall in step with the input.
+  var starts = List.filled_by(batch_count * samples_per_batch, i => {
+    spans[Int((u64(i) *% 0x9e37_79b9_7f4a_7c15).mul_high(u64(spans.size)))].start
+  })
+
+  numbers.sort_ints(edit starts)
+  var cuts = List.filled_by(batch_count, batch => starts[batch * samples_per_batch])
+  cuts.dedup()
+  cuts.remove(0)
+  cuts
+}
+
+simd fn Chunk.of(spans: [Span], first: Size, cuts: Ruler) -> Chunk {
+  batch_count = cuts.marks.size + 1
+  var found = List<(Size, Run)>(), labels = Range {}, at = 0
+  var bounds = List.filled(batch_count + 1, u32(0)), sizes = List.filled(batch_count, u32(0))
+  while at < spans.size {
+    batch = cuts.count_through(spans[at].start)
+    low = cuts.marks.get(batch - 1) else Int.min_value()
+    high = cuts.marks.get(batch).map(cut => cut - 1) else Int.max_value()
+    from = at
+    while at < spans.size and distance(low, spans[at].start) <= distance(low, high) {
+      labels.add(spans[at].label)
+      at += 1
+    }
+
+    found.push((batch, Run { first: u32(from), size: u32(at - from) }))
+    bounds[batch] += 1
+    sizes[batch] += u32(at - from)
+  }
+
+  // Each bound is moved to its batch's end, and then back to its start as the runs are placed.
+  for batch in 1..=batch_count { bounds[batch] += bounds[batch - 1] }
+  var runs = List.filled(found.size, Run { first: 0, size: 0 })
+  for (batch, run) in reverse found {
+    bounds[batch] -= 1
+    runs[bounds[batch]] = run
+  }
+
+  Chunk { first, runs, bounds, sizes, labels }
+}
+
+// Returns a batch's entries, in the order of their ids.
+fn Batches.gather(self, spans: [Span], batch: Size) -> List<Entry> {
+  if @chunks.is_empty() { return List.filled_by(spans.size, id => entry_of(spans, id)) }
+  var runs = List<(Size, Size)>()
+  for chunk in @chunks {
+    for run in chunk.runs[chunk.bounds[batch]..chunk.bounds[batch + 1]] {
+      runs.push((chunk.first + run.first, run.size))
+    }
+  }
+
+  var entries = List<Entry>()
+  entries.reserve_exact(@sizes[batch])
+  for i, (first, size) in runs {
+    if runs.get(i + lookahead) is some((later, _)) { spans.prefetch(later) }
+    for id in first..first + size { entries.push(entry_of(spans, id)) }
+  }
+
+  entries
+}
+
+inline fn entry_of(spans: [Span], id: Size) -> Entry {
+  Entry { id, start: spans[id].start, end: spans[id].end, label: spans[id].label }
+}
+
+// A batch in order. The low bits of each key say where its entry is.
+pub type Sorted { entries: List<Entry>, keys: List<u64>, place_mask: u64 }
+
+pub inline fn Sorted.size(self) -> Size { @keys.size }
+
+pub inline fn Sorted.entry(self, rank: Size) -> Entry { @entries[Int(@keys[rank] & @place_mask)] }
+
+// Sorts 64-bit keys, which is much faster than sorting whole entries. A key is the start, then the
+// length with longer ones first, and then the place. Low bits of the first two are dropped to fit.
+pub simd fn Batches.sorted(self, spans: [Span], batch: Size) -> Sorted {
+  entries = @gather(spans, batch)
+  var starts = Range {}, longest: u64 = 0
+  for entry in entries {
+    starts.add(entry.start)
+    longest = max(longest, entry.length())
+  }
+
+  place_bits = u64(entries.size).bit_width()
+  (start_bits, start_drop) = share_of(64 - place_bits, distance(starts.low, starts.high))
+  (length_bits, length_drop) = share_of(64 - place_bits - start_bits, longest)
+  var keys = List.filled_by(entries.size, place => {
+    start = distance(starts.low, entries[place].start) >> start_drop
+    shortness = if length_bits == 0 {
+      0
+    } else {
+      (longest - entries[place].length()) >> length_drop
+    }
+
+    (((start << length_bits) | shortness) << place_bits) | u64(place)
   })
 
   if not keys.is_sorted() { numbers.sort_u64s(edit keys) }
+  place_mask = (u64(1) << place_bits) - 1
+  if start_drop + length_drop > 0 {
+    // Entries that their keys couldn't tell apart are now side by side.
+    var from = 0
+    for to in 1..=keys.size {
+      if to < keys.size and keys[to] >> place_bits == keys[from] >> place_bits { continue }
+      if to - from > 1 {
+        keys[from..to].sort_with((a, b) => {
+          entries[Int(a & place_mask)].precedes(entries[Int(b & place_mask)])
+        })
+      }
 
-  var entries = List.filled_by(spans.size, i => {
-    if keys.get(i + lookahead) is some(key) { spans.prefetch(Int(key & id_mask)) }
-    id = Size(keys[i] & id_mask)
-    Entry { id, start: spans[id].start, end: spans[id].end, label: spans[id].label }
-  })
-
-  // Entries whose keys couldn't tell their starts apart are now side by side.
-  var from = 0
-  for to in 1..=keys.size {
-    if to < keys.size and keys[to] >> id_bits == keys[from] >> id_bits { continue }
-    if to - from > 1 { entries[from..to].sort_with((a, b) => a.precedes(b)) }
-    from = to
+      from = to
+    }
   }
+
+  Sorted { entries, keys, place_mask }
+}
+
+// Returns how many bits of numbers up to `largest` are kept in the room that there is, and how many
+// are dropped.
+inline fn share_of(room: Int, largest: u64) -> (Int, Int) {
+  kept = min(largest.bit_width(), room)
+  (kept, largest.bit_width() - kept)
+}
+
+pub fn sorted_entries(spans: [Span], batch_size: Size = usual_batch_size) -> List<Entry> {
+  batches = Batches.of(spans, batch_size)
+  var bounds: List<Int> = [0]
+  for size in batches.sizes { bounds.push(bounds[bounds.size - 1] + size) }
+  var entries = List.filled(spans.size, Entry { id: 0, start: 0, end: 0, label: 0 })
+  parallel.parts(edit entries, bounds, (batch, edit part) => {
+    sorted = batches.sorted(spans, batch)
+    for rank, edit entry in part { entry = sorted.entry(rank) }
+  })
 
   entries
 }
