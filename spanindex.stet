@@ -5,16 +5,17 @@
 
 pub module
 
-import ./layout { Packed }
-import ./load
-import ./pack
-import ./search
+import ./damage
 import ./span
+import ./v1/layout { Packed }
+import ./v1/load
+import ./v1/pack
+import ./v1/search
 
 pub type Span = span.Span
 pub type Entry = span.Entry
 pub type Neighbor = span.Neighbor
-pub type Damaged = load.Damaged
+pub type Damaged = damage.Damaged
 
 pub type Index { packed: Packed }
 

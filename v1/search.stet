@@ -1,6 +1,6 @@
 // Queries on a packed index. They use loops, since spans can be nested millions deep.
 import ./layout { Packed, Rows }
-import ./span { Entry }
+import ../span { Entry }
 
 // Visits rows in the order of `Entry.precedes`. Each list is read from the row that `enter` chooses
 // to the last row that starts at or before `last_start`, along with those rows' sublists.

@@ -1,30 +1,10 @@
 // Checks bytes from outside, so that queries can take the format for granted.
 import bitset { BitSet }
-import ./field { Width, padding, width_for }
+import ../damage { Damaged }
+import ../field { Width, padding, width_for }
 import ./layout { Header, Packed, header_size, long_list, magic }
 import ./search
-import ./span { Entry, distance }
-
-pub type Damaged =
-  | not_an_index
-  | unknown_version(u8)
-  | truncated
-  | trailing_bytes
-  | bad_header
-  | bad_list(Size)  // This has the byte at which the problem was found.
-
-Damaged is Shown {
-  fn text(self) -> Text {
-    match self {
-      :not_an_index => "this isn't a span index"
-      :unknown_version(version) => "the span index has the unknown version {version}"
-      :truncated => "the span index is incomplete"
-      :trailing_bytes => "there's more data after the span index"
-      :bad_header => "the span index's header is damaged"
-      :bad_list(at) => "the span index is damaged near byte {at}"
-    }
-  }
-}
+import ../span { Entry, distance }
 
 pub fn load(take bytes: List<u8>) -> Packed fails Damaged {
   header = read_header(bytes)

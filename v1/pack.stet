@@ -1,9 +1,9 @@
 // Sorts spans, nests them, and writes them in the format that layout.stet describes.
 import ./directory
-import ./field { width_for }
+import ../field { width_for }
 import ./layout { Header, Packed, header_size, long_list }
-import ./order
-import ./span { Entry, Span, distance }
+import ../order
+import ../span { Entry, Span, distance }
 
 pub fn pack(spans: [Span]) -> Packed {
   var packed = Packed { header: header_for(spans), bytes: List.filled(header_size, u8(0)) }

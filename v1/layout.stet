@@ -28,8 +28,8 @@
 //   id
 //   label     as an offset from the lowest label
 import ./directory { Directory }
-import ./field { Width, width_for }
-import ./span { Entry, advance, distance }
+import ../field { Width, width_for }
+import ../span { Entry, advance, distance }
 
 pub const magic = "NSPANIX"
 pub const version: u8 = 1

@@ -10,7 +10,7 @@
 //
 // The first and last buckets also take whatever is beyond them. So a poor choice of buckets only
 // makes a search slower, and at worst it takes the logarithmic time of a plain one.
-import ./field { Width, width_for }
+import ../field { Width, width_for }
 
 const rows_per_bucket = 4
 
