@@ -8,7 +8,7 @@ import sorted/numbers
 import ./ruler { Ruler }
 import ./span { Entry, Span, distance }
 
-const usual_batch_size = 4096
+pub const usual_batch_size = 4096
 const samples_per_batch = 8
 
 // The input is divided into this many chunks for the cores to share, if it's long enough.

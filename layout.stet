@@ -1,0 +1,198 @@
+// The format of a packed index, and how to read it. All numbers are little-endian.
+//
+// The spans form nested containment lists, and each sublist is stored right after the span that
+// encloses it. That puts the rows in the order that queries list them in, so the spans that start
+// in a window are side by side. The rows are cut into pages, each of which can be read by itself.
+//
+// An index is a header, its pages, an appendix, and eight bytes of padding. The header is:
+//
+//   8 bytes   "NSPANIX", and the format's version
+//   8 bytes   the size of the whole index in bytes
+//   8 bytes   the number of spans. An id's width is that of this number
+//   8 bytes   the number of pages
+//   8 bytes   the lowest label, signed
+//   8 bytes   the width of a label
+//
+// Every page has room for 32 rows, and unused ones are zeros. A page is:
+//
+//   8 bytes   its base, signed, which is the start of its first row
+//   8 bytes   its shape, which `Shape` describes
+//   64 bytes  for each row, its parent in 5 bits, and above them the low 11 bits of its offset
+//   64 bytes  for each row, the low 16 bits of its length
+//   the rest  for each row, its tag: its id, and then its label as an offset from the lowest label
+//
+// A row's parent is the row whose sublist it's in, and its offset is from that row's start. If its
+// list began on an earlier page, or is the top list, its parent is 0, so its offset is from the
+// base.
+//
+// Where a page's offsets or lengths need more bits, the appendix has them in planes of a byte for
+// each row: first the offsets' planes, from the lowest, and then the lengths'.
+import masks
+import ./field { Width }
+import ./span { Entry, advance }
+
+pub const magic = "NSPANIX"
+pub const version: u8 = 2
+pub const header_size = 48
+
+pub const page_rows = 32
+pub type Row = Int where 0 <= it < page_rows
+pub type RowCount = Int where 0 <= it <= page_rows
+
+// Where the parts of a page begin.
+pub const shape_at = 8
+pub const places_at = 16
+pub const lengths_at = places_at + 2 * page_rows
+pub const tags_at = lengths_at + 2 * page_rows
+
+pub const parent_bits = 5
+pub const low_offset_bits = 16 - parent_bits
+pub const low_length_bits = 16
+
+// The most planes that it takes to reach 64 bits.
+pub const max_offset_planes = 7
+pub const max_length_planes = 6
+
+pub data Header {
+  size: Size,
+  page_count: Size,
+  lowest_label: Int,
+  id_width: Width,
+  label_width: Width,
+}
+
+pub inline fn Header.tag_width(self) -> Int { @id_width + @label_width }
+
+pub inline fn Header.page_size(self) -> Int { tags_at + page_rows * @tag_width() }
+
+pub inline fn Header.page_at(self, number: Size) -> Size { header_size + number * @page_size() }
+
+pub inline fn Header.appendix_at(self) -> Size { @page_at(@page_count) }
+
+// Fills in the header of an index that's otherwise finished.
+pub fn Header.store(self, edit bytes: [u8]) {
+  bytes[..magic.size].copy_from(magic)
+  bytes[magic.size] = version
+  for i, number in [bytes.size, @size, @page_count, @lowest_label, Int(@label_width)] {
+    bytes.store_le64(8 + 8 * i, u64.wrap(number))
+  }
+}
+
+// Returns the entry that has these ends, and the tag at a given byte.
+pub inline fn Header.entry(self, bytes: [u8], tag_at: Int, start: Int, end: Int) -> Entry {
+  id = Size(field.get(bytes, tag_at, @id_width))
+  label = advance(@lowest_label, field.get(bytes, tag_at + @id_width, @label_width))
+  Entry { id, start, end, label }
+}
+
+// From the lowest bits up, these take 6, 3, 3 and 52 bits.
+pub data Shape {
+  row_count: Int where 0 <= it < 64,
+  offset_planes: Int where 0 <= it < 8,
+  length_planes: Int where 0 <= it < 8,
+  // How many of the appendix's planes come before this page's.
+  first_plane: Int where 0 <= it < 1 << 52,
+}
+
+pub inline fn Shape.bits(self) -> u64 {
+  u64(@row_count + 64 * (@offset_planes + 8 * (@length_planes + 8 * @first_plane)))
+}
+
+pub inline fn Shape.of(bits: u64) -> Shape {
+  claim result.bits() == bits
+
+  Shape {
+    row_count: Int(bits % 64),
+    offset_planes: Int(bits / 64 % 8),
+    length_planes: Int(bits / 512 % 8),
+    first_plane: Int(bits / 4096),
+  }
+}
+
+pub data Packed { header: Header, bytes: List<u8> }
+
+pub inline fn Packed.base(self, number: Size) -> Int {
+  Int.wrap(@bytes.load_le64(@header.page_at(number)))
+}
+
+pub inline fn Packed.shape(self, number: Size) -> Shape {
+  Shape.of(@bytes.load_le64(@header.page_at(number) + shape_at))
+}
+
+// Returns one of a page's planes.
+pub inline fn Packed.plane(self, shape: Shape, plane: Size) -> [u8] {
+  at = @header.appendix_at() + (shape.first_plane + plane) * page_rows
+  @bytes[at..at + page_rows]
+}
+
+// A page whose rows' positions have been worked out. Those of unused rows mean nothing.
+pub data Page {
+  row_count: RowCount,
+  tags_at: Size,
+  parents: [u16; page_rows],
+  starts: [Int; page_rows],
+  ends: [Int; page_rows],
+}
+
+pub inline fn Packed.page(self, number: Size) -> Page {
+  at = @header.page_at(number)
+  front = @bytes[at..at + tags_at]
+  shape = @shape(number)
+  var parents = [u16(0); page_rows], offsets = [u64(0); page_rows], lengths = [u64(0); page_rows]
+  for k in 0..page_rows { parents[k] = front.load_le16(places_at + 2 * k) % page_rows }
+  for k in 0..page_rows {
+    offsets[k] = u64(front.load_le16(places_at + 2 * k) >> parent_bits)
+  }
+
+  for k in 0..page_rows { lengths[k] = u64(front.load_le16(lengths_at + 2 * k)) }
+  for i in 0..shape.offset_planes {
+    add_plane(edit offsets, @plane(shape, i), low_offset_bits + 8 * i)
+  }
+
+  for i in 0..shape.length_planes {
+    add_plane(edit lengths, @plane(shape, shape.offset_planes + i), low_length_bits + 8 * i)
+  }
+
+  base = @base(number)
+  var starts = [base; page_rows], ends = [0; page_rows]
+  for k in 0..page_rows {
+    starts[k] = advance(starts[parents[k] % page_rows], offsets[k])
+  }
+
+  for k in 0..page_rows { ends[k] = advance(starts[k], lengths[k]) }
+  Page { row_count: shape.row_count, tags_at: at + tags_at, parents, starts, ends }
+}
+
+inline fn add_plane(edit numbers: [u64; page_rows], plane: [u8], shift: Int) {
+  require plane.size == page_rows, 0 <= shift < 64
+
+  for k in 0..page_rows { numbers[k] |= u64(plane[k]) <<% shift }
+}
+
+pub inline fn Packed.entry(self, page: Page, row: Row) -> Entry {
+  tag_at = page.tags_at + row * @header.tag_width()
+  @header.entry(@bytes, tag_at, page.starts[row], page.ends[row])
+}
+
+pub simd fn Packed.entries(self) -> List<Entry> {
+  var found = List<Entry>()
+  found.reserve_exact(@header.size)
+  for number in 0..@header.page_count {
+    page = @page(number)
+    for row in 0..page.row_count { found.push(@entry(page, row)) }
+  }
+
+  found
+}
+
+// Returns each row's parent, given the rows' ends. No earlier row starts later, so it's the last
+// of them that doesn't end sooner.
+pub inline fn parents_by(ends: [Int; page_rows]) -> [u16; page_rows] {
+  var parents = [u16(0); page_rows]
+  for k in 1..page_rows {
+    enclosing = masks.bitmask_x32(j => ends[j] >= ends[k]) & ((u32(1) << k) - 1)
+    parents[k] = u16(31 - (enclosing | 1).leading_zeros())
+  }
+
+  parents
+}
