@@ -169,6 +169,22 @@ inline fn add_plane(edit numbers: [u64; page_rows], plane: [u8], shift: Int) {
   for k in 0..page_rows { numbers[k] |= u64(plane[k]) <<% shift }
 }
 
+// Returns the furthest end that's at or before a position, or else the lowest Int.
+pub inline fn Page.furthest_end(self, position: Int) -> Int {
+  var best = Int.min_value()
+  for k in 0..page_rows {
+    best =
+      max(best, if (k < @row_count) & (@ends[k] <= position) { @ends[k] } else { Int.min_value() })
+  }
+
+  best
+}
+
+// Returns a bit for each row that passes a test.
+pub inline fn Page.rows_where(self, passes: fn(Row) -> Bool) -> u32 {
+  masks.bitmask_x32(k => passes(k)) & u32.wrap((u64(1) << @row_count) - 1)
+}
+
 pub inline fn Packed.entry(self, page: Page, row: Row) -> Entry {
   tag_at = page.tags_at + row * @header.tag_width()
   @header.entry(@bytes, tag_at, page.starts[row], page.ends[row])

@@ -1,0 +1,20 @@
+import random
+import ./pack
+import ./tests/plain
+import ./tests/samples { Shape }
+
+test "each search agrees with the plain version, wherever the pages are cut" {
+  spans = samples.shaped(each(Shape.all), each(0, 40, 400), 1)
+  pages = Pages.of(pack.pack(spans, each(1, 50, 4096)))
+  all = plain.entries(spans)
+  var rng = random.new(2)
+  for _ in 0..40 {
+    point = samples.near_an_edge(spans, edit rng)
+    var found = List<Entry>()
+    pages.each_between(point, point, entry => found.push(entry))
+    expect found == plain.covering(all, point)
+    expect pages.tightest(point) == plain.tightest(all, point)
+    expect pages.before(point) == plain.before(all, point)
+    expect pages.after(point) == plain.after(all, point)
+  }
+}
