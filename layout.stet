@@ -49,8 +49,8 @@ pub const parent_bits = 5
 pub const low_offset_bits = 16 - parent_bits
 pub const low_length_bits = 16
 
-// The most planes that it takes to reach 64 bits.
-pub const max_offset_planes = 7
+// This many take a length to 64 bits. An offset takes seven, which is the most that a shape can
+// say.
 pub const max_length_planes = 6
 
 pub data Header {
@@ -78,11 +78,18 @@ pub fn Header.store(self, edit bytes: [u8]) {
   }
 }
 
-// Returns the entry that has these ends, and the tag at a given byte.
+// These read the tag that's at a given byte.
+
+pub inline fn Header.id(self, bytes: [u8], tag_at: Int) -> u64 {
+  field.get(bytes, tag_at, @id_width)
+}
+
+pub inline fn Header.label(self, bytes: [u8], tag_at: Int) -> Int {
+  advance(@lowest_label, field.get(bytes, tag_at + @id_width, @label_width))
+}
+
 pub inline fn Header.entry(self, bytes: [u8], tag_at: Int, start: Int, end: Int) -> Entry {
-  id = Size(field.get(bytes, tag_at, @id_width))
-  label = advance(@lowest_label, field.get(bytes, tag_at + @id_width, @label_width))
-  Entry { id, start, end, label }
+  Entry { id: Size(@id(bytes, tag_at)), start, end, label: @label(bytes, tag_at) }
 }
 
 // From the lowest bits up, these take 6, 3, 3 and 52 bits.
