@@ -30,11 +30,3 @@ pub inline fn get(bytes: [u8], at: Int, width: Width) -> u64 {
 
   bytes.load_le64(at) & masks[width]
 }
-
-// The value has to fit the width.
-pub inline fn put(edit bytes: List<u8>, value: u64, width: Width) {
-  require value <= masks[width]
-
-  bytes.put_le64(value)
-  bytes.truncate(bytes.size - 8 + width)
-}

@@ -3,13 +3,17 @@ import parallel
 import ./damage { Damaged }
 import ./field { Width, padding, width_for }
 import ./layout { Header, Packed, header_size, magic, page_rows }
+import ./pack
 import ./span { Entry }
+import ./v1/layout as v1_layout
+import ./v1/load as v1_load
 
 // The pages are checked in at most this many parts, each of which needs a bit for every id.
 const max_parts = 8
 const min_part_pages = 1024
 
 pub fn load(take bytes: List<u8>) -> Packed fails Damaged {
+  if bytes.get(magic.size) == v1_layout.version { return pack.pack(v1_load.spans(bytes)) }
   header = read_header(bytes)
   packed = Packed { header, bytes }
   check_pages(packed, min(header.page_count / min_part_pages + 1, max_parts))

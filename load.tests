@@ -1,4 +1,3 @@
-import ./pack
 import ./span { Span }
 import ./tests/samples { Shape }
 

@@ -197,16 +197,3 @@ inline fn share_of(room: Int, largest: u64) -> (Int, Int) {
   kept = min(largest.bit_width(), room)
   (kept, largest.bit_width() - kept)
 }
-
-pub fn sorted_entries(spans: [Span], batch_size: Size = usual_batch_size) -> List<Entry> {
-  batches = Batches.of(spans, batch_size)
-  var bounds: List<Int> = [0]
-  for size in batches.sizes { bounds.push(bounds[bounds.size - 1] + size) }
-  var entries = List.filled(spans.size, Entry { id: 0, start: 0, end: 0, label: 0 })
-  parallel.parts(edit entries, bounds, (batch, edit part) => {
-    sorted = batches.sorted(spans, batch)
-    for rank, edit entry in part { entry = sorted.entry(rank) }
-  })
-
-  entries
-}

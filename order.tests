@@ -1,6 +1,17 @@
 import ./tests/plain
 import ./tests/samples { Shape }
 
+fn sorted_entries(spans: [Span], batch_size: Size = usual_batch_size) -> List<Entry> {
+  batches = Batches.of(spans, batch_size)
+  var entries = List<Entry>()
+  for batch in 0..batches.sizes.size {
+    sorted = batches.sorted(spans, batch)
+    for rank in 0..sorted.size() { entries.push(sorted.entry(rank)) }
+  }
+
+  entries
+}
+
 test "starts that differ only in bits that a key drops are still sorted" {
   starts = [3, 1, Int.max_value(), 2, 0, Int.min_value(), 1]
   spans = starts.map(start => Span { start, end: max(start, 5) })

@@ -6,36 +6,36 @@
 pub module
 
 import ./damage
+import ./load
+import ./pack
+import ./search { Pages }
 import ./span
-import ./v1/layout { Packed }
-import ./v1/load
-import ./v1/pack
-import ./v1/search
 
 pub type Span = span.Span
 pub type Entry = span.Entry
 pub type Neighbor = span.Neighbor
 pub type Damaged = damage.Damaged
 
-pub type Index { packed: Packed }
+pub type Index { pages: Pages }
 
 // Indexes spans that may be in any order. Each span's position in the list becomes its id.
-pub fn Index.of(spans: [Span]) -> Index { Index { packed: pack.pack(spans) } }
+pub fn Index.of(spans: [Span]) -> Index { Index { pages: Pages.of(pack.pack(spans)) } }
 
 // Takes over the `bytes` of an index, after one pass to check their structure. There's no checksum,
-// so damage that leaves a sound index, such as a changed label, isn't noticed.
+// so damage that leaves a sound index, such as a changed label, isn't noticed. Bytes in the first
+// release's format are packed again, so `bytes` then differs from them.
 pub fn Index.from_bytes(take bytes: List<u8>) -> Index fails Damaged {
-  Index { packed: load.load(bytes) }
+  Index { pages: Pages.of(load.load(bytes)) }
 }
 
 // Returns the number of spans.
-pub fn Index.size(self) -> Size { @packed.header.size }
+pub fn Index.size(self) -> Size { @pages.packed.header.size }
 
 // Returns the packed bytes, which are the same on every machine.
-pub fn Index.bytes(self) -> [u8] { @packed.bytes }
+pub fn Index.bytes(self) -> [u8] { @pages.packed.bytes }
 
 // Returns all of the spans.
-pub fn Index.entries(self) -> List<Entry> { search.entries(@packed) }
+pub fn Index.entries(self) -> List<Entry> { @pages.packed.entries() }
 
 // Returns the spans that start before the window ends, and end after it starts. So one that merely
 // touches the window is left out.
@@ -51,26 +51,27 @@ pub fn Index.overlapping(self, start: Int, end: Int) -> List<Entry> {
 pub fn Index.each_overlapping<E>(self, start: Int, end: Int, visit: fn(Entry) fails E) fails E {
   require start <= end
 
-  search.each_overlapping(@packed, start, end, entry => visit(entry))
+  last_start = end.checked_sub(1) else return  // Nothing starts before the lowest Int.
+  @pages.each_between(start, last_start, entry => visit(entry))
 }
 
 // Returns the spans that start at or before the point, and end after it.
 pub fn Index.covering(self, point: Int) -> List<Entry> {
   var found = List<Entry>()
-  search.each_covering(@packed, point, entry => found.push(entry))
+  @pages.each_between(point, point, entry => found.push(entry))
   found
 }
 
 // Returns the shortest span that covers the point. A tie goes to the one that was added first.
-pub fn Index.tightest(self, point: Int) -> Entry? { search.tightest(@packed, point) }
+pub fn Index.tightest(self, point: Int) -> Entry? { @pages.tightest(point) }
 
 // Of the spans that end at or before the position, returns the one that ends last. A tie goes to
 // the shortest, and then to the one that was added first.
-pub fn Index.before(self, position: Int) -> Entry? { search.before(@packed, position) }
+pub fn Index.before(self, position: Int) -> Entry? { @pages.before(position) }
 
 // Of the spans that start at or after the position, returns the one that starts first. Ties go as
 // they do for `before`.
-pub fn Index.after(self, position: Int) -> Entry? { search.after(@packed, position) }
+pub fn Index.after(self, position: Int) -> Entry? { @pages.after(position) }
 
 // Of the spans that don't overlap the window, returns the one with the smallest gap to it, on
 // either side. Ties go as they do for `before`.

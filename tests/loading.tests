@@ -1,18 +1,23 @@
 import random
 import spanindex { Damaged, Index, Span }
+import ../v1/writer
 import ./agreement
 import ./plain
 import ./samples { Shape, span }
 
-fn packed(spans: [Span]) -> List<u8> { copy Index.of(spans).bytes() }
+type Format = first | current
 
-// This is the index that packing.tests works by hand.
-fn small_sample() -> List<u8> {
-  packed([span(1250, 1400, 7), span(1010, 1020, 9), span(1000, 1200, 8)])
+fn packed(format: Format, spans: [Span]) -> List<u8> {
+  if format is :first { writer.bytes_of(spans) } else { copy Index.of(spans).bytes() }
 }
 
-fn small_sample_with(at: Size, byte: u8) -> List<u8> {
-  var bytes = small_sample()
+// In the first format, this is the index that packing.tests works by hand.
+fn small_sample(format: Format = :first) -> List<u8> {
+  packed(format, [span(1250, 1400, 7), span(1010, 1020, 9), span(1000, 1200, 8)])
+}
+
+fn small_sample_with(at: Size, byte: u8, format: Format = :first) -> List<u8> {
+  var bytes = small_sample(format)
   bytes[at] = byte
   bytes
 }
@@ -36,13 +41,22 @@ test "saved bytes load as the same index" (shape: Shape, count: u8, seed: Int) {
   expect loaded.bytes() == index.bytes() and loaded.entries() == index.entries()
 }
 
+test "bytes in the first format load as the index of the same spans" (
+  shape: Shape,
+  count: u8,
+  seed: Int,
+) {
+  spans = samples.shaped(shape, count, seed)
+  expect Index.from_bytes(packed(:first, spans)).bytes() == packed(:current, spans)
+}
+
 test "empty, large and deep indexes load" {
   spans = samples.shaped(each(Shape.all), each(0, 1, 20_000), 1)
-  expect Index.from_bytes(packed(spans)).entries() == plain.entries(spans)
+  expect Index.from_bytes(packed(each(Format.all), spans)).entries() == plain.entries(spans)
 }
 
 test "bytes that are cut short anywhere are refused" {
-  bytes = small_sample()
+  bytes = small_sample(each(Format.all))
   for size in 0..7 {
     expect Index.from_bytes(copy bytes[..size]) fails :not_an_index
   }
@@ -51,8 +65,8 @@ test "bytes that are cut short anywhere are refused" {
 }
 
 test "a failure says what's wrong" {
-  expect Index.from_bytes(concat([small_sample(), [0]])) fails :trailing_bytes
-  expect Index.from_bytes(small_sample_with(7, 2)) fails :unknown_version(2)
+  expect Index.from_bytes(concat([small_sample(each(Format.all)), [0]])) fails :trailing_bytes
+  expect Index.from_bytes(small_sample_with(7, 3)) fails :unknown_version(3)
   expect Index.from_bytes(small_sample_with(16, 4)) fails :bad_header      // A span is missing.
   expect Index.from_bytes(small_sample_with(56, 9)) fails :bad_header      // Labels are too wide.
   expect Index.from_bytes(small_sample_with(57, 0)) fails :bad_list(63)    // A sublist is empty.
@@ -65,15 +79,16 @@ test "a failure says what's wrong" {
 
 test "any one byte of a small index can be changed to anything" {
   var rng = random.new(1)
-  for at in 0..small_sample().size {
+  format = each(Format.all)
+  for at in 0..small_sample(format).size {
     for byte in 0..256 {
-      expect_refused_or_sound(small_sample_with(at, u8(byte)), edit rng)
+      expect_refused_or_sound(small_sample_with(at, u8(byte), format), edit rng)
     }
   }
 }
 
 test "any one bit of an index of each shape can be flipped" {
-  bytes = packed(samples.shaped(each(Shape.all), 20, 1))
+  bytes = packed(each(Format.all), samples.shaped(each(Shape.all), 20, 1))
   var rng = random.new(1)
   for bit in 0..8 * bytes.size {
     var damaged = copy bytes
@@ -82,8 +97,8 @@ test "any one bit of an index of each shape can be flipped" {
   }
 }
 
-test "several bytes can be damaged at once" (shape: Shape, count: u8, seed: Int) {
-  bytes = packed(samples.shaped(shape, count, seed))
+test "several bytes can be damaged at once" (format: Format, shape: Shape, count: u8, seed: Int) {
+  bytes = packed(format, samples.shaped(shape, count, seed))
   var rng = random.new(seed)
   for _ in 0..20 {
     var damaged = copy bytes
@@ -114,7 +129,7 @@ test "each failure has a message" {
 }
 
 test "a span can't be in the same list as one that encloses it" {
-  var bytes = packed([span(0, 10), span(5, 12)])
+  var bytes = packed(:first, [span(0, 10), span(5, 12)])
   expect bytes[61] == 12
   bytes[61] = 10
   expect Index.from_bytes(bytes) fails :bad_list(57)

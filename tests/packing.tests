@@ -1,9 +1,10 @@
 import spanindex { Index }
+import ../v1/writer
 import ./plain
 import ./samples { Shape, span }
 
-test "the format, worked by hand" {
-  index = Index.of([span(1250, 1400, 7), span(1010, 1020, 9), span(1000, 1200, 8)])
+test "the first format, worked by hand" {
+  spans = [span(1250, 1400, 7), span(1010, 1020, 9), span(1000, 1200, 8)]
   var expected = concat(["NSPANIX", [1]])
   for number in [85, 3, 1000, 1400, 7, 62] { expected.put_le_i64(number) }
   expected.push(1)
@@ -17,7 +18,8 @@ test "the format, worked by hand" {
   expected.extend([200, 0, 0, 0, 6, 2, 1])
   expected.extend([144, 1, 250, 0, 0, 0, 0])
   expected.grow_by(8, 0)
-  expect index.bytes() == expected
+  expect writer.bytes_of(spans) == expected
+  expect Index.from_bytes(expected).entries() == plain.entries(spans)
 }
 
 test "an index may be empty" {
@@ -35,6 +37,7 @@ test "any spans come back as they went in" (pairs: List<(Int, Int, Int)>) {
 test "spans come back at the sizes where a list becomes long or an id needs another byte" {
   spans = samples.shaped(each(Shape.all), each(1, 14, 15, 16, 255, 256, 257, 3000), 1)
   expect Index.of(spans).entries() == plain.entries(spans)
+  expect Index.from_bytes(writer.bytes_of(spans)).entries() == plain.entries(spans)
 }
 
 test "spans can be nested deeper than any call stack" {
@@ -45,8 +48,8 @@ test "spans can be nested deeper than any call stack" {
 test "a span inside a short one is small, however far out they both are" {
   far = 1 << 60
   outer = [span(0, 1), span(far, far + 255)]
-  inner = List.filled_by(10, i => span(far + i, far + i + 1))
+  inner = List.filled_by(64, i => span(far + i, far + i + 1))
 
-  // Each new row is two offsets and an id. Their list adds a tag, and a link to each outer row.
-  expect Index.of(inner + outer).bytes().size - Index.of(outer).bytes().size == 10 * 3 + 1 + 2
+  // That's two more pages, each with a head of 16 bytes. A row is an offset, a length and an id.
+  expect Index.of(inner + outer).bytes().size - Index.of(outer).bytes().size == 2 * (16 + 32 * 5)
 }

@@ -1,5 +1,4 @@
-// A long list's directory, which narrows a search to a few rows with one lookup. A plain search
-// of millions of rows would miss the cache at most of its steps.
+// A long list's directory, which narrowed a search to a few rows. Now it's only checked for damage.
 //
 // It divides the list's end offsets into buckets of equal length, and has:
 //
@@ -8,8 +7,7 @@
 //   the rest      for each bucket, and for one past the last, the number of rows in earlier buckets.
 //                 The width of these is that of the list's number of rows
 //
-// The first and last buckets also take whatever is beyond them. So a poor choice of buckets only
-// makes a search slower, and at worst it takes the logarithmic time of a plain one.
+// The first and last buckets also take whatever is beyond them.
 import ../field { Width, width_for }
 
 const rows_per_bucket = 4
@@ -25,7 +23,7 @@ inline fn Buckets.find(self, offset: u64) -> Size {
   Size(min(offset.saturating_sub(@origin) >> @shift, u64(@last)))
 }
 
-// A greater offset is never in an earlier bucket, which is why a search can keep to one of them.
+// A greater offset is never in an earlier bucket, which is why one pass finds the boundaries.
 pub proof fn buckets_are_in_order(buckets: Buckets, a: u64, b: u64) {
   require a <= b
 
@@ -65,15 +63,6 @@ inline fn Directory.boundary(self, bytes: [u8], bucket: Size) -> u64 {
   field.get(bytes, @at + @offset_width + 1 + bucket * width, width)
 }
 
-// Returns the range of rows in an offset's bucket. Earlier rows end before the offset, and later
-// ones after it.
-pub inline fn Directory.rows_near(self, bytes: [u8], offset: u64) -> (Size, Size) {
-  require @is_readable(bytes)
-
-  bucket = @buckets(bytes).find(offset)
-  (Size(@boundary(bytes, bucket)), Size(@boundary(bytes, bucket + 1)))
-}
-
 // Whether a directory from outside is right for its rows.
 pub fn Directory.is_sound(self, bytes: [u8], end: fn(Size) -> u64) -> Bool {
   if not @is_readable(bytes) { return false }
@@ -88,22 +77,4 @@ pub fn Directory.is_sound(self, bytes: [u8], end: fn(Size) -> u64) -> Bool {
   )
 
   is_right
-}
-
-pub fn write(edit bytes: List<u8>, row_count: Size, offset_width: Width, end: fn(Size) -> u64) {
-  require row_count >= rows_per_bucket
-
-  // The last row is left out, since a span that runs to the highest Int would stretch the buckets.
-  origin = end(0)
-  last = last_bucket(row_count)
-  shift = ((end(row_count - 2) - origin) / u64(last + 1)).bit_width()
-  field.put(edit bytes, origin, offset_width)
-  bytes.push(u8(shift))
-
-  width = width_for(u64(row_count))
-  Buckets { origin, shift, last }.each_boundary(
-    row_count,
-    row => end(row),
-    row => { field.put(edit bytes, u64(row), width) },
-  )
 }

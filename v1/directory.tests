@@ -1,3 +1,12 @@
+// Returns the range of rows in an offset's bucket. Earlier rows end before the offset, and later
+// ones after it.
+fn Directory.rows_near(self, bytes: [u8], offset: u64) -> (Size, Size) {
+  require @is_readable(bytes)
+
+  bucket = @buckets(bytes).find(offset)
+  (Size(@boundary(bytes, bucket)), Size(@boundary(bytes, bucket + 1)))
+}
+
 fn written(ends: [u64]) -> List<u8> {
   var bytes = List<u8>()
   write(edit bytes, ends.size, 8, i => ends[i])

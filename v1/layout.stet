@@ -1,4 +1,5 @@
-// The format of a packed index, and how to read it. All numbers are little-endian.
+// The first format of a packed index, and how to read it. It's no longer written, but saved bytes
+// still load. All numbers are little-endian.
 //
 // An index is a header, its lists, and eight bytes of padding. Each list comes after its sublists,
 // so the top list is last. The header is:
@@ -46,17 +47,6 @@ pub data Header {
   top: Size,
   id_width: Width,
   label_width: Width,
-}
-
-// Fills in the header of an index that's otherwise finished.
-pub fn Header.store(self, edit bytes: [u8]) {
-  bytes[..magic.size].copy_from(magic)
-  bytes[magic.size] = version
-  for i, number in [bytes.size, @size, @start, @end, @lowest_label, @top] {
-    bytes.store_le64(8 + 8 * i, u64.wrap(number))
-  }
-
-  bytes[header_size - 1] = u8(@label_width)
 }
 
 pub data Packed { header: Header, bytes: List<u8> }
@@ -138,53 +128,18 @@ pub inline fn Rows.sublist(self, row: Size) -> Rows? {
   @packed.list(@first - Int(link), @start(row), @end(row))
 }
 
-// Returns the first row that ends after a position, or the number of rows if none does.
-pub inline fn Rows.first_ending_after(self, position: Int) -> Size {
-  if position < @base { return 0 }
-  offset = distance(@base, position)
-  var low: Size = 0, high = @count
-  if @directory() is some(found) {
-    (low, high) = found.rows_near(@packed.bytes, offset)
-    @packed.bytes.prefetch(@first + low * @row_size)
-    @packed.bytes.prefetch(@first + high * @row_size)
+// Visits every row, in the order of `Entry.precedes`. A row's sublist isn't read until the visit to
+// that row has succeeded. It uses a loop, since spans can be nested millions deep.
+pub inline fn Packed.each_row<E>(self, visit: fn(Rows, Size) fails E) fails E {
+  var rows = @top(), row = 0, put_aside = List<(Rows, Size)>()
+  loop {
+    if row == rows.count { (rows, row) = put_aside.pop() else return }
+    visit(rows, row)
+    if rows.sublist(row) is some(inner) {
+      if row + 1 < rows.count { put_aside.push((rows, row + 1)) }
+      (rows, row) = (inner, 0)
+    } else {
+      row += 1
+    }
   }
-
-  first_where(low, high, row => @end_offset(row) > offset)
-}
-
-// Returns the first row that starts at or after a position, or the number of rows if none does.
-pub inline fn Rows.first_starting_from(self, position: Int) -> Size {
-  if position <= @base { return 0 }
-  offset = distance(@base, position)
-
-  // The answer is past the rows that reach the position. They're usually few, so this looks ahead
-  // in doubling steps.
-  var low = @first_ending_after(position - 1), step = 1
-  while low + step <= @count and @start_offset(low + step - 1) < offset {
-    low += step
-    step *= 2
-  }
-
-  first_where(low, min(low + step - 1, @count), row => @start_offset(row) >= offset)
-}
-
-// Each round of a search divides its rows into this many parts.
-const parts = 8
-
-// Finds the first row from `low` to just before `high` that passes a test, or else returns `high`.
-// Every row after one that passes has to pass too.
-inline fn first_where(low: Size, high: Size, passes: fn(Size) -> Bool) -> Size {
-  var row = low, stop = high
-
-  // The probes of one round don't depend on each other, so their cache misses overlap.
-  while stop - row > 2 * parts {
-    step = (stop - row) / parts
-    var failures = 0
-    for part in 1..parts { failures += Int(not passes(row + part * step - 1)) }
-    row += failures * step
-    if failures < parts - 1 { stop = row + step }
-  }
-
-  while row < stop and not passes(row) { row += 1 }
-  row
 }

@@ -1,16 +1,14 @@
-// Checks bytes from outside, so that queries can take the format for granted.
+// Checks bytes in the first format, and reads their spans back.
 import bitset { BitSet }
 import ../damage { Damaged }
 import ../field { Width, padding, width_for }
 import ./layout { Header, Packed, header_size, long_list, magic }
-import ./search
-import ../span { Entry, distance }
+import ../span { Entry, Span, distance }
 
-pub fn load(take bytes: List<u8>) -> Packed fails Damaged {
+// Returns the spans that the index was built from, in their order.
+pub fn spans(take bytes: List<u8>) -> List<Span> fails Damaged {
   header = read_header(bytes)
-  packed = Packed { header, bytes }
-  check_lists(packed)
-  packed
+  read_lists(Packed { header, bytes })
 }
 
 fn read_header(bytes: [u8]) -> Header fails Damaged {
@@ -39,8 +37,8 @@ fn read_header(bytes: [u8]) -> Header fails Damaged {
 
 inline fn number_at(bytes: [u8], at: Size) -> Int { Int.wrap(bytes.load_le64(at)) }
 
-// Walks the index as a query would, checking each list just before the walk enters it.
-fn check_lists(packed: Packed) fails Damaged {
+// Walks the index, checking each list just before the walk enters it.
+fn read_lists(packed: Packed) -> List<Span> fails Damaged {
   header = packed.header
 
   // Every list draws its rows from this, so lists that share bytes can't make the walk take long.
@@ -48,13 +46,15 @@ fn check_lists(packed: Packed) fails Damaged {
   rows_left -= check_list(packed, header.top, header.start, header.end, rows_left)
 
   var ids = BitSet.new(), previous: Entry? = none
-  search.each_row(packed, (rows, row) => {
+  var found = List.filled(header.size, Span { start: 0, end: 0 })
+  packed.each_row((rows, row) => {
     entry = rows.entry(row)
     if not ids.add(entry.id) or (previous is some(other) and not other.precedes(entry)) {
       fail Damaged.bad_list(rows.first)
     }
 
     previous = entry
+    found[entry.id] = Span { start: entry.start, end: entry.end, label: entry.label }
     link = rows.link(row)
     if link == 0 { return }
     count = check_list(packed, rows.first - Int(link), entry.start, entry.end, rows_left)
@@ -63,6 +63,7 @@ fn check_lists(packed: Packed) fails Damaged {
   })
 
   if rows_left != 0 { fail :bad_header }
+  found
 }
 
 // Checks all that can be told from one list alone, and returns its number of rows.

@@ -1,13 +1,13 @@
-// Sorts spans, nests them, and writes them in the format that layout.stet describes.
+// Writes spans as the first release did, for the tests of its reader.
 import ./directory
 import ../field { width_for }
 import ./layout { Header, Packed, header_size, long_list }
-import ../order
+import ../tests/plain
 import ../span { Entry, Span, distance }
 
-pub fn pack(spans: [Span]) -> Packed {
+pub fn bytes_of(spans: [Span]) -> List<u8> {
   var packed = Packed { header: header_for(spans), bytes: List.filled(header_size, u8(0)) }
-  var waiting = Waiting { entries: order.sorted_entries(spans), sublists: [] }
+  var waiting = Waiting { entries: plain.entries(spans), sublists: [] }
 
   // This has the rows of the latest span and of those that enclose it, outermost first.
   var open = List<Size>()
@@ -29,7 +29,18 @@ pub fn pack(spans: [Span]) -> Packed {
   packed.header.top = waiting.write_from(0, packed.header.start, packed.header.end, edit packed)
   packed.bytes.grow_by(field.padding, 0)
   packed.header.store(edit packed.bytes)
-  packed
+  packed.bytes
+}
+
+// Fills in the header of an index that's otherwise finished.
+fn Header.store(self, edit bytes: [u8]) {
+  bytes[..layout.magic.size].copy_from(layout.magic)
+  bytes[layout.magic.size] = layout.version
+  for i, number in [bytes.size, @size, @start, @end, @lowest_label, @top] {
+    bytes.store_le64(8 + 8 * i, u64.wrap(number))
+  }
+
+  bytes[header_size - 1] = u8(@label_width)
 }
 
 // A stack of the rows whose lists haven't been written yet. To save memory, it grows over the
