@@ -82,3 +82,5 @@ pub inline fn Reach.each_past<E>(
     }
   }
 }
+
+pub inline fn Reach.furthest_end(self, page: Size) -> Int { @levels[0][page] }

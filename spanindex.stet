@@ -6,9 +6,9 @@
 pub module
 
 import ./damage
+import ./lanes { Guided }
 import ./load
 import ./pack
-import ./search { Pages }
 import ./span
 
 pub type Span = span.Span
@@ -16,35 +16,34 @@ pub type Entry = span.Entry
 pub type Neighbor = span.Neighbor
 pub type Damaged = damage.Damaged
 
-pub type Index { pages: Pages }
+pub type Index { guided: Guided }
 
 // Indexes spans that may be in any order. Each span's position in the list becomes its id.
-pub fn Index.of(spans: [Span]) -> Index { Index { pages: Pages.of(pack.pack(spans)) } }
+pub fn Index.of(spans: [Span]) -> Index { Index { guided: Guided.of(pack.pack(spans)) } }
 
 // Takes over the `bytes` of an index, after one pass to check their structure. There's no checksum,
 // so damage that leaves a sound index, such as a changed label, isn't noticed. Bytes in the first
 // release's format are packed again, so `bytes` then differs from them.
 pub fn Index.from_bytes(take bytes: List<u8>) -> Index fails Damaged {
-  Index { pages: Pages.of(load.load(bytes)) }
+  Index { guided: Guided.of(load.load(bytes)) }
 }
 
 // Returns the number of spans.
-pub fn Index.size(self) -> Size { @pages.packed.header.size }
+pub fn Index.size(self) -> Size { @guided.pages.packed.header.size }
 
 // Returns the packed bytes, which are the same on every machine.
-pub fn Index.bytes(self) -> [u8] { @pages.packed.bytes }
+pub fn Index.bytes(self) -> [u8] { @guided.pages.packed.bytes }
 
 // Returns all of the spans.
-pub fn Index.entries(self) -> List<Entry> { @pages.packed.entries() }
+pub fn Index.entries(self) -> List<Entry> { @guided.pages.packed.entries() }
 
 // Returns the spans that start before the window ends, and end after it starts. So one that merely
 // touches the window is left out.
 pub fn Index.overlapping(self, start: Int, end: Int) -> List<Entry> {
   require start <= end
 
-  var found = List<Entry>()
-  @each_overlapping(start, end, entry => found.push(entry))
-  found
+  last_start = end.checked_sub(1) else return []
+  @guided.between(start, last_start)
 }
 
 // Visits what `overlapping` would return, without making a list. It stops if `visit` fails.
@@ -52,26 +51,22 @@ pub fn Index.each_overlapping<E>(self, start: Int, end: Int, visit: fn(Entry) fa
   require start <= end
 
   last_start = end.checked_sub(1) else return  // Nothing starts before the lowest Int.
-  @pages.each_between(start, last_start, entry => visit(entry))
+  @guided.each_between(start, last_start, entry => visit(entry))
 }
 
 // Returns the spans that start at or before the point, and end after it.
-pub fn Index.covering(self, point: Int) -> List<Entry> {
-  var found = List<Entry>()
-  @pages.each_between(point, point, entry => found.push(entry))
-  found
-}
+pub fn Index.covering(self, point: Int) -> List<Entry> { @guided.between(point, point) }
 
 // Returns the shortest span that covers the point. A tie goes to the one that was added first.
-pub fn Index.tightest(self, point: Int) -> Entry? { @pages.tightest(point) }
+pub fn Index.tightest(self, point: Int) -> Entry? { @guided.tightest(point) }
 
 // Of the spans that end at or before the position, returns the one that ends last. A tie goes to
 // the shortest, and then to the one that was added first.
-pub fn Index.before(self, position: Int) -> Entry? { @pages.before(position) }
+pub fn Index.before(self, position: Int) -> Entry? { @guided.before(position) }
 
 // Of the spans that start at or after the position, returns the one that starts first. Ties go as
 // they do for `before`.
-pub fn Index.after(self, position: Int) -> Entry? { @pages.after(position) }
+pub fn Index.after(self, position: Int) -> Entry? { @guided.after(position) }
 
 // Of the spans that don't overlap the window, returns the one with the smallest gap to it, on
 // either side. Ties go as they do for `before`.

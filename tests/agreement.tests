@@ -8,6 +8,9 @@ import ./samples { Shape, span }
 pub fn expect_agreement(index: Index, all: [Entry], a: Int, b: Int) {
   (start, end) = (min(a, b), max(a, b))
   expect index.overlapping(start, end) == plain.overlapping(all, start, end)
+  var visited = List<Entry>()
+  index.each_overlapping(start, end, entry => visited.push(entry))
+  expect visited == plain.overlapping(all, start, end)
   expect index.covering(a) == plain.covering(all, a)
   expect index.tightest(a) == plain.tightest(all, a)
   expect index.before(a) == plain.before(all, a)

@@ -9,7 +9,17 @@ pub fn between(pairs: [(Int, Int, Int)]) -> List<Span> {
   pairs.map(((a, b, label)) => span(min(a, b), max(a, b), label))
 }
 
-pub type Shape = crowded | scattered | mixed | clustered | staircase | onion | duplicates | extreme
+pub type Shape =
+  | crowded
+  | scattered
+  | mixed
+  | clustered
+  | staircase
+  | onion
+  | duplicates
+  | extreme
+  | layered
+  | borderline
 
 pub fn shaped(shape: Shape, count: Size, seed: Int) -> List<Span> {
   var rng = random.new(seed)
@@ -23,6 +33,9 @@ pub fn shaped(shape: Shape, count: Size, seed: Int) -> List<Span> {
       :onion => (-i, i)
       :duplicates => stretch(rng.below(3), 2)
       :extreme => (near_a_limit(edit rng), near_a_limit(edit rng))
+      :layered => stretch(rng.below(40 * count) / 5 * 5, layer_length(edit rng))
+      :borderline =>
+        stretch(rng.below(count / 16 + 1) * 65_535 + rng.below(3), near_a_lane_limit(edit rng))
     }
 
     span(min(a, b), max(a, b), if shape is :extreme { near_a_limit(edit rng) } else { i % 300 })
@@ -33,6 +46,19 @@ pub fn shaped(shape: Shape, count: Size, seed: Int) -> List<Span> {
 }
 
 fn stretch(start: Int, length: Int) -> (Int, Int) { (start, start + length) }
+
+// Most spans are like words, some cross a few pages, and a few are too long for a 16-bit lane.
+fn layer_length(edit rng: random.Rng) -> Int {
+  match rng.below(200) {
+    0 => 65_000 + rng.below(10_000)
+    1..=20 => rng.below(4000)
+    else => 5 * rng.below(8)
+  }
+}
+
+fn near_a_lane_limit(edit rng: random.Rng) -> Int {
+  if rng.chance(0.95) { rng.below(2) } else { 65_533 + rng.below(5) }
+}
 
 // Returns a position near the bottom or the top of Int, or one at which an offset needs another
 // byte.
