@@ -25,6 +25,8 @@ pub inline fn width_for(largest: u64) -> Width {
   (largest.bit_width() + 7) / 8
 }
 
+pub inline fn mask(width: Width) -> u64 { masks[width] }
+
 pub inline fn get(bytes: [u8], at: Int, width: Width) -> u64 {
   require 0 <= at <= bytes.size - padding
 

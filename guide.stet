@@ -1,161 +1,213 @@
-// For each page, a guide lists the spans of earlier pages that are still open at its base. A query
-// then reads one list in place of the pages that those spans are on.
+// A page's guide lists the spans of earlier pages that are still open at its base. A query then
+// reads that in place of the pages that those spans are on. Guides aren't saved.
 //
-// Guides aren't saved. A page has one if all of this holds, and otherwise queries use search.stet:
-// - The page is narrow, which means that its rows end within 65,535 positions of its base.
-// - Its open spans are some far ones, and then at most 32 near ones. A near span is at most 65,535
-//   long, so that it fits a 16-bit lane.
-// - The far spans are still open at the next page's base, so they cover all of this page. They
-//   seldom change, so many pages share one list of them.
+// The last few open spans are "near": up to 32 that fit in lanes. Each page has its own copy of
+// those. The rest are "far". They're usually long and seldom change, so pages share a list of them.
 import parallel
-import ./layout { Header, page_rows }
+import ./lanes { Lanes, widest }
+import ./layout { Tags, page_rows }
 import ./search { Pages }
-import ./span { Entry, distance }
+import ./span { Entry }
 
-// Guides are made for this many pages at a time, on separate cores.
-pub const section_pages = 1024
+// A core makes the guides of this many pages at a time.
+const section_pages = 1024
 
-// These bound the time and memory that a section's guides take, however its spans overlap. A
-// section that would pass one has no more guides.
-const max_far_entries = 4096
-const max_recent_entries = 2 * page_rows
+// This many sections are made before they're joined to the rest, so their own lists stay small.
+const wave_sections = 32
 
-// A list of near spans is read as whole vectors, so this many bytes have to follow the last one.
-const near_padding = 4 * page_rows
+// These bound the time and memory that a section's guides take, however its spans overlap. Once it
+// would pass one, its other pages go without, and their queries use search.stet.
+const max_far_work = 8192
+const max_far_lists = 256
 
-pub type Kind = wide | narrow | guided
+// Where a page's open spans are in its section. It's small so that all of them stay in the cache.
+pub data Guide { near_at: u16 = 0, near_count: u8, far_list: u8 = 0 }
 
-// Where a page's open spans are in its section, counted in spans.
-pub data Guide {
-  kind: Kind,
-  near_count: u8 = 0,
-  near_at: u16 = 0,
-  far_count: u16 = 0,
-  far_at: u16 = 0,
+// These take the place of a count, for a page that has no guide. A wide page never has one.
+const unguided_narrow: u8 = 254
+const wide: u8 = 255
+
+pub inline fn Guide.is_present(self) -> Bool { @near_count <= page_rows }
+
+pub inline fn Guide.is_narrow(self) -> Bool { @near_count != wide }
+
+// A list is steady if its spans are all too long for a lane, and cover every position at which a
+// query would use it. Then they can be listed without a test, and any span in a lane is tighter.
+data FarList { at: Size, size: Size, is_steady: Bool }
+
+pub data Far { entries: [Entry], is_steady: Bool }
+
+// Where a section's parts begin.
+data Section { near_at: Size, far_lists_at: Size }
+
+type Lists { near: List<u8> = [], far: List<Entry> = [], far_lists: List<FarList> = [] }
+
+pub type Guides { pub readonly pages: List<Guide>, sections: List<Section>, lists: Lists }
+
+pub inline fn Guides.near_bytes(self, number: Size, format: Tags) -> [u8] {
+  at = @sections[number / section_pages].near_at + Int(@pages[number].near_at) * (4 + format.width)
+  @lists.near[at..]
 }
 
-// Each page's part of `near` has three columns: the spans' ends as 16-bit offsets from its base,
-// their 16-bit lengths, and their tags.
-pub data Section { near: List<u8> = [], far: List<Entry> = [] }
-
-pub inline fn near_size(header: Header) -> Int { 4 + header.tag_width() }
-
-pub data Guides { pages: List<Guide>, sections: List<Section> }
+pub inline fn Guides.far(self, number: Size) -> Far {
+  list = @lists.far_lists[@sections[number / section_pages].far_lists_at + @pages[number].far_list]
+  Far { entries: @lists.far[list.at..list.at + list.size], is_steady: list.is_steady }
+}
 
 pub fn Guides.of(pages: Pages) -> Guides {
-  count = pages.packed.header.page_count
-  var guides = List.filled(count, Guide { kind: :wide })
-  var sections = List.filled(count.ceil_div(section_pages), Section {})
-  parallel.each_index(sections.size, i => {
-    edit part = guides.chunk_up_to(i, section_pages)
-    sections[i] = write_section(pages, i * section_pages, edit part)
-  })
+  header = pages.packed.header
+  var guides = List.filled(header.page_count, Guide { near_count: wide })
+  var sections = List<Section>(), all = Lists {}
 
-  Guides { pages: guides, sections }
+  // One large list gets huge pages, where each section's own wouldn't. Room that isn't used takes
+  // no memory.
+  all.near.reserve_exact(
+    header.page_count * page_rows * (4 + header.tags.width) + lanes.columns_padding
+  )
+  for first in 0..header.page_count by wave_sections * section_pages {
+    edit wave = guides[first..].first_items(wave_sections * section_pages)
+    var made = List.filled(wave.size.ceil_div(section_pages), Lists {})
+    parallel.each_index(made.size, i => {
+      edit part = wave.chunk_up_to(i, section_pages)
+      made[i] = make_section(pages, first + i * section_pages, edit part)
+    })
+
+    for lists in made {
+      sections.push(Section { near_at: all.near.size, far_lists_at: all.far_lists.size })
+      for list in lists.far_lists {
+        all.far_lists.push(FarList { ..list, at: all.far.size + list.at })
+      }
+
+      all.far.extend(lists.far)
+      all.near.extend(lists.near)
+    }
+  }
+
+  all.near.grow_by(lanes.columns_padding, 0)
+  Guides { pages: guides, sections, lists: all }
 }
 
-inline fn is_near(entry: Entry) -> Bool { entry.length() <= u16.max_value() }
+simd fn make_section(pages: Pages, first: Size, edit guides: [Guide]) -> Lists {
+  for i, edit guide in guides {
+    if lanes.is_narrow(pages.bases.marks[first + i], pages.reach.furthest_end(first + i)) {
+      guide.near_count = unguided_narrow
+    }
+  }
 
-// The spans that are open at a page's base, in order. `recent` begins at the first near one.
-type Open {
-  far: List<Entry> = [],
-  recent: List<Entry> = [],
-  soonest_far_end: Int = Int.max_value(),
-  is_far_written: Bool = false,
+  var lists = Lists {}
+  if guides.any(guide => guide.is_narrow()) {
+    sweep(pages, first, edit guides, edit lists) catch TooMany(_) {}
+  }
+
+  lists
 }
 
 data TooMany {}
 
-inline fn Open.add(edit self, entry: Entry) fails TooMany {
-  if @recent.is_empty() and not is_near(entry) {
-    if @far.size == max_far_entries { fail TooMany {} }
-    @far.push(entry)
-    @soonest_far_end = min(@soonest_far_end, entry.end)
-    @is_far_written = false
-  } else {
-    if @recent.size == max_recent_entries { fail TooMany {} }
-    @recent.push(entry)
-  }
-}
-
-simd fn write_section(pages: Pages, first: Size, edit guides: [Guide]) -> Section {
-  for i, edit guide in guides {
-    if pages.is_narrow(first + i) { guide.kind = :narrow }
-  }
-
-  var section = Section {}
-  if guides.any(guide => guide.kind is :narrow) {
-    sweep(pages, first, edit guides, edit section) catch _ {}
-  }
-
-  section.near.reserve_exact(near_padding)
-  section.near.grow_by(near_padding, 0)
-  section.near.shrink_to_fit()
-  section.far.shrink_to_fit()
-  section
-}
-
-inline fn sweep(pages: Pages, first: Size, edit guides: [Guide], edit section: Section)
-    fails TooMany {
-  header = pages.packed.header
-  var open = Open {}, kept = List<Entry>()
-  base = pages.bases.marks[first]
+// Goes through a section's pages, keeping track of the open spans.
+inline fn sweep(pages: Pages, first: Size, edit guides: [Guide], edit lists: Lists) fails TooMany {
+  format = pages.packed.header.tags
+  var open = Open {}, base = pages.bases.marks[first]
   _ = pages.reach.each_past(base, first, number => {
     search.each_on_page(pages.packed, number, base, base, entry => open.add(entry))
   })
 
+  var near_at: u16 = 0
   for i, edit guide in guides {
     number = first + i
+    pages.packed.prefetch(number + 4)
     next_base = pages.bases.marks.get(number + 1) else Int.max_value()
-    is_guided = guide.kind is :narrow
-      and open.recent.size <= page_rows
-      and open.recent.all(entry => is_near(entry))
-      and (open.far.is_empty() or open.soonest_far_end > next_base)
-    if is_guided {
-      if not open.is_far_written {
-        if section.far.size + open.far.size > max_far_entries { fail TooMany {} }
-        section.far.extend(open.far)
-        open.is_far_written = true
-      }
-
-      guide = Guide {
-        kind: :guided,
-        near_count: u8(open.recent.size),
-        near_at: u16(section.near.size / near_size(header)),
-        far_count: u16(open.far.size),
-        far_at: u16(section.far.size - open.far.size),
-      }
-
-      write_near(header, pages.bases.marks[number], open.recent, edit section.near)
+    is_narrow = guide.is_narrow()
+    if is_narrow {
+      far_list = open.share_far(next_base, edit lists)
+      guide = Guide { near_at, near_count: u8(open.near.size), far_list }
+      lanes.write_columns(open.near, base, format, edit lists.near)
+      near_at += u16(open.near.size)
     }
 
-    if open.soonest_far_end <= next_base and not open.far.is_empty() {
-      open.far.retain(entry => entry.end > next_base)
-      open.soonest_far_end = open.far.map(entry => entry.end).min() else Int.max_value()
-      open.is_far_written = false
+    if i + 1 == guides.size { break }
+    base = next_base
+    open.close_by(base)
+    if is_narrow {
+      rows = Lanes.of_page(pages.packed, number)
+      rows.each(format, rows.ending_after(base), entry => open.add(entry))
+    } else {
+      search.each_on_page(pages.packed, number, base, base, entry => open.add(entry))
     }
-
-    swap(edit kept, edit open.recent)
-    open.recent.clear()
-    for entry in kept {
-      if entry.end > next_base { open.add(entry) }
-    }
-
-    search.each_on_page(pages.packed, number, next_base, next_base, entry => open.add(entry))
   }
 }
 
-inline fn write_near(header: Header, base: Int, near: [Entry], edit bytes: List<u8>) {
-  at = bytes.size
-  size = near.size * near_size(header)
-  bytes.grow_by(size + 8, 0)
-  for k, entry in near {
-    bytes.store_le16(at + 2 * k, u16(distance(base, entry.end)))
-    bytes.store_le16(at + 2 * (near.size + k), u16(entry.length()))
-    tag_at = at + 4 * near.size + k * header.tag_width()
-    bytes.store_le64(tag_at, u64(entry.id))
-    bytes.store_le64(tag_at + header.id_width, distance(header.lowest_label, entry.label))
+// The spans that are open at a page's base, in order.
+type Open {
+  far: List<Entry> = [],
+  near: List<Entry> = [],
+  soonest_far_end: Int? = none,
+  // Whether the section's last far list has just these far spans.
+  is_shared: Bool = false,
+  // How many far spans have been added or looked over.
+  work: Size = 0,
+}
+
+inline fn Open.add(edit self, entry: Entry) fails TooMany {
+  @near.push(entry)
+  if entry.length() > widest {
+    @make_far(@near.size)
+  } else if @near.size > page_rows {
+    @make_far(1)
+  }
+}
+
+// Moves the first few near spans to the far ones.
+fn Open.make_far(edit self, count: Size) fails TooMany {
+  @spend(count)
+  for entry in @near[..count] {
+    @far.push(entry)
+    @soonest_far_end = min(entry.end, @soonest_far_end else entry.end)
   }
 
-  bytes.truncate(at + size)
+  @near.remove_range(0, count)
+  @is_shared = false
+}
+
+inline fn Open.spend(edit self, work: Size) fails TooMany {
+  @work += work
+  if @work > max_far_work { fail TooMany {} }
+}
+
+// Drops the spans that end at or before a position.
+inline fn Open.close_by(edit self, position: Int) fails TooMany {
+  if @soonest_far_end is some(end) and end <= position {
+    @spend(@far.size)
+    @far.retain(entry => entry.end > position)
+    @soonest_far_end = @far.min_by(entry => entry.end)?.end
+    @is_shared = false
+  }
+
+  // A branch here would be hard to predict.
+  var kept = 0
+  for k in 0..@near.size {
+    entry = @near[k]
+    @near[kept] = entry
+    kept += Int(entry.end > position)
+  }
+
+  @near.truncate(kept)
+}
+
+// Returns the number of a list of the far spans, for a page that goes up to a position.
+inline fn Open.share_far(edit self, next_base: Int, edit lists: Lists) -> u8 fails TooMany {
+  covers_page = @soonest_far_end is not some(end) or end > next_base
+  if not (@is_shared and covers_page) {
+    if lists.far_lists.size == max_far_lists { fail TooMany {} }
+    if not @is_shared {
+      @spend(@far.size)
+      lists.far.extend(@far)
+    }
+
+    is_steady = covers_page and @far.all(entry => entry.length() > widest)
+    lists.far_lists.push(FarList { at: lists.far.size - @far.size, size: @far.size, is_steady })
+    @is_shared = true
+  }
+
+  u8(lists.far_lists.size - 1)
 }

@@ -28,8 +28,8 @@
 // Where a page's offsets or lengths need more bits, the appendix has them in planes of a byte for
 // each row: first the offsets' planes, from the lowest, and then the lengths'.
 import masks
-import ./field { Width }
-import ./span { Entry, advance }
+import ./field { Width, width_for }
+import ./span { Entry, advance, distance }
 
 pub const magic = "NSPANIX"
 pub const version: u8 = 2
@@ -53,17 +53,51 @@ pub const low_length_bits = 16
 // say.
 pub const max_length_planes = 6
 
-pub data Header {
-  size: Size,
-  page_count: Size,
-  lowest_label: Int,
+// How an index's tags are stored.
+pub data Tags {
+  width: Int where 0 <= it <= 16,
   id_width: Width,
-  label_width: Width,
+  id_mask: Size,
+  label_mask: u64,
+  lowest_label: Int,
 }
 
-pub inline fn Header.tag_width(self) -> Int { @id_width + @label_width }
+pub fn Tags.of(span_count: Size, lowest_label: Int, label_width: Width) -> Tags {
+  id_width = width_for(u64(span_count))
 
-pub inline fn Header.page_size(self) -> Int { tags_at + page_rows * @tag_width() }
+  // An id has to be below the number of spans, so it never needs an eighth byte.
+  id_mask = Size(field.mask(min(id_width, 7)))
+  Tags {
+    width: id_width + label_width,
+    id_width,
+    id_mask,
+    label_mask: field.mask(label_width),
+    lowest_label,
+  }
+}
+
+pub inline fn Tags.id(self, bytes: [u8], at: Size) -> Size {
+  Int(bytes.load_le64(at) & u64(@id_mask))
+}
+
+pub inline fn Tags.label(self, bytes: [u8], at: Size) -> Int {
+  advance(@lowest_label, bytes.load_le64(at + @id_width) & @label_mask)
+}
+
+pub inline fn Tags.entry(self, bytes: [u8], at: Size, start: Int, end: Int) -> Entry {
+  label = @label(bytes, at)
+  Entry { id: @id(bytes, at), start, end, label }
+}
+
+// This also overwrites up to eight bytes after the tag.
+pub inline fn Tags.store(self, edit bytes: [u8], at: Size, entry: Entry) {
+  bytes.store_le64(at, u64(entry.id))
+  bytes.store_le64(at + @id_width, distance(@lowest_label, entry.label))
+}
+
+pub data Header { size: Size, page_count: Size, tags: Tags }
+
+pub inline fn Header.page_size(self) -> Int { tags_at + page_rows * @tags.width }
 
 pub inline fn Header.page_at(self, number: Size) -> Size { header_size + number * @page_size() }
 
@@ -73,23 +107,15 @@ pub inline fn Header.appendix_at(self) -> Size { @page_at(@page_count) }
 pub fn Header.store(self, edit bytes: [u8]) {
   bytes[..magic.size].copy_from(magic)
   bytes[magic.size] = version
-  for i, number in [bytes.size, @size, @page_count, @lowest_label, Int(@label_width)] {
+  for i, number in [
+    bytes.size,
+    @size,
+    @page_count,
+    @tags.lowest_label,
+    @tags.width - @tags.id_width,
+  ] {
     bytes.store_le64(8 + 8 * i, u64.wrap(number))
   }
-}
-
-// These read the tag that's at a given byte.
-
-pub inline fn Header.id(self, bytes: [u8], tag_at: Int) -> u64 {
-  field.get(bytes, tag_at, @id_width)
-}
-
-pub inline fn Header.label(self, bytes: [u8], tag_at: Int) -> Int {
-  advance(@lowest_label, field.get(bytes, tag_at + @id_width, @label_width))
-}
-
-pub inline fn Header.entry(self, bytes: [u8], tag_at: Int, start: Int, end: Int) -> Entry {
-  Entry { id: Size(@id(bytes, tag_at)), start, end, label: @label(bytes, tag_at) }
 }
 
 // From the lowest bits up, these take 6, 3, 3 and 52 bits.
@@ -124,6 +150,13 @@ pub inline fn Packed.base(self, number: Size) -> Int {
 
 pub inline fn Packed.shape(self, number: Size) -> Shape {
   Shape.of(@bytes.load_le64(@header.page_at(number) + shape_at))
+}
+
+// Asks for a page from memory, without waiting for it. The number may be past the last page.
+pub inline fn Packed.prefetch(self, number: Size) {
+  at = @header.page_at(number)
+  for line in 0..4 { @bytes.prefetch(at + 64 * line) }
+  @bytes.prefetch(at + @header.page_size() - 1)
 }
 
 // Returns one of a page's planes.
@@ -193,8 +226,8 @@ pub inline fn Page.rows_where(self, passes: fn(Row) -> Bool) -> u32 {
 }
 
 pub inline fn Packed.entry(self, page: Page, row: Row) -> Entry {
-  tag_at = page.tags_at + row * @header.tag_width()
-  @header.entry(@bytes, tag_at, page.starts[row], page.ends[row])
+  tag_at = page.tags_at + row * @header.tags.width
+  @header.tags.entry(@bytes, tag_at, page.starts[row], page.ends[row])
 }
 
 pub simd fn Packed.entries(self) -> List<Entry> {

@@ -1,8 +1,8 @@
 // Checks bytes from outside, so that queries can take the format for granted.
 import parallel
 import ./damage { Damaged }
-import ./field { Width, padding, width_for }
-import ./layout { Header, Packed, header_size, magic, page_rows }
+import ./field { Width, padding }
+import ./layout { Header, Packed, Tags, header_size, magic, page_rows }
 import ./pack
 import ./span { Entry }
 import ./v1/layout as v1_layout
@@ -40,8 +40,7 @@ fn read_header(bytes: [u8]) -> Header fails Damaged {
   label_width = Width.of(number_at(bytes, 40)) else fail :bad_header
   if not (0 <= size <= total and 0 <= page_count <= total / layout.tags_at) { fail :bad_header }
 
-  lowest_label = number_at(bytes, 32)
-  header = Header { size, page_count, lowest_label, id_width: width_for(u64(size)), label_width }
+  header = Header { size, page_count, tags: Tags.of(size, number_at(bytes, 32), label_width) }
   if header_size + page_count * header.page_size() > total - padding { fail :bad_header }
   header
 }
@@ -95,8 +94,9 @@ simd fn check_part(packed: Packed, from: Size, to: Size) -> Part fails Damaged {
 
     page = packed.page(number)
     for k in 0..page.row_count {
-      tag_at = page.tags_at + k * header.tag_width()
-      (ids[k], labels[k]) = (header.id(packed.bytes, tag_at), header.label(packed.bytes, tag_at))
+      tag_at = page.tags_at + k * header.tags.width
+      (ids[k], labels[k]) =
+        (u64(header.tags.id(packed.bytes, tag_at)), header.tags.label(packed.bytes, tag_at))
     }
 
     // A sum that has wrapped around is lower than what it was added to.
@@ -105,7 +105,7 @@ simd fn check_part(packed: Packed, from: Size, to: Size) -> Part fails Damaged {
       (page.ends[k] < page.starts[k])
         | (page.parents[k] != parents[k])
         | (ids[k] >= u64(header.size))
-        | (labels[k] < header.lowest_label)
+        | (labels[k] < header.tags.lowest_label)
     })
 
     if unsound != 0 or page.starts[0] != packed.base(number) or not is_in_order(page, ids) {

@@ -1,7 +1,7 @@
 // Sorts spans, nests them, and writes them in the format that layout.stet describes.
 import parallel
 import ./field { width_for }
-import ./layout { Header, Packed, Shape, page_rows }
+import ./layout { Header, Packed, Shape, Tags, page_rows }
 import ./order { Batches, Sorted }
 import ./span { Span, distance }
 
@@ -11,9 +11,11 @@ pub fn pack(spans: [Span], batch_size: Size = order.usual_batch_size) -> Packed 
   header = Header {
     size: spans.size,
     page_count: batches.sizes.sum(size => size.ceil_div(page_rows)),
-    lowest_label: batches.labels.low,
-    id_width: width_for(u64(spans.size)),
-    label_width: width_for(distance(batches.labels.low, batches.labels.high)),
+    tags: Tags.of(
+      spans.size,
+      batches.labels.low,
+      width_for(distance(batches.labels.low, batches.labels.high)),
+    ),
   }
 
   var bounds: List<Int> = [layout.header_size]
@@ -53,7 +55,7 @@ simd fn write_pages(header: Header, batch: Sorted, edit pages: [u8]) -> List<u8>
   var appendix = List<u8>()
   var starts = [0; page_rows], ends = [0; page_rows]
 
-  // Each field is stored as eight bytes, of which the next field overwrites the spare ones.
+  // Storing a tag overwrites some of what follows it, so they're gathered here first.
   var tags = [u8(0); 16 * page_rows + 8]
   for number in 0..batch.size().ceil_div(page_rows) {
     first = number * page_rows
@@ -61,14 +63,12 @@ simd fn write_pages(header: Header, batch: Sorted, edit pages: [u8]) -> List<u8>
     for row in 0..row_count {
       entry = batch.entry(first + row)
       (starts[row], ends[row]) = (entry.start, entry.end)
-      tag_at = row * header.tag_width()
-      tags.store_le64(tag_at, u64(entry.id))
-      tags.store_le64(tag_at + header.id_width, distance(header.lowest_label, entry.label))
+      header.tags.store(edit tags, row * header.tags.width, entry)
     }
 
     edit page = pages.chunk(number, header.page_size())
     write_positions(starts, ends, row_count, edit page[..layout.tags_at], edit appendix)
-    tags_size = row_count * header.tag_width()
+    tags_size = row_count * header.tags.width
     page[layout.tags_at..layout.tags_at + tags_size].copy_from(tags[..tags_size])
   }
 

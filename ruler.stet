@@ -4,7 +4,6 @@
 // The marks' range is divided into cells of equal length. One table says which marks are in each
 // cell, and another has 16 bits of each mark, which are compared all at once. Where those don't
 // settle it, the cell gets a binary search. So unevenly spread marks are only slower.
-import hint
 import masks
 import ./span { distance }
 
@@ -71,10 +70,16 @@ pub fn Ruler.of(take marks: List<Int>) -> Ruler {
 
 // Returns the number of marks that are at or before a position.
 pub inline fn Ruler.count_through(self, position: Int) -> Size {
+  @count_with_hint(position, _ => {})
+}
+
+// Does the same, but first passes `hint` a number that's at most the answer, and usually close.
+pub inline fn Ruler.count_with_hint(self, position: Int, hint: fn(Size)) -> Size {
   if @cells.is_empty() { return @search(0, @marks.size, position) }
   tick = @scale.tick(position)
   cell = @scale.cell(tick)
   (low, high) = (@cells[cell], @cells[cell + 1])
+  hint(low)
   if high - low > lanes { return @search(low, high, position) }
 
   ticks = @ticks[low..low + lanes]
@@ -87,6 +92,5 @@ pub inline fn Ruler.count_through(self, position: Int) -> Size {
 }
 
 fn Ruler.search(self, low: Size, high: Size, position: Int) -> Size {
-  hint.no_inline()
   low + @marks[low..high].partition_point(mark => mark <= position)
 }

@@ -3,7 +3,7 @@ import parallel
 import ./layout { Packed, Page, Row }
 import ./reach { Reach }
 import ./ruler { Ruler }
-import ./span { Entry, distance }
+import ./span { Entry }
 
 // A core surveys this many pages at a time.
 const survey_size = 1024
@@ -128,12 +128,4 @@ inline fn Pages.first_duplicate(self, number: Size, page: Page, row: Row) -> Ent
   }
 
   best
-}
-
-// Whether a page's rows all end within 65,535 positions of its base.
-pub inline fn Pages.is_narrow(self, number: Size) -> Bool {
-  shape = @packed.shape(number)
-  distance(@bases.marks[number], @reach.furthest_end(number)) <= u16.max_value()
-    and shape.offset_planes <= 1
-    and shape.length_planes == 0
 }

@@ -6,9 +6,9 @@
 pub module
 
 import ./damage
-import ./lanes { Guided }
 import ./load
 import ./pack
+import ./query { Guided }
 import ./span
 
 pub type Span = span.Span
@@ -73,5 +73,5 @@ pub fn Index.after(self, position: Int) -> Entry? { @guided.after(position) }
 pub fn Index.nearest(self, start: Int, end: Int) -> Neighbor? {
   require start <= end
 
-  span.nearer(@before(start), start, end, @after(end))
+  @guided.nearest(start, end)
 }
