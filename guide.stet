@@ -44,9 +44,18 @@ type Lists { near: List<u8> = [], far: List<Entry> = [], far_lists: List<FarList
 
 pub type Guides { pub readonly pages: List<Guide>, sections: List<Section>, lists: Lists }
 
-pub inline fn Guides.near_bytes(self, number: Size, format: Tags) -> [u8] {
-  at = @sections[number / section_pages].near_at + Int(@pages[number].near_at) * (4 + format.width)
-  @lists.near[at..]
+// Returns where a page's near spans are, or would be.
+pub inline fn Guides.near_at(self, number: Size, format: Tags) -> Size {
+  @sections[number / section_pages].near_at + Int(@pages[number].near_at) * (4 + format.width)
+}
+
+pub inline fn Guides.near(self, number: Size, format: Tags, base: lanes.Base) -> Lanes {
+  Lanes.of_columns(@lists.near[@near_at(number, format)..], @pages[number].near_count, base)
+}
+
+// Asks for a few cache lines of near spans from memory, without waiting for them.
+pub inline fn Guides.prefetch_near(self, at: Int, lines: Int) {
+  for line in 0..lines { @lists.near.prefetch(at + 64 * line) }
 }
 
 pub inline fn Guides.far(self, number: Size) -> Far {

@@ -1,39 +1,56 @@
 // Answers a query from one page and its guide, and from the later pages that a window reaches.
 // Whatever that doesn't settle goes to search.stet.
+import ./forecast { Forecast }
 import ./guide { Far, Guides }
 import ./lanes { Lanes, Vector }
 import ./layout { Packed, Row, Tags, page_rows }
 import ./search { Pages }
 import ./span { Entry, Neighbor }
 
-pub data Guided { pages: Pages, guides: Guides }
+pub data Guided { pages: Pages, guides: Guides, forecast: Forecast? }
 
 pub fn Guided.of(take packed: Packed) -> Guided {
   pages = Pages.of(packed)
   guides = Guides.of(pages)
-  Guided { pages, guides }
+  forecast = Forecast.of(pages, guides)
+  Guided { pages, guides, forecast }
 }
 
 inline fn Guided.tags(self) -> Tags { @pages.packed.header.tags }
 
-// Returns the last page whose base is at or before a position, or -1. Most of a query's time goes
-// in waiting for memory, so this asks for what it will need as soon as it knows where that is.
-inline fn Guided.page_at(self, position: Int) -> Int {
-  number = @pages.bases.count_with_hint(position, first => {
-    @guides.pages.prefetch(first)
-    @guides.pages.prefetch(first + 15)
-  }) - 1
+// Asks memory for what a query is likely to read: the view at one position, and the first few pages
+// from there to another.
+inline fn Guided.prepare(self, position: Int, last_position: Int) {
+  forecast = @forecast else return
+  guess = forecast.guess(position)
+  @pages.packed.prefetch(guess.page)
+  @guides.prefetch_near(guess.near_at - 32, 4)
+  @guides.pages.prefetch(guess.page)
+  if last_position <= position { return }
+  last = forecast.guess(last_position).page
+  @pages.packed.prefetch(min(guess.page + 1, last))
+  @pages.packed.prefetch(min(guess.page + 2, last))
+  @pages.packed.prefetch(last)
+}
 
+inline fn Guided.prepare_rows(self, position: Int) {
+  if @forecast is some(forecast) { @pages.packed.prefetch(forecast.guess(position).page) }
+}
+
+// Returns the last page whose base is at or before a position, or -1.
+inline fn Guided.page_at(self, position: Int) -> Int {
+  number = @pages.bases.count_through(position) - 1
+
+  // This is in case the guess was wrong.
   if number >= 0 { @pages.packed.prefetch(number) }
   number
 }
 
-// Returns the last page whose base is at or before a position, if it has a guide.
+// Returns the same page, if it has a guide.
 inline fn Guided.guided_page_at(self, position: Int) -> Size? {
   number = try Size.of(@page_at(position))
   if not @guides.pages[number].is_present() { return none }
-  near = @guides.near_bytes(number, @tags())
-  for line in 0..3 { near.prefetch(64 * line) }
+  @guides.prefetch_near(@guides.near_at(number, @tags()), 3)
   number
 }
 
@@ -43,11 +60,7 @@ type View { far: Far, near: Lanes, rows: Lanes }
 inline fn Guided.view(self, number: Size) -> View {
   far = @guides.far(number)
   rows = Lanes.of_page(@pages.packed, number)
-  near = Lanes.of_columns(
-    @guides.near_bytes(number, @tags()),
-    @guides.pages[number].near_count,
-    rows.base,
-  )
+  near = @guides.near(number, @tags(), rows.base)
   View { far, near, rows }
 }
 
@@ -71,7 +84,6 @@ inline fn View.each_far_ending_after<E>(self, position: Int, visit: fn(Entry) fa
 // Returns the last page that a window reaches, given the first.
 inline fn Guided.last_page(self, first: Size, after: Int, last_start: Int) -> Size {
   if last_start <= after { return first }
-  @pages.packed.prefetch(first + 1)
   Size(@page_at(last_start))
 }
 
@@ -96,6 +108,7 @@ inline fn Guided.each_on_later_pages<E>(
 // Visits the spans that end after one position, and start at or before another.
 pub simd fn Guided.each_between<E>(self, after: Int, last_start: Int, visit: fn(Entry) fails E)
     fails E {
+  @prepare(after, last_start)
   first = @guided_page_at(min(after, last_start))
     else return @pages.each_between(after, last_start, entry => visit(entry))
 
@@ -110,6 +123,7 @@ pub simd fn Guided.each_between<E>(self, after: Int, last_start: Int, visit: fn(
 // Lists the same spans.
 pub simd fn Guided.between(self, after: Int, last_start: Int) -> List<Entry> {
   var found = List<Entry>()
+  @prepare(after, last_start)
   first = @guided_page_at(min(after, last_start)) else {
     @pages.each_between(after, last_start, entry => found.push(entry))
     return found
@@ -157,6 +171,7 @@ inline fn View.keep_lowest(edit self, key: fn(u16, u16) -> u16) -> u16 {
 }
 
 pub simd fn Guided.tightest(self, point: Int) -> Entry? {
+  @prepare(point, point)
   number = @guided_page_at(point) else return @pages.tightest(point)
   var view = @view(number), best: Entry? = none
   view.keep_between(point, point)
@@ -229,17 +244,20 @@ inline fn Guided.page_before(self, position: Int) -> Int {
 }
 
 pub simd fn Guided.before(self, position: Int) -> Entry? {
+  @prepare(position, position)
   @before_on(@guided_page_at(position), position)
 }
 
 pub simd fn Guided.after(self, position: Int) -> Entry? {
+  @prepare_rows(position)
   @after_on(@page_before(position), position)
 }
 
 pub simd fn Guided.nearest(self, start: Int, end: Int) -> Neighbor? {
   require start <= end
 
-  // Both pages are asked for before either is read.
+  @prepare(start, start)
+  @prepare_rows(end)
   (earlier, later) = (@guided_page_at(start), @page_before(end))
   span.nearer(@before_on(earlier, start), start, end, @after_on(later, end))
 }

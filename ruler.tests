@@ -23,5 +23,6 @@ test "marks are counted at every spacing, with and without some that are far out
 
 test "evenly spread marks get small cells, even if one is far out" {
   ruler = Ruler.of(List.filled_by(1000, i => 5_000_000 + 37 * i) + [Int.max_value()])
-  for cell in 1..ruler.cells.size { expect ruler.cells[cell] - ruler.cells[cell - 1] <= lanes }
+  firsts = (try ruler.cells).firsts
+  for cell in 1..firsts.size { expect firsts[cell] - firsts[cell - 1] <= lanes }
 }
