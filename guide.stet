@@ -124,7 +124,7 @@ inline fn sweep(pages: Pages, first: Size, edit guides: [Guide], edit lists: Lis
   var near_at: u16 = 0
   for i, edit guide in guides {
     number = first + i
-    pages.packed.prefetch(number + 4)
+    pages.packed.prefetch(number + layout.pages_ahead)
     next_base = pages.bases.marks.get(number + 1) else Int.max_value()
     is_narrow = guide.is_narrow()
     if is_narrow {

@@ -2,9 +2,8 @@
 import masks
 import ./field
 import ./layout { Packed, Row, Tags, page_rows }
+import ./nesting { Vector, vector_at }
 import ./span { Entry, distance }
-
-pub type Vector = [u16; page_rows]
 
 // A lane's offset or length is at most this.
 pub const widest = 65_535
@@ -21,38 +20,20 @@ pub inline fn is_narrow(base: Int, furthest_end: Int) -> Bool {
 // that holds a span.
 pub data Lanes { base: Base, ends: Vector, lengths: Vector, used: u32, tags: [u8] }
 
-inline fn vector_at(bytes: [u8], at: Size) -> Vector {
-  column = bytes[at..at + 2 * page_rows]
-  var vector = [u16(0); page_rows]
-  for k in 0..page_rows { vector[k] = column.load_le16(2 * k) }
-  vector
-}
-
 inline fn first_lanes(count: Int) -> u32 { u32.wrap((u64(1) << count) - 1) }
 
 // Reads the rows of a narrow page.
 pub inline fn Lanes.of_page(packed: Packed, number: Size) -> Lanes {
   bytes = packed.bytes[packed.header.page_at(number)..]
   shape = layout.Shape.of(bytes.load_le64(layout.shape_at))
-  places = vector_at(bytes, layout.places_at)
-  var starts = [u16(0); page_rows], parents = [u16(0); page_rows]
-  for k in 0..page_rows { starts[k] = places[k] >> layout.parent_bits }
-  for k in 0..page_rows { parents[k] = places[k] % page_rows }
+  var (parents, offsets) = layout.split_places(vector_at(bytes, layout.places_at))
   if shape.offset_planes > 0 {
     plane = packed.plane(shape, 0)
-    for k in 0..page_rows { starts[k] |= u16(plane[k]) <<% layout.low_offset_bits }
+    for k in 0..page_rows { offsets[k] |= plane[k] <<% layout.low_offset_bits }
   }
 
-  // Each round adds the offset of a row's parent, and moves on to the grandparent. So it doubles
-  // the number of enclosing spans that are accounted for. Only an unused lane's sums can wrap.
-  for _ in 0..layout.parent_bits {
-    var above = [u16(0); page_rows], grandparents = [u16(0); page_rows]
-    for k in 0..page_rows { above[k] = starts[Int(parents[k] % page_rows)] }
-    for k in 0..page_rows { grandparents[k] = parents[Int(parents[k] % page_rows)] }
-    for k in 0..page_rows { starts[k] +%= above[k] }
-    parents = grandparents
-  }
-
+  // Only an unused lane's sums can wrap.
+  starts = nesting.sums_to_top(offsets, parents)
   lengths = vector_at(bytes, layout.lengths_at)
   var ends = [u16(0); page_rows]
   for k in 0..page_rows { ends[k] = starts[k] +% lengths[k] }

@@ -29,13 +29,14 @@
 // each row: first the offsets' planes, from the lowest, and then the lengths'.
 import masks
 import ./field { Width, width_for }
+import ./nesting { Vector, vector_at }
 import ./span { Entry, advance, distance }
 
 pub const magic = "NSPANIX"
 pub const version: u8 = 2
 pub const header_size = 48
 
-pub const page_rows = 32
+pub const page_rows = nesting.rows
 pub type Row = Int where 0 <= it < page_rows
 pub type RowCount = Int where 0 <= it <= page_rows
 
@@ -45,7 +46,7 @@ pub const places_at = 16
 pub const lengths_at = places_at + 2 * page_rows
 pub const tags_at = lengths_at + 2 * page_rows
 
-pub const parent_bits = 5
+pub const parent_bits = nesting.row_bits
 pub const low_offset_bits = 16 - parent_bits
 pub const low_length_bits = 16
 
@@ -152,6 +153,9 @@ pub inline fn Packed.shape(self, number: Size) -> Shape {
   Shape.of(@bytes.load_le64(@header.page_at(number) + shape_at))
 }
 
+// A pass over the pages asks for the one that's this far ahead.
+pub const pages_ahead = 8
+
 // Asks for a page from memory, without waiting for it. The number may be past the last page.
 pub inline fn Packed.prefetch(self, number: Size) {
   at = @header.page_at(number)
@@ -160,53 +164,62 @@ pub inline fn Packed.prefetch(self, number: Size) {
 }
 
 // Returns one of a page's planes.
-pub inline fn Packed.plane(self, shape: Shape, plane: Size) -> [u8] {
+pub inline fn Packed.plane(self, shape: Shape, plane: Size) -> Vector {
   at = @header.appendix_at() + (shape.first_plane + plane) * page_rows
-  @bytes[at..at + page_rows]
+  column = @bytes[at..at + page_rows]
+  var vector = [u16(0); page_rows]
+  for k in 0..page_rows { vector[k] = column[k] }
+  vector
 }
 
 // A page whose rows' positions have been worked out. Those of unused rows mean nothing.
 pub data Page {
   row_count: RowCount,
   tags_at: Size,
-  parents: [u16; page_rows],
+  parents: Vector,
   starts: [Int; page_rows],
   ends: [Int; page_rows],
 }
 
 pub inline fn Packed.page(self, number: Size) -> Page {
   at = @header.page_at(number)
-  front = @bytes[at..at + tags_at]
   shape = @shape(number)
-  var parents = [u16(0); page_rows], offsets = [u64(0); page_rows], lengths = [u64(0); page_rows]
-  for k in 0..page_rows { parents[k] = front.load_le16(places_at + 2 * k) % page_rows }
-  for k in 0..page_rows {
-    offsets[k] = u64(front.load_le16(places_at + 2 * k) >> parent_bits)
-  }
+  (parents, low_offsets) = split_places(vector_at(@bytes, at + places_at))
 
-  for k in 0..page_rows { lengths[k] = u64(front.load_le16(lengths_at + 2 * k)) }
+  // The offsets are added up a few bits at a time, so that each sum fits a 16-bit lane.
+  var starts = [@base(number); page_rows]
+  add_shifted(edit starts, nesting.sums_to_top(low_offsets, parents), 0)
   for i in 0..shape.offset_planes {
-    add_plane(edit offsets, @plane(shape, i), low_offset_bits + 8 * i)
+    add_shifted(
+      edit starts,
+      nesting.sums_to_top(@plane(shape, i), parents),
+      low_offset_bits + 8 * i,
+    )
   }
 
+  var ends = starts
+  add_shifted(edit ends, vector_at(@bytes, at + lengths_at), 0)
   for i in 0..shape.length_planes {
-    add_plane(edit lengths, @plane(shape, shape.offset_planes + i), low_length_bits + 8 * i)
+    add_shifted(edit ends, @plane(shape, shape.offset_planes + i), low_length_bits + 8 * i)
   }
 
-  base = @base(number)
-  var starts = [base; page_rows], ends = [0; page_rows]
-  for k in 0..page_rows {
-    starts[k] = advance(starts[parents[k] % page_rows], offsets[k])
-  }
-
-  for k in 0..page_rows { ends[k] = advance(starts[k], lengths[k]) }
   Page { row_count: shape.row_count, tags_at: at + tags_at, parents, starts, ends }
 }
 
-inline fn add_plane(edit numbers: [u64; page_rows], plane: [u8], shift: Int) {
-  require plane.size == page_rows, 0 <= shift < 64
+// Returns the rows' parents, and the low bits of their offsets.
+pub inline fn split_places(places: Vector) -> (Vector, Vector) {
+  var parents = [u16(0); page_rows], offsets = [u16(0); page_rows]
+  for k in 0..page_rows { parents[k] = places[k] % page_rows }
+  for k in 0..page_rows { offsets[k] = places[k] >> parent_bits }
+  (parents, offsets)
+}
 
-  for k in 0..page_rows { numbers[k] |= u64(plane[k]) <<% shift }
+inline fn add_shifted(edit positions: [Int; page_rows], numbers: Vector, shift: Int) {
+  require 0 <= shift < 64
+
+  for k in 0..page_rows {
+    positions[k] = advance(positions[k], u64(numbers[k]) <<% shift)
+  }
 }
 
 // Returns the furthest end that's at or before a position, or else the lowest Int.
@@ -239,16 +252,4 @@ pub simd fn Packed.entries(self) -> List<Entry> {
   }
 
   found
-}
-
-// Returns each row's parent, given the rows' ends. No earlier row starts later, so it's the last
-// of them that doesn't end sooner.
-pub inline fn parents_by(ends: [Int; page_rows]) -> [u16; page_rows] {
-  var parents = [u16(0); page_rows]
-  for k in 1..page_rows {
-    enclosing = masks.bitmask_x32(j => ends[j] >= ends[k]) & ((u32(1) << k) - 1)
-    parents[k] = u16(31 - (enclosing | 1).leading_zeros())
-  }
-
-  parents
 }

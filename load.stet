@@ -3,6 +3,7 @@ import parallel
 import ./damage { Damaged }
 import ./field { Width, padding }
 import ./layout { Header, Packed, Tags, header_size, magic, page_rows }
+import ./nesting
 import ./pack
 import ./span { Entry }
 import ./v1/layout as v1_layout
@@ -86,6 +87,7 @@ simd fn check_part(packed: Packed, from: Size, to: Size) -> Part fails Damaged {
   var ids = [u64(0); page_rows], labels = [0; page_rows]
   for number in from..to {
     at = header.page_at(number)
+    packed.prefetch(number + layout.pages_ahead)
     shape = packed.shape(number)
     is_readable = 1 <= shape.row_count <= page_rows
       and shape.length_planes <= layout.max_length_planes
@@ -100,7 +102,7 @@ simd fn check_part(packed: Packed, from: Size, to: Size) -> Part fails Damaged {
     }
 
     // A sum that has wrapped around is lower than what it was added to.
-    parents = layout.parents_by(page.ends)
+    parents = nesting.parents_by(page.ends, page.starts[0])
     unsound = page.rows_where(k => {
       (page.ends[k] < page.starts[k])
         | (page.parents[k] != parents[k])

@@ -17,8 +17,9 @@ const usual_chunk_count = 32
 // A run's numbers fit a u32 if its chunk is no longer than this.
 const max_chunk_size = 1 << 31
 
-// How many runs ahead of their use to ask for them from memory.
-const lookahead = 16
+// How far ahead of their use to ask for runs, and for the spans of a run, from memory.
+const runs_ahead = 24
+const spans_ahead = 96
 
 // Spans that are side by side in a chunk, and belong to the same batch.
 data Run { first: u32, size: u32 }
@@ -96,6 +97,7 @@ simd fn Chunk.of(spans: [Span], first: Size, cuts: Ruler) -> Chunk {
     high = cuts.marks.get(batch).map(cut => cut - 1) else Int.max_value()
     from = at
     while at < spans.size and distance(low, spans[at].start) <= distance(low, high) {
+      spans.prefetch(at + spans_ahead)
       labels.add(spans[at].label)
       at += 1
     }
@@ -129,8 +131,11 @@ fn Batches.gather(self, spans: [Span], batch: Size) -> List<Entry> {
   var entries = List<Entry>()
   entries.reserve_exact(@sizes[batch])
   for i, (first, size) in runs {
-    if runs.get(i + lookahead) is some((later, _)) { spans.prefetch(later) }
-    for id in first..first + size { entries.push(entry_of(spans, id)) }
+    if runs.get(i + runs_ahead) is some((later, _)) { spans.prefetch(later) }
+    for id in first..first + size {
+      spans.prefetch(min(id + spans_ahead, first + size))
+      entries.push(entry_of(spans, id))
+    }
   }
 
   entries

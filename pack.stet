@@ -2,6 +2,7 @@
 import parallel
 import ./field { width_for }
 import ./layout { Header, Packed, Shape, Tags, page_rows }
+import ./nesting
 import ./order { Batches, Sorted }
 import ./span { Span, distance }
 
@@ -84,7 +85,7 @@ inline fn write_positions(
 ) {
   require front.size == layout.tags_at
 
-  var parents = layout.parents_by(ends)
+  var parents = nesting.parents_by(ends, starts[0])
   var offsets = [u64(0); page_rows], lengths = [u64(0); page_rows]
   for k in 0..page_rows {
     offsets[k] = distance(starts[parents[k] % page_rows], starts[k])

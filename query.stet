@@ -2,7 +2,7 @@
 // Whatever that doesn't settle goes to search.stet.
 import ./forecast { Forecast }
 import ./guide { Far, Guides }
-import ./lanes { Lanes, Vector }
+import ./lanes { Lanes }
 import ./layout { Packed, Row, Tags, page_rows }
 import ./search { Pages }
 import ./span { Entry, Neighbor }

@@ -25,6 +25,7 @@ pub fn Pages.of(take packed: Packed) -> Pages {
 
 simd fn survey(packed: Packed, first: Size, edit bases: [Int], edit furthest_ends: [Int]) {
   for i in 0..bases.size {
+    packed.prefetch(first + i + layout.pages_ahead)
     page = packed.page(first + i)
     bases[i] = page.starts[0]
     furthest_ends[i] = page.furthest_end(Int.max_value())
