@@ -163,6 +163,13 @@ pub inline fn Packed.prefetch(self, number: Size) {
   @bytes.prefetch(at + @header.page_size() - 1)
 }
 
+pub inline fn Packed.prefetch_planes(self, number: Size) {
+  shape = @shape(number)
+  for plane in 0..=shape.offset_planes + shape.length_planes by 2 {
+    @bytes.prefetch(@header.appendix_at() + (shape.first_plane + plane) * page_rows)
+  }
+}
+
 // Returns one of a page's planes.
 pub inline fn Packed.plane(self, shape: Shape, plane: Size) -> Vector {
   at = @header.appendix_at() + (shape.first_plane + plane) * page_rows

@@ -8,6 +8,9 @@ import ./span { Entry }
 // A core surveys this many pages at a time.
 const survey_size = 1024
 
+// A query asks for this many pages ahead of their use.
+const queue_size = 32
+
 // The packed bytes, and what it takes to find the pages that a query needs.
 pub data Pages { packed: Packed, bases: Ruler, reach: Reach }
 
@@ -48,10 +51,27 @@ pub inline fn each_on_page<E>(
   }
 }
 
+// Does what `Reach.each_past` does, but asks memory for several pages before it visits any.
+inline fn Pages.each_past<E>(self, position: Int, page_count: Size, visit: fn(Size) fails E) -> Int
+    fails E {
+  var queue = [0; queue_size], count = 0
+  passed_over = @reach.each_past(position, page_count, number => {
+    @packed.prefetch(number)
+    if count >= queue_size { visit(queue[count % queue_size]) }
+    queue[count % queue_size] = number
+    count += 1
+  })
+
+  waiting = max(count - queue_size, 0)
+  for i in waiting..count { @packed.prefetch_planes(queue[i % queue_size]) }
+  for i in waiting..count { visit(queue[i % queue_size]) }
+  passed_over
+}
+
 // Visits the spans that end after one position, and start at or before another.
 pub simd fn Pages.each_between<E>(self, after: Int, last_start: Int, visit: fn(Entry) fails E)
     fails E {
-  _ = @reach.each_past(after, @bases.count_through(last_start), number => {
+  _ = @each_past(after, @bases.count_through(last_start), number => {
     each_on_page(@packed, number, after, last_start, entry => visit(entry))
   })
 }
@@ -71,7 +91,7 @@ pub fn Pages.tightest(self, point: Int) -> Entry? {
 pub simd fn Pages.before(self, position: Int) -> Entry? {
   page_count = @bases.count_through(position)
   var edge = Int.min_value()
-  passed_over = @reach.each_past(position, page_count, number => {
+  passed_over = @each_past(position, page_count, number => {
     edge = max(edge, @packed.page(number).furthest_end(position))
   })
 
@@ -83,11 +103,13 @@ pub simd fn Pages.before(self, position: Int) -> Entry? {
   }
 
   // Of those that share it, the shortest are listed last. They're usually on the position's page,
-  // where they win unless one has a duplicate on an earlier page.
-  page = @packed.page(page_count - 1)
-  rows = page.rows_where(k => page.ends[k] == edge)
-  if rows != 0 {
-    return @first_duplicate(page_count - 1, page, 31 - rows.leading_zeros())
+  // or the one before.
+  for number in reverse max(page_count - 2, 0)..page_count {
+    page = @packed.page(number)
+    rows = page.rows_where(k => page.ends[k] == edge)
+    if rows != 0 {
+      return @first_duplicate(number, page, 31 - rows.leading_zeros())
+    }
   }
 
   var best: Entry? = none
