@@ -93,6 +93,9 @@ pub fn Guides.of(pages: Pages) -> Guides {
   }
 
   all.near.grow_by(lanes.columns_padding, 0)
+
+  // A small list's spare room does take memory, and it's cheap to copy.
+  if header.page_count <= wave_sections * section_pages { all.near.shrink_to_fit() }
   Guides { pages: guides, sections, lists: all }
 }
 

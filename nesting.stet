@@ -41,6 +41,22 @@ inline fn parents_in<T: Ordered + Plain>(ends: [T; rows]) -> Vector {
   parents
 }
 
+// Returns how far each row starts after its parent. None that's in use is further than `extent`.
+pub inline fn offsets_by(starts: [Int; rows], parents: Vector, extent: u64) -> [u64; rows] {
+  var offsets = [u64(0); rows]
+  if extent > u16.max_value() {
+    for k in 0..rows { offsets[k] = distance(starts[parents[k] % rows], starts[k]) }
+    return offsets
+  }
+
+  // A difference that fits 16 bits depends only on the low 16 of each side.
+  var low = [u16(0); rows], above = [u16(0); rows]
+  for k in 0..rows { low[k] = u16.wrap(starts[k]) }
+  for k in 0..rows { above[k] = low[Int(parents[k] % rows)] }
+  for k in 0..rows { offsets[k] = u64(low[k] -% above[k]) }
+  offsets
+}
+
 // For each row, adds up its number and those of the rows that enclose it. Row 0's has to be 0.
 //
 // Each round adds what a row's parent has, and moves on to the grandparent. So it doubles the

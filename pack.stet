@@ -86,13 +86,19 @@ inline fn write_positions(
   require front.size == layout.tags_at
 
   var parents = nesting.parents_by(ends, starts[0])
-  var offsets = [u64(0); page_rows], lengths = [u64(0); page_rows]
+  var offsets = nesting.offsets_by(starts, parents, distance(starts[0], starts[row_count - 1]))
+  var lengths = [u64(0); page_rows]
   for k in 0..page_rows {
-    offsets[k] = distance(starts[parents[k] % page_rows], starts[k])
+    lengths[k] = if k < row_count { distance(starts[k], ends[k]) } else { 0 }
   }
 
-  for k in 0..page_rows { lengths[k] = distance(starts[k], ends[k]) }
-  for k in row_count..page_rows { (parents[k], offsets[k], lengths[k]) = (0, 0, 0) }
+  for k in 0..page_rows {
+    offsets[k] = if k < row_count { offsets[k] } else { 0 }
+  }
+
+  for k in 0..page_rows {
+    parents[k] = if k < row_count { parents[k] } else { 0 }
+  }
 
   // The bits that don't fit here go in planes.
   for k in 0..page_rows {

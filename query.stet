@@ -98,7 +98,8 @@ inline fn Guided.each_on_later_pages<E>(
   for number in first + 1..=last {
     if @guides.pages[number].is_narrow() {
       rows = Lanes.of_page(@pages.packed, number)
-      rows.each(@tags(), rows.starting_by(last_start), entry => visit(entry))
+      format = @tags()
+      for lane in 0..rows.starting_by(last_start).count_ones() { visit(rows.entry(format, lane)) }
     } else {
       search.each_on_page(@pages.packed, number, Int.min_value(), last_start, entry => visit(entry))
     }
