@@ -3,7 +3,7 @@
 import ./forecast { Forecast }
 import ./guide { Far, Guides }
 import ./lanes { Lanes }
-import ./layout { Packed, Row, Tags, page_rows }
+import ./layout { Packed, Tags, page_rows }
 import ./search { Pages }
 import ./span { Entry, Neighbor }
 

@@ -1,6 +1,7 @@
 // Compares every query with the plain version.
 import random
 import spanindex { Entry, Index, Span }
+import ../bench/corpus
 import ./plain
 import ./samples { Shape, span }
 
@@ -67,5 +68,48 @@ test "windows at the limits of Int" {
   all = plain.entries(spans)
   for a in limits {
     for b in limits { expect_agreement(index, all, a, b) }
+  }
+}
+
+test "the layers of a text, which is long enough to be built and searched in several parts" {
+  set_time_limit(120s)
+  spans = corpus.generate(40_000)
+  index = Index.from_bytes(copy Index.of(spans).bytes())
+  all = plain.entries(spans)
+  expect index.entries() == all
+  var rng = random.new(1)
+  for _ in 0..100 {
+    start = samples.near_an_edge(spans, edit rng)
+    expect_agreement(index, all, start, start + rng.below(400))
+  }
+}
+
+test "every position, where pages are cut inside runs of equal starts and of duplicates" {
+  var rng = random.new(each(0..4))
+  var spans = List.filled_by(300, _ => {
+    start = 2 * rng.below(25)
+    span(start, start + rng.below(4))
+  })
+
+  if each(false, true) {
+    spans.extend([span(-70_000, 20), span(-70_000, 31), span(15, 70_000)])
+  }
+
+  index = Index.of(spans)
+  all = plain.entries(spans)
+  for a in -1..55 {
+    for length in [0, 1, 9] { expect_agreement(index, all, a, a + length) }
+  }
+}
+
+test "spans whose ends are as far from their page's base as a lane can say, or just beyond" {
+  base = each(0, Int.min_value() + 65_534, Int.min_value() + 65_535, Int.max_value() - 65_540)
+  last = base + each(65_534, 65_535, 65_536)
+  var spans = List.filled_by(40, i => span(base + i, base + i + 1))
+  spans.extend([span(base, last), span(base + 32, last), span(last, last)])
+  index = Index.of(spans)
+  all = plain.entries(spans)
+  for a in [base, base + 32, base + 40, last - 1, last, last + 1] {
+    for b in [a, last, last + 1] { expect_agreement(index, all, a, b) }
   }
 }
