@@ -129,7 +129,7 @@ pub data Shape {
 }
 
 pub inline fn Shape.bits(self) -> u64 {
-  u64(@row_count + 64 * (@offset_planes + 8 * (@length_planes + 8 * @first_plane)))
+  u64(@row_count + 64 * @offset_planes + 512 * @length_planes) + 4096 * u64(@first_plane)
 }
 
 pub inline fn Shape.of(bits: u64) -> Shape {
