@@ -90,11 +90,15 @@ pub fn Pages.tightest(self, point: Int) -> Entry? {
 // Finds the last end first, and then the spans that share it.
 pub simd fn Pages.before(self, position: Int) -> Entry? {
   page_count = @bases.count_through(position)
-  var edge = Int.min_value()
+  var edge = Int.min_value(), edge_page = 0
   passed_over = @each_past(position, page_count, number => {
-    edge = max(edge, @packed.page(number).furthest_end(position))
+    end = @packed.page(number).furthest_end(position)
+    if end >= edge { (edge, edge_page) = (end, number) }
   })
 
+  // Of the spans that share the edge, the shortest are listed last. Their page is known if it was
+  // read, and otherwise it's usually the position's page or the one before.
+  last_page = if edge > passed_over { edge_page } else { page_count - 1 }
   edge = max(edge, passed_over)
   if edge == Int.min_value() {
     // There may be no such span. If there is, it's the shortest of those that start first.
@@ -102,9 +106,7 @@ pub simd fn Pages.before(self, position: Int) -> Entry? {
     return if first.end == edge { first } else { none }
   }
 
-  // Of those that share it, the shortest are listed last. They're usually on the position's page,
-  // or the one before.
-  for number in reverse max(page_count - 2, 0)..page_count {
+  for number in reverse max(last_page - 1, 0)..=last_page {
     page = @packed.page(number)
     rows = page.rows_where(k => page.ends[k] == edge)
     if rows != 0 {
