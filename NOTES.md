@@ -9,6 +9,12 @@
   covers no point. An empty span or window overlaps a range only if it's strictly inside, since at
   either edge it merely touches.
 - **What is a label?** It's any Int. A caller with richer labels keeps them in a list of their own.
+- **How closely must the lists follow the textbook layout?** The spans are still nested into
+  sublists that rise by start and end, with starts stored as offsets from the enclosing span. But
+  each sublist is stored right after its span, in pages of 32 rows. Where the enclosing span is on
+  an earlier page, the row doesn't name it, and its offset is from the start of the page. Queries
+  read those bytes in place, but find their pages by tables in memory, and not by descending from
+  the top list.
 
 ## Rules that must always hold
 1. An overlap query gives me just the spans that I'd find by checking them all, each of them once,
@@ -18,5 +24,9 @@
 4. A neighbor never overlaps my window, and no other span outside the window is closer to it.
 5. Every span comes back with the start, end and label that I gave it, however large they are, and
    however deeply it's nested.
-6. Bytes that I saved load as the same index. Damaged bytes never crash or hang my program.
+6. Bytes that I saved load as the same index, even if an earlier release wrote them. Damaged bytes
+   never crash or hang my program.
 7. A long span doesn't make my queries scan the spans that it passes over.
+
+## Other rules
+- New bytes are in the format's second version, which the first release refuses as unknown.

@@ -56,48 +56,81 @@ in the list that you indexed. Lists of entries are ordered by start, then longes
 
 For `before`, `after` and `nearest`, ties go to the shortest span, and then to the earliest added.
 There's no checksum, so `from_bytes` can't notice damage that leaves a sound index of other spans.
+Bytes that the first release saved still load, but they're packed again, so it's quicker to save the
+new `bytes()` and load those. `Index.of` and `from_bytes` use all cores for a large index.
 
 ## How it works
 Each span that lies inside another goes in a sublist of one such span, so every list rises by both
-start and end. A query searches a list for the first span that reaches it, reads on until the spans
-start too late, and enters only the sublists of those that it read. Positions are offsets from the
-enclosing span, in as few bytes as that span's length needs. A long list has a directory that takes
-a search close to its answer. Queries read the packed bytes in place. The format is described at the
-top of layout.stet and directory.stet.
+start and end. A sublist is stored right after its enclosing span, which puts the rows in the order
+that queries list them in. The rows are cut into pages of 32. A row's start is an offset from its
+enclosing span, or from the start of the page if that span is on an earlier one. An offset and a
+length take four bytes, and a page gets more only if it needs them. layout.stet has the format.
+
+Queries read the packed bytes in place, with the help of tables that are made when an index is built
+or loaded. Those aren't saved, and usually take 1 to 5 bytes a span, or more where many spans
+overlap.
+- A ruler finds a position's page, and a forecast guesses it early so that memory can be asked for
+  it.
+- A page's guide lists the spans of earlier pages that are still open where it begins. Most queries
+  read just one page and its guide, in 16-bit vector lanes, and then any pages that a window
+  reaches.
+- A page has no guide if its spans stretch over more than 65,535 positions, or if too many spans are
+  open and they keep changing. There a tree finds the earlier pages that reach the position.
 
 A query's time grows with the number of spans that overlap its window or cover its point. That goes
 for `tightest` and the neighbor queries too, though they return only one. A neighbor query also
 reads the spans that share the edge that it finds, to settle the tie.
 
-These times are for ten million spans and random queries, on one core of a Xeon server. To repeat
-them, run `stet build bench/main.stet -o tmp/bench && tmp/bench 10000000`.
+## Speed
+These times are for ten million spans, on a Xeon server with four cores and AVX-512. With AVX2
+alone, queries take 1.4 to 2 times as long. On one core, building and loading take about three times
+as long.
 
-| Spans | Bytes a span | Build | Load | Window (spans found) | `tightest` | `nearest` |
+On the annotations of a long text, with half of the queries at random places and half moving
+forward, a round of all of this takes 0.8 s. The index is 8.5 bytes a span, and its tables 4.3 more.
+To repeat it, run `stet build bench/reading.stet -o tmp/reading && tmp/reading 10000000 3`.
+
+| Build, and copy the bytes | Load | A million `overlapping` | `covering` | `tightest` | `nearest` |
+|-:|-:|-:|-:|-:|-:|
+| 85 ms | 30 ms | 300 ms | 175 ms | 80 ms | 145 ms |
+
+These are for other shapes of input, with every query at a random place. To repeat them, run
+`stet build bench/main.stet -o tmp/bench && tmp/bench 10000000`.
+
+| Spans | Saved bytes a span | Build | Load | Window (spans found) | `tightest` | `nearest` |
 |-|-:|-:|-:|-:|-:|-:|
-| Of mixed lengths, overlapping freely | 9.5 | 0.6 s | 0.2 s | 0.7 µs (6) | 0.7 µs | 1.0 µs |
-| Short, with hardly any nesting | 15.6 | 0.6 s | 0.2 s | 0.3 µs (2) | 0.2 µs | 0.3 µs |
-| The same, under 20 very long ones | 15.6 | 0.6 s | 0.2 s | 0.7 µs (16) | 0.7 µs | 0.8 µs |
-| Short, in clusters that are far apart | 17.6 | 0.6 s | 0.2 s | 0.6 µs (2) | 0.5 µs | 0.6 µs |
-| Each inside the last, ten million deep | 14.0 | 0.7 s | 0.2 s | 70 ms (5 million) | 70 ms | 140 ms |
+| Of mixed lengths, overlapping freely | 9.2 | 0.14 s | 0.03 s | 0.2 µs (6) | 0.1 µs | 0.3 µs |
+| Short, with hardly any nesting | 9.5 | 0.12 s | 0.02 s | 0.2 µs (2) | 0.1 µs | 0.2 µs |
+| The same, under 20 very long ones | 9.5 | 0.12 s | 0.02 s | 0.2 µs (16) | 0.2 µs | 0.3 µs |
+| Short, in clusters that are far apart | 9.5 | 0.14 s | 0.02 s | 0.3 µs (2) | 0.2 µs | 0.3 µs |
+| Each overlapping the next 200 | 9.5 | 0.14 s | 0.03 s | 0.9 µs (202) | 1.1 µs | 0.6 µs |
+| The text, in positions 10,000 times as fine | 11.5 | 0.09 s | 0.03 s | 1.5 µs (25) | 1.5 µs | 1.6 µs |
+| Each inside the last, ten million deep | 10.5 | 0.14 s | 0.03 s | 14 ms (5 million) | 16 ms | 5 ms |
+
+Building an index of five spans and asking it once takes 0.6 µs.
 
 ## What's proved
 - Turning a position into an offset and back loses nothing, over the whole range of Int, and the
-  width that's chosen for a number is the narrowest that holds it.
+  width that's chosen for a number is the narrowest that holds it. Splitting offsets across a page's
+  fields, and adding them up again, is only tested.
 - Of two spans, the one that counts as tighter is the shorter, or else the earlier added, and that
-  order is total. Finding the spans to compare is only tested.
+  order is total. Finding the spans to compare is only tested, and so is comparing them in lanes,
+  which is how most queries do it.
 - Given a candidate on each side of a window, `nearest` picks the one with the smaller gap, or else
   the tighter one, and reports its exact gap. Finding the candidates is only tested.
-- A directory never assigns a greater offset to an earlier bucket.
-- No bytes can make the reading of a header panic, and a header that's accepted can't claim more
-  spans than there are bytes.
+- The ruler's scale never puts a later position before an earlier one. Its search is only tested.
+- In either format, no bytes can make the reading of a header panic, and a header that's accepted
+  can't claim more spans than there are bytes.
 
 ## What's only tested
-- **Sorting, packing and every query.** They're compared with a plain version that checks every
-  span: on all lists of up to three spans in a small world, on generated sets of eight shapes, and
-  at the limits of Int. Touching ranges, duplicates and ties also have cases worked by hand.
-- **Loading the lists.** Saved bytes have to load as the same index. Damaged ones have to be
-  refused, or else answer queries rightly for the spans that they list, without a panic.
-- **Size and speed.** test/large.stet compares queries on three million spans with a scan. Unless
-  they're nested millions deep, a query has to be 100 times as fast, even under very long spans.
+- **Sorting, packing, guides and every query.** They're compared with a plain version that checks
+  every span: on all lists of up to three spans in a small world, on generated sets of ten shapes,
+  on the layers of a text, at the edges of pages and lanes, and at the limits of Int. Touching
+  ranges, duplicates and ties also have cases worked by hand.
+- **Loading the lists, in both formats.** Saved bytes have to load as the same index. Damaged ones
+  have to be refused, or else answer queries rightly for the spans that they list, without a panic.
+- **Size and speed.** test/large.stet builds and loads three million spans on all cores, and
+  compares queries with a scan. Unless the spans are nested millions deep, a query has to be 100
+  times as fast, even under very long ones.
 
 Any index or sum that the compiler couldn't prove safe is checked at run time.
