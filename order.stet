@@ -75,6 +75,8 @@ pub fn Batches.of(spans: [Span], batch_size: Size = usual_batch_size) -> Batches
 // Returns the rising positions at which the batches after the first begin. Each is the start of
 // some span, and later than that of another.
 fn choose_cuts(spans: [Span], batch_count: Size) -> List<Int> {
+  claim ruler.is_rising(result)
+
   // Multiples of the golden ratio are evenly spread, but don't fall in step with the input.
   var starts = List.filled_by(batch_count * samples_per_batch, i => {
     spans[Int((u64(i) *% 0x9e37_79b9_7f4a_7c15).mul_high(u64(spans.size)))].start

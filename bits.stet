@@ -1,0 +1,29 @@
+// Sets of up to 32 lanes, with a bit for each. The claims let other proofs treat one as a set.
+import masks { Lane32 }
+
+// Returns the set of the first few lanes.
+pub inline fn first(count: Int) -> u32 {
+  proved require 0 <= count <= 32
+  claim never panics
+  claim every k in 0..32 { has_bit32(result, k) == (k < count) }
+
+  u32.wrap((u64(1) << count) - 1)
+}
+
+// Returns those of a set's lanes that pass a test.
+pub inline fn among(set: u32, passes: fn(Lane32) -> Bool) -> u32 {
+  claim every k in 0..32 { has_bit32(result, k) == (has_bit32(set, k) and passes(k)) }
+  claim (result == 0) == every k in 0..32 { not (has_bit32(set, k) and passes(k)) }
+
+  masks.bitmask_x32(k => passes(k)) & set
+}
+
+// If a set has no gaps from lane 0 on, its size says where it stops.
+pub proof fn count_of_a_run(set: u32) {
+  require every k in 1..32 {
+    if has_bit32(set, k) { has_bit32(set, k - 1) }
+  }
+
+  claim set.count_ones() <= 32
+  claim every k in 0..32 { has_bit32(set, k) == (k < set.count_ones()) }
+}
