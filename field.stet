@@ -32,3 +32,13 @@ pub inline fn get(bytes: [u8], at: Int, width: Width) -> u64 {
 
   bytes.load_le64(at) & masks[width]
 }
+
+// A load and a mask give the number that a field's own bytes spell, whatever follows them.
+pub proof fn reads_its_bytes(bytes: [u8], at: Int, width: Width) {
+  require 0 <= at <= bytes.size - padding
+
+  claim bytes.load_le64(at) & mask(width) == little_endian(bytes[at..at + width]) by {
+    loads_64(bytes, at)
+    cases width
+  }
+}

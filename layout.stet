@@ -29,6 +29,7 @@
 // each row: first the offsets' planes, from the lowest, and then the lengths'.
 import masks
 import ./field { Width, width_for }
+import ./meaning { Stored }
 import ./nesting { Vector, vector_at }
 import ./span { Entry, advance, distance }
 
@@ -55,13 +56,15 @@ pub const low_length_bits = 16
 pub const max_length_planes = 6
 
 // How an index's tags are stored.
-pub data Tags {
-  width: Int where 0 <= it <= 16,
-  id_width: Width,
+pub type Tags {
+  pub readonly width: Int where 0 <= it <= 16,
+  pub readonly id_width: Width,
   id_mask: Size,
   label_mask: u64,
-  lowest_label: Int,
+  pub readonly lowest_label: Int,
 }
+  claim @id_width <= @width <= @id_width + 8
+  claim @id_mask == field.mask(min(@id_width, 7)) and @label_mask == field.mask(@width - @id_width)
 
 pub fn Tags.of(span_count: Size, lowest_label: Int, label_width: Width) -> Tags {
   id_width = width_for(u64(span_count))
@@ -78,14 +81,30 @@ pub fn Tags.of(span_count: Size, lowest_label: Int, label_width: Width) -> Tags 
 }
 
 pub inline fn Tags.id(self, bytes: [u8], at: Size) -> Size {
+  proved require at + @width + field.padding <= bytes.size
+  claim never panics
+  claim result == meaning.id(self, bytes[at..at + @width])
+
+  proof field.reads_its_bytes(bytes, at, min(@id_width, 7))
+  prove bytes[at..at + @width][..min(@id_width, 7)] == bytes[at..at + min(@id_width, 7)]
   Int(bytes.load_le64(at) & u64(@id_mask))
 }
 
 pub inline fn Tags.label(self, bytes: [u8], at: Size) -> Int {
+  proved require at + @width + field.padding <= bytes.size
+  claim never panics
+  claim result == meaning.label(self, bytes[at..at + @width])
+
+  proof field.reads_its_bytes(bytes, at + @id_width, @width - @id_width)
+  prove bytes[at..at + @width][@id_width..] == bytes[at + @id_width..at + @width]
   advance(@lowest_label, bytes.load_le64(at + @id_width) & @label_mask)
 }
 
 pub inline fn Tags.entry(self, bytes: [u8], at: Size, start: Int, end: Int) -> Entry {
+  proved require at + @width + field.padding <= bytes.size and start <= end
+  claim never panics
+  claim result == meaning.entry(self, bytes[at..at + @width], start, end)
+
   label = @label(bytes, at)
   Entry { id: @id(bytes, at), start, end, label }
 }
@@ -144,6 +163,55 @@ pub inline fn Shape.of(bits: u64) -> Shape {
 }
 
 pub data Packed { header: Header, bytes: List<u8> }
+  where header_size + header.page_count * (tags_at + page_rows * header.tags.width) + field.padding
+    <= bytes.size
+
+// The bytes of a page, and of its planes.
+pub spec fn Packed.stored(self, number: Int) -> Stored {
+  size = tags_at + page_rows * @header.tags.width
+  page = meaning.part(@bytes, header_size + number * size, size)
+  shape = meaning.shape(page)
+  planes_at = header_size + @header.page_count * size + shape.first_plane * page_rows
+  planes = meaning.part(@bytes, planes_at, (shape.offset_planes + shape.length_planes) * page_rows)
+  Stored { tags: @header.tags, page, planes }
+}
+
+// Whether a page's shape makes sense, so that reading it stays within the bytes.
+pub inline fn Packed.is_readable(self, number: Size) -> Bool {
+  proved require number < @header.page_count
+  claim never panics
+  claim result == @can_read(number)
+
+  proof page_is_inside(self, number)
+  shape = @shape(number)
+  plane_count = (@bytes.size - field.padding - @header.appendix_at()) / page_rows
+  1 <= shape.row_count <= page_rows
+    and shape.length_planes <= max_length_planes
+    and shape.first_plane + shape.offset_planes + shape.length_planes <= plane_count
+}
+
+pub spec fn Packed.can_read(self, number: Int) -> Bool {
+  opaque
+  shape = @stored(number).shape()
+  planes = shape.first_plane + shape.offset_planes + shape.length_planes
+  0 <= number < @header.page_count
+    and 1 <= shape.row_count <= page_rows
+    and shape.length_planes <= max_length_planes
+    and header_size + @header.page_count * @header.page_size() + planes * page_rows + field.padding
+      <= @bytes.size
+}
+
+pub proof fn page_is_inside(packed: Packed, number: Size) {
+  require number < packed.header.page_count
+
+  spec size = packed.header.page_size()
+  spec at = header_size + number * size
+
+  claim at + size + field.padding <= packed.bytes.size
+  claim packed.stored(number).page == packed.bytes[at..at + size]
+  claim packed.stored(number).shape() == Shape.of(packed.bytes.load_le64(at + shape_at))
+  claim packed.stored(number).base() == Int.wrap(packed.bytes.load_le64(at))
+}
 
 pub inline fn Packed.base(self, number: Size) -> Int {
   Int.wrap(@bytes.load_le64(@header.page_at(number)))
@@ -172,6 +240,12 @@ pub inline fn Packed.prefetch_planes(self, number: Size) {
 
 // Returns one of a page's planes.
 pub inline fn Packed.plane(self, shape: Shape, plane: Size) -> Vector {
+  spec from =
+    header_size + @header.page_count * @header.page_size() + (shape.first_plane + plane) * page_rows
+  proved require from + page_rows <= @bytes.size
+  claim never panics
+  claim every k in 0..page_rows { result[k] == @bytes[from + k] }
+
   at = @header.appendix_at() + (shape.first_plane + plane) * page_rows
   column = @bytes[at..at + page_rows]
   var vector = [u16(0); page_rows]
@@ -189,32 +263,83 @@ pub data Page {
 }
 
 pub inline fn Packed.page(self, number: Size) -> Page {
+  proved require @can_read(number)
+  claim never panics
+  claim result.is_read_from(self, number)
+
+  proof {
+    unfold @can_read(number)
+    page_is_inside(self, number)
+  }
+
+  spec stored = @stored(number)
   at = @header.page_at(number)
   shape = @shape(number)
   (parents, low_offsets) = split_places(vector_at(@bytes, at + places_at))
+  prove parents == stored.parents()
+  prove low_offsets == stored.offsets(0)
+  prove every i in 0..shape.offset_planes + shape.length_planes {
+    @plane(shape, i) == stored.plane(i)
+  } by {
+    plane_is_stored(self, number, i)
+  }
 
   // The offsets are added up a few bits at a time, so that each sum fits a 16-bit lane.
   var starts = [@base(number); page_rows]
   add_shifted(edit starts, nesting.sums_to_top(low_offsets, parents), 0)
+  prove every k in 0..page_rows { starts[k] == stored.start_by(0, k) } by {
+    nesting.path_sums_are_bounded(low_offsets, parents, nesting.row_bits, k)
+  }
+
   for i in 0..shape.offset_planes {
-    add_shifted(
-      edit starts,
-      nesting.sums_to_top(@plane(shape, i), parents),
-      low_offset_bits + 8 * i,
-    )
+    invariant every k in 0..page_rows { starts[k] == stored.start_by(i, k) }
+
+    sums = nesting.sums_to_top(@plane(shape, i), parents)
+    add_shifted(edit starts, sums, low_offset_bits + 8 * i)
+    prove every k in 0..page_rows { starts[k] == stored.start_by(i + 1, k) } by {
+      meaning.a_plane_adds_to_a_start(stored, i, k)
+    }
   }
 
   var ends = starts
   add_shifted(edit ends, vector_at(@bytes, at + lengths_at), 0)
+  prove every k in 0..page_rows { ends[k] == stored.end_by(0, k) }
   for i in 0..shape.length_planes {
+    invariant every k in 0..page_rows { ends[k] == stored.end_by(i, k) }
+
     add_shifted(edit ends, @plane(shape, shape.offset_planes + i), low_length_bits + 8 * i)
+    prove every k in 0..page_rows { ends[k] == stored.end_by(i + 1, k) } by {
+      meaning.a_plane_adds_to_an_end(stored, i, k)
+    }
   }
 
   Page { row_count: shape.row_count, tags_at: at + tags_at, parents, starts, ends }
 }
 
+pub spec fn Page.is_read_from(self, packed: Packed, number: Int) -> Bool {
+  stored = packed.stored(number)
+  @row_count == stored.shape().row_count
+    and @tags_at == header_size + number * packed.header.page_size() + tags_at
+    and every k in 0..page_rows { @starts[k] == stored.start(k) and @ends[k] == stored.end(k) }
+}
+
+pub proof fn plane_is_stored(packed: Packed, number: Size, plane: Size) {
+  spec shape = packed.stored(number).shape()
+
+  require packed.can_read(number), plane < shape.offset_planes + shape.length_planes
+
+  claim packed.plane(shape, plane) == packed.stored(number).plane(plane)
+
+  unfold packed.can_read(number)
+}
+
 // Returns the rows' parents, and the low bits of their offsets.
 pub inline fn split_places(places: Vector) -> (Vector, Vector) {
+  claim never panics
+  claim every k in 0..page_rows {
+    result.0[k] == places[k] % 32 and result.1[k] == places[k] / 32
+  }
+
   var parents = [u16(0); page_rows], offsets = [u16(0); page_rows]
   for k in 0..page_rows { parents[k] = places[k] % page_rows }
   for k in 0..page_rows { offsets[k] = places[k] >> parent_bits }
@@ -223,8 +348,18 @@ pub inline fn split_places(places: Vector) -> (Vector, Vector) {
 
 inline fn add_shifted(edit positions: [Int; page_rows], numbers: Vector, shift: Int) {
   require 0 <= shift < 64
+  claim never panics
+  claim every k in 0..page_rows {
+    positions[k] == meaning.wrapped((old positions)[k] + (1 << shift) * numbers[k])
+  }
 
   for k in 0..page_rows {
+    invariant every j in 0..k {
+      positions[j] == meaning.wrapped((old positions)[j] + (1 << shift) * numbers[j])
+    }
+
+    invariant every j in k..page_rows { positions[j] == (old positions)[j] }
+
     positions[k] = advance(positions[k], u64(numbers[k]) <<% shift)
   }
 }

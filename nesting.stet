@@ -8,6 +8,10 @@ pub const rows = 1 << row_bits
 pub type Vector = [u16; rows]
 
 pub inline fn vector_at(bytes: [u8], at: Size) -> Vector {
+  proved require at + 2 * rows <= bytes.size
+  claim never panics
+  claim every k in 0..rows { result[k] == bytes.load_le16(at + 2 * k) }
+
   column = bytes[at..at + 2 * rows]
   var vector = [u16(0); rows]
   for k in 0..rows { vector[k] = column.load_le16(2 * k) }
@@ -62,8 +66,16 @@ pub inline fn offsets_by(starts: [Int; rows], parents: Vector, extent: u64) -> [
 // Each round adds what a row's parent has, and moves on to the grandparent. So it doubles the
 // number of rows that are accounted for.
 pub inline fn sums_to_top(numbers: Vector, parents: Vector) -> Vector {
+  claim never panics
+  claim every k in 0..rows {
+    result[k] == path_sum(numbers, parents, row_bits, k) % 65_536
+  }
+
   var sums = numbers, above = parents
-  for _ in 0..row_bits {
+  for round in 0..row_bits {
+    invariant every k in 0..rows { above[k] % rows == ancestor(parents, round, k) }
+    invariant every k in 0..rows { sums[k] == path_sum(numbers, parents, round, k) % 65_536 }
+
     var added = [u16(0); rows], next = [u16(0); rows]
     for k in 0..rows { added[k] = sums[Int(above[k] % rows)] }
     for k in 0..rows { next[k] = above[Int(above[k] % rows)] }
@@ -72,4 +84,79 @@ pub inline fn sums_to_top(numbers: Vector, parents: Vector) -> Vector {
   }
 
   sums
+}
+
+// The row that's 2^rounds steps above another.
+spec fn ancestor(parents: [u16], rounds: Int, row: Int) -> Int {
+  require parents.size == rows, 0 <= row < rows
+  decreases rounds
+  claim 0 <= result < rows
+
+  if rounds <= 0 { return parents[row] % rows }
+  ancestor(parents, rounds - 1, ancestor(parents, rounds - 1, row))
+}
+
+// The exact sum of the numbers of 2^rounds rows, from one row up. The parents can be anything.
+pub spec fn path_sum(numbers: [Int], parents: [u16], rounds: Int, row: Int) -> Int {
+  require numbers.size == rows, parents.size == rows, 0 <= row < rows
+  decreases rounds
+
+  if rounds <= 0 { return numbers[row] }
+  path_sum(numbers, parents, rounds - 1, row)
+    + path_sum(numbers, parents, rounds - 1, ancestor(parents, rounds - 1, row))
+}
+
+pub proof fn path_sums_are_bounded(numbers: [Int], parents: [u16], rounds: Int, row: Int) {
+  require numbers.size == rows, parents.size == rows, 0 <= row < rows, 0 <= rounds <= row_bits
+  require every k in 0..rows { 0 <= numbers[k] <= 2047 }
+  decreases rounds
+
+  claim 0 <= path_sum(numbers, parents, rounds, row) <= 2047 << rounds
+
+  if rounds > 0 {
+    path_sums_are_bounded(numbers, parents, rounds - 1, row)
+    path_sums_are_bounded(numbers, parents, rounds - 1, ancestor(parents, rounds - 1, row))
+  }
+}
+
+// This is why offsets can be added up a few bits at a time.
+pub proof fn path_sums_add(
+  whole: [Int],
+  low: [Int],
+  high: [Int],
+  unit: Int,
+  parents: [u16],
+  rounds: Int,
+  row: Int,
+) {
+  require whole.size == rows,
+    low.size == rows,
+    high.size == rows,
+    parents.size == rows,
+    0 <= row < rows
+  require every k in 0..rows { whole[k] == low[k] + unit * high[k] }
+  decreases rounds
+
+  claim path_sum(whole, parents, rounds, row)
+    == path_sum(low, parents, rounds, row) + unit * path_sum(high, parents, rounds, row)
+
+  if rounds > 0 {
+    path_sums_add(whole, low, high, unit, parents, rounds - 1, row)
+    path_sums_add(whole, low, high, unit, parents, rounds - 1, ancestor(parents, rounds - 1, row))
+  }
+}
+
+// This is why a narrow page's offsets can be added up in lanes that wrap.
+pub proof fn path_sums_wrap(a: [Int], b: [Int], parents: [u16], rounds: Int, row: Int) {
+  require a.size == rows, b.size == rows, parents.size == rows, 0 <= row < rows
+  require every k in 0..rows { a[k].floor_mod(65_536) == b[k].floor_mod(65_536) }
+  decreases rounds
+
+  claim path_sum(a, parents, rounds, row).floor_mod(65_536)
+    == path_sum(b, parents, rounds, row).floor_mod(65_536)
+
+  if rounds > 0 {
+    path_sums_wrap(a, b, parents, rounds - 1, row)
+    path_sums_wrap(a, b, parents, rounds - 1, ancestor(parents, rounds - 1, row))
+  }
 }

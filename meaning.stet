@@ -1,0 +1,175 @@
+// What the bytes of a page mean, in exact numbers and a row at a time. This is layout.stet's
+// description of the format, for proofs. Both readers of a page are proved to agree with it.
+import ./layout { Shape, Tags, low_length_bits, low_offset_bits, page_rows }
+import ./nesting { path_sum, row_bits }
+import ./span { Entry }
+
+// The Int that a sum becomes if it wraps around.
+pub spec fn wrapped(number: Int) -> Int {
+  claim Int.min_value() <= result <= Int.max_value()
+
+  (number + (1 << 63)).floor_mod(1 << 64) - (1 << 63)
+}
+
+// Some of the bytes, or none if they aren't all there.
+pub spec fn part(bytes: [u8], at: Int, size: Int) -> [u8] {
+  if 0 <= at <= at + size <= bytes.size { bytes[at..at + size] } else { [] }
+}
+
+spec fn short_at(bytes: [u8], at: Int) -> u16 {
+  if 0 <= at <= bytes.size - 2 { bytes.load_le16(at) } else { 0 }
+}
+
+spec fn word_at(bytes: [u8], at: Int) -> u64 {
+  if 0 <= at <= bytes.size - 8 { bytes.load_le64(at) } else { 0 }
+}
+
+pub spec fn shape(page: [u8]) -> Shape { Shape.of(word_at(page, layout.shape_at)) }
+
+pub spec fn id(tags: Tags, tag: [u8]) -> Int {
+  claim 0 <= result < 1 << 56
+
+  little_endian(part(tag, 0, min(tags.id_width, 7)))
+}
+
+pub spec fn label(tags: Tags, tag: [u8]) -> Int {
+  wrapped(tags.lowest_label + little_endian(part(tag, tags.id_width, tags.width - tags.id_width)))
+}
+
+pub spec fn entry(tags: Tags, tag: [u8], start: Int, end: Int) -> Entry {
+  opaque
+
+  require Int.min_value() <= start <= end <= Int.max_value()
+  claim result.start == start and result.end == end
+
+  Entry { id: id(tags, tag), start, end, label: label(tags, tag) }
+}
+
+// A page's bytes, and those of its planes.
+pub spec data Stored { tags: Tags, page: List<u8>, planes: List<u8> }
+
+pub spec fn Stored.base(self) -> Int { Int.wrap(word_at(@page, 0)) }
+
+pub spec fn Stored.shape(self) -> Shape { shape(@page) }
+
+spec fn Stored.place(self, row: Int) -> u16 { short_at(@page, layout.places_at + 2 * row) }
+
+pub spec fn Stored.parents(self) -> [u16] {
+  claim result.size == page_rows
+
+  range_list(0, page_rows).map(row => @place(row) % 32)
+}
+
+pub spec fn Stored.plane(self, plane: Int) -> [u8] {
+  claim result.size == page_rows
+
+  range_list(0, page_rows).map(row => @planes.get(plane * page_rows + row) else 0)
+}
+
+// A row's offset and its length, counting only their first few planes.
+pub spec fn Stored.offset(self, planes: Int, row: Int) -> Int {
+  require 0 <= row < page_rows
+  decreases planes
+
+  if planes <= 0 { return @place(row) / 32 }
+  @offset(planes - 1, row) + (1 << (low_offset_bits + 8 * (planes - 1))) * @plane(planes - 1)[row]
+}
+
+pub spec fn Stored.length(self, planes: Int, row: Int) -> Int {
+  require 0 <= row < page_rows
+  decreases planes
+
+  if planes <= 0 { return short_at(@page, layout.lengths_at + 2 * row) }
+  @length(planes - 1, row)
+    + (1 << (low_length_bits + 8 * (planes - 1))) * @plane(@shape().offset_planes + planes - 1)[row]
+}
+
+pub spec fn Stored.offsets(self, planes: Int) -> [Int] {
+  claim result.size == page_rows
+
+  range_list(0, page_rows).map(row => @offset(planes, row))
+}
+
+// A start is the base, plus the offsets of the row and of those that enclose it.
+pub spec fn Stored.start_by(self, planes: Int, row: Int) -> Int {
+  require 0 <= row < page_rows
+
+  wrapped(@base() + path_sum(@offsets(planes), @parents(), row_bits, row))
+}
+
+pub spec fn Stored.end_by(self, planes: Int, row: Int) -> Int {
+  require 0 <= row < page_rows
+
+  wrapped(@start(row) + @length(planes, row))
+}
+
+pub spec fn Stored.start(self, row: Int) -> Int {
+  opaque
+
+  require 0 <= row < page_rows
+  claim Int.min_value() <= result <= Int.max_value()
+
+  @start_by(@shape().offset_planes, row)
+}
+
+pub spec fn Stored.end(self, row: Int) -> Int {
+  opaque
+
+  require 0 <= row < page_rows
+  claim Int.min_value() <= result <= Int.max_value()
+
+  @end_by(@shape().length_planes, row)
+}
+
+pub spec fn Stored.tag(self, row: Int) -> [u8] {
+  part(@page, layout.tags_at + row * @tags.width, @tags.width)
+}
+
+// A row that ends before it starts is damage, and is refused before anything asks for its entry.
+pub spec fn Stored.entry(self, row: Int) -> Entry {
+  require 0 <= row < page_rows
+
+  entry(@tags, @tag(row), @start(row), max(@start(row), @end(row)))
+}
+
+pub spec fn Stored.entries(self) -> [Entry] {
+  range_list(0, min(@shape().row_count, page_rows)).map(row => @entry(row))
+}
+
+proof fn wrapping_twice(a: Int, b: Int) { claim wrapped(wrapped(a) + b) == wrapped(a + b) }
+
+pub proof fn a_plane_adds_to_a_start(stored: Stored, plane: Int, row: Int) {
+  require 0 <= plane, 0 <= row < page_rows
+
+  spec unit = 1 << (low_offset_bits + 8 * plane)
+  spec sum = path_sum(stored.plane(plane), stored.parents(), row_bits, row)
+
+  claim sum % 65_536 == sum
+  claim stored.start_by(plane + 1, row) == wrapped(stored.start_by(plane, row) + unit * sum)
+
+  nesting.path_sums_are_bounded(stored.plane(plane), stored.parents(), row_bits, row)
+  nesting.path_sums_add(
+    stored.offsets(plane + 1),
+    stored.offsets(plane),
+    stored.plane(plane),
+    unit,
+    stored.parents(),
+    row_bits,
+    row,
+  )
+  wrapping_twice(
+    stored.base() + path_sum(stored.offsets(plane), stored.parents(), row_bits, row),
+    unit * sum,
+  )
+}
+
+pub proof fn a_plane_adds_to_an_end(stored: Stored, plane: Int, row: Int) {
+  require 0 <= plane, 0 <= row < page_rows
+
+  spec more =
+    (1 << (low_length_bits + 8 * plane)) * stored.plane(stored.shape().offset_planes + plane)[row]
+
+  claim stored.end_by(plane + 1, row) == wrapped(stored.end_by(plane, row) + more)
+
+  wrapping_twice(stored.start(row) + stored.length(plane, row), more)
+}
