@@ -18,6 +18,33 @@ pub inline fn among(set: u32, passes: fn(Lane32) -> Bool) -> u32 {
   masks.bitmask_x32(k => passes(k)) & set
 }
 
+pub inline fn without(set: u32, others: u32) -> u32 {
+  claim every k in 0..32 {
+    has_bit32(result, k) == (has_bit32(set, k) and not has_bit32(others, k))
+  }
+
+  set & ~others
+}
+
+pub inline fn lowest(set: u32) -> Lane32 {
+  proved require set != 0
+  claim never panics
+  claim has_bit32(set, result) and every k in 0..result { not has_bit32(set, k) }
+
+  set.trailing_zeros()
+}
+
+pub inline fn without_lowest(set: u32) -> u32 {
+  proved require set != 0
+  claim never panics
+  claim result < set
+  claim every k in 0..32 {
+    has_bit32(result, k) == (has_bit32(set, k) and k != lowest(set))
+  }
+
+  set & (set - 1)
+}
+
 // If a set has no gaps from lane 0 on, its size says where it stops.
 pub proof fn count_of_a_run(set: u32) {
   require every k in 1..32 {

@@ -120,9 +120,10 @@ data TooMany {}
 inline fn sweep(pages: Pages, first: Size, edit guides: [Guide], edit lists: Lists) fails TooMany {
   format = pages.packed.header.tags
   var open = Open {}, base = pages.bases.marks[first]
-  _ = pages.reach.each_past(base, first, number => {
+  var walk = pages.reach.walk(base, first)
+  while walk.next() is some(number) {
     search.each_on_page(pages.packed, number, base, base, entry => open.add(entry))
-  })
+  }
 
   var near_at: u16 = 0
   for i, edit guide in guides {

@@ -7,8 +7,9 @@ test "the pages that reach past a position are visited, in trees of each height"
   for position in [Int.min_value(), 0, 31, 32, 500, 1023, 1024, 1500, Int.max_value()] {
     page_count = (position.clamp(-1, ends.size - 1)) + 1
     var visited = List<Int>()
-    passed_over = reach.each_past(position, page_count, number => visited.push(number))
+    var walk = reach.walk(position, page_count)
+    while walk.next() is some(number) { visited.push(number) }
     expect visited == List.filled_by(page_count, i => i).filter(i => ends[i] > position)
-    expect passed_over == (ends.filter(end => end <= position).max() else Int.min_value())
+    expect walk.passed_over == (ends.filter(end => end <= position).max() else Int.min_value())
   }
 }

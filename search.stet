@@ -51,21 +51,22 @@ pub inline fn each_on_page<E>(
   }
 }
 
-// Does what `Reach.each_past` does, but asks memory for several pages before it visits any.
+// Visits the pages of a walk, but asks memory for several of them before it visits any.
 inline fn Pages.each_past<E>(self, position: Int, page_count: Size, visit: fn(Size) fails E) -> Int
     fails E {
   var queue = [0; queue_size], count = 0
-  passed_over = @reach.each_past(position, page_count, number => {
+  var walk = @reach.walk(position, page_count)
+  while walk.next() is some(number) {
     @packed.prefetch(number)
     if count >= queue_size { visit(queue[count % queue_size]) }
     queue[count % queue_size] = number
     count += 1
-  })
+  }
 
   waiting = max(count - queue_size, 0)
   for i in waiting..count { @packed.prefetch_planes(queue[i % queue_size]) }
   for i in waiting..count { visit(queue[i % queue_size]) }
-  passed_over
+  walk.passed_over
 }
 
 // Visits the spans that end after one position, and start at or before another.
