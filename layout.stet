@@ -27,10 +27,11 @@
 //
 // Where a page's offsets or lengths need more bits, the appendix has them in planes of a byte for
 // each row: first the offsets' planes, from the lowest, and then the lengths'.
-import masks
+import ./bits
 import ./field { Width, width_for }
 import ./meaning { Stored }
 import ./nesting { Vector, vector_at }
+import ./rows { joined }
 import ./span { Entry, advance, distance }
 
 pub const magic = "NSPANIX"
@@ -151,14 +152,14 @@ pub inline fn Shape.bits(self) -> u64 {
   u64(@row_count + 64 * @offset_planes + 512 * @length_planes) + 4096 * u64(@first_plane)
 }
 
-pub inline fn Shape.of(bits: u64) -> Shape {
-  claim result.bits() == bits
+pub inline fn Shape.of(word: u64) -> Shape {
+  claim result.bits() == word
 
   Shape {
-    row_count: Int(bits % 64),
-    offset_planes: Int(bits / 64 % 8),
-    length_planes: Int(bits / 512 % 8),
-    first_plane: Int(bits / 4096),
+    row_count: Int(word % 64),
+    offset_planes: Int(word / 64 % 8),
+    length_planes: Int(word / 512 % 8),
+    first_plane: Int(word / 4096),
   }
 }
 
@@ -201,6 +202,44 @@ pub spec fn Packed.can_read(self, number: Int) -> Bool {
       <= @bytes.size
 }
 
+// Whether a page can be read, begins at its base, and has no row that ends before it starts.
+pub spec fn Packed.is_sound_page(self, number: Int) -> Bool {
+  opaque
+  stored = @stored(number)
+  @can_read(number) and stored.start(0) == stored.base() and every k in 0..page_rows {
+    k >= stored.shape().row_count or stored.start(k) <= stored.end(k)
+  }
+}
+
+// Each page's entries.
+pub spec fn Packed.rows(self) -> [List<Entry>] {
+  opaque
+
+  claim result.size == @header.page_count
+
+  range_list(0, @header.page_count).map(number => @stored(number).entries())
+}
+
+pub proof fn a_sound_page_has_its_rows(packed: Packed, number: Int) {
+  spec stored = packed.stored(number)
+
+  require packed.is_sound_page(number)
+
+  claim packed.can_read(number) and 0 <= number < packed.header.page_count
+  claim packed.rows()[number].size == stored.shape().row_count
+    and 0 < stored.shape().row_count <= page_rows
+  claim stored.start(0) == stored.base()
+  claim every k in 0..packed.rows()[number].size {
+    stored.start(k) <= stored.end(k)
+      and packed.rows()[number][k]
+        == meaning.entry(packed.header.tags, stored.tag(k), stored.start(k), stored.end(k))
+  }
+
+  unfold packed.is_sound_page(number)
+  unfold packed.can_read(number)
+  unfold packed.rows()
+}
+
 pub proof fn page_is_inside(packed: Packed, number: Size) {
   require number < packed.header.page_count
 
@@ -214,6 +253,11 @@ pub proof fn page_is_inside(packed: Packed, number: Size) {
 }
 
 pub inline fn Packed.base(self, number: Size) -> Int {
+  proved require number < @header.page_count
+  claim never panics
+  claim result == @stored(number).base()
+
+  proof page_is_inside(self, number)
   Int.wrap(@bytes.load_le64(@header.page_at(number)))
 }
 
@@ -226,12 +270,19 @@ pub const pages_ahead = 8
 
 // Asks for a page from memory, without waiting for it. The number may be past the last page.
 pub inline fn Packed.prefetch(self, number: Size) {
+  proved require number <= @header.page_count + (1 << 32)
+  claim never panics
+
   at = @header.page_at(number)
   for line in 0..4 { @bytes.prefetch(at + 64 * line) }
   @bytes.prefetch(at + @header.page_size() - 1)
 }
 
 pub inline fn Packed.prefetch_planes(self, number: Size) {
+  proved require number < @header.page_count
+  claim never panics
+
+  proof page_is_inside(self, number)
   shape = @shape(number)
   for plane in 0..=shape.offset_planes + shape.length_planes by 2 {
     @bytes.prefetch(@header.appendix_at() + (shape.first_plane + plane) * page_rows)
@@ -255,6 +306,7 @@ pub inline fn Packed.plane(self, shape: Shape, plane: Size) -> Vector {
 
 // A page whose rows' positions have been worked out. Those of unused rows mean nothing.
 pub data Page {
+  number: Size,
   row_count: RowCount,
   tags_at: Size,
   parents: Vector,
@@ -265,7 +317,8 @@ pub data Page {
 pub inline fn Packed.page(self, number: Size) -> Page {
   proved require @can_read(number)
   claim never panics
-  claim result.is_read_from(self, number)
+  claim result.number == number and result.is_read_from(self, number)
+  claim 0 < result.row_count
 
   proof {
     unfold @can_read(number)
@@ -313,7 +366,7 @@ pub inline fn Packed.page(self, number: Size) -> Page {
     }
   }
 
-  Page { row_count: shape.row_count, tags_at: at + tags_at, parents, starts, ends }
+  Page { number, row_count: shape.row_count, tags_at: at + tags_at, parents, starts, ends }
 }
 
 pub spec fn Page.is_read_from(self, packed: Packed, number: Int) -> Bool {
@@ -321,6 +374,27 @@ pub spec fn Page.is_read_from(self, packed: Packed, number: Int) -> Bool {
   @row_count == stored.shape().row_count
     and @tags_at == header_size + number * packed.header.page_size() + tags_at
     and every k in 0..page_rows { @starts[k] == stored.start(k) and @ends[k] == stored.end(k) }
+}
+
+// Whether this is one of an index's sound pages.
+pub spec fn Page.is_from(self, packed: Packed) -> Bool {
+  packed.is_sound_page(@number)
+    and @number < packed.header.page_count
+    and @tags_at == header_size + @number * packed.header.page_size() + tags_at
+    and 0 < @row_count == packed.rows()[@number].size
+    and every k in 0..@row_count {
+      @starts[k] == packed.rows()[@number][k].start and @ends[k] == packed.rows()[@number][k].end
+    }
+}
+
+// Reads a page that has been checked.
+pub inline fn Packed.sound_page(self, number: Size) -> Page {
+  proved require @is_sound_page(number)
+  claim never panics
+  claim result.number == number and result.is_from(self)
+
+  proof a_sound_page_has_its_rows(self, number)
+  @page(number)
 }
 
 pub proof fn plane_is_stored(packed: Packed, number: Size, plane: Size) {
@@ -366,8 +440,17 @@ inline fn add_shifted(edit positions: [Int; page_rows], numbers: Vector, shift: 
 
 // Returns the furthest end that's at or before a position, or else the lowest Int.
 pub inline fn Page.furthest_end(self, position: Int) -> Int {
+  claim never panics
+  claim result <= position
+  claim every k in 0..@row_count { @ends[k] > position or @ends[k] <= result }
+  claim result == Int.min_value() or any k in 0..@row_count { @ends[k] == result }
+
   var best = Int.min_value()
   for k in 0..page_rows {
+    invariant best <= position
+    invariant every j in 0..min(k, @row_count) { @ends[j] > position or @ends[j] <= best }
+    invariant best == Int.min_value() or any j in 0..@row_count { @ends[j] == best }
+
     best =
       max(best, if (k < @row_count) & (@ends[k] <= position) { @ends[k] } else { Int.min_value() })
   }
@@ -377,20 +460,56 @@ pub inline fn Page.furthest_end(self, position: Int) -> Int {
 
 // Returns a bit for each row that passes a test.
 pub inline fn Page.rows_where(self, passes: fn(Row) -> Bool) -> u32 {
-  masks.bitmask_x32(k => passes(k)) & u32.wrap((u64(1) << @row_count) - 1)
+  claim every k in 0..page_rows { has_bit32(result, k) == (k < @row_count and passes(k)) }
+  claim (result == 0) == every k in 0..@row_count { not passes(k) }
+
+  bits.among(bits.first(@row_count), k => passes(k))
 }
 
 pub inline fn Packed.entry(self, page: Page, row: Row) -> Entry {
+  proved require page.is_from(self) and row < page.row_count
+  claim never panics
+  claim result == @rows()[page.number][row]
+
+  proof {
+    a_sound_page_has_its_rows(self, page.number)
+    tag_is_inside(self, page.number, row)
+  }
+
   tag_at = page.tags_at + row * @header.tags.width
   @header.tags.entry(@bytes, tag_at, page.starts[row], page.ends[row])
 }
 
+pub proof fn tag_is_inside(packed: Packed, number: Size, row: Row) {
+  spec width = packed.header.tags.width
+  spec at = header_size + number * packed.header.page_size() + tags_at + row * width
+
+  require number < packed.header.page_count
+
+  claim at + width + field.padding <= packed.bytes.size
+  claim packed.stored(number).tag(row) == packed.bytes[at..at + width]
+
+  page_is_inside(packed, number)
+  prove (row + 1) * width <= page_rows * width
+}
+
 pub simd fn Packed.entries(self) -> List<Entry> {
+  proved require every number in 0..@header.page_count { @is_sound_page(number) }
+  claim never panics
+  claim terminates
+  claim result == joined(@rows(), @header.page_count)
+
   var found = List<Entry>()
   found.reserve_exact(@header.size)
   for number in 0..@header.page_count {
-    page = @page(number)
-    for row in 0..page.row_count { found.push(@entry(page, row)) }
+    invariant found == joined(@rows(), number)
+
+    page = @sound_page(number)
+    for row in 0..page.row_count {
+      invariant found == joined(@rows(), number) + @rows()[number][..row]
+
+      found.push(@entry(page, row))
+    }
   }
 
   found

@@ -15,8 +15,8 @@ fn sample_with(at: Size, byte: u8) -> List<u8> {
 
 test "packed bytes are accepted, in any number of parts" {
   packed = pack.pack(samples.shaped(each(Shape.all), each(0, 1, 500), 1), 50)
-  expect load(packed.bytes).header == packed.header
-  check_pages(packed, each(2, 8))
+  expect load(packed.bytes).packed.header == packed.header
+  check_pages(Pages.of(packed), each(2, 8))
 }
 
 test "a damaged header is refused" {
@@ -47,22 +47,25 @@ test "a position or a label can't wrap around past the highest Int" {
   (at, room) = each((48, 3150), (32, 2))
   var bytes = sample()
   bytes.store_le64(at, u64(Int.max_value() - room))
-  expect load(copy bytes).header.size == 4
+  expect load(copy bytes).packed.header.size == 4
   bytes.store_le64(at, u64(Int.max_value() - room + 1))
   expect load(bytes) fails :bad_list(48)
 }
 
 test "pages that are out of order are refused, whether or not they're checked together" {
-  var packed = pack.pack(List.filled_by(64, i => Span { start: i, end: i + 1 }))
-  at = packed.header.page_at(1)
-  packed.bytes.store_le64(at, 31)
-  check_pages(packed, each(1, 2))
-  packed.bytes.store_le64(at, 30)
-  expect check_pages(packed, each(1, 2)) fails Damaged.bad_list(at)
+  // The survey's second part begins at page 1024.
+  number = each(1, 1024)
+  var packed =
+    pack.pack(List.filled_by(32 * number + 32, i => Span { start: i, end: i + 1 }), 1 << 20)
+  at = packed.header.page_at(number)
+  packed.bytes.store_le64(at, u64(32 * number - 1))
+  _ = load(packed.bytes)
+  packed.bytes.store_le64(at, u64(32 * number - 2))
+  expect load(packed.bytes) fails Damaged.bad_list(at)
 }
 
 test "an id that's used twice is refused, whether or not its pages are checked together" {
   var packed = pack.pack(List.filled_by(64, i => Span { start: i, end: i + 1 }))
   packed.bytes[packed.header.page_at(1) + layout.tags_at] = 0
-  expect check_pages(packed, each(1, 2)) fails Damaged.bad_list(header_size)
+  expect check_pages(Pages.of(packed), each(1, 2)) fails Damaged.bad_list(header_size)
 }

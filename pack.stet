@@ -4,7 +4,13 @@ import ./field { width_for }
 import ./layout { Header, Packed, Shape, Tags, page_rows }
 import ./nesting
 import ./order { Batches, Sorted }
+import ./search { Pages }
 import ./span { Span, distance }
+
+// Packs spans, and checks the result as if it had been loaded.
+pub fn pages_of(spans: [Span]) -> Pages {
+  Pages.of(pack(spans)) catch e { panic("a new index isn't sound: {e}") }
+}
 
 // Each batch starts a new page, so the batches can be written at the same time.
 pub fn pack(spans: [Span], batch_size: Size = order.usual_batch_size) -> Packed {

@@ -3,14 +3,13 @@
 import ./forecast { Forecast }
 import ./guide { Far, Guides }
 import ./lanes { Lanes }
-import ./layout { Packed, Tags, page_rows }
+import ./layout { Tags, page_rows }
 import ./search { Pages }
 import ./span { Entry, Neighbor }
 
 pub data Guided { pages: Pages, guides: Guides, forecast: Forecast? }
 
-pub fn Guided.of(take packed: Packed) -> Guided {
-  pages = Pages.of(packed)
+pub fn Guided.of(take pages: Pages) -> Guided {
   guides = Guides.of(pages)
   forecast = Forecast.of(pages, guides)
   Guided { pages, guides, forecast }

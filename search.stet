@@ -1,38 +1,62 @@
 // Queries on packed pages, for spans of any length and any depth of nesting.
-import parallel
+import ./damage { Damaged }
 import ./layout { Packed, Page, Row }
 import ./reach { Reach }
+import ./rows { are_in_order, around, is_furthest_end, joined }
 import ./ruler { Ruler }
 import ./span { Entry }
-
-// A core surveys this many pages at a time.
-const survey_size = 1024
+import ./survey { is_sound, survey }
 
 // A query asks for this many pages ahead of their use.
 const queue_size = 32
 
 // The packed bytes, and what it takes to find the pages that a query needs.
-pub data Pages { packed: Packed, bases: Ruler, reach: Reach }
+pub type Pages { pub readonly packed: Packed, pub readonly bases: Ruler, pub readonly reach: Reach }
+  claim is_sound(@packed)
+  claim @bases.marks.size == @packed.rows().size <= @reach.ends().size
+  claim tables_fit(@packed.rows(), @bases.marks, @reach.ends())
 
-pub fn Pages.of(take packed: Packed) -> Pages {
-  count = packed.header.page_count
-  var bases = List.filled(count, 0), furthest_ends = List.filled(count, 0)
-  parallel.each_index(count.ceil_div(survey_size), part => {
-    edit some_bases = bases.chunk_up_to(part, survey_size)
-    edit some_ends = furthest_ends.chunk_up_to(part, survey_size)
-    survey(packed, part * survey_size, edit some_bases, edit some_ends)
-  })
-
-  Pages { packed, bases: Ruler.of(bases), reach: Reach.of(furthest_ends) }
+spec fn tables_fit(rows: [List<Entry>], bases: [Int], ends: [Int]) -> Bool {
+  opaque
+  bases.size == rows.size <= ends.size
+    and (every n in 0..rows.size {
+      rows[n].size > 0 and bases[n] == rows[n][0].start and is_furthest_end(rows[n], ends[n])
+    })
+    and every n in rows.size..ends.size { ends[n] == Int.min_value() }
 }
 
-simd fn survey(packed: Packed, first: Size, edit bases: [Int], edit furthest_ends: [Int]) {
-  for i in 0..bases.size {
-    packed.prefetch(first + i + layout.pages_ahead)
-    page = packed.page(first + i)
-    bases[i] = page.starts[0]
-    furthest_ends[i] = page.furthest_end(Int.max_value())
+pub spec fn Pages.rows(self) -> [List<Entry>] { @packed.rows() }
+
+// All of the entries.
+pub spec fn Pages.all(self) -> [Entry] { joined(@rows(), @rows().size) }
+
+// It fails if the pages can't be read, or their rows aren't in order.
+pub fn Pages.of(take packed: Packed) -> Pages fails Damaged {
+  claim never panics
+  claim terminates
+  claim if succeeds { identical(result.packed, packed) }
+
+  (bases, furthest_ends) = survey(packed)
+  prove are_in_order(packed.rows()) by { unfold is_sound(packed) }
+  prove every j in 0..bases.size {
+    every i in 0..j { bases[i] <= bases[j] }
+  } by {
+    rows.rows_are_in_order(packed.rows(), i, 0, j, 0)
   }
+
+  (ruler, reach) = (Ruler.of(bases), Reach.of(furthest_ends))
+  prove tables_fit(packed.rows(), ruler.marks, reach.ends()) by {
+    unfold tables_fit(packed.rows(), ruler.marks, reach.ends())
+  }
+
+  Pages { packed, bases: ruler, reach }
+}
+
+pub proof fn pages_are_sound(pages: Pages) {
+  claim every n in 0..pages.rows().size { pages.packed.is_sound_page(n) }
+  claim are_in_order(pages.rows()) and pages.all().size == pages.packed.header.size
+
+  unfold is_sound(pages.packed)
 }
 
 // Visits the rows of one page that end after one position, and start at or before another.

@@ -1,4 +1,5 @@
 // Spans, and the rules for comparing them. Nothing here knows how an index is stored.
+import ./rules
 
 // A labeled range. It includes its start, and leaves out its end.
 pub data Span { start: Int, end: Int, label: Int = 0 } where start <= end
@@ -41,6 +42,8 @@ pub fn Entry.is_tighter_than(self, other: Entry) -> Bool {
 // Whether this entry is listed before the other: by start, then longest first, then by id. In this
 // order, an entry comes after every entry that encloses it.
 pub fn Entry.precedes(self, other: Entry) -> Bool {
+  claim result == rules.comes_before(self, other)
+
   (@start, other.end, @id) < (other.start, @end, other.id)
 }
 

@@ -19,7 +19,7 @@ pub type Damaged = damage.Damaged
 pub type Index { guided: Guided }
 
 // Indexes spans that may be in any order. Each span's position in the list becomes its id.
-pub fn Index.of(spans: [Span]) -> Index { Index { guided: Guided.of(pack.pack(spans)) } }
+pub fn Index.of(spans: [Span]) -> Index { Index { guided: Guided.of(pack.pages_of(spans)) } }
 
 // Takes over the `bytes` of an index, after one pass to check their structure. There's no checksum,
 // so damage that leaves a sound index, such as a changed label, isn't noticed. Bytes in the first
