@@ -34,6 +34,14 @@ pub inline fn lowest(set: u32) -> Lane32 {
   set.trailing_zeros()
 }
 
+pub inline fn highest(set: u32) -> Lane32 {
+  proved require set != 0
+  claim never panics
+  claim has_bit32(set, result) and every k in result + 1..32 { not has_bit32(set, k) }
+
+  31 - set.leading_zeros()
+}
+
 pub inline fn without_lowest(set: u32) -> u32 {
   proved require set != 0
   claim never panics

@@ -7,6 +7,7 @@ import parallel
 import ./lanes { Lanes, widest }
 import ./layout { Tags, page_rows }
 import ./search { Pages }
+import ./sink { Visited }
 import ./span { Entry }
 
 // A core makes the guides of this many pages at a time.
@@ -120,10 +121,14 @@ data TooMany {}
 inline fn sweep(pages: Pages, first: Size, edit guides: [Guide], edit lists: Lists) fails TooMany {
   format = pages.packed.header.tags
   var open = Open {}, base = pages.bases.marks[first]
-  var walk = pages.reach.walk(base, first)
-  while walk.next() is some(number) {
-    search.each_on_page(pages.packed, number, base, base, entry => open.add(entry))
-  }
+  var visited = Visited.new()
+  pages.each_on_first_pages(
+    first,
+    base,
+    base,
+    edit visited,
+    (edit inner, entry) => inner.add(entry, e => open.add(e)),
+  )
 
   var near_at: u16 = 0
   for i, edit guide in guides {
@@ -145,7 +150,13 @@ inline fn sweep(pages: Pages, first: Size, edit guides: [Guide], edit lists: Lis
       rows = Lanes.of_page(pages.packed, number)
       rows.each(format, rows.ending_after(base), entry => open.add(entry))
     } else {
-      search.each_on_page(pages.packed, number, base, base, entry => open.add(entry))
+      pages.each_on_page(
+        number,
+        base,
+        base,
+        edit visited,
+        (edit inner, entry) => inner.add(entry, e => open.add(e)),
+      )
     }
   }
 }

@@ -5,6 +5,7 @@ import ./guide { Far, Guides }
 import ./lanes { Lanes }
 import ./layout { Tags, page_rows }
 import ./search { Pages }
+import ./sink { Found, Visited }
 import ./span { Entry, Neighbor }
 
 pub data Guided { pages: Pages, guides: Guides, forecast: Forecast? }
@@ -100,7 +101,14 @@ inline fn Guided.each_on_later_pages<E>(
       format = @tags()
       for lane in 0..rows.starting_by(last_start).count_ones() { visit(rows.entry(format, lane)) }
     } else {
-      search.each_on_page(@pages.packed, number, Int.min_value(), last_start, entry => visit(entry))
+      var visited = Visited.new()
+      @pages.each_on_page(
+        number,
+        Int.min_value(),
+        last_start,
+        edit visited,
+        (edit inner, entry) => inner.add(entry, e => visit(e)),
+      )
     }
   }
 }
@@ -109,8 +117,15 @@ inline fn Guided.each_on_later_pages<E>(
 pub simd fn Guided.each_between<E>(self, after: Int, last_start: Int, visit: fn(Entry) fails E)
     fails E {
   @prepare(after, last_start)
-  first = @guided_page_at(min(after, last_start))
-    else return @pages.each_between(after, last_start, entry => visit(entry))
+  first = @guided_page_at(min(after, last_start)) else {
+    var visited = Visited.new()
+    return @pages.each_between(
+      after,
+      last_start,
+      edit visited,
+      (edit inner, entry) => inner.add(entry, e => visit(e)),
+    )
+  }
 
   last = @last_page(first, after, last_start)
   var view = @view(first)
@@ -125,8 +140,9 @@ pub simd fn Guided.between(self, after: Int, last_start: Int) -> List<Entry> {
   var found = List<Entry>()
   @prepare(after, last_start)
   first = @guided_page_at(min(after, last_start)) else {
-    @pages.each_between(after, last_start, entry => found.push(entry))
-    return found
+    var listed = Found {}
+    @pages.each_between(after, last_start, edit listed, (edit inner, entry) => inner.add(entry))
+    return listed.entries
   }
 
   last = @last_page(first, after, last_start)

@@ -193,10 +193,16 @@ pub spec fn Walk.is_for_the_same_as(self, other: Walk) -> Bool {
   identical(@reach, other.reach) and @position == other.position and @page_count == other.page_count
 }
 
+pub proof fn passed_over_is_the_furthest(walk: Walk) {
+  claim every page in 0..walk.from {
+    walk.reach.ends()[page] > walk.position or walk.reach.ends()[page] <= walk.passed_over
+  }
+}
+
 pub inline fn Walk.next(edit self) -> Size? {
   claim never panics
   claim terminates
-  claim @is_for_the_same_as(old self)
+  claim @is_for_the_same_as(old self) and @from >= old @from
 
   // It skips just the pages that end too soon.
   claim @reach.is_clear(@position, old @from, result else @page_count)

@@ -1,5 +1,5 @@
 // Facts about entries that are cut into pages, for proofs. `rows[n][k]` is page n's row k.
-import ./rules { comes_before, is_in_order }
+import ./rules { between, comes_before, is_in_order }
 import ./span { Entry }
 
 // The entries of the first few pages.
@@ -116,4 +116,89 @@ pub proof fn around(rows: [List<Entry>], number: Int, row: Int) {
 
 pub spec fn is_furthest_end(entries: [Entry], end: Int) -> Bool {
   (every entry in entries { entry.end <= end }) and any entry in entries { entry.end == end }
+}
+
+pub proof fn between_joins(a: [Entry], b: [Entry], after: Int, last_start: Int) {
+  claim between(a + b, after, last_start)
+    == between(a, after, last_start) + between(b, after, last_start)
+}
+
+pub proof fn between_has(entries: [Entry], after: Int, last_start: Int) {
+  spec found = between(entries, after, last_start)
+
+  claim every entry in found {
+    entries.has(entry) and entry.end > after and entry.start <= last_start
+  }
+
+  claim every entry in entries {
+    if entry.end > after and entry.start <= last_start { found.has(entry) }
+  }
+}
+
+// Pages that have nothing for a query can be skipped.
+pub proof fn skip_pages(rows: [List<Entry>], from: Int, to: Int, after: Int, last_start: Int) {
+  require 0 <= from <= to <= rows.size
+  require every n in from..to {
+    every entry in rows[n] { entry.end <= after or entry.start > last_start }
+  }
+
+  decreases to
+
+  claim between(joined(rows, to), after, last_start)
+    == between(joined(rows, from), after, last_start)
+
+  if from < to {
+    skip_pages(rows, from, to - 1, after, last_start)
+    between_joins(joined(rows, to - 1), rows[to - 1], after, last_start)
+    prove between(rows[to - 1], after, last_start) == []
+  }
+}
+
+// The entries whose lanes are in a set.
+pub spec fn picked(entries: [Entry], set: u32) -> [Entry] {
+  decreases entries.size
+
+  last = entries.last() else return []
+  picked(entries[..entries.size - 1], set)
+    + if has_bit32(set, entries.size - 1) { [last] } else { [] }
+}
+
+pub proof fn none_is_picked(entries: [Entry], set: u32) {
+  require every k in 0..entries.size { not has_bit32(set, k) }
+  decreases entries.size
+
+  claim picked(entries, set) == []
+
+  if entries.size > 0 { none_is_picked(entries[..entries.size - 1], set) }
+}
+
+pub proof fn lowest_is_picked_first(entries: [Entry], set: u32, lane: Int, rest: u32) {
+  require 0 <= lane < entries.size <= 32,
+    has_bit32(set, lane),
+    every k in 0..lane { not has_bit32(set, k) }
+  require every k in 0..32 { has_bit32(rest, k) == (has_bit32(set, k) and k != lane) }
+  decreases entries.size
+
+  claim picked(entries, set) == [entries[lane]] + picked(entries, rest)
+
+  if lane < entries.size - 1 {
+    lowest_is_picked_first(entries[..entries.size - 1], set, lane, rest)
+  } else {
+    none_is_picked(entries[..lane], set)
+    none_is_picked(entries[..lane], rest)
+  }
+}
+
+pub proof fn picked_are_between(entries: [Entry], set: u32, after: Int, last_start: Int) {
+  require every k in 0..entries.size {
+    has_bit32(set, k) == (entries[k].end > after and entries[k].start <= last_start)
+  }
+
+  decreases entries.size
+
+  claim picked(entries, set) == between(entries, after, last_start)
+
+  if entries.size > 0 {
+    picked_are_between(entries[..entries.size - 1], set, after, last_start)
+  }
 }

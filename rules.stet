@@ -13,3 +13,44 @@ pub spec fn is_in_order(entries: [Entry]) -> Bool {
     every i in 0..j { comes_before(entries[i], entries[j]) }
   }
 }
+
+// The entries that end after one position, and start at or before another.
+pub spec fn between(entries: [Entry], after: Int, last_start: Int) -> [Entry] {
+  entries.filter(entry => entry.end > after and entry.start <= last_start)
+}
+
+// Whether one entry wins a tie: it's shorter, or it's as short and was added earlier.
+pub spec fn is_tighter(a: Entry, b: Entry) -> Bool {
+  a.end - a.start < b.end - b.start or (a.end - a.start == b.end - b.start and a.id < b.id)
+}
+
+// Each of these says that `found` is the right answer to a query, and is none only if no entry
+// qualifies.
+
+pub spec fn is_tightest(entries: [Entry], point: Int, found: Entry?) -> Bool {
+  (found is not some(chosen) or (entries.has(chosen) and chosen.start <= point < chosen.end))
+    and every entry in entries {
+      if entry.start <= point < entry.end { found is some(best) and not is_tighter(entry, best) }
+    }
+}
+
+pub spec fn is_last_to_end(entries: [Entry], position: Int, found: Entry?) -> Bool {
+  (found is not some(chosen) or (entries.has(chosen) and chosen.end <= position))
+    and every entry in entries {
+      if entry.end <= position {
+        found is some(best)
+          and (entry.end < best.end or (entry.end == best.end and not is_tighter(entry, best)))
+      }
+    }
+}
+
+pub spec fn is_first_to_start(entries: [Entry], position: Int, found: Entry?) -> Bool {
+  (found is not some(chosen) or (entries.has(chosen) and chosen.start >= position))
+    and every entry in entries {
+      if entry.start >= position {
+        found is some(best)
+          and (entry.start > best.start
+            or (entry.start == best.start and not is_tighter(entry, best)))
+      }
+    }
+}

@@ -1,14 +1,15 @@
 // Queries on packed pages, for spans of any length and any depth of nesting.
+import ./bits
 import ./damage { Damaged }
 import ./layout { Packed, Page, Row }
+import ./queue { Queue }
 import ./reach { Reach }
-import ./rows { are_in_order, around, is_furthest_end, joined }
+import ./rows { are_in_order, around, is_furthest_end, joined, picked, rows_are_in_order }
+import ./rules { between, is_first_to_start, is_last_to_end, is_tightest }
 import ./ruler { Ruler }
+import ./sink { Sink, Soonest, Tightest }
 import ./span { Entry }
 import ./survey { is_sound, survey }
-
-// A query asks for this many pages ahead of their use.
-const queue_size = 32
 
 // The packed bytes, and what it takes to find the pages that a query needs.
 pub type Pages { pub readonly packed: Packed, pub readonly bases: Ruler, pub readonly reach: Reach }
@@ -41,7 +42,7 @@ pub fn Pages.of(take packed: Packed) -> Pages fails Damaged {
   prove every j in 0..bases.size {
     every i in 0..j { bases[i] <= bases[j] }
   } by {
-    rows.rows_are_in_order(packed.rows(), i, 0, j, 0)
+    rows_are_in_order(packed.rows(), i, 0, j, 0)
   }
 
   (ruler, reach) = (Ruler.of(bases), Reach.of(furthest_ends))
@@ -59,122 +60,422 @@ pub proof fn pages_are_sound(pages: Pages) {
   unfold is_sound(pages.packed)
 }
 
+// What the tables say about the rows.
+pub proof fn tables_bound_the_rows(pages: Pages) {
+  spec rows = pages.rows()
+
+  claim every n in 0..rows.size {
+    rows[n].size > 0 and pages.bases.marks[n] == rows[n][0].start
+  }
+
+  claim every n in 0..rows.size { is_furthest_end(rows[n], pages.reach.ends()[n]) }
+  claim every n in rows.size..pages.reach.ends().size { pages.reach.ends()[n] == Int.min_value() }
+  claim every n in 0..rows.size {
+    every k in 0..rows[n].size { pages.bases.marks[n] <= rows[n][k].start }
+  } by {
+    if k > 0 { rows_are_in_order(rows, n, 0, n, k) }
+  }
+
+  unfold tables_fit(rows, pages.bases.marks, pages.reach.ends())
+  pages_are_sound(pages)
+}
+
 // Visits the rows of one page that end after one position, and start at or before another.
-pub inline fn each_on_page<E>(
-  packed: Packed,
+pub inline fn Pages.each_on_page<S: Sink, E>(
+  self,
   number: Size,
   after: Int,
   last_start: Int,
-  visit: fn(Entry) fails E,
+  edit sink: S,
+  visit: fn(edit S, Entry) fails E,
 ) fails E {
-  page = packed.page(number)
-  var rows = page.rows_where(k => (page.ends[k] > after) & (page.starts[k] <= last_start))
-  while rows != 0 {
-    visit(packed.entry(page, rows.trailing_zeros()))
-    rows &= rows - 1
+  proved require number < @rows().size
+  claim never panics
+  claim terminates
+  claim if succeeds {
+    sink.took(old sink, between(@rows()[number], after, last_start))
   }
+
+  page = @page(number)
+  var left = page.rows_where(k => (page.ends[k] > after) & (page.starts[k] <= last_start))
+  spec entries = @rows()[number]
+  spec var done = entries[..0]
+  proof rows.picked_are_between(entries, left, after, last_start)
+  while left != 0 {
+    invariant sink.took(old sink, done)
+      and done + picked(entries, left) == between(entries, after, last_start)
+    invariant every k in entries.size..32 { not has_bit32(left, k) }
+    decreases left
+
+    (row, rest) = (bits.lowest(left), bits.without_lowest(left))
+    proof rows.lowest_is_picked_first(entries, left, row, rest)
+    visit(edit sink, @packed.entry(page, row))
+    spec done = done + [entries[row]]
+    left = rest
+  }
+
+  proof rows.none_is_picked(entries, left)
 }
 
-// Visits the pages of a walk, but asks memory for several of them before it visits any.
-inline fn Pages.each_past<E>(self, position: Int, page_count: Size, visit: fn(Size) fails E) -> Int
-    fails E {
-  var queue = [0; queue_size], count = 0
-  var walk = @reach.walk(position, page_count)
-  while walk.next() is some(number) {
-    @packed.prefetch(number)
-    if count >= queue_size { visit(queue[count % queue_size]) }
-    queue[count % queue_size] = number
-    count += 1
-  }
+inline fn Pages.page(self, number: Size) -> Page {
+  proved require number < @rows().size
+  claim never panics
+  claim result.number == number and result.is_from(@packed)
 
-  waiting = max(count - queue_size, 0)
-  for i in waiting..count { @packed.prefetch_planes(queue[i % queue_size]) }
-  for i in waiting..count { visit(queue[i % queue_size]) }
-  walk.passed_over
+  proof pages_are_sound(self)
+  @packed.sound_page(number)
 }
 
 // Visits the spans that end after one position, and start at or before another.
-pub simd fn Pages.each_between<E>(self, after: Int, last_start: Int, visit: fn(Entry) fails E)
-    fails E {
-  _ = @each_past(after, @bases.count_through(last_start), number => {
-    each_on_page(@packed, number, after, last_start, entry => visit(entry))
-  })
+pub simd fn Pages.each_between<S: Sink, E>(
+  self,
+  after: Int,
+  last_start: Int,
+  edit sink: S,
+  visit: fn(edit S, Entry) fails E,
+) fails E {
+  claim never panics
+  claim terminates
+  claim if succeeds { sink.took(old sink, between(@all(), after, last_start)) }
+
+  page_count = @bases.count_through(last_start)
+  @each_on_first_pages(
+    page_count,
+    after,
+    last_start,
+    edit sink,
+    (edit inner, entry) => visit(edit inner, entry),
+  )
+  proof later_pages_start_later(self, page_count, after, last_start)
+}
+
+pub proof fn later_pages_start_later(pages: Pages, count: Int, after: Int, last_start: Int) {
+  require ruler.is_count(pages.bases.marks, last_start, count)
+
+  claim between(pages.all(), after, last_start)
+    == between(joined(pages.rows(), count), after, last_start)
+
+  tables_bound_the_rows(pages)
+  rows.skip_pages(pages.rows(), count, pages.rows().size, after, last_start)
+}
+
+// Does the same on the first few pages.
+pub inline fn Pages.each_on_first_pages<S: Sink, E>(
+  self,
+  page_count: Size,
+  after: Int,
+  last_start: Int,
+  edit sink: S,
+  visit: fn(edit S, Entry) fails E,
+) fails E {
+  proved require page_count <= @rows().size
+  claim never panics
+  claim terminates
+  claim if succeeds {
+    sink.took(old sink, between(joined(@rows(), page_count), after, last_start))
+  }
+
+  var queue = Queue.of(@packed, @reach.walk(after, page_count))
+  spec first = queue.walk
+  loop {
+    invariant queue.walk.is_for_the_same_as(first) and queue.from <= page_count
+    invariant sink.took(old sink, between(joined(@rows(), queue.from), after, last_start))
+    decreases page_count - queue.from
+
+    spec from = queue.from
+    next = queue.next()
+    proof skip_clear_pages(self, from, next else page_count, after, last_start)
+    number = next else return
+
+    // No page is read for nothing but the spans that it's under.
+    prove any entry in @rows()[number] { entry.end > after } by { tables_bound_the_rows(self) }
+    @each_on_page(
+      number,
+      after,
+      last_start,
+      edit sink,
+      (edit inner, entry) => visit(edit inner, entry),
+    )
+    proof rows.between_joins(joined(@rows(), number), @rows()[number], after, last_start)
+  }
+}
+
+proof fn skip_clear_pages(pages: Pages, from: Int, to: Int, after: Int, last_start: Int) {
+  require 0 <= from <= to <= pages.rows().size,
+    Int.min_value() <= after <= Int.max_value(),
+    pages.reach.is_clear(after, from, to)
+
+  claim between(joined(pages.rows(), to), after, last_start)
+    == between(joined(pages.rows(), from), after, last_start)
+
+  tables_bound_the_rows(pages)
+  rows.skip_pages(pages.rows(), from, to, after, last_start)
 }
 
 // The innermost span isn't enough to look at, since spans that overlap without nesting can cover
 // the same point.
 pub fn Pages.tightest(self, point: Int) -> Entry? {
-  var best: Entry? = none
-  @each_between(point, point, entry => {
-    if best is not some(other) or entry.is_tighter_than(other) { best = entry }
-  })
+  claim never panics
+  claim terminates
+  claim is_tightest(@all(), point, result)
 
-  best
+  var tightest = Tightest.new()
+  @each_between(point, point, edit tightest, (edit inner, entry) => inner.add(entry))
+  proof rows.between_has(@all(), point, point)
+  tightest.best
+}
+
+// Whether no row ends after `edge` and by the position, and none on a page after `last_page` ends
+// at it. The lowest Int stands for no edge.
+spec fn is_edge(rows: [List<Entry>], position: Int, edge: Int, last_page: Int) -> Bool {
+  edge <= position
+    and (edge == Int.min_value() or any n in 0..rows.size {
+      any entry in rows[n] { entry.end == edge }
+    })
+    and every n in 0..rows.size {
+      every k in 0..rows[n].size {
+        rows[n][k].end > position
+          or rows[n][k].end < edge
+          or (rows[n][k].end == edge and n <= last_page)
+      }
+    }
+}
+
+// Returns the last end that's at or before a position, and the last page that may have it. That's
+// known if the page was read, and otherwise it's usually the position's page or the one before.
+inline fn Pages.last_end(self, position: Int) -> (Int, Int) {
+  claim never panics
+  claim terminates
+  claim -1 <= result.1 < @rows().size and is_edge(@rows(), position, result.0, result.1)
+
+  page_count = @bases.count_through(position)
+  var queue = Queue.of(@packed, @reach.walk(position, page_count))
+  var edge = Int.min_value(), edge_page = -1
+  spec first = queue.walk
+  spec all = @rows()
+  proof tables_bound_the_rows(self)
+  loop {
+    invariant queue.walk.is_for_the_same_as(first) and -1 <= edge_page < queue.from <= page_count
+    invariant edge <= position
+    invariant edge == Int.min_value()
+      or (edge_page >= 0 and any entry in all[edge_page] { entry.end == edge })
+    invariant every n in 0..queue.from {
+      every k in 0..all[n].size {
+        @reach.ends()[n] <= position
+          or all[n][k].end > position
+          or all[n][k].end < edge
+          or (all[n][k].end == edge and n <= edge_page)
+      }
+    }
+
+    decreases page_count - queue.from
+
+    number = queue.next() else break
+    end = @page(number).furthest_end(position)
+    prove every k in 0..all[number].size {
+      all[number][k].end > position or all[number][k].end <= end
+    }
+
+    prove end == Int.min_value() or any entry in all[number] { entry.end == end }
+    if end >= edge { (edge, edge_page) = (end, number) }
+  }
+
+  passed_over = queue.walk.passed_over
+  proof reach.passed_over_is_the_furthest(queue.walk)
+  prove every n in 0..all.size {
+    every k in 0..all[n].size {
+      all[n][k].end > position
+        or (n < page_count
+          and (all[n][k].end <= passed_over
+            or all[n][k].end < edge
+            or (all[n][k].end == edge and n <= edge_page)))
+    }
+  }
+
+  prove passed_over == Int.min_value() or any n in 0..all.size {
+    any entry in all[n] { entry.end == passed_over }
+  }
+
+  if edge > passed_over { (edge, edge_page) } else { (passed_over, page_count - 1) }
 }
 
 // Finds the last end first, and then the spans that share it.
 pub simd fn Pages.before(self, position: Int) -> Entry? {
-  page_count = @bases.count_through(position)
-  var edge = Int.min_value(), edge_page = 0
-  passed_over = @each_past(position, page_count, number => {
-    end = @packed.page(number).furthest_end(position)
-    if end >= edge { (edge, edge_page) = (end, number) }
-  })
+  claim never panics
+  claim terminates
+  claim is_last_to_end(@all(), position, result)
 
-  // Of the spans that share the edge, the shortest are listed last. Their page is known if it was
-  // read, and otherwise it's usually the position's page or the one before.
-  last_page = if edge > passed_over { edge_page } else { page_count - 1 }
-  edge = max(edge, passed_over)
+  (edge, last_page) = @last_end(position)
+  spec all = @rows()
+  proof {
+    pages_are_sound(self)
+    rows.joined_has_only_rows(all, all.size)
+  }
+
+  prove every entry in @all() { entry.end > position or entry.end <= edge }
   if edge == Int.min_value() {
     // There may be no such span. If there is, it's the shortest of those that start first.
     first = try @after(edge)
     return if first.end == edge { first } else { none }
   }
 
-  for number in reverse max(last_page - 1, 0)..=last_page {
-    page = @packed.page(number)
-    rows = page.rows_where(k => page.ends[k] == edge)
-    if rows != 0 {
-      return @first_duplicate(number, page, 31 - rows.leading_zeros())
+  // Of the spans that share the edge, the shortest are listed last.
+  for number in reverse max(last_page - 1, 0)..last_page + 1 {
+    invariant every n in number..all.size {
+      every k in 0..all[n].size { all[n][k].end != edge }
+    }
+
+    page = @page(number)
+    ending = page.rows_where(k => page.ends[k] == edge)
+    if ending != 0 {
+      row = bits.highest(ending)
+      proof around(all, number, row)
+      prove every n in 0..all.size {
+        every k in 0..all[n].size { all[n][k].end != edge or all[n][k].start <= page.starts[row] }
+      }
+
+      prove every entry in @all() { entry.end != edge or entry.start <= page.starts[row] }
+      return @first_duplicate(page, row)
     }
   }
 
-  var best: Entry? = none
-  @each_between(edge - 1, edge, entry => {
-    if entry.end == edge and (best is not some(other) or entry.is_tighter_than(other)) {
-      best = entry
-    }
-  })
+  prove every n in 0..all.size {
+    every k in 0..all[n].size { @all().has(all[n][k]) }
+  } by {
+    around(all, n, k)
+  }
 
-  best
+  prove any entry in @all() { entry.end == edge }
+  @tightest_ending_at(edge)
+}
+
+inline fn Pages.tightest_ending_at(self, edge: Int) -> Entry? {
+  proved require edge > Int.min_value() and any entry in @all() { entry.end == edge }
+  claim never panics
+  claim terminates
+  claim result is some(best)
+    and best.end == edge
+    and @all().has(best)
+    and every entry in @all() { entry.end != edge or not rules.is_tighter(entry, best) }
+
+  var soonest = Soonest.new()
+  @each_between(edge - 1, edge, edit soonest, (edit inner, entry) => inner.add(entry))
+  proof rows.between_has(@all(), edge - 1, edge)
+  soonest.best
+}
+
+// Returns the first start from a position on.
+inline fn Pages.first_start(self, position: Int) -> Int? {
+  spec all = @rows()
+  claim never panics
+  claim terminates
+  claim result is not some(start)
+    or (start >= position and any n in 0..all.size {
+      any entry in all[n] { entry.start == start }
+    })
+
+  claim every n in 0..all.size {
+    every k in 0..all[n].size {
+      all[n][k].start < position or (result is some(start) and start <= all[n][k].start)
+    }
+  }
+
+  proof {
+    pages_are_sound(self)
+    tables_bound_the_rows(self)
+  }
+
+  earlier_pages = position.checked_sub(1).map(last => @bases.count_through(last)) else 0
+  prove every n in 0..all.size { (n < earlier_pages) == (@bases.marks[n] < position) }
+  if earlier_pages > 0 {
+    page = @page(earlier_pages - 1)
+    later = page.rows_where(k => page.starts[k] >= position)
+    proof around(all, earlier_pages - 1, 0)
+    if later != 0 {
+      proof around(all, earlier_pages - 1, bits.lowest(later))
+      return page.starts[bits.lowest(later)]
+    }
+  }
+
+  proof if earlier_pages < all.size { around(all, earlier_pages, 0) }
+  @bases.marks.get(earlier_pages)
 }
 
 // Finds the first start, and then the last row that shares it, which is the shortest.
 pub simd fn Pages.after(self, position: Int) -> Entry? {
-  earlier_pages = position.checked_sub(1).map(last => @bases.count_through(last)) else 0
-  var edge = @bases.marks.get(earlier_pages)
-  if earlier_pages > 0 {
-    page = @packed.page(earlier_pages - 1)
-    rows = page.rows_where(k => page.starts[k] >= position)
-    if rows != 0 { edge = page.starts[rows.trailing_zeros()] }
+  claim never panics
+  claim terminates
+  claim is_first_to_start(@all(), position, result)
+
+  spec all = @rows()
+  proof {
+    pages_are_sound(self)
+    tables_bound_the_rows(self)
+    rows.joined_has_only_rows(all, all.size)
   }
 
-  start = try edge
+  start = try @first_start(position)
+  prove every entry in @all() { entry.start < position or start <= entry.start }
   number = @bases.count_through(start) - 1
-  page = @packed.page(number)
-  @first_duplicate(number, page, 31 - page.rows_where(k => page.starts[k] == start).leading_zeros())
+  prove number >= 0
+  proof around(all, number, 0)
+  prove any entry in all[number] { entry.start == start }
+  page = @page(number)
+  row = bits.highest(page.rows_where(k => page.starts[k] == start))
+  proof around(all, number, row)
+  prove every n in 0..all.size {
+    every k in 0..all[n].size { all[n][k].start != start or all[n][k].end >= page.ends[row] }
+  }
+
+  prove every entry in @all() { entry.start != start or entry.end >= page.ends[row] }
+  @first_duplicate(page, row)
 }
 
 // Returns the earliest added of the spans that have the same start and end as a row's.
-inline fn Pages.first_duplicate(self, number: Size, page: Page, row: Row) -> Entry {
+inline fn Pages.first_duplicate(self, page: Page, row: Row) -> Entry {
+  proved require page.is_from(@packed) and row < page.row_count
+  claim never panics
+  claim terminates
+  claim result.start == page.starts[row] and result.end == page.ends[row] and @all().has(result)
+  claim every entry in @all() {
+    entry.start != result.start or entry.end != result.end or entry.id >= result.id
+  }
+
   (start, end) = (page.starts[row], page.ends[row])
-  var rows = page.rows_where(k => (page.starts[k] == start) & (page.ends[k] == end))
-  var best = @packed.entry(page, rows.trailing_zeros())
-  for earlier in reverse 0..number {
-    if rows & 1 == 0 { break }
-    other = @packed.page(earlier)
-    rows = other.rows_where(k => (other.starts[k] == start) & (other.ends[k] == end))
-    if rows != 0 { best = @packed.entry(other, rows.trailing_zeros()) }
+  var first = bits.lowest(page.rows_where(k => (page.starts[k] == start) & (page.ends[k] == end)))
+  var number = page.number, best = @packed.entry(page, first)
+  spec all = @rows()
+  proof {
+    pages_are_sound(self)
+    rows.joined_has_only_rows(all, all.size)
+  }
+
+  while first == 0 and number > 0 {
+    invariant number < all.size and first < all[number].size and best == all[number][first]
+    invariant best.start == start and best.end == end
+    invariant every k in 0..first { all[number][k].start != start or all[number][k].end != end }
+
+    other = @page(number - 1)
+    duplicates = other.rows_where(k => (other.starts[k] == start) & (other.ends[k] == end))
+    if duplicates == 0 { break }
+    (number, first) = (number - 1, bits.lowest(duplicates))
+    best = @packed.entry(other, first)
+  }
+
+  proof around(all, number, first)
+  proof if first > 0 {
+    around(all, number, 0)
+  } else {
+    if number > 0 {
+      tables_bound_the_rows(self)
+      around(all, number - 1, 0)
+    }
+  }
+
+  prove every n in 0..all.size {
+    every k in 0..all[n].size {
+      all[n][k].start != start or all[n][k].end != end or all[n][k].id >= best.id
+    }
   }
 
   best

@@ -10,9 +10,9 @@ test "each search agrees with the plain version, wherever the pages are cut" {
   var rng = random.new(2)
   for _ in 0..40 {
     point = samples.near_an_edge(spans, edit rng)
-    var found = List<Entry>()
-    pages.each_between(point, point, entry => found.push(entry))
-    expect found == plain.covering(all, point)
+    var found = sink.Found {}
+    pages.each_between(point, point, edit found, (edit inner, entry) => inner.add(entry))
+    expect found.entries == plain.covering(all, point)
     expect pages.tightest(point) == plain.tightest(all, point)
     expect pages.before(point) == plain.before(all, point)
     expect pages.after(point) == plain.after(all, point)

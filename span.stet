@@ -32,9 +32,7 @@ pub fn Entry.length(self) -> u64 {
 
 // Whether this entry wins over the other: it's shorter, or it's as short and was added earlier.
 pub fn Entry.is_tighter_than(self, other: Entry) -> Bool {
-  spec excess = (@end - @start) - (other.end - other.start)
-
-  claim result == (excess < 0 or (excess == 0 and @id < other.id))
+  claim result == rules.is_tighter(self, other)
 
   (@length(), @id) < (other.length(), other.id)
 }

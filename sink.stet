@@ -1,0 +1,84 @@
+// What a search keeps while it visits entries. A claim can't name the calls of a closure, so a
+// search passes a sink to each call, and claims which entries the sink took.
+import ./rules { is_tighter }
+import ./span { Entry }
+
+pub trait Sink {
+  // Whether this is an earlier state of the sink, after being given just these entries in turn.
+  spec took(self, earlier: Self, entries: [Entry]) -> Bool
+}
+
+// Lists the entries.
+pub data Found { entries: List<Entry> = [] }
+
+pub Found is Sink {
+  spec fn took(self, earlier: Found, entries: [Entry]) -> Bool {
+    @entries == earlier.entries + entries
+  }
+}
+
+pub inline fn Found.add(edit self, entry: Entry) { @entries.push(entry) }
+
+// Lists them only for proofs, which then know what a caller's own closure was given.
+pub type Visited { pub readonly entries: ProofOnly<List<Entry>> }
+
+pub Visited is Sink {
+  spec fn took(self, earlier: Visited, entries: [Entry]) -> Bool {
+    @entries == earlier.entries + entries
+  }
+}
+
+pub inline fn Visited.new() -> Visited { Visited { entries: proof_only([]) } }
+
+pub inline fn Visited.add<E>(edit self, entry: Entry, visit: fn(Entry) fails E) fails E {
+  visit(entry)
+  @entries = proof_only(@entries + [entry])
+}
+
+// Keeps the tightest entry.
+pub type Tightest { pub readonly best: Entry?, pub readonly seen: ProofOnly<List<Entry>> }
+  claim @best is not some(chosen) or @seen.has(chosen)
+  claim every entry in @seen { @best is some(best) and not is_tighter(entry, best) }
+
+pub Tightest is Sink {
+  spec fn took(self, earlier: Tightest, entries: [Entry]) -> Bool {
+    @seen == earlier.seen + entries
+  }
+}
+
+pub inline fn Tightest.new() -> Tightest { Tightest { best: none, seen: proof_only([]) } }
+
+pub inline fn Tightest.add(edit self, entry: Entry) {
+  claim never panics
+  claim @took(old self, [entry])
+
+  if @best is not some(other) or entry.is_tighter_than(other) { @best = entry }
+  @seen = proof_only(@seen + [entry])
+}
+
+// Keeps the tightest of the entries that end first.
+pub type Soonest { pub readonly best: Entry?, pub readonly seen: ProofOnly<List<Entry>> }
+  claim @best is not some(chosen) or @seen.has(chosen)
+  claim every entry in @seen {
+    @best is some(best)
+      and (best.end < entry.end or (best.end == entry.end and not is_tighter(entry, best)))
+  }
+
+pub Soonest is Sink {
+  spec fn took(self, earlier: Soonest, entries: [Entry]) -> Bool { @seen == earlier.seen + entries }
+}
+
+pub inline fn Soonest.new() -> Soonest { Soonest { best: none, seen: proof_only([]) } }
+
+pub inline fn Soonest.add(edit self, entry: Entry) {
+  claim never panics
+  claim @took(old self, [entry])
+
+  if @best is not some(other)
+      or entry.end < other.end
+      or (entry.end == other.end and entry.is_tighter_than(other)) {
+    @best = entry
+  }
+
+  @seen = proof_only(@seen + [entry])
+}
