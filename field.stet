@@ -42,3 +42,13 @@ pub proof fn reads_its_bytes(bytes: [u8], at: Int, width: Width) {
     cases width
   }
 }
+
+pub proof fn bytes_fit_their_mask(bytes: [u8], width: Width) {
+  require bytes.size <= width
+
+  claim little_endian(bytes) <= mask(width) by { cases width }
+}
+
+pub proof fn a_mask_keeps_what_fits(number: u64, width: Width) {
+  claim if number <= mask(width) { number & mask(width) == number } by { cases width }
+}

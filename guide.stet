@@ -4,10 +4,13 @@
 // The last few open spans are "near": up to 32 that fit in lanes. Each page has its own copy of
 // those. The rest are "far". They're usually long and seldom change, so pages share a list of them.
 import parallel
-import ./lanes { Lanes, widest }
+import ./lanes { Lanes, are_columns, are_narrow, widest }
 import ./layout { Tags, page_rows }
+import ./meaning
+import ./rows { joined }
+import ./rules { between }
 import ./search { Pages }
-import ./sink { Visited }
+import ./sink { Sink }
 import ./span { Entry }
 
 // A core makes the guides of this many pages at a time.
@@ -42,16 +45,109 @@ pub data Far { entries: [Entry], is_steady: Bool }
 data Section { near_at: Size, far_lists_at: Size }
 
 type Lists { near: List<u8> = [], far: List<Entry> = [], far_lists: List<FarList> = [] }
+  claim every list in @far_lists { list.at + list.size <= @far.size }
 
 pub type Guides { pub readonly pages: List<Guide>, sections: List<Section>, lists: Lists }
+  claim @pages.size <= @sections.size * section_pages
+  claim every section in @sections { section.near_at <= @lists.near.size }
+
+// The spans of earlier pages that end after a page's base, in order.
+pub spec fn open_at(pages: Pages, number: Int) -> [Entry] {
+  require 0 <= number < pages.rows().size
+
+  between(joined(pages.rows(), number), pages.bases.marks[number], Int.max_value())
+}
+
+pub spec fn next_base(pages: Pages, number: Int) -> Int {
+  pages.bases.marks.get(number + 1) else Int.max_value()
+}
+
+pub spec fn are_steady(entries: [Entry], next_base: Int) -> Bool {
+  every entry in entries { entry.end - entry.start > widest and entry.end > next_base }
+}
+
+// Whether these far spans, and then those in these columns, are the ones that are open at a page.
+spec fn are_open(
+  pages: Pages,
+  number: Int,
+  far: [Entry],
+  is_steady: Bool,
+  near_count: Int,
+  columns: [u8],
+) -> Bool {
+  opaque
+
+  require 0 <= number < pages.rows().size
+
+  open = open_at(pages, number)
+  open.size == far.size + near_count
+    and near_count >= 0
+    and open[..far.size] == far
+    and (not is_steady or are_steady(far, next_base(pages, number)))
+    and are_columns(columns, open[far.size..], pages.bases.marks[number], pages.packed.header.tags)
+}
+
+// Whether a guide is right for its page. The last `spare` bytes of the near spans aren't used.
+spec fn is_right(
+  pages: Pages,
+  number: Int,
+  guide: Guide,
+  section: Section,
+  lists: Lists,
+  spare: Int,
+) -> Bool {
+  opaque
+  if not (0 <= number < pages.rows().size) { return false }
+  if guide.is_narrow() and not are_narrow(pages.rows()[number]) { return false }
+  if not guide.is_present() { return true }
+
+  stride = 4 + pages.packed.header.tags.width
+  at = section.near_at + guide.near_at * stride
+  list = lists.far_lists.get(section.far_lists_at + guide.far_list) else return false
+  spare >= 0
+    and at + guide.near_count * stride + spare <= lists.near.size
+    and list.at + list.size <= lists.far.size
+    and are_open(
+      pages,
+      number,
+      lists.far[list.at..list.at + list.size],
+      list.is_steady,
+      guide.near_count,
+      lists.near[at..at + guide.near_count * stride],
+    )
+}
+
+pub spec fn Guides.fit(self, pages: Pages) -> Bool {
+  opaque
+  @pages.size == pages.rows().size and every n in 0..@pages.size {
+    is_right(pages, n, @pages[n], @sections[n / section_pages], @lists, lanes.columns_padding)
+  }
+}
+
+pub proof fn narrow_pages_are_known(guides: Guides, pages: Pages, number: Int) {
+  require guides.fit(pages), 0 <= number < pages.rows().size
+
+  claim guides.pages.size == pages.rows().size
+  claim if guides.pages[number].is_narrow() { are_narrow(pages.rows()[number]) }
+
+  unfold guides.fit(pages)
+  unfold is_right(
+    pages,
+    number,
+    guides.pages[number],
+    guides.sections[number / section_pages],
+    guides.lists,
+    lanes.columns_padding,
+  )
+}
 
 // Returns where a page's near spans are, or would be.
 pub inline fn Guides.near_at(self, number: Size, format: Tags) -> Size {
-  @sections[number / section_pages].near_at + Int(@pages[number].near_at) * (4 + format.width)
-}
+  proved require number < @pages.size
+  claim never panics
+  claim result <= 1 << 50
 
-pub inline fn Guides.near(self, number: Size, format: Tags, base: lanes.Base) -> Lanes {
-  Lanes.of_columns(@lists.near[@near_at(number, format)..], @pages[number].near_count, base)
+  @sections[number / section_pages].near_at + Int(@pages[number].near_at) * (4 + format.width)
 }
 
 // Asks for a few cache lines of near spans from memory, without waiting for them.
@@ -59,106 +155,405 @@ pub inline fn Guides.prefetch_near(self, at: Int, lines: Int) {
   for line in 0..lines { @lists.near.prefetch(at + 64 * line) }
 }
 
-pub inline fn Guides.far(self, number: Size) -> Far {
-  list = @lists.far_lists[@sections[number / section_pages].far_lists_at + @pages[number].far_list]
-  Far { entries: @lists.far[list.at..list.at + list.size], is_steady: list.is_steady }
+// Returns the spans that are open at a guided page's base: the far ones, and then the near ones.
+pub inline fn Guides.open(self, pages: Pages, number: Size, base: lanes.Base) -> (Far, Lanes) {
+  proved require @fit(pages)
+    and number < pages.rows().size
+    and number < @pages.size
+    and @pages[number].is_present()
+  proved require base == pages.bases.marks[number]
+  claim never panics
+  claim result.0.entries + result.1.entries == open_at(pages, number)
+  claim not result.0.is_steady or are_steady(result.0.entries, next_base(pages, number))
+  claim result.1.are_all_used()
+    and result.1.base == base
+    and result.1.format == pages.packed.header.tags
+
+  (guide, section, format) =
+    (@pages[number], @sections[number / section_pages], pages.packed.header.tags)
+  proof {
+    unfold @fit(pages)
+    unfold is_right(pages, number, guide, section, @lists, lanes.columns_padding)
+  }
+
+  list = @lists.far_lists[section.far_lists_at + guide.far_list]
+  far = Far { entries: @lists.far[list.at..list.at + list.size], is_steady: list.is_steady }
+  at = section.near_at + Int(guide.near_at) * (4 + format.width)
+  spec size = guide.near_count * (4 + format.width)
+  proof unfold are_open(
+    pages,
+    number,
+    far.entries,
+    far.is_steady,
+    guide.near_count,
+    @lists.near[at..at + size],
+  )
+  prove @lists.near[at..][..size] == @lists.near[at..at + size]
+  near = Lanes.of_columns(
+    @lists.near[at..],
+    guide.near_count,
+    base,
+    proof_only(format),
+    proof_only(open_at(pages, number)[list.size..]),
+  )
+  (far, near)
+}
+
+// A section's guides, before they're joined to the rest.
+type Made { guides: List<Guide>, lists: Lists }
+
+const alone = Section { near_at: 0, far_lists_at: 0 }
+
+spec fn Made.fits(self, pages: Pages, first: Int) -> Bool {
+  @guides.size == min(pages.rows().size - first, section_pages)
+    and every i in 0..@guides.size { is_right(pages, first + i, @guides[i], alone, @lists, 0) }
+}
+
+// Whether these are the right guides for the first few sections.
+spec fn Guides.fit_so_far(self, pages: Pages) -> Bool {
+  @pages.size == min(pages.rows().size, @sections.size * section_pages)
+    and every n in 0..@pages.size {
+      is_right(pages, n, @pages[n], @sections[n / section_pages], @lists, 0)
+    }
 }
 
 pub fn Guides.of(pages: Pages) -> Guides {
+  claim never panics
+  claim terminates
+  claim result.fit(pages) and result.pages.size == pages.rows().size
+
   header = pages.packed.header
-  var guides = List.filled(header.page_count, Guide { near_count: wide })
-  var sections = List<Section>(), all = Lists {}
+  var all = Guides { pages: [], sections: [], lists: Lists {} }
+  all.pages.reserve_exact(header.page_count)
 
   // One large list gets huge pages, where each section's own wouldn't. Room that isn't used takes
   // no memory.
-  all.near.reserve_exact(
+  all.lists.near.reserve_exact(
     header.page_count * page_rows * (4 + header.tags.width) + lanes.columns_padding
   )
-  for first in 0..header.page_count by wave_sections * section_pages {
-    edit wave = guides[first..].first_items(wave_sections * section_pages)
-    var made = List.filled(wave.size.ceil_div(section_pages), Lists {})
-    parallel.each_index(made.size, i => {
-      edit part = wave.chunk_up_to(i, section_pages)
-      made[i] = make_section(pages, first + i * section_pages, edit part)
-    })
+  section_count = header.page_count.ceil_div(section_pages)
+  while all.sections.size < section_count {
+    invariant all.fit_so_far(pages) and all.sections.size <= section_count
+    decreases section_count - all.sections.size
 
-    for lists in made {
-      sections.push(Section { near_at: all.near.size, far_lists_at: all.far_lists.size })
-      for list in lists.far_lists {
-        all.far_lists.push(FarList { ..list, at: all.far.size + list.at })
-      }
+    done = all.sections.size
+    wave = make_wave(pages, done, min(section_count - done, wave_sections))
+    for i, made in wave {
+      invariant all.fit_so_far(pages) and all.sections.size == done + i
 
-      all.far.extend(lists.far)
-      all.near.extend(lists.near)
+      all.append(made, pages)
     }
   }
 
-  all.near.grow_by(lanes.columns_padding, 0)
+  spec unpadded = all.lists
+  all.lists.near.grow_by(lanes.columns_padding, 0)
 
   // A small list's spare room does take memory, and it's cheap to copy.
-  if header.page_count <= wave_sections * section_pages { all.near.shrink_to_fit() }
-  Guides { pages: guides, sections, lists: all }
-}
-
-simd fn make_section(pages: Pages, first: Size, edit guides: [Guide]) -> Lists {
-  for i, edit guide in guides {
-    if lanes.is_narrow(pages.bases.marks[first + i], pages.reach.furthest_end(first + i)) {
-      guide.near_count = unguided_narrow
-    }
+  if section_count <= wave_sections { all.lists.near.shrink_to_fit() }
+  prove every n in 0..all.pages.size {
+    is_right(
+      pages,
+      n,
+      all.pages[n],
+      all.sections[n / section_pages],
+      all.lists,
+      lanes.columns_padding,
+    )
+  } by {
+    a_guide_stays_right(
+      pages,
+      n,
+      all.pages[n],
+      all.sections[n / section_pages],
+      unpadded,
+      all.lists,
+      lanes.columns_padding,
+    )
   }
 
-  var lists = Lists {}
+  proof unfold all.fit(pages)
+  all
+}
+
+fn make_wave(pages: Pages, first: Size, count: Size) -> List<Made> {
+  proved require (first + count - 1) * section_pages < pages.rows().size
+  claim never panics
+  claim terminates
+  claim result.size == count
+    and every i in 0..count { result[i].fits(pages, (first + i) * section_pages) }
+
+  parallel.filled_by(count, i => make_section(pages, (first + i) * section_pages))
+}
+
+fn Guides.append(edit self, made: Made, pages: Pages) {
+  proved require @fit_so_far(pages)
+    and @sections.size * section_pages < pages.rows().size
+    and made.fits(pages, @sections.size * section_pages)
+  claim never panics
+  claim @fit_so_far(pages) and @sections.size == (old @sections).size + 1
+
+  section = Section { near_at: @lists.near.size, far_lists_at: @lists.far_lists.size }
+  @lists.append(made.lists)
+  @sections.push(section)
+  @pages.extend(made.guides)
+  spec first = (old @pages).size
+  prove every n in 0..first {
+    is_right(pages, n, @pages[n], @sections[n / section_pages], @lists, 0)
+  } by {
+    a_guide_stays_right(pages, n, @pages[n], @sections[n / section_pages], old @lists, @lists, 0)
+  }
+
+  prove every n in first..@pages.size {
+    is_right(pages, n, @pages[n], @sections[n / section_pages], @lists, 0)
+  } by {
+    prove is_right(pages, first + (n - first), made.guides[n - first], alone, made.lists, 0)
+    a_guide_can_move(pages, n, @pages[n], made.lists, old @lists, @lists)
+  }
+}
+
+spec fn Lists.extends(self, earlier: Lists) -> Bool {
+  earlier.near.is_prefix_of(@near)
+    and earlier.far.is_prefix_of(@far)
+    and earlier.far_lists.is_prefix_of(@far_lists)
+}
+
+spec fn Lists.is_join_of(self, a: Lists, b: Lists) -> Bool {
+  @near == a.near + b.near
+    and @far == a.far + b.far
+    and @far_lists.size == a.far_lists.size + b.far_lists.size
+    and every i in 0..b.far_lists.size {
+      is_moved(@far_lists[a.far_lists.size + i], b.far_lists[i], a.far.size)
+    }
+}
+
+spec fn is_moved(moved: FarList, list: FarList, by: Int) -> Bool {
+  moved.at == list.at + by and moved.size == list.size and moved.is_steady == list.is_steady
+}
+
+fn Lists.append(edit self, more: Lists) {
+  claim never panics
+  claim @extends(old self) and @is_join_of(old self, more)
+
+  for done, list in more.far_lists {
+    invariant @far_lists.size == (old @far_lists).size + done
+      and (old @far_lists).is_prefix_of(@far_lists)
+    invariant every i in 0..done {
+      is_moved(@far_lists[(old @far_lists).size + i], more.far_lists[i], @far.size)
+    }
+
+    @far_lists.push(FarList { ..list, at: @far.size + list.at })
+  }
+
+  @far.extend(more.far)
+  @near.extend(more.near)
+}
+
+proof fn a_guide_stays_right(
+  pages: Pages,
+  number: Int,
+  guide: Guide,
+  section: Section,
+  earlier: Lists,
+  later: Lists,
+  spare: Int,
+) {
+  require is_right(pages, number, guide, section, earlier, 0),
+    later.extends(earlier),
+    0 <= spare <= later.near.size - earlier.near.size
+
+  claim is_right(pages, number, guide, section, later, spare)
+
+  unfold is_right(pages, number, guide, section, earlier, 0)
+  unfold is_right(pages, number, guide, section, later, spare)
+  if guide.is_present() {
+    spec stride = 4 + pages.packed.header.tags.width
+    spec at = section.near_at + guide.near_at * stride
+    spec list = earlier.far_lists[section.far_lists_at + guide.far_list]
+    prove later.far[list.at..list.at + list.size] == earlier.far[list.at..list.at + list.size]
+    prove later.near[at..at + guide.near_count * stride]
+      == earlier.near[at..at + guide.near_count * stride]
+  }
+}
+
+proof fn a_guide_can_move(
+  pages: Pages,
+  number: Int,
+  guide: Guide,
+  own: Lists,
+  earlier: Lists,
+  all: Lists,
+) {
+  spec section = Section { near_at: earlier.near.size, far_lists_at: earlier.far_lists.size }
+
+  require is_right(pages, number, guide, alone, own, 0), all.is_join_of(earlier, own)
+
+  claim is_right(pages, number, guide, section, all, 0)
+
+  unfold is_right(pages, number, guide, alone, own, 0)
+  unfold is_right(pages, number, guide, section, all, 0)
+  if guide.is_present() {
+    spec stride = 4 + pages.packed.header.tags.width
+    spec (at, size) = (guide.near_at * stride, guide.near_count * stride)
+    spec list = own.far_lists[guide.far_list]
+    spec moved = all.far_lists[earlier.far_lists.size + guide.far_list]
+    prove is_moved(moved, list, earlier.far.size)
+    prove all.far[moved.at..moved.at + moved.size] == own.far[list.at..list.at + list.size]
+    prove all.near[earlier.near.size + at..earlier.near.size + at + size] == own.near[at..at + size]
+  }
+}
+
+simd fn make_section(pages: Pages, first: Size) -> Made {
+  proved require first < pages.rows().size
+  claim never panics
+  claim terminates
+  claim result.fits(pages, first)
+
+  count = min(pages.packed.header.page_count - first, section_pages)
+  var guides = List.filled_by(count, i => unguided(pages, first + i)), lists = Lists {}
+  prove every i in 0..count { is_right(pages, first + i, guides[i], alone, lists, 0) } by {
+    unfold is_right(pages, first + i, guides[i], alone, lists, 0)
+  }
+
   if guides.any(guide => guide.is_narrow()) {
     sweep(pages, first, edit guides, edit lists) catch TooMany(_) {}
   }
 
-  lists
+  Made { guides, lists }
+}
+
+inline fn unguided(pages: Pages, number: Size) -> Guide {
+  proved require number < pages.rows().size
+  claim never panics
+  claim not result.is_present() and (not result.is_narrow() or are_narrow(pages.rows()[number]))
+
+  proof search.tables_bound_the_rows(pages)
+  is_narrow = lanes.is_narrow(pages.bases.marks[number], pages.reach.furthest_end(number))
+  Guide { near_count: if is_narrow { unguided_narrow } else { wide } }
 }
 
 data TooMany {}
 
-// Goes through a section's pages, keeping track of the open spans.
+// Goes through a section's pages, keeping track of the open spans. If it gives up, the guides that
+// it has made are still right.
 inline fn sweep(pages: Pages, first: Size, edit guides: [Guide], edit lists: Lists) fails TooMany {
-  format = pages.packed.header.tags
-  var open = Open {}, base = pages.bases.marks[first]
-  var visited = Visited.new()
+  spec stride = 4 + pages.packed.header.tags.width
+  proved require 0 < guides.size <= section_pages and first + guides.size <= pages.rows().size
+  proved require lists.near.size == 0 and lists.far_lists.size == 0
+  proved require every i in 0..guides.size {
+    is_right(pages, first + i, guides[i], alone, lists, 0)
+  }
+
+  claim never panics
+  claim terminates
+  claim every i in 0..guides.size { is_right(pages, first + i, guides[i], alone, lists, 0) }
+
+  var open = Open {}, near_at: u16 = 0
   pages.each_on_first_pages(
     first,
-    base,
-    base,
-    edit visited,
-    (edit inner, entry) => inner.add(entry, e => open.add(e)),
+    pages.bases.marks[first],
+    Int.max_value(),
+    edit open,
+    (edit inner, entry) => inner.add(entry),
   )
+  for i in 0..guides.size {
+    invariant every j in 0..guides.size { is_right(pages, first + j, guides[j], alone, lists, 0) }
+    invariant i == guides.size or open.entries() == open_at(pages, first + i)
+    invariant near_at <= i * page_rows and lists.near.size == near_at * stride
+    invariant open.fits(lists)
 
-  var near_at: u16 = 0
-  for i, edit guide in guides {
     number = first + i
     pages.packed.prefetch(number + layout.pages_ahead)
-    next_base = pages.bases.marks.get(number + 1) else Int.max_value()
-    is_narrow = guide.is_narrow()
+    is_narrow = guides[i].is_narrow()
+    prove not is_narrow or are_narrow(pages.rows()[number]) by {
+      unfold is_right(pages, number, guides[i], alone, lists, 0)
+    }
+
     if is_narrow {
-      far_list = open.share_far(next_base, edit lists)
-      guide = Guide { near_at, near_count: u8(open.near.size), far_list }
-      lanes.write_columns(open.near, base, format, edit lists.near)
+      spec (earlier, earlier_guides) = (lists, guides)
+      guides[i] = write_guide(pages, number, near_at, edit open, edit lists)
+      prove every j in 0..guides.size {
+        is_right(pages, first + j, guides[j], alone, lists, 0)
+      } by {
+        a_guide_stays_right(pages, first + j, earlier_guides[j], alone, earlier, lists, 0)
+      }
+
       near_at += u16(open.near.size)
     }
 
     if i + 1 == guides.size { break }
-    base = next_base
-    open.close_by(base)
-    if is_narrow {
-      rows = Lanes.of_page(pages.packed, number)
-      rows.each(format, rows.ending_after(base), entry => open.add(entry))
-    } else {
-      pages.each_on_page(
-        number,
-        base,
-        base,
-        edit visited,
-        (edit inner, entry) => inner.add(entry, e => open.add(e)),
-      )
-    }
+    open.pass(pages, number, is_narrow)
   }
+}
+
+inline fn write_guide(
+  pages: Pages,
+  number: Size,
+  near_at: u16,
+  edit open: Open,
+  edit lists: Lists,
+) -> Guide fails TooMany {
+  spec stride = 4 + pages.packed.header.tags.width
+  proved require number < pages.rows().size and are_narrow(pages.rows()[number])
+  proved require open.entries() == open_at(pages, number)
+    and open.fits(lists)
+    and lists.near.size == near_at * stride
+  claim never panics
+  claim terminates
+  claim if fails { identical(lists, old lists) }
+  claim if succeeds {
+    is_right(pages, number, result, alone, lists, 0) and lists.extends(old lists)
+  }
+
+  claim if succeeds { open.entries() == (old open).entries() and open.fits(lists) }
+  claim if succeeds { lists.near.size == (near_at + open.near.size) * stride }
+
+  (base, format) = (pages.bases.marks[number], pages.packed.header.tags)
+  far_list = open.share_far(pages.bases.marks.get(number + 1) else Int.max_value(), edit lists)
+  proof open_spans_are_earlier_rows(pages, number)
+  prove every k in 0..open.near.size { open.near[k] == open_at(pages, number)[open.far.size + k] }
+  lanes.write_columns(open.near, base, format, edit lists.near)
+  guide = Guide { near_at, near_count: u8(open.near.size), far_list }
+  spec (list, at) = (lists.far_lists[far_list], near_at * stride)
+  spec columns = lists.near[at..at + open.near.size * stride]
+  prove columns == lists.near[at..]
+  prove open_at(pages, number)[open.far.size..] == open.near
+  prove are_open(pages, number, open.far, list.is_steady, open.near.size, columns) by {
+    unfold are_open(pages, number, open.far, list.is_steady, open.near.size, columns)
+  }
+
+  prove lists.far[list.at..list.at + list.size] == open.far
+  proof unfold is_right(pages, number, guide, alone, lists, 0)
+  guide
+}
+
+pub proof fn open_spans_are_earlier_rows(pages: Pages, number: Int) {
+  require 0 <= number < pages.rows().size
+
+  spec base = pages.bases.marks[number]
+  spec all = pages.rows()
+
+  claim every entry in open_at(pages, number) {
+    entry.start <= base < entry.end and meaning.fits(pages.packed.header.tags, entry)
+  }
+
+  search.pages_are_sound(pages)
+  search.tables_bound_the_rows(pages)
+  rows.around(all, number, 0)
+  prove every n in 0..number {
+    every k in 0..all[n].size { meaning.fits(pages.packed.header.tags, all[n][k]) }
+  } by {
+    spec stored = pages.packed.stored(n)
+    layout.a_sound_page_has_its_rows(pages.packed, n)
+    meaning.what_was_read_fits(
+      pages.packed.header.tags,
+      stored.tag(k),
+      stored.start(k),
+      stored.end(k),
+    )
+  }
+
+  rows.joined_has_only_rows(all, number)
+  rows.between_has(joined(all, number), base, Int.max_value())
 }
 
 // The spans that are open at a page's base, in order.
@@ -171,55 +566,184 @@ type Open {
   // How many far spans have been added or looked over.
   work: Size = 0,
 }
+  claim @near.size <= page_rows and every entry in @near { entry.end - entry.start <= widest }
+  claim every entry in @far { @soonest_far_end is some(end) and end <= entry.end }
+  claim @work <= max_far_work
+
+spec fn Open.entries(self) -> [Entry] { @far + @near }
+
+spec fn Open.keeps_sharing(self, earlier: Open) -> Bool {
+  not @is_shared or (earlier.is_shared and @far == earlier.far)
+}
+
+// Whether `is_shared` is true to a section's lists.
+spec fn Open.fits(self, lists: Lists) -> Bool {
+  lists.far_lists.size <= max_far_lists
+    and (not @is_shared
+      or (lists.far_lists.last() is some(list)
+        and list.at + list.size == lists.far.size
+        and lists.far[list.at..] == @far
+        and (not list.is_steady or every entry in @far { entry.end - entry.start > widest })))
+}
+
+Open is Sink {
+  spec fn took(self, earlier: Open, entries: [Entry]) -> Bool {
+    @entries() == earlier.entries() + entries and @keeps_sharing(earlier)
+  }
+}
+
+// Moves on from one page's base to the next's.
+inline fn Open.pass(edit self, pages: Pages, number: Size, is_narrow: Bool) fails TooMany {
+  proved require number + 1 < pages.rows().size and @entries() == open_at(pages, number)
+  proved require not is_narrow or are_narrow(pages.rows()[number])
+  claim never panics
+  claim terminates
+  claim if succeeds {
+    @entries() == open_at(pages, number + 1) and @keeps_sharing(old self)
+  }
+
+  base = pages.bases.marks[number + 1]
+  spec (earlier, own) = (joined(pages.rows(), number), pages.rows()[number])
+  proof {
+    search.pages_are_sound(pages)
+    search.tables_bound_the_rows(pages)
+  }
+
+  proof rows.between_again(earlier, pages.bases.marks[number], base, Int.max_value())
+  proof rows.between_joins(earlier, own, base, Int.max_value())
+  @close_by(base)
+  if is_narrow {
+    page = Lanes.of_page(pages.packed, number)
+    still_open = page.ending_after(base)
+    proof rows.picked_are_between(own, still_open, base, Int.max_value())
+    page.each(
+      pages.packed.header.tags,
+      still_open,
+      edit self,
+      (edit inner, entry) => inner.add(entry),
+    )
+  } else {
+    pages.each_on_page(
+      number,
+      base,
+      Int.max_value(),
+      edit self,
+      (edit inner, entry) => inner.add(entry),
+    )
+  }
+}
 
 inline fn Open.add(edit self, entry: Entry) fails TooMany {
-  @near.push(entry)
+  claim never panics
+  claim terminates
+  claim if succeeds { @took(old self, [entry]) }
+
   if entry.length() > widest {
     @make_far(@near.size)
-  } else if @near.size > page_rows {
-    @make_far(1)
+    @add_far(entry)
+  } else {
+    if @near.size == page_rows { @make_far(1) }
+    @near.push(entry)
   }
 }
 
 // Moves the first few near spans to the far ones.
 fn Open.make_far(edit self, count: Size) fails TooMany {
-  @spend(count)
-  for entry in @near[..count] {
-    @far.push(entry)
-    @soonest_far_end = min(entry.end, @soonest_far_end else entry.end)
+  proved require count <= @near.size
+  claim never panics
+  claim terminates
+  claim if succeeds {
+    @took(old self, []) and @near.size == (old @near).size - count
+  }
+
+  for k in 0..count {
+    invariant @near == old @near and @far == old @far + @near[..k] and @keeps_sharing(old self)
+
+    @add_far(@near[k])
   }
 
   @near.remove_range(0, count)
+}
+
+fn Open.add_far(edit self, entry: Entry) fails TooMany {
+  claim never panics
+  claim if succeeds {
+    @far == old @far + [entry] and @near == old @near and not @is_shared
+  }
+
+  @spend(1)
+  @far.push(entry)
+  @soonest_far_end = min(entry.end, @soonest_far_end else entry.end)
   @is_shared = false
 }
 
 inline fn Open.spend(edit self, work: Size) fails TooMany {
+  if @work + work > max_far_work { fail TooMany {} }
   @work += work
-  if @work > max_far_work { fail TooMany {} }
 }
 
 // Drops the spans that end at or before a position.
 inline fn Open.close_by(edit self, position: Int) fails TooMany {
+  claim never panics
+  claim terminates
+  claim if succeeds {
+    @entries() == between((old self).entries(), position, Int.max_value())
+      and @keeps_sharing(old self)
+  }
+
   if @soonest_far_end is some(end) and end <= position {
     @spend(@far.size)
-    @far.retain(entry => entry.end > position)
+    keep_open(edit @far, position)
     @soonest_far_end = @far.min_by(entry => entry.end)?.end
     @is_shared = false
   }
 
+  prove @far == between(old @far, position, Int.max_value())
+  keep_open(edit @near, position)
+  proof {
+    rows.between_has(old @near, position, Int.max_value())
+    rows.between_joins(old @far, old @near, position, Int.max_value())
+  }
+}
+
+inline fn keep_open(edit entries: List<Entry>, position: Int) {
+  claim never panics
+  claim entries == between(old entries, position, Int.max_value())
+    and entries.size <= (old entries).size
+
   // A branch here would be hard to predict.
   var kept = 0
-  for k in 0..@near.size {
-    entry = @near[k]
-    @near[kept] = entry
+  for k in 0..entries.size {
+    invariant 0 <= kept <= k and entries.size == (old entries).size
+    invariant entries[..kept] == between((old entries)[..k], position, Int.max_value())
+    invariant every j in k..entries.size { entries[j] == (old entries)[j] }
+
+    entry = entries[k]
+    entries[kept] = entry
     kept += Int(entry.end > position)
   }
 
-  @near.truncate(kept)
+  entries.truncate(kept)
 }
 
 // Returns the number of a list of the far spans, for a page that goes up to a position.
 inline fn Open.share_far(edit self, next_base: Int, edit lists: Lists) -> u8 fails TooMany {
+  proved require @fits(lists)
+  claim never panics
+  claim terminates
+  claim if fails { identical(lists, old lists) }
+  claim @far == old @far
+    and @near == old @near
+    and lists.near == (old lists).near
+    and lists.extends(old lists)
+  claim if succeeds {
+    @is_shared and @fits(lists) and result == lists.far_lists.size - 1
+  }
+
+  claim if succeeds {
+    not lists.far_lists[result].is_steady or are_steady(@far, next_base)
+  }
+
   covers_page = @soonest_far_end is not some(end) or end > next_base
   if not (@is_shared and covers_page) {
     if lists.far_lists.size == max_far_lists { fail TooMany {} }

@@ -1,4 +1,5 @@
 import ./pack
+import ./sink
 import ./span { Span }
 import ./tests/samples { Shape }
 
@@ -11,11 +12,10 @@ fn checked_guides(spans: [Span]) -> Guides {
   for number, base in pages.bases.marks {
     open.retain(entry => entry.end > base)
     if guides.pages[number].is_present() {
-      far = guides.far(number)
-      near = guides.near(number, format, base)
-      var listed = far.entries.list()
-      near.each(format, near.used, entry => listed.push(entry))
-      expect listed == open
+      (far, near) = guides.open(pages, number, base)
+      var listed = sink.Found { entries: far.entries.list() }
+      near.each(format, near.used, edit listed, (edit inner, entry) => inner.add(entry))
+      expect listed.entries == open
 
       next_base = pages.bases.marks.get(number + 1) else Int.max_value()
       is_steady = far.entries.all(entry => entry.length() > 65_535 and entry.end > next_base)

@@ -112,8 +112,37 @@ pub inline fn Tags.entry(self, bytes: [u8], at: Size, start: Int, end: Int) -> E
 
 // This also overwrites up to eight bytes after the tag.
 pub inline fn Tags.store(self, edit bytes: [u8], at: Size, entry: Entry) {
+  proved require at + @width + field.padding <= bytes.size
+  claim never panics
+  claim bytes[..at] == (old bytes)[..at]
+  claim if meaning.fits(self, entry) {
+    meaning.entry(self, bytes[at..at + @width], entry.start, entry.end) == entry
+  }
+
+  spec (id_size, label_width) = (min(@id_width, 7), @width - @id_width)
   bytes.store_le64(at, u64(entry.id))
-  bytes.store_le64(at + @id_width, distance(@lowest_label, entry.label))
+  proof {
+    field.reads_its_bytes(bytes, at, id_size)
+    field.a_mask_keeps_what_fits(u64(entry.id), id_size)
+  }
+
+  spec id_bytes = bytes[at..at + id_size]
+  offset = distance(@lowest_label, entry.label)
+  bytes.store_le64(at + @id_width, offset)
+  proof {
+    field.reads_its_bytes(bytes, at + @id_width, label_width)
+    field.a_mask_keeps_what_fits(offset, label_width)
+  }
+
+  spec tag = bytes[at..at + @width]
+  prove tag[..id_size] == id_bytes and tag[@id_width..] == bytes[at + @id_width..at + @width]
+  prove if meaning.fits(self, entry) {
+    meaning.id(self, tag) == entry.id and meaning.label(self, tag) == entry.label
+  } by {
+    unfold meaning.fits(self, entry)
+  }
+
+  proof unfold meaning.entry(self, tag, entry.start, entry.end)
 }
 
 pub data Header { size: Size, page_count: Size, tags: Tags }

@@ -1,5 +1,6 @@
 // What the bytes of a page mean, in exact numbers and a row at a time. This is layout.stet's
 // description of the format, for proofs. Both readers of a page are proved to agree with it.
+import ./field
 import ./layout { Shape, Tags, low_length_bits, low_offset_bits, page_rows }
 import ./nesting { path_sum, row_bits }
 import ./span { Entry }
@@ -172,4 +173,87 @@ pub proof fn a_plane_adds_to_an_end(stored: Stored, plane: Int, row: Int) {
   claim stored.end_by(plane + 1, row) == wrapped(stored.end_by(plane, row) + more)
 
   wrapping_twice(stored.start(row) + stored.length(plane, row), more)
+}
+
+// Whether an entry's id and label can be written as a tag.
+pub spec fn fits(tags: Tags, entry: Entry) -> Bool {
+  opaque
+  entry.id <= field.mask(min(tags.id_width, 7))
+    and (entry.label - tags.lowest_label).floor_mod(1 << 64)
+      <= field.mask(tags.width - tags.id_width)
+}
+
+pub proof fn what_was_read_fits(tags: Tags, tag: [u8], start: Int, end: Int) {
+  require Int.min_value() <= start <= end <= Int.max_value()
+
+  claim fits(tags, entry(tags, tag, start, end))
+
+  unfold fits(tags, entry(tags, tag, start, end))
+  unfold entry(tags, tag, start, end)
+  field.bytes_fit_their_mask(part(tag, 0, min(tags.id_width, 7)), min(tags.id_width, 7))
+  field.bytes_fit_their_mask(
+    part(tag, tags.id_width, tags.width - tags.id_width),
+    tags.width - tags.id_width,
+  )
+}
+
+proof fn high_planes_leave_16_bits(stored: Stored, planes: Int, row: Int) {
+  require 0 <= planes <= 7, 0 <= row < page_rows
+  decreases planes
+
+  claim stored.offset(planes, row).floor_mod(65_536)
+      == stored.offset(min(planes, 1), row).floor_mod(65_536) by {
+    if planes > 1 {
+      high_planes_leave_16_bits(stored, planes - 1, row)
+      cases planes
+    }
+  }
+
+  claim stored.length(planes, row).floor_mod(65_536) == stored.length(0, row) by {
+    if planes > 0 {
+      high_planes_leave_16_bits(stored, planes - 1, row)
+      cases planes
+    }
+  }
+}
+
+// If a row's start and end are within a lane of the base, the low 16 bits of each sum give them.
+pub proof fn lanes_are_enough(stored: Stored, offsets: [u16], row: Int) {
+  spec planes = stored.shape().offset_planes
+
+  require offsets.size == page_rows, 0 <= row < page_rows
+  require every k in 0..page_rows {
+    offsets[k] == stored.offset(min(planes, 1), k).floor_mod(65_536)
+  }
+
+  require stored.base() <= stored.start(row) <= stored.end(row) <= stored.base() + 65_535
+
+  claim stored.start(row)
+      == stored.base() + path_sum(offsets, stored.parents(), row_bits, row).floor_mod(65_536) by {
+    prove every k in 0..page_rows { offsets[k] == stored.offsets(planes)[k].floor_mod(65_536) } by {
+      high_planes_leave_16_bits(stored, planes, k)
+    }
+
+    nesting.path_sums_wrap(offsets, stored.offsets(planes), stored.parents(), row_bits, row)
+    unfold stored.start(row)
+    a_short_step_is_its_low_bits(
+      stored.base(),
+      path_sum(stored.offsets(planes), stored.parents(), row_bits, row),
+    )
+  }
+
+  claim stored.end(row) == stored.start(row) + stored.length(0, row) by {
+    high_planes_leave_16_bits(stored, stored.shape().length_planes, row)
+    unfold stored.end(row)
+    a_short_step_is_its_low_bits(
+      stored.start(row),
+      stored.length(stored.shape().length_planes, row),
+    )
+  }
+}
+
+proof fn a_short_step_is_its_low_bits(from: Int, by: Int) {
+  require from <= wrapped(from + by) <= from + 65_535
+
+  claim wrapped(from + by) == from + by.floor_mod(65_536)
 }

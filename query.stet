@@ -58,9 +58,8 @@ inline fn Guided.guided_page_at(self, position: Int) -> Size? {
 type View { far: Far, near: Lanes, rows: Lanes }
 
 inline fn Guided.view(self, number: Size) -> View {
-  far = @guides.far(number)
   rows = Lanes.of_page(@pages.packed, number)
-  near = @guides.near(number, @tags(), rows.base)
+  (far, near) = @guides.open(@pages, number, rows.base)
   View { far, near, rows }
 }
 
@@ -71,8 +70,19 @@ inline fn View.keep_between(edit self, after: Int, last_start: Int) {
 }
 
 inline fn View.each_in_lanes<E>(self, format: Tags, visit: fn(Entry) fails E) fails E {
-  @near.each(format, @near.used, entry => visit(entry))
-  @rows.each(format, @rows.used, entry => visit(entry))
+  var visited = Visited.new()
+  @near.each(
+    format,
+    @near.used,
+    edit visited,
+    (edit inner, entry) => inner.add(entry, e => visit(e)),
+  )
+  @rows.each(
+    format,
+    @rows.used,
+    edit visited,
+    (edit inner, entry) => inner.add(entry, e => visit(e)),
+  )
 }
 
 inline fn View.each_far_ending_after<E>(self, position: Int, visit: fn(Entry) fails E) fails E {

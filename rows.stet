@@ -202,3 +202,29 @@ pub proof fn picked_are_between(entries: [Entry], set: u32, after: Int, last_sta
     picked_are_between(entries[..entries.size - 1], set, after, last_start)
   }
 }
+
+pub proof fn picked_has(entries: [Entry], set: u32) {
+  decreases entries.size
+
+  claim every k in 0..entries.size {
+    if has_bit32(set, k) { picked(entries, set).has(entries[k]) }
+  }
+
+  claim every entry in picked(entries, set) {
+    any k in 0..entries.size { has_bit32(set, k) and entries[k] == entry }
+  }
+
+  if entries.size > 0 { picked_has(entries[..entries.size - 1], set) }
+}
+
+pub proof fn between_again(entries: [Entry], first: Int, after: Int, last_start: Int) {
+  require first <= after
+  decreases entries.size
+
+  claim between(between(entries, first, Int.max_value()), after, last_start)
+    == between(entries, after, last_start)
+
+  if entries.size > 0 {
+    between_again(entries[..entries.size - 1], first, after, last_start)
+  }
+}
