@@ -26,6 +26,24 @@ pub inline fn without(set: u32, others: u32) -> u32 {
   set & ~others
 }
 
+pub inline fn both(a: u32, b: u32) -> u32 {
+  claim every k in 0..32 {
+    has_bit32(result, k) == (has_bit32(a, k) and has_bit32(b, k))
+  }
+
+  a & b
+}
+
+pub inline fn has(set: u32, lane: Lane32) -> Bool {
+  claim result == has_bit32(set, lane)
+
+  set >> lane & 1 != 0
+}
+
+pub proof fn an_empty_set_has_no_lanes(set: u32) {
+  claim (set == 0) == every k in 0..32 { not has_bit32(set, k) }
+}
+
 pub inline fn lowest(set: u32) -> Lane32 {
   proved require set != 0
   claim never panics

@@ -69,6 +69,20 @@ pub spec fn Lanes.have(self, set: u32) -> Bool {
   }
 }
 
+pub spec fn Lanes.are_those_between(self, after: Int, last_start: Int) -> Bool {
+  every k in 0..@entries.size {
+    has_bit32(@used, k) == (@entries[k].end > after and @entries[k].start <= last_start)
+  }
+}
+
+pub spec fn Lanes.is_like(self, other: Lanes) -> Bool {
+  @base == other.base
+    and @format == other.format
+    and @entries == other.entries
+    and @ends == other.ends
+    and @lengths == other.lengths
+}
+
 // Reads the rows of a narrow page.
 pub inline fn Lanes.of_page(packed: Packed, number: Size) -> Lanes {
   proved require number < packed.header.page_count

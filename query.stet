@@ -1,16 +1,26 @@
 // Answers a query from one page and its guide, and from the later pages that a window reaches.
 // Whatever that doesn't settle goes to search.stet.
+import ./bits
 import ./forecast { Forecast }
-import ./guide { Far, Guides }
+import ./guide { Guides }
 import ./lanes { Lanes }
 import ./layout { Tags, page_rows }
-import ./search { Pages }
-import ./sink { Found, Visited }
+import ./rows { around, joined }
+import ./ruler
+import ./rules { between, is_first_to_start, is_last_to_end, is_nearest, is_tighter, is_tightest }
+import ./search { Pages, pages_are_sound, tables_bound_the_rows }
+import ./sink { Found, Sink, Tightest }
 import ./span { Entry, Neighbor }
+import ./view { View, a_view_is_enough, a_view_is_part_of_all }
 
-pub data Guided { pages: Pages, guides: Guides, forecast: Forecast? }
+pub type Guided { pub readonly pages: Pages, guides: Guides, forecast: Forecast? }
+  claim @guides.fit(@pages) and @guides.pages.size == @pages.rows().size
 
 pub fn Guided.of(take pages: Pages) -> Guided {
+  claim never panics
+  claim terminates
+  claim identical(result.pages, pages)
+
   guides = Guides.of(pages)
   forecast = Forecast.of(pages, guides)
   Guided { pages, guides, forecast }
@@ -21,6 +31,8 @@ inline fn Guided.tags(self) -> Tags { @pages.packed.header.tags }
 // Asks memory for what a query is likely to read: the view at one position, and the first few pages
 // from there to another.
 inline fn Guided.prepare(self, position: Int, last_position: Int) {
+  claim never panics
+
   forecast = @forecast else return
   guess = forecast.guess(position)
   @pages.packed.prefetch(guess.page)
@@ -34,11 +46,21 @@ inline fn Guided.prepare(self, position: Int, last_position: Int) {
 }
 
 inline fn Guided.prepare_rows(self, position: Int) {
+  claim never panics
+
   if @forecast is some(forecast) { @pages.packed.prefetch(forecast.guess(position).page) }
+}
+
+spec fn Guided.is_page_at(self, position: Int, number: Int) -> Bool {
+  ruler.is_count(@pages.bases.marks, position, number + 1)
 }
 
 // Returns the last page whose base is at or before a position, or -1.
 inline fn Guided.page_at(self, position: Int) -> Int {
+  claim never panics
+  claim terminates
+  claim @is_page_at(position, result)
+
   number = @pages.bases.count_through(position) - 1
 
   // This is in case the guess was wrong.
@@ -48,239 +70,502 @@ inline fn Guided.page_at(self, position: Int) -> Int {
 
 // Returns the same page, if it has a guide.
 inline fn Guided.guided_page_at(self, position: Int) -> Size? {
+  claim never panics
+  claim terminates
+  claim if result is some(number) {
+    @is_page_at(position, number) and @guides.pages[number].is_present()
+  }
+
   number = try Size.of(@page_at(position))
   if not @guides.pages[number].is_present() { return none }
   @guides.prefetch_near(@guides.near_at(number, @tags()), 3)
   number
 }
 
-// A guided page's rows, and the spans that are open at its base.
-type View { far: Far, near: Lanes, rows: Lanes }
-
-inline fn Guided.view(self, number: Size) -> View {
-  rows = Lanes.of_page(@pages.packed, number)
-  (far, near) = @guides.open(@pages, number, rows.base)
-  View { far, near, rows }
-}
-
-// Leaves just the lanes that end after one position, and start at or before another.
-inline fn View.keep_between(edit self, after: Int, last_start: Int) {
-  @near.used = @near.ending_after(after)
-  @rows.used = @rows.ending_after(after) & @rows.starting_by(last_start)
-}
-
-inline fn View.each_in_lanes<E>(self, format: Tags, visit: fn(Entry) fails E) fails E {
-  var visited = Visited.new()
-  @near.each(
-    format,
-    @near.used,
-    edit visited,
-    (edit inner, entry) => inner.add(entry, e => visit(e)),
-  )
-  @rows.each(
-    format,
-    @rows.used,
-    edit visited,
-    (edit inner, entry) => inner.add(entry, e => visit(e)),
-  )
-}
-
-inline fn View.each_far_ending_after<E>(self, position: Int, visit: fn(Entry) fails E) fails E {
-  for entry in @far.entries {
-    if entry.end > position { visit(entry) }
-  }
-}
-
 // Returns the last page that a window reaches, given the first.
 inline fn Guided.last_page(self, first: Size, after: Int, last_start: Int) -> Size {
+  proved require @is_page_at(min(after, last_start), first)
+  claim never panics
+  claim terminates
+  claim result >= first and @is_page_at(last_start, result)
+
   if last_start <= after { return first }
+  prove @pages.bases.marks[first] <= last_start
   Size(@page_at(last_start))
 }
 
-// Visits the rows that start by a position, on pages that begin inside a window.
-inline fn Guided.each_on_later_pages<E>(
+// Reads a narrow page's rows.
+inline fn Guided.lanes(self, number: Size) -> Lanes {
+  proved require number < @pages.rows().size and @guides.pages[number].is_narrow()
+  claim never panics
+  claim result.entries == @pages.rows()[number]
+    and result.are_all_used()
+    and result.format == @tags()
+  claim result.base == @pages.bases.marks[number] and result.entries.size > 0
+  claim every entry in result.entries { entry.start >= result.base }
+  claim rules.is_in_order(result.entries)
+
+  proof {
+    pages_are_sound(@pages)
+    tables_bound_the_rows(@pages)
+    guide.narrow_pages_are_known(@guides, @pages, number)
+  }
+
+  spec own = @pages.rows()[number]
+  prove every k in 0..own.size {
+    every j in 0..k { rules.comes_before(own[j], own[k]) }
+  } by {
+    rows.rows_are_in_order(@pages.rows(), number, j, number, k)
+  }
+
+  Lanes.of_page(@pages.packed, number)
+}
+
+// Visits the rows that start by a position, on a narrow page that begins inside a window.
+inline fn Guided.each_starting_by<S: Sink, E>(
   self,
-  first: Size,
-  last: Size,
+  number: Size,
   last_start: Int,
-  visit: fn(Entry) fails E,
+  edit sink: S,
+  visit: fn(edit S, Entry) fails E,
 ) fails E {
-  for number in first + 1..=last {
-    if @guides.pages[number].is_narrow() {
-      rows = Lanes.of_page(@pages.packed, number)
-      format = @tags()
-      for lane in 0..rows.starting_by(last_start).count_ones() { visit(rows.entry(format, lane)) }
-    } else {
-      var visited = Visited.new()
-      @pages.each_on_page(
-        number,
-        Int.min_value(),
-        last_start,
-        edit visited,
-        (edit inner, entry) => inner.add(entry, e => visit(e)),
-      )
-    }
+  proved require number < @pages.rows().size
+    and @guides.pages[number].is_narrow()
+    and @pages.bases.marks[number] <= last_start
+  claim never panics
+  claim terminates
+  claim if succeeds {
+    sink.took(old sink, @pages.rows()[number].filter(entry => entry.start <= last_start))
+  }
+
+  own = @lanes(number)
+  format = @tags()
+  starting = own.starting_by(last_start)
+  proof bits.count_of_a_run(starting)
+  count = starting.count_ones()
+  prove count == 0 or has_bit32(starting, count - 1)
+  for lane in 0..count {
+    invariant sink.took(old sink, own.entries[..lane])
+
+    visit(edit sink, own.entry(format, lane))
+  }
+
+  prove every k in 0..own.entries.size { (k < count) == (own.entries[k].start <= last_start) } by {
+    prove has_bit32(starting, k) == (k < count)
+  }
+
+  proof a_run_is_a_filter(own.entries, count, last_start)
+}
+
+proof fn a_run_is_a_filter(entries: [Entry], count: Int, last_start: Int) {
+  require 0 <= count <= entries.size,
+    every k in 0..entries.size { (k < count) == (entries[k].start <= last_start) }
+  decreases entries.size
+
+  claim entries.filter(entry => entry.start <= last_start) == entries[..count]
+
+  if entries.size > 0 {
+    a_run_is_a_filter(entries[..entries.size - 1], min(count, entries.size - 1), last_start)
   }
 }
 
-// Visits the spans that end after one position, and start at or before another.
-pub simd fn Guided.each_between<E>(self, after: Int, last_start: Int, visit: fn(Entry) fails E)
-    fails E {
-  @prepare(after, last_start)
-  first = @guided_page_at(min(after, last_start)) else {
-    var visited = Visited.new()
-    return @pages.each_between(
-      after,
-      last_start,
-      edit visited,
-      (edit inner, entry) => inner.add(entry, e => visit(e)),
-    )
+// Visits what a window finds after its first page. `earlier` is what it has found so far.
+inline fn Guided.each_on_later_pages<S: Sink, E>(
+  self,
+  first: Size,
+  last: Size,
+  after: Int,
+  last_start: Int,
+  edit sink: S,
+  visit: fn(edit S, Entry) fails E,
+) fails E {
+  spec earlier = between(joined(@pages.rows(), first + 1), after, last_start)
+  spec all = between(@pages.all(), after, last_start)
+  proved require first <= last
+    and @is_page_at(min(after, last_start), first)
+    and @is_page_at(last_start, last)
+  claim never panics
+  claim terminates
+  claim if succeeds {
+    earlier.is_prefix_of(all) and sink.took(old sink, all[earlier.size..])
   }
 
+  spec var later = earlier[..0]
+  for number in first + 1..last + 1 {
+    invariant sink.took(old sink, later)
+      and earlier + later == between(joined(@pages.rows(), number), after, last_start)
+
+    spec own = @pages.rows()[number]
+    prove after < @pages.bases.marks[number] <= last_start
+    prove every entry in own { entry.end > after } by { tables_bound_the_rows(@pages) }
+    if @guides.pages[number].is_narrow() {
+      prove own.filter(entry => entry.start <= last_start) == between(own, after, last_start)
+      @each_starting_by(
+        number,
+        last_start,
+        edit sink,
+        (edit inner, entry) => visit(edit inner, entry),
+      )
+    } else {
+      @pages.each_on_page(
+        number,
+        after,
+        last_start,
+        edit sink,
+        (edit inner, entry) => visit(edit inner, entry),
+      )
+    }
+
+    spec later = later + between(own, after, last_start)
+    proof rows.between_joins(joined(@pages.rows(), number), own, after, last_start)
+  }
+
+  proof search.later_pages_start_later(@pages, last + 1, after, last_start)
+  prove all == earlier + later and all[earlier.size..] == later
+}
+
+// Visits the spans that end after one position, and start at or before another.
+pub simd fn Guided.each_between<S: Sink, E>(
+  self,
+  after: Int,
+  last_start: Int,
+  edit sink: S,
+  visit: fn(edit S, Entry) fails E,
+) fails E {
+  claim never panics
+  claim terminates
+  claim if succeeds {
+    sink.took(old sink, between(@pages.all(), after, last_start))
+  }
+
+  @prepare(after, last_start)
+  first = @guided_page_at(min(after, last_start)) else return @pages.each_between(
+    after,
+    last_start,
+    edit sink,
+    (edit inner, entry) => visit(edit inner, entry),
+  )
+
   last = @last_page(first, after, last_start)
-  var view = @view(first)
-  view.each_far_ending_after(after, entry => visit(entry))
-  view.keep_between(after, last_start)
-  view.each_in_lanes(@tags(), entry => visit(entry))
-  @each_on_later_pages(first, last, last_start, entry => visit(entry))
+  var shown = View.of(@pages, @guides, first)
+  shown.keep_between(after, last_start)
+  proof a_view_is_enough(shown, @pages, first, after, last_start)
+  shown.each_far_ending_after(after, edit sink, (edit inner, entry) => visit(edit inner, entry))
+  shown.each_in_lanes(@tags(), edit sink, (edit inner, entry) => visit(edit inner, entry))
+  @each_on_later_pages(
+    first,
+    last,
+    after,
+    last_start,
+    edit sink,
+    (edit inner, entry) => visit(edit inner, entry),
+  )
 }
 
 // Lists the same spans.
 pub simd fn Guided.between(self, after: Int, last_start: Int) -> List<Entry> {
-  var found = List<Entry>()
+  proved require last_start >= after - 1
+  claim never panics
+  claim terminates
+  claim result == between(@pages.all(), after, last_start)
+
+  var found = Found {}
   @prepare(after, last_start)
   first = @guided_page_at(min(after, last_start)) else {
-    var listed = Found {}
-    @pages.each_between(after, last_start, edit listed, (edit inner, entry) => inner.add(entry))
-    return listed.entries
+    @pages.each_between(after, last_start, edit found, (edit inner, entry) => inner.add(entry))
+    return found.entries
   }
 
   last = @last_page(first, after, last_start)
-  var view = @view(first)
-  view.keep_between(after, last_start)
-  in_lanes = view.near.used.count_ones() + view.rows.used.count_ones()
-  found.reserve_exact(view.far.entries.size + in_lanes + (last - first) * page_rows)
-  if view.far.is_steady {
-    found.extend(view.far.entries)
+  var shown = View.of(@pages, @guides, first)
+  shown.keep_between(after, last_start)
+  proof a_view_is_enough(shown, @pages, first, after, last_start)
+  in_lanes = shown.near.used.count_ones() + shown.rows.used.count_ones()
+  found.entries.reserve_exact(shown.far.entries.size + in_lanes + (last - first) * page_rows)
+  if shown.far.is_steady {
+    prove after <= guide.next_base(@pages, first)
+    prove between(shown.far.entries, after, Int.max_value()) == shown.far.entries
+    found.entries.extend(shown.far.entries)
   } else {
-    view.each_far_ending_after(after, entry => found.push(entry))
+    shown.each_far_ending_after(after, edit found, (edit inner, entry) => inner.add(entry))
   }
 
-  view.each_in_lanes(@tags(), entry => found.push(entry))
-  @each_on_later_pages(first, last, last_start, entry => found.push(entry))
-  found
-}
-
-// Leaves just the lanes for which a key is lowest, and returns that key.
-inline fn View.keep_lowest(edit self, key: fn(u16, u16) -> u16) -> u16 {
-  var near_keys = [u16(0); page_rows], row_keys = [u16(0); page_rows], lowest = u16.max_value()
-  for k in 0..page_rows {
-    near_keys[k] = if @near.used >> k & 1 != 0 {
-      key(@near.ends[k], @near.lengths[k])
-    } else {
-      u16.max_value()
-    }
-  }
-
-  for k in 0..page_rows {
-    row_keys[k] = if @rows.used >> k & 1 != 0 {
-      key(@rows.ends[k], @rows.lengths[k])
-    } else {
-      u16.max_value()
-    }
-  }
-
-  for k in 0..page_rows { lowest = min(lowest, min(near_keys[k], row_keys[k])) }
-  @near.used = @near.matching(k => near_keys[k] == lowest)
-  @rows.used = @rows.matching(k => row_keys[k] == lowest)
-  lowest
+  shown.each_in_lanes(@tags(), edit found, (edit inner, entry) => inner.add(entry))
+  @each_on_later_pages(
+    first,
+    last,
+    after,
+    last_start,
+    edit found,
+    (edit inner, entry) => inner.add(entry),
+  )
+  found.entries
 }
 
 pub simd fn Guided.tightest(self, point: Int) -> Entry? {
+  claim never panics
+  claim terminates
+  claim is_tightest(@pages.all(), point, result)
+
   @prepare(point, point)
   number = @guided_page_at(point) else return @pages.tightest(point)
-  var view = @view(number), best: Entry? = none
-  view.keep_between(point, point)
-  _ = view.keep_lowest((_, length) => length)
-  view.each_in_lanes(@tags(), entry => {
-    if best is not some(other) or entry.id < other.id { best = entry }
-  })
-
-  if best is none or not view.far.is_steady {
-    view.each_far_ending_after(point, entry => {
-      if best is not some(other) or entry.is_tighter_than(other) { best = entry }
-    })
+  var shown = View.of(@pages, @guides, number), tightest = Tightest.new()
+  shown.keep_between(point, point)
+  proof {
+    a_view_is_enough(shown, @pages, number, point, point)
+    search.later_pages_start_later(@pages, number + 1, point, point)
   }
 
-  best
+  spec (far, in_lanes) = (between(shown.far.entries, point, Int.max_value()), shown.in_lanes())
+  spec covering = between(@pages.all(), point, point)
+  prove covering == far + in_lanes
+  prove every entry in in_lanes { entry.end - entry.start <= lanes.widest } by {
+    view.lanes_in_use(shown)
+  }
+
+  shown.keep_shortest()
+  shown.each_in_lanes(@tags(), edit tightest, (edit inner, entry) => inner.add(entry))
+  prove every entry in in_lanes { tightest.best is some(best) and not is_tighter(entry, best) }
+  prove tightest.best is not some(best) or in_lanes.has(best)
+  proof rows.between_has(shown.far.entries, point, Int.max_value())
+  if tightest.best is none or not shown.far.is_steady {
+    shown.each_far_ending_after(point, edit tightest, (edit inner, entry) => inner.add(entry))
+  }
+
+  prove every entry in covering { tightest.best is some(best) and not is_tighter(entry, best) }
+  prove tightest.best is not some(best) or covering.has(best)
+  proof rows.between_has(@pages.all(), point, point)
+  tightest.best
+}
+
+// Whether every span of the pages from one on ends after a position.
+spec fn end_after(all: [List<Entry>], from: Int, position: Int) -> Bool {
+  every n in 0..all.size {
+    every k in 0..all[n].size { n < from or all[n][k].end > position }
+  }
+}
+
+// Whether no span that's open at a page's base, or is on that page or a later one, ends by a
+// position.
+spec fn Guided.is_clear_from(self, number: Int, position: Int) -> Bool {
+  all = @pages.rows()
+  end_after(all, number, position) and every n in 0..all.size {
+    every k in 0..all[n].size {
+      all[n][k].end > position or all[n][k].end <= guide.next_base(@pages, number - 1)
+    }
+  }
+}
+
+inline fn Guided.latest_in_view(self, number: Size, position: Int) -> view.Latest {
+  spec all = @pages.rows()
+  proved require number < all.size
+    and @guides.pages[number].is_present()
+    and @pages.bases.marks[number] <= position
+  proved require @is_clear_from(number + 1, position)
+  claim never panics
+  claim terminates
+  claim if result is :nothing { @is_clear_from(number, position) }
+  claim if result is :found(best) { is_last_to_end(@pages.all(), position, best) }
+
+  shown = View.of(@pages, @guides, number)
+  if not shown.far.is_steady and shown.far.entries.any(entry => entry.end <= position) {
+    return :unsettled
+  }
+
+  proof a_view_is_part_of_all(shown, @pages, number)
+  prove every entry in shown.far.entries { entry.end > position } by {
+    rows.between_has(joined(all, number), shown.rows.base, Int.max_value())
+    rows.joined_has_only_rows(all, number)
+    prove guide.open_at(@pages, number).has(entry)
+  }
+
+  spec (near, base) = (shown.near.entries, shown.rows.base)
+  prove every n in 0..all.size {
+    every k in 0..all[n].size {
+      all[n][k].end > position
+        or n == number
+        or (n < number and (all[n][k].end <= base or near.has(all[n][k])))
+    }
+  }
+
+  latest = shown.latest(@tags(), position)
+  proof rows.joined_has_only_rows(all, all.size)
+  prove if latest is :found(best) {
+    every n in 0..all.size {
+      every k in 0..all[n].size { view.is_no_better(all[n][k], best, position) }
+    }
+  }
+
+  latest
 }
 
 // If a span ends between a page's base and the position, the answer is in that page's view.
 // Otherwise it's nearly always in the view of the page before.
 inline fn Guided.before_on(self, page: Size?, position: Int) -> Entry? {
+  proved require page is not some(number) or @is_page_at(position, number)
+  claim never panics
+  claim terminates
+  claim is_last_to_end(@pages.all(), position, result)
+
   last = page else return @pages.before(position)
-  for number in reverse max(last - 1, 0)..=last {
+  prove @is_clear_from(last + 1, position) by { tables_bound_the_rows(@pages) }
+  for number in reverse max(last - 1, 0)..last + 1 {
+    invariant @is_clear_from(number, position)
+
     if not @guides.pages[number].is_present() { break }
-    var view = @view(number)
-    if not view.far.is_steady and view.far.entries.any(entry => entry.end <= position) { break }
-    view.near.used &= ~view.near.ending_after(position)
-    view.rows.used &= ~view.rows.ending_after(position)
-    has_any = view.near.used | view.rows.used != 0
-    if ~view.keep_lowest((end, _) => ~end) == 0 {
-      // An empty span at the base may have a duplicate on the page before.
-      if has_any { break }
-      continue
+    match @latest_in_view(number, position) {
+      :found(entry) => return entry
+      :unsettled => break
+      :nothing => {}
     }
-
-    // What's left are duplicates, of which the first was added earliest.
-    _ = view.keep_lowest((_, length) => length)
-    if view.near.used != 0 {
-      return view.near.entry(@tags(), view.near.used.trailing_zeros())
-    }
-
-    return view.rows.entry(@tags(), view.rows.used.trailing_zeros())
   }
 
   @pages.before(position)
 }
 
+// Whether every span of the pages before one starts before a position.
+spec fn start_before(all: [List<Entry>], to: Int, position: Int) -> Bool {
+  every n in 0..all.size {
+    every k in 0..all[n].size { n >= to or all[n][k].start < position }
+  }
+}
+
+// Returns the tightest of the lanes that share the first start of those in use.
+inline fn first_in_use(own: Lanes, format: Tags) -> Entry {
+  spec entries = own.entries
+  proved require own.used != 0
+    and own.have(own.used)
+    and own.format == format
+    and rules.is_in_order(entries)
+  proved require every entry in entries { entry.start >= own.base }
+  claim never panics
+  claim any k in 0..entries.size { has_bit32(own.used, k) and entries[k] == result }
+  claim every k in 0..entries.size {
+    if has_bit32(own.used, k) {
+      entries[k].start > result.start
+        or (entries[k].start == result.start and not is_tighter(entries[k], result))
+    }
+  }
+
+  var left = copy own
+  start = left.entry(format, bits.lowest(left.used)).start
+  left.used = left.starting_by(start)
+  prove has_bit32(left.used, bits.lowest(own.used))
+
+  // The last of them is the shortest, and the first of its duplicates was added earliest.
+  last = bits.highest(left.used)
+  shortest = left.lengths[last]
+  prove every k in 0..entries.size {
+    if has_bit32(left.used, k) { entries[k].start == start and left.lengths[k] >= shortest }
+  }
+
+  duplicates = left.matching(k => left.lengths[k] == shortest)
+  prove has_bit32(duplicates, last)
+  left.entry(format, bits.lowest(duplicates))
+}
+
 // The answer is among the rows that share the first start from the position on. They're on the page
 // of the position before it, or else on the next.
 inline fn Guided.after_on(self, page: Int, position: Int) -> Entry? {
-  for number in max(page, 0)..min(page + 2, @guides.pages.size) {
-    if not @guides.pages[number].is_narrow() { break }
-    var rows = Lanes.of_page(@pages.packed, number)
-    last_row = u32(1) << (31 - rows.used.leading_zeros())
-    if number == page { rows.used &= ~rows.starting_by(position - 1) }
-    if rows.used == 0 { continue }
-    start = rows.entry(@tags(), rows.used.trailing_zeros()).start
-    rows.used = rows.starting_by(start)
-    if rows.used & last_row != 0 and @pages.bases.marks.get(number + 1) == start { break }
+  proved require @is_page_at(position - 1, page)
+  claim never panics
+  claim terminates
+  claim is_first_to_start(@pages.all(), position, result)
 
-    // The last of them is the shortest, and the first of its duplicates was added earliest.
-    shortest = rows.lengths[31 - rows.used.leading_zeros()]
-    return rows.entry(@tags(), rows.matching(k => rows.lengths[k] == shortest).trailing_zeros())
+  spec all = @pages.rows()
+  proof {
+    pages_are_sound(@pages)
+    tables_bound_the_rows(@pages)
+  }
+
+  prove start_before(all, page, position) by {
+    if page >= 0 { around(all, page, 0) }
+  }
+
+  for number in max(page, 0)..min(page + 2, @guides.pages.size) {
+    invariant start_before(all, number, position)
+
+    if not @guides.pages[number].is_narrow() { break }
+    var own = @lanes(number)
+    if number == page {
+      own.used = bits.without(own.used, own.starting_by(position - 1))
+    }
+
+    prove every k in 0..all[number].size {
+      has_bit32(own.used, k) == (all[number][k].start >= position)
+    }
+
+    if own.used == 0 { continue }
+    best = first_in_use(own, @tags())
+
+    // The next page may have more that share its start.
+    if @pages.bases.marks.get(number + 1) == best.start { break }
+    proof first_on_a_page_is_first(@pages, number, position, best)
+    return best
   }
 
   @pages.after(position)
 }
 
+proof fn first_on_a_page_is_first(pages: Pages, number: Int, position: Int, best: Entry) {
+  spec all = pages.rows()
+
+  require 0 <= number < all.size,
+    start_before(all, number, position),
+    is_first_to_start(all[number], position, best)
+  require pages.bases.marks.get(number + 1) != best.start
+
+  claim is_first_to_start(pages.all(), position, best)
+
+  pages_are_sound(pages)
+  tables_bound_the_rows(pages)
+  prove every k in 0..all[number].size { pages.all().has(all[number][k]) } by {
+    around(all, number, k)
+  }
+
+  if number + 1 < all.size {
+    around(all, number + 1, 0)
+    prove all[number + 1][0].start > best.start
+  }
+
+  prove every n in number + 1..all.size {
+    every k in 0..all[n].size { all[n][k].start > best.start }
+  }
+
+  rows.joined_has_only_rows(all, all.size)
+}
+
 inline fn Guided.page_before(self, position: Int) -> Int {
+  claim never panics
+  claim terminates
+  claim @is_page_at(position - 1, result)
+
   @page_at(position.checked_sub(1) else return -1)
 }
 
 pub simd fn Guided.before(self, position: Int) -> Entry? {
+  claim never panics
+  claim terminates
+  claim is_last_to_end(@pages.all(), position, result)
+
   @prepare(position, position)
   @before_on(@guided_page_at(position), position)
 }
 
 pub simd fn Guided.after(self, position: Int) -> Entry? {
+  claim never panics
+  claim terminates
+  claim is_first_to_start(@pages.all(), position, result)
+
   @prepare_rows(position)
   @after_on(@page_before(position), position)
 }
 
 pub simd fn Guided.nearest(self, start: Int, end: Int) -> Neighbor? {
   require start <= end
+  claim never panics
+  claim terminates
+  claim is_nearest(@pages.all(), start, end, result)
 
   @prepare(start, start)
   @prepare_rows(end)

@@ -228,3 +228,15 @@ pub proof fn between_again(entries: [Entry], first: Int, after: Int, last_start:
     between_again(entries[..entries.size - 1], first, after, last_start)
   }
 }
+
+pub proof fn between_is_in_order(entries: [Entry], after: Int, last_start: Int) {
+  require is_in_order(entries)
+  decreases entries.size
+
+  claim is_in_order(between(entries, after, last_start))
+
+  if entries.size > 0 {
+    between_is_in_order(entries[..entries.size - 1], after, last_start)
+    between_has(entries[..entries.size - 1], after, last_start)
+  }
+}

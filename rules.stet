@@ -1,6 +1,6 @@
 // The rules of NOTES.md, as the claims state them. Each checks every entry, and calls none of the
 // package's code.
-import ./span { Entry }
+import ./span { Entry, Neighbor }
 
 // The order that entries are listed in: by start, then longest first, then by id.
 pub spec fn comes_before(a: Entry, b: Entry) -> Bool {
@@ -51,6 +51,31 @@ pub spec fn is_first_to_start(entries: [Entry], position: Int, found: Entry?) ->
         found is some(best)
           and (entry.start > best.start
             or (entry.start == best.start and not is_tighter(entry, best)))
+      }
+    }
+}
+
+// The entries that overlap a window. One that merely touches it doesn't.
+pub spec fn overlapping(entries: [Entry], start: Int, end: Int) -> [Entry] {
+  entries.filter(entry => entry.start < end and start < entry.end)
+}
+
+spec fn is_outside(entry: Entry, start: Int, end: Int) -> Bool {
+  not (entry.start < end and start < entry.end)
+}
+
+spec fn gap(entry: Entry, start: Int, end: Int) -> Int { max(start - entry.end, entry.start - end) }
+
+pub spec fn is_nearest(entries: [Entry], start: Int, end: Int, found: Neighbor?) -> Bool {
+  (found is not some(chosen)
+      or (entries.has(chosen.entry)
+        and is_outside(chosen.entry, start, end)
+        and chosen.gap == gap(chosen.entry, start, end)))
+    and every entry in entries {
+      if is_outside(entry, start, end) {
+        found is some(best)
+          and (best.gap < gap(entry, start, end)
+            or (best.gap == gap(entry, start, end) and not is_tighter(entry, best.entry)))
       }
     }
 }

@@ -5,14 +5,14 @@ import ./span { distance }
 type Shift = Int where 0 <= it < 64
 type TickBits = Int where 0 <= it <= 16
 
-pub type Scale { origin: Int, tick_shift: Shift, cell_shift: TickBits, last_tick: u64 }
-  claim @last_tick >> @cell_shift <= 1 << 50
+pub type Scale { pub readonly origin: Int, tick_shift: Shift, cell_shift: TickBits, last_tick: u64 }
+  claim @last_tick >> @cell_shift <= 1 << 50 and @tick_shift + @cell_shift < 64
 
 // If the marks are evenly spread, a cell gets between half of `per_cell` and all of that many.
 pub fn Scale.of(marks: [Int], per_cell: Size) -> Scale {
   require not marks.is_empty(), per_cell > 0
   claim never panics
-  claim marks.has(result.cell_start(0))
+  claim marks.has(result.origin)
 
   // The outermost marks are left out, since one that's far from the rest would stretch the cells.
   margin = marks.size / 512
@@ -78,11 +78,17 @@ pub fn Scale.cell_count(self) -> Size { @cell(@last_tick) + 1 }
 
 // Returns where a cell begins, or the highest Int if that's beyond it.
 pub fn Scale.cell_start(self, cell: Size) -> Int {
+  claim never panics
+  claim result >= @origin
+
   Int.of(@origin + (i128(cell) << (@tick_shift + @cell_shift))) else Int.max_value()
 }
 
 // Returns the number that's as far from `low` to `high` as a tick is through its cell.
 pub inline fn Scale.interpolate(self, tick: u64, low: u32, high: u32) -> Int {
+  claim never panics
+  claim 0 <= result <= u32.max_value()
+
   part = Int(tick & ((u64(1) << @cell_shift) - 1))
   low + ((part * (Int(high) - low)) >> @cell_shift)
 }

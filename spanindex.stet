@@ -9,6 +9,7 @@ import ./damage
 import ./load
 import ./pack
 import ./query { Guided }
+import ./sink { Visited }
 import ./span
 
 pub type Span = span.Span
@@ -51,7 +52,13 @@ pub fn Index.each_overlapping<E>(self, start: Int, end: Int, visit: fn(Entry) fa
   require start <= end
 
   last_start = end.checked_sub(1) else return  // Nothing starts before the lowest Int.
-  @guided.each_between(start, last_start, entry => visit(entry))
+  var visited = Visited.new()
+  @guided.each_between(
+    start,
+    last_start,
+    edit visited,
+    (edit inner, entry) => inner.add(entry, next => visit(next)),
+  )
 }
 
 // Returns the spans that start at or before the point, and end after it.
