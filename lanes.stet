@@ -359,8 +359,6 @@ pub inline fn Lanes.each<S: Sink, E>(
   visit: fn(edit S, Entry) fails E,
 ) fails E {
   proved require format == @format and @have(chosen)
-  claim never panics
-  claim terminates
   claim if succeeds { sink.took(old sink, picked(@entries, chosen)) }
 
   var left = chosen

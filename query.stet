@@ -132,8 +132,6 @@ inline fn Guided.each_starting_by<S: Sink, E>(
   proved require number < @pages.rows().size
     and @guides.pages[number].is_narrow()
     and @pages.bases.marks[number] <= last_start
-  claim never panics
-  claim terminates
   claim if succeeds {
     sink.took(old sink, @pages.rows()[number].filter(entry => entry.start <= last_start))
   }
@@ -184,8 +182,6 @@ inline fn Guided.each_on_later_pages<S: Sink, E>(
   proved require first <= last
     and @is_page_at(min(after, last_start), first)
     and @is_page_at(last_start, last)
-  claim never panics
-  claim terminates
   claim if succeeds {
     earlier.is_prefix_of(all) and sink.took(old sink, all[earlier.size..])
   }
@@ -232,8 +228,6 @@ pub simd fn Guided.each_between<S: Sink, E>(
   edit sink: S,
   visit: fn(edit S, Entry) fails E,
 ) fails E {
-  claim never panics
-  claim terminates
   claim if succeeds {
     sink.took(old sink, between(@pages.all(), after, last_start))
   }

@@ -240,3 +240,14 @@ pub proof fn between_is_in_order(entries: [Entry], after: Int, last_start: Int) 
     between_has(entries[..entries.size - 1], after, last_start)
   }
 }
+
+pub proof fn all_start_in_time(entries: [Entry], after: Int, last_start: Int) {
+  require every entry in entries { entry.start <= last_start }
+  decreases entries.size
+
+  claim between(entries, after, last_start) == between(entries, after, Int.max_value())
+
+  if entries.size > 0 {
+    all_start_in_time(entries[..entries.size - 1], after, last_start)
+  }
+}

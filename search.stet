@@ -90,8 +90,6 @@ pub inline fn Pages.each_on_page<S: Sink, E>(
   visit: fn(edit S, Entry) fails E,
 ) fails E {
   proved require number < @rows().size
-  claim never panics
-  claim terminates
   claim if succeeds {
     sink.took(old sink, between(@rows()[number], after, last_start))
   }
@@ -134,8 +132,6 @@ pub simd fn Pages.each_between<S: Sink, E>(
   edit sink: S,
   visit: fn(edit S, Entry) fails E,
 ) fails E {
-  claim never panics
-  claim terminates
   claim if succeeds { sink.took(old sink, between(@all(), after, last_start)) }
 
   page_count = @bases.count_through(last_start)
@@ -169,8 +165,6 @@ pub inline fn Pages.each_on_first_pages<S: Sink, E>(
   visit: fn(edit S, Entry) fails E,
 ) fails E {
   proved require page_count <= @rows().size
-  claim never panics
-  claim terminates
   claim if succeeds {
     sink.took(old sink, between(joined(@rows(), page_count), after, last_start))
   }

@@ -9,6 +9,9 @@ import ./damage
 import ./load
 import ./pack
 import ./query { Guided }
+import ./rows
+import ./rules
+import ./search
 import ./sink { Visited }
 import ./span
 
@@ -18,6 +21,9 @@ pub type Neighbor = span.Neighbor
 pub type Damaged = damage.Damaged
 
 pub type Index { guided: Guided }
+
+// What `entries` returns, which the other calls' claims are about. rules.stet has their terms.
+pub spec fn Index.listed(self) -> [Entry] { @guided.pages.all() }
 
 // Indexes spans that may be in any order. Each span's position in the list becomes its id.
 pub fn Index.of(spans: [Span]) -> Index { Index { guided: Guided.of(pack.pages_of(spans)) } }
@@ -30,19 +36,43 @@ pub fn Index.from_bytes(take bytes: List<u8>) -> Index fails Damaged {
 }
 
 // Returns the number of spans.
-pub fn Index.size(self) -> Size { @guided.pages.packed.header.size }
+pub fn Index.size(self) -> Size {
+  claim result == @listed().size
+
+  proof search.pages_are_sound(@guided.pages)
+  @guided.pages.packed.header.size
+}
 
 // Returns the packed bytes, which are the same on every machine.
 pub fn Index.bytes(self) -> [u8] { @guided.pages.packed.bytes }
 
 // Returns all of the spans.
-pub fn Index.entries(self) -> List<Entry> { @guided.pages.packed.entries() }
+pub fn Index.entries(self) -> List<Entry> {
+  claim never panics
+  claim terminates
+  claim result == @listed() and rules.is_in_order(result)
+
+  proof {
+    search.pages_are_sound(@guided.pages)
+    rows.joined_is_in_order(@guided.pages.rows(), @guided.pages.rows().size)
+  }
+
+  @guided.pages.packed.entries()
+}
 
 // Returns the spans that start before the window ends, and end after it starts. So one that merely
 // touches the window is left out.
 pub fn Index.overlapping(self, start: Int, end: Int) -> List<Entry> {
   require start <= end
+  claim never panics
+  claim terminates
+  claim result == rules.overlapping(@listed(), start, end)
 
+  // Nothing that merely touches the window comes back, and nothing comes back twice.
+  claim every entry in result { entry.end != start and entry.start != end }
+  claim rules.is_in_order(result)
+
+  proof overlaps_are_between(self, start, end)
   last_start = end.checked_sub(1) else return []
   @guided.between(start, last_start)
 }
@@ -50,35 +80,98 @@ pub fn Index.overlapping(self, start: Int, end: Int) -> List<Entry> {
 // Visits what `overlapping` would return, without making a list. It stops if `visit` fails.
 pub fn Index.each_overlapping<E>(self, start: Int, end: Int, visit: fn(Entry) fails E) fails E {
   require start <= end
+  claim if succeeds { Index.visit_overlapping(start: start, end: end) returned _ }
 
-  last_start = end.checked_sub(1) else return  // Nothing starts before the lowest Int.
+  _ = @visit_overlapping(start, end, entry => visit(entry))
+}
+
+// Returns, for proofs, the entries that `visit` was given.
+inline fn Index.visit_overlapping<E>(
+  self,
+  start: Int,
+  end: Int,
+  visit: fn(Entry) fails E,
+) -> Visited fails E {
+  claim if succeeds { result.entries == rules.overlapping(@listed(), start, end) }
+
   var visited = Visited.new()
+  proof overlaps_are_between(self, start, end)
+  last_start = end.checked_sub(1) else return visited  // Nothing starts before the lowest Int.
   @guided.each_between(
     start,
     last_start,
     edit visited,
     (edit inner, entry) => inner.add(entry, next => visit(next)),
   )
+  visited
+}
+
+proof fn overlaps_are_between(index: Index, start: Int, end: Int) {
+  spec found = rules.overlapping(index.listed(), start, end)
+
+  claim found == rules.between(index.listed(), start, end - 1)
+  claim rules.is_in_order(found)
+
+  filter_same(
+    index.listed(),
+    entry => entry.start < end and start < entry.end,
+    entry => entry.end > start and entry.start <= end - 1,
+  )
+  search.pages_are_sound(index.guided.pages)
+  rows.joined_is_in_order(index.guided.pages.rows(), index.guided.pages.rows().size)
+  rows.between_is_in_order(index.listed(), start, end - 1)
 }
 
 // Returns the spans that start at or before the point, and end after it.
-pub fn Index.covering(self, point: Int) -> List<Entry> { @guided.between(point, point) }
+pub fn Index.covering(self, point: Int) -> List<Entry> {
+  claim never panics
+  claim terminates
+  claim result == @listed().filter(entry => entry.start <= point < entry.end)
+
+  @guided.between(point, point)
+}
 
 // Returns the shortest span that covers the point. A tie goes to the one that was added first.
-pub fn Index.tightest(self, point: Int) -> Entry? { @guided.tightest(point) }
+pub fn Index.tightest(self, point: Int) -> Entry? {
+  claim never panics
+  claim terminates
+  claim rules.is_tightest(@listed(), point, result)
+
+  @guided.tightest(point)
+}
 
 // Of the spans that end at or before the position, returns the one that ends last. A tie goes to
 // the shortest, and then to the one that was added first.
-pub fn Index.before(self, position: Int) -> Entry? { @guided.before(position) }
+pub fn Index.before(self, position: Int) -> Entry? {
+  claim never panics
+  claim terminates
+  claim rules.is_last_to_end(@listed(), position, result)
+
+  @guided.before(position)
+}
 
 // Of the spans that start at or after the position, returns the one that starts first. Ties go as
 // they do for `before`.
-pub fn Index.after(self, position: Int) -> Entry? { @guided.after(position) }
+pub fn Index.after(self, position: Int) -> Entry? {
+  claim never panics
+  claim terminates
+  claim rules.is_first_to_start(@listed(), position, result)
+
+  @guided.after(position)
+}
 
 // Of the spans that don't overlap the window, returns the one with the smallest gap to it, on
 // either side. Ties go as they do for `before`.
 pub fn Index.nearest(self, start: Int, end: Int) -> Neighbor? {
   require start <= end
+  claim never panics
+  claim terminates
+  claim rules.is_nearest(@listed(), start, end, result)
+
+  // A neighbor never overlaps the window, and its gap is just the space between them.
+  claim if result is some(Neighbor { entry, gap }) {
+    entry.end + gap == start or end + gap == entry.start
+  }
 
   @guided.nearest(start, end)
 }

@@ -94,8 +94,6 @@ pub inline fn View.each_in_lanes<S: Sink, E>(
     and @rows.format == format
     and @near.have(@near.used)
     and @rows.have(@rows.used)
-  claim never panics
-  claim terminates
   claim if succeeds { sink.took(old sink, @in_lanes()) }
 
   @near.each(format, @near.used, edit sink, (edit inner, entry) => visit(edit inner, entry))
@@ -108,8 +106,6 @@ pub inline fn View.each_far_ending_after<S: Sink, E>(
   edit sink: S,
   visit: fn(edit S, Entry) fails E,
 ) fails E {
-  claim never panics
-  claim terminates
   claim if succeeds {
     sink.took(old sink, between(@far.entries, position, Int.max_value()))
   }
@@ -133,8 +129,7 @@ pub proof fn a_view_is_enough(view: View, pages: Pages, number: Int, after: Int,
   rows.between_joins(joined(pages.rows(), number), view.rows.entries, after, last_start)
   rows.between_again(joined(pages.rows(), number), view.rows.base, after, last_start)
   rows.between_joins(view.far.entries, view.near.entries, after, last_start)
-  prove between(view.far.entries, after, last_start)
-    == between(view.far.entries, after, Int.max_value())
+  rows.all_start_in_time(view.far.entries, after, last_start)
   rows.picked_are_between(view.near.entries, view.near.used, after, last_start)
   rows.picked_are_between(view.rows.entries, view.rows.used, after, last_start)
 }
