@@ -13,7 +13,6 @@ pub inline fn first(count: Int) -> u32 {
 // Returns those of a set's lanes that pass a test.
 pub inline fn among(set: u32, passes: fn(Lane32) -> Bool) -> u32 {
   claim every k in 0..32 { has_bit32(result, k) == (has_bit32(set, k) and passes(k)) }
-  claim (result == 0) == every k in 0..32 { not has_bit32(result, k) }
 
   masks.bitmask_x32(k => passes(k)) & set
 }

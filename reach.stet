@@ -4,10 +4,15 @@ import ./bits
 
 const fan_out = 32
 
+// This is enough for any number of pages.
+const max_levels = 12
+
 // The first level has each page's furthest end, and the last is a single group. Each is padded to
 // whole groups with the lowest Int, which is after no position.
 pub type Reach { levels: List<List<Int>> }
-  claim is_stack(@levels) and @levels.size > 0 and @levels[@levels.size - 1].size == fan_out
+  claim is_stack(@levels)
+    and 0 < @levels.size <= max_levels
+    and @levels[@levels.size - 1].size == fan_out
 
 spec fn is_stack(levels: [List<Int>]) -> Bool {
   (every level in levels { level.size > 0 and level.size % fan_out == 0 })
@@ -42,12 +47,14 @@ pub fn Reach.of(take furthest_ends: List<Int>) -> Reach {
   var levels = List<List<Int>>(), level = padded(furthest_ends)
   while level.size > fan_out {
     invariant is_stack(levels + [level]) and is_padded((levels + [level])[0], given)
+    invariant levels.size <= 10 and level.size <= 1 << (55 - 5 * levels.size)
     decreases level.size
 
     above = level_above(level)
     spec earlier = levels + [level]
     levels.push(replace(edit level, above))
     prove levels == earlier
+    prove level.size <= 1 << (55 - 5 * levels.size) by { cases levels.size }
   }
 
   levels.push(level)
@@ -68,7 +75,7 @@ fn padded(take ends: List<Int>) -> List<Int> {
 fn level_above(level: [Int]) -> List<Int> {
   proved require level.size > fan_out and level.size % fan_out == 0
   claim never panics
-  claim sums_up(level, result) and 0 < result.size < level.size and result.size % fan_out == 0
+  claim sums_up(level, result) and result.size == (level.size / fan_out).round_up(fan_out)
 
   ends = List.filled_by(level.size / fan_out, group => furthest(level, group, Int.max_value()))
   prove every i in 0..level.size { level[i] <= ends[i / fan_out] }
@@ -133,22 +140,48 @@ pub type Walk {
   pub readonly page_count: Size,
   // The pages before this one have been returned or passed over.
   pub readonly from: Size = 0,
-  // No page that was passed over ends later than this. It's some page's end, or the lowest Int.
+  // No page that was passed over ends later than this. If the walk is exact, it's some page's end
+  // or the lowest Int. Otherwise it's just the position, which saves time.
+  pub readonly is_exact: Bool,
   pub readonly passed_over: Int,
   // The group that the walk is in, and those of its nodes that are still to be entered.
   level: Size,
   group: Size = 0,
   nodes: u32,
+  // The same for each level above.
+  waiting: [u32; max_levels] = [0; max_levels],
 }
   claim @page_count <= @reach.ends().size and @from <= @reach.ends().size
   claim @level < @reach.levels.size and (@group + 1) * fan_out <= @reach.levels[@level].size
   claim @passed_over <= @position
-  claim @passed_over == Int.min_value() or @reach.ends().has(@passed_over)
+  claim if @is_exact {
+    @passed_over == Int.min_value() or @reach.ends().has(@passed_over)
+  } else {
+    @passed_over == @position
+  }
+  claim every up in 0..@reach.levels.size - @level {
+    is_counted(@reach.levels[@level + up], node_over(@group, up), @position, @passed_over)
+  }
   claim every k in 0..fan_out {
     if has_bit32(@nodes, k) {
       @reach.levels[@level][@group * fan_out + k] > @position
         and every page in 0..@from { node_over(page, @level) < @group * fan_out + k }
     }
+  }
+  claim every k in 0..fan_out {
+    every j in 0..k {
+      if has_bit32(@nodes, j) and @reach.levels[@level][@group * fan_out + k] > @position {
+        has_bit32(@nodes, k)
+      }
+    }
+  }
+  claim every up in 0..@reach.levels.size - @level - 1 {
+    are_later(
+      @reach.levels[@level + up + 1],
+      node_over(@group, up),
+      @position,
+      @waiting[@level + up + 1],
+    )
   }
   claim every page in 0..@reach.ends().size {
     if is_ahead(node_over(page, @level), @group, @nodes) {
@@ -164,6 +197,21 @@ spec fn node_over(page: Int, level: Int) -> Int {
   if level <= 0 { page } else { node_over(page, level - 1) / fan_out }
 }
 
+// Whether `passed_over` takes in those of a group's nodes that don't reach past a position.
+spec fn is_counted(level: [Int], group: Int, position: Int, passed_over: Int) -> Bool {
+  every i in 0..level.size {
+    if i / fan_out == group and level[i] <= position { level[i] <= passed_over }
+  }
+}
+
+// Whether these are just the nodes that follow one in its group, and reach past a position.
+spec fn are_later(level: [Int], node: Int, position: Int, nodes: u32) -> Bool {
+  first = node / fan_out * fan_out
+  0 <= first <= level.size - fan_out and every k in 0..fan_out {
+    has_bit32(nodes, k) == (first + k > node and level[first + k] > position)
+  }
+}
+
 spec fn is_ahead(node: Int, group: Int, nodes: u32) -> Bool {
   node / fan_out > group or (node / fan_out == group and has_bit32(nodes, node % fan_out))
 }
@@ -175,22 +223,25 @@ pub spec fn Reach.is_clear(self, position: Int, from: Int, to: Int) -> Bool {
   }
 }
 
-pub inline fn Reach.walk(self, position: Int, page_count: Size) -> Walk {
+pub inline fn Reach.walk(self, position: Int, page_count: Size, is_exact: Bool = false) -> Walk {
   proved require page_count <= @ends().size
   claim never panics
   claim identical(result.reach, self) and result.position == position
-  claim result.page_count == page_count and result.from == 0
+  claim result.page_count == page_count and result.from == 0 and result.is_exact == is_exact
 
   level = @levels.size - 1
-  passed_over = furthest(@levels[level], 0, position)
+  passed_over = if is_exact { furthest(@levels[level], 0, position) } else { position }
   nodes = reaching(@levels[level], 0, position)
   proof nodes_cover_their_pages(self, level)
-  proof a_node_has_some_pages_end(self, level, passed_over)
-  Walk { reach: self, position, page_count, passed_over, level, nodes }
+  proof if is_exact { a_node_has_some_pages_end(self, level, passed_over) }
+  Walk { reach: self, position, page_count, is_exact, passed_over, level, nodes }
 }
 
 pub spec fn Walk.is_for_the_same_as(self, other: Walk) -> Bool {
-  identical(@reach, other.reach) and @position == other.position and @page_count == other.page_count
+  identical(@reach, other.reach)
+    and @position == other.position
+    and @page_count == other.page_count
+    and @is_exact == other.is_exact
 }
 
 pub proof fn passed_over_is_the_furthest(walk: Walk) {
@@ -246,17 +297,55 @@ inline fn Walk.climb(edit self) {
   claim @is_for_the_same_as(old self) and @from == old @from and @level == old @level + 1
 
   (level, group) = (@level + 1, @group / fan_out)
-  ends = @reach.levels[level]
+  spec ends = @reach.levels[level]
   prove sums_up(@reach.levels[@level], ends)
-  passed_over = furthest(ends, group, @position)
-  nodes = bits.without(reaching(ends, group, @position), bits.first(@group % fan_out + 1))
+  prove node_over(@group, 1) == group
+    and is_counted(@reach.levels[@level + 1], node_over(@group, 1), @position, @passed_over)
+  prove every up in 0..@reach.levels.size - level {
+    is_counted(@reach.levels[level + up], node_over(group, up), @position, @passed_over)
+  } by {
+    one_level_up(@group, up)
+    prove is_counted(
+      @reach.levels[@level + (up + 1)],
+      node_over(@group, up + 1),
+      @position,
+      @passed_over,
+    )
+  }
+
+  nodes = @waiting[level]
+  prove are_later(ends, @group, @position, nodes) by {
+    prove are_later(
+      @reach.levels[@level + 0 + 1],
+      node_over(@group, 0),
+      @position,
+      @waiting[@level + 0 + 1],
+    )
+  }
+
+  prove every up in 0..@reach.levels.size - level - 1 {
+    are_later(
+      @reach.levels[level + up + 1],
+      node_over(group, up),
+      @position,
+      @waiting[level + up + 1],
+    )
+  } by {
+    one_level_up(@group, up)
+    prove are_later(
+      @reach.levels[@level + (up + 1) + 1],
+      node_over(@group, up + 1),
+      @position,
+      @waiting[@level + (up + 1) + 1],
+    )
+  }
+
   proof nodes_cover_their_pages(@reach, level)
-  proof a_node_has_some_pages_end(@reach, level, passed_over)
   prove every page in 0..@reach.ends().size {
     node_over(page, level) == node_over(page, @level) / fan_out
   }
 
-  (@level, @group, @nodes, @passed_over) = (level, group, nodes, max(@passed_over, passed_over))
+  (@level, @group, @nodes) = (level, group, nodes)
 }
 
 // Enters the group under the next node.
@@ -270,19 +359,73 @@ inline fn Walk.descend(edit self) {
   ends = @reach.levels[level]
   prove sums_up(ends, @reach.levels[@level])
   prove any i in 0..ends.size { i / fan_out == group and ends[i] > @position }
-  passed_over = furthest(ends, group, @position)
+  passed_over = if @is_exact {
+    max(@passed_over, furthest(ends, group, @position))
+  } else {
+    @position
+  }
+
+  prove every up in 0..@reach.levels.size - level {
+    is_counted(@reach.levels[level + up], node_over(group, up), @position, passed_over)
+  } by {
+    if up > 0 {
+      one_level_up(group, up - 1)
+      prove is_counted(
+        @reach.levels[@level + (up - 1)],
+        node_over(@group, up - 1),
+        @position,
+        @passed_over,
+      )
+    }
+  }
+
   nodes = reaching(ends, group, @position)
   prove every i in 0..ends.size {
     if i / fan_out == group { has_bit32(nodes, i % fan_out) == (ends[i] > @position) }
   }
 
   proof nodes_cover_their_pages(@reach, level)
-  proof a_node_has_some_pages_end(@reach, level, passed_over)
+  proof if @is_exact and passed_over > @passed_over {
+    a_node_has_some_pages_end(@reach, level, passed_over)
+  }
+
   prove every page in 0..@reach.ends().size {
     node_over(page, @level) == node_over(page, level) / fan_out
   }
 
-  (@level, @group, @nodes, @passed_over) = (level, group, nodes, max(@passed_over, passed_over))
+  rest = bits.without_lowest(@nodes)
+  prove are_later(@reach.levels[@level], group, @position, rest)
+  spec waiting = @waiting.with_item_at(@level, rest)
+  prove every up in 0..@reach.levels.size - level - 1 {
+    are_later(
+      @reach.levels[level + up + 1],
+      node_over(group, up),
+      @position,
+      waiting[level + up + 1],
+    )
+  } by {
+    if up > 0 {
+      one_level_up(group, up - 1)
+      prove are_later(
+        @reach.levels[@level + (up - 1) + 1],
+        node_over(@group, up - 1),
+        @position,
+        @waiting[@level + (up - 1) + 1],
+      )
+    }
+  }
+
+  @waiting[@level] = rest
+  (@level, @group, @nodes, @passed_over) = (level, group, nodes, passed_over)
+}
+
+proof fn one_level_up(node: Int, up: Int) {
+  require up >= 0
+  decreases up
+
+  claim node_over(node, up + 1) == node_over(node / fan_out, up)
+
+  if up > 0 { one_level_up(node, up - 1) }
 }
 
 proof fn nodes_cover_their_pages(reach: Reach, level: Int) {

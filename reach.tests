@@ -7,7 +7,7 @@ test "the pages that reach past a position are visited, in trees of each height"
   for position in [Int.min_value(), 0, 31, 32, 500, 1023, 1024, 1500, Int.max_value()] {
     page_count = (position.clamp(-1, ends.size - 1)) + 1
     var visited = List<Int>()
-    var walk = reach.walk(position, page_count)
+    var walk = reach.walk(position, page_count, is_exact: true)
     while walk.next() is some(number) { visited.push(number) }
     expect visited == List.filled_by(page_count, i => i).filter(i => ends[i] > position)
     expect walk.passed_over == (ends.filter(end => end <= position).max() else Int.min_value())

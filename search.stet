@@ -243,7 +243,7 @@ inline fn Pages.last_end(self, position: Int) -> (Int, Int) {
   claim -1 <= result.1 < @rows().size and is_edge(@rows(), position, result.0, result.1)
 
   page_count = @bases.count_through(position)
-  var queue = Queue.of(@packed, @reach.walk(position, page_count))
+  var queue = Queue.of(@packed, @reach.walk(position, page_count, is_exact: true))
   var edge = Int.min_value(), edge_page = -1
   spec first = queue.walk
   spec all = @rows()
