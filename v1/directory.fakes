@@ -14,6 +14,6 @@ pub fn write(edit bytes: List<u8>, row_count: Size, offset_width: Width, end: fn
   Buckets { origin, shift, last }.each_boundary(
     row_count,
     row => end(row),
-    row => { field.put(edit bytes, u64(row), width) },
+    (_, row) => { field.put(edit bytes, u64(row), width) },
   )
 }

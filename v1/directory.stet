@@ -30,13 +30,19 @@ pub proof fn buckets_are_in_order(buckets: Buckets, a: u64, b: u64) {
   claim buckets.find(a) <= buckets.find(b)
 }
 
-// Calls visit with each number that the directory should have, given the rows' rising end offsets.
-inline fn Buckets.each_boundary(self, row_count: Size, end: fn(Size) -> u64, visit: fn(Size)) {
+// Calls visit with each bucket and the number that the directory should have for it, given the
+// rows' rising end offsets.
+inline fn Buckets.each_boundary(
+  self,
+  row_count: Size,
+  end: fn(Size) -> u64,
+  visit: fn(Size, Size),
+) {
   var done = 0
   for row in 0..=row_count {
     bucket = if row < row_count { @find(end(row)) } else { @last + 1 }
     while done <= bucket {
-      visit(row)
+      visit(done, row)
       done += 1
     }
   }
@@ -64,16 +70,13 @@ inline fn Directory.boundary(self, bytes: [u8], bucket: Size) -> u64 {
 }
 
 // Whether a directory from outside is right for its rows.
-pub fn Directory.is_sound(self, bytes: [u8], end: fn(Size) -> u64) -> Bool {
+pub inline fn Directory.is_sound(self, bytes: [u8], end: fn(Size) -> u64) -> Bool {
   if not @is_readable(bytes) { return false }
-  var bucket = 0, is_right = true
+  var is_right = true
   @buckets(bytes).each_boundary(
     @row_count,
     row => end(row),
-    row => {
-      is_right &= @boundary(bytes, bucket) == u64(row)
-      bucket += 1
-    },
+    (bucket, row) => { is_right &= @boundary(bytes, bucket) == u64(row) },
   )
 
   is_right

@@ -66,8 +66,6 @@ pub data Rows {
   row_size: u8,
 }
 
-pub inline fn Packed.top(self) -> Rows { @list(@header.top, @header.start, @header.end) }
-
 // Reads the head of the list that's at a given byte, and is enclosed by a given range.
 pub inline fn Packed.list(self, at: Size, start: Int, end: Int) -> Rows {
   tag = Int(@bytes[at])
@@ -89,8 +87,39 @@ pub inline fn Rows.directory(self) -> Directory? {
   Directory { at: @directory_at, row_count: @count, offset_width: @offset_width }
 }
 
+// Whether the rows are within the bytes, so that all of their fields can be read.
+pub spec fn Rows.are_inside(self) -> Bool {
+  header = @packed.header
+  @row_size == 2 * @offset_width + @link_width + header.id_width + header.label_width
+    and header_size <= @first
+    and @first + @count * @row_size <= @packed.bytes.size - field.padding
+}
+
+// What `field` returns.
+pub spec fn Rows.number(self, row: Int, skipped: Int, width: Width) -> u64 {
+  opaque
+  at = @first + row * @row_size + skipped
+  if 0 <= at <= @packed.bytes.size - field.padding {
+    @packed.bytes.load_le64(at) & field.mask(width)
+  } else {
+    0
+  }
+}
+
+// Whether a row has a range and an id, and its link stays among the lists.
+pub spec fn Rows.is_usable(self, row: Int) -> Bool {
+  end = @number(row, 0, @offset_width)
+  @number(row, @offset_width, @offset_width) <= end
+    and @base + end <= Int.max_value()
+    and @number(row, 2 * @offset_width, @link_width) <= @first - header_size
+    and @number(row, 2 * @offset_width + @link_width, @packed.header.id_width) < @packed.header.size
+}
+
 // Reads the field that comes after `skipped` bytes of a row.
 inline fn Rows.field(self, row: Size, skipped: Int, width: Width) -> u64 {
+  claim result == @number(row, skipped, width)
+
+  proof unfold @number(row, skipped, width)
   field.get(@packed.bytes, @first + row * @row_size + skipped, width)
 }
 
@@ -117,29 +146,4 @@ pub inline fn Rows.label(self, row: Size) -> Int {
 
 pub inline fn Rows.entry(self, row: Size) -> Entry {
   Entry { id: Size(@id(row)), start: @start(row), end: @end(row), label: @label(row) }
-}
-
-// Returns the list of the spans that are directly inside a row's span, if there are any.
-pub inline fn Rows.sublist(self, row: Size) -> Rows? {
-  from self
-
-  link = @link(row)
-  if link == 0 { return none }
-  @packed.list(@first - Int(link), @start(row), @end(row))
-}
-
-// Visits every row, in the order of `Entry.precedes`. A row's sublist isn't read until the visit to
-// that row has succeeded. It uses a loop, since spans can be nested millions deep.
-pub inline fn Packed.each_row<E>(self, visit: fn(Rows, Size) fails E) fails E {
-  var rows = @top(), row = 0, put_aside = List<(Rows, Size)>()
-  loop {
-    if row == rows.count { (rows, row) = put_aside.pop() else return }
-    visit(rows, row)
-    if rows.sublist(row) is some(inner) {
-      if row + 1 < rows.count { put_aside.push((rows, row + 1)) }
-      (rows, row) = (inner, 0)
-    } else {
-      row += 1
-    }
-  }
 }
