@@ -192,6 +192,8 @@ pub inline fn Shape.of(word: u64) -> Shape {
   }
 }
 
+pub proof fn a_shape_reads_back(shape: Shape) { claim Shape.of(shape.bits()) == shape }
+
 pub data Packed { header: Header, bytes: List<u8> }
   where header_size + header.page_count * (tags_at + page_rows * header.tags.width) + field.padding
     <= bytes.size

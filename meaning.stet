@@ -53,7 +53,7 @@ pub spec fn Stored.base(self) -> Int { Int.wrap(word_at(@page, 0)) }
 
 pub spec fn Stored.shape(self) -> Shape { shape(@page) }
 
-spec fn Stored.place(self, row: Int) -> u16 { short_at(@page, layout.places_at + 2 * row) }
+pub spec fn Stored.place(self, row: Int) -> u16 { short_at(@page, layout.places_at + 2 * row) }
 
 pub spec fn Stored.parents(self) -> [u16] {
   claim result.size == page_rows
@@ -137,7 +137,7 @@ pub spec fn Stored.entries(self) -> [Entry] {
   range_list(0, min(@shape().row_count, page_rows)).map(row => @entry(row))
 }
 
-proof fn wrapping_twice(a: Int, b: Int) { claim wrapped(wrapped(a) + b) == wrapped(a + b) }
+pub proof fn wrapping_twice(a: Int, b: Int) { claim wrapped(wrapped(a) + b) == wrapped(a + b) }
 
 pub proof fn a_plane_adds_to_a_start(stored: Stored, plane: Int, row: Int) {
   require 0 <= plane, 0 <= row < page_rows
@@ -256,4 +256,147 @@ proof fn a_short_step_is_its_low_bits(from: Int, by: Int) {
   require from <= wrapped(from + by) <= from + 65_535
 
   claim wrapped(from + by) == from + by.floor_mod(65_536)
+}
+
+// Whether some planes have all but the low bits of each row's number.
+pub spec fn are_planes_of(planes: [u8], count: Int, numbers: [u64], low_bits: Int) -> Bool {
+  opaque
+  0 <= count
+    and 0 <= low_bits
+    and planes.size == count * page_rows
+    and numbers.size == page_rows
+    and (every number in numbers { number < 1 << (low_bits + 8 * count) })
+    and every i in 0..count {
+      every k in 0..page_rows {
+        planes[i * page_rows + k] == byte_of(numbers[k], low_bits + 8 * i)
+      }
+    }
+}
+
+pub spec fn byte_of(number: Int, shift: Int) -> Int {
+  require shift >= 0
+
+  (number >> shift) % 256
+}
+
+proof fn a_byte_at_a_time(number: u64, low_bits: Int, i: Int) {
+  spec shift = low_bits + 8 * i
+
+  require low_bits == low_offset_bits or low_bits == low_length_bits, 0 <= i < 7
+
+  claim number % (1 << (shift + 8))
+      == number % (1 << shift) + (1 << shift) * byte_of(number, shift) by {
+    cases i, low_bits == low_offset_bits
+  }
+}
+
+// Whether a page's fields and planes have these parents, offsets and lengths.
+pub spec fn Stored.has_columns(self, parents: [u16], offsets: [u64], lengths: [u64]) -> Bool {
+  shape = @shape()
+  split = shape.offset_planes * page_rows
+  parents.size == page_rows
+    and offsets.size == page_rows
+    and lengths.size == page_rows
+    and split <= @planes.size
+    and are_planes_of(@planes[..split], shape.offset_planes, offsets, low_offset_bits)
+    and are_planes_of(@planes[split..], shape.length_planes, lengths, low_length_bits)
+    and every k in 0..page_rows {
+      @place(k) % 32 == parents[k]
+        and @offset(0, k) == offsets[k] % 2048
+        and @length(0, k) == lengths[k] % 65_536
+    }
+}
+
+proof fn planes_add_up(
+  stored: Stored,
+  parents: [u16],
+  offsets: [u64],
+  lengths: [u64],
+  planes: Int,
+  row: Int,
+) {
+  spec shape = stored.shape()
+  spec split = shape.offset_planes * page_rows
+
+  require stored.has_columns(parents, offsets, lengths), 0 <= row < page_rows, 0 <= planes <= 7
+  decreases planes
+
+  claim if planes <= shape.offset_planes {
+    stored.offset(planes, row) == offsets[row] % (1 << (low_offset_bits + 8 * planes))
+  } by {
+    if planes > 0 {
+      planes_add_up(stored, parents, offsets, lengths, planes - 1, row)
+      unfold are_planes_of(stored.planes[..split], shape.offset_planes, offsets, low_offset_bits)
+      prove stored.plane(planes - 1)[row]
+        == byte_of(offsets[row], low_offset_bits + 8 * (planes - 1))
+      a_byte_at_a_time(offsets[row], low_offset_bits, planes - 1)
+      cases planes
+    }
+  }
+
+  claim if planes <= shape.length_planes {
+    stored.length(planes, row) == lengths[row] % (1 << (low_length_bits + 8 * planes))
+  } by {
+    if planes > 0 {
+      planes_add_up(stored, parents, offsets, lengths, planes - 1, row)
+      unfold are_planes_of(stored.planes[split..], shape.length_planes, lengths, low_length_bits)
+      prove stored.planes[split..][(planes - 1) * page_rows + row]
+        == byte_of(lengths[row], low_length_bits + 8 * (planes - 1))
+      prove stored.plane(shape.offset_planes + planes - 1)[row]
+        == byte_of(lengths[row], low_length_bits + 8 * (planes - 1))
+      a_byte_at_a_time(lengths[row], low_length_bits, planes - 1)
+      cases planes
+    }
+  }
+}
+
+// A position that's split into a parent, low bits and planes is read back whole.
+pub proof fn positions_come_back(
+  stored: Stored,
+  parents: [u16],
+  offsets: [u64],
+  lengths: [u64],
+  starts: [Int],
+  row: Int,
+) {
+  spec shape = stored.shape()
+  spec split = shape.offset_planes * page_rows
+
+  require stored.has_columns(parents, offsets, lengths),
+    nesting.are_offsets(offsets, starts, parents, shape.row_count)
+  require stored.base() == starts[0], 0 <= row < shape.row_count
+
+  claim stored.start(row) == starts[row] and stored.end(row) == wrapped(starts[row] + lengths[row])
+
+  unfold are_planes_of(stored.planes[..split], shape.offset_planes, offsets, low_offset_bits)
+  unfold are_planes_of(stored.planes[split..], shape.length_planes, lengths, low_length_bits)
+  prove every k in 0..page_rows { stored.offset(shape.offset_planes, k) == offsets[k] } by {
+    planes_add_up(stored, parents, offsets, lengths, shape.offset_planes, k)
+    cases shape.offset_planes
+  }
+
+  prove stored.length(shape.length_planes, row) == lengths[row] by {
+    planes_add_up(stored, parents, offsets, lengths, shape.length_planes, row)
+    cases shape.length_planes
+  }
+
+  prove stored.offsets(shape.offset_planes) == offsets and stored.parents() == parents
+  nesting.offsets_add_up(offsets, starts, parents, shape.row_count, row)
+  unfold stored.start(row)
+  unfold stored.end(row)
+}
+
+// A page, with its planes from an appendix.
+pub spec fn stored(tags: Tags, page: [u8], appendix: [u8]) -> Stored {
+  count = shape(page).offset_planes + shape(page).length_planes
+  Stored {
+    tags,
+    page,
+    planes: part(appendix, shape(page).first_plane * page_rows, count * page_rows),
+  }
+}
+
+pub spec fn has_planes(page: [u8], appendix: [u8]) -> Bool {
+  (shape(page).first_plane + shape(page).offset_planes + shape(page).length_planes) * page_rows
+    <= appendix.size
 }

@@ -1,5 +1,7 @@
 // How the rows of a page nest, worked out for all of them at once. A row's parent is the last
 // earlier row that encloses it, or else 0.
+import ./bits
+import ./meaning { wrapped }
 import ./span { distance }
 
 pub const row_bits = 5
@@ -18,9 +20,16 @@ pub inline fn vector_at(bytes: [u8], at: Size) -> Vector {
   vector
 }
 
+// Whether each row's parent is an earlier one, but for row 0, which is its own.
+pub spec fn are_earlier(parents: [u16]) -> Bool {
+  parents.size == rows and every k in 0..rows { parents[k] < max(k, 1) }
+}
+
 // Returns each row's parent, given the rows' ends. No earlier row starts later, so only the ends
 // decide which of them enclose it.
 pub inline fn parents_by(ends: [Int; rows], base: Int) -> Vector {
+  claim are_earlier(result)
+
   var offsets = [u16(0); rows], all_bits: u64 = 0
   for k in 0..rows { offsets[k] = u16.wrap(distance(base, ends[k])) }
   for k in 0..rows { all_bits |= distance(base, ends[k]) }
@@ -34,10 +43,16 @@ pub inline fn parents_by(ends: [Int; rows], base: Int) -> Vector {
 }
 
 inline fn parents_in<T: Ordered + Plain>(ends: [T; rows]) -> Vector {
+  claim are_earlier(result)
+
   var parents = [u16(0); rows]
   for row in 1..rows - 1 {
+    invariant are_earlier(parents)
+
     end = ends[row]
     for k in 0..rows {
+      invariant are_earlier(parents)
+
       parents[k] = if (k > row) & (ends[k] <= end) { u16(row) } else { parents[k] }
     }
   }
@@ -45,10 +60,23 @@ inline fn parents_in<T: Ordered + Plain>(ends: [T; rows]) -> Vector {
   parents
 }
 
-// Returns how far each row starts after its parent. None that's in use is further than `extent`.
-pub inline fn offsets_by(starts: [Int; rows], parents: Vector, extent: u64) -> [u64; rows] {
+// Whether each of the first few rows starts at its offset from its parent.
+pub spec fn are_offsets(offsets: [Int], starts: [Int], parents: [u16], count: Int) -> Bool {
+  offsets.size == rows
+    and starts.size == rows
+    and are_earlier(parents)
+    and count <= rows
+    and offsets[0] == 0
+    and every k in 0..count { wrapped(starts[parents[k]] + offsets[k]) == starts[k] }
+}
+
+// Returns how far each of the first few rows starts after its parent.
+pub inline fn offsets_by(starts: [Int; rows], parents: Vector, count: Int) -> [u64; rows] {
+  proved require are_earlier(parents) and 0 < count <= rows
+  claim are_offsets(result, starts, parents, count)
+
   var offsets = [u64(0); rows]
-  if extent > u16.max_value() {
+  if not are_close(starts, count) {
     for k in 0..rows { offsets[k] = distance(starts[parents[k] % rows], starts[k]) }
     return offsets
   }
@@ -58,7 +86,36 @@ pub inline fn offsets_by(starts: [Int; rows], parents: Vector, extent: u64) -> [
   for k in 0..rows { low[k] = u16.wrap(starts[k]) }
   for k in 0..rows { above[k] = low[Int(parents[k] % rows)] }
   for k in 0..rows { offsets[k] = u64(low[k] -% above[k]) }
+  prove every k in 0..count { starts[parents[k]] + offsets[k] == starts[k] } by {
+    prove 0 <= starts[k] - starts[parents[k]] <= 65_535
+    prove offsets[k] == u16.wrap(starts[k]) -% u16.wrap(starts[parents[k]])
+  }
+
   offsets
+}
+
+// Whether the first few starts rise, by no more than 16 bits hold. They're sorted already, but
+// testing that here lets the offsets be proved right whatever the sort does.
+inline fn are_close(starts: [Int; rows], count: Int) -> Bool {
+  proved require 0 < count <= rows
+  claim if result {
+    every k in 0..count {
+      every j in 0..=k { 0 <= starts[k] - starts[j] <= 65_535 }
+    }
+  }
+
+  var earlier = [starts[0]; rows]
+  for k in 1..rows { earlier[k] = starts[k - 1] }
+  if bits.among(bits.first(count), k => starts[k] < earlier[k]) != 0 { return false }
+  prove every k in 1..count { starts[k - 1] <= starts[k] } by {
+    prove has_bit32(bits.first(count), k)
+  }
+
+  prove every k in 0..count {
+    every j in 0..=k { starts[j] <= starts[k] }
+  }
+
+  distance(starts[0], starts[count - 1]) <= u16.max_value()
 }
 
 // For each row, adds up its number and those of the rows that enclose it. Row 0's has to be 0.
@@ -159,4 +216,40 @@ pub proof fn path_sums_wrap(a: [Int], b: [Int], parents: [u16], rounds: Int, row
     path_sums_wrap(a, b, parents, rounds - 1, row)
     path_sums_wrap(a, b, parents, rounds - 1, ancestor(parents, rounds - 1, row))
   }
+}
+
+proof fn offsets_lead_down(
+  offsets: [Int],
+  starts: [Int],
+  parents: [u16],
+  count: Int,
+  rounds: Int,
+  row: Int,
+) {
+  spec top = ancestor(parents, rounds, row)
+
+  require are_offsets(offsets, starts, parents, count), 0 <= row < count, 0 <= rounds <= row_bits
+  decreases rounds
+
+  claim top <= max(row - (1 << rounds), 0)
+  claim wrapped(starts[top] + path_sum(offsets, parents, rounds, row)) == starts[row]
+
+  if rounds > 0 {
+    spec halfway = ancestor(parents, rounds - 1, row)
+    offsets_lead_down(offsets, starts, parents, count, rounds - 1, row)
+    offsets_lead_down(offsets, starts, parents, count, rounds - 1, halfway)
+    meaning.wrapping_twice(
+      starts[top] + path_sum(offsets, parents, rounds - 1, halfway),
+      path_sum(offsets, parents, rounds - 1, row),
+    )
+  }
+}
+
+// Adding up a row's offsets gives its start back, however deeply it's nested.
+pub proof fn offsets_add_up(offsets: [Int], starts: [Int], parents: [u16], count: Int, row: Int) {
+  require are_offsets(offsets, starts, parents, count), 0 <= row < count
+
+  claim wrapped(starts[0] + path_sum(offsets, parents, row_bits, row)) == starts[row]
+
+  offsets_lead_down(offsets, starts, parents, count, row_bits, row)
 }
