@@ -153,19 +153,36 @@ pub inline fn Header.page_at(self, number: Size) -> Size { header_size + number 
 
 pub inline fn Header.appendix_at(self) -> Size { @page_at(@page_count) }
 
+// Whether some bytes begin with this header. They can't begin with any other.
+pub spec fn Header.is_stored_in(self, bytes: [u8]) -> Bool {
+  bytes.size >= header_size
+    and bytes[magic.size] == version
+    and @size == Int.wrap(bytes.load_le64(16))
+    and @page_count == Int.wrap(bytes.load_le64(24))
+    and @tags.lowest_label == Int.wrap(bytes.load_le64(32))
+    and @tags.width - @tags.id_width == Int.wrap(bytes.load_le64(40))
+    and @tags.id_width == width_for(u64(@size))
+}
+
+pub proof fn bytes_have_one_header(a: Header, b: Header, bytes: [u8]) {
+  require a.is_stored_in(bytes), b.is_stored_in(bytes)
+
+  claim a == b
+}
+
 // Fills in the header of an index that's otherwise finished.
 pub fn Header.store(self, edit bytes: [u8]) {
+  require bytes.size >= header_size
+  claim if @tags.id_width == width_for(u64(@size)) { @is_stored_in(bytes) }
+  claim every i in header_size..bytes.size { bytes[i] == (old bytes)[i] }
+
   bytes[..magic.size].copy_from(magic)
   bytes[magic.size] = version
-  for i, number in [
-    bytes.size,
-    @size,
-    @page_count,
-    @tags.lowest_label,
-    @tags.width - @tags.id_width,
-  ] {
-    bytes.store_le64(8 + 8 * i, u64.wrap(number))
-  }
+  bytes.store_le64(8, u64(bytes.size))
+  bytes.store_le64(16, u64(@size))
+  bytes.store_le64(24, u64(@page_count))
+  bytes.store_le64(32, u64.wrap(@tags.lowest_label))
+  bytes.store_le64(40, u64(@tags.width - @tags.id_width))
 }
 
 // From the lowest bits up, these take 6, 3, 3 and 52 bits.

@@ -1,27 +1,21 @@
-// Checks bytes from outside. survey.stet checks the part that queries take for granted.
+// Checks bytes in the current format. survey.stet checks the part that queries take for granted.
 import parallel
 import ./damage { Damaged }
 import ./field { Width, padding }
 import ./layout { Header, Packed, Tags, header_size, magic, page_rows }
 import ./nesting
-import ./pack
 import ./search { Pages }
-import ./v1/layout as v1_layout
-import ./v1/load as v1_load
 
 // The pages are checked in at most this many parts, each of which needs a bit for every id.
 const max_parts = 8
 const min_part_pages = 1024
 
 pub fn load(take bytes: List<u8>) -> Pages fails Damaged {
-  if bytes.get(magic.size) == v1_layout.version { return pack.pages_of(v1_load.spans(bytes)) }
-  load_current(bytes)
-}
-
-fn load_current(take bytes: List<u8>) -> Pages fails Damaged {
   claim never panics
   claim terminates
-  claim if succeeds { result.packed.bytes == bytes }
+  claim if succeeds {
+    result.packed.bytes == bytes and result.packed.header.is_stored_in(bytes)
+  }
 
   header = read_header(bytes)
   pages = Pages.of(Packed { header, bytes })
@@ -31,6 +25,7 @@ fn load_current(take bytes: List<u8>) -> Pages fails Damaged {
 
 fn read_header(bytes: [u8]) -> Header fails Damaged {
   claim never panics
+  claim if succeeds { result.is_stored_in(bytes) }
 
   // So a small input can't make the checks take much time or memory.
   claim if succeeds { result.size <= bytes.size }

@@ -1,3 +1,4 @@
+import ./pack
 import ./span { Span }
 import ./tests/samples { Shape }
 

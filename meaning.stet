@@ -400,3 +400,54 @@ pub spec fn has_planes(page: [u8], appendix: [u8]) -> Bool {
   (shape(page).first_plane + shape(page).offset_planes + shape(page).length_planes) * page_rows
     <= appendix.size
 }
+
+// Where a page's planes are makes no difference to its entries.
+pub proof fn planes_can_move(a: Stored, b: Stored) {
+  require are_alike(a, b)
+
+  claim a.entries() == b.entries()
+
+  prove every k in 0..page_rows { a.place(k) == b.place(k) }
+  prove every k in 0..page_rows {
+    a.offset(a.shape().offset_planes, k) == b.offset(a.shape().offset_planes, k)
+      and a.length(a.shape().length_planes, k) == b.length(a.shape().length_planes, k)
+  } by {
+    alike_pages_have_the_same_numbers(a, b, a.shape().offset_planes, k)
+    alike_pages_have_the_same_numbers(a, b, a.shape().length_planes, k)
+  }
+
+  prove a.parents() == b.parents()
+    and a.offsets(a.shape().offset_planes) == b.offsets(a.shape().offset_planes)
+    and a.base() == b.base()
+  prove every k in 0..page_rows { a.start(k) == b.start(k) } by {
+    unfold a.start(k)
+    unfold b.start(k)
+  }
+
+  prove every k in 0..page_rows { a.end(k) == b.end(k) } by {
+    unfold a.end(k)
+    unfold b.end(k)
+  }
+
+  prove every k in 0..page_rows { a.tag(k) == b.tag(k) } by { prove k * a.tags.width >= 0 }
+}
+
+pub spec fn are_alike(a: Stored, b: Stored) -> Bool {
+  a.tags == b.tags
+    and a.planes == b.planes
+    and a.page.size == b.page.size
+    and Shape { ..a.shape(), first_plane: 0 } == Shape { ..b.shape(), first_plane: 0 }
+    and every i in 0..a.page.size {
+      layout.shape_at <= i < layout.places_at or a.page[i] == b.page[i]
+    }
+}
+
+proof fn alike_pages_have_the_same_numbers(a: Stored, b: Stored, planes: Int, row: Int) {
+  require are_alike(a, b), 0 <= row < page_rows
+  decreases planes
+
+  claim a.offset(planes, row) == b.offset(planes, row)
+    and a.length(planes, row) == b.length(planes, row)
+
+  if planes > 0 { alike_pages_have_the_same_numbers(a, b, planes - 1, row) }
+}

@@ -6,6 +6,7 @@
 import parallel
 import sorted/numbers
 import ./ruler { Ruler }
+import ./rules { is_copy_of }
 import ./span { Entry, Span, distance }
 
 pub const usual_batch_size = 4096
@@ -30,6 +31,10 @@ type Chunk { first: Size, runs: List<Run>, bounds: List<u32>, sizes: List<u32>, 
 // The lowest and highest of some numbers.
 pub data Range { low: Int = Int.max_value(), high: Int = Int.min_value() }
 
+pub spec fn Range.has_labels(self, spans: [Span]) -> Bool {
+  every span in spans { @low <= span.label <= @high }
+}
+
 inline fn Range.add(edit self, number: Int) {
   (@low, @high) = (min(@low, number), max(@high, number))
 }
@@ -44,6 +49,7 @@ pub type Batches {
 
 pub fn Batches.of(spans: [Span], batch_size: Size = usual_batch_size) -> Batches {
   require batch_size > 0
+  claim result.labels.has_labels(spans)
 
   if spans.is_empty() {
     return Batches { sizes: [], labels: Range { low: 0, high: 0 } }
@@ -62,8 +68,14 @@ pub fn Batches.of(spans: [Span], batch_size: Size = usual_batch_size) -> Batches
     Chunk.of(spans.chunk_up_to(number, chunk_size), number * chunk_size, cuts)
   })
 
+  prove every n in 0..chunks.size {
+    chunks[n].labels.has_labels(spans[n * chunk_size..min(n * chunk_size + chunk_size, spans.size)])
+  }
+
   var sizes = List<Size>.filled(cuts.marks.size + 1, 0)
-  for chunk in chunks {
+  for done, chunk in chunks {
+    invariant labels.has_labels(spans[..min(done * chunk_size, spans.size)])
+
     for batch, size in chunk.sizes { sizes[batch] += size }
     labels.add(chunk.labels.low)
     labels.add(chunk.labels.high)
@@ -90,15 +102,24 @@ fn choose_cuts(spans: [Span], batch_count: Size) -> List<Int> {
 }
 
 simd fn Chunk.of(spans: [Span], first: Size, cuts: Ruler) -> Chunk {
+  claim terminates
+  claim result.labels.has_labels(spans)
+
   batch_count = cuts.marks.size + 1
   var found = List<(Size, Run)>(), labels = Range {}, at = 0
   var bounds = List.filled(batch_count + 1, u32(0)), sizes = List.filled(batch_count, u32(0))
   while at < spans.size {
+    invariant 0 <= at <= spans.size and labels.has_labels(spans[..at])
+    decreases spans.size - at
+
     batch = cuts.count_through(spans[at].start)
     low = cuts.marks.get(batch - 1) else Int.min_value()
     high = cuts.marks.get(batch).map(cut => cut - 1) else Int.max_value()
     from = at
+    prove low <= spans[at].start <= high
     while at < spans.size and distance(low, spans[at].start) <= distance(low, high) {
+      invariant from <= at <= spans.size and labels.has_labels(spans[..at])
+
       spans.prefetch(at + spans_ahead)
       labels.add(spans[at].label)
       at += 1
@@ -122,6 +143,8 @@ simd fn Chunk.of(spans: [Span], first: Size, cuts: Ruler) -> Chunk {
 
 // Returns a batch's entries, in the order of their ids.
 fn Batches.gather(self, spans: [Span], batch: Size) -> List<Entry> {
+  claim every entry in result { is_copy_of(entry, spans) }
+
   if @chunks.is_empty() { return List.filled_by(spans.size, id => entry_of(spans, id)) }
   var runs = List<(Size, Size)>()
   for chunk in @chunks {
@@ -150,6 +173,10 @@ inline fn entry_of(spans: [Span], id: Size) -> Entry {
 // A batch in order. The low bits of each key say where its entry is.
 pub type Sorted { entries: List<Entry>, keys: List<u64>, place_mask: u64 }
 
+pub spec fn Sorted.is_from(self, spans: [Span]) -> Bool {
+  every entry in @entries { is_copy_of(entry, spans) }
+}
+
 pub inline fn Sorted.size(self) -> Size { @keys.size }
 
 pub inline fn Sorted.entry(self, rank: Size) -> Entry { @entries[Int(@keys[rank] & @place_mask)] }
@@ -157,6 +184,8 @@ pub inline fn Sorted.entry(self, rank: Size) -> Entry { @entries[Int(@keys[rank]
 // Sorts 64-bit keys, which is much faster than sorting whole entries. A key is the start, then the
 // length with longer ones first, and then the place. Low bits of the first two are dropped to fit.
 pub simd fn Batches.sorted(self, spans: [Span], batch: Size) -> Sorted {
+  claim result.is_from(spans)
+
   entries = @gather(spans, batch)
   var starts = Range {}, longest: u64 = 0
   for entry in entries {

@@ -1,88 +1,552 @@
 // Sorts spans, nests them, and writes them in the format that layout.stet describes.
 import parallel
 import ./field { width_for }
+import ./lanes
 import ./layout { Header, Packed, Shape, Tags, page_rows }
 import ./meaning
 import ./nesting { Vector }
 import ./order { Batches, Sorted }
+import ./rows
+import ./rules { is_copy_of }
 import ./search { Pages }
-import ./span { Span, distance }
+import ./span { Entry, Span, distance }
 
-// Packs spans, and checks the result as if it had been loaded.
+// Packs spans, and checks the result as if it had been loaded. So the sort isn't trusted: the check
+// finds any span that's out of order, repeated or missing.
 pub fn pages_of(spans: [Span]) -> Pages {
-  Pages.of(pack(spans)) catch e { panic("a new index isn't sound: {e}") }
+  claim result.all().size == spans.size and every entry in result.all() { is_copy_of(entry, spans) }
+  claim result.packed.header.is_stored_in(result.packed.bytes)
+
+  pages = Pages.of(pack(spans)) catch e { panic("a new index isn't sound: {e}") }
+  proof {
+    search.pages_are_sound(pages)
+    rows.joined_has_only_rows(pages.rows(), pages.rows().size)
+  }
+
+  pages
+}
+
+// Whether each row of a page reads back as one of the spans.
+spec fn is_true_to(spans: [Span], tags: Tags, page: [u8], appendix: [u8]) -> Bool {
+  opaque
+  meaning.has_planes(page, appendix)
+    and every entry in meaning.stored(tags, page, appendix).entries() { is_copy_of(entry, spans) }
+}
+
+// The same for each of a run of pages.
+spec fn are_true_to(
+  spans: [Span],
+  header: Header,
+  pages: [u8],
+  count: Int,
+  appendix: [u8],
+) -> Bool {
+  opaque
+  every n in 0..count {
+    is_true_to(spans, header.tags, nth_page(header, pages, n), appendix)
+  }
+}
+
+spec fn nth_page(header: Header, pages: [u8], number: Int) -> [u8] {
+  meaning.part(pages, number * header.page_size(), header.page_size())
+}
+
+// Whether every span's id and label fit in a tag.
+spec fn all_fit(spans: [Span], tags: Tags) -> Bool {
+  opaque
+  every entry: Entry {
+    if is_copy_of(entry, spans) { meaning.fits(tags, entry) }
+  }
+}
+
+fn tags_for(spans: [Span], labels: order.Range) -> Tags {
+  proved require labels.has_labels(spans)
+  claim all_fit(spans, result) and result.id_width == width_for(u64(spans.size))
+
+  label_width = width_for(distance(labels.low, labels.high))
+  tags = Tags.of(spans.size, labels.low, label_width)
+  prove spans.size <= field.mask(min(tags.id_width, 7)) by { cases tags.id_width }
+  prove distance(labels.low, labels.high) <= field.mask(label_width) by { cases label_width }
+  prove every entry: Entry {
+    if is_copy_of(entry, spans) { meaning.fits(tags, entry) }
+  } by {
+    unfold meaning.fits(tags, entry)
+  }
+
+  proof unfold all_fit(spans, tags)
+  tags
 }
 
 // Each batch starts a new page, so the batches can be written at the same time.
 pub fn pack(spans: [Span], batch_size: Size = order.usual_batch_size) -> Packed {
+  claim result.header.size == spans.size and result.header.is_stored_in(result.bytes)
+  claim every page in result.rows() {
+    every entry in page { is_copy_of(entry, spans) }
+  }
+
   batches = Batches.of(spans, batch_size)
+  firsts = first_pages(batches.sizes)
   header = Header {
     size: spans.size,
-    page_count: batches.sizes.sum(size => size.ceil_div(page_rows)),
-    tags: Tags.of(
-      spans.size,
-      batches.labels.low,
-      width_for(distance(batches.labels.low, batches.labels.high)),
-    ),
+    page_count: firsts[firsts.size - 1],
+    tags: tags_for(spans, batches.labels),
   }
 
-  var bounds: List<Int> = [layout.header_size]
-  for batch, size in batches.sizes {
-    bounds.push(bounds[batch] + size.ceil_div(page_rows) * header.page_size())
+  bounds = firsts.map(number => Int(header.page_at(number)))
+  prove every k in 0..bounds.size {
+    every j in 0..=k { bounds[j] <= bounds[k] }
+  } by {
+    prove firsts[j] * header.page_size() <= firsts[k] * header.page_size()
   }
 
+  given: ProofOnly<List<Span>> = proof_only(spans)
   var bytes = List.filled(header.appendix_at() + field.padding, u8(0))
   appendixes = parallel.map_parts(edit bytes, bounds, (batch, edit pages) => {
-    write_pages(header, batches.sorted(spans, batch), edit pages)
+    write_pages(header, batches.sorted(spans, batch), given, edit pages)
   })
 
   bytes.reserve_exact(appendixes.sum(appendix => appendix.size))
   bytes.truncate(header.appendix_at())
-  for batch, appendix in appendixes {
-    if appendix.is_empty() { continue }
-    earlier_planes = (bytes.size - header.appendix_at()) / page_rows
-    move_planes(header, edit bytes[bounds[batch]..bounds[batch + 1]], earlier_planes)
-    bytes.extend(appendix)
-  }
-
+  join_appendixes(header, firsts, appendixes, given, edit bytes)
+  spec joined = bytes
   bytes.grow_by(field.padding, 0)
   header.store(edit bytes)
-  Packed { header, bytes }
+  packed = Packed { header, bytes }
+  proof packed_rows_are_true(spans, packed, joined)
+  packed
+}
+
+// Returns the first page of each batch, and then the number of pages.
+fn first_pages(batch_sizes: [Size]) -> List<Size> {
+  claim result.size == batch_sizes.size + 1 and result[0] == 0
+  claim every k in 0..result.size {
+    every j in 0..=k { result[j] <= result[k] }
+  }
+
+  var firsts: List<Size> = [0]
+  for batch, size in batch_sizes { firsts.push(firsts[batch] + size.ceil_div(page_rows)) }
+  firsts
+}
+
+// Appends each batch's planes to the pages of them all.
+fn join_appendixes(
+  header: Header,
+  firsts: [Size],
+  appendixes: [List<u8>],
+  spans: ProofOnly<List<Span>>,
+  edit bytes: List<u8>,
+) {
+  spec size = header.page_size()
+  spec end = layout.header_size + header.page_count * size
+  proved require firsts.size == appendixes.size + 1
+    and firsts[0] == 0
+    and firsts[appendixes.size] == header.page_count
+  proved require every k in 0..firsts.size {
+    every j in 0..=k { firsts[j] <= firsts[k] }
+  }
+
+  proved require bytes.size == end
+  proved require every batch, appendix in appendixes {
+    is_batch(
+      spans,
+      header,
+      meaning.part(
+        bytes,
+        layout.header_size + firsts[batch] * size,
+        (firsts[batch + 1] - firsts[batch]) * size,
+      ),
+      appendix,
+    )
+  }
+
+  claim bytes.size >= end
+    and are_true_to(spans, header, bytes[layout.header_size..end], header.page_count, bytes[end..])
+
+  proof unfold are_true_to(
+    spans,
+    header,
+    bytes[layout.header_size..layout.header_size],
+    0,
+    bytes[end..],
+  )
+  for batch, appendix in appendixes {
+    spec at = layout.header_size + firsts[batch] * size
+
+    invariant bytes.size >= end
+      and (bytes.size - end) % page_rows == 0
+      and layout.header_size <= at <= end
+    invariant are_true_to(spans, header, bytes[layout.header_size..at], firsts[batch], bytes[end..])
+    invariant every i in at..end { bytes[i] == (old bytes)[i] }
+
+    (from, to) = (header.page_at(firsts[batch]), header.page_at(firsts[batch + 1]))
+    spec count = firsts[batch + 1] - firsts[batch]
+    prove to - from == count * size and from <= to <= end by {
+      prove count * size >= 0
+      prove (header.page_count - firsts[batch + 1]) * size >= 0
+    }
+
+    spec (done, planes) = (bytes[layout.header_size..from], bytes[end..])
+    prove bytes[from..to] == meaning.part(old bytes, from, count * size)
+    prove is_batch(spans, header, bytes[from..to], appendix)
+    prove bytes[from..to].size / size == count
+    if appendix.is_empty() {
+      proof the_appendix_can_grow(spans, header, bytes[from..to], count, [], planes)
+    } else {
+      move_planes(
+        header,
+        edit bytes[from..to],
+        (bytes.size - header.appendix_at()) / page_rows,
+        spans,
+        proof_only(planes),
+        proof_only(appendix),
+      )
+      spec moved = bytes[from..to]
+      bytes.extend(appendix)
+      prove bytes[from..to] == moved
+    }
+
+    prove bytes[end..] == planes + appendix
+      and bytes[layout.header_size..to] == done + bytes[from..to]
+    prove are_true_to(spans, header, bytes[from..to], count, planes + appendix)
+    proof the_appendix_can_grow(spans, header, done, firsts[batch], planes, planes + appendix)
+    proof runs_join(spans, header, done, firsts[batch], bytes[from..to], count, planes + appendix)
+  }
+}
+
+// Whether these are a batch's pages, with an appendix of their own.
+spec fn is_batch(spans: [Span], header: Header, pages: [u8], appendix: [u8]) -> Bool {
+  appendix.size % page_rows == 0
+    and are_true_to(spans, header, pages, pages.size / header.page_size(), appendix)
 }
 
 // Notes in a batch's pages that their planes come after those of earlier batches.
-fn move_planes(header: Header, edit pages: [u8], earlier_planes: Size) {
-  for at in layout.shape_at..pages.size by header.page_size() {
-    shape = Shape.of(pages.load_le64(at))
-    pages.store_le64(at, Shape { ..shape, first_plane: shape.first_plane + earlier_planes }.bits())
+fn move_planes(
+  header: Header,
+  edit pages: [u8],
+  earlier_planes: Size,
+  spans: ProofOnly<List<Span>>,
+  earlier: ProofOnly<List<u8>>,
+  own: ProofOnly<List<u8>>,
+) {
+  spec size = header.page_size()
+  proved require is_batch(spans, header, pages, own) and earlier.size == earlier_planes * page_rows
+  claim are_true_to(spans, header, pages, pages.size / size, earlier + own)
+
+  proof {
+    unfold are_true_to(spans, header, pages, pages.size / size, own)
+    unfold are_true_to(spans, header, pages[..0], 0, earlier + own)
   }
+
+  for number in 0..pages.size / header.page_size() {
+    invariant 0 <= number * size <= pages.size
+      and are_true_to(spans, header, pages[..number * size], number, earlier + own)
+    invariant every i in number * size..pages.size { pages[i] == (old pages)[i] }
+
+    spec done = pages[..number * size]
+    prove number * size + size <= pages.size
+    edit page = pages.chunk(number, header.page_size())
+    spec was = page
+    prove was == nth_page(header, old pages, number)
+    shape = Shape.of(page.load_le64(layout.shape_at))
+    moved = Shape { ..shape, first_plane: shape.first_plane + earlier_planes }
+    page.store_le64(layout.shape_at, moved.bits())
+    spec now = page
+    proof {
+      layout.a_shape_reads_back(moved)
+      a_page_can_move(spans, header.tags, was, now, earlier, own)
+    }
+
+    prove pages[..number * size + size] == done + now
+    proof one_more_page(spans, header, done, number, now, earlier + own)
+  }
+
+  proof spare_bytes_are_ignored(spans, header, pages, pages.size / size, earlier + own)
 }
 
 // Returns the batch's part of the appendix.
-simd fn write_pages(header: Header, batch: Sorted, edit pages: [u8]) -> List<u8> {
-  var appendix = List<u8>()
-  var starts = [0; page_rows], ends = [0; page_rows]
+simd fn write_pages(
+  header: Header,
+  batch: Sorted,
+  spans: ProofOnly<List<Span>>,
+  edit pages: [u8],
+) -> List<u8> {
+  spec size = header.page_size()
+  require pages.size == batch.size().ceil_div(page_rows) * header.page_size()
+  proved require batch.is_from(spans) and all_fit(spans, header.tags)
+  claim is_batch(spans, header, pages, result)
 
-  // Storing a tag overwrites some of what follows it, so they're gathered here first.
-  var tags = [u8(0); 16 * page_rows + 8]
+  var appendix = List<u8>()
+  var scratch = Scratch {}
+  proof unfold are_true_to(spans, header, pages[..0], 0, appendix)
   for number in 0..batch.size().ceil_div(page_rows) {
     invariant appendix.size % page_rows == 0
+    invariant 0 <= number * size <= pages.size
+      and are_true_to(spans, header, pages[..number * size], number, appendix)
 
-    first = number * page_rows
-    row_count = min(batch.size() - first, page_rows)
-    for row in 0..row_count {
-      entry = batch.entry(first + row)
-      (starts[row], ends[row]) = (entry.start, entry.end)
-      header.tags.store(edit tags, row * header.tags.width, entry)
-    }
-
+    spec (done, earlier) = (pages[..number * size], appendix)
     edit page = pages.chunk(number, header.page_size())
-    write_positions(starts, ends, row_count, proof_only(header.tags), edit page, edit appendix)
-    tags_size = row_count * header.tags.width
-    page[layout.tags_at..layout.tags_at + tags_size].copy_from(tags[..tags_size])
+    write_page(
+      header.tags,
+      batch,
+      number * page_rows,
+      spans,
+      edit scratch,
+      edit page,
+      edit appendix,
+    )
+    spec now = page
+    prove pages[..number * size + size] == done + now
+    proof the_appendix_can_grow(spans, header, done, number, earlier, appendix)
+    proof one_more_page(spans, header, done, number, now, appendix)
   }
 
+  prove pages.size / size == batch.size().ceil_div(page_rows) and pages[..pages.size] == pages
   appendix
+}
+
+// Where a page's rows are gathered. Storing a tag overwrites some of what follows it, so they can't
+// go straight to the page.
+type Scratch {
+  starts: [Int; page_rows] = [0; page_rows],
+  ends: [Int; page_rows] = [0; page_rows],
+  tags: [u8; 16 * page_rows + 8] = [0; 16 * page_rows + 8],
+}
+
+// Writes a batch's entries from one on, or as many of them as a page holds.
+inline fn write_page(
+  tags: Tags,
+  batch: Sorted,
+  first: Size,
+  spans: ProofOnly<List<Span>>,
+  edit scratch: Scratch,
+  edit page: [u8],
+  edit appendix: List<u8>,
+) {
+  proved require batch.is_from(spans) and all_fit(spans, tags) and appendix.size % page_rows == 0
+  claim (old appendix).is_prefix_of(appendix) and appendix.size % page_rows == 0
+  claim is_true_to(spans, tags, page, appendix)
+
+  row_count = min(batch.size() - first, page_rows)
+  spec var entries: [Entry] = []
+  for row in 0..row_count {
+    invariant entries.size == row and every entry in entries { is_copy_of(entry, spans) }
+    invariant every k in 0..row {
+      scratch.starts[k] == entries[k].start and scratch.ends[k] == entries[k].end
+    }
+
+    invariant every k in 0..row {
+      lanes.is_tag_at(scratch.tags, k * tags.width, tags, entries[k])
+    }
+
+    entry = batch.entry(first + row)
+    prove meaning.fits(tags, entry) by { unfold all_fit(spans, tags) }
+    (scratch.starts[row], scratch.ends[row]) = (entry.start, entry.end)
+    spec before = scratch.tags
+    prove row * tags.width <= 31 * 16
+    tags.store(edit scratch.tags, row * tags.width, entry)
+    prove every k in 0..row {
+      lanes.is_tag_at(scratch.tags, k * tags.width, tags, entries[k])
+    } by {
+      spec at = k * tags.width
+      prove at + tags.width <= row * tags.width
+      prove every i in 0..row * tags.width { scratch.tags[i] == before[i] }
+      prove scratch.tags[at..at + tags.width] == before[at..at + tags.width]
+    }
+
+    spec entries = entries + [entry]
+  }
+
+  tags_size = row_count * tags.width
+  page[layout.tags_at..layout.tags_at + tags_size].copy_from(scratch.tags[..tags_size])
+  spec tagged = page
+  write_positions(
+    scratch.starts,
+    scratch.ends,
+    row_count,
+    proof_only(tags),
+    edit page,
+    edit appendix,
+  )
+  spec stored = meaning.stored(tags, page, appendix)
+  prove every i in layout.tags_at..page.size { page[i] == tagged[i] } by {
+    prove page[layout.tags_at..][i - layout.tags_at] == tagged[layout.tags_at..][i - layout.tags_at]
+  }
+
+  prove every k in 0..row_count { stored.entry(k) == entries[k] } by {
+    spec at = k * tags.width
+    prove 0 <= at and at + tags.width <= tags_size
+    prove stored.tag(k) == scratch.tags[at..at + tags.width]
+  }
+
+  proof unfold is_true_to(spans, tags, page, appendix)
+}
+
+proof fn the_appendix_can_grow(
+  spans: [Span],
+  header: Header,
+  pages: [u8],
+  count: Int,
+  earlier: [u8],
+  later: [u8],
+) {
+  require are_true_to(spans, header, pages, count, earlier), earlier.is_prefix_of(later)
+
+  claim are_true_to(spans, header, pages, count, later)
+
+  unfold are_true_to(spans, header, pages, count, earlier)
+  prove every n in 0..count {
+    is_true_to(spans, header.tags, nth_page(header, pages, n), later)
+  } by {
+    spec page = nth_page(header, pages, n)
+    unfold is_true_to(spans, header.tags, page, earlier)
+    prove meaning.stored(header.tags, page, earlier).planes
+      == meaning.stored(header.tags, page, later).planes
+    unfold is_true_to(spans, header.tags, page, later)
+  }
+
+  unfold are_true_to(spans, header, pages, count, later)
+}
+
+proof fn a_page_can_move(
+  spans: [Span],
+  tags: Tags,
+  was: [u8],
+  now: [u8],
+  earlier: [u8],
+  own: [u8],
+) {
+  require is_true_to(spans, tags, was, own), was.size == now.size
+  require every i in 0..was.size { layout.shape_at <= i < layout.places_at or was[i] == now[i] }
+  require Shape { ..meaning.shape(was), first_plane: 0 }
+    == Shape { ..meaning.shape(now), first_plane: 0 }
+  require meaning.shape(now).first_plane * page_rows
+    == meaning.shape(was).first_plane * page_rows + earlier.size
+
+  claim is_true_to(spans, tags, now, earlier + own)
+
+  unfold is_true_to(spans, tags, was, own)
+  prove meaning.stored(tags, was, own).planes == meaning.stored(tags, now, earlier + own).planes
+  meaning.planes_can_move(meaning.stored(tags, was, own), meaning.stored(tags, now, earlier + own))
+  unfold is_true_to(spans, tags, now, earlier + own)
+}
+
+proof fn runs_join(
+  spans: [Span],
+  header: Header,
+  a: [u8],
+  a_count: Int,
+  b: [u8],
+  b_count: Int,
+  appendix: [u8],
+) {
+  spec size = header.page_size()
+
+  require a_count >= 0, a.size == a_count * size, b_count >= 0
+  require are_true_to(spans, header, a, a_count, appendix),
+    are_true_to(spans, header, b, b_count, appendix)
+
+  claim are_true_to(spans, header, a + b, a_count + b_count, appendix)
+
+  unfold are_true_to(spans, header, a, a_count, appendix)
+  unfold are_true_to(spans, header, b, b_count, appendix)
+  prove every n in 0..a_count + b_count {
+    is_true_to(spans, header.tags, nth_page(header, a + b, n), appendix)
+  } by {
+    if n < a_count {
+      prove 0 <= n * size and n * size + size <= a.size
+      prove nth_page(header, a + b, n) == nth_page(header, a, n)
+    } else {
+      prove n * size == a.size + (n - a_count) * size and (n - a_count) * size >= 0
+      prove nth_page(header, a + b, n) == nth_page(header, b, n - a_count)
+    }
+  }
+
+  unfold are_true_to(spans, header, a + b, a_count + b_count, appendix)
+}
+
+proof fn one_more_page(
+  spans: [Span],
+  header: Header,
+  pages: [u8],
+  count: Int,
+  page: [u8],
+  appendix: [u8],
+) {
+  require count >= 0, pages.size == count * header.page_size(), page.size == header.page_size()
+  require are_true_to(spans, header, pages, count, appendix),
+    is_true_to(spans, header.tags, page, appendix)
+
+  claim are_true_to(spans, header, pages + page, count + 1, appendix)
+
+  prove nth_page(header, page, 0) == page
+  prove are_true_to(spans, header, page, 1, appendix) by {
+    unfold are_true_to(spans, header, page, 1, appendix)
+  }
+
+  runs_join(spans, header, pages, count, page, 1, appendix)
+}
+
+proof fn spare_bytes_are_ignored(
+  spans: [Span],
+  header: Header,
+  pages: [u8],
+  count: Int,
+  appendix: [u8],
+) {
+  spec end = count * header.page_size()
+
+  require count >= 0,
+    0 <= end <= pages.size,
+    are_true_to(spans, header, pages[..end], count, appendix)
+
+  claim are_true_to(spans, header, pages, count, appendix)
+
+  prove are_true_to(spans, header, pages[end..], 0, appendix) by {
+    unfold are_true_to(spans, header, pages[end..], 0, appendix)
+  }
+
+  runs_join(spans, header, pages[..end], count, pages[end..], 0, appendix)
+  prove pages[..end] + pages[end..] == pages
+}
+
+// `joined` is the index's bytes before it got its header and its padding.
+proof fn packed_rows_are_true(spans: [Span], packed: Packed, joined: [u8]) {
+  spec header = packed.header
+  spec size = header.page_size()
+  spec end = layout.header_size + header.page_count * size
+
+  require end <= joined.size <= packed.bytes.size,
+    every i in layout.header_size..joined.size { packed.bytes[i] == joined[i] }
+  require are_true_to(
+    spans,
+    header,
+    joined[layout.header_size..end],
+    header.page_count,
+    joined[end..],
+  )
+
+  claim every page in packed.rows() {
+    every entry in page { is_copy_of(entry, spans) }
+  }
+
+  unfold are_true_to(
+    spans,
+    header,
+    joined[layout.header_size..end],
+    header.page_count,
+    joined[end..],
+  )
+  prove every n in 0..header.page_count {
+    every entry in packed.stored(n).entries() { is_copy_of(entry, spans) }
+  } by {
+    spec page = nth_page(header, joined[layout.header_size..end], n)
+    prove 0 <= n * size and n * size + size <= header.page_count * size
+    prove packed.stored(n).page == page
+    unfold is_true_to(spans, header.tags, page, joined[end..])
+    prove packed.stored(n).planes == meaning.stored(header.tags, page, joined[end..]).planes
+  }
+
+  unfold packed.rows()
 }
 
 // Fills in a page's positions. Its tags are left alone.

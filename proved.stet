@@ -1,5 +1,5 @@
 // Claims that need a caller of the package to state them.
-import ./spanindex { Entry, Index }
+import ./spanindex { Damaged, Entry, Index }
 
 // `each_overlapping` can't claim these itself, since a caller's closure may panic or never end.
 pub fn visiting_is_safe(index: Index, start: Int, end: Int) -> Entry? {
@@ -10,4 +10,14 @@ pub fn visiting_is_safe(index: Index, start: Int, end: Int) -> Entry? {
   var last: Entry? = none
   index.each_overlapping(start, end, entry => { last = entry })
   last
+}
+
+// If saved bytes load, they load as the same index.
+pub fn saving_loses_nothing(index: Index) -> Index fails Damaged {
+  claim if succeeds { result.listed() == index.listed() }
+
+  proof spanindex.the_same_bytes_list_the_same_spans(index, index)
+  loaded = Index.from_bytes(copy index.bytes())
+  proof spanindex.the_same_bytes_list_the_same_spans(index, loaded)
+  loaded
 }

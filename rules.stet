@@ -1,6 +1,6 @@
 // The rules of NOTES.md, as the claims state them. Each checks every entry, and calls none of the
 // package's code.
-import ./span { Entry, Neighbor }
+import ./span { Entry, Neighbor, Span }
 
 // The order that entries are listed in: by start, then longest first, then by id.
 pub spec fn comes_before(a: Entry, b: Entry) -> Bool {
@@ -78,4 +78,12 @@ pub spec fn is_nearest(entries: [Entry], start: Int, end: Int, found: Neighbor?)
             or (best.gap == gap(entry, start, end) and not is_tighter(entry, best.entry)))
       }
     }
+}
+
+// Whether an entry has the start, end and label of the span that its id names.
+pub spec fn is_copy_of(entry: Entry, spans: [Span]) -> Bool {
+  spans.get(entry.id) is some(span)
+    and span.start == entry.start
+    and span.end == entry.end
+    and span.label == entry.label
 }

@@ -6,6 +6,7 @@
 pub module
 
 import ./damage
+import ./layout
 import ./load
 import ./pack
 import ./query { Guided }
@@ -14,6 +15,8 @@ import ./rules
 import ./search
 import ./sink { Visited }
 import ./span
+import ./v1/layout as v1_layout
+import ./v1/load as v1_load
 
 pub type Span = span.Span
 pub type Entry = span.Entry
@@ -21,18 +24,69 @@ pub type Neighbor = span.Neighbor
 pub type Damaged = damage.Damaged
 
 pub type Index { guided: Guided }
+  claim @guided.pages.packed.header.is_stored_in(@guided.pages.packed.bytes)
 
 // What `entries` returns, which the other calls' claims are about. rules.stet has their terms.
 pub spec fn Index.listed(self) -> [Entry] { @guided.pages.all() }
 
 // Indexes spans that may be in any order. Each span's position in the list becomes its id.
-pub fn Index.of(spans: [Span]) -> Index { Index { guided: Guided.of(pack.pages_of(spans)) } }
+pub fn Index.of(spans: [Span]) -> Index {
+  // Every span is listed once, with the start, end and label that it was given.
+  claim result.listed().size == spans.size
+  claim every entry in result.listed() { rules.is_copy_of(entry, spans) }
+  claim every id in 0..spans.size {
+    any entry in result.listed() { entry.id == id }
+  }
+
+  index = Index { guided: Guided.of(pack.pages_of(spans)) }
+  proof no_span_is_lost(index, spans)
+  index
+}
+
+proof fn no_span_is_lost(index: Index, spans: [Span]) {
+  spec pages = index.guided.pages
+
+  require index.listed().size == spans.size,
+    every entry in index.listed() { rules.is_copy_of(entry, spans) }
+
+  claim every id in 0..spans.size {
+    any entry in index.listed() { entry.id == id }
+  }
+
+  search.pages_are_sound(pages)
+  rows.joined_is_in_order(pages.rows(), pages.rows().size)
+  pigeonhole_in_range(index.listed(), entry => entry.id, 0, spans.size)
+}
 
 // Takes over the `bytes` of an index, after one pass to check their structure. There's no checksum,
 // so damage that leaves a sound index, such as a changed label, isn't noticed. Bytes in the first
 // release's format are packed again, so `bytes` then differs from them.
 pub fn Index.from_bytes(take bytes: List<u8>) -> Index fails Damaged {
+  claim if succeeds and not is_first_format(bytes) { result.bytes() == bytes }
+
+  if is_first_format(bytes) { Index.of(v1_load.spans(bytes)) } else { Index.load(bytes) }
+}
+
+fn is_first_format(bytes: [u8]) -> Bool { bytes.get(layout.magic.size) == v1_layout.version }
+
+fn Index.load(take bytes: List<u8>) -> Index fails Damaged {
+  claim never panics
+  claim terminates
+  claim if succeeds { result.bytes() == bytes }
+
   Index { guided: Guided.of(load.load(bytes)) }
+}
+
+// An index's bytes settle what it lists, and so every answer that it gives.
+pub proof fn the_same_bytes_list_the_same_spans(a: Index, b: Index) {
+  spec packed = a.guided.pages.packed
+
+  require a.bytes() == b.bytes()
+
+  claim a.listed() == b.listed() and not is_first_format(a.bytes())
+
+  layout.bytes_have_one_header(packed.header, b.guided.pages.packed.header, packed.bytes)
+  prove identical(packed, b.guided.pages.packed)
 }
 
 // Returns the number of spans.
