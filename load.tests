@@ -70,3 +70,10 @@ test "an id that's used twice is refused, whether or not its pages are checked t
   packed.bytes[packed.header.page_at(1) + layout.tags_at] = 0
   expect check_pages(Pages.of(packed), each(1, 2)) fails Damaged.bad_list(header_size)
 }
+
+test "a page that can't be read is refused, on either side of where the survey's parts meet" {
+  var packed = pack.pack(List.filled_by(32 * 1025, i => Span { start: i, end: i + 1 }), 1 << 20)
+  at = packed.header.page_at(each(1023, 1024))
+  packed.bytes[at + layout.shape_at] = 33
+  expect load(packed.bytes) fails Damaged.bad_list(at)
+}

@@ -23,3 +23,19 @@ test "sums go all the way up, even if each row is inside the last" (
 
   expect sums_to_top(own, parents) == expected
 }
+
+test "an offset is from the parent's start, even if the starts are out of order" (
+  steps: [u16; 32],
+) {
+  spacing = each(1, 2)
+  var starts = [0; rows], parents = [u16(0); rows]
+  for k in 1..rows {
+    (starts[k], parents[k]) = (Int(steps[k]) * spacing, u16(k / 2))
+  }
+
+  if each(false, true) { starts.sort() }
+  offsets = offsets_by(starts, parents, rows)
+  for k in 0..rows {
+    expect span.advance(starts[parents[k]], offsets[k]) == starts[k]
+  }
+}

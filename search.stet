@@ -181,7 +181,7 @@ pub inline fn Pages.each_on_first_pages<S: Sink, E>(
     proof skip_clear_pages(self, from, next else page_count, after, last_start)
     number = next else return
 
-    // No page is read for nothing but the spans that it's under.
+    // A page isn't read just because a long span passes over it.
     prove any entry in @rows()[number] { entry.end > after } by { tables_bound_the_rows(self) }
     @each_on_page(
       number,
