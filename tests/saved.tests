@@ -1,4 +1,6 @@
 // Opens bytes that earlier releases really wrote. saved/write.stet says how they were made.
+import codec
+import sha256
 import spanindex { Index }
 import ../saved/sets { Saved }
 import ../v1/writer
@@ -34,3 +36,15 @@ test "the same spans still give the bytes that the second release saved" {
   set = each(Saved.all)
   expect Index.of(set.spans()).bytes() == saved_bytes(2, set)
 }
+
+test "a large index has the bytes that each release gave it, and they load" {
+  set_time_limit(120s)
+  spans = sets.large()
+  (first, second) = (writer.bytes_of(spans), copy Index.of(spans).bytes())
+  expect digest(first) == "c7ac193dbced1f9727686cdeeceb6b45f1cfb4ff7fdac8f6e261fdf33cf7140f"
+  expect digest(second) == "aa5f6a694c08a72bf90edb78d77b7f64bbe934e4d5242a7a719e1d1f8b1fbdff"
+  expect Index.from_bytes(first).bytes() == second
+  expect Index.from_bytes(second).entries() == plain.entries(spans)
+}
+
+fn digest(bytes: [u8]) -> Text { codec.hex(sha256.sha256(bytes)) }
