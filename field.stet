@@ -39,16 +39,9 @@ pub proof fn reads_its_bytes(bytes: [u8], at: Int, width: Width) {
 
   claim bytes.load_le64(at) & mask(width) == little_endian(bytes[at..at + width]) by {
     loads_64(bytes, at)
-    cases width
   }
 }
 
-pub proof fn bytes_fit_their_mask(bytes: [u8], width: Width) {
-  require bytes.size <= width
-
-  claim little_endian(bytes) <= mask(width) by { cases width }
-}
-
 pub proof fn a_mask_keeps_what_fits(number: u64, width: Width) {
-  claim if number <= mask(width) { number & mask(width) == number } by { cases width }
+  claim if number <= mask(width) { number & mask(width) == number }
 }

@@ -124,23 +124,6 @@ pub spec fn Guides.fit(self, pages: Pages) -> Bool {
   }
 }
 
-pub proof fn narrow_pages_are_known(guides: Guides, pages: Pages, number: Int) {
-  require guides.fit(pages), 0 <= number < pages.rows().size
-
-  claim guides.pages.size == pages.rows().size
-  claim if guides.pages[number].is_narrow() { are_narrow(pages.rows()[number]) }
-
-  unfold guides.fit(pages)
-  unfold is_right(
-    pages,
-    number,
-    guides.pages[number],
-    guides.sections[number / section_pages],
-    guides.lists,
-    lanes.columns_padding,
-  )
-}
-
 // Returns where a page's near spans are, or would be.
 pub inline fn Guides.near_at(self, number: Size, format: Tags) -> Size {
   proved require number < @pages.size
@@ -188,7 +171,6 @@ pub inline fn Guides.open(self, pages: Pages, number: Size, base: lanes.Base) ->
     guide.near_count,
     @lists.near[at..at + size],
   )
-  prove @lists.near[at..][..size] == @lists.near[at..at + size]
   near = Lanes.of_columns(
     @lists.near[at..],
     guide.near_count,
@@ -233,7 +215,6 @@ pub fn Guides.of(pages: Pages) -> Guides {
   )
   section_count = header.page_count.ceil_div(section_pages)
   while all.sections.size < section_count {
-    invariant all.fit_so_far(pages) and all.sections.size <= section_count
     decreases section_count - all.sections.size
 
     done = all.sections.size
@@ -245,33 +226,11 @@ pub fn Guides.of(pages: Pages) -> Guides {
     }
   }
 
-  spec unpadded = all.lists
   all.lists.near.grow_by(lanes.columns_padding, 0)
 
   // A small list's spare room does take memory, and it's cheap to copy.
   if section_count <= wave_sections { all.lists.near.shrink_to_fit() }
-  prove every n in 0..all.pages.size {
-    is_right(
-      pages,
-      n,
-      all.pages[n],
-      all.sections[n / section_pages],
-      all.lists,
-      lanes.columns_padding,
-    )
-  } by {
-    a_guide_stays_right(
-      pages,
-      n,
-      all.pages[n],
-      all.sections[n / section_pages],
-      unpadded,
-      all.lists,
-      lanes.columns_padding,
-    )
-  }
 
-  proof unfold all.fit(pages)
   all
 }
 
@@ -299,15 +258,6 @@ fn Guides.append(edit self, made: Made, pages: Pages) {
   spec first = (old @pages).size
   prove every n in 0..first {
     is_right(pages, n, @pages[n], @sections[n / section_pages], @lists, 0)
-  } by {
-    a_guide_stays_right(pages, n, @pages[n], @sections[n / section_pages], old @lists, @lists, 0)
-  }
-
-  prove every n in first..@pages.size {
-    is_right(pages, n, @pages[n], @sections[n / section_pages], @lists, 0)
-  } by {
-    prove is_right(pages, first + (n - first), made.guides[n - first], alone, made.lists, 0)
-    a_guide_can_move(pages, n, @pages[n], made.lists, old @lists, @lists)
   }
 }
 
@@ -334,15 +284,7 @@ fn Lists.append(edit self, more: Lists) {
   claim never panics
   claim @extends(old self) and @is_join_of(old self, more)
 
-  for done, list in more.far_lists {
-    invariant @far_lists.size == (old @far_lists).size + done
-      and (old @far_lists).is_prefix_of(@far_lists)
-    invariant every i in 0..done {
-      is_moved(@far_lists[(old @far_lists).size + i], more.far_lists[i], @far.size)
-    }
-
-    @far_lists.push(FarList { ..list, at: @far.size + list.at })
-  }
+  for list in more.far_lists { @far_lists.push(FarList { ..list, at: @far.size + list.at }) }
 
   @far.extend(more.far)
   @near.extend(more.near)
@@ -362,44 +304,6 @@ proof fn a_guide_stays_right(
     0 <= spare <= later.near.size - earlier.near.size
 
   claim is_right(pages, number, guide, section, later, spare)
-
-  unfold is_right(pages, number, guide, section, earlier, 0)
-  unfold is_right(pages, number, guide, section, later, spare)
-  if guide.is_present() {
-    spec stride = 4 + pages.packed.header.tags.width
-    spec at = section.near_at + guide.near_at * stride
-    spec list = earlier.far_lists[section.far_lists_at + guide.far_list]
-    prove later.far[list.at..list.at + list.size] == earlier.far[list.at..list.at + list.size]
-    prove later.near[at..at + guide.near_count * stride]
-      == earlier.near[at..at + guide.near_count * stride]
-  }
-}
-
-proof fn a_guide_can_move(
-  pages: Pages,
-  number: Int,
-  guide: Guide,
-  own: Lists,
-  earlier: Lists,
-  all: Lists,
-) {
-  spec section = Section { near_at: earlier.near.size, far_lists_at: earlier.far_lists.size }
-
-  require is_right(pages, number, guide, alone, own, 0), all.is_join_of(earlier, own)
-
-  claim is_right(pages, number, guide, section, all, 0)
-
-  unfold is_right(pages, number, guide, alone, own, 0)
-  unfold is_right(pages, number, guide, section, all, 0)
-  if guide.is_present() {
-    spec stride = 4 + pages.packed.header.tags.width
-    spec (at, size) = (guide.near_at * stride, guide.near_count * stride)
-    spec list = own.far_lists[guide.far_list]
-    spec moved = all.far_lists[earlier.far_lists.size + guide.far_list]
-    prove is_moved(moved, list, earlier.far.size)
-    prove all.far[moved.at..moved.at + moved.size] == own.far[list.at..list.at + list.size]
-    prove all.near[earlier.near.size + at..earlier.near.size + at + size] == own.near[at..at + size]
-  }
 }
 
 simd fn make_section(pages: Pages, first: Size) -> Made {
@@ -410,9 +314,6 @@ simd fn make_section(pages: Pages, first: Size) -> Made {
 
   count = min(pages.packed.header.page_count - first, section_pages)
   var guides = List.filled_by(count, i => unguided(pages, first + i)), lists = Lists {}
-  prove every i in 0..count { is_right(pages, first + i, guides[i], alone, lists, 0) } by {
-    unfold is_right(pages, first + i, guides[i], alone, lists, 0)
-  }
 
   if guides.any(guide => guide.is_narrow()) {
     sweep(pages, first, edit guides, edit lists) catch TooMany(_) {}
@@ -456,17 +357,11 @@ inline fn sweep(pages: Pages, first: Size, edit guides: [Guide], edit lists: Lis
     (edit inner, entry) => inner.add(entry),
   )
   for i in 0..guides.size {
-    invariant every j in 0..guides.size { is_right(pages, first + j, guides[j], alone, lists, 0) }
-    invariant i == guides.size or open.entries() == open_at(pages, first + i)
     invariant near_at <= i * page_rows and lists.near.size == near_at * stride
-    invariant open.fits(lists)
 
     number = first + i
     pages.packed.prefetch(number + layout.pages_ahead)
     is_narrow = guides[i].is_narrow()
-    prove not is_narrow or are_narrow(pages.rows()[number]) by {
-      unfold is_right(pages, number, guides[i], alone, lists, 0)
-    }
 
     if is_narrow {
       spec (earlier, earlier_guides) = (lists, guides)
@@ -510,19 +405,9 @@ inline fn write_guide(
   (base, format) = (pages.bases.marks[number], pages.packed.header.tags)
   far_list = open.share_far(pages.bases.marks.get(number + 1) else Int.max_value(), edit lists)
   proof open_spans_are_earlier_rows(pages, number)
-  prove every k in 0..open.near.size { open.near[k] == open_at(pages, number)[open.far.size + k] }
   lanes.write_columns(open.near, base, format, edit lists.near)
   guide = Guide { near_at, near_count: u8(open.near.size), far_list }
-  spec (list, at) = (lists.far_lists[far_list], near_at * stride)
-  spec columns = lists.near[at..at + open.near.size * stride]
-  prove columns == lists.near[at..]
-  prove open_at(pages, number)[open.far.size..] == open.near
-  prove are_open(pages, number, open.far, list.is_steady, open.near.size, columns) by {
-    unfold are_open(pages, number, open.far, list.is_steady, open.near.size, columns)
-  }
 
-  prove lists.far[list.at..list.at + list.size] == open.far
-  proof unfold is_right(pages, number, guide, alone, lists, 0)
   guide
 }
 
@@ -536,8 +421,6 @@ pub proof fn open_spans_are_earlier_rows(pages: Pages, number: Int) {
     entry.start <= base < entry.end and meaning.fits(pages.packed.header.tags, entry)
   }
 
-  search.pages_are_sound(pages)
-  search.tables_bound_the_rows(pages)
   rows.around(all, number, 0)
   prove every n in 0..number {
     every k in 0..all[n].size { meaning.fits(pages.packed.header.tags, all[n][k]) }
@@ -604,13 +487,8 @@ inline fn Open.pass(edit self, pages: Pages, number: Size, is_narrow: Bool) fail
 
   base = pages.bases.marks[number + 1]
   spec (earlier, own) = (joined(pages.rows(), number), pages.rows()[number])
-  proof {
-    search.pages_are_sound(pages)
-    search.tables_bound_the_rows(pages)
-  }
 
   proof rows.between_again(earlier, pages.bases.marks[number], base, Int.max_value())
-  proof rows.between_joins(earlier, own, base, Int.max_value())
   @close_by(base)
   if is_narrow {
     page = Lanes.of_page(pages.packed, number)
@@ -656,11 +534,7 @@ fn Open.make_far(edit self, count: Size) fails TooMany {
     @took(old self, []) and @near.size == (old @near).size - count
   }
 
-  for k in 0..count {
-    invariant @near == old @near and @far == old @far + @near[..k] and @keeps_sharing(old self)
-
-    @add_far(@near[k])
-  }
+  for k in 0..count { @add_far(@near[k]) }
 
   @near.remove_range(0, count)
 }
@@ -698,12 +572,7 @@ inline fn Open.close_by(edit self, position: Int) fails TooMany {
     @is_shared = false
   }
 
-  prove @far == between(old @far, position, Int.max_value())
   keep_open(edit @near, position)
-  proof {
-    rows.between_has(old @near, position, Int.max_value())
-    rows.between_joins(old @far, old @near, position, Int.max_value())
-  }
 }
 
 inline fn keep_open(edit entries: List<Entry>, position: Int) {
@@ -714,7 +583,6 @@ inline fn keep_open(edit entries: List<Entry>, position: Int) {
   // A branch here would be hard to predict.
   var kept = 0
   for k in 0..entries.size {
-    invariant 0 <= kept <= k and entries.size == (old entries).size
     invariant entries[..kept] == between((old entries)[..k], position, Int.max_value())
     invariant every j in k..entries.size { entries[j] == (old entries)[j] }
 

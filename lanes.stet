@@ -104,15 +104,7 @@ pub inline fn Lanes.of_page(packed: Packed, number: Size) -> Lanes {
   prove shape == stored.shape()
   var (parents, offsets) = layout.split_places(vector_at(bytes, layout.places_at))
   prove parents == stored.parents()
-  prove every k in 0..page_rows { offsets[k] == stored.offset(0, k) and offsets[k] < 2048 }
-  if shape.offset_planes > 0 {
-    proof {
-      unfold packed.can_read(number)
-      layout.plane_is_stored(packed, number, 0)
-    }
-
-    offsets = with_high_bits(offsets, packed.plane(shape, 0))
-  }
+  if shape.offset_planes > 0 { offsets = with_high_bits(offsets, packed.plane(shape, 0)) }
 
   // Only an unused lane's sums can wrap.
   prove every k in 0..page_rows {
@@ -121,7 +113,6 @@ pub inline fn Lanes.of_page(packed: Packed, number: Size) -> Lanes {
 
   starts = nesting.sums_to_top(offsets, parents)
   lengths = vector_at(bytes, layout.lengths_at)
-  prove every k in 0..page_rows { lengths[k] == stored.length(0, k) }
   var ends = [u16(0); page_rows]
   for k in 0..page_rows { ends[k] = starts[k] +% lengths[k] }
   base = Int.wrap(bytes.load_le64(0))
@@ -163,16 +154,6 @@ proof fn a_page_has_its_tags(packed: Packed, number: Size) {
   claim at <= packed.bytes.size and are_tags(packed.bytes[at..], format, packed.rows()[number])
 
   layout.a_sound_page_has_its_rows(packed, number)
-  layout.page_is_inside(packed, number)
-  prove every k in 0..packed.rows()[number].size {
-    k * format.width + format.width + field.padding <= packed.bytes[at..].size
-      and packed.bytes[at..][k * format.width..k * format.width + format.width]
-        == packed.stored(number).tag(k)
-  } by {
-    layout.tag_is_inside(packed, number, k)
-  }
-
-  unfold are_tags(packed.bytes[at..], format, packed.rows()[number])
 }
 
 // `of_columns` reads whole vectors, so this many bytes have to follow the last columns.
@@ -219,25 +200,9 @@ pub inline fn Lanes.of_columns(
     and result.format == format
 
   (ends, lengths) = (vector_at(bytes, 0), vector_at(bytes, 2 * count))
-  proof unfold are_columns(bytes[..size], entries, base, format)
-  prove every k in 0..count {
-    is_in_columns(bytes[..size], count, k, entries[k], base, format)
-  }
-
-  prove every k in 0..count {
-    ends[k] == entries[k].end - base and lengths[k] == entries[k].end - entries[k].start
-  }
 
   tags = bytes[4 * count..]
-  prove every k in 0..count {
-    k * format.width + format.width + field.padding <= tags.size
-      and is_tag_at(tags, k * format.width, format, entries[k])
-  } by {
-    prove tags[k * format.width..k * format.width + format.width]
-      == bytes[..size][4 * count + k * format.width..4 * count + k * format.width + format.width]
-  }
 
-  proof unfold are_tags(tags, format, entries)
   Lanes { base, ends, lengths, used: bits.first(count), tags, format, entries }
 }
 
@@ -257,9 +222,7 @@ pub inline fn write_columns(entries: [Entry], base: Int, format: Tags, edit byte
   size = entries.size * (4 + format.width)
   bytes.grow_by(size + field.padding, 0)
   fill_columns(entries, base, format, edit bytes[at..])
-  spec columns = bytes[at..][..size]
   bytes.truncate(at + size)
-  prove bytes[at..] == columns
 }
 
 inline fn fill_columns(entries: [Entry], base: Int, format: Tags, edit columns: [u8]) {
@@ -278,7 +241,6 @@ inline fn fill_columns(entries: [Entry], base: Int, format: Tags, edit columns: 
 
     spec before = columns
     tag_at = 4 * entries.size + k * format.width
-    prove tag_at + format.width <= size
     columns.store_le16(2 * k, u16(distance(base, entry.end)))
     columns.store_le16(2 * (entries.size + k), u16(entry.length()))
     spec between = columns
@@ -288,21 +250,8 @@ inline fn fill_columns(entries: [Entry], base: Int, format: Tags, edit columns: 
       spec from = 4 * count + j * format.width
       prove from + format.width <= tag_at
       prove is_in_columns(before, count, j, entries[j], base, format)
-      prove columns[from..from + format.width] == before[from..from + format.width]
     }
-
-    prove is_in_columns(columns, count, k, entry, base, format)
   }
-
-  prove every j in 0..count {
-    is_in_columns(columns[..size], count, j, entries[j], base, format)
-  } by {
-    spec from = 4 * count + j * format.width
-    prove from + format.width <= size
-    prove columns[..size][from..from + format.width] == columns[from..from + format.width]
-  }
-
-  proof unfold are_columns(columns[..size], entries, base, format)
 }
 
 // Returns a bit for each used lane that passes a test.
@@ -346,7 +295,6 @@ pub inline fn Lanes.entry(self, format: Tags, lane: Row) -> Entry {
   claim never panics
   claim result == @entries[lane]
 
-  proof unfold are_tags(@tags, @format, @entries)
   end = @base + @ends[lane]
   format.entry(@tags, lane * format.width, end - @lengths[lane], end)
 }

@@ -87,7 +87,6 @@ pub inline fn Tags.id(self, bytes: [u8], at: Size) -> Size {
   claim result == meaning.id(self, bytes[at..at + @width])
 
   proof field.reads_its_bytes(bytes, at, min(@id_width, 7))
-  prove bytes[at..at + @width][..min(@id_width, 7)] == bytes[at..at + min(@id_width, 7)]
   Int(bytes.load_le64(at) & u64(@id_mask))
 }
 
@@ -97,7 +96,6 @@ pub inline fn Tags.label(self, bytes: [u8], at: Size) -> Int {
   claim result == meaning.label(self, bytes[at..at + @width])
 
   proof field.reads_its_bytes(bytes, at + @id_width, @width - @id_width)
-  prove bytes[at..at + @width][@id_width..] == bytes[at + @id_width..at + @width]
   advance(@lowest_label, bytes.load_le64(at + @id_width) & @label_mask)
 }
 
@@ -126,23 +124,12 @@ pub inline fn Tags.store(self, edit bytes: [u8], at: Size, entry: Entry) {
     field.a_mask_keeps_what_fits(u64(entry.id), id_size)
   }
 
-  spec id_bytes = bytes[at..at + id_size]
   offset = distance(@lowest_label, entry.label)
   bytes.store_le64(at + @id_width, offset)
   proof {
     field.reads_its_bytes(bytes, at + @id_width, label_width)
     field.a_mask_keeps_what_fits(offset, label_width)
   }
-
-  spec tag = bytes[at..at + @width]
-  prove tag[..id_size] == id_bytes and tag[@id_width..] == bytes[at + @id_width..at + @width]
-  prove if meaning.fits(self, entry) {
-    meaning.id(self, tag) == entry.id and meaning.label(self, tag) == entry.label
-  } by {
-    unfold meaning.fits(self, entry)
-  }
-
-  proof unfold meaning.entry(self, tag, entry.start, entry.end)
 }
 
 pub data Header { size: Size, page_count: Size, tags: Tags }
@@ -162,12 +149,6 @@ pub spec fn Header.is_stored_in(self, bytes: [u8]) -> Bool {
     and @tags.lowest_label == Int.wrap(bytes.load_le64(32))
     and @tags.width - @tags.id_width == Int.wrap(bytes.load_le64(40))
     and @tags.id_width == width_for(u64(@size))
-}
-
-pub proof fn bytes_have_one_header(a: Header, b: Header, bytes: [u8]) {
-  require a.is_stored_in(bytes), b.is_stored_in(bytes)
-
-  claim a == b
 }
 
 // Fills in the header of an index that's otherwise finished.
@@ -209,8 +190,6 @@ pub inline fn Shape.of(word: u64) -> Shape {
   }
 }
 
-pub proof fn a_shape_reads_back(shape: Shape) { claim Shape.of(shape.bits()) == shape }
-
 pub data Packed { header: Header, bytes: List<u8> }
   where header_size + header.page_count * (tags_at + page_rows * header.tags.width) + field.padding
     <= bytes.size
@@ -231,7 +210,6 @@ pub inline fn Packed.is_readable(self, number: Size) -> Bool {
   claim never panics
   claim result == @can_read(number)
 
-  proof page_is_inside(self, number)
   shape = @shape(number)
   plane_count = (@bytes.size - field.padding - @header.appendix_at()) / page_rows
   1 <= shape.row_count <= page_rows
@@ -283,8 +261,6 @@ pub proof fn a_sound_page_has_its_rows(packed: Packed, number: Int) {
         == meaning.entry(packed.header.tags, stored.tag(k), stored.start(k), stored.end(k))
   }
 
-  unfold packed.is_sound_page(number)
-  unfold packed.can_read(number)
   unfold packed.rows()
 }
 
@@ -305,7 +281,6 @@ pub inline fn Packed.base(self, number: Size) -> Int {
   claim never panics
   claim result == @stored(number).base()
 
-  proof page_is_inside(self, number)
   Int.wrap(@bytes.load_le64(@header.page_at(number)))
 }
 
@@ -368,10 +343,7 @@ pub inline fn Packed.page(self, number: Size) -> Page {
   claim result.number == number and result.is_read_from(self, number)
   claim 0 < result.row_count
 
-  proof {
-    unfold @can_read(number)
-    page_is_inside(self, number)
-  }
+  proof page_is_inside(self, number)
 
   spec stored = @stored(number)
   at = @header.page_at(number)
@@ -381,8 +353,6 @@ pub inline fn Packed.page(self, number: Size) -> Page {
   prove low_offsets == stored.offsets(0)
   prove every i in 0..shape.offset_planes + shape.length_planes {
     @plane(shape, i) == stored.plane(i)
-  } by {
-    plane_is_stored(self, number, i)
   }
 
   // The offsets are added up a few bits at a time, so that each sum fits a 16-bit lane.
@@ -409,9 +379,6 @@ pub inline fn Packed.page(self, number: Size) -> Page {
     invariant every k in 0..page_rows { ends[k] == stored.end_by(i, k) }
 
     add_shifted(edit ends, @plane(shape, shape.offset_planes + i), low_length_bits + 8 * i)
-    prove every k in 0..page_rows { ends[k] == stored.end_by(i + 1, k) } by {
-      meaning.a_plane_adds_to_an_end(stored, i, k)
-    }
   }
 
   Page { number, row_count: shape.row_count, tags_at: at + tags_at, parents, starts, ends }
@@ -441,18 +408,7 @@ pub inline fn Packed.sound_page(self, number: Size) -> Page {
   claim never panics
   claim result.number == number and result.is_from(self)
 
-  proof a_sound_page_has_its_rows(self, number)
   @page(number)
-}
-
-pub proof fn plane_is_stored(packed: Packed, number: Size, plane: Size) {
-  spec shape = packed.stored(number).shape()
-
-  require packed.can_read(number), plane < shape.offset_planes + shape.length_planes
-
-  claim packed.plane(shape, plane) == packed.stored(number).plane(plane)
-
-  unfold packed.can_read(number)
 }
 
 // Returns the rows' parents, and the low bits of their offsets.
@@ -476,12 +432,6 @@ inline fn add_shifted(edit positions: [Int; page_rows], numbers: Vector, shift: 
   }
 
   for k in 0..page_rows {
-    invariant every j in 0..k {
-      positions[j] == meaning.wrapped((old positions)[j] + (1 << shift) * numbers[j])
-    }
-
-    invariant every j in k..page_rows { positions[j] == (old positions)[j] }
-
     positions[k] = advance(positions[k], u64(numbers[k]) <<% shift)
   }
 }
@@ -495,10 +445,6 @@ pub inline fn Page.furthest_end(self, position: Int) -> Int {
 
   var best = Int.min_value()
   for k in 0..page_rows {
-    invariant best <= position
-    invariant every j in 0..min(k, @row_count) { @ends[j] > position or @ends[j] <= best }
-    invariant best == Int.min_value() or any j in 0..@row_count { @ends[j] == best }
-
     best =
       max(best, if (k < @row_count) & (@ends[k] <= position) { @ends[k] } else { Int.min_value() })
   }
@@ -519,10 +465,7 @@ pub inline fn Packed.entry(self, page: Page, row: Row) -> Entry {
   claim never panics
   claim result == @rows()[page.number][row]
 
-  proof {
-    a_sound_page_has_its_rows(self, page.number)
-    tag_is_inside(self, page.number, row)
-  }
+  proof a_sound_page_has_its_rows(self, page.number)
 
   tag_at = page.tags_at + row * @header.tags.width
   @header.tags.entry(@bytes, tag_at, page.starts[row], page.ends[row])
@@ -536,9 +479,6 @@ pub proof fn tag_is_inside(packed: Packed, number: Size, row: Row) {
 
   claim at + width + field.padding <= packed.bytes.size
   claim packed.stored(number).tag(row) == packed.bytes[at..at + width]
-
-  page_is_inside(packed, number)
-  prove (row + 1) * width <= page_rows * width
 }
 
 pub simd fn Packed.entries(self) -> List<Entry> {
@@ -550,8 +490,6 @@ pub simd fn Packed.entries(self) -> List<Entry> {
   var found = List<Entry>()
   found.reserve_exact(@header.size)
   for number in 0..@header.page_count {
-    invariant found == joined(@rows(), number)
-
     page = @sound_page(number)
     for row in 0..page.row_count {
       invariant found == joined(@rows(), number) + @rows()[number][..row]

@@ -79,7 +79,6 @@ simd fn check_part(pages: Pages, from: Size, to: Size) -> List<u64> fails Damage
   claim terminates
   claim if succeeds { result.size == pages.packed.header.size.ceil_div(64) }
 
-  proof search.pages_are_sound(pages)
   packed = pages.packed
   header = packed.header
   var seen = List.filled(header.size.ceil_div(64), u64(0))

@@ -137,8 +137,6 @@ pub spec fn Stored.entries(self) -> [Entry] {
   range_list(0, min(@shape().row_count, page_rows)).map(row => @entry(row))
 }
 
-pub proof fn wrapping_twice(a: Int, b: Int) { claim wrapped(wrapped(a) + b) == wrapped(a + b) }
-
 pub proof fn a_plane_adds_to_a_start(stored: Stored, plane: Int, row: Int) {
   require 0 <= plane, 0 <= row < page_rows
 
@@ -158,21 +156,6 @@ pub proof fn a_plane_adds_to_a_start(stored: Stored, plane: Int, row: Int) {
     row_bits,
     row,
   )
-  wrapping_twice(
-    stored.base() + path_sum(stored.offsets(plane), stored.parents(), row_bits, row),
-    unit * sum,
-  )
-}
-
-pub proof fn a_plane_adds_to_an_end(stored: Stored, plane: Int, row: Int) {
-  require 0 <= plane, 0 <= row < page_rows
-
-  spec more =
-    (1 << (low_length_bits + 8 * plane)) * stored.plane(stored.shape().offset_planes + plane)[row]
-
-  claim stored.end_by(plane + 1, row) == wrapped(stored.end_by(plane, row) + more)
-
-  wrapping_twice(stored.start(row) + stored.length(plane, row), more)
 }
 
 // Whether an entry's id and label can be written as a tag.
@@ -189,12 +172,6 @@ pub proof fn what_was_read_fits(tags: Tags, tag: [u8], start: Int, end: Int) {
   claim fits(tags, entry(tags, tag, start, end))
 
   unfold fits(tags, entry(tags, tag, start, end))
-  unfold entry(tags, tag, start, end)
-  field.bytes_fit_their_mask(part(tag, 0, min(tags.id_width, 7)), min(tags.id_width, 7))
-  field.bytes_fit_their_mask(
-    part(tag, tags.id_width, tags.width - tags.id_width),
-    tags.width - tags.id_width,
-  )
 }
 
 proof fn high_planes_leave_16_bits(stored: Stored, planes: Int, row: Int) {
@@ -210,10 +187,7 @@ proof fn high_planes_leave_16_bits(stored: Stored, planes: Int, row: Int) {
   }
 
   claim stored.length(planes, row).floor_mod(65_536) == stored.length(0, row) by {
-    if planes > 0 {
-      high_planes_leave_16_bits(stored, planes - 1, row)
-      cases planes
-    }
+    if planes > 0 { high_planes_leave_16_bits(stored, planes - 1, row) }
   }
 }
 
@@ -236,15 +210,10 @@ pub proof fn lanes_are_enough(stored: Stored, offsets: [u16], row: Int) {
 
     nesting.path_sums_wrap(offsets, stored.offsets(planes), stored.parents(), row_bits, row)
     unfold stored.start(row)
-    a_short_step_is_its_low_bits(
-      stored.base(),
-      path_sum(stored.offsets(planes), stored.parents(), row_bits, row),
-    )
   }
 
   claim stored.end(row) == stored.start(row) + stored.length(0, row) by {
     high_planes_leave_16_bits(stored, stored.shape().length_planes, row)
-    unfold stored.end(row)
     a_short_step_is_its_low_bits(
       stored.start(row),
       stored.length(stored.shape().length_planes, row),
@@ -284,10 +253,7 @@ proof fn a_byte_at_a_time(number: u64, low_bits: Int, i: Int) {
 
   require low_bits == low_offset_bits or low_bits == low_length_bits, 0 <= i < 7
 
-  claim number % (1 << (shift + 8))
-      == number % (1 << shift) + (1 << shift) * byte_of(number, shift) by {
-    cases i, low_bits == low_offset_bits
-  }
+  claim number % (1 << (shift + 8)) == number % (1 << shift) + (1 << shift) * byte_of(number, shift)
 }
 
 // Whether a page's fields and planes have these parents, offsets and lengths.
@@ -316,7 +282,6 @@ proof fn planes_add_up(
   row: Int,
 ) {
   spec shape = stored.shape()
-  spec split = shape.offset_planes * page_rows
 
   require stored.has_columns(parents, offsets, lengths), 0 <= row < page_rows, 0 <= planes <= 7
   decreases planes
@@ -326,11 +291,7 @@ proof fn planes_add_up(
   } by {
     if planes > 0 {
       planes_add_up(stored, parents, offsets, lengths, planes - 1, row)
-      unfold are_planes_of(stored.planes[..split], shape.offset_planes, offsets, low_offset_bits)
-      prove stored.plane(planes - 1)[row]
-        == byte_of(offsets[row], low_offset_bits + 8 * (planes - 1))
       a_byte_at_a_time(offsets[row], low_offset_bits, planes - 1)
-      cases planes
     }
   }
 
@@ -339,13 +300,7 @@ proof fn planes_add_up(
   } by {
     if planes > 0 {
       planes_add_up(stored, parents, offsets, lengths, planes - 1, row)
-      unfold are_planes_of(stored.planes[split..], shape.length_planes, lengths, low_length_bits)
-      prove stored.planes[split..][(planes - 1) * page_rows + row]
-        == byte_of(lengths[row], low_length_bits + 8 * (planes - 1))
-      prove stored.plane(shape.offset_planes + planes - 1)[row]
-        == byte_of(lengths[row], low_length_bits + 8 * (planes - 1))
       a_byte_at_a_time(lengths[row], low_length_bits, planes - 1)
-      cases planes
     }
   }
 }
@@ -369,21 +324,16 @@ pub proof fn positions_come_back(
   claim stored.start(row) == starts[row] and stored.end(row) == wrapped(starts[row] + lengths[row])
 
   unfold are_planes_of(stored.planes[..split], shape.offset_planes, offsets, low_offset_bits)
-  unfold are_planes_of(stored.planes[split..], shape.length_planes, lengths, low_length_bits)
   prove every k in 0..page_rows { stored.offset(shape.offset_planes, k) == offsets[k] } by {
     planes_add_up(stored, parents, offsets, lengths, shape.offset_planes, k)
-    cases shape.offset_planes
   }
 
   prove stored.length(shape.length_planes, row) == lengths[row] by {
     planes_add_up(stored, parents, offsets, lengths, shape.length_planes, row)
-    cases shape.length_planes
   }
 
   prove stored.offsets(shape.offset_planes) == offsets and stored.parents() == parents
   nesting.offsets_add_up(offsets, starts, parents, shape.row_count, row)
-  unfold stored.start(row)
-  unfold stored.end(row)
 }
 
 // A page, with its planes from an appendix.
@@ -411,23 +361,14 @@ pub proof fn planes_can_move(a: Stored, b: Stored) {
   prove every k in 0..page_rows {
     a.offset(a.shape().offset_planes, k) == b.offset(a.shape().offset_planes, k)
       and a.length(a.shape().length_planes, k) == b.length(a.shape().length_planes, k)
-  } by {
-    alike_pages_have_the_same_numbers(a, b, a.shape().offset_planes, k)
-    alike_pages_have_the_same_numbers(a, b, a.shape().length_planes, k)
   }
 
   prove a.parents() == b.parents()
     and a.offsets(a.shape().offset_planes) == b.offsets(a.shape().offset_planes)
     and a.base() == b.base()
-  prove every k in 0..page_rows { a.start(k) == b.start(k) } by {
-    unfold a.start(k)
-    unfold b.start(k)
-  }
+  prove every k in 0..page_rows { a.start(k) == b.start(k) }
 
-  prove every k in 0..page_rows { a.end(k) == b.end(k) } by {
-    unfold a.end(k)
-    unfold b.end(k)
-  }
+  prove every k in 0..page_rows { a.end(k) == b.end(k) }
 
   prove every k in 0..page_rows { a.tag(k) == b.tag(k) } by { prove k * a.tags.width >= 0 }
 }
@@ -440,14 +381,4 @@ pub spec fn are_alike(a: Stored, b: Stored) -> Bool {
     and every i in 0..a.page.size {
       layout.shape_at <= i < layout.places_at or a.page[i] == b.page[i]
     }
-}
-
-proof fn alike_pages_have_the_same_numbers(a: Stored, b: Stored, planes: Int, row: Int) {
-  require are_alike(a, b), 0 <= row < page_rows
-  decreases planes
-
-  claim a.offset(planes, row) == b.offset(planes, row)
-    and a.length(planes, row) == b.length(planes, row)
-
-  if planes > 0 { alike_pages_have_the_same_numbers(a, b, planes - 1, row) }
 }

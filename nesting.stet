@@ -47,12 +47,8 @@ inline fn parents_in<T: Ordered + Plain>(ends: [T; rows]) -> Vector {
 
   var parents = [u16(0); rows]
   for row in 1..rows - 1 {
-    invariant are_earlier(parents)
-
     end = ends[row]
     for k in 0..rows {
-      invariant are_earlier(parents)
-
       parents[k] = if (k > row) & (ends[k] <= end) { u16(row) } else { parents[k] }
     }
   }
@@ -86,10 +82,6 @@ pub inline fn offsets_by(starts: [Int; rows], parents: Vector, count: Int) -> [u
   for k in 0..rows { low[k] = u16.wrap(starts[k]) }
   for k in 0..rows { above[k] = low[Int(parents[k] % rows)] }
   for k in 0..rows { offsets[k] = u64(low[k] -% above[k]) }
-  prove every k in 0..count { starts[parents[k]] + offsets[k] == starts[k] } by {
-    prove 0 <= starts[k] - starts[parents[k]] <= 65_535
-    prove offsets[k] == u16.wrap(starts[k]) -% u16.wrap(starts[parents[k]])
-  }
 
   offsets
 }
@@ -107,9 +99,7 @@ inline fn are_close(starts: [Int; rows], count: Int) -> Bool {
   var earlier = [starts[0]; rows]
   for k in 1..rows { earlier[k] = starts[k - 1] }
   if bits.among(bits.first(count), k => starts[k] < earlier[k]) != 0 { return false }
-  prove every k in 1..count { starts[k - 1] <= starts[k] } by {
-    prove has_bit32(bits.first(count), k)
-  }
+  prove every k in 1..count { starts[k - 1] <= starts[k] }
 
   prove every k in 0..count {
     every j in 0..=k { starts[j] <= starts[k] }
@@ -238,10 +228,6 @@ proof fn offsets_lead_down(
     spec halfway = ancestor(parents, rounds - 1, row)
     offsets_lead_down(offsets, starts, parents, count, rounds - 1, row)
     offsets_lead_down(offsets, starts, parents, count, rounds - 1, halfway)
-    meaning.wrapping_twice(
-      starts[top] + path_sum(offsets, parents, rounds - 1, halfway),
-      path_sum(offsets, parents, rounds - 1, row),
-    )
   }
 }
 

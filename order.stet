@@ -68,10 +68,6 @@ pub fn Batches.of(spans: [Span], batch_size: Size = usual_batch_size) -> Batches
     Chunk.of(spans.chunk_up_to(number, chunk_size), number * chunk_size, cuts)
   })
 
-  prove every n in 0..chunks.size {
-    chunks[n].labels.has_labels(spans[n * chunk_size..min(n * chunk_size + chunk_size, spans.size)])
-  }
-
   var sizes = List<Size>.filled(cuts.marks.size + 1, 0)
   for done, chunk in chunks {
     invariant labels.has_labels(spans[..min(done * chunk_size, spans.size)])
@@ -116,10 +112,7 @@ simd fn Chunk.of(spans: [Span], first: Size, cuts: Ruler) -> Chunk {
     low = cuts.marks.get(batch - 1) else Int.min_value()
     high = cuts.marks.get(batch).map(cut => cut - 1) else Int.max_value()
     from = at
-    prove low <= spans[at].start <= high
     while at < spans.size and distance(low, spans[at].start) <= distance(low, high) {
-      invariant from <= at <= spans.size and labels.has_labels(spans[..at])
-
       spans.prefetch(at + spans_ahead)
       labels.add(spans[at].label)
       at += 1

@@ -65,15 +65,7 @@ fn tags_for(spans: [Span], labels: order.Range) -> Tags {
 
   label_width = width_for(distance(labels.low, labels.high))
   tags = Tags.of(spans.size, labels.low, label_width)
-  prove spans.size <= field.mask(min(tags.id_width, 7)) by { cases tags.id_width }
-  prove distance(labels.low, labels.high) <= field.mask(label_width) by { cases label_width }
-  prove every entry: Entry {
-    if is_copy_of(entry, spans) { meaning.fits(tags, entry) }
-  } by {
-    unfold meaning.fits(tags, entry)
-  }
 
-  proof unfold all_fit(spans, tags)
   tags
 }
 
@@ -162,33 +154,18 @@ fn join_appendixes(
   claim bytes.size >= end
     and are_true_to(spans, header, bytes[layout.header_size..end], header.page_count, bytes[end..])
 
-  proof unfold are_true_to(
-    spans,
-    header,
-    bytes[layout.header_size..layout.header_size],
-    0,
-    bytes[end..],
-  )
   for batch, appendix in appendixes {
     spec at = layout.header_size + firsts[batch] * size
 
-    invariant bytes.size >= end
-      and (bytes.size - end) % page_rows == 0
-      and layout.header_size <= at <= end
     invariant are_true_to(spans, header, bytes[layout.header_size..at], firsts[batch], bytes[end..])
     invariant every i in at..end { bytes[i] == (old bytes)[i] }
 
     (from, to) = (header.page_at(firsts[batch]), header.page_at(firsts[batch + 1]))
     spec count = firsts[batch + 1] - firsts[batch]
-    prove to - from == count * size and from <= to <= end by {
-      prove count * size >= 0
-      prove (header.page_count - firsts[batch + 1]) * size >= 0
-    }
 
     spec (done, planes) = (bytes[layout.header_size..from], bytes[end..])
     prove bytes[from..to] == meaning.part(old bytes, from, count * size)
     prove is_batch(spans, header, bytes[from..to], appendix)
-    prove bytes[from..to].size / size == count
     if appendix.is_empty() {
       proof the_appendix_can_grow(spans, header, bytes[from..to], count, [], planes)
     } else {
@@ -200,14 +177,9 @@ fn join_appendixes(
         proof_only(planes),
         proof_only(appendix),
       )
-      spec moved = bytes[from..to]
       bytes.extend(appendix)
-      prove bytes[from..to] == moved
     }
 
-    prove bytes[end..] == planes + appendix
-      and bytes[layout.header_size..to] == done + bytes[from..to]
-    prove are_true_to(spans, header, bytes[from..to], count, planes + appendix)
     proof the_appendix_can_grow(spans, header, done, firsts[batch], planes, planes + appendix)
     proof runs_join(spans, header, done, firsts[batch], bytes[from..to], count, planes + appendix)
   }
@@ -232,18 +204,10 @@ fn move_planes(
   proved require is_batch(spans, header, pages, own) and earlier.size == earlier_planes * page_rows
   claim are_true_to(spans, header, pages, pages.size / size, earlier + own)
 
-  proof {
-    unfold are_true_to(spans, header, pages, pages.size / size, own)
-    unfold are_true_to(spans, header, pages[..0], 0, earlier + own)
-  }
-
   for number in 0..pages.size / header.page_size() {
-    invariant 0 <= number * size <= pages.size
-      and are_true_to(spans, header, pages[..number * size], number, earlier + own)
     invariant every i in number * size..pages.size { pages[i] == (old pages)[i] }
 
     spec done = pages[..number * size]
-    prove number * size + size <= pages.size
     edit page = pages.chunk(number, header.page_size())
     spec was = page
     prove was == nth_page(header, old pages, number)
@@ -251,16 +215,10 @@ fn move_planes(
     moved = Shape { ..shape, first_plane: shape.first_plane + earlier_planes }
     page.store_le64(layout.shape_at, moved.bits())
     spec now = page
-    proof {
-      layout.a_shape_reads_back(moved)
-      a_page_can_move(spans, header.tags, was, now, earlier, own)
-    }
+    proof a_page_can_move(spans, header.tags, was, now, earlier, own)
 
-    prove pages[..number * size + size] == done + now
     proof one_more_page(spans, header, done, number, now, earlier + own)
   }
-
-  proof spare_bytes_are_ignored(spans, header, pages, pages.size / size, earlier + own)
 }
 
 // Returns the batch's part of the appendix.
@@ -277,12 +235,7 @@ simd fn write_pages(
 
   var appendix = List<u8>()
   var scratch = Scratch {}
-  proof unfold are_true_to(spans, header, pages[..0], 0, appendix)
   for number in 0..batch.size().ceil_div(page_rows) {
-    invariant appendix.size % page_rows == 0
-    invariant 0 <= number * size <= pages.size
-      and are_true_to(spans, header, pages[..number * size], number, appendix)
-
     spec (done, earlier) = (pages[..number * size], appendix)
     edit page = pages.chunk(number, header.page_size())
     write_page(
@@ -294,13 +247,9 @@ simd fn write_pages(
       edit page,
       edit appendix,
     )
-    spec now = page
-    prove pages[..number * size + size] == done + now
     proof the_appendix_can_grow(spans, header, done, number, earlier, appendix)
-    proof one_more_page(spans, header, done, number, now, appendix)
   }
 
-  prove pages.size / size == batch.size().ceil_div(page_rows) and pages[..pages.size] == pages
   appendix
 }
 
@@ -339,19 +288,8 @@ inline fn write_page(
     }
 
     entry = batch.entry(first + row)
-    prove meaning.fits(tags, entry) by { unfold all_fit(spans, tags) }
     (scratch.starts[row], scratch.ends[row]) = (entry.start, entry.end)
-    spec before = scratch.tags
-    prove row * tags.width <= 31 * 16
     tags.store(edit scratch.tags, row * tags.width, entry)
-    prove every k in 0..row {
-      lanes.is_tag_at(scratch.tags, k * tags.width, tags, entries[k])
-    } by {
-      spec at = k * tags.width
-      prove at + tags.width <= row * tags.width
-      prove every i in 0..row * tags.width { scratch.tags[i] == before[i] }
-      prove scratch.tags[at..at + tags.width] == before[at..at + tags.width]
-    }
 
     spec entries = entries + [entry]
   }
@@ -368,17 +306,12 @@ inline fn write_page(
     edit appendix,
   )
   spec stored = meaning.stored(tags, page, appendix)
-  prove every i in layout.tags_at..page.size { page[i] == tagged[i] } by {
-    prove page[layout.tags_at..][i - layout.tags_at] == tagged[layout.tags_at..][i - layout.tags_at]
-  }
+  prove every i in layout.tags_at..page.size { page[i] == tagged[i] }
 
   prove every k in 0..row_count { stored.entry(k) == entries[k] } by {
     spec at = k * tags.width
-    prove 0 <= at and at + tags.width <= tags_size
     prove stored.tag(k) == scratch.tags[at..at + tags.width]
   }
-
-  proof unfold is_true_to(spans, tags, page, appendix)
 }
 
 proof fn the_appendix_can_grow(
@@ -392,19 +325,6 @@ proof fn the_appendix_can_grow(
   require are_true_to(spans, header, pages, count, earlier), earlier.is_prefix_of(later)
 
   claim are_true_to(spans, header, pages, count, later)
-
-  unfold are_true_to(spans, header, pages, count, earlier)
-  prove every n in 0..count {
-    is_true_to(spans, header.tags, nth_page(header, pages, n), later)
-  } by {
-    spec page = nth_page(header, pages, n)
-    unfold is_true_to(spans, header.tags, page, earlier)
-    prove meaning.stored(header.tags, page, earlier).planes
-      == meaning.stored(header.tags, page, later).planes
-    unfold is_true_to(spans, header.tags, page, later)
-  }
-
-  unfold are_true_to(spans, header, pages, count, later)
 }
 
 proof fn a_page_can_move(
@@ -424,10 +344,7 @@ proof fn a_page_can_move(
 
   claim is_true_to(spans, tags, now, earlier + own)
 
-  unfold is_true_to(spans, tags, was, own)
-  prove meaning.stored(tags, was, own).planes == meaning.stored(tags, now, earlier + own).planes
   meaning.planes_can_move(meaning.stored(tags, was, own), meaning.stored(tags, now, earlier + own))
-  unfold is_true_to(spans, tags, now, earlier + own)
 }
 
 proof fn runs_join(
@@ -447,21 +364,13 @@ proof fn runs_join(
 
   claim are_true_to(spans, header, a + b, a_count + b_count, appendix)
 
-  unfold are_true_to(spans, header, a, a_count, appendix)
-  unfold are_true_to(spans, header, b, b_count, appendix)
   prove every n in 0..a_count + b_count {
     is_true_to(spans, header.tags, nth_page(header, a + b, n), appendix)
   } by {
-    if n < a_count {
-      prove 0 <= n * size and n * size + size <= a.size
-      prove nth_page(header, a + b, n) == nth_page(header, a, n)
-    } else {
-      prove n * size == a.size + (n - a_count) * size and (n - a_count) * size >= 0
+    if n >= a_count {
       prove nth_page(header, a + b, n) == nth_page(header, b, n - a_count)
     }
   }
-
-  unfold are_true_to(spans, header, a + b, a_count + b_count, appendix)
 }
 
 proof fn one_more_page(
@@ -478,35 +387,7 @@ proof fn one_more_page(
 
   claim are_true_to(spans, header, pages + page, count + 1, appendix)
 
-  prove nth_page(header, page, 0) == page
-  prove are_true_to(spans, header, page, 1, appendix) by {
-    unfold are_true_to(spans, header, page, 1, appendix)
-  }
-
   runs_join(spans, header, pages, count, page, 1, appendix)
-}
-
-proof fn spare_bytes_are_ignored(
-  spans: [Span],
-  header: Header,
-  pages: [u8],
-  count: Int,
-  appendix: [u8],
-) {
-  spec end = count * header.page_size()
-
-  require count >= 0,
-    0 <= end <= pages.size,
-    are_true_to(spans, header, pages[..end], count, appendix)
-
-  claim are_true_to(spans, header, pages, count, appendix)
-
-  prove are_true_to(spans, header, pages[end..], 0, appendix) by {
-    unfold are_true_to(spans, header, pages[end..], 0, appendix)
-  }
-
-  runs_join(spans, header, pages[..end], count, pages[end..], 0, appendix)
-  prove pages[..end] + pages[end..] == pages
 }
 
 // `joined` is the index's bytes before it got its header and its padding.
@@ -536,17 +417,6 @@ proof fn packed_rows_are_true(spans: [Span], packed: Packed, joined: [u8]) {
     header.page_count,
     joined[end..],
   )
-  prove every n in 0..header.page_count {
-    every entry in packed.stored(n).entries() { is_copy_of(entry, spans) }
-  } by {
-    spec page = nth_page(header, joined[layout.header_size..end], n)
-    prove 0 <= n * size and n * size + size <= header.page_count * size
-    prove packed.stored(n).page == page
-    unfold is_true_to(spans, header.tags, page, joined[end..])
-    prove packed.stored(n).planes == meaning.stored(header.tags, page, joined[end..]).planes
-  }
-
-  unfold packed.rows()
 }
 
 // Fills in a page's positions. Its tags are left alone.
@@ -652,7 +522,6 @@ inline fn write_front(base: Int, shape: Shape, places: Vector, lengths: Vector, 
   write_vector(lengths, layout.lengths_at, edit page)
   page.store_le64(0, u64.wrap(base))
   page.store_le64(layout.shape_at, shape.bits())
-  proof layout.a_shape_reads_back(shape)
 }
 
 inline fn write_vector(vector: Vector, at: Size, edit bytes: [u8]) {
@@ -660,14 +529,7 @@ inline fn write_vector(vector: Vector, at: Size, edit bytes: [u8]) {
   claim every k in 0..page_rows { bytes.load_le16(at + 2 * k) == vector[k] }
   claim every i in 0..bytes.size { at <= i < at + 2 * page_rows or bytes[i] == (old bytes)[i] }
 
-  for k in 0..page_rows {
-    invariant every j in 0..k { bytes.load_le16(at + 2 * j) == vector[j] }
-    invariant every i in 0..bytes.size {
-      at <= i < at + 2 * page_rows or bytes[i] == (old bytes)[i]
-    }
-
-    bytes.store_le16(at + 2 * k, vector[k])
-  }
+  for k in 0..page_rows { bytes.store_le16(at + 2 * k, vector[k]) }
 }
 
 // Appends all but the low bits of some numbers, and returns how many planes that took.
@@ -686,9 +548,7 @@ inline fn write_planes(numbers: [u64; page_rows], low_bits: Int, edit appendix: 
   }
 
   plane_count = width_for(all_bits >> low_bits)
-  prove plane_count <= 7 and all_bits < 1 << (low_bits + 8 * plane_count) by {
-    cases plane_count, low_bits == layout.low_offset_bits
-  }
+  prove plane_count <= 7 and all_bits < 1 << (low_bits + 8 * plane_count)
 
   spec at = appendix.size
   for i in 0..plane_count {
@@ -701,16 +561,8 @@ inline fn write_planes(numbers: [u64; page_rows], low_bits: Int, edit appendix: 
 
     var plane = [u8(0); page_rows]
     for k in 0..page_rows { plane[k] = u8.wrap(numbers[k] >> (low_bits + 8 * i)) }
-    prove every k in 0..page_rows { plane[k] == meaning.byte_of(numbers[k], low_bits + 8 * i) }
     appendix.extend(plane)
   }
 
-  prove every j in 0..plane_count {
-    every k in 0..page_rows {
-      appendix[at..][j * page_rows + k] == meaning.byte_of(numbers[k], low_bits + 8 * j)
-    }
-  }
-
-  proof unfold meaning.are_planes_of(appendix[at..], plane_count, numbers, low_bits)
   plane_count
 }

@@ -16,8 +16,9 @@ pub fn visiting_is_safe(index: Index, start: Int, end: Int) -> Entry? {
 pub fn saving_loses_nothing(index: Index) -> Index fails Damaged {
   claim if succeeds { result.listed() == index.listed() }
 
-  proof spanindex.the_same_bytes_list_the_same_spans(index, index)
   loaded = Index.from_bytes(copy index.bytes())
+
+  // The loaded index keeps the bytes, and they settle what it lists.
   proof spanindex.the_same_bytes_list_the_same_spans(index, loaded)
   loaded
 }

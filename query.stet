@@ -90,7 +90,6 @@ inline fn Guided.last_page(self, first: Size, after: Int, last_start: Int) -> Si
   claim result >= first and @is_page_at(last_start, result)
 
   if last_start <= after { return first }
-  prove @pages.bases.marks[first] <= last_start
   Size(@page_at(last_start))
 }
 
@@ -104,12 +103,6 @@ inline fn Guided.lanes(self, number: Size) -> Lanes {
   claim result.base == @pages.bases.marks[number] and result.entries.size > 0
   claim every entry in result.entries { entry.start >= result.base }
   claim rules.is_in_order(result.entries)
-
-  proof {
-    pages_are_sound(@pages)
-    tables_bound_the_rows(@pages)
-    guide.narrow_pages_are_known(@guides, @pages, number)
-  }
 
   spec own = @pages.rows()[number]
   prove every k in 0..own.size {
@@ -146,10 +139,6 @@ inline fn Guided.each_starting_by<S: Sink, E>(
     invariant sink.took(old sink, own.entries[..lane])
 
     visit(edit sink, own.entry(format, lane))
-  }
-
-  prove every k in 0..own.entries.size { (k < count) == (own.entries[k].start <= last_start) } by {
-    prove has_bit32(starting, k) == (k < count)
   }
 
   proof a_run_is_a_filter(own.entries, count, last_start)
@@ -192,10 +181,8 @@ inline fn Guided.each_on_later_pages<S: Sink, E>(
       and earlier + later == between(joined(@pages.rows(), number), after, last_start)
 
     spec own = @pages.rows()[number]
-    prove after < @pages.bases.marks[number] <= last_start
     prove every entry in own { entry.end > after } by { tables_bound_the_rows(@pages) }
     if @guides.pages[number].is_narrow() {
-      prove own.filter(entry => entry.start <= last_start) == between(own, after, last_start)
       @each_starting_by(
         number,
         last_start,
@@ -217,7 +204,6 @@ inline fn Guided.each_on_later_pages<S: Sink, E>(
   }
 
   proof search.later_pages_start_later(@pages, last + 1, after, last_start)
-  prove all == earlier + later and all[earlier.size..] == later
 }
 
 // Visits the spans that end after one position, and start at or before another.
@@ -370,7 +356,6 @@ inline fn Guided.latest_in_view(self, number: Size, position: Int) -> view.Lates
   prove every entry in shown.far.entries { entry.end > position } by {
     rows.between_has(joined(all, number), shown.rows.base, Int.max_value())
     rows.joined_has_only_rows(all, number)
-    prove guide.open_at(@pages, number).has(entry)
   }
 
   spec (near, base) = (shown.near.entries, shown.rows.base)
@@ -384,11 +369,6 @@ inline fn Guided.latest_in_view(self, number: Size, position: Int) -> view.Lates
 
   latest = shown.latest(@tags(), position)
   proof rows.joined_has_only_rows(all, all.size)
-  prove if latest is :found(best) {
-    every n in 0..all.size {
-      every k in 0..all[n].size { view.is_no_better(all[n][k], best, position) }
-    }
-  }
 
   latest
 }
@@ -404,8 +384,6 @@ inline fn Guided.before_on(self, page: Size?, position: Int) -> Entry? {
   last = page else return @pages.before(position)
   prove @is_clear_from(last + 1, position) by { tables_bound_the_rows(@pages) }
   for number in reverse max(last - 1, 0)..last + 1 {
-    invariant @is_clear_from(number, position)
-
     if not @guides.pages[number].is_present() { break }
     match @latest_in_view(number, position) {
       :found(entry) => return entry
@@ -444,17 +422,12 @@ inline fn first_in_use(own: Lanes, format: Tags) -> Entry {
   var left = copy own
   start = left.entry(format, bits.lowest(left.used)).start
   left.used = left.starting_by(start)
-  prove has_bit32(left.used, bits.lowest(own.used))
 
   // The last of them is the shortest, and the first of its duplicates was added earliest.
   last = bits.highest(left.used)
   shortest = left.lengths[last]
-  prove every k in 0..entries.size {
-    if has_bit32(left.used, k) { entries[k].start == start and left.lengths[k] >= shortest }
-  }
 
   duplicates = left.matching(k => left.lengths[k] == shortest)
-  prove has_bit32(duplicates, last)
   left.entry(format, bits.lowest(duplicates))
 }
 
@@ -467,26 +440,16 @@ inline fn Guided.after_on(self, page: Int, position: Int) -> Entry? {
   claim is_first_to_start(@pages.all(), position, result)
 
   spec all = @pages.rows()
-  proof {
-    pages_are_sound(@pages)
-    tables_bound_the_rows(@pages)
-  }
 
   prove start_before(all, page, position) by {
     if page >= 0 { around(all, page, 0) }
   }
 
   for number in max(page, 0)..min(page + 2, @guides.pages.size) {
-    invariant start_before(all, number, position)
-
     if not @guides.pages[number].is_narrow() { break }
     var own = @lanes(number)
     if number == page {
       own.used = bits.without(own.used, own.starting_by(position - 1))
-    }
-
-    prove every k in 0..all[number].size {
-      has_bit32(own.used, k) == (all[number][k].start >= position)
     }
 
     if own.used == 0 { continue }
@@ -511,20 +474,12 @@ proof fn first_on_a_page_is_first(pages: Pages, number: Int, position: Int, best
 
   claim is_first_to_start(pages.all(), position, best)
 
-  pages_are_sound(pages)
   tables_bound_the_rows(pages)
   prove every k in 0..all[number].size { pages.all().has(all[number][k]) } by {
     around(all, number, k)
   }
 
-  if number + 1 < all.size {
-    around(all, number + 1, 0)
-    prove all[number + 1][0].start > best.start
-  }
-
-  prove every n in number + 1..all.size {
-    every k in 0..all[n].size { all[n][k].start > best.start }
-  }
+  if number + 1 < all.size { around(all, number + 1, 0) }
 
   rows.joined_has_only_rows(all, all.size)
 }

@@ -56,11 +56,7 @@ pub inline fn Queue.next(edit self) -> Size? {
   if @at == @count and not @is_last { @fill() }
   if @at == @count { return none }
   number = @numbers[@at]
-  spec waiting = @numbers[@at..@count]
-  prove is_next(@walk, @from, waiting[0])
-  prove are_next(@walk, number + 1, waiting[1..])
   (@at, @from) = (@at + 1, number + 1)
-  prove @numbers[@at..@count] == waiting[1..]
   number
 }
 
@@ -73,14 +69,9 @@ inline fn Queue.fill(edit self) {
 
   (@at, @count) = (0, 0)
   while @count < queue_size {
-    invariant @walk.is_for_the_same_as(old @walk)
-      and @from == old @from
-      and @at == 0
-      and not @is_last
     invariant @count <= queue_size and @walk.page_count <= @packed.header.page_count
     invariant are_next(@walk, @from, @numbers[..@count])
 
-    spec earlier = @numbers[..@count]
     number = @walk.next() else {
       @is_last = true
       break
@@ -89,7 +80,6 @@ inline fn Queue.fill(edit self) {
     @packed.prefetch(number)
     @numbers[@count] = number
     @count += 1
-    prove @numbers[..@count] == earlier + [number]
   }
 
   for number in @numbers[..@count] { @packed.prefetch_planes(number) }

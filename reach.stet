@@ -44,18 +44,13 @@ pub fn Reach.of(take furthest_ends: List<Int>) -> Reach {
   claim terminates
   claim is_padded(result.ends(), furthest_ends)
 
-  spec given = furthest_ends
   var levels = List<List<Int>>(), level = padded(furthest_ends)
   while level.size > fan_out {
-    invariant is_stack(levels + [level]) and is_padded((levels + [level])[0], given)
     invariant levels.size <= 10 and level.size <= 1 << (55 - 5 * levels.size)
     decreases level.size
 
     above = level_above(level)
-    spec earlier = levels + [level]
     levels.push(replace(edit level, above))
-    prove levels == earlier
-    prove level.size <= 1 << (55 - 5 * levels.size) by { cases levels.size }
   }
 
   levels.push(level)
@@ -79,7 +74,6 @@ fn level_above(level: [Int]) -> List<Int> {
   claim sums_up(level, result) and result.size == (level.size / fan_out).round_up(fan_out)
 
   ends = List.filled_by(level.size / fan_out, group => furthest(level, group, Int.max_value()))
-  prove every i in 0..level.size { level[i] <= ends[i / fan_out] }
   padded(ends)
 }
 
@@ -99,14 +93,6 @@ inline fn furthest(level: [Int], group: Size, position: Int) -> Int {
   var best = Int.min_value()
   spec var best_at = group * fan_out
   for k in 0..fan_out {
-    invariant best <= position
-    invariant every i in group * fan_out..group * fan_out + k {
-      level[i] > position or level[i] <= best
-    }
-
-    invariant 0 <= best_at < level.size and best_at / fan_out == group
-    invariant best == Int.min_value() or level[best_at] == best
-
     best = max(best, if ends[k] <= position { ends[k] } else { Int.min_value() })
     spec best_at = if best == ends[k] { group * fan_out + k } else { best_at }
   }
@@ -245,12 +231,6 @@ pub spec fn Walk.is_for_the_same_as(self, other: Walk) -> Bool {
     and @is_exact == other.is_exact
 }
 
-pub proof fn passed_over_is_the_furthest(walk: Walk) {
-  claim every page in 0..walk.from {
-    walk.reach.ends()[page] > walk.position or walk.reach.ends()[page] <= walk.passed_over
-  }
-}
-
 pub inline fn Walk.next(edit self) -> Size? {
   claim never panics
   claim terminates
@@ -268,7 +248,6 @@ pub inline fn Walk.next(edit self) -> Size? {
   }
 
   while @nodes == 0 {
-    invariant @is_for_the_same_as(old self) and @from == old @from
     decreases @reach.levels.size - @level
 
     if @level == @reach.levels.size - 1 {
@@ -281,7 +260,6 @@ pub inline fn Walk.next(edit self) -> Size? {
   }
 
   while @level > 0 {
-    invariant @is_for_the_same_as(old self) and @from == old @from and @nodes != 0
     decreases @level
 
     @descend()
@@ -301,53 +279,15 @@ inline fn Walk.climb(edit self) {
   claim @is_for_the_same_as(old self) and @from == old @from and @level == old @level + 1
 
   (level, group) = (@level + 1, @group / fan_out)
-  spec ends = @reach.levels[level]
-  prove sums_up(@reach.levels[@level], ends)
-  prove node_over(@group, 1) == group
-    and is_counted(@reach.levels[@level + 1], node_over(@group, 1), @position, @passed_over)
   prove every up in 0..@reach.levels.size - level {
     is_counted(@reach.levels[level + up], node_over(group, up), @position, @passed_over)
   } by {
     one_level_up(@group, up)
-    prove is_counted(
-      @reach.levels[@level + (up + 1)],
-      node_over(@group, up + 1),
-      @position,
-      @passed_over,
-    )
   }
 
   nodes = @waiting[level]
-  prove are_later(ends, @group, @position, nodes) by {
-    prove are_later(
-      @reach.levels[@level + 0 + 1],
-      node_over(@group, 0),
-      @position,
-      @waiting[@level + 0 + 1],
-    )
-  }
-
-  prove every up in 0..@reach.levels.size - level - 1 {
-    are_later(
-      @reach.levels[level + up + 1],
-      node_over(group, up),
-      @position,
-      @waiting[level + up + 1],
-    )
-  } by {
-    one_level_up(@group, up)
-    prove are_later(
-      @reach.levels[@level + (up + 1) + 1],
-      node_over(@group, up + 1),
-      @position,
-      @waiting[@level + (up + 1) + 1],
-    )
-  }
 
   proof nodes_cover_their_pages(@reach, level)
-  prove every page in 0..@reach.ends().size {
-    node_over(page, level) == node_over(page, @level) / fan_out
-  }
 
   (@level, @group, @nodes) = (level, group, nodes)
 }
@@ -361,7 +301,6 @@ inline fn Walk.descend(edit self) {
 
   (level, group) = (@level - 1, @group * fan_out + bits.lowest(@nodes))
   ends = @reach.levels[level]
-  prove sums_up(ends, @reach.levels[@level])
   prove any i in 0..ends.size { i / fan_out == group and ends[i] > @position }
   passed_over = if @is_exact {
     max(@passed_over, furthest(ends, group, @position))
@@ -372,21 +311,10 @@ inline fn Walk.descend(edit self) {
   prove every up in 0..@reach.levels.size - level {
     is_counted(@reach.levels[level + up], node_over(group, up), @position, passed_over)
   } by {
-    if up > 0 {
-      one_level_up(group, up - 1)
-      prove is_counted(
-        @reach.levels[@level + (up - 1)],
-        node_over(@group, up - 1),
-        @position,
-        @passed_over,
-      )
-    }
+    if up > 0 { one_level_up(group, up - 1) }
   }
 
   nodes = reaching(ends, group, @position)
-  prove every i in 0..ends.size {
-    if i / fan_out == group { has_bit32(nodes, i % fan_out) == (ends[i] > @position) }
-  }
 
   proof nodes_cover_their_pages(@reach, level)
   proof if @is_exact and passed_over > @passed_over {
@@ -398,7 +326,6 @@ inline fn Walk.descend(edit self) {
   }
 
   rest = bits.without_lowest(@nodes)
-  prove are_later(@reach.levels[@level], group, @position, rest)
   spec waiting = @waiting.with_item_at(@level, rest)
   prove every up in 0..@reach.levels.size - level - 1 {
     are_later(
@@ -408,15 +335,7 @@ inline fn Walk.descend(edit self) {
       waiting[level + up + 1],
     )
   } by {
-    if up > 0 {
-      one_level_up(group, up - 1)
-      prove are_later(
-        @reach.levels[@level + (up - 1) + 1],
-        node_over(@group, up - 1),
-        @position,
-        @waiting[@level + (up - 1) + 1],
-      )
-    }
+    if up > 0 { one_level_up(group, up - 1) }
   }
 
   @waiting[@level] = rest
@@ -441,10 +360,7 @@ proof fn nodes_cover_their_pages(reach: Reach, level: Int) {
       and reach.ends()[page] <= reach.levels[level][node_over(page, level)]
   }
 
-  if level > 0 {
-    nodes_cover_their_pages(reach, level - 1)
-    prove sums_up(reach.levels[level - 1], reach.levels[level])
-  }
+  if level > 0 { nodes_cover_their_pages(reach, level - 1) }
 }
 
 proof fn a_node_has_some_pages_end(reach: Reach, level: Int, end: Int) {
@@ -453,8 +369,5 @@ proof fn a_node_has_some_pages_end(reach: Reach, level: Int, end: Int) {
 
   claim end == Int.min_value() or reach.ends().has(end)
 
-  if level > 0 {
-    prove sums_up(reach.levels[level - 1], reach.levels[level])
-    a_node_has_some_pages_end(reach, level - 1, end)
-  }
+  if level > 0 { a_node_has_some_pages_end(reach, level - 1, end) }
 }

@@ -27,18 +27,6 @@ pub spec fn are_in_order(rows: [List<Entry>]) -> Bool {
   every number in 0..rows.size { follows_on(rows, number) }
 }
 
-proof fn neighbors_settle_the_order(entries: [Entry]) {
-  require every k in 1..entries.size { comes_before(entries[k - 1], entries[k]) }
-  decreases entries.size
-
-  claim is_in_order(entries)
-
-  if entries.size > 1 {
-    neighbors_settle_the_order(entries[..entries.size - 1])
-    prove every i in 0..entries.size - 2 { comes_before(entries[i], entries[entries.size - 2]) }
-  }
-}
-
 pub proof fn joined_is_in_order(rows: [List<Entry>], count: Int) {
   require are_in_order(rows), 0 <= count <= rows.size
   decreases count
@@ -48,9 +36,7 @@ pub proof fn joined_is_in_order(rows: [List<Entry>], count: Int) {
 
   if count > 0 {
     joined_is_in_order(rows, count - 1)
-    unfold are_in_order(rows)
     unfold follows_on(rows, count - 1)
-    neighbors_settle_the_order(joined(rows, count))
   }
 }
 
@@ -84,8 +70,6 @@ pub proof fn rows_are_in_order(rows: [List<Entry>], m: Int, j: Int, n: Int, k: I
   claim comes_before(rows[m][j], rows[n][k])
 
   joined_is_in_order(rows, n + 1)
-  joined_has_each_row(rows, n + 1, m, j)
-  joined_has_each_row(rows, n + 1, n, k)
   if m < n { joined_has_each_row(rows, n, m, j) }
 }
 
@@ -106,11 +90,7 @@ pub proof fn around(rows: [List<Entry>], number: Int, row: Int) {
       }
     }
   } by {
-    if n < number or (n == number and k < row) {
-      rows_are_in_order(rows, n, k, number, row)
-    } else {
-      if n != number or k != row { rows_are_in_order(rows, number, row, n, k) }
-    }
+    if n < number or (n == number and k < row) { rows_are_in_order(rows, n, k, number, row) }
   }
 }
 
@@ -147,11 +127,7 @@ pub proof fn skip_pages(rows: [List<Entry>], from: Int, to: Int, after: Int, las
   claim between(joined(rows, to), after, last_start)
     == between(joined(rows, from), after, last_start)
 
-  if from < to {
-    skip_pages(rows, from, to - 1, after, last_start)
-    between_joins(joined(rows, to - 1), rows[to - 1], after, last_start)
-    prove between(rows[to - 1], after, last_start) == []
-  }
+  if from < to { skip_pages(rows, from, to - 1, after, last_start) }
 }
 
 // The entries whose lanes are in a set.
@@ -185,7 +161,6 @@ pub proof fn lowest_is_picked_first(entries: [Entry], set: u32, lane: Int, rest:
     lowest_is_picked_first(entries[..entries.size - 1], set, lane, rest)
   } else {
     none_is_picked(entries[..lane], set)
-    none_is_picked(entries[..lane], rest)
   }
 }
 
@@ -237,7 +212,6 @@ pub proof fn between_is_in_order(entries: [Entry], after: Int, last_start: Int) 
 
   if entries.size > 0 {
     between_is_in_order(entries[..entries.size - 1], after, last_start)
-    between_has(entries[..entries.size - 1], after, last_start)
   }
 }
 

@@ -56,12 +56,9 @@ pub fn Ruler.of(take marks: List<Int>) -> Ruler {
   var ticks = List.filled(marks.size + lanes, u16(0))
   prove every j in 0..marks.size {
     every i in 0..j { scale.cell_at(marks[i]) <= scale.cell_at(marks[j]) }
-  } by {
-    ticks_are_in_order(scale, marks[i], marks[j])
   }
 
   for i, mark in marks {
-    invariant every j in 0..i { ticks[j] == u16.wrap(scale.tick(marks[j])) }
     invariant every j in 0..i { j < firsts[scale.cell_at(marks[j]) + 1] }
     invariant every c in 0..firsts.size {
       firsts[c] <= i and (firsts[c] == 0 or scale.cell_at(marks[firsts[c] - 1]) < c)
@@ -74,12 +71,10 @@ pub fn Ruler.of(take marks: List<Int>) -> Ruler {
 
   spec lasts = firsts
   for cell in 1..firsts.size {
-    invariant firsts.size == lasts.size
     invariant every c in cell..firsts.size { firsts[c] == lasts[c] }
     invariant every c in 0..cell { is_boundary(scale, marks, c, firsts[c]) }
 
     firsts[cell] = max(firsts[cell], firsts[cell - 1])
-    prove is_boundary(scale, marks, cell, firsts[cell])
   }
 
   Ruler { marks, cells: Cells { scale, firsts, ticks } }
@@ -102,9 +97,6 @@ pub inline fn Ruler.count_through(self, position: Int) -> Size {
   prove cell == cells.scale.cell_at(position)
   prove is_boundary(cells.scale, @marks, cell, low)
     and is_boundary(cells.scale, @marks, cell + 1, high)
-  prove low <= high by {
-    if high < low { prove cells.scale.cell_at(@marks[high]) < cell }
-  }
 
   prove every i in 0..low { @marks[i] <= position } by {
     if position < @marks[i] { ticks_are_in_order(cells.scale, position, @marks[i]) }
@@ -124,7 +116,6 @@ pub inline fn Ruler.count_through(self, position: Int) -> Size {
 
   earlier = bits.among(in_cell, k => ticks[k] < u16.wrap(tick))
   prove every k in 0..high - low { has_bit32(earlier, k) == (@marks[low + k] <= position) } by {
-    prove has_bit32(in_cell, k) and ticks[k] != u16.wrap(tick)
     if ticks[k] < u16.wrap(tick) {
       low_bits_settle_a_cell(cells.scale, @marks[low + k], position)
     } else {

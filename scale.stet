@@ -21,7 +21,6 @@ pub fn Scale.of(marks: [Int], per_cell: Size) -> Scale {
   cell_bits = min((length / u64(2 * marks.size / per_cell + 1)).bit_width(), 63)
   tick_shift = max(cell_bits - 16, 0)
   proof cells_are_few(length, 2 * marks.size / per_cell + 1, cell_bits)
-  prove length >> tick_shift >> (cell_bits - tick_shift) == length >> cell_bits
   Scale { origin, tick_shift, cell_shift: cell_bits - tick_shift, last_tick: length >> tick_shift }
 }
 
@@ -29,11 +28,6 @@ proof fn cells_are_few(length: u64, count: Int, bits: Int) {
   require 0 < count <= 1 << 50, bits == min((length / u64(count)).bit_width(), 63)
 
   claim length >> bits <= count
-
-  if bits < 63 {
-    prove length / u64(count) < 1 << bits
-    prove length < count * (1 << bits)
-  }
 }
 
 pub inline fn Scale.tick(self, position: Int) -> u64 {
@@ -54,7 +48,6 @@ pub proof fn low_bits_settle_a_cell(scale: Scale, a: Int, b: Int) {
 
   claim a < b
 
-  if b <= a { ticks_are_in_order(scale, b, a) }
   prove scale.tick(a) < scale.tick(b) by {
     low_bits_settle(scale.tick(a), scale.tick(b), scale.cell_shift)
   }

@@ -38,7 +38,6 @@ pub fn Pages.of(take packed: Packed) -> Pages fails Damaged {
   claim if succeeds { identical(result.packed, packed) }
 
   (bases, furthest_ends) = survey(packed)
-  prove are_in_order(packed.rows()) by { unfold is_sound(packed) }
   prove every j in 0..bases.size {
     every i in 0..j { bases[i] <= bases[j] }
   } by {
@@ -46,9 +45,6 @@ pub fn Pages.of(take packed: Packed) -> Pages fails Damaged {
   }
 
   (ruler, reach) = (Ruler.of(bases), Reach.of(furthest_ends))
-  prove tables_fit(packed.rows(), ruler.marks, reach.ends()) by {
-    unfold tables_fit(packed.rows(), ruler.marks, reach.ends())
-  }
 
   Pages { packed, bases: ruler, reach }
 }
@@ -56,8 +52,6 @@ pub fn Pages.of(take packed: Packed) -> Pages fails Damaged {
 pub proof fn pages_are_sound(pages: Pages) {
   claim every n in 0..pages.rows().size { pages.packed.is_sound_page(n) }
   claim are_in_order(pages.rows()) and pages.all().size == pages.packed.header.size
-
-  unfold is_sound(pages.packed)
 }
 
 // What the tables say about the rows.
@@ -75,9 +69,6 @@ pub proof fn tables_bound_the_rows(pages: Pages) {
   } by {
     if k > 0 { rows_are_in_order(rows, n, 0, n, k) }
   }
-
-  unfold tables_fit(rows, pages.bases.marks, pages.reach.ends())
-  pages_are_sound(pages)
 }
 
 // Visits the rows of one page that end after one position, and start at or before another.
@@ -120,7 +111,6 @@ inline fn Pages.page(self, number: Size) -> Page {
   claim never panics
   claim result.number == number and result.is_from(@packed)
 
-  proof pages_are_sound(self)
   @packed.sound_page(number)
 }
 
@@ -190,7 +180,6 @@ pub inline fn Pages.each_on_first_pages<S: Sink, E>(
       edit sink,
       (edit inner, entry) => visit(edit inner, entry),
     )
-    proof rows.between_joins(joined(@rows(), number), @rows()[number], after, last_start)
   }
 }
 
@@ -202,7 +191,6 @@ proof fn skip_clear_pages(pages: Pages, from: Int, to: Int, after: Int, last_sta
   claim between(joined(pages.rows(), to), after, last_start)
     == between(joined(pages.rows(), from), after, last_start)
 
-  tables_bound_the_rows(pages)
   rows.skip_pages(pages.rows(), from, to, after, last_start)
 }
 
@@ -215,7 +203,6 @@ pub fn Pages.tightest(self, point: Int) -> Entry? {
 
   var tightest = Tightest.new()
   @each_between(point, point, edit tightest, (edit inner, entry) => inner.add(entry))
-  proof rows.between_has(@all(), point, point)
   tightest.best
 }
 
@@ -245,14 +232,9 @@ inline fn Pages.last_end(self, position: Int) -> (Int, Int) {
   page_count = @bases.count_through(position)
   var queue = Queue.of(@packed, @reach.walk(position, page_count, is_exact: true))
   var edge = Int.min_value(), edge_page = -1
-  spec first = queue.walk
   spec all = @rows()
   proof tables_bound_the_rows(self)
   loop {
-    invariant queue.walk.is_for_the_same_as(first) and -1 <= edge_page < queue.from <= page_count
-    invariant edge <= position
-    invariant edge == Int.min_value()
-      or (edge_page >= 0 and any entry in all[edge_page] { entry.end == edge })
     invariant every n in 0..queue.from {
       every k in 0..all[n].size {
         @reach.ends()[n] <= position
@@ -270,12 +252,10 @@ inline fn Pages.last_end(self, position: Int) -> (Int, Int) {
       all[number][k].end > position or all[number][k].end <= end
     }
 
-    prove end == Int.min_value() or any entry in all[number] { entry.end == end }
     if end >= edge { (edge, edge_page) = (end, number) }
   }
 
   passed_over = queue.walk.passed_over
-  proof reach.passed_over_is_the_furthest(queue.walk)
   prove every n in 0..all.size {
     every k in 0..all[n].size {
       all[n][k].end > position
@@ -284,10 +264,6 @@ inline fn Pages.last_end(self, position: Int) -> (Int, Int) {
             or all[n][k].end < edge
             or (all[n][k].end == edge and n <= edge_page)))
     }
-  }
-
-  prove passed_over == Int.min_value() or any n in 0..all.size {
-    any entry in all[n] { entry.end == passed_over }
   }
 
   if edge > passed_over { (edge, edge_page) } else { (passed_over, page_count - 1) }
@@ -301,12 +277,8 @@ pub simd fn Pages.before(self, position: Int) -> Entry? {
 
   (edge, last_page) = @last_end(position)
   spec all = @rows()
-  proof {
-    pages_are_sound(self)
-    rows.joined_has_only_rows(all, all.size)
-  }
+  proof rows.joined_has_only_rows(all, all.size)
 
-  prove every entry in @all() { entry.end > position or entry.end <= edge }
   if edge == Int.min_value() {
     // There may be no such span. If there is, it's the shortest of those that start first.
     first = try @after(edge)
@@ -328,7 +300,6 @@ pub simd fn Pages.before(self, position: Int) -> Entry? {
         every k in 0..all[n].size { all[n][k].end != edge or all[n][k].start <= page.starts[row] }
       }
 
-      prove every entry in @all() { entry.end != edge or entry.start <= page.starts[row] }
       return @first_duplicate(page, row)
     }
   }
@@ -339,7 +310,6 @@ pub simd fn Pages.before(self, position: Int) -> Entry? {
     around(all, n, k)
   }
 
-  prove any entry in @all() { entry.end == edge }
   @tightest_ending_at(edge)
 }
 
@@ -354,7 +324,6 @@ inline fn Pages.tightest_ending_at(self, edge: Int) -> Entry? {
 
   var soonest = Soonest.new()
   @each_between(edge - 1, edge, edit soonest, (edit inner, entry) => inner.add(entry))
-  proof rows.between_has(@all(), edge - 1, edge)
   soonest.best
 }
 
@@ -374,10 +343,7 @@ inline fn Pages.first_start(self, position: Int) -> Int? {
     }
   }
 
-  proof {
-    pages_are_sound(self)
-    tables_bound_the_rows(self)
-  }
+  proof tables_bound_the_rows(self)
 
   earlier_pages = position.checked_sub(1).map(last => @bases.count_through(last)) else 0
   prove every n in 0..all.size { (n < earlier_pages) == (@bases.marks[n] < position) }
@@ -391,7 +357,6 @@ inline fn Pages.first_start(self, position: Int) -> Int? {
     }
   }
 
-  proof if earlier_pages < all.size { around(all, earlier_pages, 0) }
   @bases.marks.get(earlier_pages)
 }
 
@@ -403,15 +368,12 @@ pub simd fn Pages.after(self, position: Int) -> Entry? {
 
   spec all = @rows()
   proof {
-    pages_are_sound(self)
     tables_bound_the_rows(self)
     rows.joined_has_only_rows(all, all.size)
   }
 
   start = try @first_start(position)
-  prove every entry in @all() { entry.start < position or start <= entry.start }
   number = @bases.count_through(start) - 1
-  prove number >= 0
   proof around(all, number, 0)
   prove any entry in all[number] { entry.start == start }
   page = @page(number)
@@ -421,7 +383,6 @@ pub simd fn Pages.after(self, position: Int) -> Entry? {
     every k in 0..all[n].size { all[n][k].start != start or all[n][k].end >= page.ends[row] }
   }
 
-  prove every entry in @all() { entry.start != start or entry.end >= page.ends[row] }
   @first_duplicate(page, row)
 }
 
@@ -439,10 +400,7 @@ inline fn Pages.first_duplicate(self, page: Page, row: Row) -> Entry {
   var first = bits.lowest(page.rows_where(k => (page.starts[k] == start) & (page.ends[k] == end)))
   var number = page.number, best = @packed.entry(page, first)
   spec all = @rows()
-  proof {
-    pages_are_sound(self)
-    rows.joined_has_only_rows(all, all.size)
-  }
+  proof rows.joined_has_only_rows(all, all.size)
 
   while first == 0 and number > 0 {
     invariant number < all.size and first < all[number].size and best == all[number][first]
@@ -460,10 +418,7 @@ inline fn Pages.first_duplicate(self, page: Page, row: Row) -> Entry {
   proof if first > 0 {
     around(all, number, 0)
   } else {
-    if number > 0 {
-      tables_bound_the_rows(self)
-      around(all, number - 1, 0)
-    }
+    if number > 0 { around(all, number - 1, 0) }
   }
 
   prove every n in 0..all.size {

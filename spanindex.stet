@@ -53,7 +53,6 @@ proof fn no_span_is_lost(index: Index, spans: [Span]) {
     any entry in index.listed() { entry.id == id }
   }
 
-  search.pages_are_sound(pages)
   rows.joined_is_in_order(pages.rows(), pages.rows().size)
   pigeonhole_in_range(index.listed(), entry => entry.id, 0, spans.size)
 }
@@ -79,21 +78,15 @@ fn Index.load(take bytes: List<u8>) -> Index fails Damaged {
 
 // An index's bytes settle what it lists, and so every answer that it gives.
 pub proof fn the_same_bytes_list_the_same_spans(a: Index, b: Index) {
-  spec packed = a.guided.pages.packed
-
   require a.bytes() == b.bytes()
 
   claim a.listed() == b.listed() and not is_first_format(a.bytes())
-
-  layout.bytes_have_one_header(packed.header, b.guided.pages.packed.header, packed.bytes)
-  prove identical(packed, b.guided.pages.packed)
 }
 
 // Returns the number of spans.
 pub fn Index.size(self) -> Size {
   claim result == @listed().size
 
-  proof search.pages_are_sound(@guided.pages)
   @guided.pages.packed.header.size
 }
 
@@ -106,11 +99,7 @@ pub fn Index.entries(self) -> List<Entry> {
   claim terminates
   claim result == @listed() and rules.is_in_order(result)
 
-  proof {
-    search.pages_are_sound(@guided.pages)
-    rows.joined_is_in_order(@guided.pages.rows(), @guided.pages.rows().size)
-  }
-
+  proof rows.joined_is_in_order(@guided.pages.rows(), @guided.pages.rows().size)
   @guided.pages.packed.entries()
 }
 
@@ -149,7 +138,6 @@ inline fn Index.visit_overlapping<E>(
   claim if succeeds { result.entries == rules.overlapping(@listed(), start, end) }
 
   var visited = Visited.new()
-  proof overlaps_are_between(self, start, end)
   last_start = end.checked_sub(1) else return visited  // Nothing starts before the lowest Int.
   @guided.each_between(
     start,
@@ -166,12 +154,6 @@ proof fn overlaps_are_between(index: Index, start: Int, end: Int) {
   claim found == rules.between(index.listed(), start, end - 1)
   claim rules.is_in_order(found)
 
-  filter_same(
-    index.listed(),
-    entry => entry.start < end and start < entry.end,
-    entry => entry.end > start and entry.start <= end - 1,
-  )
-  search.pages_are_sound(index.guided.pages)
   rows.joined_is_in_order(index.guided.pages.rows(), index.guided.pages.rows().size)
   rows.between_is_in_order(index.listed(), start, end - 1)
 }

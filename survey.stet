@@ -94,14 +94,6 @@ pub fn survey(packed: Packed) -> (List<Int>, List<Int>) fails Damaged {
       and packed.rows()[n].size > 0
       and bases[n] == packed.rows()[n][0].start
       and is_furthest_end(packed.rows()[n], ends[n])
-  } by {
-    unfold is_surveyed(packed, n, bases[n], ends[n])
-    unfold follows_on(packed.rows(), n)
-  }
-
-  proof {
-    unfold is_sound(packed)
-    unfold are_in_order(packed.rows())
   }
 
   (bases, ends)
@@ -129,7 +121,6 @@ simd fn survey_part(packed: Packed, first: Size, edit bases: [Int], edit ends: [
     invariant first + i == 0 or last is not none
     invariant row_count == rows_before(packed, first + i) - rows_before(packed, first)
       and row_count <= i * page_rows
-    invariant every j in 0..i { is_surveyed(packed, first + j, bases[j], ends[j]) }
 
     number = first + i
     packed.prefetch(number + layout.pages_ahead)
@@ -137,11 +128,9 @@ simd fn survey_part(packed: Packed, first: Size, edit bases: [Int], edit ends: [
     if not is_in_order(packed, page) { return :damaged(number) }
     if last is some(other) and not other.precedes(packed.entry(page, 0)) { return :damaged(number) }
 
-    prove follows_on(packed.rows(), number) by { unfold follows_on(packed.rows(), number) }
+    prove follows_on(packed.rows(), number)
     (bases[i], ends[i]) = (page.starts[0], page.furthest_end(Int.max_value()))
-    prove is_surveyed(packed, number, bases[i], ends[i]) by {
-      unfold is_surveyed(packed, number, bases[i], ends[i])
-    }
+    prove is_surveyed(packed, number, bases[i], ends[i])
 
     last = packed.entry(page, page.row_count - 1)
     row_count += page.row_count
@@ -161,7 +150,6 @@ inline fn checked_page(packed: Packed, number: Size) -> Page? {
   // A sum that has wrapped around is lower than what it was added to.
   if page.rows_where(k => page.ends[k] < page.starts[k]) != 0 { return none }
   if page.starts[0] != packed.base(number) { return none }
-  prove packed.is_sound_page(number) by { unfold packed.is_sound_page(number) }
   proof layout.a_sound_page_has_its_rows(packed, number)
   page
 }

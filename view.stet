@@ -43,22 +43,10 @@ pub inline fn View.of(pages: Pages, guides: Guides, number: Size) -> View {
   claim never panics
   claim result.shows(pages, number) and result.near.are_all_used() and result.rows.are_all_used()
 
-  proof {
-    search.pages_are_sound(pages)
-    search.tables_bound_the_rows(pages)
-  }
-
-  proof {
-    guide.narrow_pages_are_known(guides, pages, number)
-    guide.open_spans_are_earlier_rows(pages, number)
-  }
+  proof guide.open_spans_are_earlier_rows(pages, number)
 
   own = Lanes.of_page(pages.packed, number)
   (far, near) = guides.open(pages, number, own.base)
-  prove every k in 0..far.entries.size { far.entries[k] == open_at(pages, number)[k] }
-  prove every k in 0..near.entries.size {
-    near.entries[k] == open_at(pages, number)[far.entries.size + k]
-  }
 
   View { far, near, rows: own }
 }
@@ -110,9 +98,7 @@ pub inline fn View.each_far_ending_after<S: Sink, E>(
     sink.took(old sink, between(@far.entries, position, Int.max_value()))
   }
 
-  for k, entry in @far.entries {
-    invariant sink.took(old sink, between(@far.entries[..k], position, Int.max_value()))
-
+  for entry in @far.entries {
     if entry.end > position { visit(edit sink, entry) }
   }
 }
@@ -126,9 +112,7 @@ pub proof fn a_view_is_enough(view: View, pages: Pages, number: Int, after: Int,
   claim between(joined(pages.rows(), number + 1), after, last_start)
     == between(view.far.entries, after, Int.max_value()) + view.in_lanes()
 
-  rows.between_joins(joined(pages.rows(), number), view.rows.entries, after, last_start)
   rows.between_again(joined(pages.rows(), number), view.rows.base, after, last_start)
-  rows.between_joins(view.far.entries, view.near.entries, after, last_start)
   rows.all_start_in_time(view.far.entries, after, last_start)
   rows.picked_are_between(view.near.entries, view.near.used, after, last_start)
   rows.picked_are_between(view.rows.entries, view.rows.used, after, last_start)
@@ -162,13 +146,7 @@ inline fn lowest_of(a: [u16; page_rows], b: [u16; page_rows]) -> u16 {
   claim result == u16.max_value() or any k in 0..page_rows { a[k] == result or b[k] == result }
 
   var lowest = u16.max_value()
-  for k in 0..page_rows {
-    invariant every j in 0..k { lowest <= a[j] and lowest <= b[j] }
-    invariant lowest == u16.max_value()
-      or any j in 0..page_rows { a[j] == lowest or b[j] == lowest }
-
-    lowest = min(lowest, min(a[k], b[k]))
-  }
+  for k in 0..page_rows { lowest = min(lowest, min(a[k], b[k])) }
 
   lowest
 }
@@ -199,10 +177,6 @@ inline fn View.keep_lowest(edit self, key: fn(u16, u16) -> u16) -> u16 {
     keys_of(@rows, (end, length) => key(end, length)),
   )
   lowest = lowest_of(near_keys, row_keys)
-  proof {
-    bits.an_empty_set_has_no_lanes(@near.used)
-    bits.an_empty_set_has_no_lanes(@rows.used)
-  }
 
   @near.used = @near.matching(k => near_keys[k] == lowest)
   @rows.used = @rows.matching(k => row_keys[k] == lowest)
@@ -236,10 +210,6 @@ pub inline fn View.keep_shortest(edit self) {
   prove every entry in @in_lanes() {
     entry.end - entry.start == shortest and was.in_lanes().has(entry)
   }
-
-  prove every entry in was.in_lanes() {
-    entry.end - entry.start > shortest or @in_lanes().has(entry)
-  }
 }
 
 pub proof fn lanes_in_use(view: View) {
@@ -268,7 +238,6 @@ pub proof fn lanes_in_use(view: View) {
   rows.picked_has(view.rows.entries, view.rows.used)
   bits.an_empty_set_has_no_lanes(view.near.used)
   bits.an_empty_set_has_no_lanes(view.rows.used)
-  if view.in_lanes().size > 0 { prove view.in_lanes().has(view.in_lanes()[0]) }
 }
 
 pub type Latest = found(Entry) | nothing | unsettled
@@ -337,7 +306,6 @@ pub inline fn View.latest(self, format: Tags, position: Int) -> Latest {
 // What `latest` needs to know about order, and where the spans that aren't in a view are.
 pub proof fn a_view_is_part_of_all(view: View, pages: Pages, number: Int) {
   spec all = pages.rows()
-  spec open = open_at(pages, number)
 
   require 0 <= number < all.size, view.shows(pages, number)
 
@@ -354,17 +322,11 @@ pub proof fn a_view_is_part_of_all(view: View, pages: Pages, number: Int) {
     }
   }
 
-  search.pages_are_sound(pages)
-  search.tables_bound_the_rows(pages)
   rows.joined_is_in_order(all, number)
   rows.between_is_in_order(joined(all, number), view.rows.base, Int.max_value())
   rows.between_has(joined(all, number), view.rows.base, Int.max_value())
   rows.joined_has_only_rows(all, number)
-  prove every k in 0..view.near.entries.size {
-    view.near.entries[k] == open[view.far.entries.size + k]
-  }
 
-  prove is_in_order(view.near.entries)
   prove every k in 0..all[number].size {
     every j in 0..k { comes_before(all[number][j], all[number][k]) }
   } by {
