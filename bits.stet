@@ -2,7 +2,7 @@
 import masks { Lane32 }
 
 // Returns the set of the first few lanes.
-pub inline fn first(count: Int) -> u32 {
+internal inline fn first(count: Int) -> u32 {
   proved require 0 <= count <= 32
   claim never panics
   claim every k in 0..32 { has_bit32(result, k) == (k < count) }
@@ -43,7 +43,7 @@ pub proof fn an_empty_set_has_no_lanes(set: u32) {
   claim (set == 0) == every k in 0..32 { not has_bit32(set, k) }
 }
 
-pub inline fn lowest(set: u32) -> Lane32 {
+internal inline fn lowest(set: u32) -> Lane32 {
   proved require set != 0
   claim never panics
   claim has_bit32(set, result) and every k in 0..result { not has_bit32(set, k) }
@@ -51,7 +51,7 @@ pub inline fn lowest(set: u32) -> Lane32 {
   set.trailing_zeros()
 }
 
-pub inline fn highest(set: u32) -> Lane32 {
+internal inline fn highest(set: u32) -> Lane32 {
   proved require set != 0
   claim never panics
   claim has_bit32(set, result) and every k in result + 1..32 { not has_bit32(set, k) }
@@ -59,7 +59,7 @@ pub inline fn highest(set: u32) -> Lane32 {
   31 - set.leading_zeros()
 }
 
-pub inline fn without_lowest(set: u32) -> u32 {
+internal inline fn without_lowest(set: u32) -> u32 {
   proved require set != 0
   claim never panics
   claim result < set

@@ -25,7 +25,7 @@ pub data Guess { page: Size, near_at: Size }
 pub type Forecast { scale: Scale, points: List<Point> }
   claim @points.size == @scale.cell_count() + 1
 
-pub fn Forecast.of(pages: Pages, guides: Guides) -> Forecast? {
+internal fn Forecast.of(pages: Pages, guides: Guides) -> Forecast? {
   proved require guides.pages.size == pages.rows().size
   claim never panics
   claim terminates

@@ -125,7 +125,7 @@ pub spec fn Guides.fit(self, pages: Pages) -> Bool {
 }
 
 // Returns where a page's near spans are, or would be.
-pub inline fn Guides.near_at(self, number: Size, format: Tags) -> Size {
+internal inline fn Guides.near_at(self, number: Size, format: Tags) -> Size {
   proved require number < @pages.size
   claim never panics
   claim result <= 1 << 50
@@ -139,7 +139,7 @@ pub inline fn Guides.prefetch_near(self, at: Int, lines: Int) {
 }
 
 // Returns the spans that are open at a guided page's base: the far ones, and then the near ones.
-pub inline fn Guides.open(self, pages: Pages, number: Size, base: lanes.Base) -> (Far, Lanes) {
+internal inline fn Guides.open(self, pages: Pages, number: Size, base: lanes.Base) -> (Far, Lanes) {
   proved require @fit(pages)
     and number < pages.rows().size
     and number < @pages.size

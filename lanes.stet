@@ -84,7 +84,7 @@ pub spec fn Lanes.is_like(self, other: Lanes) -> Bool {
 }
 
 // Reads the rows of a narrow page.
-pub inline fn Lanes.of_page(packed: Packed, number: Size) -> Lanes {
+internal inline fn Lanes.of_page(packed: Packed, number: Size) -> Lanes {
   proved require number < packed.header.page_count
     and packed.is_sound_page(number)
     and are_narrow(packed.rows()[number])
@@ -182,7 +182,7 @@ spec fn is_in_columns(
     and is_tag_at(bytes, 4 * count + k * format.width, format, entry)
 }
 
-pub inline fn Lanes.of_columns(
+internal inline fn Lanes.of_columns(
   bytes: [u8],
   count: layout.RowCount,
   base: Base,
@@ -207,7 +207,7 @@ pub inline fn Lanes.of_columns(
 }
 
 // Appends spans as columns.
-pub inline fn write_columns(entries: [Entry], base: Int, format: Tags, edit bytes: List<u8>) {
+internal inline fn write_columns(entries: [Entry], base: Int, format: Tags, edit bytes: List<u8>) {
   proved require entries.size <= page_rows
   proved require every entry in entries {
     entry.start <= base <= entry.end <= entry.start + widest and meaning.fits(format, entry)
@@ -265,7 +265,7 @@ inline fn Lanes.offset_of(self, position: Int) -> u16 {
   u16(min(distance(@base, position), widest))
 }
 
-pub inline fn Lanes.ending_after(self, position: Int) -> u32 {
+internal inline fn Lanes.ending_after(self, position: Int) -> u32 {
   proved require position >= @base and @have(@used)
   claim never panics
   claim every k in 0..page_rows {
@@ -277,7 +277,7 @@ pub inline fn Lanes.ending_after(self, position: Int) -> u32 {
 }
 
 // This is only for a page's rows, since other spans may start before the base.
-pub inline fn Lanes.starting_by(self, position: Int) -> u32 {
+internal inline fn Lanes.starting_by(self, position: Int) -> u32 {
   proved require position >= @base
     and @have(@used)
     and every entry in @entries { entry.start >= @base }
@@ -290,7 +290,7 @@ pub inline fn Lanes.starting_by(self, position: Int) -> u32 {
   @matching(k => @ends[k] -% @lengths[k] <= offset)
 }
 
-pub inline fn Lanes.entry(self, format: Tags, lane: Row) -> Entry {
+internal inline fn Lanes.entry(self, format: Tags, lane: Row) -> Entry {
   proved require format == @format and lane < @entries.size
   claim never panics
   claim result == @entries[lane]
@@ -299,7 +299,7 @@ pub inline fn Lanes.entry(self, format: Tags, lane: Row) -> Entry {
   format.entry(@tags, lane * format.width, end - @lengths[lane], end)
 }
 
-pub inline fn Lanes.each<S: Sink, E>(
+internal inline fn Lanes.each<S: Sink, E>(
   self,
   format: Tags,
   chosen: u32,

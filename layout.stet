@@ -81,7 +81,7 @@ pub fn Tags.of(span_count: Size, lowest_label: Int, label_width: Width) -> Tags 
   }
 }
 
-pub inline fn Tags.id(self, bytes: [u8], at: Size) -> Size {
+internal inline fn Tags.id(self, bytes: [u8], at: Size) -> Size {
   proved require at + @width + field.padding <= bytes.size
   claim never panics
   claim result == meaning.id(self, bytes[at..at + @width])
@@ -90,7 +90,7 @@ pub inline fn Tags.id(self, bytes: [u8], at: Size) -> Size {
   Int(bytes.load_le64(at) & u64(@id_mask))
 }
 
-pub inline fn Tags.label(self, bytes: [u8], at: Size) -> Int {
+internal inline fn Tags.label(self, bytes: [u8], at: Size) -> Int {
   proved require at + @width + field.padding <= bytes.size
   claim never panics
   claim result == meaning.label(self, bytes[at..at + @width])
@@ -99,7 +99,7 @@ pub inline fn Tags.label(self, bytes: [u8], at: Size) -> Int {
   advance(@lowest_label, bytes.load_le64(at + @id_width) & @label_mask)
 }
 
-pub inline fn Tags.entry(self, bytes: [u8], at: Size, start: Int, end: Int) -> Entry {
+internal inline fn Tags.entry(self, bytes: [u8], at: Size, start: Int, end: Int) -> Entry {
   proved require at + @width + field.padding <= bytes.size and start <= end
   claim never panics
   claim result == meaning.entry(self, bytes[at..at + @width], start, end)
@@ -109,7 +109,7 @@ pub inline fn Tags.entry(self, bytes: [u8], at: Size, start: Int, end: Int) -> E
 }
 
 // This also overwrites up to eight bytes after the tag.
-pub inline fn Tags.store(self, edit bytes: [u8], at: Size, entry: Entry) {
+internal inline fn Tags.store(self, edit bytes: [u8], at: Size, entry: Entry) {
   proved require at + @width + field.padding <= bytes.size
   claim never panics
   claim bytes[..at] == (old bytes)[..at]
@@ -205,7 +205,7 @@ pub spec fn Packed.stored(self, number: Int) -> Stored {
 }
 
 // Whether a page's shape makes sense, so that reading it stays within the bytes.
-pub inline fn Packed.is_readable(self, number: Size) -> Bool {
+internal inline fn Packed.is_readable(self, number: Size) -> Bool {
   proved require number < @header.page_count
   claim never panics
   claim result == @can_read(number)
@@ -276,7 +276,7 @@ pub proof fn page_is_inside(packed: Packed, number: Size) {
   claim packed.stored(number).base() == Int.wrap(packed.bytes.load_le64(at))
 }
 
-pub inline fn Packed.base(self, number: Size) -> Int {
+internal inline fn Packed.base(self, number: Size) -> Int {
   proved require number < @header.page_count
   claim never panics
   claim result == @stored(number).base()
@@ -292,7 +292,7 @@ pub inline fn Packed.shape(self, number: Size) -> Shape {
 pub const pages_ahead = 8
 
 // Asks for a page from memory, without waiting for it. The number may be past the last page.
-pub inline fn Packed.prefetch(self, number: Size) {
+internal inline fn Packed.prefetch(self, number: Size) {
   proved require number <= @header.page_count + (1 << 32)
   claim never panics
 
@@ -301,7 +301,7 @@ pub inline fn Packed.prefetch(self, number: Size) {
   @bytes.prefetch(at + @header.page_size() - 1)
 }
 
-pub inline fn Packed.prefetch_planes(self, number: Size) {
+internal inline fn Packed.prefetch_planes(self, number: Size) {
   proved require number < @header.page_count
   claim never panics
 
@@ -313,7 +313,7 @@ pub inline fn Packed.prefetch_planes(self, number: Size) {
 }
 
 // Returns one of a page's planes.
-pub inline fn Packed.plane(self, shape: Shape, plane: Size) -> Vector {
+internal inline fn Packed.plane(self, shape: Shape, plane: Size) -> Vector {
   spec from =
     header_size + @header.page_count * @header.page_size() + (shape.first_plane + plane) * page_rows
   proved require from + page_rows <= @bytes.size
@@ -337,7 +337,7 @@ pub data Page {
   ends: [Int; page_rows],
 }
 
-pub inline fn Packed.page(self, number: Size) -> Page {
+internal inline fn Packed.page(self, number: Size) -> Page {
   proved require @can_read(number)
   claim never panics
   claim result.number == number and result.is_read_from(self, number)
@@ -403,7 +403,7 @@ pub spec fn Page.is_from(self, packed: Packed) -> Bool {
 }
 
 // Reads a page that has been checked.
-pub inline fn Packed.sound_page(self, number: Size) -> Page {
+internal inline fn Packed.sound_page(self, number: Size) -> Page {
   proved require @is_sound_page(number)
   claim never panics
   claim result.number == number and result.is_from(self)
@@ -460,7 +460,7 @@ pub inline fn Page.rows_where(self, passes: fn(Row) -> Bool) -> u32 {
   bits.among(bits.first(@row_count), k => passes(k))
 }
 
-pub inline fn Packed.entry(self, page: Page, row: Row) -> Entry {
+internal inline fn Packed.entry(self, page: Page, row: Row) -> Entry {
   proved require page.is_from(self) and row < page.row_count
   claim never panics
   claim result == @rows()[page.number][row]
@@ -481,7 +481,7 @@ pub proof fn tag_is_inside(packed: Packed, number: Size, row: Row) {
   claim packed.stored(number).tag(row) == packed.bytes[at..at + width]
 }
 
-pub simd fn Packed.entries(self) -> List<Entry> {
+internal simd fn Packed.entries(self) -> List<Entry> {
   proved require every number in 0..@header.page_count { @is_sound_page(number) }
   claim never panics
   claim terminates

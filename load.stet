@@ -53,7 +53,7 @@ inline fn number_at(bytes: [u8], at: Size) -> Int { Int.wrap(bytes.load_le64(at)
 
 // Checks what the survey leaves, which is the rows' parents, labels and ids.
 fn check_pages(pages: Pages, part_count: Size) fails Damaged {
-  proved require 0 < part_count <= max_parts
+  require 0 < part_count <= max_parts
   claim never panics
   claim terminates
 
@@ -74,7 +74,7 @@ fn check_pages(pages: Pages, part_count: Size) fails Damaged {
 
 // Returns a bit for each id that these pages have.
 simd fn check_part(pages: Pages, from: Size, to: Size) -> List<u64> fails Damaged {
-  proved require to <= pages.packed.header.page_count
+  require to <= pages.packed.header.page_count
   claim never panics
   claim terminates
   claim if succeeds { result.size == pages.packed.header.size.ceil_div(64) }

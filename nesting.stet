@@ -9,7 +9,7 @@ pub const rows = 1 << row_bits
 
 pub type Vector = [u16; rows]
 
-pub inline fn vector_at(bytes: [u8], at: Size) -> Vector {
+internal inline fn vector_at(bytes: [u8], at: Size) -> Vector {
   proved require at + 2 * rows <= bytes.size
   claim never panics
   claim every k in 0..rows { result[k] == bytes.load_le16(at + 2 * k) }
@@ -67,7 +67,7 @@ pub spec fn are_offsets(offsets: [Int], starts: [Int], parents: [u16], count: In
 }
 
 // Returns how far each of the first few rows starts after its parent.
-pub inline fn offsets_by(starts: [Int; rows], parents: Vector, count: Int) -> [u64; rows] {
+internal inline fn offsets_by(starts: [Int; rows], parents: Vector, count: Int) -> [u64; rows] {
   proved require are_earlier(parents) and 0 < count <= rows
   claim are_offsets(result, starts, parents, count)
 

@@ -243,7 +243,7 @@ pub simd fn Guided.each_between<S: Sink, E>(
 }
 
 // Lists the same spans.
-pub simd fn Guided.between(self, after: Int, last_start: Int) -> List<Entry> {
+internal simd fn Guided.between(self, after: Int, last_start: Int) -> List<Entry> {
   proved require last_start >= after - 1
   claim never panics
   claim terminates

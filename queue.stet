@@ -34,7 +34,7 @@ spec fn is_next(walk: Walk, from: Int, number: Int) -> Bool {
     and walk.reach.is_clear(walk.position, from, number)
 }
 
-pub inline fn Queue.of(packed: Packed, take walk: Walk) -> Queue {
+internal inline fn Queue.of(packed: Packed, take walk: Walk) -> Queue {
   proved require walk.page_count <= packed.header.page_count and walk.from == 0
   claim never panics
   claim result.walk.is_for_the_same_as(walk) and result.from == 0

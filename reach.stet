@@ -112,7 +112,7 @@ inline fn reaching(level: [Int], group: Size, position: Int) -> u32 {
   bits.among(u32.max_value(), k => ends[k] > position)
 }
 
-pub inline fn Reach.furthest_end(self, page: Size) -> Int {
+internal inline fn Reach.furthest_end(self, page: Size) -> Int {
   proved require page < @ends().size
   claim never panics
   claim result == @ends()[page]
@@ -210,7 +210,12 @@ pub spec fn Reach.is_clear(self, position: Int, from: Int, to: Int) -> Bool {
   }
 }
 
-pub inline fn Reach.walk(self, position: Int, page_count: Size, is_exact: Bool = false) -> Walk {
+internal inline fn Reach.walk(
+  self,
+  position: Int,
+  page_count: Size,
+  is_exact: Bool = false,
+) -> Walk {
   proved require page_count <= @ends().size
   claim never panics
   claim identical(result.reach, self) and result.position == position

@@ -45,7 +45,7 @@ spec fn Cells.fit(self, marks: [Int]) -> Bool {
 }
 
 // The marks have to be sorted, and may repeat.
-pub fn Ruler.of(take marks: List<Int>) -> Ruler {
+internal fn Ruler.of(take marks: List<Int>) -> Ruler {
   proved require is_rising(marks)
   claim never panics
   claim result.marks == marks

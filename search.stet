@@ -72,7 +72,7 @@ pub proof fn tables_bound_the_rows(pages: Pages) {
 }
 
 // Visits the rows of one page that end after one position, and start at or before another.
-pub inline fn Pages.each_on_page<S: Sink, E>(
+internal inline fn Pages.each_on_page<S: Sink, E>(
   self,
   number: Size,
   after: Int,
@@ -146,7 +146,7 @@ pub proof fn later_pages_start_later(pages: Pages, count: Int, after: Int, last_
 }
 
 // Does the same on the first few pages.
-pub inline fn Pages.each_on_first_pages<S: Sink, E>(
+internal inline fn Pages.each_on_first_pages<S: Sink, E>(
   self,
   page_count: Size,
   after: Int,

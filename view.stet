@@ -35,7 +35,7 @@ pub spec fn View.is_tidy(self, format: Tags) -> Bool {
     and every entry in @rows.entries { entry.start >= @rows.base }
 }
 
-pub inline fn View.of(pages: Pages, guides: Guides, number: Size) -> View {
+internal inline fn View.of(pages: Pages, guides: Guides, number: Size) -> View {
   proved require guides.fit(pages)
     and number < pages.rows().size
     and number < guides.pages.size
@@ -57,7 +57,7 @@ pub spec fn View.is_like(self, other: View) -> Bool {
 }
 
 // Leaves just the lanes that end after one position, and start at or before another.
-pub inline fn View.keep_between(edit self, after: Int, last_start: Int) {
+internal inline fn View.keep_between(edit self, after: Int, last_start: Int) {
   proved require @is_tidy(@rows.format) and @near.are_all_used() and @rows.are_all_used()
   proved require after >= @rows.base and last_start >= @rows.base
   claim never panics
@@ -72,7 +72,7 @@ pub spec fn View.in_lanes(self) -> [Entry] {
   picked(@near.entries, @near.used) + picked(@rows.entries, @rows.used)
 }
 
-pub inline fn View.each_in_lanes<S: Sink, E>(
+internal inline fn View.each_in_lanes<S: Sink, E>(
   self,
   format: Tags,
   edit sink: S,
@@ -189,7 +189,7 @@ inline fn View.keep_lowest(edit self, key: fn(u16, u16) -> u16) -> u16 {
 }
 
 // Leaves just the shortest of the lanes in use.
-pub inline fn View.keep_shortest(edit self) {
+internal inline fn View.keep_shortest(edit self) {
   proved require @near.have(@near.used) and @rows.have(@rows.used)
   claim never panics
   claim @is_like(old self) and @near.have(@near.used) and @rows.have(@rows.used)
@@ -250,7 +250,7 @@ pub spec fn is_no_better(entry: Entry, best: Entry, position: Int) -> Bool {
 
 // Of the lanes that end by a position, finds the one that ends last. It has to end after the base,
 // since an empty span at the base may have a duplicate on the page before.
-pub inline fn View.latest(self, format: Tags, position: Int) -> Latest {
+internal inline fn View.latest(self, format: Tags, position: Int) -> Latest {
   spec near = @near.entries
   spec own = @rows.entries
   proved require @is_tidy(format)
