@@ -1,13 +1,13 @@
 // Times each query under a few spans that pass over all the others. It has to be about as fast
-// among two million spans as among four thousand. The same few places are asked about again and
+// among four million spans as among four thousand. The same few places are asked about again and
 // again, so the cache hides nothing: even a scan of a table with one number a page would show.
 import spanindex { Index, Span }
 
 const few = 4000
-const many = 2_000_000
+const many = 4_000_000
 
-// The larger index's tree is two levels taller, which makes a query up to twice as slow.
-const max_slowdown = 8
+// The larger index's tables are taller, which makes a query up to twice as slow.
+const max_slowdown = 5
 
 type Query = overlapping | each_overlapping | covering | tightest | before | after | nearest
 
