@@ -66,9 +66,9 @@ that queries list them in. The rows are cut into pages of 32. A row's start is a
 enclosing span, or from the start of the page if that span is on an earlier one. An offset and a
 length take four bytes, and a page gets more only if it needs them. layout.stet has the format.
 
-Queries read the packed bytes in place, with the help of tables that are made when an index is built
-or loaded. Those aren't saved, and usually take 1 to 5 bytes a span, or more where many spans
-overlap.
+Every index, built or loaded, is read through once to check that its pages are whole and in order.
+Queries then read the packed bytes in place, with the help of tables that are made at the same time.
+Those aren't saved, and usually take 1 to 5 bytes a span, or more where many spans overlap.
 - A ruler finds a position's page, and a forecast guesses it early so that memory can be asked for
   it.
 - A page's guide lists the spans of earlier pages that are still open where it begins. Most queries
@@ -109,28 +109,59 @@ These are for other shapes of input, with every query at a random place. To repe
 
 Building an index of five spans and asking it once takes 0.6 µs.
 
+These were measured before a built index had its order checked. Side by side with that version,
+building takes 5 to 10% longer, and the five spans 12% longer. The rest is about the same.
+
 ## What's proved
-- Turning a position into an offset and back loses nothing, over the whole range of Int, and the
-  width that's chosen for a number is the narrowest that holds it. Splitting offsets across a page's
-  fields, and adding them up again, is only tested.
-- Of two spans, the one that counts as tighter is the shorter, or else the earlier added, and that
-  order is total. Finding the spans to compare is only tested, and so is comparing them in lanes,
-  which is how most queries do it.
-- Given a candidate on each side of a window, `nearest` picks the one with the smaller gap, or else
-  the tighter one, and reports its exact gap. Finding the candidates is only tested.
-- The ruler's scale never puts a later position before an earlier one. Its search is only tested.
-- In either format, no bytes can make the reading of a header panic, and a header that's accepted
-  can't claim more spans than there are bytes.
+The claims are on the calls in spanindex.stet, and rules.stet defines their terms. They hold for
+every index, whether it was built or loaded, and for every position in Int.
+
+- **What's in an index.** If `Index.of` returns, `entries()` lists each of your spans once, in
+  order, with its own start, end, label and id, and `size()` counts them. That follows a span
+  through its parent, its planes and its tag. The sort isn't proved: its result is checked on every
+  build, which would panic if a span were out of order, repeated or missing.
+- **Overlaps.** `overlapping` and `covering` return just what filtering `entries()` would, so each
+  span once and in order, duplicates included. A span that merely touches a window isn't returned.
+  `each_overlapping` finds the same spans in the same order. The lines that hand each one to your
+  closure, and stop when it fails, are only tested.
+- **The tightest span.** `tightest` returns the shortest span that covers the point, and of equally
+  short ones the earliest added. It returns none only if no span covers the point.
+- **Neighbors.** `nearest` returns a span that doesn't overlap the window, with its exact gap, and
+  no other such span is closer. `before` and `after` do the same for one side. Ties go to the
+  shortest and then the earliest added, and they return none only if no span qualifies.
+- **No query panics or runs forever,** unless its window ends before it starts, or your own closure
+  does. For `each_overlapping` that's proved with one sample closure, in proved.stet.
+- **Damaged bytes.** `from_bytes` can't panic or run forever on any bytes, unless they say that
+  they're in the first format. The same is proved of that format's reader, but its spans then go
+  through `Index.of`, which is only tested not to panic. Whatever loads answers each query rightly
+  for the spans that it lists.
+- **Saved bytes.** If the `bytes()` of an index load, they list the same spans. That they do load is
+  only tested.
+- **Long spans.** The tree returns just the pages that have a span which ends after the position,
+  and finds each in a fixed number of steps, however many pages it skips. That's by Stet's model of
+  steps. The time of a whole query is only tested.
+
+None of this covers running out of memory.
 
 ## What's only tested
-- **Sorting, packing, guides and every query.** They're compared with a plain version that checks
-  every span: on all lists of up to three spans in a small world, on generated sets of ten shapes,
-  on the layers of a text, at the edges of pages and lanes, and at the limits of Int. Touching
-  ranges, duplicates and ties also have cases worked by hand.
-- **Loading the lists, in both formats.** Saved bytes have to load as the same index. Damaged ones
-  have to be refused, or else answer queries rightly for the spans that they list, without a panic.
-- **Size and speed.** test/large.stet builds and loads three million spans on all cores, and
-  compares queries with a scan. Unless the spans are nested millions deep, a query has to be 100
-  times as fast, even under very long ones.
+- **That `Index.of` returns,** and doesn't panic or hang: on generated sets of ten shapes, in
+  batches of any size, nested 100,000 deep, and at the limits of Int.
+- **That good bytes load, and that the first format gives its spans back.** saved/ has files that
+  the first and second releases really wrote, and the tests have the digests of two larger ones.
+  Generated sets go through the tests' own writer of the first format, which has to match those byte
+  for byte.
+- **What a load refuses beyond that,** such as an id that's used twice or a row in the wrong list.
+  Small indexes in both formats are tried with each byte changed and each bit flipped.
+- **Speed.** test/long_spans.stet times each of the seven queries under very long spans, in four
+  layouts. It may be at most five times as slow among four million spans as among four thousand.
+  test/large.stet builds and loads three million spans on all cores, and compares queries with a
+  scan. Unless the spans are nested millions deep, a query has to be 100 times as fast.
 
-Any index or sum that the compiler couldn't prove safe is checked at run time.
+The tests also compare every query with a plain version, and with cases that were worked by hand.
+slow/importer.sh, which the gate doesn't run, releases a program that imports the package.
+
+## What's checked at run time
+Besides the check of each index, any index or sum that a quick check can't prove safe keeps its
+guard. `stet add` counts those without using the claims, so it reports about 140, and six loops that
+may not end. The claims above rule out all of them but those in building, which are nearly all in
+order.stet and pack.stet.
