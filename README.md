@@ -137,9 +137,9 @@ every index, whether it was built or loaded, and for every position in Int.
   for the spans that it lists.
 - **Saved bytes.** If the `bytes()` of an index load, they list the same spans. That they do load is
   only tested.
-- **Long spans.** The tree returns just the pages that have a span which ends after the position,
-  and finds each in a fixed number of steps, however many pages it skips. That's by Stet's model of
-  steps. The time of a whole query is only tested.
+- **Long spans.** The tree returns just the pages that have a span which ends after the position.
+  So the search doesn't read an earlier page just because a long span passes over it. The time that
+  the tree takes, and that a whole query does, is only tested.
 
 None of this covers running out of memory.
 

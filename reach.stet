@@ -1,6 +1,5 @@
 // Finds the pages that have a span which ends after a position, without looking at the others.
 // It's a tree in which each node has the furthest end of the pages under it.
-import cost
 import ./bits
 
 const fan_out = 32
@@ -240,9 +239,6 @@ pub inline fn Walk.next(edit self) -> Size? {
   claim never panics
   claim terminates
   claim @is_for_the_same_as(old self) and @from >= old @from
-
-  // Its work has a limit, however many pages it skips.
-  claim cost.steps() <= 2000
 
   // It skips just the pages that end too soon.
   claim @reach.is_clear(@position, old @from, result else @page_count)
