@@ -24,6 +24,10 @@ const wave_sections = 32
 const max_far_work = 8192
 const max_far_lists = 256
 
+// A query goes through all of its page's far spans, even those that end before its position. So
+// only this many of them may end by the next page's base.
+const max_far_ending = 64
+
 // Where a page's open spans are in its section. It's small so that all of them stay in the cache.
 pub data Guide { near_at: u16 = 0, near_count: u8, far_list: u8 = 0 }
 
@@ -64,6 +68,11 @@ pub spec fn next_base(pages: Pages, number: Int) -> Int {
 
 pub spec fn are_steady(entries: [Entry], next_base: Int) -> Bool {
   every entry in entries { entry.end - entry.start > widest and entry.end > next_base }
+}
+
+// Whether a query on a page goes through just a few of these spans in vain.
+spec fn few_end_by(entries: [Entry], next_base: Int) -> Bool {
+  entries.count(entry => entry.end <= next_base) <= max_far_ending
 }
 
 // Whether these far spans, and then those in these columns, are the ones that are open at a page.
@@ -148,6 +157,7 @@ internal inline fn Guides.open(self, pages: Pages, number: Size, base: lanes.Bas
   claim never panics
   claim result.0.entries + result.1.entries == open_at(pages, number)
   claim not result.0.is_steady or are_steady(result.0.entries, next_base(pages, number))
+  claim few_end_by(result.0.entries, next_base(pages, number))
   claim result.1.are_all_used()
     and result.1.base == base
     and result.1.format == pages.packed.header.tags
