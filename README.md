@@ -74,8 +74,9 @@ Those aren't saved, and usually take 1 to 5 bytes a span, or more where many spa
 - A page's guide lists the spans of earlier pages that are still open where it begins. Most queries
   read just one page and its guide, in 16-bit vector lanes, and then any pages that a window
   reaches.
-- A page has no guide if its spans stretch over more than 65,535 positions, or if too many spans are
-  open and they keep changing. There a tree finds the earlier pages that reach the position.
+- A page has no guide if its spans stretch over more than 65,535 positions, if many of the open
+  spans end on it, or if too many are open and they keep changing. There a tree finds the earlier
+  pages that reach the position.
 
 A query's time grows with the number of spans that overlap its window or cover its point. That goes
 for `tightest` and the neighbor queries too, though they return only one. A neighbor query also

@@ -25,7 +25,7 @@ const max_far_work = 8192
 const max_far_lists = 256
 
 // A query goes through all of its page's far spans, even those that end before its position. So
-// only this many of them may end by the next page's base.
+// a page has no guide if more than this many of them end by the next page's base.
 const max_far_ending = 64
 
 // Where a page's open spans are in its section. It's small so that all of them stay in the cache.
@@ -93,6 +93,7 @@ spec fn are_open(
     and near_count >= 0
     and open[..far.size] == far
     and (not is_steady or are_steady(far, next_base(pages, number)))
+    and few_end_by(far, next_base(pages, number))
     and are_columns(columns, open[far.size..], pages.bases.marks[number], pages.packed.header.tags)
 }
 
@@ -373,7 +374,7 @@ inline fn sweep(pages: Pages, first: Size, edit guides: [Guide], edit lists: Lis
     pages.packed.prefetch(number + layout.pages_ahead)
     is_narrow = guides[i].is_narrow()
 
-    if is_narrow {
+    if is_narrow and open.few_far_end_by(last_position(pages, number)) {
       spec (earlier, earlier_guides) = (lists, guides)
       guides[i] = write_guide(pages, number, near_at, edit open, edit lists)
       prove every j in 0..guides.size {
@@ -390,6 +391,11 @@ inline fn sweep(pages: Pages, first: Size, edit guides: [Guide], edit lists: Lis
   }
 }
 
+// Returns a position that no query on a page goes beyond.
+inline fn last_position(pages: Pages, number: Size) -> Int {
+  pages.bases.marks.get(number + 1) else Int.max_value()
+}
+
 inline fn write_guide(
   pages: Pages,
   number: Size,
@@ -401,6 +407,7 @@ inline fn write_guide(
   proved require number < pages.rows().size and are_narrow(pages.rows()[number])
   proved require open.entries() == open_at(pages, number)
     and open.fits(lists)
+    and few_end_by(open.far, next_base(pages, number))
     and lists.near.size == near_at * stride
   claim never panics
   claim terminates
@@ -413,7 +420,7 @@ inline fn write_guide(
   claim if succeeds { lists.near.size == (near_at + open.near.size) * stride }
 
   (base, format) = (pages.bases.marks[number], pages.packed.header.tags)
-  far_list = open.share_far(pages.bases.marks.get(number + 1) else Int.max_value(), edit lists)
+  far_list = open.share_far(last_position(pages, number), edit lists)
   proof open_spans_are_earlier_rows(pages, number)
   lanes.write_columns(open.near, base, format, edit lists.near)
   guide = Guide { near_at, near_count: u8(open.near.size), far_list }
@@ -602,6 +609,18 @@ inline fn keep_open(edit entries: List<Entry>, position: Int) {
   }
 
   entries.truncate(kept)
+}
+
+// Whether just a few far spans end by a position. They're only counted if one does, and `close_by`
+// is then about to look them all over anyway.
+inline fn Open.few_far_end_by(self, position: Int) -> Bool {
+  claim never panics
+  claim terminates
+  claim result == few_end_by(@far, position)
+
+  @soonest_far_end is not some(end)
+    or end > position
+    or @far.count(entry => entry.end <= position) <= max_far_ending
 }
 
 // Returns the number of a list of the far spans, for a page that goes up to a position.

@@ -45,6 +45,15 @@ test "every page has a guide under a few long spans, unless one of them starts o
   expect guides.lists.far.size < 20
 }
 
+test "a page has no guide if many far spans end on it, and the pages around it keep theirs" {
+  count = each(64, 65)
+  long = List.filled_by(count, i => samples.span(i - 100_000, 5000))
+  guides = checked_guides(long + words(1000))
+
+  // The first few pages are wide, since they have the long spans.
+  expect guides.pages.count(guide => guide.is_narrow() and not guide.is_present()) == count - 64
+}
+
 test "a section stops making guides before they grow large" {
   // So many are open that some are far, and those change on every page.
   crowd = List.filled_by(each(40, 400) * 32, i => samples.span(i, i + 1000))
