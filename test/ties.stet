@@ -1,28 +1,62 @@
-// Times the neighbor queries beside a crowd of spans that tie. They return only one span, so their
-// time mustn't grow with the crowd.
+// Times each query beside a crowd of spans, which may share their starts, their ends, both or
+// neither. None of them covers the place, so a query finds at most one span, and its time mustn't
+// grow with the crowd.
 import spanindex { Index, Span }
 import ../bench/timing { Query }
 
 const few = 1000
 const many = 256_000
 
-// A binary search is about three times as slow among the many, and a scan 256 times.
+// A binary search is a few times as slow among the many, and a scan 256 times.
 const max_slowdown = 20
 
-fn main() {
-  beside("duplicates", count => List.filled(count, Span { start: 100, end: 200 }))
-  beside("long spans with one end, over words", count => {
-    List.filled_by(count, i => Span { start: -i, end: 1 << 40 })
-      + List.filled_by(count, i => Span { start: 10 * i, end: 10 * i + 7 })
-  })
+// How one edge of the crowd's spans moves from each to the next.
+table Edge | step: Int {
+  same     | 0
+  rising   | 1
+  falling  | -1
 }
 
-fn beside(name: Str, spans: fn(Size) -> List<Span>) {
-  (small, large) = (Index.of(spans(few)), Index.of(spans(many)))
-  for query in [Query.before, Query.after, Query.nearest] {
-    timing.compare("{query} beside {name}", small, large, max_slowdown, index => {
-      found = [-(1 << 50), 1 << 50].sum(place => timing.ask(index, query, place, place + 1))
-      if found == 0 { panic("{query} found nothing") }
+// What else there is. Words put many pages between the crowd and its end, and a long span over
+// everything makes each query read the page that it's on.
+type Company = alone | words | long_span
+
+data Crowd { starts: Edge, ends: Edge, length: Int, company: Company }
+
+fn main() {
+  for starts in Edge.all {
+    for ends in Edge.all {
+      for length in [0, 50, 1 << 40] {
+        for company in Company.all { check(Crowd { starts, ends, length, company }) }
+      }
+    }
+  }
+}
+
+fn check(crowd: Crowd) {
+  (small, large) = (crowd.index(few), crowd.index(many))
+  for query in Query.all {
+    timing.compare("{query} beside {crowd}", small, large, max_slowdown, index => {
+      for i in 0..20 {
+        for place in [-(1 << 50) + i, (1 << 50) + i] {
+          if timing.ask(index, query, place, place + 1) > 1 { panic("{query} found the crowd") }
+        }
+      }
     })
   }
+}
+
+fn Crowd.index(self, count: Size) -> Index {
+  var spans = List.filled_by(count, i => {
+    (a, b) = (@starts.step * i, @length + @ends.step * i)
+    Span { start: min(a, b), end: max(a, b) }
+  })
+
+  match @company {
+    :alone => {}
+    :words => spans.append(List.filled_by(count, i => Span { start: 10 * i, end: 10 * i + 7 }))
+    :long_span => spans.push(Span { start: Int.min_value(), end: Int.max_value() })
+  }
+
+  Index.of(spans)
 }
