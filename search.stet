@@ -327,6 +327,16 @@ inline fn Pages.tightest_ending_at(self, edge: Int) -> Entry? {
   soonest.best
 }
 
+// Returns the number of pages whose bases are before a position.
+inline fn Pages.pages_before(self, position: Int) -> Size {
+  claim never panics
+  claim terminates
+  claim result <= @rows().size
+    and every n in 0..@rows().size { (n < result) == (@bases.marks[n] < position) }
+
+  position.checked_sub(1).map(last => @bases.count_through(last)) else 0
+}
+
 // Returns the first start from a position on.
 inline fn Pages.first_start(self, position: Int) -> Int? {
   spec all = @rows()
@@ -345,8 +355,7 @@ inline fn Pages.first_start(self, position: Int) -> Int? {
 
   proof tables_bound_the_rows(self)
 
-  earlier_pages = position.checked_sub(1).map(last => @bases.count_through(last)) else 0
-  prove every n in 0..all.size { (n < earlier_pages) == (@bases.marks[n] < position) }
+  earlier_pages = @pages_before(position)
   if earlier_pages > 0 {
     page = @page(earlier_pages - 1)
     later = page.rows_where(k => page.starts[k] >= position)
@@ -398,29 +407,41 @@ inline fn Pages.first_duplicate(self, page: Page, row: Row) -> Entry {
 
   (start, end) = (page.starts[row], page.ends[row])
   var first = bits.lowest(page.rows_where(k => (page.starts[k] == start) & (page.ends[k] == end)))
-  var number = page.number, best = @packed.entry(page, first)
+  var high = page.number, best = @packed.entry(page, first)
   spec all = @rows()
-  proof rows.joined_has_only_rows(all, all.size)
+  proof {
+    tables_bound_the_rows(self)
+    rows.joined_has_only_rows(all, all.size)
+  }
 
-  while first == 0 and number > 0 {
-    invariant number < all.size and first < all[number].size and best == all[number][first]
+  // Duplicates are side by side, so a binary search finds the first page that has one.
+  var low = if first > 0 { high } else { max(@pages_before(start) - 1, 0) }
+  proof around(all, low, 0)
+  proof around(all, high, first)
+  while low < high {
+    invariant 0 <= low <= high < all.size and first < all[high].size and best == all[high][first]
     invariant best.start == start and best.end == end
-    invariant every k in 0..first { all[number][k].start != start or all[number][k].end != end }
+    invariant every k in 0..first { all[high][k].start != start or all[high][k].end != end }
+    invariant every n in 0..low {
+      every k in 0..all[n].size { all[n][k].start != start or all[n][k].end != end }
+    }
 
-    other = @page(number - 1)
+    decreases high - low
+
+    middle = (low + high) / 2
+    other = @page(middle)
     duplicates = other.rows_where(k => (other.starts[k] == start) & (other.ends[k] == end))
-    if duplicates == 0 { break }
-    (number, first) = (number - 1, bits.lowest(duplicates))
-    best = @packed.entry(other, first)
+    if duplicates == 0 {
+      proof around(all, middle, 0)
+      proof rows_are_in_order(all, middle, 0, high, first)
+      low = middle + 1
+    } else {
+      (high, first) = (middle, bits.lowest(duplicates))
+      best = @packed.entry(other, first)
+    }
   }
 
-  proof around(all, number, first)
-  proof if first > 0 {
-    around(all, number, 0)
-  } else {
-    if number > 0 { around(all, number - 1, 0) }
-  }
-
+  proof around(all, high, first)
   prove every n in 0..all.size {
     every k in 0..all[n].size {
       all[n][k].start != start or all[n][k].end != end or all[n][k].id >= best.id

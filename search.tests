@@ -18,3 +18,12 @@ test "each search agrees with the plain version, wherever the pages are cut" {
     expect pages.after(point) == plain.after(all, point)
   }
 }
+
+test "the earliest added of many duplicates is found, wherever they begin and end" {
+  (longer, count) = (each(0, 1, 31, 32, 33, 100), each(1, 2, 32, 33, 64, 500))
+  earlier = List.filled_by(each(0, 5, 64), i => samples.span(i - 99, i - 98))
+  duplicates = List.filled(count, samples.span(10, 20))
+  pages = Pages.of(pack.pack(earlier + List.filled(longer, samples.span(10, 30)) + duplicates))
+  expect pages.after(0)?.id == earlier.size + longer
+  expect pages.before(25)?.id == earlier.size + longer
+}
