@@ -79,8 +79,8 @@ Those aren't saved, and usually take 1 to 5 bytes a span, or more where many spa
   pages that reach the position.
 
 A query's time grows with the number of spans that overlap its window or cover its point. That goes
-for `tightest` and the neighbor queries too, though they return only one. A neighbor query also
-reads the spans that share the edge that it finds, to settle the tie.
+for `tightest`, `before` and `nearest` too, though they return only one. Spans that tie for a
+neighbor cost only a binary search.
 
 ## Speed
 These times are for ten million spans, on a Xeon server with four cores and AVX-512. With AVX2

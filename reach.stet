@@ -119,6 +119,59 @@ internal inline fn Reach.furthest_end(self, page: Size) -> Int {
   @levels[0][page]
 }
 
+// Returns the last of the first `page_count` pages that reaches past a position.
+internal inline fn Reach.last_reaching(self, position: Int, page_count: Size) -> Size? {
+  proved require page_count <= @ends().size
+  claim never panics
+  claim terminates
+  claim result is not some(page) or (page < page_count and @ends()[page] > position)
+  claim @is_clear(position, if result is some(page) { page + 1 } else { 0 }, page_count)
+
+  if page_count == 0 { return none }
+  var level = 0, node = page_count - 1
+
+  // It climbs until this node or an earlier one of its group reaches past the position.
+  loop {
+    invariant @is_last_to_try(position, page_count, level, node)
+    decreases @levels.size - level
+
+    proof nodes_cover_their_pages(self, level)
+    group = node / fan_out
+    nodes = bits.both(reaching(@levels[level], group, position), bits.first(node % fan_out + 1))
+    if nodes != 0 {
+      node = group * fan_out + bits.highest(nodes)
+      break
+    }
+
+    if group == 0 { return none }
+    (level, node) = (level + 1, group - 1)
+  }
+
+  while level > 0 {
+    invariant @is_last_to_try(position, page_count, level, node) and @levels[level][node] > position
+    decreases level
+
+    level -= 1
+    proof nodes_cover_their_pages(self, level)
+    prove any i in 0..@levels[level].size { i / fan_out == node and @levels[level][i] > position }
+    node = node * fan_out + bits.highest(reaching(@levels[level], node, position))
+  }
+
+  node
+}
+
+// Whether the nodes up to this one have all of the first `page_count` pages that reach past a
+// position, and no later page.
+spec fn Reach.is_last_to_try(self, position: Int, page_count: Int, level: Int, node: Int) -> Bool {
+  0 <= level < @levels.size and 0 <= node < @levels[level].size and every page in 0..@ends().size {
+    if node_over(page, level) <= node {
+      page < page_count
+    } else {
+      page >= page_count or @ends()[page] <= position
+    }
+  }
+}
+
 // Goes in order through those of the first `page_count` pages that reach past a position.
 pub type Walk {
   pub readonly reach: read Reach,

@@ -7,7 +7,7 @@ import ./reach { Reach }
 import ./rows { are_in_order, around, is_furthest_end, joined, picked, rows_are_in_order }
 import ./rules { between, is_first_to_start, is_last_to_end, is_tightest }
 import ./ruler { Ruler }
-import ./sink { Sink, Soonest, Tightest }
+import ./sink { Sink, Tightest }
 import ./span { Entry }
 import ./survey { is_sound, survey }
 
@@ -223,7 +223,7 @@ spec fn is_edge(rows: [List<Entry>], position: Int, edge: Int, last_page: Int) -
 }
 
 // Returns the last end that's at or before a position, and the last page that may have it. That's
-// known if the page was read, and otherwise it's usually the position's page or the one before.
+// known if the page was read, and otherwise it's the position's page.
 inline fn Pages.last_end(self, position: Int) -> (Int, Int) {
   claim never panics
   claim terminates
@@ -269,7 +269,7 @@ inline fn Pages.last_end(self, position: Int) -> (Int, Int) {
   if edge > passed_over { (edge, edge_page) } else { (passed_over, page_count - 1) }
 }
 
-// Finds the last end first, and then the spans that share it.
+// Finds the last end first, and then the last row that shares it.
 pub simd fn Pages.before(self, position: Int) -> Entry? {
   claim never panics
   claim terminates
@@ -285,9 +285,19 @@ pub simd fn Pages.before(self, position: Int) -> Entry? {
     return if first.end == edge { first } else { none }
   }
 
-  // Of the spans that share the edge, the shortest are listed last.
-  for number in reverse max(last_page - 1, 0)..last_page + 1 {
-    invariant every n in number..all.size {
+  // Of the spans that share the edge, the shortest are listed last. If a page reaches the edge and
+  // has none of them, it has a span that covers the position.
+  var page_count: Size = last_page + 1
+  proof tables_bound_the_rows(self)
+  loop {
+    invariant page_count <= all.size and every n in page_count..all.size {
+      every k in 0..all[n].size { all[n][k].end != edge }
+    }
+
+    decreases page_count
+
+    number = @reach.last_reaching(edge - 1, page_count) else panic("some page has the last end")
+    prove every n in number + 1..all.size {
       every k in 0..all[n].size { all[n][k].end != edge }
     }
 
@@ -302,29 +312,9 @@ pub simd fn Pages.before(self, position: Int) -> Entry? {
 
       return @first_duplicate(page, row)
     }
+
+    page_count = number
   }
-
-  prove every n in 0..all.size {
-    every k in 0..all[n].size { @all().has(all[n][k]) }
-  } by {
-    around(all, n, k)
-  }
-
-  @tightest_ending_at(edge)
-}
-
-inline fn Pages.tightest_ending_at(self, edge: Int) -> Entry? {
-  proved require edge > Int.min_value() and any entry in @all() { entry.end == edge }
-  claim never panics
-  claim terminates
-  claim result is some(best)
-    and best.end == edge
-    and @all().has(best)
-    and every entry in @all() { entry.end != edge or not rules.is_tighter(entry, best) }
-
-  var soonest = Soonest.new()
-  @each_between(edge - 1, edge, edit soonest, (edit inner, entry) => inner.add(entry))
-  soonest.best
 }
 
 // Returns the number of pages whose bases are before a position.

@@ -55,30 +55,3 @@ pub inline fn Tightest.add(edit self, entry: Entry) {
   if @best is not some(other) or entry.is_tighter_than(other) { @best = entry }
   @seen = proof_only(@seen + [entry])
 }
-
-// Keeps the tightest of the entries that end first.
-pub type Soonest { pub readonly best: Entry?, pub readonly seen: ProofOnly<List<Entry>> }
-  claim @best is not some(chosen) or @seen.has(chosen)
-  claim every entry in @seen {
-    @best is some(best)
-      and (best.end < entry.end or (best.end == entry.end and not is_tighter(entry, best)))
-  }
-
-pub Soonest is Sink {
-  spec fn took(self, earlier: Soonest, entries: [Entry]) -> Bool { @seen == earlier.seen + entries }
-}
-
-pub inline fn Soonest.new() -> Soonest { Soonest { best: none, seen: proof_only([]) } }
-
-pub inline fn Soonest.add(edit self, entry: Entry) {
-  claim never panics
-  claim @took(old self, [entry])
-
-  if @best is not some(other)
-      or entry.end < other.end
-      or (entry.end == other.end and entry.is_tighter_than(other)) {
-    @best = entry
-  }
-
-  @seen = proof_only(@seen + [entry])
-}
