@@ -63,17 +63,27 @@ proof fn no_span_is_lost(index: Index, spans: [Span]) {
 pub fn Index.from_bytes(take bytes: List<u8>) -> Index fails Damaged {
   claim if succeeds and not is_first_format(bytes) { result.bytes() == bytes }
 
-  if is_first_format(bytes) { Index.of(v1_load.spans(bytes)) } else { Index.load(bytes) }
+  match take contents_of(bytes) {
+    :index(index) => index
+    :spans(spans) => Index.of(spans)
+  }
 }
 
 fn is_first_format(bytes: [u8]) -> Bool { bytes.get(layout.magic.size) == v1_layout.version }
 
-fn Index.load(take bytes: List<u8>) -> Index fails Damaged {
+type Contents = index(Index) | spans(List<Span>)
+
+// Does all of a load that looks at the bytes. `Index.of` is left out, since it isn't proved to
+// return.
+fn contents_of(take bytes: List<u8>) -> Contents fails Damaged {
   claim never panics
   claim terminates
-  claim if succeeds { result.bytes() == bytes }
+  claim if succeeds and not is_first_format(bytes) {
+    result is :index(index) and index.bytes() == bytes
+  }
 
-  Index { guided: Guided.of(load.load(bytes)) }
+  if is_first_format(bytes) { return :spans(v1_load.spans(bytes)) }
+  :index(Index { guided: Guided.of(load.load(bytes)) })
 }
 
 // An index's bytes settle what it lists, and so every answer that it gives.
