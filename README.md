@@ -132,10 +132,9 @@ every index, whether it was built or loaded, and for every position in Int.
   shortest and then the earliest added, and they return none only if no span qualifies.
 - **No query panics or runs forever,** unless its window ends before it starts, or your own closure
   does. For `each_overlapping` that's proved with one sample closure, in proved.stet.
-- **Damaged bytes.** `from_bytes` can't panic or run forever on any bytes, unless they say that
-  they're in the first format. The same is proved of that format's reader, but its spans then go
-  through `Index.of`, which is only tested not to panic. Whatever loads answers each query rightly
-  for the spans that it lists.
+- **Damaged bytes.** Reading bytes in either format can't panic or run forever. But the spans of the
+  first format then go through `Index.of`, which is only tested not to panic. Whatever loads has
+  each id below `size()` just once, and answers each query rightly for the spans that it lists.
 - **Saved bytes.** If the `bytes()` of an index load, they list the same spans. That they do load is
   only tested.
 - **Long spans.** The tree returns just the pages that have a span which ends after the position.
@@ -151,7 +150,7 @@ None of this covers running out of memory.
   the first and second releases really wrote, and the tests have the digests of two larger ones.
   Generated sets go through the tests' own writer of the first format, which has to match those byte
   for byte.
-- **What a load refuses beyond that,** such as an id that's used twice or a row in the wrong list.
+- **What a load refuses beyond that,** such as a row in the wrong list or a label that wraps.
   Small indexes in both formats are tried with each byte changed and each bit flipped.
 - **Speed.** test/long_spans.stet times each of the seven queries under very long spans, in four
   layouts. It may be at most five times as slow among four million spans as among four thousand.

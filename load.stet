@@ -4,6 +4,8 @@ import ./damage { Damaged }
 import ./field { Width, padding }
 import ./layout { Header, Packed, Tags, header_size, magic, page_rows }
 import ./nesting
+import ./rows
+import ./rules { has_each_id }
 import ./search { Pages }
 
 // The pages are checked in at most this many parts, each of which needs a bit for every id.
@@ -16,6 +18,8 @@ pub fn load(take bytes: List<u8>) -> Pages fails Damaged {
   claim if succeeds {
     result.packed.bytes == bytes and result.packed.header.is_stored_in(bytes)
   }
+
+  claim if succeeds { has_each_id(result.all()) }
 
   header = read_header(bytes)
   pages = Pages.of(Packed { header, bytes })
@@ -56,20 +60,57 @@ fn check_pages(pages: Pages, part_count: Size) fails Damaged {
   require 0 < part_count <= max_parts
   claim never panics
   claim terminates
+  claim if succeeds { has_each_id(pages.all()) }
 
   header = pages.packed.header
   parts = parallel.filled_by(part_count, i => {
     check_part(pages, header.page_count * i / part_count, header.page_count * (i + 1) / part_count)
   })
 
-  prove every ids in parts { ids.size == header.size.ceil_div(64) }
+  prove every ids in parts {
+    ids.size == header.size.ceil_div(64) and are_used(pages, ids)
+  }
 
   // There are as many rows as ids. So if no id is missing, none is used twice.
   for word in 0..header.size.ceil_div(64) {
+    invariant every id in 0..min(64 * word, header.size) { is_used(pages, id) }
+
     var seen: u64 = 0
-    for ids in parts { seen |= ids[word] }
-    if seen.count_ones() != min(header.size - 64 * word, 64) { fail :bad_list(header_size) }
+    for ids in parts {
+      invariant every k in 0..64 { not has_bit(seen, k) or is_used(pages, 64 * word + k) }
+
+      seen |= ids[word]
+    }
+
+    wanted = u64.max_value() >> max(64 * (word + 1) - header.size, 0)
+    if seen != wanted { fail :bad_list(header_size) }
+    prove every id in 64 * word..min(64 * word + 64, header.size) { has_bit(seen, id - 64 * word) }
   }
+
+  proof every_id_is_listed(pages)
+}
+
+spec fn is_used(pages: Pages, id: Int) -> Bool {
+  any entry in pages.all() { entry.id == id }
+}
+
+// Whether some row has each id whose bit is set.
+spec fn are_used(pages: Pages, ids: [u64]) -> Bool {
+  every word in 0..ids.size {
+    every k in 0..64 { not has_bit(ids[word], k) or is_used(pages, 64 * word + k) }
+  }
+}
+
+proof fn every_id_is_listed(pages: Pages) {
+  require every id in 0..pages.packed.header.size { is_used(pages, id) }
+
+  claim has_each_id(pages.all())
+
+  search.pages_are_sound(pages)
+  spec all = pages.all()
+  spec ids = all.map(entry => Int(entry.id))
+  spec wanted = range_list(0, all.size)
+  pigeonhole(wanted, id => id, ids)
 }
 
 // Returns a bit for each id that these pages have.
@@ -78,15 +119,22 @@ simd fn check_part(pages: Pages, from: Size, to: Size) -> List<u64> fails Damage
   claim never panics
   claim terminates
   claim if succeeds { result.size == pages.packed.header.size.ceil_div(64) }
+  claim if succeeds { are_used(pages, result) }
 
   packed = pages.packed
   header = packed.header
   var seen = List.filled(header.size.ceil_div(64), u64(0))
   var ids = [u64(0); page_rows], labels = [0; page_rows]
+  proof search.pages_are_sound(pages)
   for number in from..to {
+    invariant are_used(pages, seen)
+
     packed.prefetch(number + layout.pages_ahead)
     page = packed.sound_page(number)
+    proof layout.a_sound_page_has_its_rows(packed, number)
     for k in 0..page.row_count {
+      invariant every j in 0..k { ids[j] == pages.rows()[number][j].id }
+
       proof layout.tag_is_inside(packed, number, k)
       tag_at = page.tags_at + k * header.tags.width
       (ids[k], labels[k]) =
@@ -102,7 +150,13 @@ simd fn check_part(pages: Pages, from: Size, to: Size) -> List<u64> fails Damage
     })
 
     if unsound != 0 { fail Damaged.bad_list(header.page_at(number)) }
-    for k in 0..page.row_count { seen[Int(ids[k] / 64)] |= u64(1) << Int(ids[k] % 64) }
+    for k in 0..page.row_count {
+      invariant are_used(pages, seen)
+
+      proof rows.around(pages.rows(), number, k)
+      prove is_used(pages, ids[k])
+      seen[Int(ids[k] / 64)] |= u64(1) << Int(ids[k] % 64)
+    }
   }
 
   seen

@@ -87,3 +87,11 @@ pub spec fn is_copy_of(entry: Entry, spans: [Span]) -> Bool {
     and span.end == entry.end
     and span.label == entry.label
 }
+
+// Whether the ids are just the positions in a list that's as long as this one. So each is safe to
+// look up in a caller's own list, and none is used twice.
+pub spec fn has_each_id(entries: [Entry]) -> Bool {
+  (every entry in entries { entry.id < entries.size }) and every id in 0..entries.size {
+    any entry in entries { entry.id == id }
+  }
+}

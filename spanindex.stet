@@ -62,6 +62,7 @@ proof fn no_span_is_lost(index: Index, spans: [Span]) {
 // release's format are packed again, so `bytes` then differs from them.
 pub fn Index.from_bytes(take bytes: List<u8>) -> Index fails Damaged {
   claim if succeeds and not is_first_format(bytes) { result.bytes() == bytes }
+  claim if succeeds { rules.has_each_id(result.listed()) }
 
   match take contents_of(bytes) {
     :index(index) => index
@@ -81,6 +82,8 @@ fn contents_of(take bytes: List<u8>) -> Contents fails Damaged {
   claim if succeeds and not is_first_format(bytes) {
     result is :index(index) and index.bytes() == bytes
   }
+
+  claim if succeeds and result is :index(index) { rules.has_each_id(index.listed()) }
 
   if is_first_format(bytes) { return :spans(v1_load.spans(bytes)) }
   :index(Index { guided: Guided.of(load.load(bytes)) })
