@@ -1,5 +1,6 @@
 import ./pack
 import ./span { Span }
+import ./tests/plain
 import ./tests/samples { Shape }
 
 // This is the index that pack.tests works by hand.
@@ -18,6 +19,14 @@ test "packed bytes are accepted, in any number of parts" {
   packed = pack.pack(samples.shaped(each(Shape.all), each(0, 1, 500), 1), 50)
   expect load(packed.bytes).packed.header == packed.header
   check_pages(Pages.of(packed), each(2, 8))
+}
+
+test "spans of any widths are packed into bytes that load, in batches of any size" (
+  seed: Int,
+  size: u8,
+) {
+  spans = samples.of_any_widths(seed)
+  expect load(pack.pack(spans, 1 + Int(size)).bytes).packed.entries() == plain.entries(spans)
 }
 
 test "a damaged header is refused" {

@@ -50,6 +50,11 @@ test "bytes in the first format load as the index of the same spans" (
   expect Index.from_bytes(packed(:first, spans)).bytes() == packed(:current, spans)
 }
 
+test "spans of any widths load from either format" (format: Format, seed: Int) {
+  spans = samples.of_any_widths(seed)
+  expect Index.from_bytes(packed(format, spans)).entries() == plain.entries(spans)
+}
+
 test "empty, large and deep indexes load" {
   spans = samples.shaped(each(Shape.all), each(0, 1, 20_000), 1)
   expect Index.from_bytes(packed(each(Format.all), spans)).entries() == plain.entries(spans)

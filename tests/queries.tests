@@ -1,6 +1,7 @@
 // The rules of SPEC.md and NOTES.md, with answers that were worked out by hand.
 import spanindex { Entry, Index }
-import ./samples { span }
+import ./plain
+import ./samples { Shape, span }
 
 fn ids(entries: [Entry]) -> List<Int> { entries.map(entry => Int(entry.id)) }
 
@@ -91,4 +92,22 @@ test "a visit that fails stops the query" {
   }) fails Enough {}
 
   expect ids(seen) == [0, 1]
+}
+
+test "a visit can stop a query at any span, wherever that span is stored" {
+  // The long span starts early, so the guides of later pages have it among their far spans.
+  spans = samples.shaped(each(Shape.all), 150, 1) + [span(-70_000, 1 << 50)]
+  index = Index.of(spans)
+  all = plain.entries(spans)
+  start = all[each(0, 100)].start
+  expected = plain.overlapping(all, start, Int.max_value())
+  for count in 1..=expected.size {
+    var seen = List<Entry>()
+    expect index.each_overlapping(start, Int.max_value(), entry => {
+      seen.push(entry)
+      if seen.size == count { fail Enough {} }
+    }) fails Enough {}
+
+    expect seen == expected[..count]
+  }
 }

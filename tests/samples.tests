@@ -70,6 +70,28 @@ fn near_a_limit(edit rng: random.Rng) -> Int {
   }
 }
 
+// Makes a few groups of spans. Each group's starts, lengths and labels take any number of bits, so
+// the sort's keys and the pages' planes are shared out in every way.
+pub fn of_any_widths(seed: Int) -> List<Span> {
+  var rng = random.new(seed), spans = List<Span>()
+  for _ in 0..=rng.below(4) {
+    origin = if rng.chance(0.5) { near_a_limit(edit rng) } else { Int.wrap(rng.next()) }
+    (start_bits, length_bits, label_bits) = (rng.below(65), rng.below(65), rng.below(65))
+    for _ in 0..rng.below(100) {
+      start = somewhere_after(origin, start_bits, edit rng)
+      end = somewhere_after(start, length_bits, edit rng)
+      spans.push(span(start, end, somewhere_after(origin, label_bits, edit rng)))
+    }
+  }
+
+  if rng.chance(0.5) { rng.shuffle(edit spans) }
+  spans
+}
+
+fn somewhere_after(position: Int, bits: Int, edit rng: random.Rng) -> Int {
+  Int(min(position + (i128(rng.next()) >> (64 - bits)), Int.max_value()))
+}
+
 // Returns a position at or beside an edge of one of the spans, where a query is likeliest to slip.
 pub fn near_an_edge(spans: [Span], edit rng: random.Rng) -> Int {
   chosen = rng.choice(spans) else return 0
