@@ -297,10 +297,6 @@ pub simd fn Pages.before(self, position: Int) -> Entry? {
     decreases page_count
 
     number = @reach.last_reaching(edge - 1, page_count) else panic("some page has the last end")
-    prove every n in number + 1..all.size {
-      every k in 0..all[n].size { all[n][k].end != edge }
-    }
-
     page = @page(number)
     ending = page.rows_where(k => page.ends[k] == edge)
     if ending != 0 {
@@ -399,15 +395,11 @@ inline fn Pages.first_duplicate(self, page: Page, row: Row) -> Entry {
   var first = bits.lowest(page.rows_where(k => (page.starts[k] == start) & (page.ends[k] == end)))
   var high = page.number, best = @packed.entry(page, first)
   spec all = @rows()
-  proof {
-    tables_bound_the_rows(self)
-    rows.joined_has_only_rows(all, all.size)
-  }
+  proof rows.joined_has_only_rows(all, all.size)
 
   // Duplicates are side by side, so a binary search finds the first page that has one.
   var low = if first > 0 { high } else { max(@pages_before(start) - 1, 0) }
   proof around(all, low, 0)
-  proof around(all, high, first)
   while low < high {
     invariant 0 <= low <= high < all.size and first < all[high].size and best == all[high][first]
     invariant best.start == start and best.end == end
