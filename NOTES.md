@@ -15,6 +15,11 @@
   an earlier page, the row doesn't name it, and its offset is from the start of the page. Queries
   read those bytes in place, but find their pages by tables in memory, and not by descending from
   the top list.
+- **Must `tightest` be quick where very many spans cover the point?** It reads them all, as do
+  `before` and `nearest`, so ten million nested spans make it take about 20 ms. Avoiding that would
+  take another table, and more time to build and load.
+- **Should saved bytes have a checksum?** They have none, so damage to a label, or to a position
+  that stays in order, loads as other spans. A checksum would need a third version of the format.
 
 ## Rules that must always hold
 1. An overlap query gives me just the spans that I'd find by checking them all, each of them once,
@@ -26,7 +31,10 @@
    however deeply it's nested.
 6. Bytes that I saved load as the same index, even if an earlier release wrote them. Damaged bytes
    never crash or hang my program.
-7. A long span doesn't make my queries scan the spans that it passes over.
+7. A long span doesn't make my queries scan the spans that it passes over. Nor do they scan the
+   spans that have already ended, or those that tie for a neighbor.
 
 ## Other rules
 - New bytes are in the format's second version, which the first release refuses as unknown.
+- If bytes in that version use an id twice, `Damaged.bad_list` gives the byte at which the pages
+  begin, wherever the damage is.

@@ -108,7 +108,8 @@ These are for other shapes of input, with every query at a random place. To repe
 | The text, in positions 10,000 times as fine | 11.5 | 0.09 s | 0.03 s | 1.5 µs (25) | 1.5 µs | 1.6 µs |
 | Each inside the last, ten million deep | 10.5 | 0.14 s | 0.03 s | 14 ms (5 million) | 16 ms | 5 ms |
 
-Building an index of five spans and asking it once takes 0.6 µs.
+Building an index of five spans and asking it once takes 0.6 µs. The slowest build that's known is
+of spans that all share a start, with one that runs to the highest Int: 2 s for four million.
 
 These were measured before a built index had its order checked. Side by side with that version,
 building takes 5 to 10% longer, and the five spans 12% longer. The rest is about the same.
@@ -138,14 +139,15 @@ every index, whether it was built or loaded, and for every position in Int.
 - **Saved bytes.** If the `bytes()` of an index load, they list the same spans. That they do load is
   only tested.
 - **Long spans.** The tree returns just the pages that have a span which ends after the position.
-  So the search doesn't read an earlier page just because a long span passes over it. The time that
-  the tree takes, and that a whole query does, is only tested.
+  So a search that follows it doesn't read an earlier page just because a long span passes over it.
+  A guide has at most 32 spans in lanes, and at most 64 others that end on its page. That a query
+  reads nothing else, and the time that it takes, are only tested.
 
 None of this covers running out of memory.
 
 ## What's only tested
-- **That `Index.of` returns,** and doesn't panic or hang: on generated sets of ten shapes, in
-  batches of any size, nested 100,000 deep, and at the limits of Int.
+- **That `Index.of` returns,** and doesn't panic or hang: on generated sets of ten shapes and of any
+  widths, in batches of any size, nested 100,000 deep, and at the limits of Int.
 - **That good bytes load, and that the first format gives its spans back.** saved/ has files that
   the first and second releases really wrote, and the tests have the digests of two larger ones.
   Generated sets go through the tests' own writer of the first format, which has to match those byte
@@ -154,6 +156,8 @@ None of this covers running out of memory.
   Small indexes in both formats are tried with each byte changed and each bit flipped.
 - **Speed.** test/long_spans.stet times each of the seven queries under very long spans, in four
   layouts. It may be at most five times as slow among four million spans as among four thousand.
+  test/ended_spans.stet times a query that finds nothing after 4,000 long spans have ended, and
+  test/ties.stet each query beside 256,000 spans that share a start, an end or both.
   test/large.stet builds and loads three million spans on all cores, and compares queries with a
   scan. Unless the spans are nested millions deep, a query has to be 100 times as fast.
 
@@ -162,6 +166,6 @@ slow/importer.sh, which the gate doesn't run, releases a program that imports th
 
 ## What's checked at run time
 Besides the check of each index, any index or sum that a quick check can't prove safe keeps its
-guard. `stet add` counts those without using the claims, so it reports about 140, and six loops that
-may not end. The claims above rule out all of them but those in building, which are nearly all in
-order.stet and pack.stet.
+guard. `stet add` counts those without using the claims, so it reports about 140, and seven loops
+that may not end. The claims above rule out all of them but those in building, which are nearly all
+in order.stet and pack.stet.
