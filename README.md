@@ -108,11 +108,13 @@ These are for other shapes of input, with every query at a random place. To repe
 | The text, in positions 10,000 times as fine | 11.5 | 0.09 s | 0.03 s | 1.5 µs (25) | 1.5 µs | 1.6 µs |
 | Each inside the last, ten million deep | 10.5 | 0.14 s | 0.03 s | 14 ms (5 million) | 16 ms | 5 ms |
 
-Building an index of five spans and asking it once takes 0.6 µs. The slowest build that's known is
-of spans that all share a start, with one that runs to the highest Int: 2 s for four million.
+Building an index of five spans and asking it once takes 0.6 µs.
 
 These were measured before a built index had its order checked. Side by side with that version,
 building takes 5 to 10% longer, and the five spans 12% longer. The rest is about the same.
+
+The slowest build that's known is of spans that all share a start, with one that runs to the highest
+Int. Four million of those take 2 s.
 
 ## What's proved
 The claims are on the calls in spanindex.stet, and rules.stet defines their terms. They hold for
