@@ -10,6 +10,9 @@ pub data Entry { id: Size, start: Int, end: Int, label: Int } where start <= end
 // A span outside a window, and how far it is from the window. The gap is 0 if they touch.
 pub data Neighbor { entry: Entry, gap: u64 }
 
+// A label that's in use, and the number of spans that have it.
+pub data LabelCount { label: Int, count: Size }
+
 // Returns how far it is from one position to a later one, which can be too far for an Int.
 pub inline fn distance(from: Int, to: Int) -> u64 {
   claim if from <= to { result == to - from }

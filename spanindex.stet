@@ -6,6 +6,7 @@
 pub module
 
 import ./damage
+import ./grouped { Grouped }
 import ./layout
 import ./load
 import ./pack
@@ -21,6 +22,7 @@ import ./v1/load as v1_load
 pub type Span = span.Span
 pub type Entry = span.Entry
 pub type Neighbor = span.Neighbor
+pub type LabelCount = span.LabelCount
 pub type Damaged = damage.Damaged
 
 pub type Index { guided: Guided }
@@ -224,3 +226,13 @@ pub fn Index.nearest(self, start: Int, end: Int) -> Neighbor? {
 
   @guided.nearest(start, end)
 }
+
+// An index's spans, prepared for queries by label. It has its own copy of them, so it can outlive
+// the index.
+pub type Layers { grouped: Grouped }
+
+// Sorts all of the spans, so do it once and keep the result. It serves every list of labels.
+pub fn Layers.of(index: Index) -> Layers { Layers { grouped: Grouped.of(index.entries()) } }
+
+// Returns the labels in use, from lowest to highest.
+pub fn Layers.labels(self) -> List<LabelCount> { @grouped.counts() }

@@ -1,6 +1,6 @@
 // The plain version, which answers each query by checking every span. It's written from the words
 // of SPEC.md and NOTES.md, and calls none of the package's code.
-import spanindex { Entry, Neighbor, Span }
+import spanindex { Entry, LabelCount, Neighbor, Span }
 
 pub fn entries(spans: [Span]) -> List<Entry> {
   numbered = List.filled_by(spans.size, id => {
@@ -41,6 +41,12 @@ pub fn nearest(all: [Entry], start: Int, end: Int) -> Neighbor? {
   })
 
   neighbors.min_by(neighbor => (neighbor.gap, length(neighbor.entry), neighbor.entry.id))
+}
+
+pub fn labels(all: [Entry]) -> List<LabelCount> {
+  Set.of(all.map(entry => entry.label)).keys().sorted().map(label => {
+    LabelCount { label, count: all.count(entry => entry.label == label) }
+  })
 }
 
 fn length(entry: Entry) -> i128 { i128(entry.end) - entry.start }
