@@ -48,6 +48,16 @@ pub fn Entry.precedes(self, other: Entry) -> Bool {
   (@start, other.end, @id) < (other.start, @end, other.id)
 }
 
+// Whether this entry wins over the other, if both are before a position.
+pub fn Entry.is_closer_before(self, other: Entry) -> Bool {
+  @end > other.end or (@end == other.end and @is_tighter_than(other))
+}
+
+// The same, if both are after it.
+pub fn Entry.is_closer_after(self, other: Entry) -> Bool {
+  @start < other.start or (@start == other.start and @is_tighter_than(other))
+}
+
 // Chooses between the closest entry on each side of a window.
 pub fn nearer(before: Entry?, start: Int, end: Int, after: Entry?) -> Neighbor? {
   require start <= end

@@ -5,6 +5,7 @@
 
 pub module
 
+import ./chosen
 import ./damage
 import ./grouped { Grouped }
 import ./layout
@@ -229,6 +230,9 @@ pub fn Index.nearest(self, start: Int, end: Int) -> Neighbor? {
 
 // An index's spans, prepared for queries by label. It has its own copy of them, so it can outlive
 // the index.
+//
+// Each query answers as the index's would, if only the spans with one of `labels` were there. They
+// keep their ids. The labels may be in any order, and may repeat.
 pub type Layers { grouped: Grouped }
 
 // Sorts all of the spans, so do it once and keep the result. It serves every list of labels.
@@ -236,3 +240,20 @@ pub fn Layers.of(index: Index) -> Layers { Layers { grouped: Grouped.of(index.en
 
 // Returns the labels in use, from lowest to highest.
 pub fn Layers.labels(self) -> List<LabelCount> { @grouped.counts() }
+
+// Returns what `Index.before` would, among the spans with these labels.
+pub fn Layers.before(self, position: Int, labels: [Int]) -> Entry? {
+  chosen.before(@grouped, labels, position)
+}
+
+// Returns what `Index.after` would, among the spans with these labels.
+pub fn Layers.after(self, position: Int, labels: [Int]) -> Entry? {
+  chosen.after(@grouped, labels, position)
+}
+
+// Returns what `Index.nearest` would, among the spans with these labels.
+pub fn Layers.nearest(self, start: Int, end: Int, labels: [Int]) -> Neighbor? {
+  require start <= end
+
+  span.nearer(@before(start, labels), start, end, @after(end, labels))
+}

@@ -1,9 +1,97 @@
 // Compares every query by label with the plain version.
-import spanindex { Index, Layers }
+import random
+import spanindex { Entry, Index, Layers, Span }
 import ./plain
-import ./samples { Shape }
+import ./samples { Shape, span }
+
+// `all` is what the whole index should have, and the window is between a and b.
+pub fn expect_agreement(layers: Layers, all: [Entry], labels: [Int], a: Int, b: Int) {
+  (start, end) = (min(a, b), max(a, b))
+  chosen = all.filter(entry => labels.has(entry.label))
+  expect layers.before(a, labels) == plain.before(chosen, a)
+  expect layers.after(b, labels) == plain.after(chosen, b)
+  expect layers.nearest(start, end, labels) == plain.nearest(chosen, start, end)
+}
+
+// Returns a few labels in any order. Some may repeat, and some may be beside one that's in use.
+fn some_labels(spans: [Span], edit rng: random.Rng) -> List<Int> {
+  List.filled_by(rng.below(1 << rng.below(6)) + Int(rng.chance(0.9)), _ => {
+    label = rng.choice(spans)?.label else 0
+    if rng.chance(0.1) { label ^ 1 } else { label }
+  })
+}
+
+fn expect_agreement_near_edges(spans: [Span], queries: Size, seed: Int) {
+  (layers, all) = (Layers.of(Index.of(spans)), plain.entries(spans))
+  var rng = random.new(seed)
+  for _ in 0..queries {
+    labels = some_labels(spans, edit rng)
+    a = samples.near_an_edge(spans.filter(each => labels.has(each.label)), edit rng)
+    expect_agreement(layers, all, labels, a, samples.near_an_edge(spans, edit rng))
+    expect_agreement(layers, all, labels, a, a.checked_add(rng.below(3)) else a)
+  }
+}
+
+// Gives the spans a few labels, of which the lower ones are commoner.
+fn relabeled(spans: [Span], seed: Int) -> List<Span> {
+  var rng = random.new(seed)
+  spans.map(each => Span { ..each, label: 2 * rng.below(1 + rng.below(6)) })
+}
 
 test "the labels in use in generated sets" (shape: Shape, count: u8, seed: Int) {
   spans = samples.shaped(shape, count, seed) + samples.of_any_widths(seed)
   expect Layers.of(Index.of(spans)).labels() == plain.labels(plain.entries(spans))
+}
+
+test "every list of up to three spans of two labels in a small world, with every window" {
+  var choices = List<Span>()
+  for end in 0..=2 {
+    for start in 0..=end { choices.extend([span(start, end, 0), span(start, end, 1)]) }
+  }
+
+  size = each(0..=3)
+  for number in 0..choices.size.pow(size) {
+    spans = List.filled_by(size, i => choices[number / choices.size.pow(i) % choices.size])
+    (layers, all) = (Layers.of(Index.of(spans)), plain.entries(spans))
+    for a in -1..=3 {
+      for b in a..=3 {
+        expect_agreement(layers, all, [0], a, b)
+        expect_agreement(layers, all, [1], a, b)
+        expect_agreement(layers, all, [1, 0], a, b)
+      }
+    }
+  }
+}
+
+test "generated spans, labels and windows" (
+  pairs: List<(Int, Int, Int)>,
+  labels: List<Int>,
+  a: Int,
+  b: Int,
+) {
+  spans = samples.between(pairs)
+  expect_agreement(Layers.of(Index.of(spans)), plain.entries(spans), labels, a, b)
+  expect_agreement_near_edges(spans, 10, a)
+}
+
+test "generated sets of each shape" (shape: Shape, count: u8, seed: Int) {
+  expect_agreement_near_edges(relabeled(samples.shaped(shape, count, seed), seed), 20, seed)
+}
+
+test "generated sets of any widths" (seed: Int) {
+  expect_agreement_near_edges(samples.of_any_widths(seed), 20, seed)
+}
+
+test "large sets of each shape, with few labels and with many" {
+  spans = samples.shaped(each(Shape.all), 3000, 1)
+  expect_agreement_near_edges(if each(false, true) { relabeled(spans, 1) } else { spans }, 40, 2)
+}
+
+test "windows at the limits of Int" {
+  spans = relabeled(samples.shaped(each(Shape.all), each(0, 1, 200), 3), 3)
+  limits = [Int.min_value(), Int.min_value() + 1, 0, Int.max_value() - 1, Int.max_value()]
+  (layers, all) = (Layers.of(Index.of(spans)), plain.entries(spans))
+  for a in limits {
+    for b in limits { expect_agreement(layers, all, [4, 0], a, b) }
+  }
 }

@@ -1,10 +1,11 @@
 // Opens bytes that earlier releases really wrote. saved/write.stet says how they were made.
 import codec
 import sha256
-import spanindex { Index }
+import spanindex { Index, Layers }
 import ../saved/sets { Saved }
 import ../v1/writer
 import ./agreement
+import ./label_agreement
 import ./plain
 
 const first_release = embed "../saved/first/"
@@ -24,6 +25,16 @@ test "bytes that an earlier release saved load as the index of the same spans" {
   expect index.entries() == all and index.size() == all.size
   for entry in all {
     agreement.expect_agreement(index, all, entry.end, entry.start)
+  }
+}
+
+test "bytes that an earlier release saved can be queried by label" {
+  set = each(Saved.all)
+  layers = Layers.of(Index.from_bytes(saved_bytes(each(1, 2), set)))
+  all = plain.entries(set.spans())
+  expect layers.labels() == plain.labels(all)
+  for entry in all {
+    label_agreement.expect_agreement(layers, all, [entry.label, 0], entry.end, entry.start)
   }
 }
 
