@@ -2,7 +2,10 @@
 // in the order that queries list them in.
 import parallel
 import ./column { Column }
+import ./reach { Reach }
 import ./span { Entry, LabelCount }
+
+const block_rows = 32
 
 pub type Grouped {
   // The labels in use, from lowest to highest.
@@ -14,9 +17,11 @@ pub type Grouped {
   ends: Column,
   // The numbers of each label's rows again, in the order of `ends_sooner`.
   by_end: Column,
+  // The furthest end in each block of rows. The last block is first, since the tree searches back.
+  reach: Reach,
 }
 
-// The rows that have one label.
+// The rows that have one label, or those of them that a query has yet to look at.
 pub data Layer { label: Int, from: Size, to: Size }
 
 pub fn Grouped.of(take entries: List<Entry>) -> Grouped {
@@ -26,7 +31,7 @@ pub fn Grouped.of(take entries: List<Entry>) -> Grouped {
   ids = Column.of(rows.map(row => Int(row.id)))
   starts = Column.of(rows.map(row => row.start))
   ends = Column.of(rows.map(row => row.end))
-  Grouped { labels, firsts, ids, starts, ends, by_end: order_by_end(rows) }
+  Grouped { labels, firsts, ids, starts, ends, by_end: order_by_end(rows), reach: reach_of(rows) }
 }
 
 inline fn is_grouped_before(a: Entry, b: Entry) -> Bool {
@@ -55,6 +60,17 @@ fn order_by_end(rows: [Entry]) -> Column {
 // Of a label's spans that share an end, this puts the one that wins the tie last.
 inline fn ends_sooner(a: Entry, b: Entry) -> Bool {
   a.label < b.label or (a.label == b.label and b.is_closer_before(a))
+}
+
+fn reach_of(rows: [Entry]) -> Reach {
+  count = rows.size.ceil_div(block_rows)
+  var furthest_ends = List.filled(count, Int.min_value())
+  for i, row in rows {
+    edit furthest = furthest_ends[count - 1 - i / block_rows]
+    furthest = max(furthest, row.end)
+  }
+
+  Reach.of(furthest_ends)
 }
 
 pub fn Grouped.counts(self) -> List<LabelCount> {
@@ -94,4 +110,23 @@ internal fn Grouped.after(self, layer: Layer, position: Int) -> Entry? {
   last = first_failing(first, layer.to, row => @starts.at(row) == start) - 1
   end = @ends.at(last)
   @entry(layer, first_failing(first, last, row => @ends.at(row) > end))
+}
+
+// Returns the first of a layer's rows that ends after a position.
+internal inline fn Grouped.next_row(self, layer: Layer, position: i128) -> Size? {
+  var row = layer.from
+  while row < layer.to {
+    if @ends.at(row) > position { return row }
+    row += 1
+    if row % block_rows == 0 { row = try @next_block(row, Int(position)) }
+  }
+
+  none
+}
+
+// Returns where the first block that reaches past a position begins, from a given block's start on.
+simd fn Grouped.next_block(self, from: Size, position: Int) -> Size? {
+  count = @ends.size.ceil_div(block_rows)
+  later_blocks = try @reach.last_reaching(position, count - from / block_rows)
+  (count - 1 - later_blocks) * block_rows
 }

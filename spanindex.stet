@@ -5,7 +5,7 @@
 
 pub module
 
-import ./chosen
+import ./chosen { Bounds }
 import ./damage
 import ./grouped { Grouped }
 import ./layout
@@ -240,6 +240,48 @@ pub fn Layers.of(index: Index) -> Layers { Layers { grouped: Grouped.of(index.en
 
 // Returns the labels in use, from lowest to highest.
 pub fn Layers.labels(self) -> List<LabelCount> { @grouped.counts() }
+
+// Returns all of the spans with these labels.
+pub fn Layers.entries(self, labels: [Int]) -> List<Entry> {
+  chosen.within(@grouped, labels, chosen.everywhere)
+}
+
+// Returns what `Index.overlapping` would, among the spans with these labels.
+pub fn Layers.overlapping(self, start: Int, end: Int, labels: [Int]) -> List<Entry> {
+  require start <= end
+
+  chosen.within(@grouped, labels, Bounds.of_window(start, end))
+}
+
+// Visits what `overlapping` would return, without making a list. It stops if `visit` fails.
+pub fn Layers.each_overlapping<E>(
+  self,
+  start: Int,
+  end: Int,
+  labels: [Int],
+  visit: fn(Entry) fails E,
+) fails E {
+  require start <= end
+
+  var visited = Visited.new()
+  chosen.each_within(
+    @grouped,
+    labels,
+    Bounds.of_window(start, end),
+    edit visited,
+    (edit inner, entry) => inner.add(entry, next => visit(next)),
+  )
+}
+
+// Returns what `Index.covering` would, among the spans with these labels.
+pub fn Layers.covering(self, point: Int, labels: [Int]) -> List<Entry> {
+  chosen.within(@grouped, labels, Bounds.of_point(point))
+}
+
+// Returns what `Index.tightest` would, among the spans with these labels.
+pub fn Layers.tightest(self, point: Int, labels: [Int]) -> Entry? {
+  chosen.tightest(@grouped, labels, point)
+}
 
 // Returns what `Index.before` would, among the spans with these labels.
 pub fn Layers.before(self, position: Int, labels: [Int]) -> Entry? {

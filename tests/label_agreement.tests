@@ -1,6 +1,7 @@
 // Compares every query by label with the plain version.
 import random
 import spanindex { Entry, Index, Layers, Span }
+import ../bench/corpus
 import ./plain
 import ./samples { Shape, span }
 
@@ -8,6 +9,13 @@ import ./samples { Shape, span }
 pub fn expect_agreement(layers: Layers, all: [Entry], labels: [Int], a: Int, b: Int) {
   (start, end) = (min(a, b), max(a, b))
   chosen = all.filter(entry => labels.has(entry.label))
+  expect layers.entries(labels) == chosen
+  expect layers.overlapping(start, end, labels) == plain.overlapping(chosen, start, end)
+  var visited = List<Entry>()
+  layers.each_overlapping(start, end, labels, entry => visited.push(entry))
+  expect visited == plain.overlapping(chosen, start, end)
+  expect layers.covering(a, labels) == plain.covering(chosen, a)
+  expect layers.tightest(a, labels) == plain.tightest(chosen, a)
   expect layers.before(a, labels) == plain.before(chosen, a)
   expect layers.after(b, labels) == plain.after(chosen, b)
   expect layers.nearest(start, end, labels) == plain.nearest(chosen, start, end)
@@ -94,4 +102,9 @@ test "windows at the limits of Int" {
   for a in limits {
     for b in limits { expect_agreement(layers, all, [4, 0], a, b) }
   }
+}
+
+test "a text that's long enough to be sorted on several cores, and for a tree of three levels" {
+  set_time_limit(120s)
+  expect_agreement_near_edges(relabeled(corpus.generate(40_000), 1), 30, 2)
 }

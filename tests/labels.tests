@@ -1,5 +1,7 @@
 // Queries by label, with answers that were worked out by hand.
-import spanindex { Index, Layers, Neighbor }
+import sim
+import spanindex { Entry, Index, Layers, Neighbor }
+import tasks
 import ./samples { span }
 
 const low = Int.min_value()
@@ -58,4 +60,68 @@ test "the nearest chosen span comes with its exact gap" {
   expect layers.nearest(24, 25, [4]) is none
   expect id_and_gap(limit_layers().nearest(high - 1, high, [high]))
     == (0, 18_446_744_073_709_551_613)
+}
+
+fn ids(entries: [Entry]) -> List<Int> { entries.map(entry => Int(entry.id)) }
+
+test "overlaps keep their usual order, however the labels are named" {
+  layers = text_layers()
+  expect ids(layers.overlapping(3, 25, [3, 4])) == [4, 5, 6, 9]
+  expect ids(layers.overlapping(3, 25, [4, 3, 3, 99])) == [4, 5, 6, 9]
+}
+
+test "a chosen span that merely touches the window is left out, even if it's empty" {
+  layers = text_layers()
+  expect layers.overlapping(12, 22, [3, 4]).is_empty()
+  expect ids(layers.overlapping(28, 30, [5])) == [10]
+  expect layers.overlapping(29, 30, [5]).is_empty()
+}
+
+data Enough {}
+
+test "a visit by label that fails stops the query" {
+  layers = text_layers()
+  var seen = List<Entry>()
+  expect layers.each_overlapping(3, 25, [3, 4], entry => {
+    seen.push(entry)
+    if seen.size == 2 { fail Enough {} }
+  }) fails Enough {}
+
+  expect ids(seen) == [4, 5]
+}
+
+test "a tighter span of another label doesn't hide those that cover a point" {
+  layers = text_layers()
+  expect layers.tightest(24, [1])?.id == 0 and layers.tightest(24, [3])?.id == 6
+  expect layers.tightest(24, [3, 4])?.id == 5 and layers.tightest(24, [1, 2, 3, 4, 5])?.id == 7
+  expect ids(layers.covering(24, [2, 1])) == [0, 7]
+  expect layers.covering(29, [5]).is_empty()
+  expect limit_layers().tightest(low, [low, 0])?.id == 2
+}
+
+test "all the spans of some labels are listed, even those that no window overlaps" {
+  expect ids(text_layers().entries([3, 1])) == [0, 4, 6, 9, 1]
+  layers = Layers.of(Index.of([span(high, high, 1), span(low, low, 2), span(low, low, 1)]))
+  expect ids(layers.entries([1])) == [2, 0]
+}
+
+test "no labels, or one that no span has, match nothing" {
+  layers = text_layers()
+  labels = List.filled(each(0, 1), 99)
+  expect layers.entries(labels).is_empty() and layers.overlapping(0, 60, labels).is_empty()
+  layers.each_overlapping(0, 60, labels, _ => { fail Enough {} })
+  expect layers.covering(24, labels).is_empty() and layers.tightest(24, labels) is none
+  expect layers.before(60, labels) is none and layers.after(0, labels) is none
+  expect layers.nearest(39, 40, labels) is none
+}
+
+test "a window that ends before it starts is a panic, whatever the labels are" {
+  sim.allow_panics(3)
+  layers = text_layers()
+  labels = List.filled(each(0, 1), 3)
+  expect tasks.isolated(() => layers.overlapping(25, 24, labels)) fails tasks.StopReport { .. }
+  expect tasks.isolated(
+    () => layers.each_overlapping(25, 24, labels, _ => {})
+  ) fails tasks.StopReport { .. }
+  expect tasks.isolated(() => layers.nearest(25, 24, labels)) fails tasks.StopReport { .. }
 }
