@@ -1,5 +1,5 @@
 // What the scripts in test/ need to time each query, among few spans and among many.
-import spanindex { Index }
+import spanindex { Index, Layers }
 
 pub type Query = overlapping | each_overlapping | covering | tightest | before | after | nearest
 
@@ -20,8 +20,31 @@ pub fn ask(index: Index, query: Query, start: Int, end: Int) -> Size {
   }
 }
 
-// Panics if some work takes too much longer in the large index than in the small one.
-pub fn compare(name: Str, small: Index, large: Index, max_slowdown: Int, work: fn(Index)) {
+pub fn ask_by_label(layers: Layers, query: Query, start: Int, end: Int, labels: [Int]) -> Size {
+  match query {
+    :overlapping => layers.overlapping(start, end, labels).size
+    :each_overlapping => {
+      var count: Size = 0
+      layers.each_overlapping(start, end, labels, _ => { count += 1 })
+      count
+    }
+    :covering => layers.covering(start, labels).size
+    :tightest => Int(layers.tightest(start, labels) is not none)
+    :before => Int(layers.before(start, labels) is not none)
+    :after => Int(layers.after(end, labels) is not none)
+    :nearest => Int(layers.nearest(start, end, labels) is not none)
+  }
+}
+
+// Panics if some work takes too much longer in the large index than in the small one. Returns its
+// time in the large one.
+pub fn compare<T>(
+  name: Str,
+  small: T,
+  large: T,
+  max_slowdown: Int,
+  work: fn(T),
+) -> ignorable Duration {
   // A busy machine only adds time, so each side's best round is the one to compare.
   var among_few = 1h, among_many = 1h
   for _ in 0..20 {
@@ -32,6 +55,7 @@ pub fn compare(name: Str, small: Index, large: Index, max_slowdown: Int, work: f
   report = "{name}: {among_few} among few spans, and {among_many} among many"
   Console.print(report)
   if among_many > among_few * max_slowdown { panic("{report}") }
+  among_many
 }
 
 fn time(work: fn()) -> Duration {

@@ -1,7 +1,7 @@
 // Times each query under a few spans that pass over all the others. It has to be about as fast
 // among four million spans as among four thousand. The same few places are asked about again and
 // again, so the cache hides nothing: even a scan of a table with one number a page would show.
-import spanindex { Index, Span }
+import spanindex { Index, Layers, Span }
 import ../bench/timing { Query }
 
 const few = 4000
@@ -21,10 +21,28 @@ type Layout = words | sparse | crowded | gaps
 fn main() {
   for layout in Layout.all {
     (small, large) = (index_of(layout, few), index_of(layout, many))
+    small_layers = (Layers.of(small), small.size())
+    large_layers = (Layers.of(large), large.size())
     for query in Query.all {
-      timing.compare("{query} of {layout}", small, large, max_slowdown, index => {
-        ask_around(index, layout, query)
+      name = "{query} of {layout}"
+      timing.compare(name, small, large, max_slowdown, index => {
+        ask_around(name, layout, index.size(), place => timing.ask(index, query, place, place + 25))
       })
+
+      timing.compare(
+        "{name}, by label",
+        small_layers,
+        large_layers,
+        max_slowdown,
+        ((layers, size)) => {
+          ask_around(
+            name,
+            layout,
+            size,
+            place => timing.ask_by_label(layers, query, place, place + 25, [0]),
+          )
+        },
+      )
     }
   }
 }
@@ -51,12 +69,9 @@ fn start_of(layout: Layout, i: Size) -> Int {
 }
 
 // The places are where a scan from either end would have far to go.
-fn ask_around(index: Index, layout: Layout, query: Query) {
+fn ask_around(name: Str, layout: Layout, size: Size, ask: fn(Int) -> Size) {
   var found = 0
-  for i in 0..200 {
-    place = start_of(layout, index.size() * 3 / 4 + i) - 2
-    found += timing.ask(index, query, place, place + 25)
-  }
+  for i in 0..200 { found += ask(start_of(layout, size * 3 / 4 + i) - 2) }
 
-  if found < 200 { panic("{query} of {layout} found too little") }
+  if found < 200 { panic("{name} found too little") }
 }

@@ -1,7 +1,7 @@
 // Times each query beside a crowd of spans, which may share their starts, their ends, both or
 // neither. None of them covers the place, so a query finds at most one span, and its time mustn't
 // grow with the crowd.
-import spanindex { Index, Span }
+import spanindex { Index, Layers, Span }
 import ../bench/timing { Query }
 
 const few = 1000
@@ -35,14 +35,25 @@ fn main() {
 
 fn check(crowd: Crowd) {
   (small, large) = (crowd.index(few), crowd.index(many))
+  (small_layers, large_layers) = (Layers.of(small), Layers.of(large))
   for query in Query.all {
-    timing.compare("{query} beside {crowd}", small, large, max_slowdown, index => {
-      for i in 0..20 {
-        for place in [-(1 << 50) + i, (1 << 50) + i] {
-          if timing.ask(index, query, place, place + 1) > 1 { panic("{query} found the crowd") }
-        }
-      }
+    name = "{query} beside {crowd}"
+    timing.compare(name, small, large, max_slowdown, index => {
+      ask_beside(query, place => timing.ask(index, query, place, place + 1))
     })
+
+    timing.compare("{name}, by label", small_layers, large_layers, max_slowdown, layers => {
+      ask_beside(query, place => timing.ask_by_label(layers, query, place, place + 1, [0]))
+    })
+  }
+}
+
+// It asks often enough for the clock, which counts microseconds.
+fn ask_beside(query: Query, ask: fn(Int) -> Size) {
+  for i in 0..200 {
+    for place in [-(1 << 50) + i, (1 << 50) + i] {
+      if ask(place) > 1 { panic("{query} found the crowd") }
+    }
   }
 }
 
