@@ -3,11 +3,15 @@
 import parallel
 import ./column { Column }
 import ./reach { Reach }
+import ./rules { comes_before, is_in_order }
 import ./span { Entry, LabelCount }
 
 const block_rows = 32
 
 pub type Grouped {
+  // The spans in the index's order, and in this one.
+  pub readonly listed: ProofOnly<List<Entry>>,
+  pub readonly rows: ProofOnly<List<Entry>>,
   // The labels in use, from lowest to highest.
   labels: Column,
   // Each label's first row, and then the number of rows.
@@ -20,18 +24,104 @@ pub type Grouped {
   // The furthest end in each block of rows. The last block is first, since the tree searches back.
   reach: Reach,
 }
+  claim is_grouping_of(@listed, @rows) and is_directory(@rows, @labels.numbers, @firsts.numbers)
+  claim @ids.size == @rows.size and @starts.size == @rows.size and @ends.size == @rows.size
+  claim every i in 0..@rows.size {
+    @ids.numbers[i] == @rows[i].id
+      and @starts.numbers[i] == @rows[i].start
+      and @ends.numbers[i] == @rows[i].end
+  }
+  claim is_order_by_end(@rows, @by_end.numbers) and bounds_the_ends(@rows, @reach.ends())
+
+spec fn is_grouping_of(listed: [Entry], rows: [Entry]) -> Bool {
+  opaque
+  is_in_order(listed) and is_permutation(rows, listed) and is_grouped(rows)
+}
+
+spec fn is_grouped(rows: [Entry]) -> Bool {
+  every j in 0..rows.size {
+    every i in 0..j {
+      rows[i].label < rows[j].label
+        or (rows[i].label == rows[j].label and comes_before(rows[i], rows[j]))
+    }
+  }
+}
+
+// Whether just these rows have the label.
+spec fn is_layer(rows: [Entry], label: Int, from: Int, to: Int) -> Bool {
+  0 <= from <= to <= rows.size
+    and every i in 0..rows.size { (rows[i].label == label) == (from <= i < to) }
+}
+
+spec fn is_directory(rows: [Entry], labels: [Int], firsts: [Int]) -> Bool {
+  opaque
+  firsts.size == labels.size + 1
+    and (every n in 0..labels.size {
+      every m in 0..n { labels[m] < labels[n] }
+    })
+    and (every n in 0..labels.size {
+      firsts[n] < firsts[n + 1] and is_layer(rows, labels[n], firsts[n], firsts[n + 1])
+    })
+    and every row in rows { labels.has(row.label) }
+}
+
+spec fn is_order_by_end(rows: [Entry], order: [Int]) -> Bool {
+  opaque
+  order.size == rows.size
+    and (every k in 0..rows.size {
+      0 <= order[k] < rows.size and rows[order[k]].label == rows[k].label
+    })
+    and (every i in 0..rows.size { order.has(i) })
+    and every k in 0..rows.size {
+      every j in 0..k { not ends_sooner(rows[order[k]], rows[order[j]]) }
+    }
+}
+
+spec fn bounds_the_ends(rows: [Entry], furthest_ends: [Int]) -> Bool {
+  opaque
+  count = rows.size.ceil_div(block_rows)
+  count <= furthest_ends.size
+    and every i in 0..rows.size { rows[i].end <= furthest_ends[count - 1 - i / block_rows] }
+}
 
 // The rows that have one label, or those of them that a query has yet to look at.
 pub data Layer { label: Int, from: Size, to: Size }
 
-pub fn Grouped.of(take entries: List<Entry>) -> Grouped {
-  var rows = entries
-  parallel.sort_with(edit rows, (a, b) => is_grouped_before(a, b))
+internal fn Grouped.of(take entries: List<Entry>) -> Grouped {
+  proved require is_in_order(entries)
+  claim never panics
+  claim terminates
+  claim result.listed == entries
+
+  spec listed = entries
+  rows = group(entries)
   (labels, firsts) = directory(rows)
   ids = Column.of(rows.map(row => Int(row.id)))
   starts = Column.of(rows.map(row => row.start))
   ends = Column.of(rows.map(row => row.end))
-  Grouped { labels, firsts, ids, starts, ends, by_end: order_by_end(rows), reach: reach_of(rows) }
+  Grouped {
+    listed: proof_only(listed),
+    rows: proof_only(rows),
+    labels,
+    firsts,
+    ids,
+    starts,
+    ends,
+    reach: reach_of(rows),
+    by_end: order_by_end(rows),  // This comes last, so that the rows aren't copied.
+  }
+}
+
+fn group(take entries: List<Entry>) -> List<Entry> {
+  proved require is_in_order(entries)
+  claim never panics
+  claim terminates
+  claim is_permutation(result, entries) and is_grouped(result)
+
+  var rows = entries
+  parallel.sort_with(edit rows, (a, b) => is_grouped_before(a, b))
+  proof permutation_distinct(rows, old entries, entry => (entry.start, entry.end, entry.id))
+  rows
 }
 
 inline fn is_grouped_before(a: Entry, b: Entry) -> Bool {
@@ -39,8 +129,30 @@ inline fn is_grouped_before(a: Entry, b: Entry) -> Bool {
 }
 
 fn directory(rows: [Entry]) -> (Column, Column) {
+  proved require is_grouped(rows)
+  claim never panics
+  claim is_directory(rows, result.0.numbers, result.1.numbers)
+
   var labels = List<Int>(), firsts = List<Int>()
   for i, row in rows {
+    invariant labels.size == firsts.size and (labels.size == 0) == (i == 0)
+    invariant every n in 0..labels.size {
+      every m in 0..n { labels[m] < labels[n] }
+    }
+
+    invariant every n in 0..labels.size - 1 {
+      firsts[n] < firsts[n + 1] and is_layer(rows, labels[n], firsts[n], firsts[n + 1])
+    }
+
+    invariant every j in 0..i { labels.has(rows[j].label) }
+    invariant if i > 0 {
+      0 <= firsts[labels.size - 1] < i
+        and rows[i - 1].label == labels[labels.size - 1]
+        and every j in 0..i {
+          (rows[j].label == labels[labels.size - 1]) == (j >= firsts[labels.size - 1])
+        }
+    }
+
     if labels.last() != row.label {
       labels.push(row.label)
       firsts.push(i)
@@ -51,9 +163,54 @@ fn directory(rows: [Entry]) -> (Column, Column) {
   (Column.of(labels), Column.of(firsts))
 }
 
-fn order_by_end(rows: [Entry]) -> Column {
-  var order = List.filled_by(rows.size, i => i)
-  parallel.sort_with(edit order, (i, j) => ends_sooner(rows[i], rows[j]))
+// This sorts the rows themselves, with their numbers in place of their ids. Sorting just the
+// numbers would miss the cache at most comparisons, where the ends are scattered.
+fn order_by_end(take rows: List<Entry>) -> Column {
+  proved require is_grouped(rows)
+  claim never panics
+  claim terminates
+  claim is_order_by_end(rows, result.numbers)
+
+  spec original = rows
+  var numbered = rows
+  for i in 0..numbered.size {
+    invariant numbered.size == original.size and every j in 0..original.size {
+      numbered[j] == Entry { ..original[j], id: if j < i { j } else { original[j].id } }
+    }
+
+    numbered[i].id = i
+  }
+
+  spec unsorted = numbered
+  parallel.sort_with(edit numbered, (a, b) => ends_sooner(a, b))
+  order = numbered.map(row => Int(row.id))
+  proof permutation_has_same_items(numbered, unsorted)
+  prove every k in 0..order.size {
+    0 <= order[k] < order.size and numbered[k] == unsorted[order[k]]
+  }
+
+  prove every i in 0..order.size { order.has(i) } by { prove unsorted[i].id == i }
+
+  // Both orders are by label first, so each label keeps its place.
+  proof {
+    permutation_map(numbered, unsorted, row => row.label)
+    permutation_sorted(
+      numbered.map(row => row.label),
+      unsorted.map(row => row.label),
+      (a, b) => a < b,
+    )
+  }
+
+  prove every k in 0..order.size { original[order[k]].label == original[k].label } by {
+    prove numbered.map(row => row.label)[k] == unsorted.map(row => row.label)[k]
+  }
+
+  prove every k in 0..order.size {
+    every j in 0..k { not ends_sooner(original[order[k]], original[order[j]]) }
+  } by {
+    prove not ends_sooner(numbered[k], numbered[j])
+  }
+
   Column.of(order)
 }
 
@@ -63,9 +220,15 @@ inline fn ends_sooner(a: Entry, b: Entry) -> Bool {
 }
 
 fn reach_of(rows: [Entry]) -> Reach {
+  claim never panics
+  claim terminates
+  claim bounds_the_ends(rows, result.ends())
+
   count = rows.size.ceil_div(block_rows)
   var furthest_ends = List.filled(count, Int.min_value())
   for i, row in rows {
+    invariant every j in 0..i { rows[j].end <= furthest_ends[count - 1 - j / block_rows] }
+
     edit furthest = furthest_ends[count - 1 - i / block_rows]
     furthest = max(furthest, row.end)
   }
@@ -74,9 +237,35 @@ fn reach_of(rows: [Entry]) -> Reach {
 }
 
 pub fn Grouped.counts(self) -> List<LabelCount> {
+  claim never panics
+  claim terminates
+  claim rules.are_label_counts(@listed, result)
+
+  spec (labels, firsts) = (@labels.numbers, @firsts.numbers)
+  prove firsts.size == labels.size + 1
+    and every n in 0..labels.size { 0 <= firsts[n] < firsts[n + 1] <= @ids.size }
+  prove is_permutation(@rows, @listed)
+  prove every n in 0..labels.size {
+    @listed.count(entry => entry.label == labels[n]) == firsts[n + 1] - firsts[n]
+  } by {
+    count_of_a_layer(@rows, labels[n], firsts[n], firsts[n + 1])
+  }
+
+  proof permutation_has_same_items(@rows, @listed)
   List.filled_by(@labels.size, n => {
     LabelCount { label: @labels.at(n), count: @firsts.at(n + 1) - @firsts.at(n) }
   })
+}
+
+proof fn count_of_a_layer(rows: [Entry], label: Int, from: Int, to: Int) {
+  require is_layer(rows, label, from, to)
+  decreases rows.size
+
+  claim rows.count(entry => entry.label == label) == to - from
+
+  if rows.size > 0 {
+    count_of_a_layer(rows[..rows.size - 1], label, min(from, rows.size - 1), min(to, rows.size - 1))
+  }
 }
 
 // Returns a label's rows, of which there may be none.

@@ -1,6 +1,6 @@
 // The rules of NOTES.md, as the claims state them. Each checks every entry, and calls none of the
 // package's code.
-import ./span { Entry, Neighbor, Span }
+import ./span { Entry, LabelCount, Neighbor, Span }
 
 // The order that entries are listed in: by start, then longest first, then by id.
 pub spec fn comes_before(a: Entry, b: Entry) -> Bool {
@@ -94,4 +94,17 @@ pub spec fn has_each_id(entries: [Entry]) -> Bool {
   (every entry in entries { entry.id < entries.size }) and every id in 0..entries.size {
     any entry in entries { entry.id == id }
   }
+}
+
+// Whether these are just the labels in use, from lowest to highest, with their numbers of entries.
+pub spec fn are_label_counts(entries: [Entry], counts: [LabelCount]) -> Bool {
+  (every j in 0..counts.size {
+    every i in 0..j { counts[i].label < counts[j].label }
+  })
+    and (every used in counts {
+      0 < used.count and used.count == entries.count(entry => entry.label == used.label)
+    })
+    and every entry in entries {
+      any used in counts { used.label == entry.label }
+    }
 }

@@ -235,11 +235,26 @@ pub fn Index.nearest(self, start: Int, end: Int) -> Neighbor? {
 // keep their ids. The labels may be in any order, and may repeat.
 pub type Layers { grouped: Grouped }
 
+// What `entries` returns for the index that these were made from.
+pub spec fn Layers.listed(self) -> [Entry] { @grouped.listed }
+
 // Sorts all of the spans, so do it once and keep the result. It serves every list of labels.
-pub fn Layers.of(index: Index) -> Layers { Layers { grouped: Grouped.of(index.entries()) } }
+pub fn Layers.of(index: Index) -> Layers {
+  claim never panics
+  claim terminates
+  claim result.listed() == index.listed()
+
+  Layers { grouped: Grouped.of(index.entries()) }
+}
 
 // Returns the labels in use, from lowest to highest.
-pub fn Layers.labels(self) -> List<LabelCount> { @grouped.counts() }
+pub fn Layers.labels(self) -> List<LabelCount> {
+  claim never panics
+  claim terminates
+  claim rules.are_label_counts(@listed(), result)
+
+  @grouped.counts()
+}
 
 // Returns all of the spans with these labels.
 pub fn Layers.entries(self, labels: [Int]) -> List<Entry> {
