@@ -1,5 +1,6 @@
 // Answers a query for a list of labels, by asking each label's layer and combining what they find.
 import ./grouped { Grouped, Layer }
+import ./rules { chosen, is_first_to_start, is_last_to_end }
 import ./sink { Found, Sink, Tightest }
 import ./span { Entry }
 
@@ -65,9 +66,15 @@ pub fn tightest(grouped: Grouped, labels: [Int], point: Int) -> Entry? {
 }
 
 pub fn before(grouped: Grouped, labels: [Int], position: Int) -> Entry? {
+  claim never panics
+  claim terminates
+  claim is_last_to_end(chosen(grouped.listed, labels), position, result)
+
   var best: Entry? = none
-  for label in labels {
-    entry = grouped.before(grouped.layer(label), position) else continue
+  for i, label in labels {
+    invariant is_last_to_end(chosen(grouped.listed, labels[..i]), position, best)
+
+    entry = grouped.before(label, position) else continue
     if best is not some(other) or entry.is_closer_before(other) { best = entry }
   }
 
@@ -75,9 +82,15 @@ pub fn before(grouped: Grouped, labels: [Int], position: Int) -> Entry? {
 }
 
 pub fn after(grouped: Grouped, labels: [Int], position: Int) -> Entry? {
+  claim never panics
+  claim terminates
+  claim is_first_to_start(chosen(grouped.listed, labels), position, result)
+
   var best: Entry? = none
-  for label in labels {
-    entry = grouped.after(grouped.layer(label), position) else continue
+  for i, label in labels {
+    invariant is_first_to_start(chosen(grouped.listed, labels[..i]), position, best)
+
+    entry = grouped.after(label, position) else continue
     if best is not some(other) or entry.is_closer_after(other) { best = entry }
   }
 

@@ -3,7 +3,7 @@
 import parallel
 import ./column { Column }
 import ./reach { Reach }
-import ./rules { comes_before, is_in_order }
+import ./rules { comes_before, is_first_to_start, is_in_order, is_last_to_end }
 import ./span { Entry, LabelCount }
 
 const block_rows = 32
@@ -38,7 +38,7 @@ spec fn is_grouping_of(listed: [Entry], rows: [Entry]) -> Bool {
   is_in_order(listed) and is_permutation(rows, listed) and is_grouped(rows)
 }
 
-spec fn is_grouped(rows: [Entry]) -> Bool {
+pub spec fn is_grouped(rows: [Entry]) -> Bool {
   every j in 0..rows.size {
     every i in 0..j {
       rows[i].label < rows[j].label
@@ -48,7 +48,7 @@ spec fn is_grouped(rows: [Entry]) -> Bool {
 }
 
 // Whether just these rows have the label.
-spec fn is_layer(rows: [Entry], label: Int, from: Int, to: Int) -> Bool {
+pub spec fn is_layer(rows: [Entry], label: Int, from: Int, to: Int) -> Bool {
   0 <= from <= to <= rows.size
     and every i in 0..rows.size { (rows[i].label == label) == (from <= i < to) }
 }
@@ -86,6 +86,18 @@ spec fn bounds_the_ends(rows: [Entry], furthest_ends: [Int]) -> Bool {
 
 // The rows that have one label, or those of them that a query has yet to look at.
 pub data Layer { label: Int, from: Size, to: Size }
+
+pub spec fn Grouped.with_label(self, label: Int) -> [Entry] {
+  @listed.filter(entry => entry.label == label)
+}
+
+pub proof fn rows_are_the_listed_spans(grouped: Grouped) {
+  claim is_in_order(grouped.listed) and is_grouped(grouped.rows)
+  claim every row in grouped.rows { grouped.listed.has(row) }
+  claim every entry in grouped.listed { grouped.rows.has(entry) }
+
+  permutation_has_same_items(grouped.rows, grouped.listed)
+}
 
 internal fn Grouped.of(take entries: List<Entry>) -> Grouped {
   proved require is_in_order(entries)
@@ -270,12 +282,21 @@ proof fn count_of_a_layer(rows: [Entry], label: Int, from: Int, to: Int) {
 
 // Returns a label's rows, of which there may be none.
 pub fn Grouped.layer(self, label: Int) -> Layer {
+  claim never panics
+  claim terminates
+  claim result.label == label and is_layer(@rows, label, result.from, result.to)
+
+  proof unfold is_directory(@rows, @labels.numbers, @firsts.numbers)
   n = @labels.size.partition_point(k => @labels.at(k) < label)
   if n == @labels.size or @labels.at(n) != label { return Layer { label, from: 0, to: 0 } }
   Layer { label, from: @firsts.at(n), to: @firsts.at(n + 1) }
 }
 
 internal inline fn Grouped.entry(self, layer: Layer, row: Size) -> Entry {
+  require row < @ids.size
+  claim never panics
+  claim result == Entry { ..@rows[row], label: layer.label }
+
   Entry { id: @ids.at(row), start: @starts.at(row), end: @ends.at(row), label: layer.label }
 }
 
@@ -284,21 +305,57 @@ inline fn first_failing(from: Size, to: Size, passes: fn(Size) -> Bool) -> Size 
   from + (to - from).partition_point(k => passes(from + k))
 }
 
-internal fn Grouped.before(self, layer: Layer, position: Int) -> Entry? {
+pub fn Grouped.before(self, label: Int, position: Int) -> Entry? {
+  claim never panics
+  claim terminates
+  claim is_last_to_end(@with_label(label), position, result)
+
+  layer = @layer(label)
+  spec order = @by_end.numbers
+  proof {
+    rows_are_the_listed_spans(self)
+    unfold is_order_by_end(@rows, order)
+  }
+
   rank = first_failing(layer.from, layer.to, k => @ends.at(@by_end.at(k)) <= position)
+  prove every k in layer.from..layer.to { (@rows[order[k]].end <= position) == (k < rank) }
+  prove every i in layer.from..layer.to {
+    any k in layer.from..layer.to { order[k] == i }
+  }
+
+  prove every i in layer.from..layer.to {
+    if @rows[i].end <= position {
+      rank > layer.from and not @rows[i].is_closer_before(@rows[order[rank - 1]])
+    }
+  }
+
   if rank == layer.from { return none }
   @entry(layer, @by_end.at(rank - 1))
 }
 
-internal fn Grouped.after(self, layer: Layer, position: Int) -> Entry? {
+pub fn Grouped.after(self, label: Int, position: Int) -> Entry? {
+  claim never panics
+  claim terminates
+  claim is_first_to_start(@with_label(label), position, result)
+
+  layer = @layer(label)
+  proof rows_are_the_listed_spans(self)
   first = first_failing(layer.from, layer.to, row => @starts.at(row) < position)
+  prove every i in layer.from..layer.to { (@rows[i].start < position) == (i < first) }
   if first == layer.to { return none }
 
   // The last row with that start is the shortest, and its first duplicate was added earliest.
   start = @starts.at(first)
   last = first_failing(first, layer.to, row => @starts.at(row) == start) - 1
+  prove last >= first and every i in first..layer.to {
+    @rows[i].start >= start and (@rows[i].start == start) == (i <= last)
+  }
+
   end = @ends.at(last)
-  @entry(layer, first_failing(first, last, row => @ends.at(row) > end))
+  best = first_failing(first, last, row => @ends.at(row) > end)
+  prove every i in first..last + 1 { @rows[i].end >= end and (@rows[i].end > end) == (i < best) }
+  prove every i in best..last + 1 { @rows[i].id >= @rows[best].id }
+  @entry(layer, best)
 }
 
 // Returns the first of a layer's rows that ends after a position.

@@ -96,6 +96,11 @@ pub spec fn has_each_id(entries: [Entry]) -> Bool {
   }
 }
 
+// The entries that have one of some labels.
+pub spec fn chosen(entries: [Entry], labels: [Int]) -> [Entry] {
+  entries.filter(entry => labels.has(entry.label))
+}
+
 // Whether these are just the labels in use, from lowest to highest, with their numbers of entries.
 pub spec fn are_label_counts(entries: [Entry], counts: [LabelCount]) -> Bool {
   (every j in 0..counts.size {

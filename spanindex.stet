@@ -238,6 +238,9 @@ pub type Layers { grouped: Grouped }
 // What `entries` returns for the index that these were made from.
 pub spec fn Layers.listed(self) -> [Entry] { @grouped.listed }
 
+// Those of them that have one of some labels.
+pub spec fn Layers.chosen(self, labels: [Int]) -> [Entry] { rules.chosen(@listed(), labels) }
+
 // Sorts all of the spans, so do it once and keep the result. It serves every list of labels.
 pub fn Layers.of(index: Index) -> Layers {
   claim never panics
@@ -300,17 +303,33 @@ pub fn Layers.tightest(self, point: Int, labels: [Int]) -> Entry? {
 
 // Returns what `Index.before` would, among the spans with these labels.
 pub fn Layers.before(self, position: Int, labels: [Int]) -> Entry? {
+  claim never panics
+  claim terminates
+  claim rules.is_last_to_end(@chosen(labels), position, result)
+
   chosen.before(@grouped, labels, position)
 }
 
 // Returns what `Index.after` would, among the spans with these labels.
 pub fn Layers.after(self, position: Int, labels: [Int]) -> Entry? {
+  claim never panics
+  claim terminates
+  claim rules.is_first_to_start(@chosen(labels), position, result)
+
   chosen.after(@grouped, labels, position)
 }
 
 // Returns what `Index.nearest` would, among the spans with these labels.
 pub fn Layers.nearest(self, start: Int, end: Int, labels: [Int]) -> Neighbor? {
   require start <= end
+  claim never panics
+  claim terminates
+  claim rules.is_nearest(@chosen(labels), start, end, result)
+
+  // A neighbor never has a label that wasn't asked for, or overlaps the window.
+  claim if result is some(Neighbor { entry, gap }) {
+    labels.has(entry.label) and (entry.end + gap == start or end + gap == entry.start)
+  }
 
   span.nearer(@before(start, labels), start, end, @after(end, labels))
 }
