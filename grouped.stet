@@ -360,8 +360,18 @@ pub fn Grouped.after(self, label: Int, position: Int) -> Entry? {
 
 // Returns the first of a layer's rows that ends after a position.
 internal inline fn Grouped.next_row(self, layer: Layer, position: i128) -> Size? {
+  proved require layer.to <= @rows.size and position <= Int.max_value()
+  claim never panics
+  claim terminates
+  claim if result is some(row) { layer.from <= row < layer.to and @rows[row].end > position }
+  claim every i in layer.from..(result else layer.to) { @rows[i].end <= position }
+
   var row = layer.from
   while row < layer.to {
+    invariant layer.from <= row
+      and every i in layer.from..min(row, layer.to) { @rows[i].end <= position }
+    decreases layer.to - row
+
     if @ends.at(row) > position { return row }
     row += 1
     if row % block_rows == 0 { row = try @next_block(row, Int(position)) }
@@ -372,6 +382,13 @@ internal inline fn Grouped.next_row(self, layer: Layer, position: i128) -> Size?
 
 // Returns where the first block that reaches past a position begins, from a given block's start on.
 simd fn Grouped.next_block(self, from: Size, position: Int) -> Size? {
+  proved require from <= @rows.size and from % block_rows == 0
+  claim never panics
+  claim terminates
+  claim if result is some(row) { from <= row < @rows.size and row % block_rows == 0 }
+  claim every i in from..(result else @rows.size) { @rows[i].end <= position }
+
+  proof unfold bounds_the_ends(@rows, @reach.ends())
   count = @ends.size.ceil_div(block_rows)
   later_blocks = try @reach.last_reaching(position, count - from / block_rows)
   (count - 1 - later_blocks) * block_rows

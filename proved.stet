@@ -1,5 +1,5 @@
 // Claims that need a caller of the package to state them.
-import ./spanindex { Damaged, Entry, Index }
+import ./spanindex { Damaged, Entry, Index, Layers }
 
 // `each_overlapping` can't claim these itself, since a caller's closure may panic or never end.
 pub fn visiting_is_safe(index: Index, start: Int, end: Int) -> Entry? {
@@ -9,6 +9,16 @@ pub fn visiting_is_safe(index: Index, start: Int, end: Int) -> Entry? {
 
   var last: Entry? = none
   index.each_overlapping(start, end, entry => { last = entry })
+  last
+}
+
+pub fn visiting_by_label_is_safe(layers: Layers, start: Int, end: Int, labels: [Int]) -> Entry? {
+  require start <= end
+  claim never panics
+  claim terminates
+
+  var last: Entry? = none
+  layers.each_overlapping(start, end, labels, entry => { last = entry })
   last
 }
 

@@ -261,12 +261,26 @@ pub fn Layers.labels(self) -> List<LabelCount> {
 
 // Returns all of the spans with these labels.
 pub fn Layers.entries(self, labels: [Int]) -> List<Entry> {
+  claim never panics
+  claim terminates
+  claim result == @chosen(labels) and rules.is_in_order(result)
+
   chosen.within(@grouped, labels, chosen.everywhere)
 }
 
 // Returns what `Index.overlapping` would, among the spans with these labels.
 pub fn Layers.overlapping(self, start: Int, end: Int, labels: [Int]) -> List<Entry> {
   require start <= end
+  claim never panics
+  claim terminates
+  claim result == rules.overlapping(@chosen(labels), start, end)
+
+  // Nothing comes back that has another label or merely touches the window, and nothing twice.
+  claim every entry in result {
+    labels.has(entry.label) and entry.end != start and entry.start != end
+  }
+
+  claim rules.is_in_order(result)
 
   chosen.within(@grouped, labels, Bounds.of_window(start, end))
 }
@@ -280,6 +294,24 @@ pub fn Layers.each_overlapping<E>(
   visit: fn(Entry) fails E,
 ) fails E {
   require start <= end
+  claim if succeeds {
+    Layers.visit_overlapping(start: start, end: end, labels: labels) returned _
+  }
+
+  _ = @visit_overlapping(start, end, labels, entry => visit(entry))
+}
+
+// Returns, for proofs, the entries that `visit` was given.
+inline fn Layers.visit_overlapping<E>(
+  self,
+  start: Int,
+  end: Int,
+  labels: [Int],
+  visit: fn(Entry) fails E,
+) -> Visited fails E {
+  claim if succeeds {
+    result.entries == rules.overlapping(@chosen(labels), start, end)
+  }
 
   var visited = Visited.new()
   chosen.each_within(
@@ -289,15 +321,24 @@ pub fn Layers.each_overlapping<E>(
     edit visited,
     (edit inner, entry) => inner.add(entry, next => visit(next)),
   )
+  visited
 }
 
 // Returns what `Index.covering` would, among the spans with these labels.
 pub fn Layers.covering(self, point: Int, labels: [Int]) -> List<Entry> {
+  claim never panics
+  claim terminates
+  claim result == @chosen(labels).filter(entry => entry.start <= point < entry.end)
+
   chosen.within(@grouped, labels, Bounds.of_point(point))
 }
 
 // Returns what `Index.tightest` would, among the spans with these labels.
 pub fn Layers.tightest(self, point: Int, labels: [Int]) -> Entry? {
+  claim never panics
+  claim terminates
+  claim rules.is_tightest(@chosen(labels), point, result)
+
   chosen.tightest(@grouped, labels, point)
 }
 
