@@ -5,11 +5,12 @@
 
 pub module
 
-import ./chosen { Bounds }
+import ./chosen
 import ./damage
 import ./grouped { Grouped }
 import ./layout
 import ./load
+import ./merge { Bounds }
 import ./pack
 import ./query { Guided }
 import ./rows
@@ -265,7 +266,7 @@ pub fn Layers.entries(self, labels: [Int]) -> List<Entry> {
   claim terminates
   claim result == @chosen(labels) and rules.is_in_order(result)
 
-  chosen.within(@grouped, labels, chosen.everywhere)
+  chosen.within(@grouped, labels, merge.everywhere)
 }
 
 // Returns what `Index.overlapping` would, among the spans with these labels.
@@ -314,7 +315,7 @@ inline fn Layers.visit_overlapping<E>(
   }
 
   var visited = Visited.new()
-  chosen.each_within(
+  merge.each_within(
     @grouped,
     labels,
     Bounds.of_window(start, end),
