@@ -31,7 +31,7 @@ pub type Grouped {
       and @starts.numbers[i] == @rows[i].start
       and @ends.numbers[i] == @rows[i].end
   }
-  claim is_order_by_end(@rows, @by_end.numbers) and bounds_the_ends(@rows, @reach.ends())
+  claim is_order_by_end(@rows, @by_end.numbers) and are_furthest_ends(@rows, @reach.ends())
 
 spec fn is_grouping_of(listed: [Entry], rows: [Entry]) -> Bool {
   opaque
@@ -77,11 +77,17 @@ spec fn is_order_by_end(rows: [Entry], order: [Int]) -> Bool {
     }
 }
 
-spec fn bounds_the_ends(rows: [Entry], furthest_ends: [Int]) -> Bool {
+spec fn are_furthest_ends(rows: [Entry], furthest_ends: [Int]) -> Bool {
   opaque
   count = rows.size.ceil_div(block_rows)
   count <= furthest_ends.size
-    and every i in 0..rows.size { rows[i].end <= furthest_ends[count - 1 - i / block_rows] }
+    and (every i in 0..rows.size { rows[i].end <= furthest_ends[count - 1 - i / block_rows] })
+    and every n in 0..count { is_an_end(rows, count - 1 - n, furthest_ends[n]) }
+}
+
+// Whether some row of a block has an end. The lowest Int stands for none.
+spec fn is_an_end(rows: [Entry], block: Int, end: Int) -> Bool {
+  end == Int.min_value() or any i in 0..rows.size { i / block_rows == block and rows[i].end == end }
 }
 
 // The rows that have one label, or those of them that a query has yet to look at.
@@ -234,12 +240,13 @@ inline fn ends_sooner(a: Entry, b: Entry) -> Bool {
 fn reach_of(rows: [Entry]) -> Reach {
   claim never panics
   claim terminates
-  claim bounds_the_ends(rows, result.ends())
+  claim are_furthest_ends(rows, result.ends())
 
   count = rows.size.ceil_div(block_rows)
   var furthest_ends = List.filled(count, Int.min_value())
   for i, row in rows {
     invariant every j in 0..i { rows[j].end <= furthest_ends[count - 1 - j / block_rows] }
+    invariant every n in 0..count { is_an_end(rows, count - 1 - n, furthest_ends[n]) }
 
     edit furthest = furthest_ends[count - 1 - i / block_rows]
     furthest = max(furthest, row.end)
@@ -367,17 +374,30 @@ internal inline fn Grouped.next_row(self, layer: Layer, position: i128) -> Size?
   claim every i in layer.from..(result else layer.to) { @rows[i].end <= position }
 
   var row = layer.from
+  spec var in_vain = 0
   while row < layer.to {
     invariant layer.from <= row
       and every i in layer.from..min(row, layer.to) { @rows[i].end <= position }
+    invariant in_vain <= row % block_rows
+      or (in_vain <= block_rows + row % block_rows and @block_reaches(row, position))
     decreases layer.to - row
 
+    // It reads only the layer's own rows, and fewer than 64 that have ended.
+    prove layer.from <= row < layer.to and in_vain < 64
     if @ends.at(row) > position { return row }
     row += 1
+    spec in_vain += 1
     if row % block_rows == 0 { row = try @next_block(row, Int(position)) }
   }
 
   none
+}
+
+// Whether a row, or a later one of its block, ends after a position.
+spec fn Grouped.block_reaches(self, row: Int, position: Int) -> Bool {
+  any i in 0..@rows.size {
+    i >= row and i / block_rows == row / block_rows and @rows[i].end > position
+  }
 }
 
 // Returns where the first block that reaches past a position begins, from a given block's start on.
@@ -385,10 +405,13 @@ simd fn Grouped.next_block(self, from: Size, position: Int) -> Size? {
   proved require from <= @rows.size and from % block_rows == 0
   claim never panics
   claim terminates
-  claim if result is some(row) { from <= row < @rows.size and row % block_rows == 0 }
+  claim if result is some(row) {
+    from <= row < @rows.size and row % block_rows == 0 and @block_reaches(row, position)
+  }
+
   claim every i in from..(result else @rows.size) { @rows[i].end <= position }
 
-  proof unfold bounds_the_ends(@rows, @reach.ends())
+  proof unfold are_furthest_ends(@rows, @reach.ends())
   count = @ends.size.ceil_div(block_rows)
   later_blocks = try @reach.last_reaching(position, count - from / block_rows)
   (count - 1 - later_blocks) * block_rows
