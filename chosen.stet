@@ -1,7 +1,6 @@
 // Answers a query for a list of labels, by asking each label's layer and combining what they find.
 import ./grouped { Grouped }
 import ./merge { Bounds, each_within, wanted, wanted_rows }
-import ./rows { between_has }
 import ./rules { chosen, is_first_to_start, is_in_order, is_last_to_end, is_tightest }
 import ./sink { Found, Tightest }
 import ./span { Entry }
@@ -26,7 +25,6 @@ pub fn tightest(grouped: Grouped, labels: [Int], point: Int) -> Entry? {
   var found = Tightest.new()
   bounds = Bounds.of_point(point)
   each_within(grouped, labels, bounds, edit found, (edit inner, entry) => inner.add(entry))
-  proof between_has(chosen(grouped.listed, labels), point, point)
   found.best
 }
 

@@ -37,7 +37,6 @@ pub fn Column.of(numbers: [Int]) -> Column {
   for i, number in numbers {
     invariant every j in 0..i { is_stored(numbers[j] - lowest, j * width, width, bytes) }
 
-    prove every j in 0..i { j * width + width <= i * width }
     store(edit bytes, i * width, width, distance(lowest, number))
   }
 
@@ -51,10 +50,6 @@ inline fn store(edit bytes: [u8], at: Size, width: Width, offset: u64) {
   claim bytes[..at] == (old bytes)[..at] and is_stored(offset, at, width, bytes)
 
   bytes.store_le64(at, offset)
-  proof {
-    field.reads_its_bytes(bytes, at, width)
-    field.a_mask_keeps_what_fits(offset, width)
-  }
 }
 
 pub inline fn Column.at(self, i: Size) -> Int {
@@ -62,7 +57,6 @@ pub inline fn Column.at(self, i: Size) -> Int {
   claim never panics
   claim result == @numbers[i]
 
-  prove is_stored(@numbers[i] - @lowest, i * @width, @width, @bytes)
   proof field.reads_its_bytes(@bytes, i * @width, @width)
   advance(@lowest, field.get(@bytes, i * @width, @width))
 }

@@ -101,8 +101,6 @@ pub proof fn rows_are_the_listed_spans(grouped: Grouped) {
   claim is_in_order(grouped.listed) and is_grouped(grouped.rows)
   claim every row in grouped.rows { grouped.listed.has(row) }
   claim every entry in grouped.listed { grouped.rows.has(entry) }
-
-  permutation_has_same_items(grouped.rows, grouped.listed)
 }
 
 internal fn Grouped.of(take entries: List<Entry>) -> Grouped {
@@ -138,7 +136,6 @@ fn group(take entries: List<Entry>) -> List<Entry> {
 
   var rows = entries
   parallel.sort_with(edit rows, (a, b) => is_grouped_before(a, b))
-  proof permutation_distinct(rows, old entries, entry => (entry.start, entry.end, entry.id))
   rows
 }
 
@@ -219,9 +216,7 @@ fn order_by_end(take rows: List<Entry>) -> Column {
     )
   }
 
-  prove every k in 0..order.size { original[order[k]].label == original[k].label } by {
-    prove numbered.map(row => row.label)[k] == unsorted.map(row => row.label)[k]
-  }
+  prove every k in 0..order.size { original[order[k]].label == original[k].label }
 
   prove every k in 0..order.size {
     every j in 0..k { not ends_sooner(original[order[k]], original[order[j]]) }
@@ -326,9 +321,6 @@ pub fn Grouped.before(self, label: Int, position: Int) -> Entry? {
 
   rank = first_failing(layer.from, layer.to, k => @ends.at(@by_end.at(k)) <= position)
   prove every k in layer.from..layer.to { (@rows[order[k]].end <= position) == (k < rank) }
-  prove every i in layer.from..layer.to {
-    any k in layer.from..layer.to { order[k] == i }
-  }
 
   prove every i in layer.from..layer.to {
     if @rows[i].end <= position {
@@ -376,8 +368,6 @@ internal inline fn Grouped.next_row(self, layer: Layer, position: i128) -> Size?
   var row = layer.from
   spec var in_vain = 0
   while row < layer.to {
-    invariant layer.from <= row
-      and every i in layer.from..min(row, layer.to) { @rows[i].end <= position }
     invariant in_vain <= row % block_rows
       or (in_vain <= block_rows + row % block_rows and @block_reaches(row, position))
     decreases layer.to - row
@@ -411,7 +401,6 @@ simd fn Grouped.next_block(self, from: Size, position: Int) -> Size? {
 
   claim every i in from..(result else @rows.size) { @rows[i].end <= position }
 
-  proof unfold are_furthest_ends(@rows, @reach.ends())
   count = @ends.size.ceil_div(block_rows)
   later_blocks = try @reach.last_reaching(position, count - from / block_rows)
   (count - 1 - later_blocks) * block_rows

@@ -1,6 +1,6 @@
 // Goes through the spans of several labels in the index's order, with a cursor for each label.
 import ./grouped { Grouped, Layer, rows_are_the_listed_spans }
-import ./rows { between_has, between_is_in_order }
+import ./rows { between_is_in_order }
 import ./rules { between, chosen, comes_before, is_in_order }
 import ./sink { Sink }
 import ./span { Entry }
@@ -58,7 +58,6 @@ inline fn Cursor.of(grouped: Grouped, layer: Layer, bounds: Bounds) -> Cursor? {
     }
   }
 
-  proof rows_are_the_listed_spans(grouped)
   row = try grouped.next_row(layer, bounds.after)
   entry = grouped.entry(layer, row)
   if entry.start > bounds.last_start { return none }
@@ -109,7 +108,6 @@ pub proof fn wanted_rows(grouped: Grouped, labels: [Int], bounds: Bounds) {
   rows_are_the_listed_spans(grouped)
   chosen_is_in_order(grouped.listed, labels)
   between_is_in_order(chosen(grouped.listed, labels), bounds.after, bounds.last_start)
-  between_has(chosen(grouped.listed, labels), bounds.after, bounds.last_start)
 }
 
 proof fn chosen_is_in_order(entries: [Entry], labels: [Int]) {
@@ -134,10 +132,7 @@ inline fn add(edit cursors: Heap<Cursor>, cursor: Cursor) {
   claim cursors.items().has(cursor) and every other in earlier { cursors.items().has(other) }
 
   cursors.push(cursor, (a, b) => is_ahead(a, b))
-  proof {
-    permutation_has_same_items(cursors.items(), earlier + [cursor])
-    permutation_distinct(cursors.items(), earlier + [cursor], other => other.entry.label)
-  }
+  proof permutation_distinct(cursors.items(), earlier + [cursor], other => other.entry.label)
 }
 
 // Returns a cursor for each label that has something to give.
@@ -149,8 +144,6 @@ fn first_cursors(grouped: Grouped, labels: [Int], bounds: Bounds) -> Heap<Cursor
 
   var distinct = labels.sorted(), cursors = Heap<Cursor>()
   distinct.dedup()
-  prove every label in labels { distinct.has(label) }
-  prove every label in distinct { labels.has(label) }
   prove every j in 0..distinct.size {
     every i in 0..j { distinct[i] < distinct[j] }
   }
@@ -172,7 +165,6 @@ fn first_cursors(grouped: Grouped, labels: [Int], bounds: Bounds) -> Heap<Cursor
 
     cursor = first else continue
     prove cursor.entry.label == label and all.has(cursor.entry)
-    prove is_head(cursor.entry, all, 0)
     add(edit cursors, cursor)
   }
 
@@ -195,10 +187,7 @@ fn advance(
   claim if result is not none { are_at(cursors.items(), grouped.rows, all, count + 1) }
 
   spec earlier = cursors.items()
-  proof {
-    wanted_rows(grouped, labels, bounds)
-    unfold are_at(earlier, grouped.rows, all, count)
-  }
+  proof wanted_rows(grouped, labels, bounds)
 
   prove count == all.size or has_label(earlier, all[count].label)
   cursor = try cursors.pop((a, b) => is_ahead(a, b))
@@ -240,28 +229,11 @@ proof fn the_first_head_is_next(
   claim 0 <= count < all.size and first.entry == all[count] and first.is_in(rows)
   claim others.all_distinct(cursor => cursor.entry.label)
     and not has_label(others, first.entry.label)
-  claim every cursor in others { cursor.is_in(rows) and is_head(cursor.entry, all, count + 1) } by {
-    prove is_head(cursor.entry, all, count) and cursor.entry.label != first.entry.label
-  }
+  claim every cursor in others { cursor.is_in(rows) and is_head(cursor.entry, all, count + 1) }
 
   claim every k in count..all.size {
     all[k].label == first.entry.label or has_label(others, all[k].label)
   }
-
-  unfold are_at(cursors, rows, all, count)
-  permutation_has_same_items(others + [first], cursors)
-  permutation_distinct(others + [first], cursors, cursor => cursor.entry.label)
-  prove (others + [first])[others.size] == first
-  prove cursors.has(first)
-  unfold is_head(first.entry, all, count)
-  prove count < all.size and has_label(cursors, all[count].label)
-  prove every cursor in cursors {
-    if cursor.entry.label == all[count].label { not comes_before(all[count], cursor.entry) }
-  } by {
-    unfold is_head(cursor.entry, all, count)
-  }
-
-  prove first.entry == all[count]
 }
 
 // Visits the chosen spans that are within bounds. It merges the layers as it goes, so a visit that
@@ -279,8 +251,10 @@ pub inline fn each_within<S: Sink, E>(
   var cursors = first_cursors(grouped, labels, bounds)
   spec var count = 0
   loop {
-    invariant 0 <= count <= all.size and are_at(cursors.items(), grouped.rows, all, count)
-    invariant sink.took(old sink, all[..count])
+    // The sink has the first `count` entries, and the cursors have just the rest to give.
+    invariant 0 <= count <= all.size
+      and sink.took(old sink, all[..count])
+      and are_at(cursors.items(), grouped.rows, all, count)
     decreases all.size - count
 
     entry = advance(edit cursors, grouped, labels, bounds, proof_only(count)) else return
