@@ -59,6 +59,49 @@ There's no checksum, so `from_bytes` can't notice damage that leaves a sound ind
 Bytes that the first release saved still load, but they're packed again, so it's quicker to save the
 new `bytes()` and load those. `Index.of` and `from_bytes` use all cores for a large index.
 
+## Choosing by label
+`Layers.of(index)` prepares an index, built or loaded, for queries by label. Do it once and keep the
+result, which then serves every list of labels.
+
+```stet
+import local/spanindex { Index, Layers, Span }
+
+const sentence = 1
+const word = 2
+const person = 3
+
+fn main() {
+  index = Index.of([
+    Span { start: 0, end: 38, label: sentence },
+    Span { start: 0, end: 3, label: word },
+    Span { start: 4, end: 12, label: word },
+    Span { start: 22, end: 37, label: person },
+  ])
+
+  layers = Layers.of(index)
+
+  // This prints 0, the sentence's id, though a word is tighter.
+  if layers.tightest(5, [sentence]) is some(entry) { Console.print("{entry.id}") }
+
+  // This prints 3, though a word is closer.
+  if layers.after(1, [person, sentence]) is some(entry) { Console.print("{entry.id}") }
+
+  // This prints "1: 1", "2: 2" and "3: 1".
+  for used in layers.labels() { Console.print("{used.label}: {used.count}") }
+}
+```
+
+| Call | What it returns |
+|-|-|
+| `Layers.of(index)` | The index's layers. They have their own copy of the spans, so they can outlive it |
+| `labels()` | A `LabelCount` for each label in use, from lowest to highest: the `label`, and its `count` of spans |
+| `entries(labels)` | All the spans with those labels |
+| `overlapping(start, end, labels)`, `each_overlapping(start, end, labels, visit)`, `covering(point, labels)`, `tightest(point, labels)`, `before(position, labels)`, `after(position, labels)`, `nearest(start, end, labels)` | What the index's call would, if only the spans with those labels were there |
+
+Spans keep their ids from the whole index, and lists keep their usual order across labels. The order
+of `labels` doesn't matter, nor does naming one twice. A label that no span has matches nothing, and
+so does an empty list. Layers aren't saved, and a program that doesn't make them pays nothing.
+
 ## How it works
 Each span that lies inside another goes in a sublist of one such span, so every list rises by both
 start and end. A sublist is stored right after its enclosing span, which puts the rows in the order
@@ -81,6 +124,11 @@ Those aren't saved, and usually take 1 to 5 bytes a span, or more where many spa
 A query's time grows with the number of spans that overlap its window or cover its point. That goes
 for `tightest`, `before` and `nearest` too, though they return only one. Spans that tie for a
 neighbor cost only a binary search.
+
+Layers keep each label's spans side by side, in columns that are as narrow as their numbers allow.
+For each label that's named, `before` and `after` take a few binary searches, and the other queries
+follow a tree past the spans that have ended. A heap merges what the labels find. So a query's time
+grows with the labels named, and with the chosen spans that overlap its window or cover its point.
 
 ## Speed
 These times are for ten million spans, on a Xeon server with four cores and AVX-512. With AVX2
@@ -116,6 +164,23 @@ building takes 5 to 10% longer, and the five spans 12% longer. The rest is about
 The slowest build that's known is of spans that all share a start, with one that runs to the highest
 Int. Four million of those take 2 s.
 
+### By label
+These are for the same text of ten million spans, on a slower Xeon with four cores, where the round
+above takes 1.7 s. Each query is at a random place, with a list of labels of its own. To repeat them,
+run `stet build bench/labels.stet -o tmp/labels && tmp/labels 10000000`.
+
+| Labels in use | `Layers.of` | Bytes kept a span | `labels()` | Labels named | `overlapping` | `tightest` | `nearest` |
+|-|-:|-:|-:|-:|-:|-:|-:|
+| 200 | 1.2 s | 14.3 | 4 µs | 1 | 1.0 µs | 0.9 µs | 2.7 µs |
+| | | | | 3 | 2.4 µs | 2.3 µs | 7.6 µs |
+| | | | | 20 | 15 µs | 17 µs | 38 µs |
+| One for each span, from all of Int | 1.2 s | 25.3 | 50 ms | 1 | 1.2 µs | 1.2 µs | 1.5 µs |
+| The same, with positions that need 8 bytes | 1.7 s | 33.3 | 66 ms | 1 | 1.4 µs | 1.4 µs | 1.6 µs |
+
+Those bytes are on top of the index's, and 33.3 is the most that ten million spans can take. While
+`Layers.of` runs, it needs up to about 70 bytes a span. The slowest that's known is on long spans
+with scattered ends, where it takes 1.9 s, or 3.5 s on one core.
+
 ## What's proved
 The claims are on the calls in spanindex.stet, and rules.stet defines their terms. They hold for
 every index, whether it was built or loaded, and for every position in Int.
@@ -144,6 +209,15 @@ every index, whether it was built or loaded, and for every position in Int.
   So a search that follows it doesn't read an earlier page just because a long span passes over it.
   A guide has at most 32 spans in lanes, and at most 64 others that end on its page. That a query
   reads nothing else, and the time that it takes, are only tested.
+- **Queries by label.** Each of the seven keeps the rules above for overlaps, the tightest span and
+  neighbors, among just those of the index's `entries()` that have one of your labels. So ids, order
+  and ties are the same, for any list of labels. `entries(labels)` returns just those spans, and
+  `labels()` lists each label in use once, from lowest to highest, with its exact count. Neither
+  these nor `Layers.of` can panic or run forever. What's said above of backward windows and of
+  `each_overlapping` goes for them too.
+- **Other labels.** The loop that looks for a label's next overlap reads only that label's spans,
+  and at most 64 that have ended. That a query scans nothing else, and the time that it takes, are
+  only tested.
 
 None of this covers running out of memory.
 
@@ -162,12 +236,16 @@ None of this covers running out of memory.
   test/ties.stet each query beside 256,000 spans that share a start, an end or both.
   test/large.stet builds and loads three million spans on all cores, and compares queries with a
   scan. Unless the spans are nested millions deep, a query has to be 100 times as fast.
+- **Speed and memory by label.** test/long_spans.stet and test/ties.stet also time each query by
+  label. test/labels.stet times them for a rare label among five million spans, and among three
+  million labels. There a query may take 20 µs, and ten times as long as among a few thousand spans,
+  and the layers may keep 24 bytes a span.
 
 The tests also compare every query with a plain version, and with cases that were worked by hand.
 slow/importer.sh, which the gate doesn't run, releases a program that imports the package.
 
 ## What's checked at run time
 Besides the check of each index, any index or sum that a quick check can't prove safe keeps its
-guard. `stet add` counts those without using the claims, so it reports about 140, and seven loops
+guard. `stet add` counts those without using the claims, so it reports about 165, and nine loops
 that may not end. The claims above rule out all of them but those in building, which are nearly all
 in order.stet and pack.stet.

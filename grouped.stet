@@ -372,7 +372,7 @@ internal inline fn Grouped.next_row(self, layer: Layer, position: i128) -> Size?
       or (in_vain <= block_rows + row % block_rows and @block_reaches(row, position))
     decreases layer.to - row
 
-    // It reads only the layer's own rows, and fewer than 64 that have ended.
+    // It reads only the layer's own rows, and at most 64 that have ended.
     prove layer.from <= row < layer.to and in_vain < 64
     if @ends.at(row) > position { return row }
     row += 1
