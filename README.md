@@ -166,8 +166,8 @@ Int. Four million of those take 2 s.
 
 ### By label
 These are for the same text of ten million spans, on a slower Xeon with four cores, where the round
-above takes 1.7 s. Each query is at a random place, with a list of labels of its own. To repeat them,
-run `stet build bench/labels.stet -o tmp/labels && tmp/labels 10000000`.
+above takes 1.7 s. Each query is at a random place, with a list of labels of its own. To repeat
+them, run `stet build bench/labels.stet -o tmp/labels && tmp/labels 10000000`.
 
 | Labels in use | `Layers.of` | Bytes kept a span | `labels()` | Labels named | `overlapping` | `tightest` | `nearest` |
 |-|-:|-:|-:|-:|-:|-:|-:|
@@ -238,8 +238,8 @@ None of this covers running out of memory.
   scan. Unless the spans are nested millions deep, a query has to be 100 times as fast.
 - **Speed and memory by label.** test/long_spans.stet and test/ties.stet also time each query by
   label. test/labels.stet times them for a rare label among five million spans, and among three
-  million labels. There a query may take 20 µs, and ten times as long as among a few thousand spans,
-  and the layers may keep 24 bytes a span.
+  million labels. There a query may take 20 µs, and ten times as long as among a few thousand
+  spans, and the layers may keep 24 bytes a span.
 
 The tests also compare every query with a plain version, and with cases that were worked by hand.
 slow/importer.sh, which the gate doesn't run, releases a program that imports the package.
