@@ -1,7 +1,11 @@
 # Notes
 
 ## Open questions about the spec
-There are none.
+- Should a part of a strip count a span that ends exactly where the part begins? The ticket counts
+  the spans that overlap a part, but also says that a span is counted up to "the part that holds its
+  end". None of its cases has a span that ends on a cut. Rule 2 decides it for now, so the span from
+  0 to 10 gives 1, 0 for the cuts 0, 10, 20. For the same reason, an empty span that's exactly on a
+  cut is counted in no part, and a part between equal cuts leaves out the spans that start there.
 
 ## Rules that must always hold
 1. An overlap query gives me just the spans that I'd find by checking them all, each of them once,
@@ -18,6 +22,9 @@ There are none.
 8. A query by label gives me just what I'd get by checking every span that has one of my labels,
    with the same ids, order and ties.
 9. Spans of labels that I didn't ask for never make my query scan them.
+10. Each count of a strip is exact, and never an estimate. It's the number of spans that an overlap
+    query for that part and my labels would give me.
+11. Counting doesn't go through the spans one by one, even if a part has millions.
 
 ## Other rules
 - A window's neighbor is the span with the smallest gap to it, among those that don't overlap it. So
@@ -35,6 +42,7 @@ There are none.
   other spans.
 - One preparing step serves every list of labels. A new list costs no pass over the index, or over
   all of its labels' spans. A program that never chooses by label pays no time or memory for it.
+- Counting is only by label. It uses the same preparing step, which keeps nothing extra for it.
 - New bytes are in the format's second version, which the first release refuses as unknown.
 - If bytes in that version use an id twice, `Damaged.bad_list` gives the byte at which the pages
   begin, wherever the damage is.
