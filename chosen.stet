@@ -17,6 +17,20 @@ pub fn within(grouped: Grouped, labels: [Int], bounds: Bounds) -> List<Entry> {
   found.entries
 }
 
+// Counts the chosen spans that overlap each window from one cut to the next.
+pub fn overlap_counts(grouped: Grouped, labels: [Int], cuts: [Int]) -> List<Size> {
+  var distinct = labels.sorted(), counts = List<Size>.filled(max(cuts.size - 1, 0), 0)
+  distinct.dedup()
+  for label in distinct {
+    layer = grouped.layer(label)
+    for part in 0..counts.size {
+      counts[part] += grouped.overlap_count(layer, cuts[part], cuts[part + 1])
+    }
+  }
+
+  counts
+}
+
 pub fn tightest(grouped: Grouped, labels: [Int], point: Int) -> Entry? {
   claim never panics
   claim terminates

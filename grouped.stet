@@ -357,6 +357,20 @@ pub fn Grouped.after(self, label: Int, position: Int) -> Entry? {
   @entry(layer, best)
 }
 
+// Counts a layer's spans that overlap a window. They're those that start before it ends, less those
+// of them that have ended by its start.
+internal fn Grouped.overlap_count(self, layer: Layer, start: Int, end: Int) -> Size {
+  started = first_failing(layer.from, layer.to, row => @starts.at(row) < end)
+
+  // An empty span at an empty window has ended, but hasn't started. It's the last with its end.
+  ended = first_failing(layer.from, layer.to, k => {
+    row = @by_end.at(k)
+    @ends.at(row) < start or (@ends.at(row) == start and @starts.at(row) < end)
+  })
+
+  started - ended
+}
+
 // Returns the first of a layer's rows that ends after a position.
 internal inline fn Grouped.next_row(self, layer: Layer, position: i128) -> Size? {
   proved require layer.to <= @rows.size and position <= Int.max_value()

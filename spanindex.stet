@@ -325,6 +325,14 @@ inline fn Layers.visit_overlapping<E>(
   visited
 }
 
+// Counts the spans with these labels that overlap each part of a strip, without going through them.
+// A part is the window from one cut to the next, so cuts may repeat but mustn't go back.
+pub fn Layers.overlap_counts(self, cuts: [Int], labels: [Int]) -> List<Size> {
+  require cuts.is_sorted()
+
+  chosen.overlap_counts(@grouped, labels, cuts)
+}
+
 // Returns what `Index.covering` would, among the spans with these labels.
 pub fn Layers.covering(self, point: Int, labels: [Int]) -> List<Entry> {
   claim never panics

@@ -14,6 +14,8 @@ pub fn expect_agreement(layers: Layers, all: [Entry], labels: [Int], a: Int, b: 
   var visited = List<Entry>()
   layers.each_overlapping(start, end, labels, entry => visited.push(entry))
   expect visited == plain.overlapping(chosen, start, end)
+  cuts = [Int.min_value(), start, start, end, end, Int.max_value()]
+  expect layers.overlap_counts(cuts, labels) == plain.overlap_counts(chosen, cuts)
   expect layers.covering(a, labels) == plain.covering(chosen, a)
   expect layers.tightest(a, labels) == plain.tightest(chosen, a)
   expect layers.before(a, labels) == plain.before(chosen, a)
@@ -84,6 +86,21 @@ test "generated spans, labels and windows" (
 
 test "generated sets of each shape" (shape: Shape, count: u8, seed: Int) {
   expect_agreement_near_edges(relabeled(samples.shaped(shape, count, seed), seed), 20, seed)
+}
+
+test "strips of any number of parts, cut near the spans' edges" (
+  shape: Shape,
+  count: u8,
+  cut_count: u8,
+  seed: Int,
+) {
+  spans = relabeled(samples.shaped(shape, count, seed), seed)
+  var rng = random.new(seed)
+  labels = some_labels(spans, edit rng)
+  cuts = List.filled_by(cut_count, _ => samples.near_an_edge(spans, edit rng)).sorted()
+  chosen = plain.entries(spans).filter(entry => labels.has(entry.label))
+  counts = Layers.of(Index.of(spans)).overlap_counts(cuts, labels)
+  expect counts == plain.overlap_counts(chosen, cuts)
 }
 
 test "generated sets of any widths" (seed: Int) {

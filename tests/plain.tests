@@ -16,6 +16,12 @@ pub fn overlapping(all: [Entry], start: Int, end: Int) -> List<Entry> {
   all.filter(entry => entry.start < end and start < entry.end)
 }
 
+pub fn overlap_counts(all: [Entry], cuts: [Int]) -> List<Size> {
+  var counts = List<Size>()
+  for i in 1..cuts.size { counts.push(overlapping(all, cuts[i - 1], cuts[i]).size) }
+  counts
+}
+
 pub fn covering(all: [Entry], point: Int) -> List<Entry> {
   all.filter(entry => entry.start <= point < entry.end)
 }
