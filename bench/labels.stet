@@ -1,5 +1,5 @@
-// Times preparing the layers of a long text, and each query by label. Its one argument is the
-// number of spans.
+// Times preparing the layers of a long text, each query by label and a strip of counts. Its one
+// argument is the number of spans.
 import bytes
 import random
 import spanindex { Index, Layers, Span }
@@ -7,6 +7,8 @@ import ./corpus
 import ./timing { Query }
 
 const query_count = 200_000
+const strip_count = 50
+const strip_parts = 1000
 
 // common  the text's own 200 labels, which are equally common
 // single  a label for each span
@@ -58,6 +60,12 @@ fn measure(labeling: Labeling, count: Size) {
     times = Query.all.map(query => "{query} {time_queries(layers, spans, query, named)}")
     Console.print("  with {named.with_noun("label", "labels")}, in ns: {times.join(", ")}")
   }
+
+  length = spans.max_by(span => span.end)?.end else 0
+  for named in [1, 3, 40, 200] {
+    times = [1, 1000].map(zoom => "1/{zoom} {time_strips(layers, length, zoom, named)}")
+    Console.print("  a strip of {named.with_noun("label", "labels")}, in µs: {times.join(", ")}")
+  }
 }
 
 // Each query has a list of its own, and is at a span that has the first of those labels.
@@ -74,4 +82,22 @@ fn time_queries(layers: Layers, spans: [Span], query: Query, named: Size) -> Int
   nanos = (Clock.monotonic() - began).micros() * 1000 / query_count
   if query is :tightest and found != query_count { panic("a span wasn't found") }
   nanos
+}
+
+// Each strip has labels of its own, and shows a fraction of the text at a random place.
+fn time_strips(layers: Layers, length: Int, zoom: Int, named: Size) -> Int {
+  var rng = random.new(2), labels = layers.labels().map(used => used.label), total = 0s
+  step = length / zoom / strip_parts
+  rng.shuffle(edit labels)
+  for strip in 0..strip_count {
+    chosen = List.filled_by(named, i => labels[(strip * named + i) % labels.size])
+    first = rng.below(length - step * strip_parts + 1)
+    cuts = List.filled_by(strip_parts + 1, i => first + step * i)
+    began = Clock.monotonic()
+    counts = layers.overlap_counts(cuts, chosen)
+    total += Clock.monotonic() - began
+    if zoom == 1 and counts.sum() == 0 { panic("no span was counted") }
+  }
+
+  total.micros() / strip_count
 }
