@@ -273,13 +273,10 @@ pub fn Grouped.counts(self) -> List<LabelCount> {
 
 proof fn count_of_a_layer(rows: [Entry], label: Int, from: Int, to: Int) {
   require is_layer(rows, label, from, to)
-  decreases rows.size
 
   claim rows.count(entry => entry.label == label) == to - from
 
-  if rows.size > 0 {
-    count_of_a_layer(rows[..rows.size - 1], label, min(from, rows.size - 1), min(to, rows.size - 1))
-  }
+  count_of_a_run(rows, from, to, entry => entry.label == label)
 }
 
 // Returns a label's rows, of which there may be none.
@@ -360,6 +357,17 @@ pub fn Grouped.after(self, label: Int, position: Int) -> Entry? {
 // Counts a layer's spans that overlap a window. They're those that start before it ends, less those
 // of them that have ended by its start.
 internal fn Grouped.overlap_count(self, layer: Layer, start: Int, end: Int) -> Size {
+  proved require start <= end and is_layer(@rows, layer.label, layer.from, layer.to)
+  claim never panics
+  claim terminates
+  claim result == overlaps_of(@listed, layer.label, start, end)
+
+  spec order = @by_end.numbers
+  proof {
+    rows_are_the_listed_spans(self)
+    unfold is_order_by_end(@rows, order)
+  }
+
   started = first_failing(layer.from, layer.to, row => @starts.at(row) < end)
 
   // An empty span at an empty window has ended, but hasn't started. It's the last with its end.
@@ -368,7 +376,85 @@ internal fn Grouped.overlap_count(self, layer: Layer, start: Int, end: Int) -> S
     @ends.at(row) < start or (@ends.at(row) == start and @starts.at(row) < end)
   })
 
+  prove every i in layer.from..layer.to { (@rows[i].start < end) == (i < started) }
+  prove every k in layer.from..layer.to {
+    (@rows[order[k]].end <= start and @rows[order[k]].start < end) == (k < ended)
+  }
+
+  proof overlaps_are_the_difference(@rows, order, layer, start, end, started, ended)
+  prove is_permutation(@rows, @listed)
   started - ended
+}
+
+pub spec fn overlaps_of(entries: [Entry], label: Int, start: Int, end: Int) -> Int {
+  entries.count(entry => entry.label == label and entry.start < end and start < entry.end)
+}
+
+proof fn overlaps_are_the_difference(
+  rows: [Entry],
+  order: [Int],
+  layer: Layer,
+  start: Int,
+  end: Int,
+  started: Int,
+  ended: Int,
+) {
+  spec (label, from, to) = (layer.label, layer.from, layer.to)
+
+  require is_layer(rows, label, from, to), is_order_by_end(rows, order)
+  require from <= started <= to, every i in from..to { (rows[i].start < end) == (i < started) }
+  require from <= ended <= to,
+    every k in from..to {
+      (rows[order[k]].end <= start and rows[order[k]].start < end) == (k < ended)
+    }
+
+  claim overlaps_of(rows, label, start, end) == started - ended
+
+  unfold is_order_by_end(rows, order)
+  spec by_end = order.map(i => rows[i])
+  prove is_permutation(by_end, rows) by {
+    spec numbers = range_list(0, rows.size)
+    has_each_number_once(order)
+    prove is_permutation(by_end, numbers.map(i => rows[i]))
+    prove numbers.map(i => rows[i]) == rows
+  }
+
+  count_of_a_run(rows, from, started, row => row.label == label and row.start < end)
+  count_of_a_run(
+    by_end,
+    from,
+    ended,
+    row => row.label == label and row.start < end and row.end <= start,
+  )
+  prove rows.count(row => row.label == label and row.start < end and row.end <= start)
+    == ended - from
+}
+
+proof fn count_of_a_run(rows: [Entry], from: Int, to: Int, passes: fn(Entry) -> Bool) {
+  require 0 <= from <= to <= rows.size,
+    every i in 0..rows.size { passes(rows[i]) == (from <= i < to) }
+  decreases rows.size
+
+  claim rows.count(passes) == to - from
+
+  if rows.size > 0 {
+    count_of_a_run(rows[..rows.size - 1], min(from, rows.size - 1), min(to, rows.size - 1), passes)
+  }
+}
+
+proof fn has_each_number_once(order: [Int]) {
+  require every i in 0..order.size { order.has(i) }
+  decreases order.size
+
+  claim is_permutation(order, range_list(0, order.size))
+
+  if order.find(order.size - 1) is some(at) {
+    spec rest = order[..at] + order[at + 1..]
+    prove every i in 0..rest.size { rest.has(i) } by { prove order.has(i) }
+    has_each_number_once(rest)
+    prove is_permutation(order, rest + [rest.size])
+    prove range_list(0, order.size) == range_list(0, rest.size) + [rest.size]
+  }
 }
 
 // Returns the first of a layer's rows that ends after a position.

@@ -60,6 +60,13 @@ pub spec fn overlapping(entries: [Entry], start: Int, end: Int) -> [Entry] {
   entries.filter(entry => entry.start < end and start < entry.end)
 }
 
+// Whether these are the numbers of entries that overlap each window from one cut to the next.
+pub spec fn are_overlap_counts(entries: [Entry], cuts: [Int], counts: [Size]) -> Bool {
+  counts.size == max(cuts.size - 1, 0) and every part in 0..counts.size {
+    counts[part] == overlapping(entries, cuts[part], cuts[part + 1]).size
+  }
+}
+
 spec fn is_outside(entry: Entry, start: Int, end: Int) -> Bool {
   not (entry.start < end and start < entry.end)
 }

@@ -329,6 +329,16 @@ inline fn Layers.visit_overlapping<E>(
 // A part is the window from one cut to the next, so cuts may repeat but mustn't go back.
 pub fn Layers.overlap_counts(self, cuts: [Int], labels: [Int]) -> List<Size> {
   require cuts.is_sorted()
+  claim never panics
+  claim terminates
+  claim rules.are_overlap_counts(@chosen(labels), cuts, result)
+
+  // No span is counted twice in a part, and a part stays blank if spans at most touch it.
+  claim every count in result { count <= @chosen(labels).size }
+  claim every part in 0..result.size {
+    (result[part] == 0)
+      == every entry in @chosen(labels) { entry.end <= cuts[part] or entry.start >= cuts[part + 1] }
+  }
 
   chosen.overlap_counts(@grouped, labels, cuts)
 }
