@@ -276,8 +276,6 @@ proof fn count_of_a_layer(rows: [Entry], label: Int, from: Int, to: Int) {
   require is_layer(rows, label, from, to)
 
   claim rows.count(entry => entry.label == label) == to - from
-
-  count_of_a_run(rows, from, to, entry => entry.label == label)
 }
 
 // Returns a label's rows, of which there may be none.
@@ -412,12 +410,10 @@ proof fn overlaps_are_the_difference(
 
   claim overlaps_of(rows, label, start, end) == started - ended
 
-  unfold is_order_by_end(rows, order)
   spec by_end = order.map(i => rows[i])
   prove is_permutation(by_end, rows) by {
     spec numbers = range_list(0, rows.size)
     has_each_number_once(order)
-    prove is_permutation(by_end, numbers.map(i => rows[i]))
     prove numbers.map(i => rows[i]) == rows
   }
 
@@ -452,10 +448,7 @@ proof fn has_each_number_once(order: [Int]) {
 
   if order.find(order.size - 1) is some(at) {
     spec rest = order[..at] + order[at + 1..]
-    prove every i in 0..rest.size { rest.has(i) } by { prove order.has(i) }
     has_each_number_once(rest)
-    prove is_permutation(order, rest + [rest.size])
-    prove range_list(0, order.size) == range_list(0, rest.size) + [rest.size]
   }
 }
 
