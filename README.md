@@ -97,10 +97,37 @@ fn main() {
 | `labels()` | A `LabelCount` for each label in use, from lowest to highest: the `label`, and its `count` of spans |
 | `entries(labels)` | All the spans with those labels |
 | `overlapping(start, end, labels)`, `each_overlapping(start, end, labels, visit)`, `covering(point, labels)`, `tightest(point, labels)`, `before(position, labels)`, `after(position, labels)`, `nearest(start, end, labels)` | What the index's call would, if only the spans with those labels were there |
+| `overlap_counts(cuts, labels)` | For each part from one cut to the next, how many spans with those labels overlap it |
 
 Spans keep their ids from the whole index, and lists keep their usual order across labels. The order
 of `labels` doesn't matter, nor does naming one twice. A label that no span has matches nothing, and
 so does an empty list. Layers aren't saved, and a program that doesn't make them pays nothing.
+
+### Counting for an overview strip
+`overlap_counts` gives an exact number for each part of a strip, without going through the spans.
+
+```stet
+import local/spanindex { Index, Layers, Span }
+
+const sentence = 1
+const word = 2
+
+fn main() {
+  layers = Layers.of(Index.of([
+    Span { start: 0, end: 30, label: sentence },
+    Span { start: 0, end: 3, label: word },
+    Span { start: 4, end: 12, label: word },
+  ]))
+
+  // This prints [3, 2, 1, 0]. The sentence merely touches the last part.
+  Console.print("{layers.overlap_counts([0, 10, 20, 30, 40], [sentence, word])}")
+}
+```
+
+Each part is a window, and its count is the number of spans that `overlapping` would return for it.
+So a long span is counted in several parts, and an empty span that's exactly on a cut in none. Cuts
+may be uneven, and may repeat: a part between equal cuts counts the spans that it's strictly inside.
+A cut that's lower than the one before it is a panic. Fewer than two cuts give no numbers.
 
 ## How it works
 Each span that lies inside another goes in a sublist of one such span, so every list rises by both
@@ -129,6 +156,8 @@ Layers keep each label's spans side by side, in columns that are as narrow as th
 For each label that's named, `before` and `after` take a few binary searches, and the other queries
 follow a tree past the spans that have ended. A heap merges what the labels find. So a query's time
 grows with the labels named, and with the chosen spans that overlap its window or cover its point.
+A count is the spans that start before a part ends, less those of them that have ended by its start.
+That's two binary searches for each part and label.
 
 ## Speed
 These times are for ten million spans, on a Xeon server with four cores and AVX-512. With AVX2
@@ -181,6 +210,19 @@ Those bytes are on top of the index's, and 33.3 is the most that ten million spa
 `Layers.of` runs, it needs up to about 70 bytes a span. The slowest that's known is on long spans
 with scattered ends, where it takes 1.9 s, or 3.5 s on one core.
 
+The same benchmark times `overlap_counts` for a strip of 1,000 parts, on the text with 200 labels.
+It uses one core, and the layers keep nothing extra for it.
+
+| Labels named | Spans with those labels | Over the whole text | Over a thousandth of it |
+|-:|-:|-:|-:|
+| 1 | 50,000 | 0.35 ms | 0.09 ms |
+| 3 | 150,000 | 1.0 ms | 0.25 ms |
+| 40 | 2 million | 14 ms | 3 to 5 ms |
+| 200 | 10 million | 70 ms | 16 ms |
+
+If 40 labels have all ten million spans, their strip takes 34 ms, where visiting the spans takes
+about 1 s. The slowest that's known for 40 labels is 60 ms, on long spans with scattered ends.
+
 ## What's proved
 The claims are on the calls in spanindex.stet, and rules.stet defines their terms. They hold for
 every index, whether it was built or loaded, and for every position in Int.
@@ -218,6 +260,12 @@ every index, whether it was built or loaded, and for every position in Int.
 - **Other labels.** The loop that looks for a label's next overlap reads only that label's spans,
   and at most 64 that have ended. That a query scans nothing else, and the time that it takes, are
   only tested.
+- **Counts.** `overlap_counts` returns one number for each part, which is just how many spans
+  `overlapping` would return for that part and those labels. So a span that merely touches a part
+  isn't counted in it, and naming a label twice counts nothing twice. It can't panic unless a cut is
+  lower than the one before it. Its work has a limit that doesn't depend on the spans: 1,000 ×
+  (cuts + 1) × (labels + 1) steps, in Stet's model, where a step is about one turn of a loop. The
+  time that it takes, and that a lower cut is refused, are only tested.
 
 None of this covers running out of memory.
 
@@ -240,12 +288,15 @@ None of this covers running out of memory.
   label. test/labels.stet times them for a rare label among five million spans, and among three
   million labels. There a query may take 20 µs, and ten times as long as among a few thousand
   spans, and the layers may keep 24 bytes a span.
+- **Speed of counting.** test/strips.stet counts among five million spans. A strip of 1,000 parts
+  for one label may take 5 ms, and a single part with all of the spans 20 µs. Those, and a repeated
+  cut at which millions of spans start or end, may take 20 times as long as among a few thousand.
 
 The tests also compare every query with a plain version, and with cases that were worked by hand.
 slow/importer.sh, which the gate doesn't run, releases a program that imports the package.
 
 ## What's checked at run time
 Besides the check of each index, any index or sum that a quick check can't prove safe keeps its
-guard. `stet add` counts those without using the claims, so it reports about 165, and nine loops
+guard. `stet add` counts those without using the claims, so it reports about 170, and nine loops
 that may not end. The claims above rule out all of them but those in building, which are nearly all
 in order.stet and pack.stet.
