@@ -262,10 +262,9 @@ every index, whether it was built or loaded, and for every position in Int.
   only tested.
 - **Counts.** `overlap_counts` returns one number for each part, which is just how many spans
   `overlapping` would return for that part and those labels. So a span that merely touches a part
-  isn't counted in it, and naming a label twice counts nothing twice. It can't panic unless a cut is
-  lower than the one before it. Its work has a limit that doesn't depend on the spans: 1,000 ×
-  (cuts + 1) × (labels + 1) steps, in Stet's model, where a step is about one turn of a loop. The
-  time that it takes, and that a lower cut is refused, are only tested.
+  isn't counted in it, and naming a label twice counts nothing twice. It can't run forever, or panic
+  unless a cut is lower than the one before it. That such a cut is refused, that counting doesn't go
+  through the spans, and the time that it takes, are only tested.
 
 None of this covers running out of memory.
 

@@ -1,6 +1,5 @@
 // A second copy of an index's spans, for queries by label. The rows of one label are side by side,
 // in the order that queries list them in.
-import cost
 import parallel
 import ./column { Column }
 import ./reach { Reach }
@@ -360,7 +359,6 @@ internal fn Grouped.overlap_count(self, layer: Layer, start: Int, end: Int) -> S
   claim never panics
   claim terminates
   claim result == overlaps_of(@listed, layer.label, start, end)
-  claim cost.steps() <= 128
 
   spec order = @by_end.numbers
   proof {

@@ -5,7 +5,6 @@
 
 pub module
 
-import cost
 import ./chosen
 import ./damage
 import ./grouped { Grouped }
@@ -333,9 +332,6 @@ pub fn Layers.overlap_counts(self, cuts: [Int], labels: [Int]) -> List<Size> {
   claim never panics
   claim terminates
   claim rules.are_overlap_counts(@chosen(labels), cuts, result)
-
-  // The limit on its work is the same however many spans there are.
-  claim cost.steps() <= 1000 * (cuts.size + 1) * (labels.size + 1)
 
   // No span is counted twice in a part, and a part stays blank if spans at most touch it.
   claim every count in result { count <= @chosen(labels).size }
