@@ -224,49 +224,50 @@ If 40 labels have all ten million spans, their strip takes 34 ms, where visiting
 about 1 s. The slowest that's known for 40 labels is 60 ms, on long spans with scattered ends.
 
 ## What's proved
-The claims are on the calls in spanindex.stet, and rules.stet defines their terms. They hold for
-every index, whether it was built or loaded, and for every position in Int.
+These hold for every index, whether it was built or loaded, and for every position in Int. The
+claims are on the calls in spanindex.stet, and rules.stet defines their terms.
 
 - **What's in an index.** If `Index.of` returns, `entries()` lists each of your spans once, in
-  order, with its own start, end, label and id, and `size()` counts them. That follows a span
-  through its parent, its planes and its tag. The sort isn't proved: its result is checked on every
-  build, which would panic if a span were out of order, repeated or missing.
-- **Overlaps.** `overlapping` and `covering` return just what filtering `entries()` would, so each
-  span once and in order, duplicates included. A span that merely touches a window isn't returned.
-  `each_overlapping` finds the same spans in the same order. The lines that hand each one to your
-  closure, and stop when it fails, are only tested.
+  order, with its own start, end, label and id, and `size()` counts them. The sort isn't proved: its
+  result is checked on every build, which would panic if a span were out of order, repeated or
+  missing.
+- **Overlaps.** `overlapping`, `each_overlapping` and `covering` find just what checking every span
+  would: each span once and in order, duplicates included. A span that merely touches a window is
+  left out.
 - **The tightest span.** `tightest` returns the shortest span that covers the point, and of equally
   short ones the earliest added. It returns none only if no span covers the point.
 - **Neighbors.** `nearest` returns a span that doesn't overlap the window, with its exact gap, and
   no other such span is closer. `before` and `after` do the same for one side. Ties go to the
   shortest and then the earliest added, and they return none only if no span qualifies.
-- **No query panics or runs forever,** unless its window ends before it starts, or your own closure
-  does. For `each_overlapping` that's proved with one sample closure, in proved.stet.
-- **Damaged bytes.** Reading bytes in either format can't panic or run forever. But the spans of the
-  first format then go through `Index.of`, which is only tested not to panic. Whatever loads has
-  each id below `size()` just once, and answers each query rightly for the spans that it lists.
-- **Saved bytes.** If the `bytes()` of an index load, they list the same spans. That they do load is
-  only tested.
-- **Long spans.** The tree returns just the pages that have a span which ends after the position.
-  So a search that follows it doesn't read an earlier page just because a long span passes over it.
-  A guide has at most 32 spans in lanes, and at most 64 others that end on its page. That a query
-  reads nothing else, and the time that it takes, are only tested.
-- **Queries by label.** Each of the seven keeps the rules above for overlaps, the tightest span and
-  neighbors, among just those of the index's `entries()` that have one of your labels. So ids, order
-  and ties are the same, for any list of labels. `entries(labels)` returns just those spans, and
-  `labels()` lists each label in use once, from lowest to highest, with its exact count. Neither
-  these nor `Layers.of` can panic or run forever. What's said above of backward windows and of
-  `each_overlapping` goes for them too.
-- **Other labels.** The loop that looks for a label's next overlap reads only that label's spans,
-  and at most 64 that have ended. That a query scans nothing else, and the time that it takes, are
-  only tested.
+- **Queries by label.** Each keeps the three rules above, among just the spans that have one of your
+  labels, with the same ids, order and ties. `entries(labels)` returns just those spans. `labels()`
+  lists each label in use once, from lowest to highest, with its exact count.
 - **Counts.** `overlap_counts` returns one number for each part, which is just how many spans
   `overlapping` would return for that part and those labels. So a span that merely touches a part
-  isn't counted in it, and naming a label twice counts nothing twice. It can't run forever, or panic
-  unless a cut is lower than the one before it. That such a cut is refused, that counting doesn't go
-  through the spans, and the time that it takes, are only tested.
+  isn't counted in it, and naming a label twice counts nothing twice.
+- **No query or count panics or runs forever,** unless a window ends before it starts, or a cut is
+  lower than the one before it. Nor does `Layers.of`.
+- **Saved bytes.** If the unchanged `bytes()` of an index load, they list the same spans. That they
+  do load is only tested, and so is that the first release's bytes give their spans back.
+- **Damaged bytes.** Reading them can't panic or run forever, but they may load as spans that you
+  never saved. Whatever loads has each id below `size()` just once, and answers each query rightly
+  for the spans that it lists.
+- **Long spans don't cause a scan.** Two parts of this are proved, in the terms of "How it works".
+  The tree picks just the pages that have a span which ends after your position. A page's guide has
+  at most 96 spans that have ended by then.
+- **Other labels don't cause a scan.** One part of this is proved. The loop that looks for a label's
+  next overlap reads only that label's spans, and at most 64 that have ended.
 
-None of this covers running out of memory.
+The proofs leave these out:
+- **Time.** Every time is only tested. So is that a query scans nothing beyond what the last two
+  rules say, and that counting doesn't go through the spans.
+- **Building.** That `Index.of` doesn't panic or hang is only tested. Loading the first release's
+  bytes calls it too.
+- **Your closure.** The lines of `each_overlapping` that hand it each span, and stop when it fails,
+  are only tested. That the call can't panic or hang is proved for one sample closure, in
+  proved.stet, and your own could do either.
+- **Refusals.** A backward span, window or cut is caught by a check at run time, which panics.
+- **Running out of memory.**
 
 ## What's only tested
 - **That `Index.of` returns,** and doesn't panic or hang: on generated sets of ten shapes and of any
