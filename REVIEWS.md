@@ -31,3 +31,38 @@ README.md or NOTES.md names each of these, so none is counted as a bug. But each
 3. **Is it all right that a query for one span reads all the spans that cover its point?** Where
    ten million do, `tightest` and `nearest`, once plain and once by label, took up to 0.3 s in all.
    Where ten do, they took 13 µs.
+
+## 2027-01-07, at 682a541
+No bug was found. This review looked where the one above didn't.
+
+### What was tried
+All of it ran in a program that imports the package, against a scan written for this review.
+- **Other builds.** 1,600 sets whose density, lengths and nesting change from one stretch to the
+  next gave the right answers and the same bytes in a plain build, a release, `--dev`, `--min`,
+  `--no-avx512` and Wasm. So did over 400 in JavaScript, and ten million spans in Wasm. Valgrind
+  found no memory error in 48. ARM wasn't tried, since this toolchain can't build for it.
+- **Larger indexes.** 2^24 spans, where an id needs a fourth byte, one fewer, one more, and 50
+  million. Also 40 files that the first release wrote, with 500,000 to 2^24 spans, some of them
+  nested that deep or all duplicates. Each loaded as the same index, in at most 1.7 s.
+- **Damage to large files.** 2,800 copies of indexes of 300,000 spans were cut short, doubled, given
+  a zeroed or misplaced block, or partly overwritten. None panicked or hung, and whatever loaded
+  answered rightly for the spans that it listed.
+- **Several callers.** One index and its layers were queried from all cores, and from inside a
+  visit. Builds were stopped part way by a CPU or memory limit, and the next one was right.
+- **Hidden scans.** Over a million queries were timed one at a time, in 120 sets of two million
+  spans, leaving out those that may read 50 or more covering spans. The slowest took under 0.1 ms.
+- **Memory, and an importer's proofs.** `Layers.of` needed at most 69 bytes a span and kept at most
+  33.3, as README.md says. `stet prove deps` passes in the importer.
+
+### For the owner to decide
+1. **Should a strip for very many labels be slower than visiting the spans?** Add ten million spans,
+   the i-th from 10i to 10i + 5 with label i. Count with all of `labels()`, and the 1,001 cuts 0,
+   100,000 and so on. The counts are right, but take 107 s, where `each_overlapping` gets them in
+   5 s. With 100,000 such spans it's 1 s against 28 ms. A million parts for 200 labels take 20 s,
+   against 0.8 s. The ticket lets the time grow with the parts and the labels, so this isn't counted
+   as a bug. But a viewer that gives each span its own label would freeze on "show all".
+2. The question above about a bookmark on a cut is still open. The other two aren't: the ticket
+   "Choose spans by label" (06e627a) settled that saved bytes get no checksum, and that a query may
+   read all the spans that cover its point. One result of the first is worth knowing. If a file is
+   partly overwritten by an index of the same ranges with changed labels, it can load with no
+   warning, as a mix of old and new labels. It did in 355 of 400 tries.
