@@ -58,6 +58,13 @@ pub fn compare<T>(
   among_many
 }
 
+// Returns the time of some work in its quickest round.
+pub fn best_of(rounds: Size, work: fn()) -> Duration {
+  var best = 1h
+  for _ in 0..rounds { best = min(best, time(() => work())) }
+  best
+}
+
 fn time(work: fn()) -> Duration {
   began = Clock.monotonic()
   work()

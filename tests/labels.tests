@@ -184,3 +184,18 @@ test "a strip may reach the limits of Int" {
   expect layers.overlap_counts([low, 0, high], [high]) == [1, 0]
   expect layers.overlap_counts([low, high], [low, 0, high]) == [3]
 }
+
+test "touching decides a count, where each span has a label of its own" {
+  layers = built_or_loaded([span(0, 10, 1), span(10, 10, 2), span(5, 5, 3), span(10, 25, 4)])
+  all = [1, 2, 3, 4]
+  expect layers.overlap_counts([0, 5, 10, 10, 20, 20, 30], all) == [1, 1, 0, 1, 1, 1]
+  expect layers.overlap_counts([4, 6, 11], all) == [2, 3]
+  expect layers.overlap_counts([4, 6, 11], [3, 2, 2]) == [1, 1]
+  expect layers.overlap_counts([9, 10, 10, 11], [2]) == [0, 0, 0]
+}
+
+test "empty spans and repeated cuts at the limits of Int" {
+  spans = [span(low, high, 0), span(low, low, 1), span(high, high, 2), span(high - 1, high, 3)]
+  cuts = [low, low, 0, high - 1, high, high]
+  expect built_or_loaded(spans).overlap_counts(cuts, [0, 1, 2, 3]) == [0, 1, 1, 2, 0]
+}
