@@ -1,11 +1,7 @@
 # Notes
 
 ## Open questions about the spec
-- Should a part of a strip count a span that ends exactly where the part begins? The ticket counts
-  the spans that overlap a part, but also says that a span is counted up to "the part that holds its
-  end". None of its cases has a span that ends on a cut. Rule 2 decides it for now, so the span from
-  0 to 10 gives 1, 0 for the cuts 0, 10, 20. For the same reason, an empty span that's exactly on a
-  cut is counted in no part, and a part between equal cuts leaves out the spans that start there.
+None.
 
 ## Rules that must always hold
 1. An overlap query gives me just the spans that I'd find by checking them all, each of them once,
@@ -23,8 +19,10 @@
    with the same ids, order and ties.
 9. Spans of labels that I didn't ask for never make my query scan them.
 10. Each count of a strip is exact, and never an estimate. It's the number of spans that an overlap
-    query for that part and my labels would give me.
-11. Counting doesn't go through the spans one by one, even if a part has millions.
+    query for that part and my labels would give me, however many labels or parts I name.
+11. Beyond searches and a pass over the cuts, a label costs me time for the strip's parts, or for
+    its own spans that overlap the strip, whichever are fewer. So a label with millions of spans in
+    one part is counted without going through them.
 
 ## Other rules
 - A window's neighbor is the span with the smallest gap to it, among those that don't overlap it. So

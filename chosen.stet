@@ -1,5 +1,5 @@
 // Answers a query for a list of labels, by asking each label's layer and combining what they find.
-import ./grouped { Grouped, overlaps_of }
+import ./grouped { Grouped, Layer, overlaps_of }
 import ./merge { Bounds, each_within, wanted, wanted_rows }
 import ./rules {
   are_overlap_counts, chosen, is_first_to_start, is_in_order, is_last_to_end, is_tightest,
@@ -7,6 +7,7 @@ import ./rules {
 }
 import ./sink { Found, Tightest }
 import ./span { Entry }
+import ./tally { Tally }
 
 // Lists the chosen spans that are within bounds.
 pub fn within(grouped: Grouped, labels: [Int], bounds: Bounds) -> List<Entry> {
@@ -28,38 +29,46 @@ internal fn overlap_counts(grouped: Grouped, labels: [Int], cuts: [Int]) -> List
   claim terminates
   claim are_overlap_counts(chosen(listed, labels), cuts, result)
 
-  var distinct = labels.sorted(), counts = List<Size>.filled(max(cuts.size - 1, 0), 0)
+  if cuts.size < 2 { return [] }
+  parts = cuts.size - 1
+  var distinct = labels.sorted(), tally = Tally.new(parts)
   distinct.dedup()
-  prove every j in 0..distinct.size {
-    every i in 0..j { distinct[i] < distinct[j] }
-  }
-
-  for i, label in distinct {
-    invariant are_overlap_counts(chosen(listed, distinct[..i]), cuts, counts)
-
+  for label in distinct {
     layer = grouped.layer(label)
-    spec earlier = counts
-    for part in 0..counts.size {
-      invariant counts.size == earlier.size and every n in 0..counts.size {
-        counts[n]
-          == earlier[n]
-            + if n < part { overlaps_of(listed, label, cuts[n], cuts[n + 1]) } else { 0 }
-      }
 
-      proof a_label_adds(listed, distinct[..i], label, cuts[part], cuts[part + 1])
-      counts[part] += grouped.overlap_count(layer, cuts[part], cuts[part + 1])
-    }
-
-    prove distinct[..i + 1] == distinct[..i] + [label]
-    prove every n in 0..counts.size {
-      counts[n] == overlapping(chosen(listed, distinct[..i + 1]), cuts[n], cuts[n + 1]).size
-    } by {
-      a_label_adds(listed, distinct[..i], label, cuts[n], cuts[n + 1])
+    // It goes through the label's spans in the strip, or through the parts, whichever are fewer.
+    // For a single part, finding that out would be the whole job.
+    if parts > 1 and grouped.overlap_count(layer, cuts[0], cuts[parts]) < parts {
+      count_by_span(edit tally, grouped, layer, cuts)
+    } else {
+      count_by_part(edit tally, grouped, layer, cuts)
     }
   }
 
-  proof the_same_labels_choose_the_same(listed, distinct, labels)
-  counts
+  tally.totals()
+}
+
+// Adds a layer's spans to the tally, with two searches of the layer for each part.
+fn count_by_part(edit tally: Tally, grouped: Grouped, layer: Layer, cuts: [Int]) {
+  for part in 0..cuts.size - 1 {
+    tally.add(part, part + 1, grouped.overlap_count(layer, cuts[part], cuts[part + 1]))
+  }
+}
+
+// Does the same, with two searches of the cuts for each of the spans that overlap the strip.
+fn count_by_span(edit tally: Tally, grouped: Grouped, layer: Layer, cuts: [Int]) {
+  parts = cuts.size - 1
+  var rest = layer
+  while grouped.next_row(rest, cuts[0]) is some(row) {
+    entry = grouped.entry(layer, row)
+    if entry.start >= cuts[parts] { return }
+    from = cuts[1..].partition_point(end => end <= entry.start)
+    to = cuts[..parts].partition_point(start => start < entry.end)
+
+    // For an empty span on a repeated cut, `to` comes before `from`.
+    if from < to { tally.add(from, to, 1) }
+    rest.from = row + 1
+  }
 }
 
 proof fn a_label_adds(entries: [Entry], labels: [Int], label: Int, start: Int, end: Int) {

@@ -325,8 +325,9 @@ inline fn Layers.visit_overlapping<E>(
   visited
 }
 
-// Counts the spans with these labels that overlap each part of a strip, without going through them.
-// A part is the window from one cut to the next, so cuts may repeat but mustn't go back.
+// Counts the spans with these labels that overlap each part of a strip. A part is the window from
+// one cut to the next, so cuts may repeat but mustn't go back. Each label takes time for the parts,
+// or for its own spans that overlap the strip, whichever are fewer.
 pub fn Layers.overlap_counts(self, cuts: [Int], labels: [Int]) -> List<Size> {
   require cuts.is_sorted()
   claim never panics

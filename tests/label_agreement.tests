@@ -16,6 +16,7 @@ pub fn expect_agreement(layers: Layers, all: [Entry], labels: [Int], a: Int, b: 
   expect visited == plain.overlapping(chosen, start, end)
   cuts = [Int.min_value(), start, start, end, end, Int.max_value()]
   expect layers.overlap_counts(cuts, labels) == plain.overlap_counts(chosen, cuts)
+  expect layers.overlap_counts([start, end], labels) == plain.overlap_counts(chosen, [start, end])
   expect layers.covering(a, labels) == plain.covering(chosen, a)
   expect layers.tightest(a, labels) == plain.tightest(chosen, a)
   expect layers.before(a, labels) == plain.before(chosen, a)
@@ -101,6 +102,21 @@ test "strips of any number of parts, cut near the spans' edges" (
   chosen = plain.entries(spans).filter(entry => labels.has(entry.label))
   counts = Layers.of(Index.of(spans)).overlap_counts(cuts, labels)
   expect counts == plain.overlap_counts(chosen, cuts)
+}
+
+test "strips for every label, where some have more spans in the strip than it has parts" {
+  var rng = random.new(4)
+  spans = samples.shaped(each(Shape.all), 3000, 4)
+    .map(each => { Span { ..each, label: rng.below(1 << rng.below(11)) } })
+
+  (layers, all) = (Layers.of(Index.of(spans)), plain.entries(spans))
+  labels = spans.map(each => each.label)
+  edges = List.filled_by(1000, _ => samples.near_an_edge(spans, edit rng)).sorted()
+  for parts in [2, 3, 10, 100, 999] {
+    first = rng.below(edges.size - parts)
+    cuts = edges[first..first + parts + 1]
+    expect layers.overlap_counts(cuts, labels) == plain.overlap_counts(all, cuts)
+  }
 }
 
 test "generated sets of any widths" (seed: Int) {

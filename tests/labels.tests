@@ -194,6 +194,13 @@ test "touching decides a count, where each span has a label of its own" {
   expect layers.overlap_counts([9, 10, 10, 11], [2]) == [0, 0, 0]
 }
 
+test "a bookmark needs a length of 1 to show at every zoom" {
+  layers = built_or_loaded([span(29, 29, 1), span(29, 30, 2)])
+  expect layers.overlap_counts([20, 30, 40], [each(1, 2)]) == [1, 0]
+  expect layers.overlap_counts([28, 29, 29, 30, 30, 31], [1]) == [0, 0, 0, 0, 0]
+  expect layers.overlap_counts([28, 29, 29, 30, 30, 31], [2]) == [0, 0, 1, 0, 0]
+}
+
 test "empty spans and repeated cuts at the limits of Int" {
   spans = [span(low, high, 0), span(low, low, 1), span(high, high, 2), span(high - 1, high, 3)]
   cuts = [low, low, 0, high - 1, high, high]
