@@ -103,6 +103,13 @@ pub proof fn rows_are_the_listed_spans(grouped: Grouped) {
   claim every entry in grouped.listed { grouped.rows.has(entry) }
 }
 
+pub proof fn rows_overlap_as_listed(grouped: Grouped, label: Int, start: Int, end: Int) {
+  claim overlaps_of(grouped.rows, label, start, end)
+    == overlaps_of(grouped.listed, label, start, end)
+
+  prove is_permutation(grouped.rows, grouped.listed)
+}
+
 internal fn Grouped.of(take entries: List<Entry>) -> Grouped {
   proved require is_in_order(entries)
   claim never panics
