@@ -1,15 +1,9 @@
 // Answers a query for a list of labels, by asking each label's layer and combining what they find.
-import ./grouped {
-  Grouped, Layer, is_layer, overlaps_of, rows_overlap_as_listed, rows_are_the_listed_spans,
-}
+import ./grouped { Grouped }
 import ./merge { Bounds, each_within, wanted, wanted_rows }
-import ./rules {
-  are_overlap_counts, chosen, is_first_to_start, is_in_order, is_last_to_end, is_tightest,
-  overlapping,
-}
+import ./rules { chosen, is_first_to_start, is_in_order, is_last_to_end, is_tightest }
 import ./sink { Found, Tightest }
 import ./span { Entry }
-import ./tally { Tally }
 
 // Lists the chosen spans that are within bounds.
 pub fn within(grouped: Grouped, labels: [Int], bounds: Bounds) -> List<Entry> {
@@ -21,188 +15,6 @@ pub fn within(grouped: Grouped, labels: [Int], bounds: Bounds) -> List<Entry> {
   each_within(grouped, labels, bounds, edit found, (edit inner, entry) => inner.add(entry))
   proof wanted_rows(grouped, labels, bounds)
   found.entries
-}
-
-// Counts the chosen spans that overlap each window from one cut to the next.
-internal fn overlap_counts(grouped: Grouped, labels: [Int], cuts: [Int]) -> List<Size> {
-  spec listed = grouped.listed
-  proved require cuts.is_sorted()
-  claim never panics
-  claim terminates
-  claim are_overlap_counts(chosen(listed, labels), cuts, result)
-
-  if cuts.size < 2 { return [] }
-  parts = cuts.size - 1
-  var distinct = labels.sorted(), tally = Tally.new(parts)
-  distinct.dedup()
-  prove every j in 0..distinct.size {
-    every i in 0..j { distinct[i] < distinct[j] }
-  }
-
-  for i, label in distinct {
-    invariant tally.counts.size == parts and every n in 0..parts {
-      tally.counts[n] == overlapping(chosen(listed, distinct[..i]), cuts[n], cuts[n + 1]).size
-    }
-
-    layer = grouped.layer(label)
-    spec counts = with_label_added(tally.counts, listed, label, cuts)
-    prove distinct[..i + 1] == distinct[..i] + [label]
-    prove every n in 0..parts {
-      counts[n] == overlapping(chosen(listed, distinct[..i + 1]), cuts[n], cuts[n + 1]).size
-    } by {
-      a_label_adds(listed, distinct[..i], label, cuts[n], cuts[n + 1])
-    }
-
-    // It goes through the label's spans in the strip, or through the parts, whichever are fewer.
-    // For a single part, finding that out would be the whole job.
-    if parts > 1 and grouped.overlap_count(layer, cuts[0], cuts[parts]) < parts {
-      count_by_span(edit tally, grouped, layer, cuts)
-    } else {
-      count_by_part(edit tally, grouped, layer, cuts)
-    }
-  }
-
-  proof the_same_labels_choose_the_same(listed, distinct, labels)
-  tally.totals()
-}
-
-// Each part's count, plus the entries with a label that overlap that part.
-spec fn with_label_added(counts: [Int], entries: [Entry], label: Int, cuts: [Int]) -> [Int] {
-  require cuts.size == counts.size + 1
-
-  range_list(0, counts.size).map(n => counts[n] + overlaps_of(entries, label, cuts[n], cuts[n + 1]))
-}
-
-// Whether the tally is for these cuts, and has room for the layer's spans.
-spec fn can_add(tally: Tally, grouped: Grouped, layer: Layer, cuts: [Int]) -> Bool {
-  is_layer(grouped.rows, layer.label, layer.from, layer.to)
-    and cuts.is_sorted()
-    and cuts.size == tally.counts.size + 1
-    and every count in with_label_added(tally.counts, grouped.listed, layer.label, cuts) {
-      count <= Size.largest()
-    }
-}
-
-// Adds a layer's spans to the tally, with two searches of the layer for each part.
-fn count_by_part(edit tally: Tally, grouped: Grouped, layer: Layer, cuts: [Int]) {
-  spec earlier = old tally.counts
-  proved require can_add(tally, grouped, layer, cuts)
-  claim never panics
-  claim terminates
-  claim tally.counts == with_label_added(earlier, grouped.listed, layer.label, cuts)
-
-  spec wanted_counts = with_label_added(earlier, grouped.listed, layer.label, cuts)
-  for part in 0..cuts.size - 1 {
-    invariant tally.counts.size == earlier.size and every n in 0..earlier.size {
-      tally.counts[n] == if n < part { wanted_counts[n] } else { earlier[n] }
-    }
-
-    prove wanted_counts[part] <= Size.largest()
-    tally.add(part, part + 1, grouped.overlap_count(layer, cuts[part], cuts[part + 1]))
-  }
-}
-
-// Does the same, with two searches of the cuts for each of the spans that overlap the strip.
-fn count_by_span(edit tally: Tally, grouped: Grouped, layer: Layer, cuts: [Int]) {
-  spec earlier = old tally.counts
-  proved require can_add(tally, grouped, layer, cuts)
-  claim never panics
-  claim terminates
-  claim tally.counts == with_label_added(earlier, grouped.listed, layer.label, cuts)
-
-  spec (rows, label) = (grouped.rows, layer.label)
-  spec wanted_counts = with_label_added(earlier, grouped.listed, label, cuts)
-  proof rows_are_the_listed_spans(grouped)
-  parts = cuts.size - 1
-  prove every n in 0..parts {
-    wanted_counts[n] == earlier[n] + overlaps_of(rows[layer.from..], label, cuts[n], cuts[n + 1])
-  } by {
-    rows_overlap_as_listed(grouped, label, cuts[n], cuts[n + 1])
-    other_rows_add_nothing(rows, 0, layer.from, label, cuts[n], cuts[n + 1])
-  }
-
-  prove every n in 0..parts { cuts[0] <= cuts[n] and cuts[n + 1] <= cuts[parts] }
-  var rest = layer
-  loop {
-    // The tally lacks just the rest of the rows.
-    invariant layer.from <= rest.from <= rest.to and rest.to == layer.to
-    invariant tally.counts.size == parts and every n in 0..parts {
-      wanted_counts[n]
-        == tally.counts[n] + overlaps_of(rows[rest.from..], label, cuts[n], cuts[n + 1])
-    }
-
-    decreases rest.to - rest.from
-
-    row = grouped.next_row(rest, cuts[0]) else break
-    entry = grouped.entry(layer, row)
-    if entry.start >= cuts[parts] { break }
-    from = cuts[1..].partition_point(end => end <= entry.start)
-    to = cuts[..parts].partition_point(start => start < entry.end)
-    prove every n in 0..parts {
-      (from <= n < to) == (entry.start < cuts[n + 1] and cuts[n] < entry.end)
-    }
-
-    prove every n in 0..parts {
-      overlaps_of(rows[rest.from..], label, cuts[n], cuts[n + 1])
-        == Int(from <= n < to) + overlaps_of(rows[row + 1..], label, cuts[n], cuts[n + 1])
-    } by {
-      other_rows_add_nothing(rows, rest.from, row, label, cuts[n], cuts[n + 1])
-      prove rows[row..] == [entry] + rows[row + 1..]
-    }
-
-    prove every n in from..to { tally.counts[n] < wanted_counts[n] }
-
-    // For an empty span on a repeated cut, `to` comes before `from`.
-    if from < to { tally.add(from, to, 1) }
-    rest.from = row + 1
-  }
-
-  prove every i in rest.from..layer.to { rows[i].end <= cuts[0] or rows[i].start >= cuts[parts] }
-  prove every n in 0..parts { tally.counts[n] == wanted_counts[n] } by {
-    other_rows_add_nothing(rows, rest.from, rows.size, label, cuts[n], cuts[n + 1])
-  }
-}
-
-proof fn other_rows_add_nothing(
-  rows: [Entry],
-  from: Int,
-  to: Int,
-  label: Int,
-  start: Int,
-  end: Int,
-) {
-  require 0 <= from <= to <= rows.size
-  require every i in from..to {
-    rows[i].label != label or rows[i].end <= start or rows[i].start >= end
-  }
-
-  claim overlaps_of(rows[from..], label, start, end) == overlaps_of(rows[to..], label, start, end)
-
-  prove rows[from..] == rows[from..to] + rows[to..]
-}
-
-proof fn a_label_adds(entries: [Entry], labels: [Int], label: Int, start: Int, end: Int) {
-  require not labels.has(label)
-  decreases entries.size
-
-  claim overlapping(chosen(entries, labels + [label]), start, end).size
-    == overlapping(chosen(entries, labels), start, end).size
-      + overlaps_of(entries, label, start, end)
-
-  if entries.size > 0 {
-    a_label_adds(entries[..entries.size - 1], labels, label, start, end)
-  }
-}
-
-proof fn the_same_labels_choose_the_same(entries: [Entry], a: [Int], b: [Int]) {
-  require every label in a { b.has(label) }, every label in b { a.has(label) }
-  decreases entries.size
-
-  claim chosen(entries, a) == chosen(entries, b)
-
-  if entries.size > 0 {
-    the_same_labels_choose_the_same(entries[..entries.size - 1], a, b)
-  }
 }
 
 pub fn tightest(grouped: Grouped, labels: [Int], point: Int) -> Entry? {

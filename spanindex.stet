@@ -18,6 +18,7 @@ import ./rules
 import ./search
 import ./sink { Visited }
 import ./span
+import ./strip
 import ./v1/layout as v1_layout
 import ./v1/load as v1_load
 
@@ -341,7 +342,7 @@ pub fn Layers.overlap_counts(self, cuts: [Int], labels: [Int]) -> List<Size> {
       == every entry in @chosen(labels) { entry.end <= cuts[part] or entry.start >= cuts[part + 1] }
   }
 
-  chosen.overlap_counts(@grouped, labels, cuts)
+  strip.overlap_counts(@grouped, labels, cuts)
 }
 
 // Returns what `Index.covering` would, among the spans with these labels.
