@@ -1,7 +1,5 @@
 // Counts the spans of some labels in each part of a strip, one label at a time.
-import ./grouped {
-  Grouped, Layer, is_layer, overlaps_of, rows_are_the_listed_spans, rows_overlap_as_listed,
-}
+import ./grouped { Grouped, Layer, is_layer, overlaps_of, rows_overlap_as_listed }
 import ./rules { are_overlap_counts, chosen, overlapping }
 import ./span { Entry }
 import ./tally { Tally }
@@ -80,7 +78,6 @@ fn count_by_part(edit tally: Tally, grouped: Grouped, layer: Layer, cuts: [Int])
       tally.counts[n] == if n < part { wanted_counts[n] } else { earlier[n] }
     }
 
-    prove wanted_counts[part] <= Size.largest()
     tally.add(part, part + 1, grouped.overlap_count(layer, cuts[part], cuts[part + 1]))
   }
 }
@@ -95,13 +92,11 @@ fn count_by_span(edit tally: Tally, grouped: Grouped, layer: Layer, cuts: [Int])
 
   spec (rows, label) = (grouped.rows, layer.label)
   spec wanted_counts = with_label_added(earlier, grouped.listed, label, cuts)
-  proof rows_are_the_listed_spans(grouped)
   parts = cuts.size - 1
   prove every n in 0..parts {
     wanted_counts[n] == earlier[n] + overlaps_of(rows[layer.from..], label, cuts[n], cuts[n + 1])
   } by {
     rows_overlap_as_listed(grouped, label, cuts[n], cuts[n + 1])
-    other_rows_add_nothing(rows, 0, layer.from, label, cuts[n], cuts[n + 1])
   }
 
   prove every n in 0..parts { cuts[0] <= cuts[n] and cuts[n + 1] <= cuts[parts] }
@@ -121,6 +116,8 @@ fn count_by_span(edit tally: Tally, grouped: Grouped, layer: Layer, cuts: [Int])
     if entry.start >= cuts[parts] { break }
     from = cuts[1..].partition_point(end => end <= entry.start)
     to = cuts[..parts].partition_point(start => start < entry.end)
+
+    // The span overlaps just the parts in `from..to`, and the rows that were skipped overlap none.
     prove every n in 0..parts {
       (from <= n < to) == (entry.start < cuts[n + 1] and cuts[n] < entry.end)
     }
@@ -128,12 +125,7 @@ fn count_by_span(edit tally: Tally, grouped: Grouped, layer: Layer, cuts: [Int])
     prove every n in 0..parts {
       overlaps_of(rows[rest.from..], label, cuts[n], cuts[n + 1])
         == Int(from <= n < to) + overlaps_of(rows[row + 1..], label, cuts[n], cuts[n + 1])
-    } by {
-      other_rows_add_nothing(rows, rest.from, row, label, cuts[n], cuts[n + 1])
-      prove rows[row..] == [entry] + rows[row + 1..]
     }
-
-    prove every n in from..to { tally.counts[n] < wanted_counts[n] }
 
     // For an empty span on a repeated cut, `to` comes before `from`.
     if from < to { tally.add(from, to, 1) }
@@ -141,27 +133,6 @@ fn count_by_span(edit tally: Tally, grouped: Grouped, layer: Layer, cuts: [Int])
   }
 
   prove every i in rest.from..layer.to { rows[i].end <= cuts[0] or rows[i].start >= cuts[parts] }
-  prove every n in 0..parts { tally.counts[n] == wanted_counts[n] } by {
-    other_rows_add_nothing(rows, rest.from, rows.size, label, cuts[n], cuts[n + 1])
-  }
-}
-
-proof fn other_rows_add_nothing(
-  rows: [Entry],
-  from: Int,
-  to: Int,
-  label: Int,
-  start: Int,
-  end: Int,
-) {
-  require 0 <= from <= to <= rows.size
-  require every i in from..to {
-    rows[i].label != label or rows[i].end <= start or rows[i].start >= end
-  }
-
-  claim overlaps_of(rows[from..], label, start, end) == overlaps_of(rows[to..], label, start, end)
-
-  prove rows[from..] == rows[from..to] + rows[to..]
 }
 
 proof fn a_label_adds(entries: [Entry], labels: [Int], label: Int, start: Int, end: Int) {

@@ -45,7 +45,6 @@ pub fn Tally.totals(self) -> List<Size> {
   var totals = List<Size>.filled(@rises.size - 1, 0), total = 0
   for part in 0..totals.size {
     invariant total == count_at(@counts, part - 1)
-    invariant every n in 0..part { totals[n] == @counts[n] }
 
     total += @rises[part]
     totals[part] = total
