@@ -391,6 +391,38 @@ internal fn Grouped.overlap_count(self, layer: Layer, start: Int, end: Int) -> S
   started - ended
 }
 
+// Whether fewer than `limit` of a layer's spans overlap a window.
+internal fn Grouped.has_fewer_overlaps(
+  self,
+  layer: Layer,
+  start: Int,
+  end: Int,
+  limit: Size,
+) -> Bool {
+  proved require start <= end and limit > 0 and is_layer(@rows, layer.label, layer.from, layer.to)
+  claim never panics
+  claim terminates
+  claim result == (overlaps_of(@listed, layer.label, start, end) < limit)
+
+  proof {
+    rows_are_the_listed_spans(self)
+    rows_overlap_as_listed(self, layer.label, start, end)
+  }
+
+  // The rows that overlap lie from the first that reaches the window to the last that starts in it.
+  // A look at one or two rows usually settles it, with far fewer cache misses than counting has.
+  first = @next_row(layer, start) else return true
+  if @starts.at(first) >= end { return true }
+  last = min(first + limit - 1, layer.to)
+  if last == layer.to or @starts.at(last) >= end {
+    prove overlaps_of(@rows, layer.label, start, end)
+      == overlaps_of(@rows[first..last], layer.label, start, end)
+    return true
+  }
+
+  @overlap_count(layer, start, end) < limit
+}
+
 pub spec fn overlaps_of(entries: [Entry], label: Int, start: Int, end: Int) -> Int {
   entries.count(entry => entry.label == label and entry.start < end and start < entry.end)
 }

@@ -36,7 +36,7 @@ internal fn overlap_counts(grouped: Grouped, labels: [Int], cuts: [Int]) -> List
 
     // It goes through the label's spans in the strip, or through the parts, whichever are fewer.
     // For a single part, finding that out would be the whole job.
-    if parts > 1 and grouped.overlap_count(layer, cuts[0], cuts[parts]) < parts {
+    if parts > 1 and grouped.has_fewer_overlaps(layer, cuts[0], cuts[parts], parts) {
       count_by_span(edit tally, grouped, layer, cuts)
     } else {
       count_by_part(edit tally, grouped, layer, cuts)

@@ -65,7 +65,7 @@ pub fn best_of(rounds: Size, work: fn()) -> Duration {
   best
 }
 
-fn time(work: fn()) -> Duration {
+pub fn time(work: fn()) -> Duration {
   began = Clock.monotonic()
   work()
   Clock.monotonic() - began

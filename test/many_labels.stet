@@ -67,11 +67,15 @@ fn check_common_and_rare_labels() {
 // `expected` gives each part's count.
 fn check_strip(name: Str, layers: Layers, cuts: [Int], max_ratio: F64, expected: fn(Int) -> Int) {
   labels = layers.labels().map(used => used.label)
-  var counts = List<Size>(), visited = 0
-  counting = timing.best_of(3, () => { counts = layers.overlap_counts(cuts, labels) })
-  visiting = timing.best_of(3, () => {
-    layers.each_overlapping(cuts[0], cuts[cuts.size - 1], labels, _ => { visited += 1 })
-  })
+  var counts = List<Size>(), visited = 0, counting = 1h, visiting = 1h
+
+  // They take turns, so that neither has the warmer caches or the quieter machine.
+  for _ in 0..3 {
+    counting = min(counting, timing.time(() => { counts = layers.overlap_counts(cuts, labels) }))
+    visiting = min(visiting, timing.time(() => {
+      layers.each_overlapping(cuts[0], cuts[cuts.size - 1], labels, _ => { visited += 1 })
+    }))
+  }
 
   report = "{name}: {counting} to count, and {visiting} to visit"
   Console.print(report)
