@@ -55,9 +55,14 @@ in the list that you indexed. Lists of entries are ordered by start, then longes
 | `Index.from_bytes(bytes)` | The index again. It fails with `Damaged` if the bytes aren't a sound one |
 
 For `before`, `after` and `nearest`, ties go to the shortest span, and then to the earliest added.
-There's no checksum, so `from_bytes` can't notice damage that leaves a sound index of other spans.
 Bytes that the first release saved still load, but they're packed again, so it's quicker to save the
 new `bytes()` and load those. `Index.of` and `from_bytes` use all cores for a large index.
+
+There's no checksum, so `from_bytes` can't notice damage that leaves a sound index of other spans.
+A file that's partly overwritten, by an index of the same ranges with other labels, can load as a
+mix of old and new labels. So never write over a saved index in place. Write a new file, sync it and
+rename it over the old one, as `io.save` does. If you can't control how the bytes are written or
+copied, keep a hash of all of them, such as SHA-256, and check it before you call `from_bytes`.
 
 ## Choosing by label
 `Layers.of(index)` prepares an index, built or loaded, for queries by label. Do it once and keep the
@@ -104,7 +109,10 @@ of `labels` doesn't matter, nor does naming one twice. A label that no span has 
 so does an empty list. Layers aren't saved, and a program that doesn't make them pays nothing.
 
 ### Counting for an overview strip
-`overlap_counts` gives an exact number for each part of a strip, without going through the spans.
+`overlap_counts` gives an exact number for each part of a strip. Beyond searches and a pass over the
+cuts, each label that you name takes time for the strip's parts, or for its own spans that overlap
+the strip, whichever are fewer. So a label with millions of spans in one part is counted without
+going through them, and a label with one span doesn't pay for every part.
 
 ```stet
 import local/spanindex { Index, Layers, Span }
@@ -125,9 +133,11 @@ fn main() {
 ```
 
 Each part is a window, and its count is the number of spans that `overlapping` would return for it.
-So a long span is counted in several parts, and an empty span that's exactly on a cut in none. Cuts
-may be uneven, and may repeat: a part between equal cuts counts the spans that it's strictly inside.
-A cut that's lower than the one before it is a panic. Fewer than two cuts give no numbers.
+So a long span is counted in several parts, but not in one that it merely touches. An empty span
+that's exactly on a cut is in no part, so a bookmark needs a length of 1 to show at every zoom.
+
+Cuts may be uneven, and may repeat: a part between equal cuts counts the spans that it's strictly
+inside. A cut that's lower than the one before it is a panic. Fewer than two cuts give no numbers.
 
 ## How it works
 Each span that lies inside another goes in a sublist of one such span, so every list rises by both
@@ -156,8 +166,11 @@ Layers keep each label's spans side by side, in columns that are as narrow as th
 For each label that's named, `before` and `after` take a few binary searches, and the other queries
 follow a tree past the spans that have ended. A heap merges what the labels find. So a query's time
 grows with the labels named, and with the chosen spans that overlap its window or cover its point.
-A count is the spans that start before a part ends, less those of them that have ended by its start.
-That's two binary searches for each part and label.
+
+A strip is counted one label at a time. A part's count is the spans that start before it ends, less
+those of them that have ended by its start, which takes two binary searches. But if a label has
+fewer spans in the strip than the strip has parts, two searches of the cuts find each span's first
+and last part instead. Counts are kept as differences, so adding to that whole run is one step.
 
 ## Speed
 These times are for ten million spans, on a Xeon server with four cores and AVX-512. With AVX2
@@ -215,13 +228,27 @@ It uses one core, and the layers keep nothing extra for it.
 
 | Labels named | Spans with those labels | Over the whole text | Over a thousandth of it |
 |-:|-:|-:|-:|
-| 1 | 50,000 | 0.35 ms | 0.09 ms |
-| 3 | 150,000 | 1.0 ms | 0.25 ms |
-| 40 | 2 million | 14 ms | 3 to 5 ms |
-| 200 | 10 million | 70 ms | 16 ms |
+| 1 | 50,000 | 0.35 ms | 0.005 ms |
+| 3 | 150,000 | 1.0 ms | 0.01 ms |
+| 40 | 2 million | 14 ms | 0.17 ms |
+| 200 | 10 million | 70 ms | 0.6 ms |
 
 If 40 labels have all ten million spans, their strip takes 34 ms, where visiting the spans takes
 about 1 s. The slowest that's known for 40 labels is 60 ms, on long spans with scattered ends.
+
+These strips name every label in use, and the spans are short and evenly spaced. Visiting is one
+`each_overlapping` of the same labels, from the first cut to the last. To repeat them, run
+`stet build test/many_labels.stet -o tmp/many_labels && tmp/many_labels`.
+
+| Strip | Spans | Labels | Parts | `overlap_counts` | Visiting |
+|-|-:|-:|-:|-:|-:|
+| A label for each span | 1 million | 1 million | 1,000 | 0.13 s | 0.4 s |
+| | 10 million | 10 million | 1,000 | 1.5 s | 4.8 s |
+| Many parts | 10 million | 200 | 1 million | 1.5 s | 0.8 s |
+| Zoomed in on 1,000 spans | 10 million | 5,000 | 1,000 | 1.6 ms | 1.2 ms |
+
+Searching that many cuts is slower if the spans are scattered, since it misses the cache. A million
+parts over ten million long spans with scattered ends take about 5 s, or 10 s with a label for each.
 
 ## What's proved
 These hold for every index, whether it was built or loaded, and for every position in Int. The
@@ -260,7 +287,7 @@ claims are on the calls in spanindex.stet, and rules.stet defines their terms.
 
 The proofs leave these out:
 - **Time.** Every time is only tested. So is that a query scans nothing beyond what the last two
-  rules say, and that counting doesn't go through the spans.
+  rules say, and that a strip's label takes time only for the parts or for its spans in the strip.
 - **Building.** That `Index.of` doesn't panic or hang is only tested. Loading the first release's
   bytes calls it too.
 - **Your closure.** The lines of `each_overlapping` that hand it each span, and stop when it fails,
@@ -291,6 +318,10 @@ The proofs leave these out:
 - **Speed of counting.** test/strips.stet counts among five million spans. A strip of 1,000 parts
   for one label may take 5 ms, and a single part with all of the spans 20 µs. Those, and a repeated
   cut at which millions of spans start or end, may take 20 times as long as among a few thousand.
+  test/many_labels.stet times the strips above for every label, and two more. With a label for each
+  span they may take three times as long as visiting, and with many parts or zoomed in five times.
+  test/strip_cost.stet draws 480 strips of all sizes and zooms. A label may take 6 µs, and as much
+  again for each part or each of its spans in the strip, whichever are fewer.
 
 The tests also compare every query with a plain version, and with cases that were worked by hand.
 slow/importer.sh, which the gate doesn't run, releases a program that imports the package.
