@@ -328,6 +328,6 @@ slow/importer.sh, which the gate doesn't run, releases a program that imports th
 
 ## What's checked at run time
 Besides the check of each index, any index or sum that a quick check can't prove safe keeps its
-guard. `stet add` counts those without using the claims, so it reports about 170, and nine loops
+guard. `stet add` counts those without using the claims, so it reports about 180, and ten loops
 that may not end. The claims above rule out all of them but those in building, which are nearly all
 in order.stet and pack.stet.
