@@ -1,9 +1,8 @@
 // The rules of SPEC.md and NOTES.md, with answers that were worked out by hand.
 import spanindex { Entry, Index }
+import ./helpers { Enough, ids }
 import ./plain
 import ./samples { Shape, span }
-
-fn ids(entries: [Entry]) -> List<Int> { entries.map(entry => Int(entry.id)) }
 
 test "ranges that merely touch don't overlap" {
   index = Index.of([span(0, 10), span(10, 20), span(20, 30)])
@@ -80,8 +79,6 @@ test "a gap can be too wide for an Int" {
   (low, high) = (Int.min_value(), Int.max_value())
   expect Index.of([span(low, low)]).nearest(high, high)?.gap == u64.max_value()
 }
-
-data Enough {}
 
 test "a visit that fails stops the query" {
   index = Index.of([span(0, 9), span(1, 2), span(3, 4)])
