@@ -1,3 +1,5 @@
+// Loads good and damaged bytes, in both formats. Damage that depends on the layout is in
+// first_format.tests, and in load.tests for the current format.
 import random
 import spanindex { Damaged, Index, Span }
 import ../v1/writer
@@ -11,12 +13,9 @@ fn packed(format: Format, spans: [Span]) -> List<u8> {
   if format is :first { writer.bytes_of(spans) } else { copy Index.of(spans).bytes() }
 }
 
-// In the first format, this is the index that packing.tests works by hand.
-fn small_sample(format: Format = :first) -> List<u8> {
-  packed(format, [span(1250, 1400, 7), span(1010, 1020, 9), span(1000, 1200, 8)])
-}
+fn small_sample(format: Format) -> List<u8> { packed(format, samples.small()) }
 
-fn small_sample_with(at: Size, byte: u8, format: Format = :first) -> List<u8> {
+fn small_sample_with(format: Format, at: Size, byte: u8) -> List<u8> {
   var bytes = small_sample(format)
   bytes[at] = byte
   bytes
@@ -41,15 +40,6 @@ test "saved bytes load as the same index" (shape: Shape, count: u8, seed: Int) {
   expect loaded.bytes() == index.bytes() and loaded.entries() == index.entries()
 }
 
-test "bytes in the first format load as the index of the same spans" (
-  shape: Shape,
-  count: u8,
-  seed: Int,
-) {
-  spans = samples.shaped(shape, count, seed)
-  expect Index.from_bytes(packed(:first, spans)).bytes() == packed(:current, spans)
-}
-
 test "spans of any widths load from either format" (format: Format, seed: Int) {
   spans = samples.of_any_widths(seed)
   expect Index.from_bytes(packed(format, spans)).entries() == plain.entries(spans)
@@ -69,17 +59,10 @@ test "bytes that are cut short anywhere are refused" {
   for size in 7..bytes.size { expect Index.from_bytes(copy bytes[..size]) fails :truncated }
 }
 
-test "a failure says what's wrong" {
-  expect Index.from_bytes(concat([small_sample(each(Format.all)), [0]])) fails :trailing_bytes
-  expect Index.from_bytes(small_sample_with(7, 3)) fails :unknown_version(3)
-  expect Index.from_bytes(small_sample_with(16, 4)) fails :bad_header      // A span is missing.
-  expect Index.from_bytes(small_sample_with(56, 9)) fails :bad_header      // Labels are too wide.
-  expect Index.from_bytes(small_sample_with(57, 0)) fails :bad_list(63)    // A sublist is empty.
-  expect Index.from_bytes(small_sample_with(58, 201)) fails :bad_list(57)  // A span sticks out.
-  expect Index.from_bytes(small_sample_with(60, 2)) fails :bad_list(58)    // An id is used twice.
-
-  // A list is its own sublist.
-  expect Index.from_bytes(small_sample_with(67, 1)) fails :bad_list(62)
+test "extra bytes and an unknown version are refused" {
+  format = each(Format.all)
+  expect Index.from_bytes(concat([small_sample(format), [0]])) fails :trailing_bytes
+  expect Index.from_bytes(small_sample_with(format, 7, 3)) fails :unknown_version(3)
 }
 
 test "any one byte of a small index can be changed to anything" {
@@ -87,7 +70,7 @@ test "any one byte of a small index can be changed to anything" {
   format = each(Format.all)
   for at in 0..small_sample(format).size {
     for byte in 0..256 {
-      expect_refused_or_sound(small_sample_with(at, u8(byte), format), edit rng)
+      expect_refused_or_sound(small_sample_with(format, at, u8(byte)), edit rng)
     }
   }
 }
@@ -116,14 +99,6 @@ test "several bytes can be damaged at once" (format: Format, shape: Shape, count
   }
 }
 
-test "a label can't wrap around past the highest Int" {
-  var bytes = small_sample()
-  bytes.store_le64(40, u64(Int.max_value() - 2))
-  expect Index.from_bytes(copy bytes).entries().any(entry => entry.label == Int.max_value())
-  bytes.store_le64(40, u64(Int.max_value() - 1))
-  expect Index.from_bytes(bytes) fails :bad_list(57)
-}
-
 test "each failure has a message" {
   expect "{Damaged.not_an_index}" == "this isn't a span index"
   expect "{Damaged.unknown_version(2)}" == "the span index has the unknown version 2"
@@ -131,11 +106,4 @@ test "each failure has a message" {
   expect "{Damaged.trailing_bytes}" == "there's more data after the span index"
   expect "{Damaged.bad_header}" == "the span index's header is damaged"
   expect "{Damaged.bad_list(57)}" == "the span index is damaged near byte 57"
-}
-
-test "a span can't be in the same list as one that encloses it" {
-  var bytes = packed(:first, [span(0, 10), span(5, 12)])
-  expect bytes[61] == 12
-  bytes[61] = 10
-  expect Index.from_bytes(bytes) fails :bad_list(57)
 }

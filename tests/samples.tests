@@ -4,6 +4,11 @@ import spanindex { Span }
 
 pub fn span(start: Int, end: Int, label: Int = 0) -> Span { Span { start, end, label } }
 
+// These are few enough to try every byte of their index. first_format.tests works it by hand.
+pub fn small() -> List<Span> {
+  [span(1250, 1400, 7), span(1010, 1020, 9), span(1000, 1200, 8)]
+}
+
 // Makes spans of generated pairs of positions, which may be either way around.
 pub fn between(pairs: [(Int, Int, Int)]) -> List<Span> {
   pairs.map(((a, b, label)) => span(min(a, b), max(a, b), label))
