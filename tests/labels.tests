@@ -1,8 +1,8 @@
 // Queries by label, with answers that were worked out by hand.
 import sim
-import spanindex { Entry, Index, Layers, Neighbor }
+import spanindex { Entry, Index, Layers, Neighbor, Span }
 import tasks
-import ./helpers { Enough, ids, text_layers }
+import ./helpers { Enough, built_or_loaded, ids, text_layers }
 import ./samples { span }
 
 const low = Int.min_value()
@@ -20,6 +20,12 @@ test "the labels in use are listed from lowest to highest, with their numbers of
   expect counts(text_layers()) == [(1, 2), (2, 4), (3, 3), (4, 1), (5, 1)]
   expect counts(limit_layers()) == [(low, 1), (0, 1), (high, 1)]
   expect Layers.of(Index.of([])).labels().is_empty()
+}
+
+test "a label that's left out is 0" {
+  layers = built_or_loaded([Span { start: 0, end: 4 }, span(2, 6, -1), span(3, 8, 0)])
+  expect counts(layers) == [(-1, 1), (0, 2)]
+  expect ids(layers.covering(3, [0])) == [0, 2]
 }
 
 test "a closer span of another label doesn't hide the one before or after" {
@@ -44,6 +50,14 @@ test "the nearest chosen span comes with its exact gap" {
     == (0, 18_446_744_073_709_551_613)
 }
 
+test "a bookmark is its own position's neighbor only if its label is chosen" {
+  layers = built_or_loaded([span(0, 5, 1), span(5, 9, 1), span(5, 5, 2), span(5, 5, 3)])
+  expect layers.before(5, [1])?.id == 0 and layers.after(5, [1])?.id == 1
+  expect id_and_gap(layers.nearest(5, 5, [1])) == (1, 0)
+  expect layers.before(5, [1, 2, 3])?.id == 2 and layers.after(5, [1, 2, 3])?.id == 2
+  expect id_and_gap(layers.nearest(5, 5, [1, 2, 3])) == (2, 0)
+}
+
 test "overlaps keep their usual order, however the labels are named" {
   layers = text_layers()
   expect ids(layers.overlapping(3, 25, [3, 4])) == [4, 5, 6, 9]
@@ -66,6 +80,17 @@ test "a visit by label that fails stops the query" {
   }) fails Enough {}
 
   expect ids(seen) == [4, 5]
+}
+
+test "a visit may query the same layers" {
+  sentences = [span(0, 20, 1), span(20, 45, 1), span(45, 60, 1)]
+  layers = built_or_loaded(sentences + [span(2, 9, 3), span(15, 25, 3), span(38, 45, 3)])
+  var found = List<(Int, List<Int>)>()
+  layers.each_overlapping(0, 60, [1], sentence => {
+    found.push((sentence.id, ids(layers.overlapping(sentence.start, sentence.end, [3]))))
+  })
+
+  expect found == [(0, [3, 4]), (1, [4, 5]), (2, [])]
 }
 
 test "a tighter span of another label doesn't hide those that cover a point" {

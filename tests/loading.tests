@@ -99,6 +99,15 @@ test "several bytes can be damaged at once" (format: Format, shape: Shape, count
   }
 }
 
+// There's no checksum, so README.md warns against saving over an index in place.
+test "a partly overwritten file can load as a mix of old and new labels" {
+  earlier = packed(:current, [span(10, 20, 1), span(30, 40, 2)])
+  later = packed(:current, [span(10, 20, 2), span(30, 40, 1)])
+  expect earlier.size == 264 and later.size == 264
+  mixed = Index.from_bytes(concat([later[..194], earlier[194..]]))
+  expect mixed.entries() == plain.entries([span(10, 20, 2), span(30, 40, 2)])
+}
+
 test "each failure has a message" {
   expect "{Damaged.not_an_index}" == "this isn't a span index"
   expect "{Damaged.unknown_version(2)}" == "the span index has the unknown version 2"

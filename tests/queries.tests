@@ -1,5 +1,7 @@
 // The rules of SPEC.md and NOTES.md, with answers that were worked out by hand.
+import sim
 import spanindex { Entry, Index }
+import tasks
 import ./helpers { Enough, ids }
 import ./plain
 import ./samples { Shape, span }
@@ -78,6 +80,29 @@ test "of equally near spans, the shortest is chosen, and then the earliest added
 test "a gap can be too wide for an Int" {
   (low, high) = (Int.min_value(), Int.max_value())
   expect Index.of([span(low, low)]).nearest(high, high)?.gap == u64.max_value()
+}
+
+test "a bookmark is its own position's neighbor" {
+  index = Index.of([span(0, 5, 1), span(5, 9, 1), span(5, 5, 2), span(5, 5, 3)])
+  expect index.before(5)?.id == 2 and index.after(5)?.id == 2
+  expect index.nearest(5, 5)?.entry.id == 2 and index.nearest(5, 5)?.gap == 0
+}
+
+test "a window that ends before it starts is a panic, even if the index is empty" {
+  sim.allow_panics(3)
+  index = Index.of(List.filled(each(0, 1), span(0, 30)))
+  expect tasks.isolated(() => index.overlapping(25, 24)) fails tasks.StopReport { .. }
+  expect tasks.isolated(() => index.each_overlapping(25, 24, _ => {})) fails tasks.StopReport { .. }
+  expect tasks.isolated(() => index.nearest(25, 24)) fails tasks.StopReport { .. }
+}
+
+test "a window may end where it starts" {
+  expect ids(Index.of([span(0, 30)]).overlapping(24, 24)) == [0]
+}
+
+test "a span that ends before it starts is a panic" {
+  sim.allow_panics(1)
+  expect tasks.isolated(() => span(25, 24)) fails tasks.StopReport { .. }
 }
 
 test "a visit that fails stops the query" {

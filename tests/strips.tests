@@ -17,6 +17,26 @@ test "a strip counts a span in every part that it overlaps" {
   expect layers.overlap_counts(cuts, [1, 2, 3, 4, 5]) == [4, 3, 6, 4, 2, 1]
 }
 
+test "a label may have fewer spans than the strip has parts, as many, or more" {
+  layers = built_or_loaded([
+    span(0, 30, 2),
+    span(5, 10, 2),
+    span(0, 30, 3),
+    span(5, 10, 3),
+    span(10, 21, 3),
+    span(0, 30, 4),
+    span(5, 10, 4),
+    span(10, 21, 4),
+    span(25, 25, 4),
+  ])
+
+  cuts = [0, 10, 20, 30]
+  expect layers.overlap_counts(cuts, [2]) == [2, 1, 1]
+  expect layers.overlap_counts(cuts, [3]) == [2, 2, 2]
+  expect layers.overlap_counts(cuts, [4]) == [2, 2, 3]
+  expect layers.overlap_counts(cuts, [2, 3, 4]) == [6, 5, 6]
+}
+
 test "cuts may be uneven, and may cover less than the text or more" {
   layers = text_layers()
   expect layers.overlap_counts([5, 25, 26, 43], [2, 3]) == [5, 3, 4]
