@@ -3,15 +3,13 @@
 import bytes
 import spanindex { Index, Layers, Span }
 import ../bench/timing { Query }
+import ./support { Document, check, words }
 
 // The searches take twice as many steps among the many, and a scan 1000 times as many.
 const max_slowdown = 10
 
 const max_query_time = 20us
 const max_bytes_a_span = 24
-
-// The spans lie between 0 and `length`.
-data Document { layers: Layers, length: Int }
 
 fn main() {
   check_a_rare_label()
@@ -21,7 +19,7 @@ fn main() {
 // Words have label 2, a span at each end of them has 7, and a deep nest over them all has 8.
 fn with_a_rare_label(word_count: Size) -> Document {
   length = 10 * word_count
-  var spans = List.filled_by(word_count, i => Span { start: 10 * i, end: 10 * i + 5, label: 2 })
+  var spans = words(word_count, 0, _ => 2)
   spans.push(Span { start: 0, end: 8, label: 7 })
   spans.push(Span { start: length - 10, end: length - 2, label: 7 })
   for j in 0..word_count / 4 { spans.push(Span { start: j, end: length - j, label: 8 }) }
@@ -64,7 +62,7 @@ fn check_a_rare_label() {
 }
 
 fn with_a_label_for_each(count: Size) -> Document {
-  spans = List.filled_by(count, i => Span { start: 10 * i, end: 10 * i + 5, label: -1_000_003 * i })
+  spans = words(count, 0, i => -1_000_003 * i)
   Document { layers: Layers.of(Index.of(spans)), length: 10 * count }
 }
 
@@ -99,8 +97,4 @@ fn compare(name: Str, small: Document, large: Document, ask: fn(Document) -> Siz
 fn check_memory(layers: Layers) {
   size = bytes.memory_size(layers) else panic("the layers can't be measured")
   check(size <= max_bytes_a_span * layers.labels().sum(used => used.count), "{size} bytes are kept")
-}
-
-fn check(holds: Bool, problem: Str) {
-  if not holds { panic("{problem}") }
 }

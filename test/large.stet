@@ -2,6 +2,7 @@
 // queries with a scan of them all, for their answers and for their speed.
 import spanindex { Entry, Index, Span }
 import ../bench/workloads { Workload }
+import ./support { check }
 
 const span_count = 3_000_000
 
@@ -38,10 +39,6 @@ fn time_queries(index: Index, points: [Int]) -> Duration {
   found = points.sum(point => ask(index, point, point + 200).overlapping.size)
   check(found > 0, "no query found anything")
   Clock.monotonic() - began
-}
-
-fn check(holds: Bool, problem: Str) {
-  if not holds { panic("{problem}") }
 }
 
 fn is_copy_of(entry: Entry, spans: [Span]) -> Bool {

@@ -2,6 +2,7 @@
 // counts, and their time against that of visiting the same spans.
 import spanindex { Index, Layers, Span }
 import ../bench/timing
+import ./support { check, even_cuts, nest, nest_count, words }
 
 const million = 1_000_000
 
@@ -14,43 +15,32 @@ fn main() {
   check_common_and_rare_labels()
 }
 
-fn words(count: Size, label_count: Size) -> List<Span> {
-  List.filled_by(count, i => Span { start: 10 * i, end: 10 * i + 5, label: i % label_count })
-}
-
-fn even_cuts(first: Int, last: Int, parts: Size) -> List<Int> {
-  List.filled_by(parts + 1, i => first + (last - first) / parts * i)
-}
-
 fn check_a_label_each(count: Size) {
-  layers = Layers.of(Index.of(words(count, count)))
+  layers = Layers.of(Index.of(words(count, 0, i => i)))
   cuts = even_cuts(0, 10 * count, 1000)
   check_strip("{count} labels", layers, cuts, max_ratio: 3.0, _ => count / 1000)
 }
 
 fn check_many_parts() {
-  layers = Layers.of(Index.of(words(10 * million, 200)))
+  layers = Layers.of(Index.of(words(10 * million, 0, i => i % 200)))
   cuts = even_cuts(0, 100 * million, million)
   check_strip("many parts", layers, cuts, max_ratio: 5.0, _ => 10)
 }
 
 fn check_zoomed_in() {
-  layers = Layers.of(Index.of(words(10 * million, 5000)))
+  layers = Layers.of(Index.of(words(10 * million, 0, i => i % 5000)))
   cuts = even_cuts(50_000_000, 50_010_000, 1000)
   check_strip("zoomed in", layers, cuts, max_ratio: 5.0, _ => 1)
 }
 
 fn check_long_spans() {
-  nest =
-    List.filled_by(million, j => Span { start: 10 * j + 3, end: 39_999_997 - 10 * j, label: j })
+  layers = Layers.of(Index.of(nest(million, i => i)))
   cuts = even_cuts(0, 40 * million, 1000)
-  check_strip("long spans", Layers.of(Index.of(nest)), cuts, max_ratio: 3.0, part => {
-    4000 * min(min(part + 1, 1000 - part), 250)
-  })
+  check_strip("long spans", layers, cuts, max_ratio: 3.0, part => nest_count(part))
 }
 
 fn check_common_and_rare_labels() {
-  common = List.filled_by(4 * million, i => Span { start: 10 * i + 1, end: 10 * i + 6, label: 2 })
+  common = words(4 * million, 1, _ => 2)
   rare =
     List.filled_by(10_000, j => Span { start: 4000 * j, end: 4000 * j + 4000, label: 1000 + j })
   layers = Layers.of(Index.of(common + rare))
@@ -84,8 +74,4 @@ fn check_strip(name: Str, layers: Layers, cuts: [Int], max_ratio: F64, expected:
     "{name}: wrong counts",
   )
   check(visited > 0 and counting.float_seconds() <= max_ratio * visiting.float_seconds(), report)
-}
-
-fn check(holds: Bool, problem: Str) {
-  if not holds { panic("{problem}") }
 }

@@ -2,15 +2,13 @@
 // longer searches among millions than among thousands, but no scan.
 import spanindex { Index, Layers, Span }
 import ../bench/timing
+import ./support { Document, check, even_cuts, nest, nest_count, words }
 
 // The searches take twice as many steps among the many, and a scan 1000 times as many.
 const max_slowdown = 20
 
 const max_strip_time = 5ms
 const max_part_time = 20us
-
-// The spans lie between 0 and `length`.
-data Document { layers: Layers, length: Int }
 
 fn main() {
   check_words_under_a_nest()
@@ -19,29 +17,24 @@ fn main() {
 
 // Words have label 2, and a deep nest over them has 8.
 fn words_under_a_nest(word_count: Size) -> Document {
-  length = 10 * word_count
-  var spans = List.filled_by(word_count, i => Span { start: 10 * i + 1, end: 10 * i + 6, label: 2 })
-  for j in 0..word_count / 4 {
-    spans.push(Span { start: 10 * j + 3, end: length - 3 - 10 * j, label: 8 })
-  }
-
-  Document { layers: Layers.of(Index.of(spans)), length }
+  spans = words(word_count, 1, _ => 2) + nest(word_count / 4, _ => 8)
+  Document { layers: Layers.of(Index.of(spans)), length: 10 * word_count }
 }
 
-fn Document.strip(self, parts: Size, labels: [Int]) -> List<Size> {
-  @layers.overlap_counts(List.filled_by(parts + 1, i => @length / parts * i), labels)
+fn strip(document: Document, parts: Size, labels: [Int]) -> List<Size> {
+  document.layers.overlap_counts(even_cuts(0, document.length, parts), labels)
 }
 
 fn check_words_under_a_nest() {
   (small, large) = (words_under_a_nest(4000), words_under_a_nest(4_000_000))
-  check(large.strip(1000, [2]) == List<Size>.filled(1000, 4000), "wrong counts of words")
-  nest = List<Size>.filled_by(1000, part => 4000 * min(min(part + 1, 1000 - part), 250))
-  check(large.strip(1000, [8]) == nest, "wrong counts of the nest")
-  check(large.strip(1, [2, 8]) == [5_000_000], "a wrong count of everything")
+  check(strip(large, 1000, [2]) == List<Size>.filled(1000, 4000), "wrong counts of words")
+  nest_counts = List<Size>.filled_by(1000, part => nest_count(part))
+  check(strip(large, 1000, [8]) == nest_counts, "wrong counts of the nest")
+  check(strip(large, 1, [2, 8]) == [5_000_000], "a wrong count of everything")
 
   for label in [2, 8] {
     time = timing.compare("a strip of {label}", small, large, max_slowdown, document => {
-      check(document.strip(1000, [label]).size == 1000, "a wrong number of parts")
+      check(strip(document, 1000, [label]).size == 1000, "a wrong number of parts")
     })
 
     check(time <= max_strip_time, "a strip of {label} is too slow")
@@ -49,7 +42,7 @@ fn check_words_under_a_nest() {
 
   time = timing.compare("one part with everything", small, large, max_slowdown, document => {
     for _ in 0..200 {
-      check(document.strip(1, [2, 8]) == [document.length / 8], "a wrong count")
+      check(strip(document, 1, [2, 8]) == [document.length / 8], "a wrong count")
     }
   })
 
@@ -76,8 +69,4 @@ fn check_crowds_on_a_cut() {
       check(layers.overlap_counts(cuts, [0]).size == 3, "a wrong number of parts")
     }
   })
-}
-
-fn check(holds: Bool, problem: Str) {
-  if not holds { panic("{problem}") }
 }

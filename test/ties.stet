@@ -27,13 +27,13 @@ fn main() {
   for starts in Edge.all {
     for ends in Edge.all {
       for length in [0, 50, 1 << 40] {
-        for company in Company.all { check(Crowd { starts, ends, length, company }) }
+        for company in Company.all { time_queries_beside(Crowd { starts, ends, length, company }) }
       }
     }
   }
 }
 
-fn check(crowd: Crowd) {
+fn time_queries_beside(crowd: Crowd) {
   (small, large) = (crowd.index(few), crowd.index(many))
   (small_layers, large_layers) = (Layers.of(small), Layers.of(large))
   for query in Query.all {
