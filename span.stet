@@ -86,24 +86,3 @@ pub fn nearer(before: Entry?, start: Int, end: Int, after: Entry?) -> Neighbor? 
   b = later else return earlier
   if b.gap < a.gap or (b.gap == a.gap and b.entry.is_tighter_than(a.entry)) { b } else { a }
 }
-
-// Of two different entries exactly one wins, so a winner doesn't depend on the order of a search.
-pub proof fn tightness_is_a_total_order(a: Entry, b: Entry, c: Entry) {
-  claim if a.id != b.id { a.is_tighter_than(b) != b.is_tighter_than(a) }
-  claim if a.is_tighter_than(b) and b.is_tighter_than(c) { a.is_tighter_than(c) }
-}
-
-// A span never wins over a smaller one that lies inside it.
-pub proof fn an_inner_span_wins(outer: Entry, inner: Entry) {
-  require outer.start <= inner.start, inner.end <= outer.end
-  require outer.start != inner.start or outer.end != inner.end
-
-  claim inner.is_tighter_than(outer) and not outer.is_tighter_than(inner)
-}
-
-// Storing a position as an offset loses nothing, even from one end of Int to the other.
-pub proof fn an_offset_gives_its_position_back(base: Int, position: Int) {
-  require base <= position
-
-  claim advance(base, distance(base, position)) == position
-}

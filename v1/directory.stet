@@ -24,6 +24,7 @@ inline fn Buckets.find(self, offset: u64) -> Size {
 }
 
 // A greater offset is never in an earlier bucket, which is why one pass finds the boundaries.
+// Nothing calls this, but no other claim says it.
 pub proof fn buckets_are_in_order(buckets: Buckets, a: u64, b: u64) {
   require a <= b
 
