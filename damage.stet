@@ -6,7 +6,9 @@ pub type Damaged =
   | truncated
   | trailing_bytes
   | bad_header
-  | bad_list(Size)  // This has the byte at which the problem was found.
+  // This has the byte at which the damaged page or list is. If bytes in the current format use an
+  // id twice, it's the byte at which the pages begin, wherever the damage is.
+  | bad_list(Size)
 
 Damaged is Shown {
   fn text(self) -> Text {

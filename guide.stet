@@ -423,9 +423,7 @@ inline fn write_guide(
   far_list = open.share_far(last_position(pages, number), edit lists)
   proof open_spans_are_earlier_rows(pages, number)
   lanes.write_columns(open.near, base, format, edit lists.near)
-  guide = Guide { near_at, near_count: u8(open.near.size), far_list }
-
-  guide
+  Guide { near_at, near_count: u8(open.near.size), far_list }
 }
 
 pub proof fn open_spans_are_earlier_rows(pages: Pages, number: Int) {

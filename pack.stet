@@ -64,9 +64,7 @@ fn tags_for(spans: [Span], labels: order.Range) -> Tags {
   claim all_fit(spans, result) and result.id_width == width_for(u64(spans.size))
 
   label_width = width_for(distance(labels.low, labels.high))
-  tags = Tags.of(spans.size, labels.low, label_width)
-
-  tags
+  Tags.of(spans.size, labels.low, label_width)
 }
 
 // Each batch starts a new page, so the batches can be written at the same time.
