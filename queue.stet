@@ -14,28 +14,28 @@ pub type Queue {
   count: Size = 0,
   is_last: Bool = false,
 }
-  claim @walk.page_count <= @packed.header.page_count and @at <= @count <= queue_size
+  claim @walk.leaf_count <= @packed.header.page_count and @at <= @count <= queue_size
   claim are_next(@walk, @from, @numbers[@at..@count])
-  claim not @is_last or @walk.from >= @walk.page_count
+  claim not @is_last or @walk.from >= @walk.leaf_count
 
 // Whether these are just the pages that a walk has returned since it was at `from`.
 spec fn are_next(walk: Walk, from: Int, numbers: [Size]) -> Bool {
   after = numbers.last().map(last => last + 1) else from
   after <= walk.from
-    and walk.reach.is_clear(walk.position, after, min(walk.from, walk.page_count))
+    and walk.reach.is_clear(walk.position, after, min(walk.from, walk.leaf_count))
     and every i in 0..numbers.size {
       is_next(walk, if i == 0 { from } else { numbers[i - 1] + 1 }, numbers[i])
     }
 }
 
 spec fn is_next(walk: Walk, from: Int, number: Int) -> Bool {
-  0 <= from <= number < walk.page_count
+  0 <= from <= number < walk.leaf_count
     and walk.reach.ends()[number] > walk.position
     and walk.reach.is_clear(walk.position, from, number)
 }
 
 internal inline fn Queue.of(packed: Packed, take walk: Walk) -> Queue {
-  proved require walk.page_count <= packed.header.page_count and walk.from == 0
+  proved require walk.leaf_count <= packed.header.page_count and walk.from == 0
   claim never panics
   claim result.walk.is_for_the_same_as(walk) and result.from == 0
 
@@ -49,8 +49,8 @@ pub inline fn Queue.next(edit self) -> Size? {
   claim if result is some(number) {
     is_next(@walk, old @from, number) and @from == number + 1
   } else {
-    @walk.reach.is_clear(@walk.position, old @from, @walk.page_count)
-      and @walk.from >= @walk.page_count
+    @walk.reach.is_clear(@walk.position, old @from, @walk.leaf_count)
+      and @walk.from >= @walk.leaf_count
   }
 
   if @at == @count and not @is_last { @fill() }
@@ -69,7 +69,7 @@ inline fn Queue.fill(edit self) {
 
   (@at, @count) = (0, 0)
   while @count < queue_size {
-    invariant @count <= queue_size and @walk.page_count <= @packed.header.page_count
+    invariant @count <= queue_size and @walk.leaf_count <= @packed.header.page_count
     invariant are_next(@walk, @from, @numbers[..@count])
 
     number = @walk.next() else {

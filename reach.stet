@@ -1,13 +1,16 @@
-// Finds the pages that have a span which ends after a position, without looking at the others.
-// It's a tree in which each node has the furthest end of the pages under it.
+// Finds the runs of rows that have a span which ends after a position, without looking at the
+// others. It's a tree with a leaf for each run, and each node has the furthest end under it.
+//
+// An index's leaves are its pages, in order. The layers' leaves are their blocks of rows in
+// reverse, so that `last_reaching` finds the next block.
 import ./bits
 
 const fan_out = 32
 
-// This is enough for any number of pages.
+// This is enough for any number of leaves.
 const max_levels = 12
 
-// The first level has each page's furthest end, and the last is a single group. Each is padded to
+// The first level has each leaf's furthest end, and the last is a single group. Each is padded to
 // whole groups with the lowest Int, which is after no position.
 pub type Reach { levels: List<List<Int>> }
   claim is_stack(@levels)
@@ -29,7 +32,7 @@ spec fn sums_up(below: [Int], above: [Int]) -> Bool {
     }
 }
 
-// Each page's furthest end, and then the padding.
+// Each leaf's furthest end, and then the padding.
 pub spec fn Reach.ends(self) -> [Int] { @levels[0] }
 
 spec fn is_padded(level: [Int], ends: [Int]) -> Bool {
@@ -111,31 +114,31 @@ inline fn reaching(level: [Int], group: Size, position: Int) -> u32 {
   bits.among(u32.max_value(), k => ends[k] > position)
 }
 
-internal inline fn Reach.furthest_end(self, page: Size) -> Int {
-  proved require page < @ends().size
+internal inline fn Reach.furthest_end(self, leaf: Size) -> Int {
+  proved require leaf < @ends().size
   claim never panics
-  claim result == @ends()[page]
+  claim result == @ends()[leaf]
 
-  @levels[0][page]
+  @levels[0][leaf]
 }
 
-// Returns the last of the first `page_count` pages that reaches past a position.
-internal inline fn Reach.last_reaching(self, position: Int, page_count: Size) -> Size? {
-  proved require page_count <= @ends().size
+// Returns the last of the first `leaf_count` leaves that reaches past a position.
+internal inline fn Reach.last_reaching(self, position: Int, leaf_count: Size) -> Size? {
+  proved require leaf_count <= @ends().size
   claim never panics
   claim terminates
-  claim result is not some(page) or (page < page_count and @ends()[page] > position)
-  claim @is_clear(position, if result is some(page) { page + 1 } else { 0 }, page_count)
+  claim result is not some(leaf) or (leaf < leaf_count and @ends()[leaf] > position)
+  claim @is_clear(position, if result is some(leaf) { leaf + 1 } else { 0 }, leaf_count)
 
-  if page_count == 0 { return none }
-  var level = 0, node = page_count - 1
+  if leaf_count == 0 { return none }
+  var level = 0, node = leaf_count - 1
 
   // It climbs until this node or an earlier one of its group reaches past the position.
   loop {
-    invariant @is_last_to_try(position, page_count, level, node)
+    invariant @is_last_to_try(position, leaf_count, level, node)
     decreases @levels.size - level
 
-    proof nodes_cover_their_pages(self, level)
+    proof nodes_cover_their_leaves(self, level)
     group = node / fan_out
     nodes = bits.both(reaching(@levels[level], group, position), bits.first(node % fan_out + 1))
     if nodes != 0 {
@@ -148,11 +151,11 @@ internal inline fn Reach.last_reaching(self, position: Int, page_count: Size) ->
   }
 
   while level > 0 {
-    invariant @is_last_to_try(position, page_count, level, node) and @levels[level][node] > position
+    invariant @is_last_to_try(position, leaf_count, level, node) and @levels[level][node] > position
     decreases level
 
     level -= 1
-    proof nodes_cover_their_pages(self, level)
+    proof nodes_cover_their_leaves(self, level)
     prove any i in 0..@levels[level].size { i / fan_out == node and @levels[level][i] > position }
     node = node * fan_out + bits.highest(reaching(@levels[level], node, position))
   }
@@ -160,26 +163,26 @@ internal inline fn Reach.last_reaching(self, position: Int, page_count: Size) ->
   node
 }
 
-// Whether the nodes up to this one have all of the first `page_count` pages that reach past a
-// position, and no later page.
-spec fn Reach.is_last_to_try(self, position: Int, page_count: Int, level: Int, node: Int) -> Bool {
-  0 <= level < @levels.size and 0 <= node < @levels[level].size and every page in 0..@ends().size {
-    if node_over(page, level) <= node {
-      page < page_count
+// Whether the nodes up to this one have all of the first `leaf_count` leaves that reach past a
+// position, and no later leaf.
+spec fn Reach.is_last_to_try(self, position: Int, leaf_count: Int, level: Int, node: Int) -> Bool {
+  0 <= level < @levels.size and 0 <= node < @levels[level].size and every leaf in 0..@ends().size {
+    if node_over(leaf, level) <= node {
+      leaf < leaf_count
     } else {
-      page >= page_count or @ends()[page] <= position
+      leaf >= leaf_count or @ends()[leaf] <= position
     }
   }
 }
 
-// Goes in order through those of the first `page_count` pages that reach past a position.
+// Goes in order through those of the first `leaf_count` leaves that reach past a position.
 pub type Walk {
   pub readonly reach: read Reach,
   pub readonly position: Int,
-  pub readonly page_count: Size,
-  // The pages before this one have been returned or passed over.
+  pub readonly leaf_count: Size,
+  // The leaves before this one have been returned or passed over.
   pub readonly from: Size = 0,
-  // No page that was passed over ends later than this. If the walk is exact, it's some page's end
+  // No leaf that was passed over ends later than this. If the walk is exact, it's some leaf's end
   // or the lowest Int. Otherwise it's just the position, which saves time.
   pub readonly is_exact: Bool,
   pub readonly passed_over: Int,
@@ -190,7 +193,7 @@ pub type Walk {
   // The same for each level above.
   waiting: [u32; max_levels] = [0; max_levels],
 }
-  claim @page_count <= @reach.ends().size and @from <= @reach.ends().size
+  claim @leaf_count <= @reach.ends().size and @from <= @reach.ends().size
   claim @level < @reach.levels.size and (@group + 1) * fan_out <= @reach.levels[@level].size
   claim @passed_over <= @position
   claim if @is_exact {
@@ -204,7 +207,7 @@ pub type Walk {
   claim every k in 0..fan_out {
     if has_bit32(@nodes, k) {
       @reach.levels[@level][@group * fan_out + k] > @position
-        and every page in 0..@from { node_over(page, @level) < @group * fan_out + k }
+        and every leaf in 0..@from { node_over(leaf, @level) < @group * fan_out + k }
     }
   }
   claim every k in 0..fan_out {
@@ -222,18 +225,18 @@ pub type Walk {
       @waiting[@level + up + 1],
     )
   }
-  claim every page in 0..@reach.ends().size {
-    if is_ahead(node_over(page, @level), @group, @nodes) {
-      page >= @from
+  claim every leaf in 0..@reach.ends().size {
+    if is_ahead(node_over(leaf, @level), @group, @nodes) {
+      leaf >= @from
     } else {
-      @reach.ends()[page] <= @passed_over or (page < @from and @reach.ends()[page] > @position)
+      @reach.ends()[leaf] <= @passed_over or (leaf < @from and @reach.ends()[leaf] > @position)
     }
   }
 
-spec fn node_over(page: Int, level: Int) -> Int {
+spec fn node_over(leaf: Int, level: Int) -> Int {
   decreases level
 
-  if level <= 0 { page } else { node_over(page, level - 1) / fan_out }
+  if level <= 0 { leaf } else { node_over(leaf, level - 1) / fan_out }
 }
 
 // Whether `passed_over` takes in those of a group's nodes that don't reach past a position.
@@ -255,36 +258,36 @@ spec fn is_ahead(node: Int, group: Int, nodes: u32) -> Bool {
   node / fan_out > group or (node / fan_out == group and has_bit32(nodes, node % fan_out))
 }
 
-// Whether none of a run of pages reaches past a position.
+// Whether none of a run of leaves reaches past a position.
 pub spec fn Reach.is_clear(self, position: Int, from: Int, to: Int) -> Bool {
-  every page in 0..@ends().size {
-    if from <= page < to { @ends()[page] <= position }
+  every leaf in 0..@ends().size {
+    if from <= leaf < to { @ends()[leaf] <= position }
   }
 }
 
 internal inline fn Reach.walk(
   self,
   position: Int,
-  page_count: Size,
+  leaf_count: Size,
   is_exact: Bool = false,
 ) -> Walk {
-  proved require page_count <= @ends().size
+  proved require leaf_count <= @ends().size
   claim never panics
   claim identical(result.reach, self) and result.position == position
-  claim result.page_count == page_count and result.from == 0 and result.is_exact == is_exact
+  claim result.leaf_count == leaf_count and result.from == 0 and result.is_exact == is_exact
 
   level = @levels.size - 1
   passed_over = if is_exact { furthest(@levels[level], 0, position) } else { position }
   nodes = reaching(@levels[level], 0, position)
-  proof nodes_cover_their_pages(self, level)
-  proof if is_exact { a_node_has_some_pages_end(self, level, passed_over) }
-  Walk { reach: self, position, page_count, is_exact, passed_over, level, nodes }
+  proof nodes_cover_their_leaves(self, level)
+  proof if is_exact { a_node_has_some_leafs_end(self, level, passed_over) }
+  Walk { reach: self, position, leaf_count, is_exact, passed_over, level, nodes }
 }
 
 pub spec fn Walk.is_for_the_same_as(self, other: Walk) -> Bool {
   identical(@reach, other.reach)
     and @position == other.position
-    and @page_count == other.page_count
+    and @leaf_count == other.leaf_count
     and @is_exact == other.is_exact
 }
 
@@ -293,20 +296,20 @@ pub inline fn Walk.next(edit self) -> Size? {
   claim terminates
   claim @is_for_the_same_as(old self) and @from >= old @from
 
-  // It skips just the pages that end too soon.
-  claim @reach.is_clear(@position, old @from, result else @page_count)
-  claim if result is some(page) {
-    old @from <= page < @page_count and @from == page + 1 and @reach.ends()[page] > @position
+  // It skips just the leaves that end too soon.
+  claim @reach.is_clear(@position, old @from, result else @leaf_count)
+  claim if result is some(leaf) {
+    old @from <= leaf < @leaf_count and @from == leaf + 1 and @reach.ends()[leaf] > @position
   } else {
-    @from >= @page_count
+    @from >= @leaf_count
   }
 
   while @nodes == 0 {
     decreases @reach.levels.size - @level
 
     if @level == @reach.levels.size - 1 {
-      proof nodes_cover_their_pages(@reach, @level)
-      @from = max(@from, @page_count)
+      proof nodes_cover_their_leaves(@reach, @level)
+      @from = max(@from, @leaf_count)
       return none
     }
 
@@ -319,11 +322,11 @@ pub inline fn Walk.next(edit self) -> Size? {
     @descend()
   }
 
-  page = @group * fan_out + bits.lowest(@nodes)
+  leaf = @group * fan_out + bits.lowest(@nodes)
   prove every other in 0..@reach.ends().size { node_over(other, 0) == other }
-  prove is_ahead(node_over(page, 0), @group, @nodes)
-  (@nodes, @from) = (bits.without_lowest(@nodes), page + 1)
-  if page < @page_count { page } else { none }
+  prove is_ahead(node_over(leaf, 0), @group, @nodes)
+  (@nodes, @from) = (bits.without_lowest(@nodes), leaf + 1)
+  if leaf < @leaf_count { leaf } else { none }
 }
 
 // Leaves a finished group, for the nodes that follow the one over it.
@@ -341,7 +344,7 @@ inline fn Walk.climb(edit self) {
 
   nodes = @waiting[level]
 
-  proof nodes_cover_their_pages(@reach, level)
+  proof nodes_cover_their_leaves(@reach, level)
 
   (@level, @group, @nodes) = (level, group, nodes)
 }
@@ -370,13 +373,13 @@ inline fn Walk.descend(edit self) {
 
   nodes = reaching(ends, group, @position)
 
-  proof nodes_cover_their_pages(@reach, level)
+  proof nodes_cover_their_leaves(@reach, level)
   proof if @is_exact and passed_over > @passed_over {
-    a_node_has_some_pages_end(@reach, level, passed_over)
+    a_node_has_some_leafs_end(@reach, level, passed_over)
   }
 
-  prove every page in 0..@reach.ends().size {
-    node_over(page, @level) == node_over(page, level) / fan_out
+  prove every leaf in 0..@reach.ends().size {
+    node_over(leaf, @level) == node_over(leaf, level) / fan_out
   }
 
   rest = bits.without_lowest(@nodes)
@@ -405,23 +408,23 @@ proof fn one_level_up(node: Int, up: Int) {
   if up > 0 { one_level_up(node, up - 1) }
 }
 
-proof fn nodes_cover_their_pages(reach: Reach, level: Int) {
+proof fn nodes_cover_their_leaves(reach: Reach, level: Int) {
   require 0 <= level < reach.levels.size
   decreases level
 
-  claim every page in 0..reach.ends().size {
-    0 <= node_over(page, level) < reach.levels[level].size
-      and reach.ends()[page] <= reach.levels[level][node_over(page, level)]
+  claim every leaf in 0..reach.ends().size {
+    0 <= node_over(leaf, level) < reach.levels[level].size
+      and reach.ends()[leaf] <= reach.levels[level][node_over(leaf, level)]
   }
 
-  if level > 0 { nodes_cover_their_pages(reach, level - 1) }
+  if level > 0 { nodes_cover_their_leaves(reach, level - 1) }
 }
 
-proof fn a_node_has_some_pages_end(reach: Reach, level: Int, end: Int) {
+proof fn a_node_has_some_leafs_end(reach: Reach, level: Int, end: Int) {
   require 0 <= level < reach.levels.size, end == Int.min_value() or reach.levels[level].has(end)
   decreases level
 
   claim end == Int.min_value() or reach.ends().has(end)
 
-  if level > 0 { a_node_has_some_pages_end(reach, level - 1, end) }
+  if level > 0 { a_node_has_some_leafs_end(reach, level - 1, end) }
 }
