@@ -2,6 +2,7 @@
 // in the order that queries list them in.
 import parallel
 import ./column { Column }
+import ./list_facts { count_of_a_run }
 import ./reach { Reach }
 import ./rules { comes_before, is_first_to_start, is_in_order, is_last_to_end }
 import ./span { Entry, LabelCount }
@@ -17,10 +18,10 @@ pub type Grouped {
   // Each label's first row, and then the number of rows.
   firsts: Column,
   ids: Column,
-  starts: Column,
-  ends: Column,
+  pub readonly starts: Column,
+  pub readonly ends: Column,
   // The numbers of each label's rows again, in the order of `ends_sooner`.
-  by_end: Column,
+  pub readonly by_end: Column,
   // The furthest end in each block of rows. The last block is first, since the tree searches back.
   reach: Reach,
 }
@@ -65,7 +66,7 @@ spec fn is_directory(rows: [Entry], labels: [Int], firsts: [Int]) -> Bool {
     and every row in rows { labels.has(row.label) }
 }
 
-spec fn is_order_by_end(rows: [Entry], order: [Int]) -> Bool {
+pub spec fn is_order_by_end(rows: [Entry], order: [Int]) -> Bool {
   opaque
   order.size == rows.size
     and (every k in 0..rows.size {
@@ -101,13 +102,6 @@ pub proof fn rows_are_the_listed_spans(grouped: Grouped) {
   claim is_in_order(grouped.listed) and is_grouped(grouped.rows)
   claim every row in grouped.rows { grouped.listed.has(row) }
   claim every entry in grouped.listed { grouped.rows.has(entry) }
-}
-
-pub proof fn rows_overlap_as_listed(grouped: Grouped, label: Int, start: Int, end: Int) {
-  claim overlaps_of(grouped.rows, label, start, end)
-    == overlaps_of(grouped.listed, label, start, end)
-
-  prove is_permutation(grouped.rows, grouped.listed)
 }
 
 internal fn Grouped.of(take entries: List<Entry>) -> Grouped {
@@ -269,19 +263,14 @@ pub fn Grouped.counts(self) -> List<LabelCount> {
   prove every n in 0..labels.size {
     @listed.count(entry => entry.label == labels[n]) == firsts[n + 1] - firsts[n]
   } by {
-    count_of_a_layer(@rows, labels[n], firsts[n], firsts[n + 1])
+    spec label = labels[n]
+    count_of_a_run(@rows, firsts[n], firsts[n + 1], entry => entry.label == label)
   }
 
   proof permutation_has_same_items(@rows, @listed)
   List.filled_by(@labels.size, n => {
     LabelCount { label: @labels.at(n), count: @firsts.at(n + 1) - @firsts.at(n) }
   })
-}
-
-proof fn count_of_a_layer(rows: [Entry], label: Int, from: Int, to: Int) {
-  require is_layer(rows, label, from, to)
-
-  claim rows.count(entry => entry.label == label) == to - from
 }
 
 // Returns a label's rows, of which there may be none.
@@ -305,7 +294,7 @@ internal inline fn Grouped.entry(self, layer: Layer, row: Size) -> Entry {
 }
 
 // Returns the first of some rows that fails a test. Those that pass have to come first.
-inline fn first_failing(from: Size, to: Size, passes: fn(Size) -> Bool) -> Size {
+pub inline fn first_failing(from: Size, to: Size, passes: fn(Size) -> Bool) -> Size {
   from + (to - from).partition_point(k => passes(from + k))
 }
 
@@ -357,136 +346,6 @@ pub fn Grouped.after(self, label: Int, position: Int) -> Entry? {
   prove every i in first..last + 1 { @rows[i].end >= end and (@rows[i].end > end) == (i < best) }
   prove every i in best..last + 1 { @rows[i].id >= @rows[best].id }
   @entry(layer, best)
-}
-
-// Counts a layer's spans that overlap a window. They're those that start before it ends, less those
-// of them that have ended by its start.
-internal fn Grouped.overlap_count(self, layer: Layer, start: Int, end: Int) -> Size {
-  proved require start <= end and is_layer(@rows, layer.label, layer.from, layer.to)
-  claim never panics
-  claim terminates
-  claim result == overlaps_of(@listed, layer.label, start, end)
-
-  spec order = @by_end.numbers
-  proof {
-    rows_are_the_listed_spans(self)
-    unfold is_order_by_end(@rows, order)
-  }
-
-  started = first_failing(layer.from, layer.to, row => @starts.at(row) < end)
-
-  // An empty span at an empty window has ended, but hasn't started. It's the last with its end.
-  ended = first_failing(layer.from, layer.to, k => {
-    row = @by_end.at(k)
-    @ends.at(row) < start or (@ends.at(row) == start and @starts.at(row) < end)
-  })
-
-  prove every i in layer.from..layer.to { (@rows[i].start < end) == (i < started) }
-  prove every k in layer.from..layer.to {
-    (@rows[order[k]].end <= start and @rows[order[k]].start < end) == (k < ended)
-  }
-
-  proof overlaps_are_the_difference(@rows, order, layer, start, end, started, ended)
-  prove is_permutation(@rows, @listed)
-  started - ended
-}
-
-// Whether fewer than `limit` of a layer's spans overlap a window.
-internal fn Grouped.has_fewer_overlaps(
-  self,
-  layer: Layer,
-  start: Int,
-  end: Int,
-  limit: Size,
-) -> Bool {
-  proved require start <= end and limit > 0 and is_layer(@rows, layer.label, layer.from, layer.to)
-  claim never panics
-  claim terminates
-  claim result == (overlaps_of(@listed, layer.label, start, end) < limit)
-
-  proof {
-    rows_are_the_listed_spans(self)
-    rows_overlap_as_listed(self, layer.label, start, end)
-  }
-
-  // The rows that overlap lie from the first that reaches the window to the last that starts in it.
-  // A look at one or two rows usually settles it, with far fewer cache misses than counting has.
-  first = @next_row(layer, start) else return true
-  if @starts.at(first) >= end { return true }
-  last = min(first + limit - 1, layer.to)
-  if last == layer.to or @starts.at(last) >= end {
-    prove overlaps_of(@rows, layer.label, start, end)
-      == overlaps_of(@rows[first..last], layer.label, start, end)
-    return true
-  }
-
-  @overlap_count(layer, start, end) < limit
-}
-
-pub spec fn overlaps_of(entries: [Entry], label: Int, start: Int, end: Int) -> Int {
-  entries.count(entry => entry.label == label and entry.start < end and start < entry.end)
-}
-
-proof fn overlaps_are_the_difference(
-  rows: [Entry],
-  order: [Int],
-  layer: Layer,
-  start: Int,
-  end: Int,
-  started: Int,
-  ended: Int,
-) {
-  spec (label, from, to) = (layer.label, layer.from, layer.to)
-
-  require is_layer(rows, label, from, to), is_order_by_end(rows, order)
-  require from <= started <= to, every i in from..to { (rows[i].start < end) == (i < started) }
-  require from <= ended <= to,
-    every k in from..to {
-      (rows[order[k]].end <= start and rows[order[k]].start < end) == (k < ended)
-    }
-
-  claim overlaps_of(rows, label, start, end) == started - ended
-
-  spec by_end = order.map(i => rows[i])
-  prove is_permutation(by_end, rows) by {
-    spec numbers = range_list(0, rows.size)
-    has_each_number_once(order)
-    prove numbers.map(i => rows[i]) == rows
-  }
-
-  count_of_a_run(rows, from, started, row => row.label == label and row.start < end)
-  count_of_a_run(
-    by_end,
-    from,
-    ended,
-    row => row.label == label and row.start < end and row.end <= start,
-  )
-  prove rows.count(row => row.label == label and row.start < end and row.end <= start)
-    == ended - from
-}
-
-proof fn count_of_a_run(rows: [Entry], from: Int, to: Int, passes: fn(Entry) -> Bool) {
-  require 0 <= from <= to <= rows.size,
-    every i in 0..rows.size { passes(rows[i]) == (from <= i < to) }
-  decreases rows.size
-
-  claim rows.count(passes) == to - from
-
-  if rows.size > 0 {
-    count_of_a_run(rows[..rows.size - 1], min(from, rows.size - 1), min(to, rows.size - 1), passes)
-  }
-}
-
-proof fn has_each_number_once(order: [Int]) {
-  require every i in 0..order.size { order.has(i) }
-  decreases order.size
-
-  claim is_permutation(order, range_list(0, order.size))
-
-  if order.find(order.size - 1) is some(at) {
-    spec rest = order[..at] + order[at + 1..]
-    has_each_number_once(rest)
-  }
 }
 
 // Returns the first of a layer's rows that ends after a position.

@@ -1,5 +1,8 @@
 // Counts the spans of some labels in each part of a strip, one label at a time.
-import ./grouped { Grouped, Layer, is_layer, overlaps_of, rows_overlap_as_listed }
+import ./grouped {
+  Grouped, Layer, first_failing, is_layer, is_order_by_end, rows_are_the_listed_spans,
+}
+import ./list_facts { count_of_a_run, has_each_number_once }
 import ./rules { are_overlap_counts, chosen, overlapping }
 import ./span { Entry }
 import ./tally { Tally }
@@ -36,7 +39,7 @@ internal fn overlap_counts(grouped: Grouped, labels: [Int], cuts: [Int]) -> List
 
     // It goes through the label's spans in the strip, or through the parts, whichever are fewer.
     // For a single part, finding that out would be the whole job.
-    if parts > 1 and grouped.has_fewer_overlaps(layer, cuts[0], cuts[parts], parts) {
+    if parts > 1 and has_fewer_overlaps(grouped, layer, cuts[0], cuts[parts], parts) {
       count_by_span(edit tally, grouped, layer, cuts)
     } else {
       count_by_part(edit tally, grouped, layer, cuts)
@@ -45,6 +48,11 @@ internal fn overlap_counts(grouped: Grouped, labels: [Int], cuts: [Int]) -> List
 
   proof the_same_labels_choose_the_same(listed, distinct, labels)
   tally.totals()
+}
+
+// The number of entries that have a label and overlap a window.
+spec fn overlaps_of(entries: [Entry], label: Int, start: Int, end: Int) -> Int {
+  entries.count(entry => entry.label == label and entry.start < end and start < entry.end)
 }
 
 // Each part's count, plus the entries with a label that overlap that part.
@@ -78,7 +86,7 @@ fn count_by_part(edit tally: Tally, grouped: Grouped, layer: Layer, cuts: [Int])
       tally.counts[n] == if n < part { wanted_counts[n] } else { earlier[n] }
     }
 
-    tally.add(part, part + 1, grouped.overlap_count(layer, cuts[part], cuts[part + 1]))
+    tally.add(part, part + 1, overlap_count(grouped, layer, cuts[part], cuts[part + 1]))
   }
 }
 
@@ -133,6 +141,111 @@ fn count_by_span(edit tally: Tally, grouped: Grouped, layer: Layer, cuts: [Int])
   }
 
   prove every i in rest.from..layer.to { rows[i].end <= cuts[0] or rows[i].start >= cuts[parts] }
+}
+
+// Counts a layer's spans that overlap a window. They're those that start before it ends, less those
+// of them that have ended by its start.
+fn overlap_count(grouped: Grouped, layer: Layer, start: Int, end: Int) -> Size {
+  spec rows = grouped.rows
+  proved require start <= end and is_layer(rows, layer.label, layer.from, layer.to)
+  claim never panics
+  claim terminates
+  claim result == overlaps_of(grouped.listed, layer.label, start, end)
+
+  spec order = grouped.by_end.numbers
+  proof {
+    rows_are_the_listed_spans(grouped)
+    unfold is_order_by_end(rows, order)
+  }
+
+  started = first_failing(layer.from, layer.to, row => grouped.starts.at(row) < end)
+
+  // An empty span at an empty window has ended, but hasn't started. It's the last with its end.
+  ended = first_failing(layer.from, layer.to, k => {
+    row = grouped.by_end.at(k)
+    grouped.ends.at(row) < start or (grouped.ends.at(row) == start and grouped.starts.at(row) < end)
+  })
+
+  prove every i in layer.from..layer.to { (rows[i].start < end) == (i < started) }
+  prove every k in layer.from..layer.to {
+    (rows[order[k]].end <= start and rows[order[k]].start < end) == (k < ended)
+  }
+
+  proof overlaps_are_the_difference(rows, order, layer, start, end, started, ended)
+  prove is_permutation(rows, grouped.listed)
+  started - ended
+}
+
+// Whether fewer than `limit` of a layer's spans overlap a window.
+fn has_fewer_overlaps(grouped: Grouped, layer: Layer, start: Int, end: Int, limit: Size) -> Bool {
+  spec rows = grouped.rows
+  proved require start <= end and limit > 0 and is_layer(rows, layer.label, layer.from, layer.to)
+  claim never panics
+  claim terminates
+  claim result == (overlaps_of(grouped.listed, layer.label, start, end) < limit)
+
+  proof {
+    rows_are_the_listed_spans(grouped)
+    rows_overlap_as_listed(grouped, layer.label, start, end)
+  }
+
+  // The rows that overlap lie from the first that reaches the window to the last that starts in it.
+  // A look at one or two rows usually settles it, with far fewer cache misses than counting has.
+  first = grouped.next_row(layer, start) else return true
+  if grouped.starts.at(first) >= end { return true }
+  last = min(first + limit - 1, layer.to)
+  if last == layer.to or grouped.starts.at(last) >= end {
+    prove overlaps_of(rows, layer.label, start, end)
+      == overlaps_of(rows[first..last], layer.label, start, end)
+    return true
+  }
+
+  overlap_count(grouped, layer, start, end) < limit
+}
+
+proof fn rows_overlap_as_listed(grouped: Grouped, label: Int, start: Int, end: Int) {
+  claim overlaps_of(grouped.rows, label, start, end)
+    == overlaps_of(grouped.listed, label, start, end)
+
+  prove is_permutation(grouped.rows, grouped.listed)
+}
+
+proof fn overlaps_are_the_difference(
+  rows: [Entry],
+  order: [Int],
+  layer: Layer,
+  start: Int,
+  end: Int,
+  started: Int,
+  ended: Int,
+) {
+  spec (label, from, to) = (layer.label, layer.from, layer.to)
+
+  require is_layer(rows, label, from, to), is_order_by_end(rows, order)
+  require from <= started <= to, every i in from..to { (rows[i].start < end) == (i < started) }
+  require from <= ended <= to,
+    every k in from..to {
+      (rows[order[k]].end <= start and rows[order[k]].start < end) == (k < ended)
+    }
+
+  claim overlaps_of(rows, label, start, end) == started - ended
+
+  spec by_end = order.map(i => rows[i])
+  prove is_permutation(by_end, rows) by {
+    spec numbers = range_list(0, rows.size)
+    has_each_number_once(order)
+    prove numbers.map(i => rows[i]) == rows
+  }
+
+  count_of_a_run(rows, from, started, row => row.label == label and row.start < end)
+  count_of_a_run(
+    by_end,
+    from,
+    ended,
+    row => row.label == label and row.start < end and row.end <= start,
+  )
+  prove rows.count(row => row.label == label and row.start < end and row.end <= start)
+    == ended - from
 }
 
 proof fn a_label_adds(entries: [Entry], labels: [Int], label: Int, start: Int, end: Int) {
