@@ -4,7 +4,7 @@ import parallel
 import ./column { Column }
 import ./list_facts { count_of_a_run }
 import ./reach { Reach }
-import ./rules { comes_before, is_first_to_start, is_in_order, is_last_to_end }
+import ./rules { comes_before, is_in_order }
 import ./span { Entry, LabelCount }
 
 const block_rows = 32
@@ -93,10 +93,6 @@ spec fn is_an_end(rows: [Entry], block: Int, end: Int) -> Bool {
 
 // The rows that have one label, or those of them that a query has yet to look at.
 pub data Layer { label: Int, from: Size, to: Size }
-
-pub spec fn Grouped.with_label(self, label: Int) -> [Entry] {
-  @listed.filter(entry => entry.label == label)
-}
 
 pub proof fn rows_are_the_listed_spans(grouped: Grouped) {
   claim is_in_order(grouped.listed) and is_grouped(grouped.rows)
@@ -296,56 +292,6 @@ internal inline fn Grouped.entry(self, layer: Layer, row: Size) -> Entry {
 // Returns the first of some rows that fails a test. Those that pass have to come first.
 pub inline fn first_failing(from: Size, to: Size, passes: fn(Size) -> Bool) -> Size {
   from + (to - from).partition_point(k => passes(from + k))
-}
-
-pub fn Grouped.before(self, label: Int, position: Int) -> Entry? {
-  claim never panics
-  claim terminates
-  claim is_last_to_end(@with_label(label), position, result)
-
-  layer = @layer(label)
-  spec order = @by_end.numbers
-  proof {
-    rows_are_the_listed_spans(self)
-    unfold is_order_by_end(@rows, order)
-  }
-
-  rank = first_failing(layer.from, layer.to, k => @ends.at(@by_end.at(k)) <= position)
-  prove every k in layer.from..layer.to { (@rows[order[k]].end <= position) == (k < rank) }
-
-  prove every i in layer.from..layer.to {
-    if @rows[i].end <= position {
-      rank > layer.from and not @rows[i].is_closer_before(@rows[order[rank - 1]])
-    }
-  }
-
-  if rank == layer.from { return none }
-  @entry(layer, @by_end.at(rank - 1))
-}
-
-pub fn Grouped.after(self, label: Int, position: Int) -> Entry? {
-  claim never panics
-  claim terminates
-  claim is_first_to_start(@with_label(label), position, result)
-
-  layer = @layer(label)
-  proof rows_are_the_listed_spans(self)
-  first = first_failing(layer.from, layer.to, row => @starts.at(row) < position)
-  prove every i in layer.from..layer.to { (@rows[i].start < position) == (i < first) }
-  if first == layer.to { return none }
-
-  // The last row with that start is the shortest, and its first duplicate was added earliest.
-  start = @starts.at(first)
-  last = first_failing(first, layer.to, row => @starts.at(row) == start) - 1
-  prove last >= first and every i in first..layer.to {
-    @rows[i].start >= start and (@rows[i].start == start) == (i <= last)
-  }
-
-  end = @ends.at(last)
-  best = first_failing(first, last, row => @ends.at(row) > end)
-  prove every i in first..last + 1 { @rows[i].end >= end and (@rows[i].end > end) == (i < best) }
-  prove every i in best..last + 1 { @rows[i].id >= @rows[best].id }
-  @entry(layer, best)
 }
 
 // Returns the first of a layer's rows that ends after a position.

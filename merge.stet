@@ -1,8 +1,9 @@
-// Goes through the spans of several labels in the index's order, with a cursor for each label.
+// Answers the queries by label that look for overlaps. It goes through the spans of several labels
+// in the index's order, with a cursor for each label.
 import ./grouped { Grouped, Layer, rows_are_the_listed_spans }
 import ./rows { between_is_in_order }
-import ./rules { between, chosen, comes_before, is_in_order }
-import ./sink { Sink }
+import ./rules { between, chosen, comes_before, is_in_order, is_tightest }
+import ./sink { Found, Sink, Tightest }
 import ./span { Entry }
 
 // Asks for the spans that end after one position, and start at or before another. Either may be
@@ -18,7 +19,7 @@ pub inline fn Bounds.of_window(start: Int, end: Int) -> Bounds {
 pub inline fn Bounds.of_point(point: Int) -> Bounds { Bounds { after: point, last_start: point } }
 
 // What a query has to find.
-pub spec fn wanted(grouped: Grouped, labels: [Int], bounds: Bounds) -> [Entry] {
+spec fn wanted(grouped: Grouped, labels: [Int], bounds: Bounds) -> [Entry] {
   between(chosen(grouped.listed, labels), bounds.after, bounds.last_start)
 }
 
@@ -93,7 +94,7 @@ spec fn are_at(cursors: [Cursor], rows: [Entry], all: [Entry], count: Int) -> Bo
     and every k in count..all.size { has_label(cursors, all[k].label) }
 }
 
-pub proof fn wanted_rows(grouped: Grouped, labels: [Int], bounds: Bounds) {
+proof fn wanted_rows(grouped: Grouped, labels: [Int], bounds: Bounds) {
   spec all = wanted(grouped, labels, bounds)
 
   claim is_in_order(all)
@@ -261,4 +262,27 @@ pub inline fn each_within<S: Sink, E>(
     visit(edit sink, entry)
     spec count += 1
   }
+}
+
+// Lists the chosen spans that are within bounds.
+pub fn within(grouped: Grouped, labels: [Int], bounds: Bounds) -> List<Entry> {
+  claim never panics
+  claim terminates
+  claim result == wanted(grouped, labels, bounds) and is_in_order(result)
+
+  var found = Found {}
+  each_within(grouped, labels, bounds, edit found, (edit inner, entry) => inner.add(entry))
+  proof wanted_rows(grouped, labels, bounds)
+  found.entries
+}
+
+pub fn tightest(grouped: Grouped, labels: [Int], point: Int) -> Entry? {
+  claim never panics
+  claim terminates
+  claim is_tightest(chosen(grouped.listed, labels), point, result)
+
+  var found = Tightest.new()
+  bounds = Bounds.of_point(point)
+  each_within(grouped, labels, bounds, edit found, (edit inner, entry) => inner.add(entry))
+  found.best
 }

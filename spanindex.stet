@@ -5,12 +5,12 @@
 
 pub module
 
-import ./chosen
 import ./damage
 import ./grouped { Grouped }
 import ./layout
 import ./load
 import ./merge { Bounds }
+import ./neighbors
 import ./pack
 import ./query { Guided }
 import ./rows
@@ -267,7 +267,7 @@ pub fn Layers.entries(self, labels: [Int]) -> List<Entry> {
   claim terminates
   claim result == @chosen(labels) and rules.is_in_order(result)
 
-  chosen.within(@grouped, labels, merge.everywhere)
+  merge.within(@grouped, labels, merge.everywhere)
 }
 
 // Returns what `Index.overlapping` would, among the spans with these labels.
@@ -284,7 +284,7 @@ pub fn Layers.overlapping(self, start: Int, end: Int, labels: [Int]) -> List<Ent
 
   claim rules.is_in_order(result)
 
-  chosen.within(@grouped, labels, Bounds.of_window(start, end))
+  merge.within(@grouped, labels, Bounds.of_window(start, end))
 }
 
 // Visits what `overlapping` would return, without making a list. It stops if `visit` fails.
@@ -351,7 +351,7 @@ pub fn Layers.covering(self, point: Int, labels: [Int]) -> List<Entry> {
   claim terminates
   claim result == @chosen(labels).filter(entry => entry.start <= point < entry.end)
 
-  chosen.within(@grouped, labels, Bounds.of_point(point))
+  merge.within(@grouped, labels, Bounds.of_point(point))
 }
 
 // Returns what `Index.tightest` would, among the spans with these labels.
@@ -360,7 +360,7 @@ pub fn Layers.tightest(self, point: Int, labels: [Int]) -> Entry? {
   claim terminates
   claim rules.is_tightest(@chosen(labels), point, result)
 
-  chosen.tightest(@grouped, labels, point)
+  merge.tightest(@grouped, labels, point)
 }
 
 // Returns what `Index.before` would, among the spans with these labels.
@@ -369,7 +369,7 @@ pub fn Layers.before(self, position: Int, labels: [Int]) -> Entry? {
   claim terminates
   claim rules.is_last_to_end(@chosen(labels), position, result)
 
-  chosen.before(@grouped, labels, position)
+  neighbors.before(@grouped, labels, position)
 }
 
 // Returns what `Index.after` would, among the spans with these labels.
@@ -378,7 +378,7 @@ pub fn Layers.after(self, position: Int, labels: [Int]) -> Entry? {
   claim terminates
   claim rules.is_first_to_start(@chosen(labels), position, result)
 
-  chosen.after(@grouped, labels, position)
+  neighbors.after(@grouped, labels, position)
 }
 
 // Returns what `Index.nearest` would, among the spans with these labels.
