@@ -98,8 +98,15 @@ spec fn is_an_end(rows: [Entry], block: Int, end: Int) -> Bool {
   end == Int.min_value() or any i in 0..rows.size { i / block_rows == block and rows[i].end == end }
 }
 
-// The rows that have one label, or those of them that a query has yet to look at.
+// All of the rows that have one label.
 pub data Layer { label: Int, from: Size, to: Size }
+
+// The last rows of a layer, which a query has yet to look at.
+pub data Unread { label: Int, from: Size, to: Size }
+
+pub inline fn Unread.of(layer: Layer) -> Unread {
+  Unread { label: layer.label, from: layer.from, to: layer.to }
+}
 
 pub proof fn rows_are_the_listed_spans(grouped: Grouped) {
   claim is_in_order(grouped.listed) and is_grouped(grouped.rows)
@@ -129,6 +136,22 @@ pub fn Grouped.counts(self) -> List<LabelCount> {
   })
 }
 
+// Returns the labels from lowest to highest, each of them once.
+pub inline fn distinct_labels(labels: [Int]) -> List<Int> {
+  claim never panics
+  claim terminates
+  claim every j in 0..result.size {
+    every i in 0..j { result[i] < result[j] }
+  }
+
+  claim (every label in result { labels.has(label) })
+    and every label in labels { result.has(label) }
+
+  var distinct = labels.sorted()
+  distinct.dedup()
+  distinct
+}
+
 // Returns a label's rows, of which there may be none.
 pub fn Grouped.layer(self, label: Int) -> Layer {
   claim never panics
@@ -141,12 +164,13 @@ pub fn Grouped.layer(self, label: Int) -> Layer {
   Layer { label, from: @firsts.at(n), to: @firsts.at(n + 1) }
 }
 
-internal inline fn Grouped.entry(self, layer: Layer, row: Size) -> Entry {
+// The columns don't have a row's label, so the caller gives it.
+internal inline fn Grouped.entry(self, label: Int, row: Size) -> Entry {
   require row < @ids.size
   claim never panics
-  claim result == Entry { ..@rows[row], label: layer.label }
+  claim result == Entry { ..@rows[row], label }
 
-  Entry { id: @ids.at(row), start: @starts.at(row), end: @ends.at(row), label: layer.label }
+  Entry { id: @ids.at(row), start: @starts.at(row), end: @ends.at(row), label }
 }
 
 // Returns the first of some rows that fails a test. Those that pass have to come first.
@@ -154,23 +178,23 @@ pub inline fn first_failing(from: Size, to: Size, passes: fn(Size) -> Bool) -> S
   from + (to - from).partition_point(k => passes(from + k))
 }
 
-// Returns the first of a layer's rows that ends after a position.
-internal inline fn Grouped.next_row(self, layer: Layer, position: i128) -> Size? {
-  proved require layer.to <= @rows.size and position <= Int.max_value()
+// Returns the first of the unread rows that ends after a position.
+internal inline fn Grouped.next_row(self, unread: Unread, position: i128) -> Size? {
+  proved require unread.to <= @rows.size and position <= Int.max_value()
   claim never panics
   claim terminates
-  claim if result is some(row) { layer.from <= row < layer.to and @rows[row].end > position }
-  claim every i in layer.from..(result else layer.to) { @rows[i].end <= position }
+  claim if result is some(row) { unread.from <= row < unread.to and @rows[row].end > position }
+  claim every i in unread.from..(result else unread.to) { @rows[i].end <= position }
 
-  var row = layer.from
+  var row = unread.from
   spec var in_vain = 0
-  while row < layer.to {
+  while row < unread.to {
     invariant in_vain <= row % block_rows
       or (in_vain <= block_rows + row % block_rows and @block_reaches(row, position))
-    decreases layer.to - row
+    decreases unread.to - row
 
     // It reads only the layer's own rows, and at most 64 that have ended.
-    prove layer.from <= row < layer.to and in_vain < 64
+    prove unread.from <= row < unread.to and in_vain < 64
     if @ends.at(row) > position { return row }
     row += 1
     spec in_vain += 1

@@ -1,6 +1,6 @@
 // Answers the queries by label that look for overlaps. It goes through the spans of several labels
 // in the index's order, with a cursor for each label.
-import ./grouped { Grouped, Layer, rows_are_the_listed_spans }
+import ./grouped { Grouped, Unread, distinct_labels, rows_are_the_listed_spans }
 import ./rows { between_is_in_order }
 import ./rules { between, chosen, comes_before, is_in_order, is_tightest }
 import ./sink { Found, Sink, Tightest }
@@ -28,7 +28,7 @@ spec fn Bounds.admit(self, entry: Entry) -> Bool {
 }
 
 // The next span that a layer has for a query, and the layer's rows after it.
-data Cursor { entry: Entry, rest: Layer }
+data Cursor { entry: Entry, rest: Unread }
 
 spec fn Cursor.is_in(self, rows: [Entry]) -> Bool {
   opaque
@@ -40,29 +40,29 @@ spec fn Cursor.is_in(self, rows: [Entry]) -> Bool {
     }
 }
 
-inline fn Cursor.of(grouped: Grouped, layer: Layer, bounds: Bounds) -> Cursor? {
+inline fn Cursor.of(grouped: Grouped, unread: Unread, bounds: Bounds) -> Cursor? {
   spec rows = grouped.rows
-  proved require layer.from <= layer.to <= rows.size
-  proved require layer.from == layer.to
-    or every i in layer.from..rows.size { (rows[i].label == layer.label) == (i < layer.to) }
+  proved require unread.from <= unread.to <= rows.size
+  proved require unread.from == unread.to
+    or every i in unread.from..rows.size { (rows[i].label == unread.label) == (i < unread.to) }
   claim never panics
   claim terminates
   claim if result is some(cursor) {
     cursor.is_in(rows)
       and bounds.admit(cursor.entry)
-      and any i in layer.from..layer.to { rows[i] == cursor.entry }
+      and any i in unread.from..unread.to { rows[i] == cursor.entry }
   }
 
-  claim every i in layer.from..layer.to {
+  claim every i in unread.from..unread.to {
     if bounds.admit(rows[i]) {
       result is some(cursor) and not comes_before(rows[i], cursor.entry)
     }
   }
 
-  row = try grouped.next_row(layer, bounds.after)
-  entry = grouped.entry(layer, row)
+  row = try grouped.next_row(unread, bounds.after)
+  entry = grouped.entry(unread.label, row)
   if entry.start > bounds.last_start { return none }
-  Cursor { entry, rest: Layer { ..layer, from: row + 1 } }
+  Cursor { entry, rest: Unread { ..unread, from: row + 1 } }
 }
 
 inline fn is_ahead(a: Cursor, b: Cursor) -> Bool { a.entry.precedes(b.entry) }
@@ -143,12 +143,8 @@ fn first_cursors(grouped: Grouped, labels: [Int], bounds: Bounds) -> Heap<Cursor
   claim terminates
   claim are_at(result.items(), grouped.rows, all, 0)
 
-  var distinct = labels.sorted(), cursors = Heap<Cursor>()
-  distinct.dedup()
-  prove every j in 0..distinct.size {
-    every i in 0..j { distinct[i] < distinct[j] }
-  }
-
+  distinct = distinct_labels(labels)
+  var cursors = Heap<Cursor>()
   proof wanted_rows(grouped, labels, bounds)
   for i, label in distinct {
     invariant are_heads(cursors.items(), grouped.rows, all, 0)
@@ -157,7 +153,7 @@ fn first_cursors(grouped: Grouped, labels: [Int], bounds: Bounds) -> Heap<Cursor
       if distinct[..i].has(entry.label) { has_label(cursors.items(), entry.label) }
     }
 
-    first = Cursor.of(grouped, grouped.layer(label), bounds)
+    first = Cursor.of(grouped, Unread.of(grouped.layer(label)), bounds)
     prove every entry in all {
       if entry.label == label {
         first is some(cursor) and not comes_before(entry, cursor.entry)

@@ -63,7 +63,7 @@ fn before_in_layer(grouped: Grouped, label: Int, position: Int) -> Entry? {
   }
 
   if rank == layer.from { return none }
-  grouped.entry(layer, grouped.by_end.at(rank - 1))
+  grouped.entry(label, grouped.by_end.at(rank - 1))
 }
 
 fn after_in_layer(grouped: Grouped, label: Int, position: Int) -> Entry? {
@@ -89,5 +89,5 @@ fn after_in_layer(grouped: Grouped, label: Int, position: Int) -> Entry? {
   best = first_failing(first, last, row => grouped.ends.at(row) > end)
   prove every i in first..last + 1 { rows[i].end >= end and (rows[i].end > end) == (i < best) }
   prove every i in best..last + 1 { rows[i].id >= rows[best].id }
-  grouped.entry(layer, best)
+  grouped.entry(label, best)
 }

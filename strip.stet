@@ -1,6 +1,7 @@
 // Counts the spans of some labels in each part of a strip, one label at a time.
 import ./grouped {
-  Grouped, Layer, first_failing, is_layer, is_order_by_end, rows_are_the_listed_spans,
+  Grouped, Layer, Unread, distinct_labels, first_failing, is_layer, is_order_by_end,
+  rows_are_the_listed_spans,
 }
 import ./list_facts { count_of_a_run, has_each_number_once }
 import ./rules { are_overlap_counts, chosen, overlapping }
@@ -17,12 +18,8 @@ internal fn overlap_counts(grouped: Grouped, labels: [Int], cuts: [Int]) -> List
 
   if cuts.size < 2 { return [] }
   parts = cuts.size - 1
-  var distinct = labels.sorted(), tally = Tally.new(parts)
-  distinct.dedup()
-  prove every j in 0..distinct.size {
-    every i in 0..j { distinct[i] < distinct[j] }
-  }
-
+  distinct = distinct_labels(labels)
+  var tally = Tally.new(parts)
   for i, label in distinct {
     invariant tally.counts.size == parts and every n in 0..parts {
       tally.counts[n] == overlapping(chosen(listed, distinct[..i]), cuts[n], cuts[n + 1]).size
@@ -108,7 +105,7 @@ fn count_by_span(edit tally: Tally, grouped: Grouped, layer: Layer, cuts: [Int])
   }
 
   prove every n in 0..parts { cuts[0] <= cuts[n] and cuts[n + 1] <= cuts[parts] }
-  var rest = layer
+  var rest = Unread.of(layer)
   loop {
     // The tally lacks just the rest of the rows.
     invariant layer.from <= rest.from <= rest.to and rest.to == layer.to
@@ -120,7 +117,7 @@ fn count_by_span(edit tally: Tally, grouped: Grouped, layer: Layer, cuts: [Int])
     decreases rest.to - rest.from
 
     row = grouped.next_row(rest, cuts[0]) else break
-    entry = grouped.entry(layer, row)
+    entry = grouped.entry(layer.label, row)
     if entry.start >= cuts[parts] { break }
     from = cuts[1..].partition_point(end => end <= entry.start)
     to = cuts[..parts].partition_point(start => start < entry.end)
@@ -191,7 +188,7 @@ fn has_fewer_overlaps(grouped: Grouped, layer: Layer, start: Int, end: Int, limi
 
   // The rows that overlap lie from the first that reaches the window to the last that starts in it.
   // A look at one or two rows usually settles it, with far fewer cache misses than counting has.
-  first = grouped.next_row(layer, start) else return true
+  first = grouped.next_row(Unread.of(layer), start) else return true
   if grouped.starts.at(first) >= end { return true }
   last = min(first + limit - 1, layer.to)
   if last == layer.to or grouped.starts.at(last) >= end {
