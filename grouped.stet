@@ -179,8 +179,8 @@ pub inline fn first_failing(from: Size, to: Size, passes: fn(Size) -> Bool) -> S
 }
 
 // Returns the first of the unread rows that ends after a position.
-internal inline fn Grouped.next_row(self, unread: Unread, position: i128) -> Size? {
-  proved require unread.to <= @rows.size and position <= Int.max_value()
+internal inline fn Grouped.next_row(self, unread: Unread, position: Int) -> Size? {
+  proved require unread.to <= @rows.size
   claim never panics
   claim terminates
   claim if result is some(row) { unread.from <= row < unread.to and @rows[row].end > position }
@@ -198,7 +198,7 @@ internal inline fn Grouped.next_row(self, unread: Unread, position: i128) -> Siz
     if @ends.at(row) > position { return row }
     row += 1
     spec in_vain += 1
-    if row % block_rows == 0 { row = try @next_block(row, Int(position)) }
+    if row % block_rows == 0 { row = try @next_block(row, position) }
   }
 
   none

@@ -4,6 +4,7 @@
 // The last few open spans are "near": up to 32 that fit in lanes. Each page has its own copy of
 // those. The rest are "far". They're usually long and seldom change, so pages share a list of them.
 import parallel
+import ./bounds { Bounds }
 import ./lanes { Lanes, are_columns, are_narrow, widest }
 import ./layout { Tags, page_rows }
 import ./meaning
@@ -362,8 +363,7 @@ inline fn sweep(pages: Pages, first: Size, edit guides: [Guide], edit lists: Lis
   var open = Open {}, near_at: u16 = 0
   pages.each_on_first_pages(
     first,
-    pages.bases.marks[first],
-    Int.max_value(),
+    Bounds.ending_after(pages.bases.marks[first]),
     edit open,
     (edit inner, entry) => inner.add(entry),
   )
@@ -518,8 +518,7 @@ inline fn Open.pass(edit self, pages: Pages, number: Size, is_narrow: Bool) fail
   } else {
     pages.each_on_page(
       number,
-      base,
-      Int.max_value(),
+      Bounds.ending_after(base),
       edit self,
       (edit inner, entry) => inner.add(entry),
     )

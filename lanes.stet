@@ -1,5 +1,6 @@
 // Holds up to 32 spans in the 16-bit lanes of vectors, so that they can all be tested at once.
 import ./bits
+import ./bounds { Bounds }
 import ./field
 import ./layout { Packed, Row, Tags, page_rows }
 import ./meaning
@@ -69,10 +70,8 @@ pub spec fn Lanes.have(self, set: u32) -> Bool {
   }
 }
 
-pub spec fn Lanes.are_those_between(self, after: Int, last_start: Int) -> Bool {
-  every k in 0..@entries.size {
-    has_bit32(@used, k) == (@entries[k].end > after and @entries[k].start <= last_start)
-  }
+pub spec fn Lanes.are_those_within(self, bounds: Bounds) -> Bool {
+  every k in 0..@entries.size { has_bit32(@used, k) == bounds.admit(@entries[k]) }
 }
 
 pub spec fn Lanes.is_like(self, other: Lanes) -> Bool {

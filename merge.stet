@@ -1,30 +1,21 @@
 // Answers the queries by label that look for overlaps. It goes through the spans of several labels
 // in the index's order, with a cursor for each label.
+import ./bounds { Bounds, within }
 import ./grouped { Grouped, Unread, distinct_labels, rows_are_the_listed_spans }
 import ./rows { between_is_in_order }
-import ./rules { between, chosen, comes_before, is_in_order, is_tightest }
+import ./rules { chosen, comes_before, is_in_order, is_tightest }
 import ./sink { Found, Sink, Tightest }
 import ./span { Entry }
 
-// Asks for the spans that end after one position, and start at or before another. Either may be
-// just below the lowest Int.
-pub data Bounds { after: i128, last_start: i128 } where after <= Int.max_value()
-
-pub const everywhere = Bounds { after: i128(Int.min_value()) - 1, last_start: Int.max_value() }
-
-pub inline fn Bounds.of_window(start: Int, end: Int) -> Bounds {
-  Bounds { after: start, last_start: i128(end) - 1 }
+// What a query has to find. With no bounds that's every chosen span, even an empty one at the
+// lowest Int, which ends after no position.
+spec fn wanted(grouped: Grouped, labels: [Int], bounds: Bounds?) -> [Entry] {
+  all = chosen(grouped.listed, labels)
+  if bounds is some(given) { within(all, given) } else { all }
 }
 
-pub inline fn Bounds.of_point(point: Int) -> Bounds { Bounds { after: point, last_start: point } }
-
-// What a query has to find.
-spec fn wanted(grouped: Grouped, labels: [Int], bounds: Bounds) -> [Entry] {
-  between(chosen(grouped.listed, labels), bounds.after, bounds.last_start)
-}
-
-spec fn Bounds.admit(self, entry: Entry) -> Bool {
-  entry.end > @after and entry.start <= @last_start
+spec fn admits(bounds: Bounds?, entry: Entry) -> Bool {
+  bounds is not some(given) or given.admit(entry)
 }
 
 // The next span that a layer has for a query, and the layer's rows after it.
@@ -40,7 +31,7 @@ spec fn Cursor.is_in(self, rows: [Entry]) -> Bool {
     }
 }
 
-inline fn Cursor.of(grouped: Grouped, unread: Unread, bounds: Bounds) -> Cursor? {
+inline fn Cursor.of(grouped: Grouped, unread: Unread, bounds: Bounds?) -> Cursor? {
   spec rows = grouped.rows
   proved require unread.from <= unread.to <= rows.size
   proved require unread.from == unread.to
@@ -49,19 +40,21 @@ inline fn Cursor.of(grouped: Grouped, unread: Unread, bounds: Bounds) -> Cursor?
   claim terminates
   claim if result is some(cursor) {
     cursor.is_in(rows)
-      and bounds.admit(cursor.entry)
+      and admits(bounds, cursor.entry)
       and any i in unread.from..unread.to { rows[i] == cursor.entry }
   }
 
   claim every i in unread.from..unread.to {
-    if bounds.admit(rows[i]) {
+    if admits(bounds, rows[i]) {
       result is some(cursor) and not comes_before(rows[i], cursor.entry)
     }
   }
 
-  row = try grouped.next_row(unread, bounds.after)
+  var row = unread.from
+  if bounds is some(given) { row = try grouped.next_row(unread, given.ends_after) }
+  if row == unread.to { return none }
   entry = grouped.entry(unread.label, row)
-  if entry.start > bounds.last_start { return none }
+  if bounds is some(given) and entry.start > given.last_start { return none }
   Cursor { entry, rest: Unread { ..unread, from: row + 1 } }
 }
 
@@ -94,21 +87,23 @@ spec fn are_at(cursors: [Cursor], rows: [Entry], all: [Entry], count: Int) -> Bo
     and every k in count..all.size { has_label(cursors, all[k].label) }
 }
 
-proof fn wanted_rows(grouped: Grouped, labels: [Int], bounds: Bounds) {
+proof fn wanted_rows(grouped: Grouped, labels: [Int], bounds: Bounds?) {
   spec all = wanted(grouped, labels, bounds)
 
   claim is_in_order(all)
   claim every entry in all {
-    grouped.rows.has(entry) and labels.has(entry.label) and bounds.admit(entry)
+    grouped.rows.has(entry) and labels.has(entry.label) and admits(bounds, entry)
   }
 
   claim every row in grouped.rows {
-    if labels.has(row.label) and bounds.admit(row) { all.has(row) }
+    if labels.has(row.label) and admits(bounds, row) { all.has(row) }
   }
 
   rows_are_the_listed_spans(grouped)
   chosen_is_in_order(grouped.listed, labels)
-  between_is_in_order(chosen(grouped.listed, labels), bounds.after, bounds.last_start)
+  if bounds is some(given) {
+    between_is_in_order(chosen(grouped.listed, labels), given.ends_after, given.last_start)
+  }
 }
 
 proof fn chosen_is_in_order(entries: [Entry], labels: [Int]) {
@@ -137,7 +132,7 @@ inline fn add(edit cursors: Heap<Cursor>, cursor: Cursor) {
 }
 
 // Returns a cursor for each label that has something to give.
-fn first_cursors(grouped: Grouped, labels: [Int], bounds: Bounds) -> Heap<Cursor> {
+fn first_cursors(grouped: Grouped, labels: [Int], bounds: Bounds?) -> Heap<Cursor> {
   spec all = wanted(grouped, labels, bounds)
   claim never panics
   claim terminates
@@ -173,7 +168,7 @@ fn advance(
   edit cursors: Heap<Cursor>,
   grouped: Grouped,
   labels: [Int],
-  bounds: Bounds,
+  bounds: Bounds?,
   count: ProofOnly<Int>,
 ) -> Entry? {
   spec all = wanted(grouped, labels, bounds)
@@ -238,7 +233,7 @@ proof fn the_first_head_is_next(
 pub inline fn each_within<S: Sink, E>(
   grouped: Grouped,
   labels: [Int],
-  bounds: Bounds,
+  bounds: Bounds?,
   edit sink: S,
   visit: fn(edit S, Entry) fails E,
 ) fails E {
@@ -261,7 +256,7 @@ pub inline fn each_within<S: Sink, E>(
 }
 
 // Lists the chosen spans that are within bounds.
-pub fn within(grouped: Grouped, labels: [Int], bounds: Bounds) -> List<Entry> {
+pub fn list_within(grouped: Grouped, labels: [Int], bounds: Bounds?) -> List<Entry> {
   claim never panics
   claim terminates
   claim result == wanted(grouped, labels, bounds) and is_in_order(result)

@@ -1,6 +1,7 @@
 // Answers a query from one page and its guide, and from the later pages that a window reaches.
 // Whatever that doesn't settle goes to search.stet.
 import ./bits
+import ./bounds { Bounds, within }
 import ./forecast { Forecast }
 import ./guide { Guides }
 import ./lanes { Lanes }
@@ -83,14 +84,14 @@ inline fn Guided.guided_page_at(self, position: Int) -> Size? {
 }
 
 // Returns the last page that a window reaches, given the first.
-inline fn Guided.last_page(self, first: Size, after: Int, last_start: Int) -> Size {
-  proved require @is_page_at(min(after, last_start), first)
+inline fn Guided.last_page(self, first: Size, bounds: Bounds) -> Size {
+  proved require @is_page_at(bounds.first_position(), first)
   claim never panics
   claim terminates
-  claim result >= first and @is_page_at(last_start, result)
+  claim result >= first and @is_page_at(bounds.last_start, result)
 
-  if last_start <= after { return first }
-  Size(@page_at(last_start))
+  if bounds.last_start <= bounds.ends_after { return first }
+  Size(@page_at(bounds.last_start))
 }
 
 // Reads a narrow page's rows.
@@ -161,16 +162,15 @@ inline fn Guided.each_on_later_pages<S: Sink, E>(
   self,
   first: Size,
   last: Size,
-  after: Int,
-  last_start: Int,
+  bounds: Bounds,
   edit sink: S,
   visit: fn(edit S, Entry) fails E,
 ) fails E {
-  spec earlier = between(joined(@pages.rows(), first + 1), after, last_start)
-  spec all = between(@pages.all(), after, last_start)
+  spec earlier = within(joined(@pages.rows(), first + 1), bounds)
+  spec all = within(@pages.all(), bounds)
   proved require first <= last
-    and @is_page_at(min(after, last_start), first)
-    and @is_page_at(last_start, last)
+    and @is_page_at(bounds.first_position(), first)
+    and @is_page_at(bounds.last_start, last)
   claim if succeeds {
     earlier.is_prefix_of(all) and sink.took(old sink, all[earlier.size..])
   }
@@ -178,107 +178,101 @@ inline fn Guided.each_on_later_pages<S: Sink, E>(
   spec var later = earlier[..0]
   for number in first + 1..last + 1 {
     invariant sink.took(old sink, later)
-      and earlier + later == between(joined(@pages.rows(), number), after, last_start)
+      and earlier + later == within(joined(@pages.rows(), number), bounds)
 
     spec own = @pages.rows()[number]
-    prove every entry in own { entry.end > after } by { tables_bound_the_rows(@pages) }
+    prove every entry in own { entry.end > bounds.ends_after } by { tables_bound_the_rows(@pages) }
     if @guides.pages[number].is_narrow() {
       @each_starting_by(
         number,
-        last_start,
+        bounds.last_start,
         edit sink,
         (edit inner, entry) => visit(edit inner, entry),
       )
     } else {
       @pages.each_on_page(
         number,
-        after,
-        last_start,
+        bounds,
         edit sink,
         (edit inner, entry) => visit(edit inner, entry),
       )
     }
 
-    spec later = later + between(own, after, last_start)
-    proof rows.between_joins(joined(@pages.rows(), number), own, after, last_start)
+    spec later = later + within(own, bounds)
+    proof rows.within_joins(joined(@pages.rows(), number), own, bounds)
   }
 
-  proof search.later_pages_start_later(@pages, last + 1, after, last_start)
+  proof search.later_pages_start_later(@pages, last + 1, bounds)
 }
 
-// Visits the spans that end after one position, and start at or before another.
-pub simd fn Guided.each_between<S: Sink, E>(
+// Visits the spans that are within bounds.
+pub simd fn Guided.each_within<S: Sink, E>(
   self,
-  after: Int,
-  last_start: Int,
+  bounds: Bounds,
   edit sink: S,
   visit: fn(edit S, Entry) fails E,
 ) fails E {
-  claim if succeeds {
-    sink.took(old sink, between(@pages.all(), after, last_start))
-  }
+  claim if succeeds { sink.took(old sink, within(@pages.all(), bounds)) }
 
-  @prepare(after, last_start)
-  first = @guided_page_at(min(after, last_start)) else return @pages.each_between(
-    after,
-    last_start,
+  @prepare(bounds.ends_after, bounds.last_start)
+  first = @guided_page_at(bounds.first_position()) else return @pages.each_within(
+    bounds,
     edit sink,
     (edit inner, entry) => visit(edit inner, entry),
   )
 
-  last = @last_page(first, after, last_start)
+  last = @last_page(first, bounds)
   var shown = View.of(@pages, @guides, first)
-  shown.keep_between(after, last_start)
-  proof a_view_is_enough(shown, @pages, first, after, last_start)
-  shown.each_far_ending_after(after, edit sink, (edit inner, entry) => visit(edit inner, entry))
+  shown.keep_within(bounds)
+  proof a_view_is_enough(shown, @pages, first, bounds)
+  shown.each_far_ending_after(
+    bounds.ends_after,
+    edit sink,
+    (edit inner, entry) => visit(edit inner, entry),
+  )
   shown.each_in_lanes(@tags(), edit sink, (edit inner, entry) => visit(edit inner, entry))
   @each_on_later_pages(
     first,
     last,
-    after,
-    last_start,
+    bounds,
     edit sink,
     (edit inner, entry) => visit(edit inner, entry),
   )
 }
 
 // Lists the same spans.
-internal simd fn Guided.between(self, after: Int, last_start: Int) -> List<Entry> {
-  proved require last_start >= after - 1
+pub simd fn Guided.list_within(self, bounds: Bounds) -> List<Entry> {
   claim never panics
   claim terminates
-  claim result == between(@pages.all(), after, last_start)
+  claim result == within(@pages.all(), bounds)
 
   var found = Found {}
-  @prepare(after, last_start)
-  first = @guided_page_at(min(after, last_start)) else {
-    @pages.each_between(after, last_start, edit found, (edit inner, entry) => inner.add(entry))
+  @prepare(bounds.ends_after, bounds.last_start)
+  first = @guided_page_at(bounds.first_position()) else {
+    @pages.each_within(bounds, edit found, (edit inner, entry) => inner.add(entry))
     return found.entries
   }
 
-  last = @last_page(first, after, last_start)
+  last = @last_page(first, bounds)
   var shown = View.of(@pages, @guides, first)
-  shown.keep_between(after, last_start)
-  proof a_view_is_enough(shown, @pages, first, after, last_start)
+  shown.keep_within(bounds)
+  proof a_view_is_enough(shown, @pages, first, bounds)
   in_lanes = shown.near.used.count_ones() + shown.rows.used.count_ones()
   found.entries.reserve_exact(shown.far.entries.size + in_lanes + (last - first) * page_rows)
   if shown.far.is_steady {
-    prove after <= guide.next_base(@pages, first)
-    prove between(shown.far.entries, after, Int.max_value()) == shown.far.entries
+    prove bounds.ends_after <= guide.next_base(@pages, first)
+    prove between(shown.far.entries, bounds.ends_after, Int.max_value()) == shown.far.entries
     found.entries.extend(shown.far.entries)
   } else {
-    shown.each_far_ending_after(after, edit found, (edit inner, entry) => inner.add(entry))
+    shown.each_far_ending_after(
+      bounds.ends_after,
+      edit found,
+      (edit inner, entry) => inner.add(entry),
+    )
   }
 
   shown.each_in_lanes(@tags(), edit found, (edit inner, entry) => inner.add(entry))
-  @each_on_later_pages(
-    first,
-    last,
-    after,
-    last_start,
-    edit found,
-    (edit inner, entry) => inner.add(entry),
-  )
+  @each_on_later_pages(first, last, bounds, edit found, (edit inner, entry) => inner.add(entry))
   found.entries
 }
 
@@ -290,14 +284,15 @@ pub simd fn Guided.tightest(self, point: Int) -> Entry? {
   @prepare(point, point)
   number = @guided_page_at(point) else return @pages.tightest(point)
   var shown = View.of(@pages, @guides, number), tightest = Tightest.new()
-  shown.keep_between(point, point)
+  bounds = Bounds.of_point(point)
+  shown.keep_within(bounds)
   proof {
-    a_view_is_enough(shown, @pages, number, point, point)
-    search.later_pages_start_later(@pages, number + 1, point, point)
+    a_view_is_enough(shown, @pages, number, bounds)
+    search.later_pages_start_later(@pages, number + 1, bounds)
   }
 
   spec (far, in_lanes) = (between(shown.far.entries, point, Int.max_value()), shown.in_lanes())
-  spec covering = between(@pages.all(), point, point)
+  spec covering = within(@pages.all(), bounds)
   prove covering == far + in_lanes
   prove every entry in in_lanes { entry.end - entry.start <= lanes.widest } by {
     view.lanes_in_use(shown)

@@ -1,4 +1,5 @@
 // Facts about entries that are cut into pages, for proofs. `rows[n][k]` is page n's row k.
+import ./bounds { Bounds, within }
 import ./rules { between, comes_before, is_in_order }
 import ./span { Entry }
 
@@ -98,36 +99,36 @@ pub spec fn is_furthest_end(entries: [Entry], end: Int) -> Bool {
   (every entry in entries { entry.end <= end }) and any entry in entries { entry.end == end }
 }
 
-pub proof fn between_joins(a: [Entry], b: [Entry], after: Int, last_start: Int) {
-  claim between(a + b, after, last_start)
-    == between(a, after, last_start) + between(b, after, last_start)
+pub proof fn within_joins(a: [Entry], b: [Entry], bounds: Bounds) {
+  claim within(a + b, bounds) == within(a, bounds) + within(b, bounds)
 }
 
-pub proof fn between_has(entries: [Entry], after: Int, last_start: Int) {
-  spec found = between(entries, after, last_start)
+pub proof fn between_has(entries: [Entry], ends_after: Int, last_start: Int) {
+  spec found = between(entries, ends_after, last_start)
 
   claim every entry in found {
-    entries.has(entry) and entry.end > after and entry.start <= last_start
+    entries.has(entry) and entry.end > ends_after and entry.start <= last_start
   }
 
   claim every entry in entries {
-    if entry.end > after and entry.start <= last_start { found.has(entry) }
+    if entry.end > ends_after and entry.start <= last_start { found.has(entry) }
   }
 }
 
 // Pages that have nothing for a query can be skipped.
-pub proof fn skip_pages(rows: [List<Entry>], from: Int, to: Int, after: Int, last_start: Int) {
+pub proof fn skip_pages(rows: [List<Entry>], from: Int, to: Int, bounds: Bounds) {
   require 0 <= from <= to <= rows.size
   require every n in from..to {
-    every entry in rows[n] { entry.end <= after or entry.start > last_start }
+    every entry in rows[n] {
+      entry.end <= bounds.ends_after or entry.start > bounds.last_start
+    }
   }
 
   decreases to
 
-  claim between(joined(rows, to), after, last_start)
-    == between(joined(rows, from), after, last_start)
+  claim within(joined(rows, to), bounds) == within(joined(rows, from), bounds)
 
-  if from < to { skip_pages(rows, from, to - 1, after, last_start) }
+  if from < to { skip_pages(rows, from, to - 1, bounds) }
 }
 
 // The entries whose lanes are in a set.
@@ -164,17 +165,17 @@ pub proof fn lowest_is_picked_first(entries: [Entry], set: u32, lane: Int, rest:
   }
 }
 
-pub proof fn picked_are_between(entries: [Entry], set: u32, after: Int, last_start: Int) {
+pub proof fn picked_are_between(entries: [Entry], set: u32, ends_after: Int, last_start: Int) {
   require every k in 0..entries.size {
-    has_bit32(set, k) == (entries[k].end > after and entries[k].start <= last_start)
+    has_bit32(set, k) == (entries[k].end > ends_after and entries[k].start <= last_start)
   }
 
   decreases entries.size
 
-  claim picked(entries, set) == between(entries, after, last_start)
+  claim picked(entries, set) == between(entries, ends_after, last_start)
 
   if entries.size > 0 {
-    picked_are_between(entries[..entries.size - 1], set, after, last_start)
+    picked_are_between(entries[..entries.size - 1], set, ends_after, last_start)
   }
 }
 
@@ -192,36 +193,36 @@ pub proof fn picked_has(entries: [Entry], set: u32) {
   if entries.size > 0 { picked_has(entries[..entries.size - 1], set) }
 }
 
-pub proof fn between_again(entries: [Entry], first: Int, after: Int, last_start: Int) {
-  require first <= after
+pub proof fn between_again(entries: [Entry], first: Int, ends_after: Int, last_start: Int) {
+  require first <= ends_after
   decreases entries.size
 
-  claim between(between(entries, first, Int.max_value()), after, last_start)
-    == between(entries, after, last_start)
+  claim between(between(entries, first, Int.max_value()), ends_after, last_start)
+    == between(entries, ends_after, last_start)
 
   if entries.size > 0 {
-    between_again(entries[..entries.size - 1], first, after, last_start)
+    between_again(entries[..entries.size - 1], first, ends_after, last_start)
   }
 }
 
-pub proof fn between_is_in_order(entries: [Entry], after: Int, last_start: Int) {
+pub proof fn between_is_in_order(entries: [Entry], ends_after: Int, last_start: Int) {
   require is_in_order(entries)
   decreases entries.size
 
-  claim is_in_order(between(entries, after, last_start))
+  claim is_in_order(between(entries, ends_after, last_start))
 
   if entries.size > 0 {
-    between_is_in_order(entries[..entries.size - 1], after, last_start)
+    between_is_in_order(entries[..entries.size - 1], ends_after, last_start)
   }
 }
 
-pub proof fn all_start_in_time(entries: [Entry], after: Int, last_start: Int) {
+pub proof fn all_start_in_time(entries: [Entry], ends_after: Int, last_start: Int) {
   require every entry in entries { entry.start <= last_start }
   decreases entries.size
 
-  claim between(entries, after, last_start) == between(entries, after, Int.max_value())
+  claim between(entries, ends_after, last_start) == between(entries, ends_after, Int.max_value())
 
   if entries.size > 0 {
-    all_start_in_time(entries[..entries.size - 1], after, last_start)
+    all_start_in_time(entries[..entries.size - 1], ends_after, last_start)
   }
 }

@@ -15,8 +15,8 @@ pub spec fn is_in_order(entries: [Entry]) -> Bool {
 }
 
 // The entries that end after one position, and start at or before another.
-pub spec fn between(entries: [Entry], after: Int, last_start: Int) -> [Entry] {
-  entries.filter(entry => entry.end > after and entry.start <= last_start)
+pub spec fn between(entries: [Entry], ends_after: Int, last_start: Int) -> [Entry] {
+  entries.filter(entry => entry.end > ends_after and entry.start <= last_start)
 }
 
 // Whether one entry wins a tie: it's shorter, or it's as short and was added earlier.

@@ -1,11 +1,12 @@
 // Queries on packed pages, for spans of any length and any depth of nesting.
 import ./bits
+import ./bounds { Bounds, within }
 import ./damage { Damaged }
 import ./layout { Packed, Page, Row }
 import ./queue { Queue }
 import ./reach { Reach }
 import ./rows { are_in_order, around, is_furthest_end, joined, picked, rows_are_in_order }
-import ./rules { between, is_first_to_start, is_last_to_end, is_tightest }
+import ./rules { is_first_to_start, is_last_to_end, is_tightest }
 import ./ruler { Ruler }
 import ./sink { Sink, Tightest }
 import ./span { Entry }
@@ -71,28 +72,25 @@ pub proof fn tables_bound_the_rows(pages: Pages) {
   }
 }
 
-// Visits the rows of one page that end after one position, and start at or before another.
+// Visits the rows of one page that are within bounds.
 internal inline fn Pages.each_on_page<S: Sink, E>(
   self,
   number: Size,
-  after: Int,
-  last_start: Int,
+  bounds: Bounds,
   edit sink: S,
   visit: fn(edit S, Entry) fails E,
 ) fails E {
   proved require number < @rows().size
-  claim if succeeds {
-    sink.took(old sink, between(@rows()[number], after, last_start))
-  }
+  claim if succeeds { sink.took(old sink, within(@rows()[number], bounds)) }
 
   page = @page(number)
-  var left = page.rows_where(k => (page.ends[k] > after) & (page.starts[k] <= last_start))
+  var left =
+    page.rows_where(k => (page.ends[k] > bounds.ends_after) & (page.starts[k] <= bounds.last_start))
   spec entries = @rows()[number]
   spec var done = entries[..0]
-  proof rows.picked_are_between(entries, left, after, last_start)
+  proof rows.picked_are_between(entries, left, bounds.ends_after, bounds.last_start)
   while left != 0 {
-    invariant sink.took(old sink, done)
-      and done + picked(entries, left) == between(entries, after, last_start)
+    invariant sink.took(old sink, done) and done + picked(entries, left) == within(entries, bounds)
     invariant every k in entries.size..32 { not has_bit32(left, k) }
     decreases left
 
@@ -114,84 +112,74 @@ inline fn Pages.page(self, number: Size) -> Page {
   @packed.sound_page(number)
 }
 
-// Visits the spans that end after one position, and start at or before another.
-pub simd fn Pages.each_between<S: Sink, E>(
+// Visits the spans that are within bounds.
+pub simd fn Pages.each_within<S: Sink, E>(
   self,
-  after: Int,
-  last_start: Int,
+  bounds: Bounds,
   edit sink: S,
   visit: fn(edit S, Entry) fails E,
 ) fails E {
-  claim if succeeds { sink.took(old sink, between(@all(), after, last_start)) }
+  claim if succeeds { sink.took(old sink, within(@all(), bounds)) }
 
-  page_count = @bases.count_through(last_start)
+  page_count = @bases.count_through(bounds.last_start)
   @each_on_first_pages(
     page_count,
-    after,
-    last_start,
+    bounds,
     edit sink,
     (edit inner, entry) => visit(edit inner, entry),
   )
-  proof later_pages_start_later(self, page_count, after, last_start)
+  proof later_pages_start_later(self, page_count, bounds)
 }
 
-pub proof fn later_pages_start_later(pages: Pages, count: Int, after: Int, last_start: Int) {
-  require ruler.is_count(pages.bases.marks, last_start, count)
+pub proof fn later_pages_start_later(pages: Pages, count: Int, bounds: Bounds) {
+  require ruler.is_count(pages.bases.marks, bounds.last_start, count)
 
-  claim between(pages.all(), after, last_start)
-    == between(joined(pages.rows(), count), after, last_start)
+  claim within(pages.all(), bounds) == within(joined(pages.rows(), count), bounds)
 
   tables_bound_the_rows(pages)
-  rows.skip_pages(pages.rows(), count, pages.rows().size, after, last_start)
+  rows.skip_pages(pages.rows(), count, pages.rows().size, bounds)
 }
 
 // Does the same on the first few pages.
 internal inline fn Pages.each_on_first_pages<S: Sink, E>(
   self,
   page_count: Size,
-  after: Int,
-  last_start: Int,
+  bounds: Bounds,
   edit sink: S,
   visit: fn(edit S, Entry) fails E,
 ) fails E {
   proved require page_count <= @rows().size
   claim if succeeds {
-    sink.took(old sink, between(joined(@rows(), page_count), after, last_start))
+    sink.took(old sink, within(joined(@rows(), page_count), bounds))
   }
 
-  var queue = Queue.of(@packed, @reach.walk(after, page_count))
+  var queue = Queue.of(@packed, @reach.walk(bounds.ends_after, page_count))
   spec first = queue.walk
   loop {
     invariant queue.walk.is_for_the_same_as(first) and queue.from <= page_count
-    invariant sink.took(old sink, between(joined(@rows(), queue.from), after, last_start))
+    invariant sink.took(old sink, within(joined(@rows(), queue.from), bounds))
     decreases page_count - queue.from
 
     spec from = queue.from
     next = queue.next()
-    proof skip_clear_pages(self, from, next else page_count, after, last_start)
+    proof skip_clear_pages(self, from, next else page_count, bounds)
     number = next else return
 
     // A page isn't read just because a long span passes over it.
-    prove any entry in @rows()[number] { entry.end > after } by { tables_bound_the_rows(self) }
-    @each_on_page(
-      number,
-      after,
-      last_start,
-      edit sink,
-      (edit inner, entry) => visit(edit inner, entry),
-    )
+    prove any entry in @rows()[number] { entry.end > bounds.ends_after } by {
+      tables_bound_the_rows(self)
+    }
+
+    @each_on_page(number, bounds, edit sink, (edit inner, entry) => visit(edit inner, entry))
   }
 }
 
-proof fn skip_clear_pages(pages: Pages, from: Int, to: Int, after: Int, last_start: Int) {
-  require 0 <= from <= to <= pages.rows().size,
-    Int.min_value() <= after <= Int.max_value(),
-    pages.reach.is_clear(after, from, to)
+proof fn skip_clear_pages(pages: Pages, from: Int, to: Int, bounds: Bounds) {
+  require 0 <= from <= to <= pages.rows().size, pages.reach.is_clear(bounds.ends_after, from, to)
 
-  claim between(joined(pages.rows(), to), after, last_start)
-    == between(joined(pages.rows(), from), after, last_start)
+  claim within(joined(pages.rows(), to), bounds) == within(joined(pages.rows(), from), bounds)
 
-  rows.skip_pages(pages.rows(), from, to, after, last_start)
+  rows.skip_pages(pages.rows(), from, to, bounds)
 }
 
 // The innermost span isn't enough to look at, since spans that overlap without nesting can cover
@@ -202,7 +190,7 @@ pub fn Pages.tightest(self, point: Int) -> Entry? {
   claim is_tightest(@all(), point, result)
 
   var tightest = Tightest.new()
-  @each_between(point, point, edit tightest, (edit inner, entry) => inner.add(entry))
+  @each_within(Bounds.of_point(point), edit tightest, (edit inner, entry) => inner.add(entry))
   tightest.best
 }
 

@@ -11,7 +11,7 @@ test "each search agrees with the plain version, wherever the pages are cut" {
   for _ in 0..40 {
     point = samples.near_an_edge(spans, edit rng)
     var found = sink.Found {}
-    pages.each_between(point, point, edit found, (edit inner, entry) => inner.add(entry))
+    pages.each_within(Bounds.of_point(point), edit found, (edit inner, entry) => inner.add(entry))
     expect found.entries == plain.covering(all, point)
     expect pages.tightest(point) == plain.tightest(all, point)
     expect pages.before(point) == plain.before(all, point)

@@ -5,11 +5,12 @@
 
 pub module
 
+import ./bounds { Bounds }
 import ./damage
 import ./grouped { Grouped }
 import ./layout
 import ./load
-import ./merge { Bounds }
+import ./merge
 import ./neighbors
 import ./pack
 import ./query { Guided }
@@ -134,8 +135,7 @@ pub fn Index.overlapping(self, start: Int, end: Int) -> List<Entry> {
   claim rules.is_in_order(result)
 
   proof overlaps_are_between(self, start, end)
-  last_start = end.checked_sub(1) else return []
-  @guided.between(start, last_start)
+  @guided.list_within(Bounds.of_window(start, end))
 }
 
 // Visits what `overlapping` would return, without making a list. It stops if `visit` fails.
@@ -153,13 +153,12 @@ inline fn Index.visit_overlapping<E>(
   end: Int,
   visit: fn(Entry) fails E,
 ) -> Visited fails E {
+  proved require start <= end
   claim if succeeds { result.entries == rules.overlapping(@listed(), start, end) }
 
   var visited = Visited.new()
-  last_start = end.checked_sub(1) else return visited  // Nothing starts before the lowest Int.
-  @guided.each_between(
-    start,
-    last_start,
+  @guided.each_within(
+    Bounds.of_window(start, end),
     edit visited,
     (edit inner, entry) => inner.add(entry, next => visit(next)),
   )
@@ -182,7 +181,7 @@ pub fn Index.covering(self, point: Int) -> List<Entry> {
   claim terminates
   claim result == @listed().filter(entry => entry.start <= point < entry.end)
 
-  @guided.between(point, point)
+  @guided.list_within(Bounds.of_point(point))
 }
 
 // Returns the shortest span that covers the point. A tie goes to the one that was added first.
@@ -267,7 +266,7 @@ pub fn Layers.entries(self, labels: [Int]) -> List<Entry> {
   claim terminates
   claim result == @chosen(labels) and rules.is_in_order(result)
 
-  merge.within(@grouped, labels, merge.everywhere)
+  merge.list_within(@grouped, labels, none)
 }
 
 // Returns what `Index.overlapping` would, among the spans with these labels.
@@ -284,7 +283,7 @@ pub fn Layers.overlapping(self, start: Int, end: Int, labels: [Int]) -> List<Ent
 
   claim rules.is_in_order(result)
 
-  merge.within(@grouped, labels, Bounds.of_window(start, end))
+  merge.list_within(@grouped, labels, Bounds.of_window(start, end))
 }
 
 // Visits what `overlapping` would return, without making a list. It stops if `visit` fails.
@@ -311,6 +310,7 @@ inline fn Layers.visit_overlapping<E>(
   labels: [Int],
   visit: fn(Entry) fails E,
 ) -> Visited fails E {
+  proved require start <= end
   claim if succeeds {
     result.entries == rules.overlapping(@chosen(labels), start, end)
   }
@@ -351,7 +351,7 @@ pub fn Layers.covering(self, point: Int, labels: [Int]) -> List<Entry> {
   claim terminates
   claim result == @chosen(labels).filter(entry => entry.start <= point < entry.end)
 
-  merge.within(@grouped, labels, Bounds.of_point(point))
+  merge.list_within(@grouped, labels, Bounds.of_point(point))
 }
 
 // Returns what `Index.tightest` would, among the spans with these labels.

@@ -1,6 +1,7 @@
 // A guided page's rows, and the spans that are open at its base. Those are all the spans that can
 // cover a position on the page.
 import ./bits
+import ./bounds { Bounds, within }
 import ./guide { Far, Guides, are_steady, next_base, open_at }
 import ./lanes { Lanes }
 import ./layout { Tags, page_rows }
@@ -56,16 +57,17 @@ pub spec fn View.is_like(self, other: View) -> Bool {
   identical(@far, other.far) and @near.is_like(other.near) and @rows.is_like(other.rows)
 }
 
-// Leaves just the lanes that end after one position, and start at or before another.
-internal inline fn View.keep_between(edit self, after: Int, last_start: Int) {
+// Leaves just the lanes that are within bounds.
+internal inline fn View.keep_within(edit self, bounds: Bounds) {
   proved require @is_tidy(@rows.format) and @near.are_all_used() and @rows.are_all_used()
-  proved require after >= @rows.base and last_start >= @rows.base
+  proved require bounds.ends_after >= @rows.base and bounds.last_start >= @rows.base
   claim never panics
   claim @is_like(old self) and @near.have(@near.used) and @rows.have(@rows.used)
-  claim @near.are_those_between(after, last_start) and @rows.are_those_between(after, last_start)
+  claim @near.are_those_within(bounds) and @rows.are_those_within(bounds)
 
-  @near.used = @near.ending_after(after)
-  @rows.used = bits.both(@rows.ending_after(after), @rows.starting_by(last_start))
+  @near.used = @near.ending_after(bounds.ends_after)
+  @rows.used =
+    bits.both(@rows.ending_after(bounds.ends_after), @rows.starting_by(bounds.last_start))
 }
 
 pub spec fn View.in_lanes(self) -> [Entry] {
@@ -104,18 +106,24 @@ pub inline fn View.each_far_ending_after<S: Sink, E>(
 }
 
 // A view has all that a query from its base on can find, on its page and the earlier ones.
-pub proof fn a_view_is_enough(view: View, pages: Pages, number: Int, after: Int, last_start: Int) {
-  require view.shows(pages, number), after >= view.rows.base, last_start >= view.rows.base
-  require view.near.are_those_between(after, last_start),
-    view.rows.are_those_between(after, last_start)
+pub proof fn a_view_is_enough(view: View, pages: Pages, number: Int, bounds: Bounds) {
+  require view.shows(pages, number),
+    bounds.ends_after >= view.rows.base,
+    bounds.last_start >= view.rows.base
+  require view.near.are_those_within(bounds), view.rows.are_those_within(bounds)
 
-  claim between(joined(pages.rows(), number + 1), after, last_start)
-    == between(view.far.entries, after, Int.max_value()) + view.in_lanes()
+  claim within(joined(pages.rows(), number + 1), bounds)
+    == between(view.far.entries, bounds.ends_after, Int.max_value()) + view.in_lanes()
 
-  rows.between_again(joined(pages.rows(), number), view.rows.base, after, last_start)
-  rows.all_start_in_time(view.far.entries, after, last_start)
-  rows.picked_are_between(view.near.entries, view.near.used, after, last_start)
-  rows.picked_are_between(view.rows.entries, view.rows.used, after, last_start)
+  rows.between_again(
+    joined(pages.rows(), number),
+    view.rows.base,
+    bounds.ends_after,
+    bounds.last_start,
+  )
+  rows.all_start_in_time(view.far.entries, bounds.ends_after, bounds.last_start)
+  rows.picked_are_between(view.near.entries, view.near.used, bounds.ends_after, bounds.last_start)
+  rows.picked_are_between(view.rows.entries, view.rows.used, bounds.ends_after, bounds.last_start)
 }
 
 // Returns each lane's key, or the highest there is for a lane that isn't in use.
