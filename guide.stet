@@ -8,6 +8,7 @@ import ./bounds { Bounds }
 import ./lanes { Lanes, are_columns, are_narrow, widest }
 import ./layout { Tags, page_rows }
 import ./meaning
+import ./picked { picked_are_between }
 import ./rows { joined }
 import ./rules { between }
 import ./search { Pages }
@@ -508,7 +509,7 @@ inline fn Open.pass(edit self, pages: Pages, number: Size, is_narrow: Bool) fail
   if is_narrow {
     page = Lanes.of_page(pages.packed, number)
     still_open = page.ending_after(base)
-    proof rows.picked_are_between(own, still_open, base, Int.max_value())
+    proof picked_are_between(own, still_open, base, Int.max_value())
     page.each(
       pages.packed.header.tags,
       still_open,

@@ -5,7 +5,7 @@ import ./field
 import ./layout { Packed, Row, Tags, page_rows }
 import ./meaning
 import ./nesting { Vector, vector_at }
-import ./rows { picked }
+import ./picked { Picks, picked }
 import ./sink { Sink }
 import ./span { Entry, distance }
 
@@ -301,27 +301,18 @@ internal inline fn Lanes.entry(self, format: Tags, lane: Row) -> Entry {
 internal inline fn Lanes.each<S: Sink, E>(
   self,
   format: Tags,
-  chosen: u32,
+  set: u32,
   edit sink: S,
   visit: fn(edit S, Entry) fails E,
 ) fails E {
-  proved require format == @format and @have(chosen)
-  claim if succeeds { sink.took(old sink, picked(@entries, chosen)) }
+  proved require format == @format and @have(set)
+  claim if succeeds { sink.took(old sink, picked(@entries, set)) }
 
-  var left = chosen
-  spec var done = @entries[..0]
-  while left != 0 {
-    invariant sink.took(old sink, done)
-      and done + picked(@entries, left) == picked(@entries, chosen)
-    invariant @have(left)
-    decreases left
+  var picks = Picks.of(@entries, set)
+  while picks.next() is some(lane) {
+    invariant sink.took(old sink, picks.done)
+    decreases picks.left
 
-    (lane, rest) = (bits.lowest(left), bits.without_lowest(left))
-    proof rows.lowest_is_picked_first(@entries, left, lane, rest)
     visit(edit sink, @entry(format, lane))
-    spec done = done + [@entries[lane]]
-    left = rest
   }
-
-  proof rows.none_is_picked(@entries, left)
 }

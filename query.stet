@@ -240,7 +240,9 @@ pub simd fn Guided.each_within<S: Sink, E>(
   )
 }
 
-// Lists the same spans.
+// Lists the same spans. This is a near copy of `each_within` for speed: it sizes the list once, and
+// copies steady far spans in bulk. A list that's filled by `each_within` takes a quarter longer in
+// bench/reading.stet.
 pub simd fn Guided.list_within(self, bounds: Bounds) -> List<Entry> {
   claim never panics
   claim terminates

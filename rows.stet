@@ -131,68 +131,6 @@ pub proof fn skip_pages(rows: [List<Entry>], from: Int, to: Int, bounds: Bounds)
   if from < to { skip_pages(rows, from, to - 1, bounds) }
 }
 
-// The entries whose lanes are in a set.
-pub spec fn picked(entries: [Entry], set: u32) -> [Entry] {
-  decreases entries.size
-
-  last = entries.last() else return []
-  picked(entries[..entries.size - 1], set)
-    + if has_bit32(set, entries.size - 1) { [last] } else { [] }
-}
-
-pub proof fn none_is_picked(entries: [Entry], set: u32) {
-  require every k in 0..entries.size { not has_bit32(set, k) }
-  decreases entries.size
-
-  claim picked(entries, set) == []
-
-  if entries.size > 0 { none_is_picked(entries[..entries.size - 1], set) }
-}
-
-pub proof fn lowest_is_picked_first(entries: [Entry], set: u32, lane: Int, rest: u32) {
-  require 0 <= lane < entries.size <= 32,
-    has_bit32(set, lane),
-    every k in 0..lane { not has_bit32(set, k) }
-  require every k in 0..32 { has_bit32(rest, k) == (has_bit32(set, k) and k != lane) }
-  decreases entries.size
-
-  claim picked(entries, set) == [entries[lane]] + picked(entries, rest)
-
-  if lane < entries.size - 1 {
-    lowest_is_picked_first(entries[..entries.size - 1], set, lane, rest)
-  } else {
-    none_is_picked(entries[..lane], set)
-  }
-}
-
-pub proof fn picked_are_between(entries: [Entry], set: u32, ends_after: Int, last_start: Int) {
-  require every k in 0..entries.size {
-    has_bit32(set, k) == (entries[k].end > ends_after and entries[k].start <= last_start)
-  }
-
-  decreases entries.size
-
-  claim picked(entries, set) == between(entries, ends_after, last_start)
-
-  if entries.size > 0 {
-    picked_are_between(entries[..entries.size - 1], set, ends_after, last_start)
-  }
-}
-
-pub proof fn picked_has(entries: [Entry], set: u32) {
-  decreases entries.size
-
-  claim every k in 0..entries.size {
-    if has_bit32(set, k) { picked(entries, set).has(entries[k]) }
-  }
-
-  claim every entry in picked(entries, set) {
-    any k in 0..entries.size { has_bit32(set, k) and entries[k] == entry }
-  }
-
-  if entries.size > 0 { picked_has(entries[..entries.size - 1], set) }
-}
-
 pub proof fn between_again(entries: [Entry], first: Int, ends_after: Int, last_start: Int) {
   require first <= ends_after
   decreases entries.size

@@ -3,9 +3,10 @@ import ./bits
 import ./bounds { Bounds, within }
 import ./damage { Damaged }
 import ./layout { Packed, Page, Row }
+import ./picked { Picks, picked_are_between }
 import ./queue { Queue }
 import ./reach { Reach }
-import ./rows { are_in_order, around, is_furthest_end, joined, picked, rows_are_in_order }
+import ./rows { are_in_order, around, is_furthest_end, joined, rows_are_in_order }
 import ./rules { is_first_to_start, is_last_to_end, is_tightest }
 import ./ruler { Ruler }
 import ./sink { Sink, Tightest }
@@ -84,24 +85,18 @@ internal inline fn Pages.each_on_page<S: Sink, E>(
   claim if succeeds { sink.took(old sink, within(@rows()[number], bounds)) }
 
   page = @page(number)
-  var left =
-    page.rows_where(k => (page.ends[k] > bounds.ends_after) & (page.starts[k] <= bounds.last_start))
+  set = page.rows_where(
+    k => (page.ends[k] > bounds.ends_after) & (page.starts[k] <= bounds.last_start)
+  )
   spec entries = @rows()[number]
-  spec var done = entries[..0]
-  proof rows.picked_are_between(entries, left, bounds.ends_after, bounds.last_start)
-  while left != 0 {
-    invariant sink.took(old sink, done) and done + picked(entries, left) == within(entries, bounds)
-    invariant every k in entries.size..32 { not has_bit32(left, k) }
-    decreases left
+  proof picked_are_between(entries, set, bounds.ends_after, bounds.last_start)
+  var picks = Picks.of(proof_only(entries), set)
+  while picks.next() is some(row) {
+    invariant sink.took(old sink, picks.done)
+    decreases picks.left
 
-    (row, rest) = (bits.lowest(left), bits.without_lowest(left))
-    proof rows.lowest_is_picked_first(entries, left, row, rest)
     visit(edit sink, @packed.entry(page, row))
-    spec done = done + [entries[row]]
-    left = rest
   }
-
-  proof rows.none_is_picked(entries, left)
 }
 
 inline fn Pages.page(self, number: Size) -> Page {

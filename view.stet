@@ -5,7 +5,8 @@ import ./bounds { Bounds, within }
 import ./guide { Far, Guides, are_steady, next_base, open_at }
 import ./lanes { Lanes }
 import ./layout { Tags, page_rows }
-import ./rows { joined, picked }
+import ./picked { picked, picked_are_between, picked_has }
+import ./rows { joined }
 import ./rules { between, comes_before, is_in_order, is_tighter }
 import ./search { Pages }
 import ./sink { Sink }
@@ -122,8 +123,8 @@ pub proof fn a_view_is_enough(view: View, pages: Pages, number: Int, bounds: Bou
     bounds.last_start,
   )
   rows.all_start_in_time(view.far.entries, bounds.ends_after, bounds.last_start)
-  rows.picked_are_between(view.near.entries, view.near.used, bounds.ends_after, bounds.last_start)
-  rows.picked_are_between(view.rows.entries, view.rows.used, bounds.ends_after, bounds.last_start)
+  picked_are_between(view.near.entries, view.near.used, bounds.ends_after, bounds.last_start)
+  picked_are_between(view.rows.entries, view.rows.used, bounds.ends_after, bounds.last_start)
 }
 
 // Returns each lane's key, or the highest there is for a lane that isn't in use.
@@ -242,8 +243,8 @@ pub proof fn lanes_in_use(view: View) {
 
   claim (view.in_lanes().size == 0) == (view.near.used == 0 and view.rows.used == 0)
 
-  rows.picked_has(view.near.entries, view.near.used)
-  rows.picked_has(view.rows.entries, view.rows.used)
+  picked_has(view.near.entries, view.near.used)
+  picked_has(view.rows.entries, view.rows.used)
   bits.an_empty_set_has_no_lanes(view.near.used)
   bits.an_empty_set_has_no_lanes(view.rows.used)
 }
