@@ -4,13 +4,12 @@
 // The last few open spans are "near": up to 32 that fit in lanes. Each page has its own copy of
 // those. The rest are "far". They're usually long and seldom change, so pages share a list of them.
 import parallel
-import ./bounds { Bounds }
+import ./bounds { Bounds, between, between_again, between_has }
 import ./lanes { Lanes, are_columns, are_narrow, widest }
 import ./layout { Tags, page_rows }
 import ./meaning
+import ./page_facts { joined }
 import ./picked { picked_are_between }
-import ./rows { joined }
-import ./rules { between }
 import ./search { Pages }
 import ./sink { Sink }
 import ./span { Entry }
@@ -437,7 +436,7 @@ pub proof fn open_spans_are_earlier_rows(pages: Pages, number: Int) {
     entry.start <= base < entry.end and meaning.fits(pages.packed.header.tags, entry)
   }
 
-  rows.around(all, number, 0)
+  page_facts.around(all, number, 0)
   prove every n in 0..number {
     every k in 0..all[n].size { meaning.fits(pages.packed.header.tags, all[n][k]) }
   } by {
@@ -451,8 +450,8 @@ pub proof fn open_spans_are_earlier_rows(pages: Pages, number: Int) {
     )
   }
 
-  rows.joined_has_only_rows(all, number)
-  rows.between_has(joined(all, number), base, Int.max_value())
+  page_facts.joined_has_only_rows(all, number)
+  between_has(joined(all, number), base, Int.max_value())
 }
 
 // The spans that are open at a page's base, in order.
@@ -504,7 +503,7 @@ inline fn Open.pass(edit self, pages: Pages, number: Size, is_narrow: Bool) fail
   base = pages.bases.marks[number + 1]
   spec (earlier, own) = (joined(pages.rows(), number), pages.rows()[number])
 
-  proof rows.between_again(earlier, pages.bases.marks[number], base, Int.max_value())
+  proof between_again(earlier, pages.bases.marks[number], base, Int.max_value())
   @close_by(base)
   if is_narrow {
     page = Lanes.of_page(pages.packed, number)

@@ -31,7 +31,7 @@ import ./bits
 import ./field { Width, width_for }
 import ./meaning { Stored }
 import ./nesting { Vector, vector_at }
-import ./rows { joined }
+import ./page_facts { joined }
 import ./span { Entry, advance, distance }
 
 pub const magic = "NSPANIX"

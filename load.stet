@@ -4,7 +4,7 @@ import ./damage { Damaged }
 import ./field { Width, padding }
 import ./layout { Header, Packed, Tags, header_size, magic, page_rows }
 import ./nesting
-import ./rows
+import ./page_facts
 import ./rules { has_each_id }
 import ./search { Pages }
 
@@ -144,7 +144,7 @@ simd fn check_part(pages: Pages, from: Size, to: Size) -> List<u64> fails Damage
 
     if unsound != 0 { fail Damaged.bad_list(header.page_at(number)) }
     for k in 0..page.row_count {
-      proof rows.around(pages.rows(), number, k)
+      proof page_facts.around(pages.rows(), number, k)
       seen[Int(ids[k] / 64)] |= u64(1) << Int(ids[k] % 64)
     }
   }

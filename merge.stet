@@ -1,8 +1,7 @@
 // Answers the queries by label that look for overlaps. It goes through the spans of several labels
 // in the index's order, with a cursor for each label.
-import ./bounds { Bounds, within }
+import ./bounds { Bounds, between_is_in_order, within }
 import ./grouped { Grouped, Unread, distinct_labels, rows_are_the_listed_spans }
-import ./rows { between_is_in_order }
 import ./rules { chosen, comes_before, is_in_order, is_tightest }
 import ./sink { Found, Sink, Tightest }
 import ./span { Entry }

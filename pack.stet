@@ -6,7 +6,7 @@ import ./layout { Header, Packed, Shape, Tags, page_rows }
 import ./meaning
 import ./nesting { Vector }
 import ./order { Batches, Sorted }
-import ./rows
+import ./page_facts
 import ./rules { is_copy_of }
 import ./search { Pages }
 import ./span { Entry, Span, distance }
@@ -20,7 +20,7 @@ pub fn pages_of(spans: [Span]) -> Pages {
   pages = Pages.of(pack(spans)) catch e { panic("a new index isn't sound: {e}") }
   proof {
     search.pages_are_sound(pages)
-    rows.joined_has_only_rows(pages.rows(), pages.rows().size)
+    page_facts.joined_has_only_rows(pages.rows(), pages.rows().size)
   }
 
   pages

@@ -1,7 +1,7 @@
 // Goes through those of up to 32 entries that a set of lanes picks out.
 import masks { Lane32 }
 import ./bits
-import ./rules { between }
+import ./bounds { between }
 import ./span { Entry }
 
 // The entries whose lanes are in a set.

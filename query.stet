@@ -1,14 +1,14 @@
 // Answers a query from one page and its guide, and from the later pages that a window reaches.
 // Whatever that doesn't settle goes to search.stet.
 import ./bits
-import ./bounds { Bounds, within }
+import ./bounds { Bounds, between, between_has, within, within_joins }
 import ./forecast { Forecast }
 import ./guide { Guides }
 import ./lanes { Lanes }
 import ./layout { Tags, page_rows }
-import ./rows { around, joined }
+import ./page_facts { around, joined }
 import ./ruler
-import ./rules { between, is_first_to_start, is_last_to_end, is_nearest, is_tighter, is_tightest }
+import ./rules { is_first_to_start, is_last_to_end, is_nearest, is_tighter, is_tightest }
 import ./search { Pages, pages_are_sound, tables_bound_the_rows }
 import ./sink { Found, Sink, Tightest }
 import ./span { Entry, Neighbor }
@@ -109,7 +109,7 @@ inline fn Guided.lanes(self, number: Size) -> Lanes {
   prove every k in 0..own.size {
     every j in 0..k { rules.comes_before(own[j], own[k]) }
   } by {
-    rows.rows_are_in_order(@pages.rows(), number, j, number, k)
+    page_facts.rows_are_in_order(@pages.rows(), number, j, number, k)
   }
 
   Lanes.of_page(@pages.packed, number)
@@ -199,7 +199,7 @@ inline fn Guided.each_on_later_pages<S: Sink, E>(
     }
 
     spec later = later + within(own, bounds)
-    proof rows.within_joins(joined(@pages.rows(), number), own, bounds)
+    proof within_joins(joined(@pages.rows(), number), own, bounds)
   }
 
   proof search.later_pages_start_later(@pages, last + 1, bounds)
@@ -304,14 +304,14 @@ pub simd fn Guided.tightest(self, point: Int) -> Entry? {
   shown.each_in_lanes(@tags(), edit tightest, (edit inner, entry) => inner.add(entry))
   prove every entry in in_lanes { tightest.best is some(best) and not is_tighter(entry, best) }
   prove tightest.best is not some(best) or in_lanes.has(best)
-  proof rows.between_has(shown.far.entries, point, Int.max_value())
+  proof between_has(shown.far.entries, point, Int.max_value())
   if tightest.best is none or not shown.far.is_steady {
     shown.each_far_ending_after(point, edit tightest, (edit inner, entry) => inner.add(entry))
   }
 
   prove every entry in covering { tightest.best is some(best) and not is_tighter(entry, best) }
   prove tightest.best is not some(best) or covering.has(best)
-  proof rows.between_has(@pages.all(), point, point)
+  proof between_has(@pages.all(), point, point)
   tightest.best
 }
 
@@ -351,8 +351,8 @@ inline fn Guided.latest_in_view(self, number: Size, position: Int) -> view.Lates
 
   proof a_view_is_part_of_all(shown, @pages, number)
   prove every entry in shown.far.entries { entry.end > position } by {
-    rows.between_has(joined(all, number), shown.rows.base, Int.max_value())
-    rows.joined_has_only_rows(all, number)
+    between_has(joined(all, number), shown.rows.base, Int.max_value())
+    page_facts.joined_has_only_rows(all, number)
   }
 
   spec (near, base) = (shown.near.entries, shown.rows.base)
@@ -365,7 +365,7 @@ inline fn Guided.latest_in_view(self, number: Size, position: Int) -> view.Lates
   }
 
   latest = shown.latest(@tags(), position)
-  proof rows.joined_has_only_rows(all, all.size)
+  proof page_facts.joined_has_only_rows(all, all.size)
 
   latest
 }
@@ -478,7 +478,7 @@ proof fn first_on_a_page_is_first(pages: Pages, number: Int, position: Int, best
 
   if number + 1 < all.size { around(all, number + 1, 0) }
 
-  rows.joined_has_only_rows(all, all.size)
+  page_facts.joined_has_only_rows(all, all.size)
 }
 
 inline fn Guided.page_before(self, position: Int) -> Int {

@@ -14,11 +14,6 @@ pub spec fn is_in_order(entries: [Entry]) -> Bool {
   }
 }
 
-// The entries that end after one position, and start at or before another.
-pub spec fn between(entries: [Entry], ends_after: Int, last_start: Int) -> [Entry] {
-  entries.filter(entry => entry.end > ends_after and entry.start <= last_start)
-}
-
 // Whether one entry wins a tie: it's shorter, or it's as short and was added earlier.
 pub spec fn is_tighter(a: Entry, b: Entry) -> Bool {
   a.end - a.start < b.end - b.start or (a.end - a.start == b.end - b.start and a.id < b.id)

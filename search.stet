@@ -3,12 +3,12 @@ import ./bits
 import ./bounds { Bounds, within }
 import ./damage { Damaged }
 import ./layout { Packed, Page, Row }
+import ./page_facts { are_in_order, around, is_furthest_end, joined, rows_are_in_order }
 import ./picked { Picks, picked_are_between }
 import ./queue { Queue }
 import ./reach { Reach }
-import ./rows { are_in_order, around, is_furthest_end, joined, rows_are_in_order }
-import ./rules { is_first_to_start, is_last_to_end, is_tightest }
 import ./ruler { Ruler }
+import ./rules { is_first_to_start, is_last_to_end, is_tightest }
 import ./sink { Sink, Tightest }
 import ./span { Entry }
 import ./survey { is_sound, survey }
@@ -132,7 +132,7 @@ pub proof fn later_pages_start_later(pages: Pages, count: Int, bounds: Bounds) {
   claim within(pages.all(), bounds) == within(joined(pages.rows(), count), bounds)
 
   tables_bound_the_rows(pages)
-  rows.skip_pages(pages.rows(), count, pages.rows().size, bounds)
+  page_facts.skip_pages(pages.rows(), count, pages.rows().size, bounds)
 }
 
 // Does the same on the first few pages.
@@ -174,7 +174,7 @@ proof fn skip_clear_pages(pages: Pages, from: Int, to: Int, bounds: Bounds) {
 
   claim within(joined(pages.rows(), to), bounds) == within(joined(pages.rows(), from), bounds)
 
-  rows.skip_pages(pages.rows(), from, to, bounds)
+  page_facts.skip_pages(pages.rows(), from, to, bounds)
 }
 
 // The innermost span isn't enough to look at, since spans that overlap without nesting can cover
@@ -260,7 +260,7 @@ pub simd fn Pages.before(self, position: Int) -> Entry? {
 
   (edge, last_page) = @last_end(position)
   spec all = @rows()
-  proof rows.joined_has_only_rows(all, all.size)
+  proof page_facts.joined_has_only_rows(all, all.size)
 
   if edge == Int.min_value() {
     // There may be no such span. If there is, it's the shortest of those that start first.
@@ -347,7 +347,7 @@ pub simd fn Pages.after(self, position: Int) -> Entry? {
   spec all = @rows()
   proof {
     tables_bound_the_rows(self)
-    rows.joined_has_only_rows(all, all.size)
+    page_facts.joined_has_only_rows(all, all.size)
   }
 
   start = try @first_start(position)
@@ -378,7 +378,7 @@ inline fn Pages.first_duplicate(self, page: Page, row: Row) -> Entry {
   var first = bits.lowest(page.rows_where(k => (page.starts[k] == start) & (page.ends[k] == end)))
   var high = page.number, best = @packed.entry(page, first)
   spec all = @rows()
-  proof rows.joined_has_only_rows(all, all.size)
+  proof page_facts.joined_has_only_rows(all, all.size)
 
   // Duplicates are side by side, so a binary search finds the first page that has one.
   var low = if first > 0 { high } else { max(@pages_before(start) - 1, 0) }

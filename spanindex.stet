@@ -5,7 +5,7 @@
 
 pub module
 
-import ./bounds { Bounds }
+import ./bounds { Bounds, between, between_is_in_order }
 import ./damage
 import ./grouped { Grouped }
 import ./layout
@@ -13,8 +13,8 @@ import ./load
 import ./merge
 import ./neighbors
 import ./pack
+import ./page_facts
 import ./query { Guided }
-import ./rows
 import ./rules
 import ./search
 import ./sink { Visited }
@@ -59,7 +59,7 @@ proof fn no_span_is_lost(index: Index, spans: [Span]) {
     any entry in index.listed() { entry.id == id }
   }
 
-  rows.joined_is_in_order(pages.rows(), pages.rows().size)
+  page_facts.joined_is_in_order(pages.rows(), pages.rows().size)
   pigeonhole_in_range(index.listed(), entry => entry.id, 0, spans.size)
 }
 
@@ -118,7 +118,7 @@ pub fn Index.entries(self) -> List<Entry> {
   claim terminates
   claim result == @listed() and rules.is_in_order(result)
 
-  proof rows.joined_is_in_order(@guided.pages.rows(), @guided.pages.rows().size)
+  proof page_facts.joined_is_in_order(@guided.pages.rows(), @guided.pages.rows().size)
   @guided.pages.packed.entries()
 }
 
@@ -168,11 +168,11 @@ inline fn Index.visit_overlapping<E>(
 proof fn overlaps_are_between(index: Index, start: Int, end: Int) {
   spec found = rules.overlapping(index.listed(), start, end)
 
-  claim found == rules.between(index.listed(), start, end - 1)
+  claim found == between(index.listed(), start, end - 1)
   claim rules.is_in_order(found)
 
-  rows.joined_is_in_order(index.guided.pages.rows(), index.guided.pages.rows().size)
-  rows.between_is_in_order(index.listed(), start, end - 1)
+  page_facts.joined_is_in_order(index.guided.pages.rows(), index.guided.pages.rows().size)
+  between_is_in_order(index.listed(), start, end - 1)
 }
 
 // Returns the spans that start at or before the point, and end after it.

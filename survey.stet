@@ -4,7 +4,7 @@ import parallel
 import ./bits
 import ./damage { Damaged }
 import ./layout { Packed, Page, page_rows }
-import ./rows { are_in_order, follows_on, is_furthest_end, joined }
+import ./page_facts { are_in_order, follows_on, is_furthest_end, joined }
 import ./rules { comes_before }
 import ./span { Entry }
 

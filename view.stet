@@ -1,13 +1,15 @@
 // A guided page's rows, and the spans that are open at its base. Those are all the spans that can
 // cover a position on the page.
 import ./bits
-import ./bounds { Bounds, within }
+import ./bounds {
+  Bounds, all_start_in_time, between, between_again, between_has, between_is_in_order, within,
+}
 import ./guide { Far, Guides, are_steady, next_base, open_at }
 import ./lanes { Lanes }
 import ./layout { Tags, page_rows }
+import ./page_facts { joined }
 import ./picked { picked, picked_are_between, picked_has }
-import ./rows { joined }
-import ./rules { between, comes_before, is_in_order, is_tighter }
+import ./rules { comes_before, is_in_order, is_tighter }
 import ./search { Pages }
 import ./sink { Sink }
 import ./span { Entry }
@@ -116,13 +118,8 @@ pub proof fn a_view_is_enough(view: View, pages: Pages, number: Int, bounds: Bou
   claim within(joined(pages.rows(), number + 1), bounds)
     == between(view.far.entries, bounds.ends_after, Int.max_value()) + view.in_lanes()
 
-  rows.between_again(
-    joined(pages.rows(), number),
-    view.rows.base,
-    bounds.ends_after,
-    bounds.last_start,
-  )
-  rows.all_start_in_time(view.far.entries, bounds.ends_after, bounds.last_start)
+  between_again(joined(pages.rows(), number), view.rows.base, bounds.ends_after, bounds.last_start)
+  all_start_in_time(view.far.entries, bounds.ends_after, bounds.last_start)
   picked_are_between(view.near.entries, view.near.used, bounds.ends_after, bounds.last_start)
   picked_are_between(view.rows.entries, view.rows.used, bounds.ends_after, bounds.last_start)
 }
@@ -331,27 +328,27 @@ pub proof fn a_view_is_part_of_all(view: View, pages: Pages, number: Int) {
     }
   }
 
-  rows.joined_is_in_order(all, number)
-  rows.between_is_in_order(joined(all, number), view.rows.base, Int.max_value())
-  rows.between_has(joined(all, number), view.rows.base, Int.max_value())
-  rows.joined_has_only_rows(all, number)
+  page_facts.joined_is_in_order(all, number)
+  between_is_in_order(joined(all, number), view.rows.base, Int.max_value())
+  between_has(joined(all, number), view.rows.base, Int.max_value())
+  page_facts.joined_has_only_rows(all, number)
 
   prove every k in 0..all[number].size {
     every j in 0..k { comes_before(all[number][j], all[number][k]) }
   } by {
-    rows.rows_are_in_order(all, number, j, number, k)
+    page_facts.rows_are_in_order(all, number, j, number, k)
   }
 
   prove every n in 0..all.size {
     every k in 0..all[n].size { pages.all().has(all[n][k]) }
   } by {
-    rows.around(all, n, k)
+    page_facts.around(all, n, k)
   }
 
   prove every n in 0..number {
     every k in 0..all[n].size { joined(all, number).has(all[n][k]) }
   } by {
-    rows.joined_has_each_row(all, number, n, k)
+    page_facts.joined_has_each_row(all, number, n, k)
   }
 
   prove every a in view.near.entries {
@@ -363,6 +360,6 @@ pub proof fn a_view_is_part_of_all(view: View, pages: Pages, number: Int) {
   prove every a in view.near.entries {
     every k in 0..all[number].size { comes_before(a, all[number][k]) }
   } by {
-    rows.around(all, number, k)
+    page_facts.around(all, number, k)
   }
 }

@@ -1,6 +1,6 @@
 // Facts about entries that are cut into pages, for proofs. `rows[n][k]` is page n's row k.
 import ./bounds { Bounds, within }
-import ./rules { between, comes_before, is_in_order }
+import ./rules { comes_before, is_in_order }
 import ./span { Entry }
 
 // The entries of the first few pages.
@@ -99,22 +99,6 @@ pub spec fn is_furthest_end(entries: [Entry], end: Int) -> Bool {
   (every entry in entries { entry.end <= end }) and any entry in entries { entry.end == end }
 }
 
-pub proof fn within_joins(a: [Entry], b: [Entry], bounds: Bounds) {
-  claim within(a + b, bounds) == within(a, bounds) + within(b, bounds)
-}
-
-pub proof fn between_has(entries: [Entry], ends_after: Int, last_start: Int) {
-  spec found = between(entries, ends_after, last_start)
-
-  claim every entry in found {
-    entries.has(entry) and entry.end > ends_after and entry.start <= last_start
-  }
-
-  claim every entry in entries {
-    if entry.end > ends_after and entry.start <= last_start { found.has(entry) }
-  }
-}
-
 // Pages that have nothing for a query can be skipped.
 pub proof fn skip_pages(rows: [List<Entry>], from: Int, to: Int, bounds: Bounds) {
   require 0 <= from <= to <= rows.size
@@ -129,38 +113,4 @@ pub proof fn skip_pages(rows: [List<Entry>], from: Int, to: Int, bounds: Bounds)
   claim within(joined(rows, to), bounds) == within(joined(rows, from), bounds)
 
   if from < to { skip_pages(rows, from, to - 1, bounds) }
-}
-
-pub proof fn between_again(entries: [Entry], first: Int, ends_after: Int, last_start: Int) {
-  require first <= ends_after
-  decreases entries.size
-
-  claim between(between(entries, first, Int.max_value()), ends_after, last_start)
-    == between(entries, ends_after, last_start)
-
-  if entries.size > 0 {
-    between_again(entries[..entries.size - 1], first, ends_after, last_start)
-  }
-}
-
-pub proof fn between_is_in_order(entries: [Entry], ends_after: Int, last_start: Int) {
-  require is_in_order(entries)
-  decreases entries.size
-
-  claim is_in_order(between(entries, ends_after, last_start))
-
-  if entries.size > 0 {
-    between_is_in_order(entries[..entries.size - 1], ends_after, last_start)
-  }
-}
-
-pub proof fn all_start_in_time(entries: [Entry], ends_after: Int, last_start: Int) {
-  require every entry in entries { entry.start <= last_start }
-  decreases entries.size
-
-  claim between(entries, ends_after, last_start) == between(entries, ends_after, Int.max_value())
-
-  if entries.size > 0 {
-    all_start_in_time(entries[..entries.size - 1], ends_after, last_start)
-  }
 }
