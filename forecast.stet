@@ -26,7 +26,7 @@ pub type Forecast { scale: Scale, points: List<Point> }
   claim @points.size == @scale.cell_count() + 1
 
 internal fn Forecast.of(pages: Pages, guides: Guides) -> Forecast? {
-  proved require guides.pages.size == pages.rows().size
+  proved require guides.pages.size == pages.by_page().size
   claim never panics
   claim terminates
 
@@ -39,7 +39,7 @@ internal fn Forecast.of(pages: Pages, guides: Guides) -> Forecast? {
 }
 
 inline fn point_at(pages: Pages, guides: Guides, position: Int) -> Point {
-  proved require guides.pages.size == pages.rows().size
+  proved require guides.pages.size == pages.by_page().size
     and any base in pages.bases.marks { base <= position }
   claim never panics
   claim terminates

@@ -58,9 +58,9 @@ pub type Guides { pub readonly pages: List<Guide>, sections: List<Section>, list
 
 // The spans of earlier pages that end after a page's base, in order.
 pub spec fn open_at(pages: Pages, number: Int) -> [Entry] {
-  require 0 <= number < pages.rows().size
+  require 0 <= number < pages.by_page().size
 
-  between(joined(pages.rows(), number), pages.bases.marks[number], Int.max_value())
+  between(joined(pages.by_page(), number), pages.bases.marks[number], Int.max_value())
 }
 
 pub spec fn next_base(pages: Pages, number: Int) -> Int {
@@ -87,7 +87,7 @@ spec fn are_open(
 ) -> Bool {
   opaque
 
-  require 0 <= number < pages.rows().size
+  require 0 <= number < pages.by_page().size
 
   open = open_at(pages, number)
   open.size == far.size + near_count
@@ -108,8 +108,8 @@ spec fn is_right(
   spare: Int,
 ) -> Bool {
   opaque
-  if not (0 <= number < pages.rows().size) { return false }
-  if guide.is_narrow() and not are_narrow(pages.rows()[number]) { return false }
+  if not (0 <= number < pages.by_page().size) { return false }
+  if guide.is_narrow() and not are_narrow(pages.by_page()[number]) { return false }
   if not guide.is_present() { return true }
 
   stride = 4 + pages.packed.header.tags.width
@@ -130,7 +130,7 @@ spec fn is_right(
 
 pub spec fn Guides.fit(self, pages: Pages) -> Bool {
   opaque
-  @pages.size == pages.rows().size and every n in 0..@pages.size {
+  @pages.size == pages.by_page().size and every n in 0..@pages.size {
     is_right(pages, n, @pages[n], @sections[n / section_pages], @lists, lanes.columns_padding)
   }
 }
@@ -152,7 +152,7 @@ pub inline fn Guides.prefetch_near(self, at: Int, lines: Int) {
 // Returns the spans that are open at a guided page's base: the far ones, and then the near ones.
 internal inline fn Guides.open(self, pages: Pages, number: Size, base: lanes.Base) -> (Far, Lanes) {
   proved require @fit(pages)
-    and number < pages.rows().size
+    and number < pages.by_page().size
     and number < @pages.size
     and @pages[number].is_present()
   proved require base == pages.bases.marks[number]
@@ -199,13 +199,13 @@ type Made { guides: List<Guide>, lists: Lists }
 const alone = Section { near_at: 0, far_lists_at: 0 }
 
 spec fn Made.fits(self, pages: Pages, first: Int) -> Bool {
-  @guides.size == min(pages.rows().size - first, section_pages)
+  @guides.size == min(pages.by_page().size - first, section_pages)
     and every i in 0..@guides.size { is_right(pages, first + i, @guides[i], alone, @lists, 0) }
 }
 
 // Whether these are the right guides for the first few sections.
 spec fn Guides.fit_so_far(self, pages: Pages) -> Bool {
-  @pages.size == min(pages.rows().size, @sections.size * section_pages)
+  @pages.size == min(pages.by_page().size, @sections.size * section_pages)
     and every n in 0..@pages.size {
       is_right(pages, n, @pages[n], @sections[n / section_pages], @lists, 0)
     }
@@ -214,7 +214,7 @@ spec fn Guides.fit_so_far(self, pages: Pages) -> Bool {
 pub fn Guides.of(pages: Pages) -> Guides {
   claim never panics
   claim terminates
-  claim result.fit(pages) and result.pages.size == pages.rows().size
+  claim result.fit(pages) and result.pages.size == pages.by_page().size
 
   header = pages.packed.header
   var all = Guides { pages: [], sections: [], lists: Lists {} }
@@ -247,7 +247,7 @@ pub fn Guides.of(pages: Pages) -> Guides {
 }
 
 fn make_wave(pages: Pages, first: Size, count: Size) -> List<Made> {
-  proved require (first + count - 1) * section_pages < pages.rows().size
+  proved require (first + count - 1) * section_pages < pages.by_page().size
   claim never panics
   claim terminates
   claim result.size == count
@@ -258,7 +258,7 @@ fn make_wave(pages: Pages, first: Size, count: Size) -> List<Made> {
 
 fn Guides.append(edit self, made: Made, pages: Pages) {
   proved require @fit_so_far(pages)
-    and @sections.size * section_pages < pages.rows().size
+    and @sections.size * section_pages < pages.by_page().size
     and made.fits(pages, @sections.size * section_pages)
   claim never panics
   claim @fit_so_far(pages) and @sections.size == (old @sections).size + 1
@@ -319,7 +319,7 @@ proof fn a_guide_stays_right(
 }
 
 simd fn make_section(pages: Pages, first: Size) -> Made {
-  proved require first < pages.rows().size
+  proved require first < pages.by_page().size
   claim never panics
   claim terminates
   claim result.fits(pages, first)
@@ -335,9 +335,9 @@ simd fn make_section(pages: Pages, first: Size) -> Made {
 }
 
 inline fn unguided(pages: Pages, number: Size) -> Guide {
-  proved require number < pages.rows().size
+  proved require number < pages.by_page().size
   claim never panics
-  claim not result.is_present() and (not result.is_narrow() or are_narrow(pages.rows()[number]))
+  claim not result.is_present() and (not result.is_narrow() or are_narrow(pages.by_page()[number]))
 
   proof search.tables_bound_the_rows(pages)
   is_narrow = lanes.is_narrow(pages.bases.marks[number], pages.reach.furthest_end(number))
@@ -350,7 +350,7 @@ data TooMany {}
 // it has made are still right.
 inline fn sweep(pages: Pages, first: Size, edit guides: [Guide], edit lists: Lists) fails TooMany {
   spec stride = 4 + pages.packed.header.tags.width
-  proved require 0 < guides.size <= section_pages and first + guides.size <= pages.rows().size
+  proved require 0 < guides.size <= section_pages and first + guides.size <= pages.by_page().size
   proved require lists.near.size == 0 and lists.far_lists.size == 0
   proved require every i in 0..guides.size {
     is_right(pages, first + i, guides[i], alone, lists, 0)
@@ -404,7 +404,7 @@ inline fn write_guide(
   edit lists: Lists,
 ) -> Guide fails TooMany {
   spec stride = 4 + pages.packed.header.tags.width
-  proved require number < pages.rows().size and are_narrow(pages.rows()[number])
+  proved require number < pages.by_page().size and are_narrow(pages.by_page()[number])
   proved require open.entries() == open_at(pages, number)
     and open.fits(lists)
     and few_end_by(open.far, next_base(pages, number))
@@ -427,10 +427,10 @@ inline fn write_guide(
 }
 
 pub proof fn open_spans_are_earlier_rows(pages: Pages, number: Int) {
-  require 0 <= number < pages.rows().size
+  require 0 <= number < pages.by_page().size
 
   spec base = pages.bases.marks[number]
-  spec all = pages.rows()
+  spec all = pages.by_page()
 
   claim every entry in open_at(pages, number) {
     entry.start <= base < entry.end and meaning.fits(pages.packed.header.tags, entry)
@@ -492,8 +492,8 @@ Open is Sink {
 
 // Moves on from one page's base to the next's.
 inline fn Open.pass(edit self, pages: Pages, number: Size, is_narrow: Bool) fails TooMany {
-  proved require number + 1 < pages.rows().size and @entries() == open_at(pages, number)
-  proved require not is_narrow or are_narrow(pages.rows()[number])
+  proved require number + 1 < pages.by_page().size and @entries() == open_at(pages, number)
+  proved require not is_narrow or are_narrow(pages.by_page()[number])
   claim never panics
   claim terminates
   claim if succeeds {
@@ -501,7 +501,7 @@ inline fn Open.pass(edit self, pages: Pages, number: Size, is_narrow: Bool) fail
   }
 
   base = pages.bases.marks[number + 1]
-  spec (earlier, own) = (joined(pages.rows(), number), pages.rows()[number])
+  spec (earlier, own) = (joined(pages.by_page(), number), pages.by_page()[number])
 
   proof between_again(earlier, pages.bases.marks[number], base, Int.max_value())
   @close_by(base)

@@ -86,9 +86,9 @@ pub spec fn Lanes.is_like(self, other: Lanes) -> Bool {
 internal inline fn Lanes.of_page(packed: Packed, number: Size) -> Lanes {
   proved require number < packed.header.page_count
     and packed.is_sound_page(number)
-    and are_narrow(packed.rows()[number])
+    and are_narrow(packed.by_page()[number])
   claim never panics
-  claim result.entries == packed.rows()[number] and result.are_all_used()
+  claim result.entries == packed.by_page()[number] and result.are_all_used()
   claim result.base == result.entries[0].start and result.format == packed.header.tags
 
   proof {
@@ -97,7 +97,7 @@ internal inline fn Lanes.of_page(packed: Packed, number: Size) -> Lanes {
   }
 
   spec stored = packed.stored(number)
-  spec entries = packed.rows()[number]
+  spec entries = packed.by_page()[number]
   bytes = packed.bytes[packed.header.page_at(number)..]
   shape = layout.Shape.of(bytes.load_le64(layout.shape_at))
   prove shape == stored.shape()
@@ -150,7 +150,7 @@ proof fn a_page_has_its_tags(packed: Packed, number: Size) {
 
   require number < packed.header.page_count, packed.is_sound_page(number)
 
-  claim at <= packed.bytes.size and are_tags(packed.bytes[at..], format, packed.rows()[number])
+  claim at <= packed.bytes.size and are_tags(packed.bytes[at..], format, packed.by_page()[number])
 
   layout.a_sound_page_has_its_rows(packed, number)
 }

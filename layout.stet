@@ -38,7 +38,7 @@ pub const magic = "NSPANIX"
 pub const version: u8 = 2
 pub const header_size = 48
 
-pub const page_rows = nesting.rows
+pub const page_rows = nesting.page_rows
 pub type Row = Int where 0 <= it < page_rows
 pub type RowCount = Int where 0 <= it <= page_rows
 
@@ -238,7 +238,7 @@ pub spec fn Packed.is_sound_page(self, number: Int) -> Bool {
 }
 
 // Each page's entries.
-pub spec fn Packed.rows(self) -> [List<Entry>] {
+pub spec fn Packed.by_page(self) -> [List<Entry>] {
   opaque
 
   claim result.size == @header.page_count
@@ -252,16 +252,16 @@ pub proof fn a_sound_page_has_its_rows(packed: Packed, number: Int) {
   require packed.is_sound_page(number)
 
   claim packed.can_read(number) and 0 <= number < packed.header.page_count
-  claim packed.rows()[number].size == stored.shape().row_count
+  claim packed.by_page()[number].size == stored.shape().row_count
     and 0 < stored.shape().row_count <= page_rows
   claim stored.start(0) == stored.base()
-  claim every k in 0..packed.rows()[number].size {
+  claim every k in 0..packed.by_page()[number].size {
     stored.start(k) <= stored.end(k)
-      and packed.rows()[number][k]
+      and packed.by_page()[number][k]
         == meaning.entry(packed.header.tags, stored.tag(k), stored.start(k), stored.end(k))
   }
 
-  unfold packed.rows()
+  unfold packed.by_page()
 }
 
 pub proof fn page_is_inside(packed: Packed, number: Size) {
@@ -396,9 +396,10 @@ pub spec fn Page.is_from(self, packed: Packed) -> Bool {
   packed.is_sound_page(@number)
     and @number < packed.header.page_count
     and @tags_at == header_size + @number * packed.header.page_size() + tags_at
-    and 0 < @row_count == packed.rows()[@number].size
+    and 0 < @row_count == packed.by_page()[@number].size
     and every k in 0..@row_count {
-      @starts[k] == packed.rows()[@number][k].start and @ends[k] == packed.rows()[@number][k].end
+      @starts[k] == packed.by_page()[@number][k].start
+        and @ends[k] == packed.by_page()[@number][k].end
     }
 }
 
@@ -463,7 +464,7 @@ pub inline fn Page.rows_where(self, passes: fn(Row) -> Bool) -> u32 {
 internal inline fn Packed.entry(self, page: Page, row: Row) -> Entry {
   proved require page.is_from(self) and row < page.row_count
   claim never panics
-  claim result == @rows()[page.number][row]
+  claim result == @by_page()[page.number][row]
 
   proof a_sound_page_has_its_rows(self, page.number)
 
@@ -485,14 +486,14 @@ internal simd fn Packed.entries(self) -> List<Entry> {
   proved require every number in 0..@header.page_count { @is_sound_page(number) }
   claim never panics
   claim terminates
-  claim result == joined(@rows(), @header.page_count)
+  claim result == joined(@by_page(), @header.page_count)
 
   var found = List<Entry>()
   found.reserve_exact(@header.size)
   for number in 0..@header.page_count {
     page = @sound_page(number)
     for row in 0..page.row_count {
-      invariant found == joined(@rows(), number) + @rows()[number][..row]
+      invariant found == joined(@by_page(), number) + @by_page()[number][..row]
 
       found.push(@entry(page, row))
     }

@@ -126,7 +126,7 @@ simd fn check_part(pages: Pages, from: Size, to: Size) -> List<u64> fails Damage
     page = packed.sound_page(number)
     proof layout.a_sound_page_has_its_rows(packed, number)
     for k in 0..page.row_count {
-      invariant every j in 0..k { ids[j] == pages.rows()[number][j].id }
+      invariant every j in 0..k { ids[j] == pages.by_page()[number][j].id }
 
       proof layout.tag_is_inside(packed, number, k)
       tag_at = page.tags_at + k * header.tags.width
@@ -144,7 +144,7 @@ simd fn check_part(pages: Pages, from: Size, to: Size) -> List<u64> fails Damage
 
     if unsound != 0 { fail Damaged.bad_list(header.page_at(number)) }
     for k in 0..page.row_count {
-      proof page_facts.around(pages.rows(), number, k)
+      proof page_facts.around(pages.by_page(), number, k)
       seen[Int(ids[k] / 64)] |= u64(1) << Int(ids[k] % 64)
     }
   }

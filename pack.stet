@@ -20,7 +20,7 @@ pub fn pages_of(spans: [Span]) -> Pages {
   pages = Pages.of(pack(spans)) catch e { panic("a new index isn't sound: {e}") }
   proof {
     search.pages_are_sound(pages)
-    page_facts.joined_has_only_rows(pages.rows(), pages.rows().size)
+    page_facts.joined_has_only_rows(pages.by_page(), pages.by_page().size)
   }
 
   pages
@@ -70,7 +70,7 @@ fn tags_for(spans: [Span], labels: order.Range) -> Tags {
 // Each batch starts a new page, so the batches can be written at the same time.
 pub fn pack(spans: [Span], batch_size: Size = order.usual_batch_size) -> Packed {
   claim result.header.size == spans.size and result.header.is_stored_in(result.bytes)
-  claim every page in result.rows() {
+  claim every page in result.by_page() {
     every entry in page { is_copy_of(entry, spans) }
   }
 
@@ -404,7 +404,7 @@ proof fn packed_rows_are_true(spans: [Span], packed: Packed, joined: [u8]) {
     joined[end..],
   )
 
-  claim every page in packed.rows() {
+  claim every page in packed.by_page() {
     every entry in page { is_copy_of(entry, spans) }
   }
 

@@ -15,7 +15,7 @@ import ./span { Entry, Neighbor }
 import ./view { View, a_view_is_enough, a_view_is_part_of_all }
 
 pub type Guided { pub readonly pages: Pages, guides: Guides, forecast: Forecast? }
-  claim @guides.fit(@pages) and @guides.pages.size == @pages.rows().size
+  claim @guides.fit(@pages) and @guides.pages.size == @pages.by_page().size
 
 pub fn Guided.of(take pages: Pages) -> Guided {
   claim never panics
@@ -96,20 +96,20 @@ inline fn Guided.last_page(self, first: Size, bounds: Bounds) -> Size {
 
 // Reads a narrow page's rows.
 inline fn Guided.lanes(self, number: Size) -> Lanes {
-  proved require number < @pages.rows().size and @guides.pages[number].is_narrow()
+  proved require number < @pages.by_page().size and @guides.pages[number].is_narrow()
   claim never panics
-  claim result.entries == @pages.rows()[number]
+  claim result.entries == @pages.by_page()[number]
     and result.are_all_used()
     and result.format == @tags()
   claim result.base == @pages.bases.marks[number] and result.entries.size > 0
   claim every entry in result.entries { entry.start >= result.base }
   claim rules.is_in_order(result.entries)
 
-  spec own = @pages.rows()[number]
+  spec own = @pages.by_page()[number]
   prove every k in 0..own.size {
     every j in 0..k { rules.comes_before(own[j], own[k]) }
   } by {
-    page_facts.rows_are_in_order(@pages.rows(), number, j, number, k)
+    page_facts.rows_are_in_order(@pages.by_page(), number, j, number, k)
   }
 
   Lanes.of_page(@pages.packed, number)
@@ -123,11 +123,11 @@ inline fn Guided.each_starting_by<S: Sink, E>(
   edit sink: S,
   visit: fn(edit S, Entry) fails E,
 ) fails E {
-  proved require number < @pages.rows().size
+  proved require number < @pages.by_page().size
     and @guides.pages[number].is_narrow()
     and @pages.bases.marks[number] <= last_start
   claim if succeeds {
-    sink.took(old sink, @pages.rows()[number].filter(entry => entry.start <= last_start))
+    sink.took(old sink, @pages.by_page()[number].filter(entry => entry.start <= last_start))
   }
 
   own = @lanes(number)
@@ -166,7 +166,7 @@ inline fn Guided.each_on_later_pages<S: Sink, E>(
   edit sink: S,
   visit: fn(edit S, Entry) fails E,
 ) fails E {
-  spec earlier = within(joined(@pages.rows(), first + 1), bounds)
+  spec earlier = within(joined(@pages.by_page(), first + 1), bounds)
   spec all = within(@pages.all(), bounds)
   proved require first <= last
     and @is_page_at(bounds.first_position(), first)
@@ -178,9 +178,9 @@ inline fn Guided.each_on_later_pages<S: Sink, E>(
   spec var later = earlier[..0]
   for number in first + 1..last + 1 {
     invariant sink.took(old sink, later)
-      and earlier + later == within(joined(@pages.rows(), number), bounds)
+      and earlier + later == within(joined(@pages.by_page(), number), bounds)
 
-    spec own = @pages.rows()[number]
+    spec own = @pages.by_page()[number]
     prove every entry in own { entry.end > bounds.ends_after } by { tables_bound_the_rows(@pages) }
     if @guides.pages[number].is_narrow() {
       @each_starting_by(
@@ -199,7 +199,7 @@ inline fn Guided.each_on_later_pages<S: Sink, E>(
     }
 
     spec later = later + within(own, bounds)
-    proof within_joins(joined(@pages.rows(), number), own, bounds)
+    proof within_joins(joined(@pages.by_page(), number), own, bounds)
   }
 
   proof search.later_pages_start_later(@pages, last + 1, bounds)
@@ -259,7 +259,7 @@ pub simd fn Guided.list_within(self, bounds: Bounds) -> List<Entry> {
   var shown = View.of(@pages, @guides, first)
   shown.keep_within(bounds)
   proof a_view_is_enough(shown, @pages, first, bounds)
-  in_lanes = shown.near.used.count_ones() + shown.rows.used.count_ones()
+  in_lanes = shown.near.used.count_ones() + shown.own.used.count_ones()
   found.entries.reserve_exact(shown.far.entries.size + in_lanes + (last - first) * page_rows)
   if shown.far.is_steady {
     prove bounds.ends_after <= guide.next_base(@pages, first)
@@ -325,7 +325,7 @@ spec fn end_after(all: [List<Entry>], from: Int, position: Int) -> Bool {
 // Whether no span that's open at a page's base, or is on that page or a later one, ends by a
 // position.
 spec fn Guided.is_clear_from(self, number: Int, position: Int) -> Bool {
-  all = @pages.rows()
+  all = @pages.by_page()
   end_after(all, number, position) and every n in 0..all.size {
     every k in 0..all[n].size {
       all[n][k].end > position or all[n][k].end <= guide.next_base(@pages, number - 1)
@@ -334,7 +334,7 @@ spec fn Guided.is_clear_from(self, number: Int, position: Int) -> Bool {
 }
 
 inline fn Guided.latest_in_view(self, number: Size, position: Int) -> view.Latest {
-  spec all = @pages.rows()
+  spec all = @pages.by_page()
   proved require number < all.size
     and @guides.pages[number].is_present()
     and @pages.bases.marks[number] <= position
@@ -351,11 +351,11 @@ inline fn Guided.latest_in_view(self, number: Size, position: Int) -> view.Lates
 
   proof a_view_is_part_of_all(shown, @pages, number)
   prove every entry in shown.far.entries { entry.end > position } by {
-    between_has(joined(all, number), shown.rows.base, Int.max_value())
+    between_has(joined(all, number), shown.own.base, Int.max_value())
     page_facts.joined_has_only_rows(all, number)
   }
 
-  spec (near, base) = (shown.near.entries, shown.rows.base)
+  spec (near, base) = (shown.near.entries, shown.own.base)
   prove every n in 0..all.size {
     every k in 0..all[n].size {
       all[n][k].end > position
@@ -436,7 +436,7 @@ inline fn Guided.after_on(self, page: Int, position: Int) -> Entry? {
   claim terminates
   claim is_first_to_start(@pages.all(), position, result)
 
-  spec all = @pages.rows()
+  spec all = @pages.by_page()
 
   prove start_before(all, page, position) by {
     if page >= 0 { around(all, page, 0) }
@@ -462,7 +462,7 @@ inline fn Guided.after_on(self, page: Int, position: Int) -> Entry? {
 }
 
 proof fn first_on_a_page_is_first(pages: Pages, number: Int, position: Int, best: Entry) {
-  spec all = pages.rows()
+  spec all = pages.by_page()
 
   require 0 <= number < all.size,
     start_before(all, number, position),

@@ -23,14 +23,14 @@ pub spec fn is_tighter(a: Entry, b: Entry) -> Bool {
 // qualifies.
 
 pub spec fn is_tightest(entries: [Entry], point: Int, found: Entry?) -> Bool {
-  (found is not some(chosen) or (entries.has(chosen) and chosen.start <= point < chosen.end))
+  (found is not some(winner) or (entries.has(winner) and winner.start <= point < winner.end))
     and every entry in entries {
       if entry.start <= point < entry.end { found is some(best) and not is_tighter(entry, best) }
     }
 }
 
 pub spec fn is_last_to_end(entries: [Entry], position: Int, found: Entry?) -> Bool {
-  (found is not some(chosen) or (entries.has(chosen) and chosen.end <= position))
+  (found is not some(winner) or (entries.has(winner) and winner.end <= position))
     and every entry in entries {
       if entry.end <= position {
         found is some(best)
@@ -40,7 +40,7 @@ pub spec fn is_last_to_end(entries: [Entry], position: Int, found: Entry?) -> Bo
 }
 
 pub spec fn is_first_to_start(entries: [Entry], position: Int, found: Entry?) -> Bool {
-  (found is not some(chosen) or (entries.has(chosen) and chosen.start >= position))
+  (found is not some(winner) or (entries.has(winner) and winner.start >= position))
     and every entry in entries {
       if entry.start >= position {
         found is some(best)
@@ -69,10 +69,10 @@ spec fn is_outside(entry: Entry, start: Int, end: Int) -> Bool {
 spec fn gap(entry: Entry, start: Int, end: Int) -> Int { max(start - entry.end, entry.start - end) }
 
 pub spec fn is_nearest(entries: [Entry], start: Int, end: Int, found: Neighbor?) -> Bool {
-  (found is not some(chosen)
-      or (entries.has(chosen.entry)
-        and is_outside(chosen.entry, start, end)
-        and chosen.gap == gap(chosen.entry, start, end)))
+  (found is not some(winner)
+      or (entries.has(winner.entry)
+        and is_outside(winner.entry, start, end)
+        and winner.gap == gap(winner.entry, start, end)))
     and every entry in entries {
       if is_outside(entry, start, end) {
         found is some(best)

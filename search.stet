@@ -16,22 +16,24 @@ import ./survey { is_sound, survey }
 // The packed bytes, and what it takes to find the pages that a query needs.
 pub type Pages { pub readonly packed: Packed, pub readonly bases: Ruler, pub readonly reach: Reach }
   claim is_sound(@packed)
-  claim @bases.marks.size == @packed.rows().size <= @reach.ends().size
-  claim tables_fit(@packed.rows(), @bases.marks, @reach.ends())
+  claim @bases.marks.size == @packed.by_page().size <= @reach.ends().size
+  claim tables_fit(@packed.by_page(), @bases.marks, @reach.ends())
 
-spec fn tables_fit(rows: [List<Entry>], bases: [Int], ends: [Int]) -> Bool {
+spec fn tables_fit(by_page: [List<Entry>], bases: [Int], ends: [Int]) -> Bool {
   opaque
-  bases.size == rows.size <= ends.size
-    and (every n in 0..rows.size {
-      rows[n].size > 0 and bases[n] == rows[n][0].start and is_furthest_end(rows[n], ends[n])
+  bases.size == by_page.size <= ends.size
+    and (every n in 0..by_page.size {
+      by_page[n].size > 0
+        and bases[n] == by_page[n][0].start
+        and is_furthest_end(by_page[n], ends[n])
     })
-    and every n in rows.size..ends.size { ends[n] == Int.min_value() }
+    and every n in by_page.size..ends.size { ends[n] == Int.min_value() }
 }
 
-pub spec fn Pages.rows(self) -> [List<Entry>] { @packed.rows() }
+pub spec fn Pages.by_page(self) -> [List<Entry>] { @packed.by_page() }
 
 // All of the entries.
-pub spec fn Pages.all(self) -> [Entry] { joined(@rows(), @rows().size) }
+pub spec fn Pages.all(self) -> [Entry] { joined(@by_page(), @by_page().size) }
 
 // It fails if the pages can't be read, or their rows aren't in order.
 pub fn Pages.of(take packed: Packed) -> Pages fails Damaged {
@@ -43,7 +45,7 @@ pub fn Pages.of(take packed: Packed) -> Pages fails Damaged {
   prove every j in 0..bases.size {
     every i in 0..j { bases[i] <= bases[j] }
   } by {
-    rows_are_in_order(packed.rows(), i, 0, j, 0)
+    rows_are_in_order(packed.by_page(), i, 0, j, 0)
   }
 
   (ruler, reach) = (Ruler.of(bases), Reach.of(furthest_ends))
@@ -52,24 +54,27 @@ pub fn Pages.of(take packed: Packed) -> Pages fails Damaged {
 }
 
 pub proof fn pages_are_sound(pages: Pages) {
-  claim every n in 0..pages.rows().size { pages.packed.is_sound_page(n) }
-  claim are_in_order(pages.rows()) and pages.all().size == pages.packed.header.size
+  claim every n in 0..pages.by_page().size { pages.packed.is_sound_page(n) }
+  claim are_in_order(pages.by_page()) and pages.all().size == pages.packed.header.size
 }
 
 // What the tables say about the rows.
 pub proof fn tables_bound_the_rows(pages: Pages) {
-  spec rows = pages.rows()
+  spec by_page = pages.by_page()
 
-  claim every n in 0..rows.size {
-    rows[n].size > 0 and pages.bases.marks[n] == rows[n][0].start
+  claim every n in 0..by_page.size {
+    by_page[n].size > 0 and pages.bases.marks[n] == by_page[n][0].start
   }
 
-  claim every n in 0..rows.size { is_furthest_end(rows[n], pages.reach.ends()[n]) }
-  claim every n in rows.size..pages.reach.ends().size { pages.reach.ends()[n] == Int.min_value() }
-  claim every n in 0..rows.size {
-    every k in 0..rows[n].size { pages.bases.marks[n] <= rows[n][k].start }
+  claim every n in 0..by_page.size { is_furthest_end(by_page[n], pages.reach.ends()[n]) }
+  claim every n in by_page.size..pages.reach.ends().size {
+    pages.reach.ends()[n] == Int.min_value()
+  }
+
+  claim every n in 0..by_page.size {
+    every k in 0..by_page[n].size { pages.bases.marks[n] <= by_page[n][k].start }
   } by {
-    if k > 0 { rows_are_in_order(rows, n, 0, n, k) }
+    if k > 0 { rows_are_in_order(by_page, n, 0, n, k) }
   }
 }
 
@@ -81,14 +86,14 @@ internal inline fn Pages.each_on_page<S: Sink, E>(
   edit sink: S,
   visit: fn(edit S, Entry) fails E,
 ) fails E {
-  proved require number < @rows().size
-  claim if succeeds { sink.took(old sink, within(@rows()[number], bounds)) }
+  proved require number < @by_page().size
+  claim if succeeds { sink.took(old sink, within(@by_page()[number], bounds)) }
 
   page = @page(number)
   set = page.rows_where(
     k => (page.ends[k] > bounds.ends_after) & (page.starts[k] <= bounds.last_start)
   )
-  spec entries = @rows()[number]
+  spec entries = @by_page()[number]
   proof picked_are_between(entries, set, bounds.ends_after, bounds.last_start)
   var picks = Picks.of(proof_only(entries), set)
   while picks.next() is some(row) {
@@ -100,7 +105,7 @@ internal inline fn Pages.each_on_page<S: Sink, E>(
 }
 
 inline fn Pages.page(self, number: Size) -> Page {
-  proved require number < @rows().size
+  proved require number < @by_page().size
   claim never panics
   claim result.number == number and result.is_from(@packed)
 
@@ -129,10 +134,10 @@ pub simd fn Pages.each_within<S: Sink, E>(
 pub proof fn later_pages_start_later(pages: Pages, count: Int, bounds: Bounds) {
   require ruler.is_count(pages.bases.marks, bounds.last_start, count)
 
-  claim within(pages.all(), bounds) == within(joined(pages.rows(), count), bounds)
+  claim within(pages.all(), bounds) == within(joined(pages.by_page(), count), bounds)
 
   tables_bound_the_rows(pages)
-  page_facts.skip_pages(pages.rows(), count, pages.rows().size, bounds)
+  page_facts.skip_pages(pages.by_page(), count, pages.by_page().size, bounds)
 }
 
 // Does the same on the first few pages.
@@ -143,16 +148,16 @@ internal inline fn Pages.each_on_first_pages<S: Sink, E>(
   edit sink: S,
   visit: fn(edit S, Entry) fails E,
 ) fails E {
-  proved require page_count <= @rows().size
+  proved require page_count <= @by_page().size
   claim if succeeds {
-    sink.took(old sink, within(joined(@rows(), page_count), bounds))
+    sink.took(old sink, within(joined(@by_page(), page_count), bounds))
   }
 
   var queue = Queue.of(@packed, @reach.walk(bounds.ends_after, page_count))
   spec first = queue.walk
   loop {
     invariant queue.walk.is_for_the_same_as(first) and queue.from <= page_count
-    invariant sink.took(old sink, within(joined(@rows(), queue.from), bounds))
+    invariant sink.took(old sink, within(joined(@by_page(), queue.from), bounds))
     decreases page_count - queue.from
 
     spec from = queue.from
@@ -161,7 +166,7 @@ internal inline fn Pages.each_on_first_pages<S: Sink, E>(
     number = next else return
 
     // A page isn't read just because a long span passes over it.
-    prove any entry in @rows()[number] { entry.end > bounds.ends_after } by {
+    prove any entry in @by_page()[number] { entry.end > bounds.ends_after } by {
       tables_bound_the_rows(self)
     }
 
@@ -170,11 +175,11 @@ internal inline fn Pages.each_on_first_pages<S: Sink, E>(
 }
 
 proof fn skip_clear_pages(pages: Pages, from: Int, to: Int, bounds: Bounds) {
-  require 0 <= from <= to <= pages.rows().size, pages.reach.is_clear(bounds.ends_after, from, to)
+  require 0 <= from <= to <= pages.by_page().size, pages.reach.is_clear(bounds.ends_after, from, to)
 
-  claim within(joined(pages.rows(), to), bounds) == within(joined(pages.rows(), from), bounds)
+  claim within(joined(pages.by_page(), to), bounds) == within(joined(pages.by_page(), from), bounds)
 
-  page_facts.skip_pages(pages.rows(), from, to, bounds)
+  page_facts.skip_pages(pages.by_page(), from, to, bounds)
 }
 
 // The innermost span isn't enough to look at, since spans that overlap without nesting can cover
@@ -191,16 +196,16 @@ pub fn Pages.tightest(self, point: Int) -> Entry? {
 
 // Whether no row ends after `edge` and by the position, and none on a page after `last_page` ends
 // at it. The lowest Int stands for no edge.
-spec fn is_edge(rows: [List<Entry>], position: Int, edge: Int, last_page: Int) -> Bool {
+spec fn is_edge(by_page: [List<Entry>], position: Int, edge: Int, last_page: Int) -> Bool {
   edge <= position
-    and (edge == Int.min_value() or any n in 0..rows.size {
-      any entry in rows[n] { entry.end == edge }
+    and (edge == Int.min_value() or any n in 0..by_page.size {
+      any entry in by_page[n] { entry.end == edge }
     })
-    and every n in 0..rows.size {
-      every k in 0..rows[n].size {
-        rows[n][k].end > position
-          or rows[n][k].end < edge
-          or (rows[n][k].end == edge and n <= last_page)
+    and every n in 0..by_page.size {
+      every k in 0..by_page[n].size {
+        by_page[n][k].end > position
+          or by_page[n][k].end < edge
+          or (by_page[n][k].end == edge and n <= last_page)
       }
     }
 }
@@ -210,12 +215,12 @@ spec fn is_edge(rows: [List<Entry>], position: Int, edge: Int, last_page: Int) -
 inline fn Pages.last_end(self, position: Int) -> (Int, Int) {
   claim never panics
   claim terminates
-  claim -1 <= result.1 < @rows().size and is_edge(@rows(), position, result.0, result.1)
+  claim -1 <= result.1 < @by_page().size and is_edge(@by_page(), position, result.0, result.1)
 
   page_count = @bases.count_through(position)
   var queue = Queue.of(@packed, @reach.walk(position, page_count, is_exact: true))
   var edge = Int.min_value(), edge_page = -1
-  spec all = @rows()
+  spec all = @by_page()
   proof tables_bound_the_rows(self)
   loop {
     invariant every n in 0..queue.from {
@@ -259,7 +264,7 @@ pub simd fn Pages.before(self, position: Int) -> Entry? {
   claim is_last_to_end(@all(), position, result)
 
   (edge, last_page) = @last_end(position)
-  spec all = @rows()
+  spec all = @by_page()
   proof page_facts.joined_has_only_rows(all, all.size)
 
   if edge == Int.min_value() {
@@ -300,15 +305,15 @@ pub simd fn Pages.before(self, position: Int) -> Entry? {
 inline fn Pages.pages_before(self, position: Int) -> Size {
   claim never panics
   claim terminates
-  claim result <= @rows().size
-    and every n in 0..@rows().size { (n < result) == (@bases.marks[n] < position) }
+  claim result <= @by_page().size
+    and every n in 0..@by_page().size { (n < result) == (@bases.marks[n] < position) }
 
   position.checked_sub(1).map(last => @bases.count_through(last)) else 0
 }
 
 // Returns the first start from a position on.
 inline fn Pages.first_start(self, position: Int) -> Int? {
-  spec all = @rows()
+  spec all = @by_page()
   claim never panics
   claim terminates
   claim result is not some(start)
@@ -344,7 +349,7 @@ pub simd fn Pages.after(self, position: Int) -> Entry? {
   claim terminates
   claim is_first_to_start(@all(), position, result)
 
-  spec all = @rows()
+  spec all = @by_page()
   proof {
     tables_bound_the_rows(self)
     page_facts.joined_has_only_rows(all, all.size)
@@ -377,7 +382,7 @@ inline fn Pages.first_duplicate(self, page: Page, row: Row) -> Entry {
   (start, end) = (page.starts[row], page.ends[row])
   var first = bits.lowest(page.rows_where(k => (page.starts[k] == start) & (page.ends[k] == end)))
   var high = page.number, best = @packed.entry(page, first)
-  spec all = @rows()
+  spec all = @by_page()
   proof page_facts.joined_has_only_rows(all, all.size)
 
   // Duplicates are side by side, so a binary search finds the first page that has one.

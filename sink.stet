@@ -37,7 +37,7 @@ pub inline fn Visited.add<E>(edit self, entry: Entry, visit: fn(Entry) fails E) 
 
 // Keeps the tightest entry.
 pub type Tightest { pub readonly best: Entry?, pub readonly seen: ProofOnly<List<Entry>> }
-  claim @best is not some(chosen) or @seen.has(chosen)
+  claim @best is not some(winner) or @seen.has(winner)
   claim every entry in @seen { @best is some(best) and not is_tighter(entry, best) }
 
 pub Tightest is Sink {

@@ -65,19 +65,19 @@ pub fn nearer(before: Entry?, start: Int, end: Int, after: Entry?) -> Neighbor? 
   require after is not some(entry) or entry.start >= end
 
   claim (result is none) == (before is none and after is none)
-  claim if result is some(chosen) {
-    (chosen.entry == before and chosen.gap == start - chosen.entry.end)
-      or (chosen.entry == after and chosen.gap == chosen.entry.start - end)
+  claim if result is some(winner) {
+    (winner.entry == before and winner.gap == start - winner.entry.end)
+      or (winner.entry == after and winner.gap == winner.entry.start - end)
   }
 
-  claim if result is some(chosen) and before is some(other) {
-    chosen.gap < start - other.end
-      or (chosen.gap == start - other.end and not other.is_tighter_than(chosen.entry))
+  claim if result is some(winner) and before is some(other) {
+    winner.gap < start - other.end
+      or (winner.gap == start - other.end and not other.is_tighter_than(winner.entry))
   }
 
-  claim if result is some(chosen) and after is some(other) {
-    chosen.gap < other.start - end
-      or (chosen.gap == other.start - end and not other.is_tighter_than(chosen.entry))
+  claim if result is some(winner) and after is some(other) {
+    winner.gap < other.start - end
+      or (winner.gap == other.start - end and not other.is_tighter_than(winner.entry))
   }
 
   earlier = before.map(entry => Neighbor { entry, gap: distance(entry.end, start) })

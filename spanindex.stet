@@ -59,7 +59,7 @@ proof fn no_span_is_lost(index: Index, spans: [Span]) {
     any entry in index.listed() { entry.id == id }
   }
 
-  page_facts.joined_is_in_order(pages.rows(), pages.rows().size)
+  page_facts.joined_is_in_order(pages.by_page(), pages.by_page().size)
   pigeonhole_in_range(index.listed(), entry => entry.id, 0, spans.size)
 }
 
@@ -118,7 +118,7 @@ pub fn Index.entries(self) -> List<Entry> {
   claim terminates
   claim result == @listed() and rules.is_in_order(result)
 
-  proof page_facts.joined_is_in_order(@guided.pages.rows(), @guided.pages.rows().size)
+  proof page_facts.joined_is_in_order(@guided.pages.by_page(), @guided.pages.by_page().size)
   @guided.pages.packed.entries()
 }
 
@@ -171,7 +171,7 @@ proof fn overlaps_are_between(index: Index, start: Int, end: Int) {
   claim found == between(index.listed(), start, end - 1)
   claim rules.is_in_order(found)
 
-  page_facts.joined_is_in_order(index.guided.pages.rows(), index.guided.pages.rows().size)
+  page_facts.joined_is_in_order(index.guided.pages.by_page(), index.guided.pages.by_page().size)
   between_is_in_order(index.listed(), start, end - 1)
 }
 

@@ -14,25 +14,25 @@ const part_size = 1024
 // Whether each page can be read, and its rows are in order, and the header has their number.
 pub spec fn is_sound(packed: Packed) -> Bool {
   opaque
-  (every number in 0..packed.rows().size { packed.is_sound_page(number) })
-    and are_in_order(packed.rows())
-    and joined(packed.rows(), packed.rows().size).size == packed.header.size
+  (every number in 0..packed.by_page().size { packed.is_sound_page(number) })
+    and are_in_order(packed.by_page())
+    and joined(packed.by_page(), packed.by_page().size).size == packed.header.size
 }
 
 spec fn is_surveyed(packed: Packed, number: Int, base: Int, furthest_end: Int) -> Bool {
   opaque
-  0 <= number < packed.rows().size
+  0 <= number < packed.by_page().size
     and packed.is_sound_page(number)
-    and follows_on(packed.rows(), number)
-    and base == packed.rows()[number][0].start
-    and is_furthest_end(packed.rows()[number], furthest_end)
+    and follows_on(packed.by_page(), number)
+    and base == packed.by_page()[number][0].start
+    and is_furthest_end(packed.by_page()[number], furthest_end)
 }
 
 // A sound part has its number of rows, and a damaged one the number of the page.
 type Verdict = sound(Size) | damaged(Size)
 
 spec fn rows_before(packed: Packed, number: Int) -> Int {
-  joined(packed.rows(), number.clamp(0, packed.rows().size)).size
+  joined(packed.by_page(), number.clamp(0, packed.by_page().size)).size
 }
 
 // Returns the pages' bases, and their furthest ends.
@@ -41,14 +41,14 @@ pub fn survey(packed: Packed) -> (List<Int>, List<Int>) fails Damaged {
   claim terminates
   claim if succeeds { is_sound(packed) }
   claim if succeeds {
-    result.0.size == packed.rows().size and result.1.size == packed.rows().size
+    result.0.size == packed.by_page().size and result.1.size == packed.by_page().size
   }
 
   claim if succeeds {
-    every n in 0..packed.rows().size {
-      packed.rows()[n].size > 0
-        and result.0[n] == packed.rows()[n][0].start
-        and is_furthest_end(packed.rows()[n], result.1[n])
+    every n in 0..packed.by_page().size {
+      packed.by_page()[n].size > 0
+        and result.0[n] == packed.by_page()[n][0].start
+        and is_furthest_end(packed.by_page()[n], result.1[n])
     }
   }
 
@@ -90,10 +90,10 @@ pub fn survey(packed: Packed) -> (List<Int>, List<Int>) fails Damaged {
   prove every n in 0..count { is_surveyed(packed, n, bases[n], ends[n]) }
   prove every n in 0..count {
     packed.is_sound_page(n)
-      and follows_on(packed.rows(), n)
-      and packed.rows()[n].size > 0
-      and bases[n] == packed.rows()[n][0].start
-      and is_furthest_end(packed.rows()[n], ends[n])
+      and follows_on(packed.by_page(), n)
+      and packed.by_page()[n].size > 0
+      and bases[n] == packed.by_page()[n][0].start
+      and is_furthest_end(packed.by_page()[n], ends[n])
   }
 
   (bases, ends)
@@ -117,7 +117,7 @@ simd fn survey_part(packed: Packed, first: Size, edit bases: [Int], edit ends: [
   }
 
   for i in 0..bases.size {
-    invariant last == if first + i == 0 { none } else { packed.rows()[first + i - 1].last() }
+    invariant last == if first + i == 0 { none } else { packed.by_page()[first + i - 1].last() }
     invariant first + i == 0 or last is not none
     invariant row_count == rows_before(packed, first + i) - rows_before(packed, first)
       and row_count <= i * page_rows
@@ -128,7 +128,7 @@ simd fn survey_part(packed: Packed, first: Size, edit bases: [Int], edit ends: [
     if not is_in_order(packed, page) { return :damaged(number) }
     if last is some(other) and not other.precedes(packed.entry(page, 0)) { return :damaged(number) }
 
-    prove follows_on(packed.rows(), number)
+    prove follows_on(packed.by_page(), number)
     (bases[i], ends[i]) = (page.starts[0], page.furthest_end(Int.max_value()))
     prove is_surveyed(packed, number, bases[i], ends[i])
 
@@ -156,7 +156,7 @@ inline fn checked_page(packed: Packed, number: Size) -> Page? {
 
 // Whether each row precedes the next. Only duplicates need their ids to be read.
 inline fn is_in_order(packed: Packed, page: Page) -> Bool {
-  spec entries = packed.rows()[page.number]
+  spec entries = packed.by_page()[page.number]
   proved require page.is_from(packed)
   claim never panics
   claim terminates

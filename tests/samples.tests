@@ -99,7 +99,7 @@ fn somewhere_after(position: Int, bits: Int, edit rng: random.Rng) -> Int {
 
 // Returns a position at or beside an edge of one of the spans, where a query is likeliest to slip.
 pub fn near_an_edge(spans: [Span], edit rng: random.Rng) -> Int {
-  chosen = rng.choice(spans) else return 0
-  edge = if rng.chance(0.5) { chosen.start } else { chosen.end }
+  one = rng.choice(spans) else return 0
+  edge = if rng.chance(0.5) { one.start } else { one.end }
   edge.checked_add(rng.below(5) - 2) else edge
 }
