@@ -4,8 +4,8 @@
 // find its page, and then for the page. This table is small enough to stay in the cache, so the
 // query can ask for the page at once. A wrong guess only costs time.
 import ./guide { Guides }
+import ./pages { Pages }
 import ./scale { Scale }
-import ./search { Pages }
 import ./span { distance }
 
 const pages_per_cell = 40

@@ -5,12 +5,13 @@
 // those. The rest are "far". They're usually long and seldom change, so pages share a list of them.
 import parallel
 import ./bounds { Bounds, between, between_again, between_has }
+import ./fallback
 import ./lanes { Lanes, are_columns, are_narrow, widest }
 import ./layout { Tags, page_rows }
 import ./meaning
 import ./page_facts { joined }
+import ./pages { Pages, tables_bound_the_rows }
 import ./picked { picked_are_between }
-import ./search { Pages }
 import ./sink { Sink }
 import ./span { Entry }
 
@@ -21,7 +22,7 @@ const section_pages = 1024
 const wave_sections = 32
 
 // These bound the time and memory that a section's guides take, however its spans overlap. Once it
-// would pass one, its other pages go without, and their queries use search.stet.
+// would pass one, its other pages go without, and their queries use fallback.stet.
 const max_far_work = 8192
 const max_far_lists = 256
 
@@ -339,7 +340,7 @@ inline fn unguided(pages: Pages, number: Size) -> Guide {
   claim never panics
   claim not result.is_present() and (not result.is_narrow() or are_narrow(pages.by_page()[number]))
 
-  proof search.tables_bound_the_rows(pages)
+  proof tables_bound_the_rows(pages)
   is_narrow = lanes.is_narrow(pages.bases.marks[number], pages.reach.furthest_end(number))
   Guide { near_count: if is_narrow { unguided_narrow } else { wide } }
 }
@@ -361,7 +362,8 @@ inline fn sweep(pages: Pages, first: Size, edit guides: [Guide], edit lists: Lis
   claim every i in 0..guides.size { is_right(pages, first + i, guides[i], alone, lists, 0) }
 
   var open = Open {}, near_at: u16 = 0
-  pages.each_on_first_pages(
+  fallback.each_on_first_pages(
+    pages,
     first,
     Bounds.ending_after(pages.bases.marks[first]),
     edit open,

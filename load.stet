@@ -5,8 +5,8 @@ import ./field { Width, padding }
 import ./layout { Header, Packed, Tags, header_size, magic, page_rows }
 import ./nesting
 import ./page_facts
+import ./pages { Pages }
 import ./rules { has_each_id }
-import ./search { Pages }
 
 // The pages are checked in at most this many parts, each of which needs a bit for every id.
 const max_parts = 8

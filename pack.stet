@@ -7,8 +7,8 @@ import ./meaning
 import ./nesting { Vector }
 import ./order { Batches, Sorted }
 import ./page_facts
+import ./pages { Pages, pages_are_sound }
 import ./rules { is_copy_of }
-import ./search { Pages }
 import ./span { Entry, Span, distance }
 
 // Packs spans, and checks the result as if it had been loaded. So the sort isn't trusted: the check
@@ -19,7 +19,7 @@ pub fn pages_of(spans: [Span]) -> Pages {
 
   pages = Pages.of(pack(spans)) catch e { panic("a new index isn't sound: {e}") }
   proof {
-    search.pages_are_sound(pages)
+    pages_are_sound(pages)
     page_facts.joined_has_only_rows(pages.by_page(), pages.by_page().size)
   }
 

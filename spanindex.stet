@@ -14,9 +14,8 @@ import ./merge
 import ./neighbors
 import ./pack
 import ./page_facts
-import ./query { Guided }
+import ./quick { Guided }
 import ./rules
-import ./search
 import ./sink { Visited }
 import ./span
 import ./strip

@@ -8,9 +8,9 @@ import ./guide { Far, Guides, are_steady, next_base, open_at }
 import ./lanes { Lanes }
 import ./layout { Tags, page_rows }
 import ./page_facts { joined }
+import ./pages { Pages }
 import ./picked { picked, picked_are_between, picked_has }
 import ./rules { comes_before, is_in_order, is_tighter }
-import ./search { Pages }
 import ./sink { Sink }
 import ./span { Entry }
 

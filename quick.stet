@@ -1,15 +1,16 @@
-// Answers a query from one page and its guide, and from the later pages that a window reaches.
-// Whatever that doesn't settle goes to search.stet.
+// The quick path of each plain query. It answers from one page and its guide, and from the later
+// pages that a window reaches. Whatever that doesn't settle goes to fallback.stet.
 import ./bits
 import ./bounds { Bounds, between, between_has, within, within_joins }
+import ./fallback
 import ./forecast { Forecast }
 import ./guide { Guides }
 import ./lanes { Lanes }
 import ./layout { Tags, page_rows }
 import ./page_facts { around, joined }
+import ./pages { Pages, later_pages_start_later, tables_bound_the_rows }
 import ./ruler
 import ./rules { is_first_to_start, is_last_to_end, is_nearest, is_tighter, is_tightest }
-import ./search { Pages, pages_are_sound, tables_bound_the_rows }
 import ./sink { Found, Sink, Tightest }
 import ./span { Entry, Neighbor }
 import ./view { View, a_view_is_enough, a_view_is_part_of_all }
@@ -202,7 +203,7 @@ inline fn Guided.each_on_later_pages<S: Sink, E>(
     proof within_joins(joined(@pages.by_page(), number), own, bounds)
   }
 
-  proof search.later_pages_start_later(@pages, last + 1, bounds)
+  proof later_pages_start_later(@pages, last + 1, bounds)
 }
 
 // Visits the spans that are within bounds.
@@ -215,7 +216,8 @@ pub simd fn Guided.each_within<S: Sink, E>(
   claim if succeeds { sink.took(old sink, within(@pages.all(), bounds)) }
 
   @prepare(bounds.ends_after, bounds.last_start)
-  first = @guided_page_at(bounds.first_position()) else return @pages.each_within(
+  first = @guided_page_at(bounds.first_position()) else return fallback.each_within(
+    @pages,
     bounds,
     edit sink,
     (edit inner, entry) => visit(edit inner, entry),
@@ -251,7 +253,7 @@ pub simd fn Guided.list_within(self, bounds: Bounds) -> List<Entry> {
   var found = Found {}
   @prepare(bounds.ends_after, bounds.last_start)
   first = @guided_page_at(bounds.first_position()) else {
-    @pages.each_within(bounds, edit found, (edit inner, entry) => inner.add(entry))
+    fallback.each_within(@pages, bounds, edit found, (edit inner, entry) => inner.add(entry))
     return found.entries
   }
 
@@ -284,13 +286,13 @@ pub simd fn Guided.tightest(self, point: Int) -> Entry? {
   claim is_tightest(@pages.all(), point, result)
 
   @prepare(point, point)
-  number = @guided_page_at(point) else return @pages.tightest(point)
+  number = @guided_page_at(point) else return fallback.tightest(@pages, point)
   var shown = View.of(@pages, @guides, number), tightest = Tightest.new()
   bounds = Bounds.of_point(point)
   shown.keep_within(bounds)
   proof {
     a_view_is_enough(shown, @pages, number, bounds)
-    search.later_pages_start_later(@pages, number + 1, bounds)
+    later_pages_start_later(@pages, number + 1, bounds)
   }
 
   spec (far, in_lanes) = (between(shown.far.entries, point, Int.max_value()), shown.in_lanes())
@@ -378,7 +380,7 @@ inline fn Guided.before_on(self, page: Size?, position: Int) -> Entry? {
   claim terminates
   claim is_last_to_end(@pages.all(), position, result)
 
-  last = page else return @pages.before(position)
+  last = page else return fallback.before(@pages, position)
   prove @is_clear_from(last + 1, position) by { tables_bound_the_rows(@pages) }
   for number in reverse max(last - 1, 0)..last + 1 {
     if not @guides.pages[number].is_present() { break }
@@ -389,7 +391,7 @@ inline fn Guided.before_on(self, page: Size?, position: Int) -> Entry? {
     }
   }
 
-  @pages.before(position)
+  fallback.before(@pages, position)
 }
 
 // Whether every span of the pages before one starts before a position.
@@ -458,7 +460,7 @@ inline fn Guided.after_on(self, page: Int, position: Int) -> Entry? {
     return best
   }
 
-  @pages.after(position)
+  fallback.after(@pages, position)
 }
 
 proof fn first_on_a_page_is_first(pages: Pages, number: Int, position: Int, best: Entry) {

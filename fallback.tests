@@ -11,11 +11,11 @@ test "each search agrees with the plain version, wherever the pages are cut" {
   for _ in 0..40 {
     point = samples.near_an_edge(spans, edit rng)
     var found = sink.Found {}
-    pages.each_within(Bounds.of_point(point), edit found, (edit inner, entry) => inner.add(entry))
+    each_within(pages, Bounds.of_point(point), edit found, (edit inner, entry) => inner.add(entry))
     expect found.entries == plain.covering(all, point)
-    expect pages.tightest(point) == plain.tightest(all, point)
-    expect pages.before(point) == plain.before(all, point)
-    expect pages.after(point) == plain.after(all, point)
+    expect tightest(pages, point) == plain.tightest(all, point)
+    expect before(pages, point) == plain.before(all, point)
+    expect after(pages, point) == plain.after(all, point)
   }
 }
 
@@ -24,6 +24,6 @@ test "the earliest added of many duplicates is found, wherever they begin and en
   earlier = List.filled_by(each(0, 5, 64), i => samples.span(i - 99, i - 98))
   duplicates = List.filled(count, samples.span(10, 20))
   pages = Pages.of(pack.pack(earlier + List.filled(longer, samples.span(10, 30)) + duplicates))
-  expect pages.after(0)?.id == earlier.size + longer
-  expect pages.before(25)?.id == earlier.size + longer
+  expect after(pages, 0)?.id == earlier.size + longer
+  expect before(pages, 25)?.id == earlier.size + longer
 }
