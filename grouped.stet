@@ -3,6 +3,7 @@
 import parallel
 import ./column { Column }
 import ./list_facts { count_of_a_run }
+import ./pages { Pages }
 import ./reach { Reach }
 import ./rules { comes_before, is_in_order }
 import ./span { Entry, LabelCount }

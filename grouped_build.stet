@@ -1,12 +1,12 @@
 // Prepares the layers: it sorts an index's spans by label, and makes their columns and tree.
 part of grouped
 
-internal fn Grouped.of(take entries: List<Entry>) -> Grouped {
-  proved require is_in_order(entries)
+pub fn Grouped.of(pages: Pages) -> Grouped {
   claim never panics
   claim terminates
-  claim result.listed == entries
+  claim result.listed == pages.all()
 
+  entries = pages.entries()
   spec listed = entries
   rows = group(entries)
   (labels, firsts) = directory(rows)

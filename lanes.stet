@@ -3,7 +3,7 @@ import ./bits
 import ./bounds { Bounds }
 import ./field
 import ./layout { Packed, Row, Tags, page_rows }
-import ./meaning
+import ./meaning { is_tag_at }
 import ./nesting { Vector, vector_at }
 import ./picked { Picks, picked }
 import ./sink { Sink }
@@ -52,11 +52,6 @@ spec fn are_tags(bytes: [u8], format: Tags, entries: [Entry]) -> Bool {
     k * format.width + format.width + field.padding <= bytes.size
       and is_tag_at(bytes, k * format.width, format, entries[k])
   }
-}
-
-pub spec fn is_tag_at(bytes: [u8], at: Int, format: Tags, entry: Entry) -> Bool {
-  0 <= at <= bytes.size - format.width
-    and meaning.entry(format, bytes[at..at + format.width], entry.start, entry.end) == entry
 }
 
 pub spec fn Lanes.are_all_used(self) -> Bool {

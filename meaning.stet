@@ -46,6 +46,12 @@ pub spec fn entry(tags: Tags, tag: [u8], start: Int, end: Int) -> Entry {
   Entry { id: id(tags, tag), start, end, label: label(tags, tag) }
 }
 
+// Whether some bytes have an entry's tag at a given place.
+pub spec fn is_tag_at(bytes: [u8], at: Int, format: Tags, wanted: Entry) -> Bool {
+  0 <= at <= bytes.size - format.width
+    and entry(format, bytes[at..at + format.width], wanted.start, wanted.end) == wanted
+}
+
 // A page's bytes, and those of its planes.
 pub spec data Stored { tags: Tags, page: List<u8>, planes: List<u8> }
 

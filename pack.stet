@@ -1,7 +1,6 @@
 // Sorts spans, nests them, and writes them in the format that layout.stet describes.
 import parallel
 import ./field { width_for }
-import ./lanes
 import ./layout { Header, Packed, Shape, Tags, page_rows }
 import ./meaning
 import ./nesting { Vector }
@@ -282,7 +281,7 @@ inline fn write_page(
     }
 
     invariant every k in 0..row {
-      lanes.is_tag_at(scratch.tags, k * tags.width, tags, entries[k])
+      meaning.is_tag_at(scratch.tags, k * tags.width, tags, entries[k])
     }
 
     entry = batch.entry(first + row)

@@ -7,6 +7,7 @@ import ./page_facts { are_in_order, is_furthest_end, joined, rows_are_in_order }
 import ./picked { Picks, picked_are_between }
 import ./reach { Reach }
 import ./ruler { Ruler }
+import ./rules { is_in_order }
 import ./sink { Sink }
 import ./span { Entry }
 import ./survey { is_sound, survey }
@@ -49,6 +50,15 @@ pub fn Pages.of(take packed: Packed) -> Pages fails Damaged {
   (ruler, reach) = (Ruler.of(bases), Reach.of(furthest_ends))
 
   Pages { packed, bases: ruler, reach }
+}
+
+pub fn Pages.entries(self) -> List<Entry> {
+  claim never panics
+  claim terminates
+  claim result == @all() and is_in_order(result)
+
+  proof page_facts.joined_is_in_order(@by_page(), @by_page().size)
+  @packed.entries()
 }
 
 pub proof fn pages_are_sound(pages: Pages) {

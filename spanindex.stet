@@ -117,8 +117,7 @@ pub fn Index.entries(self) -> List<Entry> {
   claim terminates
   claim result == @listed() and rules.is_in_order(result)
 
-  proof page_facts.joined_is_in_order(@guided.pages.by_page(), @guided.pages.by_page().size)
-  @guided.pages.packed.entries()
+  @guided.pages.entries()
 }
 
 // Returns the spans that start before the window ends, and end after it starts. So one that merely
@@ -247,7 +246,7 @@ pub fn Layers.of(index: Index) -> Layers {
   claim terminates
   claim result.listed() == index.listed()
 
-  Layers { grouped: Grouped.of(index.entries()) }
+  Layers { grouped: Grouped.of(index.guided.pages) }
 }
 
 // Returns the labels in use, from lowest to highest.

@@ -9,9 +9,9 @@ import ./span { Entry }
 import ./tally { Tally }
 
 // Counts the chosen spans that overlap each window from one cut to the next.
-internal fn overlap_counts(grouped: Grouped, labels: [Int], cuts: [Int]) -> List<Size> {
+pub fn overlap_counts(grouped: Grouped, labels: [Int], cuts: [Int]) -> List<Size> {
   spec listed = grouped.listed
-  proved require cuts.is_sorted()
+  require cuts.is_sorted()
   claim never panics
   claim terminates
   claim are_overlap_counts(chosen(listed, labels), cuts, result)
