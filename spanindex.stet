@@ -7,18 +7,18 @@ pub module
 
 import ./bounds { Bounds, between, between_is_in_order }
 import ./damage
-import ./grouped { Grouped }
-import ./layout
-import ./load
-import ./merge
-import ./neighbors
-import ./pack
-import ./page_facts
-import ./quick { Guided }
+import ./index/layout
+import ./index/load
+import ./index/pack
+import ./index/page_facts
+import ./index/query/quick { Guided }
+import ./layers/grouped { Grouped }
+import ./layers/merge
+import ./layers/neighbors
+import ./layers/strip
 import ./rules
 import ./sink { Visited }
 import ./span
-import ./strip
 import ./v1/layout as v1_layout
 import ./v1/load as v1_load
 

@@ -1,5 +1,5 @@
 // Loads good and damaged bytes, in both formats. Damage that depends on the layout is in
-// first_format.tests, and in load.tests for the current format.
+// first_format.tests, and in index/load.tests for the current format.
 import random
 import spanindex { Damaged, Index, Span }
 import ../v1/writer
