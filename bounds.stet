@@ -46,10 +46,6 @@ pub spec fn within(entries: [Entry], bounds: Bounds) -> [Entry] {
   between(entries, bounds.ends_after, bounds.last_start)
 }
 
-pub proof fn within_joins(a: [Entry], b: [Entry], bounds: Bounds) {
-  claim within(a + b, bounds) == within(a, bounds) + within(b, bounds)
-}
-
 pub proof fn between_has(entries: [Entry], ends_after: Int, last_start: Int) {
   spec found = between(entries, ends_after, last_start)
 

@@ -5,7 +5,7 @@
 
 pub module
 
-import ./bounds { Bounds, between, between_is_in_order }
+import ./bounds { Bounds, between_is_in_order, within }
 import ./damage
 import ./index/layout
 import ./index/load
@@ -132,8 +132,9 @@ pub fn Index.overlapping(self, start: Int, end: Int) -> List<Entry> {
   claim every entry in result { entry.end != start and entry.start != end }
   claim rules.is_in_order(result)
 
-  proof overlaps_are_between(self, start, end)
-  @guided.list_within(Bounds.of_window(start, end))
+  bounds = Bounds.of_window(start, end)
+  proof overlaps_are_in_order(self, bounds)
+  @guided.list_within(bounds)
 }
 
 // Visits what `overlapping` would return, without making a list. It stops if `visit` fails.
@@ -163,14 +164,11 @@ inline fn Index.visit_overlapping<E>(
   visited
 }
 
-proof fn overlaps_are_between(index: Index, start: Int, end: Int) {
-  spec found = rules.overlapping(index.listed(), start, end)
-
-  claim found == between(index.listed(), start, end - 1)
-  claim rules.is_in_order(found)
+proof fn overlaps_are_in_order(index: Index, bounds: Bounds) {
+  claim rules.is_in_order(within(index.listed(), bounds))
 
   page_facts.joined_is_in_order(index.guided.pages.by_page(), index.guided.pages.by_page().size)
-  between_is_in_order(index.listed(), start, end - 1)
+  between_is_in_order(index.listed(), bounds.ends_after, bounds.last_start)
 }
 
 // Returns the spans that start at or before the point, and end after it.

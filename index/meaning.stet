@@ -176,8 +176,6 @@ pub proof fn what_was_read_fits(tags: Tags, tag: [u8], start: Int, end: Int) {
   require Int.min_value() <= start <= end <= Int.max_value()
 
   claim fits(tags, entry(tags, tag, start, end))
-
-  unfold fits(tags, entry(tags, tag, start, end))
 }
 
 proof fn high_planes_leave_16_bits(stored: Stored, planes: Int, row: Int) {
@@ -215,7 +213,6 @@ pub proof fn lanes_are_enough(stored: Stored, offsets: [u16], row: Int) {
     }
 
     nesting.path_sums_wrap(offsets, stored.offsets(planes), stored.parents(), row_bits, row)
-    unfold stored.start(row)
   }
 
   claim stored.end(row) == stored.start(row) + stored.length(0, row) by {

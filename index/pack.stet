@@ -293,7 +293,6 @@ inline fn write_page(
 
   tags_size = row_count * tags.width
   page[layout.tags_at..layout.tags_at + tags_size].copy_from(scratch.tags[..tags_size])
-  spec tagged = page
   write_positions(
     scratch.starts,
     scratch.ends,
@@ -303,7 +302,6 @@ inline fn write_page(
     edit appendix,
   )
   spec stored = meaning.stored(tags, page, appendix)
-  prove every i in layout.tags_at..page.size { page[i] == tagged[i] }
 
   prove every k in 0..row_count { stored.entry(k) == entries[k] } by {
     spec at = k * tags.width
@@ -384,6 +382,7 @@ proof fn one_more_page(
 
   claim are_true_to(spans, header, pages + page, count + 1, appendix)
 
+  // The new page is a run of one.
   runs_join(spans, header, pages, count, page, 1, appendix)
 }
 

@@ -94,7 +94,6 @@ pub inline fn Ruler.count_through(self, position: Int) -> Size {
   tick = cells.scale.tick(position)
   cell = cells.scale.cell(tick)
   (low, high) = (cells.firsts[cell], cells.firsts[cell + 1])
-  prove cell == cells.scale.cell_at(position)
   prove is_boundary(cells.scale, @marks, cell, low)
     and is_boundary(cells.scale, @marks, cell + 1, high)
 

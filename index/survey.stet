@@ -75,7 +75,6 @@ pub fn survey(packed: Packed) -> (List<Int>, List<Int>) fails Damaged {
 
   var row_count = 0
   for part, verdict in verdicts {
-    invariant every p in 0..part { verdicts[p] is :sound(_) }
     invariant row_count == rows_before(packed, part * part_size) and row_count <= packed.header.size
 
     match verdict {

@@ -97,7 +97,6 @@ fn order_by_end(take rows: List<Entry>) -> Column {
   spec unsorted = numbered
   parallel.sort_with(edit numbered, (a, b) => ends_sooner(a, b))
   order = numbered.map(row => Int(row.id))
-  proof permutation_has_same_items(numbered, unsorted)
   prove every k in 0..order.size {
     0 <= order[k] < order.size and numbered[k] == unsorted[order[k]]
   }
@@ -113,8 +112,6 @@ fn order_by_end(take rows: List<Entry>) -> Column {
       (a, b) => a < b,
     )
   }
-
-  prove every k in 0..order.size { original[order[k]].label == original[k].label }
 
   prove every k in 0..order.size {
     every j in 0..k { not ends_sooner(original[order[k]], original[order[j]]) }

@@ -98,6 +98,7 @@ proof fn wanted_rows(grouped: Grouped, labels: [Int], bounds: Bounds?) {
     if labels.has(row.label) and admits(bounds, row) { all.has(row) }
   }
 
+  // The listed spans are in order, and each filter keeps them so.
   rows_are_the_listed_spans(grouped)
   chosen_is_in_order(grouped.listed, labels)
   if bounds is some(given) {

@@ -56,9 +56,7 @@ internal inline fn each_on_first_pages<S: Sink, E>(
     number = next else return
 
     // A page isn't read just because a long span passes over it.
-    prove any entry in pages.by_page()[number] { entry.end > bounds.ends_after } by {
-      tables_bound_the_rows(pages)
-    }
+    prove any entry in pages.by_page()[number] { entry.end > bounds.ends_after }
 
     pages.each_on_page(number, bounds, edit sink, (edit inner, entry) => visit(edit inner, entry))
   }
@@ -69,6 +67,7 @@ proof fn skip_clear_pages(pages: Pages, from: Int, to: Int, bounds: Bounds) {
 
   claim within(joined(pages.by_page(), to), bounds) == within(joined(pages.by_page(), from), bounds)
 
+  // Every span on those pages ends too soon.
   page_facts.skip_pages(pages.by_page(), from, to, bounds)
 }
 
@@ -127,9 +126,6 @@ inline fn last_end(pages: Pages, position: Int) -> (Int, Int) {
 
     number = queue.next() else break
     end = pages.page(number).furthest_end(position)
-    prove every k in 0..all[number].size {
-      all[number][k].end > position or all[number][k].end <= end
-    }
 
     if end >= edge { (edge, edge_page) = (end, number) }
   }

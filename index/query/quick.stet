@@ -1,7 +1,7 @@
 // The quick path of each plain query. It answers from one page and its guide, and from the later
 // pages that a window reaches. Whatever that doesn't settle goes to fallback.stet.
 import ../../bits
-import ../../bounds { Bounds, between, between_has, within, within_joins }
+import ../../bounds { Bounds, between, between_has, within }
 import ../../rules { is_first_to_start, is_last_to_end, is_nearest, is_tighter, is_tightest }
 import ../../sink { Found, Sink, Tightest }
 import ../../span { Entry, Neighbor }
@@ -200,7 +200,6 @@ inline fn Guided.each_on_later_pages<S: Sink, E>(
     }
 
     spec later = later + within(own, bounds)
-    proof within_joins(joined(@pages.by_page(), number), own, bounds)
   }
 
   proof later_pages_start_later(@pages, last + 1, bounds)
@@ -352,6 +351,8 @@ inline fn Guided.latest_in_view(self, number: Size, position: Int) -> view.Lates
   }
 
   proof a_view_is_part_of_all(shown, @pages, number)
+
+  // No far span has ended, so only the lanes can have the answer.
   prove every entry in shown.far.entries { entry.end > position } by {
     between_has(joined(all, number), shown.own.base, Int.max_value())
     page_facts.joined_has_only_rows(all, number)
@@ -473,7 +474,6 @@ proof fn first_on_a_page_is_first(pages: Pages, number: Int, position: Int, best
 
   claim is_first_to_start(pages.all(), position, best)
 
-  tables_bound_the_rows(pages)
   prove every k in 0..all[number].size { pages.all().has(all[number][k]) } by {
     around(all, number, k)
   }

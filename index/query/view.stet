@@ -191,10 +191,6 @@ inline fn View.keep_lowest(edit self, key: fn(u16, u16) -> u16) -> u16 {
 
   @near.used = @near.matching(k => near_keys[k] == lowest)
   @own.used = @own.matching(k => own_keys[k] == lowest)
-  proof {
-    bits.an_empty_set_has_no_lanes(@near.used)
-    bits.an_empty_set_has_no_lanes(@own.used)
-  }
 
   lowest
 }
@@ -351,12 +347,6 @@ pub proof fn a_view_is_part_of_all(view: View, pages: Pages, number: Int) {
     every k in 0..all[n].size { joined(all, number).has(all[n][k]) }
   } by {
     page_facts.joined_has_each_row(all, number, n, k)
-  }
-
-  prove every a in view.near.entries {
-    any n in 0..number {
-      any k in 0..all[n].size { all[n][k] == a }
-    }
   }
 
   prove every a in view.near.entries {
