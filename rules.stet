@@ -1,5 +1,5 @@
-// The rules of NOTES.md, as the claims state them. Each checks every entry, and calls none of the
-// package's code.
+// The rules of NOTES.md and README.md, as the claims state them. Each checks every entry, and calls
+// none of the package's code.
 import ./span { Entry, LabelCount, Neighbor, Span }
 
 // The order that entries are listed in: by start, then longest first, then by id.

@@ -1,5 +1,5 @@
 // The plain version, which answers each query by checking every span. It's written from the words
-// of SPEC.md and NOTES.md, and calls none of the package's code.
+// of SPEC.md, NOTES.md and README.md, and calls none of the package's code.
 import spanindex { Entry, LabelCount, Neighbor, Span }
 
 pub fn entries(spans: [Span]) -> List<Entry> {

@@ -1,4 +1,4 @@
-// The rules of SPEC.md and NOTES.md, with answers that were worked out by hand.
+// The rules of SPEC.md, NOTES.md and README.md, with answers that were worked out by hand.
 import sim
 import spanindex { Entry, Index }
 import tasks
